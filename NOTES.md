@@ -1,0 +1,14 @@
+# Notes
+
+## Open questions about the spec
+- **What makes a term "simpler"?** Here it's simpler if it has fewer operators, or as many and comes first in dictionary order by the user's list. So with `x` before `D`, `D*x = x*D + x^2` is accepted, and `D*x = x*D + x^3` is refused, although swapping by it would end. Accepting that one would need a weight for each operator.
+- **What if a pair has no rule?** Here the two commute. The other reading is to refuse the rules, which would catch a forgotten one, but makes users write out every pair.
+- **What are "exact coefficients"?** Here they're fractions of any size. A symbol such as `hbar` can be listed as an operator that commutes with the rest, but nothing can be divided by it, and `y*x = q*x*y` needs a number for `q`.
+
+## What must always hold
+1. An expression has one standard form, whichever swap is made first. So two expressions are equal exactly when the rules make them so.
+2. Rules that don't make terms simpler are refused, so reordering always ends.
+3. Rules by which some three operators reorder in two conflicting ways are refused, and rules that are simpler and don't conflict are accepted.
+4. Multiplication is associative, and distributes over addition.
+5. No coefficient is ever rounded, and no exponent wraps around.
+6. Applying a product to a polynomial gives the same as applying its factors in turn, from the right.

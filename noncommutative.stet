@@ -1,0 +1,3 @@
+// Polynomials in operators that don't commute, brought to a standard order by swapping rules.
+
+pub module
