@@ -19,6 +19,11 @@ pub spec fn Rational.is_ratio(self, top: Int, bottom: Int) -> Bool {
   @top() * bottom == top * @bottom()
 }
 
+// Whether this number is `a + b`.
+pub spec fn Rational.is_sum(self, a: Rational, b: Rational) -> Bool {
+  @is_ratio(a.top() * b.bottom() + b.top() * a.bottom(), a.bottom() * b.bottom())
+}
+
 pub spec fn Rational.top(self) -> Int { @numerator.value() }
 pub spec fn Rational.bottom(self) -> Int { @denominator.value() }
 
@@ -69,10 +74,7 @@ pub fn Rational.neg(self) -> Rational {
 }
 
 pub fn Rational.add(self, other: Rational) -> Rational {
-  claim result.is_ratio(
-    @top() * other.bottom() + other.top() * @bottom(),
-    @bottom() * other.bottom(),
-  )
+  claim result.is_sum(self, other)
 
   if @is_whole() and other.is_whole() {
     return Rational.from_integer(@numerator.add(other.numerator))
@@ -83,10 +85,7 @@ pub fn Rational.add(self, other: Rational) -> Rational {
 }
 
 pub fn Rational.sub(self, other: Rational) -> Rational {
-  claim result.is_ratio(
-    @top() * other.bottom() - other.top() * @bottom(),
-    @bottom() * other.bottom(),
-  )
+  claim result.is_sum(self, other.neg())
 
   @add(other.neg())
 }

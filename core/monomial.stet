@@ -1,0 +1,85 @@
+// Products of operators that are in the standard order, such as x^2*D.
+
+// An operator is known by its place in the user's list.
+pub type Operator = Size
+
+// A Size is the largest power that `big` can raise a coefficient to.
+pub type Exponent = Size where it >= 1
+
+pub data Power { operator: Operator, exponent: Exponent }
+
+// With no powers, it's the number 1.
+pub type Monomial { pub readonly powers: List<Power> }
+  // The operators are in the user's order, and none comes twice.
+  claim every j in 0..@powers.size {
+    every i in 0..j { @powers[i].operator < @powers[j].operator }
+  }
+
+Monomial is Equal
+
+pub data ExponentTooLarge {}
+
+pub ExponentTooLarge is Shown {
+  fn text(self) -> Text { "an exponent can't be more than 2^56" }
+}
+
+pub fn Monomial.one() -> Monomial { Monomial { powers: [] } }
+
+pub fn Monomial.of(operator: Operator) -> Monomial {
+  Monomial { powers: [Power { operator, exponent: 1 }] }
+}
+
+// Returns 0 for an operator that isn't there.
+pub fn Monomial.exponent_of(self, operator: Operator) -> Size {
+  claim every power in @powers {
+    if power.operator == operator { result == power.exponent }
+  }
+
+  claim result == 0 or any power in @powers { power.operator == operator }
+
+  for power in @powers {
+    if power.operator == operator { return power.exponent }
+  }
+
+  0
+}
+
+// An exponent of 0 takes the operator out.
+pub fn Monomial.with_exponent(self, operator: Operator, exponent: Size) -> Monomial {
+  claim result.exponent_of(operator) == exponent
+
+  at = @powers.find_where(power => power.operator >= operator) else @powers.size
+  is_there = at < @powers.size and @powers[at].operator == operator
+  var powers = copy @powers[..at]
+  if exponent > 0 { powers.push(Power { operator, exponent }) }
+  powers.extend(@powers[if is_there { at + 1 } else { at }..])
+  Monomial { powers }
+}
+
+// Adds to one operator's exponent, as multiplying would if everything commuted.
+pub fn Monomial.raised(self, operator: Operator, more: Size) -> Monomial {
+  claim fails == (@exponent_of(operator) + more > 1 << 56)
+  claim if succeeds {
+    result.exponent_of(operator) == @exponent_of(operator) + more
+  }
+
+  exponent = Size.of(@exponent_of(operator) + more) else fail ExponentTooLarge {}
+  @with_exponent(operator, exponent)
+}
+
+pub fn Monomial.degree(self) -> i128 { @powers.sum(power => i128(power.exponent)) }
+
+// Sorts the highest degree first, and then in dictionary order, as in x^2, x*D, D^2, x, D, 1.
+pub fn Monomial.display_key(self) -> (i128, List<(Int, Int)>) {
+  (-@degree(), @powers.map(power => (Int(power.operator), -power.exponent)))
+}
+
+// The number 1 has an empty text.
+pub fn Monomial.spelled(self, names: [Text]) -> Text {
+  factors = @powers.map(power => {
+    name = names[power.operator]
+    if power.exponent == 1 { "{name}" } else { "{name}^{power.exponent}" }
+  })
+
+  factors.join("*")
+}

@@ -1,0 +1,54 @@
+// Sums of terms, each a coefficient times a product. Nothing here depends on how products multiply.
+
+import ./rational { Rational }
+
+// With no terms, it's the number 0.
+pub type Sum<P: Key + Copy + Owned> { pub readonly terms: Map<P, Rational> }
+  // Terms that cancel are gone, so `==` compares values.
+  claim every _, coefficient in @terms { coefficient.top() != 0 }
+
+pub fn Sum.zero() -> Sum<P> { Sum { terms: Map() } }
+
+pub fn Sum.term(take coefficient: Rational, product: P) -> Sum<P> {
+  var sum = Sum<P>.zero()
+  sum.add_term(coefficient, product)
+  sum
+}
+
+pub fn Sum.is_zero(self) -> Bool { @terms.is_empty() }
+
+// Returns 0 for a product that isn't there.
+pub fn Sum.coefficient(self, product: P) -> Rational {
+  @terms.get(product) else Rational.from_int(0)
+}
+
+pub fn Sum.add_term(edit self, take coefficient: Rational, product: P) {
+  // The product's coefficient grows by exactly that much, and no other changes.
+  claim @coefficient(product).is_sum((old self).coefficient(product), old coefficient)
+  claim every other: P {
+    other == product or @terms.get(other) == (old @terms).get(other)
+  }
+
+  total = if @terms.get(product) is some(present) { present.add(coefficient) } else { coefficient }
+  if total.is_zero() { @terms.swap_remove(product) } else { @terms[product] = total }
+}
+
+pub fn Sum.add(edit self, other: Sum<P>) {
+  for product, coefficient in other.terms { @add_term(coefficient, product) }
+}
+
+// Adds `factor` times another sum.
+pub fn Sum.add_multiple(edit self, factor: Rational, other: Sum<P>) {
+  if factor.is_one() { return @add(other) }
+  for product, coefficient in other.terms { @add_term(factor.mul(coefficient), product) }
+}
+
+pub fn Sum.subtract(edit self, other: Sum<P>) {
+  for product, coefficient in other.terms { @add_term(coefficient.neg(), product) }
+}
+
+pub fn Sum.scaled(self, factor: Rational) -> Sum<P> {
+  var scaled = Sum<P>.zero()
+  scaled.add_multiple(factor, self)
+  scaled
+}
