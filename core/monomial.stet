@@ -1,7 +1,6 @@
 // Products of operators that are in the standard order, such as x^2*D.
 
-// An operator is known by its place in the user's list.
-pub type Operator = Size
+import ./product { Operator, Product }
 
 // A Size is the largest power that `big` can raise a coefficient to.
 pub type Exponent = Size where it >= 1
@@ -17,16 +16,16 @@ pub type Monomial { pub readonly powers: List<Power> }
 
 Monomial is Equal
 
+pub Monomial is Product {
+  fn one() -> Monomial { Monomial { powers: [] } }
+
+  fn of(operator: Operator) -> Monomial { Monomial { powers: [Power { operator, exponent: 1 }] } }
+}
+
 pub data ExponentTooLarge {}
 
 pub ExponentTooLarge is Shown {
   fn text(self) -> Text { "an exponent can't be more than 2^56" }
-}
-
-pub fn Monomial.one() -> Monomial { Monomial { powers: [] } }
-
-pub fn Monomial.of(operator: Operator) -> Monomial {
-  Monomial { powers: [Power { operator, exponent: 1 }] }
 }
 
 // Returns 0 for an operator that isn't there.

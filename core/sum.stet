@@ -1,5 +1,6 @@
-// Sums of terms, each a coefficient times a product. Nothing here depends on how products multiply.
+// Sums of terms, each a coefficient times a product. The caller says how products multiply.
 
+import ./product { Product }
 import ./rational { Rational }
 
 // With no terms, it's the number 0.
@@ -7,12 +8,21 @@ pub type Sum<P: Key + Copy + Owned> { pub readonly terms: Map<P, Rational> }
   // Terms that cancel are gone, so `==` compares values.
   claim every _, coefficient in @terms { coefficient.top() != 0 }
 
+pub type Multiply<P: Product, E> = fn(Sum<P>, Sum<P>) -> Sum<P> fails E
+
 pub fn Sum.zero() -> Sum<P> { Sum { terms: Map() } }
 
 pub fn Sum.term(take coefficient: Rational, product: P) -> Sum<P> {
   var sum = Sum<P>.zero()
   sum.add_term(coefficient, product)
   sum
+}
+
+pub fn Sum.constant<P: Product>(take number: Rational) -> Sum<P> { Sum.term(number, P.one()) }
+
+// Returns none if any term has an operator.
+pub fn Sum.to_constant<P: Product>(self) -> Rational? {
+  if @terms.any((product, _) => product != P.one()) { none } else { @coefficient(P.one()) }
 }
 
 pub fn Sum.is_zero(self) -> Bool { @terms.is_empty() }
@@ -51,4 +61,32 @@ pub fn Sum.scaled(self, factor: Rational) -> Sum<P> {
   var scaled = Sum<P>.zero()
   scaled.add_multiple(factor, self)
   scaled
+}
+
+// Anything to the power 0 is 1.
+pub fn power<P: Product, E>(base: Sum<P>, exponent: Size, multiply: Multiply<P, E>) -> Sum<P>
+    fails E {
+  var total = Sum<P>.constant(Rational.from_int(1)), factor = copy base, left = exponent
+  while left > 0 {
+    decreases left
+
+    // Squaring only pays for a single term. The powers of a longer sum have so many terms that
+    // multiplying two of them costs more than taking one short factor at a time.
+    if left % 2 == 0 and factor.terms.size <= 1 {
+      factor = multiply(factor, factor)
+      left /= 2
+    } else {
+      total = multiply(factor, total)
+      left -= 1
+    }
+  }
+
+  total
+}
+
+// Returns a*b - b*a.
+pub fn commutator<P: Product, E>(a: Sum<P>, b: Sum<P>, multiply: Multiply<P, E>) -> Sum<P> fails E {
+  var difference = multiply(a, b)
+  difference.subtract(multiply(b, a))
+  difference
 }

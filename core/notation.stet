@@ -1,0 +1,206 @@
+// Reads and writes expressions as text.
+//
+//     sum     = product { ("+" | "-") product }
+//     product = factor { ("*" | "/") factor }
+//     factor  = { "+" | "-" } atom [ "^" digits ]
+//     atom    = digits [ "." digits ] | name | "(" sum ")" | "[" sum "," sum "]"
+//
+// The reader works the expression out as it goes, with a multiplication that its caller supplies.
+
+import big { Integer }
+import scan { Scanner }
+import system
+import ./product { Product }
+import ./rational { Rational }
+import ./sum { Multiply, Sum, commutator, power }
+
+// Each level of brackets takes stack, and this many fit on any target.
+const max_nesting = 100
+
+const digits = ascii_set("0123456789")
+
+// Whether the reader would take this text for one name.
+pub fn is_name(text: Str) -> Bool {
+  text.get(0) is some(first) and not first.is_digit() and text.chars.all(is_name_char)
+}
+
+// Characters beyond ASCII count as letters, since names such as ∂ and a† are usual.
+fn is_name_char(c: Char) -> Bool {
+  c is 'a'..='z' | 'A'..='Z' | '0'..='9' | '_'
+    or (Int(c) > 127 and not c.is_space() and not c.is_unsafe_to_print())
+}
+
+// Reads a text that's one expression.
+pub fn read<P: Product, E>(text: Str, names: [Text], multiply: Multiply<P, E>) -> Sum<P> {
+  var input = scan.new(text)
+  expression = read_expression(edit input, names, multiply)
+  expect_end(edit input)
+  expression
+}
+
+// Reads the two sides of a text such as "D*x = x*D + 1".
+pub fn read_equation<P: Product, E>(
+  text: Str,
+  names: [Text],
+  multiply: Multiply<P, E>,
+) -> (Sum<P>, Sum<P>) {
+  var input = scan.new(text)
+  left = read_expression(edit input, names, multiply)
+  if not input.eat_token("=") { fail input.error("expected +, -, *, / or =") }
+  right = read_expression(edit input, names, multiply)
+  expect_end(edit input)
+  (left, right)
+}
+
+fn expect_end(edit input: Scanner) {
+  if input.skip_to_token() is not none { fail input.error("expected +, -, *, / or the end") }
+}
+
+fn read_expression<P: Product, E>(
+  edit input: Scanner,
+  names: [Text],
+  multiply: Multiply<P, E>,
+) -> Sum<P> {
+  read_sum(edit input, names, multiply) catch TooDeep(_) {
+    fail input.error("brackets can't be nested more than {max_nesting} deep")
+  }
+}
+
+fn read_sum<P: Product, E>(edit input: Scanner, names: [Text], multiply: Multiply<P, E>) -> Sum<P> {
+  max_depth max_nesting + 1
+
+  // The sign between two terms is read as part of the second.
+  var total = read_product(edit input, names, multiply)
+  while input.skip_to_token() is some('+' | '-') {
+    total.add(read_product(edit input, names, multiply))
+  }
+
+  total
+}
+
+fn read_product<P: Product, E>(
+  edit input: Scanner,
+  names: [Text],
+  multiply: Multiply<P, E>,
+) -> Sum<P> {
+  var total = read_factor(edit input, names, multiply)
+  loop {
+    if input.eat_token("*") {
+      total = multiply(total, read_factor(edit input, names, multiply))
+    } else if input.eat_token("/") {
+      at = token_offset(edit input)
+      divisor = read_factor(edit input, names, multiply).to_constant()
+        else fail input.error_at(at, "can only divide by a number")
+      inverse = Rational.from_int(1).div(divisor) else fail input.error_at(at, "can't divide by 0")
+      total = total.scaled(inverse)
+    } else {
+      return total
+    }
+  }
+}
+
+fn read_factor<P: Product, E>(
+  edit input: Scanner,
+  names: [Text],
+  multiply: Multiply<P, E>,
+) -> Sum<P> {
+  var is_negated = false
+  loop {
+    if input.eat_token("-") {
+      is_negated = not is_negated
+    } else if not input.eat_token("+") {
+      break
+    }
+  }
+
+  var factor = read_atom(edit input, names, multiply)
+  if input.eat_token("^") { factor = power(factor, read_exponent(edit input), multiply) }
+  if is_negated { factor.scaled(Rational.from_int(-1)) } else { factor }
+}
+
+fn read_atom<P: Product, E>(
+  edit input: Scanner,
+  names: [Text],
+  multiply: Multiply<P, E>,
+) -> Sum<P> {
+  if input.eat_token("(") {
+    inner = read_sum(edit input, names, multiply)
+    input.expect_token(")")
+    return inner
+  }
+
+  if input.eat_token("[") {
+    first = read_sum(edit input, names, multiply)
+    input.expect_token(",")
+    second = read_sum(edit input, names, multiply)
+    input.expect_token("]")
+    return commutator(first, second, multiply)
+  }
+
+  if input.skip_to_token() is some('0'..='9') { return Sum<P>.constant(read_number(edit input)) }
+
+  at = input.offset()
+  name = input.eat_chars_while(is_name_char)
+  if name.is_empty() {
+    fail input.error("expected a number, an operator or a bracket")
+  }
+
+  operator = names.find_where(known => known == name)
+    else fail input.error_at(at, "there's no operator named {name}")
+  Sum.term(Rational.from_int(1), P.of(operator))
+}
+
+fn read_number(edit input: Scanner) -> Rational {
+  whole = read_digits(edit input)
+  if not input.eat(".") { return whole }
+
+  start = input.offset()
+  decimals = read_digits(edit input)
+  tenth = Rational.fraction(1, 10) else panic("10 isn't 0")
+  whole.add(decimals.mul(tenth.pow(input.offset() - start)))
+}
+
+fn read_digits(edit input: Scanner) -> Rational {
+  number = Integer.parse_decimal(input.eat_while(digits), system.no_limit)
+    else fail input.error("expected a digit")
+  Rational.from_integer(number)
+}
+
+fn read_exponent(edit input: Scanner) -> Size {
+  at = token_offset(edit input)
+  if input.eat_while(digits).to_int() is some(number) and Size.of(number) is some(exponent) {
+    return exponent
+  }
+
+  fail input.error_at(at, "expected a whole number from 0 to 2^56")
+}
+
+fn token_offset(edit input: Scanner) -> Size {
+  _ = input.skip_to_token()
+  input.offset()
+}
+
+// Writes a sum, given each term's coefficient and its product's text, which is empty for 1.
+pub fn write(terms: [(Rational, Text)]) -> Text {
+  if terms.is_empty() { return "0" }
+
+  var text = ""
+  for at, (coefficient, product) in terms {
+    if coefficient.is_negative() {
+      text.add(if at == 0 { "-" } else { " - " })
+    } else if at > 0 {
+      text.add(" + ")
+    }
+
+    size = if coefficient.is_negative() { coefficient.neg() } else { coefficient }
+    if product.is_empty() {
+      text.add("{size}")
+    } else if size.is_one() {
+      text.add(product)
+    } else {
+      text.add("{size}*{product}")
+    }
+  }
+
+  text
+}
