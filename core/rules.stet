@@ -1,0 +1,128 @@
+// The user's operators and rules, read from text. Each rule is checked by itself here, and
+// conflicts.stet checks them against each other.
+
+import scan { ParseError }
+import ./monomial { Monomial }
+import ./notation
+import ./product { Operator }
+import ./rational { Rational }
+import ./rule { Rule }
+import ./sum { Sum }
+import ./word { Word }
+
+// A pair that commutes has no entry, whether or not the user wrote its rule. So `==` is true of two
+// ways to write the same rules.
+pub type Rules { pub readonly names: List<Text>, pub readonly by_pair: Map<Pair, Rule> }
+
+pub data Pair { later: Operator, earlier: Operator }
+
+// Each case holds the name or the rule that was refused, as the user wrote it.
+pub type RuleError =
+  | bad_name(Text)
+  | repeated_name(Text)
+  | unreadable(Text, ParseError)
+  | not_a_swap(Text)
+  | not_simpler(Text)
+  | second_rule(Text)
+
+pub RuleError is Shown {
+  fn text(self) -> Text {
+    match self {
+      :bad_name(name) => "\"{name}\" isn't a name: use letters, digits and _, with no digit first"
+      :repeated_name(name) => "the operator {name} is listed twice"
+      :unreadable(rule, error) => "can't read the rule \"{rule}\": {error}"
+      :not_a_swap(rule) =>
+        "the rule \"{rule}\" doesn't swap two operators, as \"b*a = a*b + 1\" and \"[b, a] = 1\" do"
+      :not_simpler(rule) => "the rule \"{rule}\" doesn't make terms simpler: each term that replaces the pair has to be shorter, or as long and earlier in the operators' order"
+      :second_rule(rule) => "the rule \"{rule}\" differs from an earlier one for the same pair"
+    }
+  }
+}
+
+pub fn Rules.read(names: [Str], texts: [Str]) -> Rules fails RuleError {
+  var known = List<Text>()
+  for name in names {
+    if not notation.is_name(name) { fail :bad_name(name) }
+    if known.any(earlier => earlier == name) { fail :repeated_name(name) }
+    known.push(name)
+  }
+
+  var by_pair = Map<Pair, Rule>()
+  for text in texts {
+    rule = read_rule(text, known)
+    pair = Pair { later: rule.later, earlier: rule.earlier }
+    if by_pair.get(pair) is some(first) and first != rule { fail :second_rule(text) }
+    by_pair[pair] = rule
+  }
+
+  by_pair.retain((_, rule) => rule.factor() != Rational.from_int(1))
+  Rules { names: known, by_pair }
+}
+
+// Returns none if the pair commutes.
+pub fn Rules.get(self, later: Operator, earlier: Operator) -> read Rule? {
+  @by_pair.get(Pair { later, earlier })
+}
+
+// Writes a sum in the notation that `notation.read` reads, with the highest terms first.
+pub fn Rules.spell(self, sum: Sum<Monomial>) -> Text {
+  var terms = sum.terms.map((monomial, coefficient) => {
+    (monomial.display_key(), (copy coefficient, monomial.spelled(@names)))
+  })
+
+  terms.sort_with((a, b) => a.0 < b.0)
+  notation.write(terms.map(term => term.1))
+}
+
+// Reads an equation, and solves it for the product of its pair that's out of order.
+fn read_rule(text: Str, names: [Text]) -> Rule fails RuleError {
+  (left, right) = notation.read_equation<Word>(text, names, multiply_words) catch e {
+    match e {
+      ParseError(error) => fail :unreadable(text, error)
+      TooLong(_) => fail :not_simpler(text)
+    }
+  }
+
+  Pair { later, earlier } = swapped_pair(left) else fail :not_a_swap(text)
+  swapped = Word { operators: [later, earlier] }
+
+  // A rule such as "y*x = 2*y*x" would replace the pair with itself forever.
+  if left.terms.has(swapped) and right.terms.has(swapped) { fail :not_simpler(text) }
+
+  var difference = right
+  difference.subtract(left)
+  weight = difference.coefficient(swapped).neg()
+  inverse = Rational.from_int(1).div(weight) else fail :not_a_swap(text)
+  difference.add_term(weight, swapped)
+  Rule.new(later, earlier, difference.scaled(inverse)) else fail :not_simpler(text)
+}
+
+// Returns the pair that a rule's left side is about, if each term is those two in some order.
+fn swapped_pair(left: Sum<Word>) -> Pair? {
+  var found: Pair? = none
+  for word, _ in left.terms {
+    [a, b] = word.operators else return none
+    pair = Pair { later: max(a, b), earlier: min(a, b) }
+    if a == b or (found is not none and found != pair) { return none }
+    found = pair
+  }
+
+  found
+}
+
+data TooLong {}
+
+// Multiplies with no swapping. No product of three operators is simpler than a pair, so this stops
+// at the first, before a power such as (x + y)^50 can fill the memory.
+fn multiply_words(left: Sum<Word>, right: Sum<Word>) -> Sum<Word> fails TooLong {
+  var total = Sum<Word>.zero()
+  for first, a in left.terms {
+    for second, b in right.terms {
+      operators = first.operators + second.operators
+      if operators.size > 2 { fail TooLong {} }
+      total.add_term(a.mul(b), Word { operators })
+    }
+  }
+
+  total
+}

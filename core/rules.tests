@@ -1,0 +1,60 @@
+fn read_xyz(texts: [Str]) -> Rules { Rules.read(["x", "y", "z"], texts) }
+
+// What y*x is replaced with.
+fn replacement_of(text: Str) -> Text {
+  rules = read_xyz([text])
+  rule = rules.get(1, 0) else return "commutes"
+  entries = rule.replacement.terms.entry_list().sorted_by(entry => entry.key.operators)
+  notation.write(entries.map(entry => (entry.value, entry.key.spelled(rules.names))))
+}
+
+test replacement_of {
+  "y*x = x*y + 1"     => "1 + x*y"
+  "[y, x] = 1"        => "1 + x*y"
+  "[x, y] = z"        => "x*y - z"
+  "x*y = 2*y*x + x^2" => "-1/2*x*x + 1/2*x*y"
+  "x*y + y*x = 0"     => "-x*y"
+  "y*x = x*(y + z)"   => "x*y + x*z"
+  "y*x = 0"           => "0"
+  "[x, y] = 0"        => "commutes"
+}
+
+test "a rule that doesn't make terms simpler is refused" {
+  text = each(
+    "y*x = y*x",
+    "y*x = 2*y*x + 1",
+    "[y, x] = y*x",
+    "[y, x] = y^2",
+    "y*x = z*x",
+    "[y, x] = x^3",
+    "y*x = (x + y)^1000000",
+  )
+  expect read_xyz([text]) fails :not_simpler(_)
+}
+
+test "a rule that isn't about swapping one pair is refused" {
+  text = each("x*x = 1", "x = y", "0 = 0", "x*y = 1", "y*x + z*x = 1", "y*x - 1 = x*y")
+  expect read_xyz([text]) fails :not_a_swap(_)
+}
+
+test "a pair can have only one rule, though it may be repeated" {
+  expect read_xyz(["[y, x] = 1", "x*y = y*x - 1"]) == read_xyz(["[y, x] = 1"])
+  expect read_xyz(["[y, x] = 1", "[x, y] = 1"]) fails :second_rule("[x, y] = 1")
+  expect read_xyz(["[y, x] = 0", "[y, x] = 1"]) fails :second_rule("[y, x] = 1")
+}
+
+test "names have to be readable, and different" {
+  expect Rules.read(["x", "a b"], []) fails :bad_name("a b")
+  expect Rules.read(["x", "y", "x"], []) fails :repeated_name("x")
+}
+
+test "an unreadable rule says where it went wrong" {
+  expect read_xyz(["y*x = x*y + w"]) fails :unreadable(_, ParseError { column: 13, .. })
+}
+
+test "a sum is spelled with its highest terms first" {
+  var sum = Sum<Monomial>.constant(Rational.from_int(-1))
+  sum.add_term(Rational.from_int(2), Monomial.of(1))
+  sum.add_term(Rational.from_int(1), Monomial.of(2).raised(0, 2))
+  expect read_xyz([]).spell(sum) == "x^2*z + 2*y - 1"
+}
