@@ -7,6 +7,8 @@ pub type Exponent = Size where it >= 1
 
 pub data Power { operator: Operator, exponent: Exponent }
 
+Power is Ordered
+
 // With no powers, it's the number 1.
 pub type Monomial { pub readonly powers: List<Power> }
   // The operators are in the user's order, and none comes twice.

@@ -1,0 +1,43 @@
+import ./notation
+
+fn expanded(names: [Str], texts: [Str], expression: Str) -> Text {
+  rules = Rules.read(names, texts)
+  var multiplier = Multiplier.new(rules)
+  rules.spell(notation.read<Monomial>(expression, rules.names, (a, b) => multiplier.multiply(a, b)))
+}
+
+fn in_weyl(expression: Str) -> Text { expanded(["x", "D"], ["D*x = x*D + 1"], expression) }
+
+test in_weyl {
+  "D*x"                 => "x*D + 1"
+  "D^3*x^3"             => "x^3*D^3 + 9*x^2*D^2 + 18*x*D + 6"
+  "(x*D)^4"             => "x^4*D^4 + 6*x^3*D^3 + 7*x^2*D^2 + x*D"
+  "(x + D)^3"           => "x^3 + 3*x^2*D + 3*x*D^2 + D^3 + 3*x + 3*D"
+  "(1 + D + x*D^2)*x/2" => "1/2*x^2*D^2 + 3/2*x*D + 1/2*x + 1/2"
+  "0*D + x*0"           => "0"
+}
+
+test "a swap can leave a factor" {
+  expect expanded(["x", "y"], ["y*x = 2*x*y"], "(x + y)^3") == "x^3 + 7*x^2*y + 7*x*y^2 + y^3"
+  expect expanded(["x", "y"], ["y*x = -x*y"], "(x + y)^2") == "x^2 + y^2"
+}
+
+test "a swap can leave terms that are out of order themselves, or drop the pair" {
+  expect expanded(["x", "y", "z"], ["z*y = y*x"], "z*y^2") == "x*y^2"
+  expect expanded(["x", "y"], ["y*x = 1"], "y^5*x^3 + x*y") == "x*y + y^2"
+  expect expanded(["x", "y"], ["y*x = 0"], "(x + y)^2") == "x^2 + x*y + y^2"
+}
+
+test "operators that slide take no time, however high their powers" {
+  product =
+    expanded(["x", "y", "z"], ["y*x = -x*y"], "z^999999999999*y^999999999999*x^999999999999")
+  expect product == "-x^999999999999*y^999999999999*z^999999999999"
+}
+
+test "a long chain of swaps doesn't overflow the stack" {
+  expect in_weyl("D*x^50000") == "x^50000*D + 50000*x^49999"
+}
+
+test "an exponent that's too large is a failure" {
+  expect in_weyl("x^72057594037927936*x") fails monomial.ExponentTooLarge {}
+}
