@@ -1,7 +1,26 @@
 // Polynomials in operators that don't commute, brought to a standard order by swapping rules.
+//
+//     weyl = Algebra.new(["x", "D"], ["D*x = x*D + 1"])
+//     Console.print("{weyl.parse("D^2*x")}")  // x*D^2 + 2*D
 
 pub module
 
+import scan
+import ./core/algebra
+import ./core/conflicts
+import ./core/monomial
 import ./core/rational
+import ./core/rules
 
+pub type Algebra = algebra.Algebra
+pub type Expression = algebra.Expression
+pub type Term = algebra.Term
 pub type Rational = rational.Rational
+
+// What the calls can fail with.
+pub type RuleError = rules.RuleError
+pub type Conflict = conflicts.Conflict
+pub type ParseError = scan.ParseError
+pub type UnknownOperator = algebra.UnknownOperator
+pub type DifferentAlgebras = algebra.DifferentAlgebras
+pub type ExponentTooLarge = monomial.ExponentTooLarge

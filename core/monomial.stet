@@ -1,6 +1,8 @@
 // Products of operators that are in the standard order, such as x^2*D.
 
 import ./product { Operator, Product }
+import ./rational { Rational }
+import ./sum { Sum }
 
 // A Size is the largest power that `big` can raise a coefficient to.
 pub type Exponent = Size where it >= 1
@@ -71,8 +73,16 @@ pub fn Monomial.raised(self, operator: Operator, more: Size) -> Monomial {
 pub fn Monomial.degree(self) -> i128 { @powers.sum(power => i128(power.exponent)) }
 
 // Sorts the highest degree first, and then in dictionary order, as in x^2, x*D, D^2, x, D, 1.
-pub fn Monomial.display_key(self) -> (i128, List<(Int, Int)>) {
+fn Monomial.display_key(self) -> (i128, List<(Int, Int)>) {
   (-@degree(), @powers.map(power => (Int(power.operator), -power.exponent)))
+}
+
+pub fn in_display_order(sum: Sum<Monomial>) -> List<(Rational, Monomial)> {
+  var keyed = sum.terms.map(
+    (monomial, coefficient) => (monomial.display_key(), copy coefficient, copy monomial)
+  )
+  keyed.sort_with((a, b) => a.0 < b.0)
+  keyed.map(((_, coefficient, monomial)) => (copy coefficient, copy monomial))
 }
 
 // The number 1 has an empty text.

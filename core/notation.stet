@@ -147,7 +147,7 @@ fn read_atom<P: Product, E>(
 
   operator = names.find_where(known => known == name)
     else fail input.error_at(at, "there's no operator named {name}")
-  Sum.term(Rational.from_int(1), P.of(operator))
+  Sum<P>.of(operator)
 }
 
 fn read_number(edit input: Scanner) -> Rational {

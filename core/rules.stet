@@ -2,7 +2,7 @@
 // conflicts.stet checks them against each other.
 
 import scan { ParseError }
-import ./monomial { Monomial }
+import ./monomial { Monomial, in_display_order }
 import ./notation
 import ./product { Operator }
 import ./rational { Rational }
@@ -66,12 +66,10 @@ pub fn Rules.get(self, later: Operator, earlier: Operator) -> read Rule? {
 
 // Writes a sum in the notation that `notation.read` reads, with the highest terms first.
 pub fn Rules.spell(self, sum: Sum<Monomial>) -> Text {
-  var terms = sum.terms.map((monomial, coefficient) => {
-    (monomial.display_key(), (copy coefficient, monomial.spelled(@names)))
-  })
-
-  terms.sort_with((a, b) => a.0 < b.0)
-  notation.write(terms.map(term => term.1))
+  terms = in_display_order(sum)
+  notation.write(
+    terms.map(((coefficient, monomial)) => (copy coefficient, monomial.spelled(@names)))
+  )
 }
 
 // Reads an equation, and solves it for the product of its pair that's out of order.

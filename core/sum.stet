@@ -1,6 +1,6 @@
 // Sums of terms, each a coefficient times a product. The caller says how products multiply.
 
-import ./product { Product }
+import ./product { Operator, Product }
 import ./rational { Rational }
 
 // With no terms, it's the number 0.
@@ -19,6 +19,11 @@ pub fn Sum.term(take coefficient: Rational, product: P) -> Sum<P> {
 }
 
 pub fn Sum.constant<P: Product>(take number: Rational) -> Sum<P> { Sum.term(number, P.one()) }
+
+// One operator by itself.
+pub fn Sum.of<P: Product>(operator: Operator) -> Sum<P> {
+  Sum.term(Rational.from_int(1), P.of(operator))
+}
 
 // Returns none if any term has an operator.
 pub fn Sum.to_constant<P: Product>(self) -> Rational? {

@@ -1,0 +1,135 @@
+// Checked rules, and the expressions that obey them.
+
+import scan { ParseError }
+import ./conflicts { Conflict }
+import ./monomial { ExponentTooLarge, Monomial, in_display_order }
+import ./multiplier { Multiplier, Standard }
+import ./notation
+import ./product { Operator }
+import ./rational { Rational }
+import ./rules { RuleError, Rules }
+import ./sum
+
+// Operators in a preferred order, with rules that have passed their checks. It's cheap to copy. Two
+// are equal if they have the same names in the same order, and rules that say the same.
+pub type Algebra { rules: Frozen<Rules> }
+
+Algebra is Equal
+
+// A polynomial in an algebra's operators. It's always in standard form, so `==` says whether the
+// rules make two expressions equal.
+pub type Expression { pub readonly algebra: Algebra, internal sum: Standard }
+
+Expression is Equal
+
+// Its text is one that `Algebra.parse` reads back.
+pub Expression is Shown {
+  fn text(self) -> Text { @algebra.rules.spell(@sum) }
+}
+
+// One term of an expression. It has an exponent for each operator, in the algebra's order.
+pub data Term { coefficient: Rational, exponents: List<Size> }
+
+pub data UnknownOperator { name: Text }
+
+pub UnknownOperator is Shown {
+  fn text(self) -> Text { "there's no operator named {@name}" }
+}
+
+pub data DifferentAlgebras {}
+
+pub DifferentAlgebras is Shown {
+  fn text(self) -> Text { "these belong to algebras with different operators or rules" }
+}
+
+// Takes the operators' names in their standard order, and a rule for each pair that doesn't
+// commute, such as "D*x = x*D + 1" or "[D, x] = 1".
+pub fn Algebra.new(operators: [Str], rules: [Str]) -> Algebra fails RuleError | Conflict {
+  checked = Rules.read(operators, rules)
+  if conflicts.find(checked) is some(conflict) { fail conflict }
+  Algebra { rules: Frozen.of(checked) }
+}
+
+// The operators' names, in their standard order.
+pub fn Algebra.operators(self) -> [Text] { @rules.names }
+
+// Reads and expands a text such as "(x + D)^2 - [D, x^3]/2".
+pub fn Algebra.parse(self, text: Str) -> Expression fails ParseError | ExponentTooLarge {
+  var multiplier = Multiplier.new(@rules)
+  @expression(notation.read<Monomial>(text, @rules.names, (a, b) => multiplier.multiply(a, b)))
+}
+
+pub fn Algebra.operator(self, name: Str) -> Expression fails UnknownOperator {
+  @expression(Standard.of(@place_of(name)))
+}
+
+pub fn Algebra.constant(self, number: Rational) -> Expression {
+  @expression(Standard.constant(number))
+}
+
+internal fn Algebra.place_of(self, name: Str) -> Operator {
+  @rules.names.find_where(known => known == name) else fail UnknownOperator { name }
+}
+
+internal fn Algebra.expression(self, take sum: Standard) -> Expression {
+  Expression { algebra: self, sum }
+}
+
+internal fn Algebra.check_owns(self, expression: Expression) {
+  if expression.algebra != self { fail DifferentAlgebras {} }
+}
+
+pub fn Expression.add(self, other: Expression) -> Expression fails DifferentAlgebras {
+  @algebra.check_owns(other)
+  var total = copy @sum
+  total.add(other.sum)
+  @algebra.expression(total)
+}
+
+pub fn Expression.sub(self, other: Expression) -> Expression fails DifferentAlgebras {
+  @add(other.neg())
+}
+
+pub fn Expression.neg(self) -> Expression { @scale(Rational.from_int(-1)) }
+
+pub fn Expression.scale(self, factor: Rational) -> Expression {
+  @algebra.expression(@sum.scaled(factor))
+}
+
+// Returns self*other, in that order.
+pub fn Expression.mul(self, other: Expression) -> Expression
+    fails DifferentAlgebras | ExponentTooLarge {
+  @algebra.check_owns(other)
+  var multiplier = Multiplier.new(@algebra.rules)
+  @algebra.expression(multiplier.multiply(@sum, other.sum))
+}
+
+// Anything to the power 0 is 1.
+pub fn Expression.pow(self, exponent: Size) -> Expression fails ExponentTooLarge {
+  var multiplier = Multiplier.new(@algebra.rules)
+  @algebra.expression(sum.power(@sum, exponent, (a, b) => multiplier.multiply(a, b)))
+}
+
+// Returns self*other - other*self.
+pub fn Expression.commutator(self, other: Expression) -> Expression
+    fails DifferentAlgebras | ExponentTooLarge {
+  @algebra.check_owns(other)
+  var multiplier = Multiplier.new(@algebra.rules)
+  @algebra.expression(sum.commutator(@sum, other.sum, (a, b) => multiplier.multiply(a, b)))
+}
+
+pub fn Expression.is_zero(self) -> Bool { @sum.is_zero() }
+
+// Returns none if any term has an operator.
+pub fn Expression.to_constant(self) -> Rational? { @sum.to_constant() }
+
+// The terms, in the order in which they're printed. No coefficient is 0.
+pub fn Expression.terms(self) -> List<Term> {
+  count = @algebra.operators().size
+  in_display_order(@sum).map(((coefficient, monomial)) => {
+    Term {
+      coefficient,
+      exponents: List.filled_by(count, operator => monomial.exponent_of(operator)),
+    }
+  })
+}
