@@ -6,6 +6,7 @@
 pub module
 
 import scan
+import ./core/action
 import ./core/algebra
 import ./core/conflicts
 import ./core/monomial
@@ -16,6 +17,8 @@ pub type Algebra = algebra.Algebra
 pub type Expression = algebra.Expression
 pub type Term = algebra.Term
 pub type Rational = rational.Rational
+pub type Action = action.Action
+pub type Role = action.Role
 
 // What the calls can fail with.
 pub type RuleError = rules.RuleError
@@ -24,3 +27,5 @@ pub type ParseError = scan.ParseError
 pub type UnknownOperator = algebra.UnknownOperator
 pub type DifferentAlgebras = algebra.DifferentAlgebras
 pub type ExponentTooLarge = monomial.ExponentTooLarge
+pub type RoleError = action.RoleError
+pub type NotAVariable = action.NotAVariable
