@@ -1,0 +1,56 @@
+// Times some large expansions, rule checks and actions.
+
+import noncommutative { Action, Algebra, Expression, Rational }
+
+fn time<E>(label: Str, work: fn() -> Expression fails E) {
+  start = Clock.monotonic()
+  answer = work()
+  elapsed = Clock.monotonic() - start
+  Console.print(
+    "{label.pad_end(44)} {elapsed.ms()} ms, {answer.terms().size.with_noun("term", "terms")}"
+  )
+}
+
+fn time_expansions(name: Str, algebra: Algebra, texts: [Str]) {
+  for text in texts { time("{name}: {text}", () => algebra.parse(text)) }
+}
+
+// The matrix units of gl(n), for which [Eij, Ekl] is Eil if j is k, less Ekj if l is i.
+fn matrix_units(n: Int) -> Algebra {
+  var units = List<(Int, Int)>(), rules = List<Text>()
+  for i in 0..n {
+    for j in 0..n {
+      for (k, l) in units {
+        rules.push("[E{i}_{j}, E{k}_{l}] = {Int(j == k)}*E{i}_{l} - {Int(l == i)}*E{k}_{j}")
+      }
+
+      units.push((i, j))
+    }
+  }
+
+  names = units.map(((i, j)) => "E{i}_{j}")
+  Algebra.new(names.map(name => name[..]), rules.map(rule => rule[..]))
+}
+
+fn main() {
+  calculus = Algebra.new(["x", "D", "S"], ["[D, x] = 1", "[S, x] = S"])
+  time_expansions("calculus", calculus, [
+    "(x + D)^200", "(D*x)^655", "D^1000*x^1000", "D*x^1000000", "D^1000000*x", "S*x^2000",
+    "(x/2 + D/3 + S)^40", "9^775940",
+  ])
+
+  sl2 = Algebra.new(["f", "h", "e"], ["[e, f] = h", "[h, e] = 2*e", "[h, f] = -2*f"])
+  time_expansions("sl2", sl2, ["(e + f + h)^40", "e^50*f^50", "(e + f)^15*(e + h)^15"])
+  time_expansions("quantum plane", Algebra.new(["x", "y"], ["y*x = 2/3*x*y"]), ["(x + y)^100"])
+  time("gl(10): checking 4,950 rules", () => matrix_units(10).parse("[E0_1, E1_0]"))
+
+  action = Action.new(calculus, [
+    ("x", :variable),
+    ("D", :derivative("x")),
+    ("S", :shift("x", Rational.from_int(1))),
+  ])
+  time(
+    "applying (S - D)^10 to (x + 1)^300",
+    () => action.apply(calculus.parse("(S - D)^10"), calculus.parse("(x + 1)^300")),
+  )
+}
