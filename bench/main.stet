@@ -29,7 +29,7 @@ fn matrix_units(n: Int) -> Algebra {
   }
 
   names = units.map(((i, j)) => "E{i}_{j}")
-  Algebra.new(names.map(name => name[..]), rules.map(rule => rule[..]))
+  Algebra.new(names, rules)
 }
 
 fn main() {

@@ -18,7 +18,7 @@ fn spelled(terms: [Written]) -> Text {
 
 fn algebra_of(swaps: Swaps, count: Int) -> Algebra {
   rules = swaps.map((pair, terms) => "{letters[pair.0]}*{letters[pair.1]} = {spelled(terms)}")
-  Algebra.new(letters[..count], rules.map(rule => rule[..]))
+  Algebra.new(letters[..count], rules)
 }
 
 fn expansion_of(expression: Expression) -> Expansion {
