@@ -80,6 +80,14 @@ internal fn Algebra.check_owns(self, expression: Expression) {
 }
 
 pub fn Expression.add(self, other: Expression) -> Expression fails DifferentAlgebras {
+  claim fails == (other.algebra != @algebra)
+  claim if succeeds {
+    every monomial: Monomial {
+      result.sum.coefficient(monomial)
+        .is_sum(@sum.coefficient(monomial), other.sum.coefficient(monomial))
+    }
+  }
+
   @algebra.check_owns(other)
   var total = copy @sum
   total.add(other.sum)

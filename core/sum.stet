@@ -49,7 +49,21 @@ pub fn Sum.add_term(edit self, take coefficient: Rational, product: P) {
 }
 
 pub fn Sum.add(edit self, other: Sum<P>) {
-  for product, coefficient in other.terms { @add_term(coefficient, product) }
+  claim every product: P {
+    @coefficient(product).is_sum((old self).coefficient(product), other.coefficient(product))
+  }
+
+  for product, coefficient in other.terms {
+    invariant every each: P {
+      if _rest.has(each) or not other.terms.has(each) {
+        @terms.get(each) == (old @terms).get(each)
+      } else {
+        @coefficient(each).is_sum((old self).coefficient(each), other.coefficient(each))
+      }
+    }
+
+    @add_term(coefficient, product)
+  }
 }
 
 // Adds `factor` times another sum.
