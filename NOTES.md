@@ -12,3 +12,13 @@
 4. Multiplication is associative, and distributes over addition.
 5. No coefficient is ever rounded, and no exponent wraps around.
 6. Applying a product to a polynomial gives the same as applying its factors in turn, from the right.
+
+## Other rules that a user would notice
+- A rule may be given twice if it says the same both times. Two different rules for one pair are refused.
+- A rule that has a product of three operators is refused as not simpler, even if that product would cancel. So is one that has its out-of-order pair on both sides.
+- A rule is always about two different operators, so `x*x = 0` is refused.
+- A rule may drop the pair altogether, as `y*x = 1` and `y*x = 0` do.
+- Anything to the power 0 is 1, even 0. `-x^2` is `-(x^2)`, `1/2*x` is half of `x`, and `x^2^3` is refused.
+- A name has ASCII letters, digits and `_`, or any printable characters beyond ASCII, and doesn't begin with a digit. Names are compared byte for byte.
+- Terms are printed with the highest degree first, and then in dictionary order.
+- An action needs a role for every operator, and the algebra's rules have to be the usual ones for those roles: `[D, x] = 1`, `[S, x] = step*S`, and every other pair commuting.
