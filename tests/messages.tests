@@ -1,0 +1,42 @@
+// What a user is told when something is refused.
+
+import noncommutative { Action, Algebra, Role }
+
+fn verdict(operators: [Str], rules: [Str]) -> Text {
+  _ = Algebra.new(operators, rules) catch e { return "{e}" }
+  "accepted"
+}
+
+test "the README's rules get the verdicts that it gives them" {
+  expect verdict(["n", "S"], ["S*n = (n + 1)*S"]) == "accepted"
+  expect verdict(["x", "y"], ["y*x = 2/3*x*y"]) == "accepted"
+  expect verdict(["a", "b"], ["a*b + b*a = 0"]) == "accepted"
+  expect verdict(["a†", "∂"], ["[∂, a†] = 0.1"]) == "accepted"
+  expect verdict(["x", "y"], ["[y, x] = x^2"]) == "accepted"
+  expect verdict(["x", "y"], ["[y, x] = y^2"]).contains("doesn't make terms simpler")
+  expect verdict(["y", "x"], ["[y, x] = y^2"]) == "accepted"
+}
+
+test "a refusal quotes the name or the rule" {
+  expect verdict(["J+"], []).starts_with(`"J+" isn't a name`)
+  expect verdict(["x", "x"], []) == "the operator x is listed twice"
+  expect verdict(["x"], ["x*x = 0"]).starts_with(`the rule "x*x = 0" doesn't swap two operators`)
+  expect verdict(["x"], ["[D, x] = 1"]).starts_with(`can't read the rule "[D, x] = 1": `)
+  expect verdict(["x"], ["[D, x] = 1"]).contains("there's no operator named D")
+  expect verdict(["x", "D"], ["[D, x] = 1", "[D, x] = 2"])
+    .starts_with(`the rule "[D, x] = 2" differs`)
+}
+
+fn role_verdict(roles: [(Str, Role)]) -> Text {
+  algebra = Algebra.new(["x", "D"], [])
+  _ = Action.new(algebra, roles) catch e { return "{e}" }
+  "accepted"
+}
+
+test "a refused role says what's wrong with it" {
+  expect role_verdict([("x", :variable)]) == "the operator D has no role"
+  expect role_verdict([("t", :variable)]) == "there's no operator named t"
+  expect role_verdict([("x", :derivative("D")), ("D", :derivative("x"))]) == "D isn't a variable"
+  expect role_verdict([("x", :variable), ("D", :derivative("x"))])
+    == `these roles need the rule "[D, x] = 1", which the algebra doesn't have`
+}
