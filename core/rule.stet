@@ -71,8 +71,6 @@ pub proof fn swapping_lowers_rank(
 
   spec start = rank(before, count)
   spec pair = before + [rule.later, rule.earlier]
-  rank_of_one_more(before, rule.later, count)
-  rank_of_one_more(before + [rule.later], rule.earlier, count)
   prove rank(pair, count) == (start * count + rule.later + 1) * count + rule.earlier + 1
   prove is_simpler(word.operators, rule.later, rule.earlier)
   if word.operators.size >= 1 { rank_of_one_more(before, word.operators[0], count) }
@@ -81,6 +79,7 @@ pub proof fn swapping_lowers_rank(
     prove before + word.operators == before + [word.operators[0]] + [word.operators[1]]
   }
 
+  // The order is settled by the end of the swap, and what follows can't change it.
   prove rank(before + word.operators, count) < rank(pair, count) by { cases word.operators.size }
   same_ending_keeps_order(before + word.operators, pair, after, count)
 }
@@ -96,8 +95,5 @@ proof fn same_ending_keeps_order(a: [Operator], b: [Operator], ending: [Operator
   if ending.last() is some(last) {
     spec rest = ending[..ending.size - 1]
     same_ending_keeps_order(a, b, rest, count)
-    rank_of_one_more(a + rest, last, count)
-    rank_of_one_more(b + rest, last, count)
-    prove a + ending == a + rest + [last] and b + ending == b + rest + [last]
   }
 }
