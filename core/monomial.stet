@@ -50,6 +50,9 @@ pub fn Monomial.exponent_of(self, operator: Operator) -> Size {
 // An exponent of 0 takes the operator out.
 pub fn Monomial.with_exponent(self, operator: Operator, exponent: Size) -> Monomial {
   claim result.exponent_of(operator) == exponent
+  claim every other: Operator {
+    other == operator or result.exponent_of(other) == @exponent_of(other)
+  }
 
   at = @powers.find_where(power => power.operator >= operator) else @powers.size
   is_there = at < @powers.size and @powers[at].operator == operator
@@ -63,7 +66,9 @@ pub fn Monomial.with_exponent(self, operator: Operator, exponent: Size) -> Monom
 pub fn Monomial.raised(self, operator: Operator, more: Size) -> Monomial {
   claim fails == (@exponent_of(operator) + more > 1 << 56)
   claim if succeeds {
-    result.exponent_of(operator) == @exponent_of(operator) + more
+    every other: Operator {
+      result.exponent_of(other) == @exponent_of(other) + if other == operator { more } else { 0 }
+    }
   }
 
   exponent = Size.of(@exponent_of(operator) + more) else fail ExponentTooLarge {}
