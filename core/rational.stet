@@ -1,10 +1,12 @@
 // Exact fractions of any size, which are the coefficients of every expression.
 
 import big { Integer }
+import ./gcd
 
 // It's always in lowest terms, so `==` compares values.
 pub type Rational { pub readonly numerator: Integer, pub readonly denominator: Integer }
   claim @denominator.value() > 0
+  claim gcd.gcd(@numerator.value(), @denominator.value()) == 1
 
 Rational is Equal
 
@@ -36,6 +38,7 @@ pub fn Rational.from_int(number: Int) -> Rational {
 pub fn Rational.from_integer(take number: Integer) -> Rational {
   claim result.top() == (old number).value() and result.bottom() == 1
 
+  proof gcd.coprime_if_mix_is_one(number.value(), 1, 0, 1)
   Rational { numerator: number, denominator: Integer.from_int(1) }
 }
 
@@ -70,6 +73,7 @@ pub fn Rational.is_negative(self) -> Bool { @numerator.negative }
 pub fn Rational.neg(self) -> Rational {
   claim result.top() == -@top() and result.bottom() == @bottom()
 
+  proof gcd.signs_are_ignored(@top(), @bottom())
   Rational { numerator: @numerator.neg(), denominator: @denominator }
 }
 
@@ -80,8 +84,24 @@ pub fn Rational.add(self, other: Rational) -> Rational {
     return Rational.from_integer(@numerator.add(other.numerator))
   }
 
-  top = @numerator.mul(other.denominator).add(other.numerator.mul(@denominator))
-  in_lowest_terms(top, @denominator.mul(other.denominator))
+  // Only what the denominators share can cancel, and a gcd with that is quicker than one with both.
+  (common, own, others) = gcd.cancel(@denominator, other.denominator)
+  top = @numerator.mul(others).add(other.numerator.mul(own))
+  spec common_value = common.value()
+  cancelled = in_lowest_terms(top, common)
+  proof gcd.sum_is_in_lowest_terms(
+    @top(),
+    other.top(),
+    common_value,
+    own.value(),
+    others.value(),
+    cancelled.top(),
+    cancelled.bottom(),
+  )
+  Rational {
+    numerator: cancelled.numerator,
+    denominator: cancelled.denominator.mul(own).mul(others),
+  }
 }
 
 pub fn Rational.sub(self, other: Rational) -> Rational {
@@ -93,7 +113,27 @@ pub fn Rational.sub(self, other: Rational) -> Rational {
 pub fn Rational.mul(self, other: Rational) -> Rational {
   claim result.is_ratio(@top() * other.top(), @bottom() * other.bottom())
 
-  in_lowest_terms(@numerator.mul(other.numerator), @denominator.mul(other.denominator))
+  if @is_whole() and other.is_whole() {
+    return Rational.from_integer(@numerator.mul(other.numerator))
+  }
+
+  // Cancelling crosswise first keeps the gcds small.
+  a = in_lowest_terms(copy @numerator, other.denominator)
+  b = in_lowest_terms(other.numerator, copy @denominator)
+  proof gcd.product_is_in_lowest_terms(
+    @top(),
+    @bottom(),
+    other.top(),
+    other.bottom(),
+    a.top(),
+    a.bottom(),
+    b.top(),
+    b.bottom(),
+  )
+  Rational {
+    numerator: a.numerator.mul(b.numerator),
+    denominator: a.denominator.mul(b.denominator),
+  }
 }
 
 // Returns none if the divisor is 0.
@@ -118,6 +158,7 @@ pub fn Rational.pow(self, exponent: Size) -> Rational {
   claim result.top() == big.power(@top(), exponent)
   claim result.bottom() == big.power(@bottom(), exponent)
 
+  proof gcd.powers_stay_coprime(@top(), @bottom(), exponent)
   Rational { numerator: @numerator.pow(exponent), denominator: @denominator.pow(exponent) }
 }
 
@@ -125,16 +166,18 @@ fn in_lowest_terms(take top: Integer, take bottom: Integer) -> Rational {
   proved require bottom.value() > 0
   claim result.is_ratio((old top).value(), (old bottom).value())
 
-  if bottom.to_int() == 1 { return Rational { numerator: top, denominator: bottom } }
-  common = top.magnitude.gcd(bottom.magnitude).to_integer()
-  Rational { numerator: divide_exactly(top, common), denominator: divide_exactly(bottom, common) }
+  if bottom.to_int() == 1 { return Rational.from_integer(top) }
+  (_, numerator, denominator) = gcd.cancel(top, bottom)
+  Rational { numerator, denominator }
 }
 
-// The library's gcd isn't proved, so this checks that what it found is a divisor.
-fn divide_exactly(number: Integer, divisor: Integer) -> Integer {
-  claim result.value() * divisor.value() == number.value() and divisor.value() != 0
+// `==` is true of two numbers exactly when they have the same value.
+pub proof fn equal_by_value(a: Rational, b: Rational) {
+  claim (a == b) == a.is_ratio(b.top(), b.bottom())
 
-  division = number.div_rem_truncated(divisor) else panic("a common divisor isn't 0")
-  if not division.remainder.is_zero() { panic("a common divisor leaves no remainder") }
-  division.quotient
+  a.numerator.equals_by_value(b.numerator)
+  a.denominator.equals_by_value(b.denominator)
+  if a.is_ratio(b.top(), b.bottom()) {
+    gcd.lowest_terms_are_unique(a.top(), a.bottom(), b.top(), b.bottom())
+  }
 }

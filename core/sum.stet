@@ -45,6 +45,12 @@ pub fn Sum.add_term(edit self, take coefficient: Rational, product: P) {
   }
 
   total = if @terms.get(product) is some(present) { present.add(coefficient) } else { coefficient }
+  spec was = @coefficient(product)
+  prove total.is_sum(was, old coefficient)
+  prove if total.top() == 0 {
+    was.top() * (old coefficient).bottom() + (old coefficient).top() * was.bottom() == 0
+  }
+
   if total.is_zero() { @terms.swap_remove(product) } else { @terms[product] = total }
 }
 
