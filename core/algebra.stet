@@ -2,6 +2,7 @@
 
 import scan { ParseError }
 import ./conflicts { Conflict }
+import ./fraction { Fraction, whole }
 import ./monomial { ExponentTooLarge, Monomial, in_display_order }
 import ./multiplier { Multiplier, Standard }
 import ./notation
@@ -79,13 +80,17 @@ internal fn Algebra.check_owns(self, expression: Expression) {
   if expression.algebra != self { fail DifferentAlgebras {} }
 }
 
+// Whether this is `factor*other`.
+spec fn Expression.is_multiple(self, factor: Fraction, other: Expression) -> Bool {
+  identical(@algebra, other.algebra) and every monomial: Monomial {
+    @sum.amount(monomial) == factor.times(other.sum.amount(monomial))
+  }
+}
+
 pub fn Expression.add(self, other: Expression) -> Expression fails DifferentAlgebras {
   claim fails == (other.algebra != @algebra)
   claim if succeeds {
-    every monomial: Monomial {
-      result.sum.coefficient(monomial)
-        .is_sum(@sum.coefficient(monomial), other.sum.coefficient(monomial))
-    }
+    identical(result.algebra, @algebra) and result.sum.is_combination(@sum, whole(1), other.sum)
   }
 
   @algebra.check_owns(other)
@@ -95,12 +100,23 @@ pub fn Expression.add(self, other: Expression) -> Expression fails DifferentAlge
 }
 
 pub fn Expression.sub(self, other: Expression) -> Expression fails DifferentAlgebras {
+  claim fails == (other.algebra != @algebra)
+  claim if succeeds {
+    identical(result.algebra, @algebra) and result.sum.is_combination(@sum, whole(-1), other.sum)
+  }
+
   @add(other.neg())
 }
 
-pub fn Expression.neg(self) -> Expression { @scale(Rational.from_int(-1)) }
+pub fn Expression.neg(self) -> Expression {
+  claim result.is_multiple(whole(-1), self)
+
+  @scale(Rational.from_int(-1))
+}
 
 pub fn Expression.scale(self, factor: Rational) -> Expression {
+  claim result.is_multiple(factor.value(), self)
+
   @algebra.expression(@sum.scaled(factor))
 }
 

@@ -1,6 +1,7 @@
 // Exact fractions of any size, which are the coefficients of every expression.
 
 import big { Integer }
+import ./fraction { Fraction, whole }
 import ./gcd
 
 // It's always in lowest terms, so `==` compares values.
@@ -14,6 +15,12 @@ pub Rational is Shown {
   fn text(self) -> Text {
     if @is_whole() { "{@numerator}" } else { "{@numerator}/{@denominator}" }
   }
+}
+
+// The number, for claims that go on to work with it.
+internal spec fn Rational.value(self) -> Fraction {
+  opaque
+  fraction.ratio(@top(), @bottom())
 }
 
 // Whether this number is `top / bottom`.
@@ -31,6 +38,7 @@ pub spec fn Rational.bottom(self) -> Int { @denominator.value() }
 
 pub fn Rational.from_int(number: Int) -> Rational {
   claim result.top() == number and result.bottom() == 1
+  claim result.value() == whole(number)
 
   Rational.from_integer(Integer.from_int(number))
 }
@@ -45,19 +53,21 @@ pub fn Rational.from_integer(take number: Integer) -> Rational {
 // Returns none if the denominator is 0.
 pub fn Rational.fraction(numerator: Int, denominator: Int) -> Rational? {
   claim (result is none) == (denominator == 0)
-  claim if result is some(fraction) { fraction.is_ratio(numerator, denominator) }
+  claim if result is some(number) { number.is_ratio(numerator, denominator) }
 
   Rational.from_int(numerator).div(Rational.from_int(denominator))
 }
 
 pub fn Rational.is_zero(self) -> Bool {
   claim result == (@top() == 0)
+  claim result == (@value() == whole(0)) by { value_is_zero(self) }
 
   @numerator.is_zero()
 }
 
 pub fn Rational.is_one(self) -> Bool {
   claim result == (@top() == 1 and @bottom() == 1)
+  claim if result { @value() == whole(1) }
 
   @is_whole() and @numerator.to_int() == 1
 }
@@ -72,6 +82,9 @@ pub fn Rational.is_negative(self) -> Bool { @numerator.negative }
 
 pub fn Rational.neg(self) -> Rational {
   claim result.top() == -@top() and result.bottom() == @bottom()
+  claim result.value() == whole(-1).times(@value()) by {
+    fraction.product_of_ratios(-1, 1, @top(), @bottom())
+  }
 
   proof gcd.signs_are_ignored(@top(), @bottom())
   Rational { numerator: @numerator.neg(), denominator: @denominator }
@@ -79,6 +92,7 @@ pub fn Rational.neg(self) -> Rational {
 
 pub fn Rational.add(self, other: Rational) -> Rational {
   claim result.is_sum(self, other)
+  claim result.value() == @value().plus(other.value()) by { value_of_sum(result, self, other) }
 
   if @is_whole() and other.is_whole() {
     return Rational.from_integer(@numerator.add(other.numerator))
@@ -112,6 +126,7 @@ pub fn Rational.sub(self, other: Rational) -> Rational {
 
 pub fn Rational.mul(self, other: Rational) -> Rational {
   claim result.is_ratio(@top() * other.top(), @bottom() * other.bottom())
+  claim result.value() == @value().times(other.value()) by { value_of_product(result, self, other) }
 
   if @is_whole() and other.is_whole() {
     return Rational.from_integer(@numerator.mul(other.numerator))
@@ -157,6 +172,9 @@ pub fn Rational.div(self, divisor: Rational) -> Rational? {
 pub fn Rational.pow(self, exponent: Size) -> Rational {
   claim result.top() == big.power(@top(), exponent)
   claim result.bottom() == big.power(@bottom(), exponent)
+  claim result.value() == @value().power(exponent) by {
+    fraction.power_of_ratio(@top(), @bottom(), exponent)
+  }
 
   proof gcd.powers_stay_coprime(@top(), @bottom(), exponent)
   Rational { numerator: @numerator.pow(exponent), denominator: @denominator.pow(exponent) }
@@ -174,10 +192,39 @@ fn in_lowest_terms(take top: Integer, take bottom: Integer) -> Rational {
 // `==` is true of two numbers exactly when they have the same value.
 pub proof fn equal_by_value(a: Rational, b: Rational) {
   claim (a == b) == a.is_ratio(b.top(), b.bottom())
+  claim (a == b) == (a.value() == b.value())
 
+  fraction.same_ratio(a.top(), a.bottom(), b.top(), b.bottom())
   a.numerator.equals_by_value(b.numerator)
   a.denominator.equals_by_value(b.denominator)
   if a.is_ratio(b.top(), b.bottom()) {
     gcd.lowest_terms_are_unique(a.top(), a.bottom(), b.top(), b.bottom())
   }
+}
+
+pub proof fn value_is_zero(number: Rational) {
+  claim (number.value() == whole(0)) == (number.top() == 0)
+
+  fraction.same_ratio(number.top(), number.bottom(), 0, 1)
+}
+
+proof fn value_of_sum(sum: Rational, a: Rational, b: Rational) {
+  require sum.is_sum(a, b)
+  claim sum.value() == a.value().plus(b.value())
+
+  fraction.sum_of_ratios(a.top(), a.bottom(), b.top(), b.bottom())
+  fraction.same_ratio(
+    sum.top(),
+    sum.bottom(),
+    a.top() * b.bottom() + b.top() * a.bottom(),
+    a.bottom() * b.bottom(),
+  )
+}
+
+proof fn value_of_product(product: Rational, a: Rational, b: Rational) {
+  require product.is_ratio(a.top() * b.top(), a.bottom() * b.bottom())
+  claim product.value() == a.value().times(b.value())
+
+  fraction.product_of_ratios(a.top(), a.bottom(), b.top(), b.bottom())
+  fraction.same_ratio(product.top(), product.bottom(), a.top() * b.top(), a.bottom() * b.bottom())
 }

@@ -1,5 +1,6 @@
 // Sums of terms, each a coefficient times a product. The caller says how products multiply.
 
+import ./fraction { Fraction, whole }
 import ./product { Operator, Product }
 import ./rational { Rational }
 
@@ -10,9 +11,25 @@ pub type Sum<P: Key + Copy + Owned> { pub readonly terms: Map<P, Rational> }
 
 pub type Multiply<P: Product, E> = fn(Sum<P>, Sum<P>) -> Sum<P> fails E
 
+// A product's coefficient, which is 0 if it isn't there.
+pub spec fn Sum.amount(self, product: P) -> Fraction {
+  if @terms.get(product) is some(coefficient) { coefficient.value() } else { whole(0) }
+}
+
+// Whether this is `start + factor*other`.
+pub spec fn Sum.is_combination(self, start: Sum<P>, factor: Fraction, other: Sum<P>) -> Bool {
+  every product: P {
+    @amount(product) == start.amount(product).plus(factor.times(other.amount(product)))
+  }
+}
+
 pub fn Sum.zero() -> Sum<P> { Sum { terms: Map() } }
 
 pub fn Sum.term(take coefficient: Rational, product: P) -> Sum<P> {
+  claim every each: P {
+    result.amount(each) == if each == product { coefficient.value() } else { whole(0) }
+  }
+
   var sum = Sum<P>.zero()
   sum.add_term(coefficient, product)
   sum
@@ -34,39 +51,42 @@ pub fn Sum.is_zero(self) -> Bool { @terms.is_empty() }
 
 // Returns 0 for a product that isn't there.
 pub fn Sum.coefficient(self, product: P) -> Rational {
+  claim result.value() == @amount(product)
+
   @terms.get(product) else Rational.from_int(0)
 }
 
 pub fn Sum.add_term(edit self, take coefficient: Rational, product: P) {
   // The product's coefficient grows by exactly that much, and no other changes.
-  claim @coefficient(product).is_sum((old self).coefficient(product), old coefficient)
+  claim @amount(product) == (old self).amount(product).plus(coefficient.value())
   claim every other: P {
-    other == product or @terms.get(other) == (old @terms).get(other)
+    other == product or identical(@terms.get(other), (old @terms).get(other))
   }
 
   total = if @terms.get(product) is some(present) { present.add(coefficient) } else { coefficient }
-  spec was = @coefficient(product)
-  prove total.is_sum(was, old coefficient)
-  prove if total.top() == 0 {
-    was.top() * (old coefficient).bottom() + (old coefficient).top() * was.bottom() == 0
-  }
-
+  prove total.value() == @amount(product).plus((old coefficient).value())
   if total.is_zero() { @terms.swap_remove(product) } else { @terms[product] = total }
 }
 
-pub fn Sum.add(edit self, other: Sum<P>) {
-  claim every product: P {
-    @coefficient(product).is_sum((old self).coefficient(product), other.coefficient(product))
+// Whether this is `start + factor*other`, but for the terms of `other` that are still in `rest`.
+spec fn Sum.is_partly_combined(
+  self,
+  start: Sum<P>,
+  factor: Fraction,
+  other: Sum<P>,
+  rest: SpecMap<P, Rational>,
+) -> Bool {
+  every product: P {
+    @amount(product) == start.amount(product)
+      .plus(if rest.has(product) { whole(0) } else { factor.times(other.amount(product)) })
   }
+}
+
+pub fn Sum.add(edit self, other: Sum<P>) {
+  claim @is_combination(old self, whole(1), other)
 
   for product, coefficient in other.terms {
-    invariant every each: P {
-      if _rest.has(each) or not other.terms.has(each) {
-        @terms.get(each) == (old @terms).get(each)
-      } else {
-        @coefficient(each).is_sum((old self).coefficient(each), other.coefficient(each))
-      }
-    }
+    invariant @is_partly_combined(old self, whole(1), other, _rest)
 
     @add_term(coefficient, product)
   }
@@ -74,18 +94,49 @@ pub fn Sum.add(edit self, other: Sum<P>) {
 
 // Adds `factor` times another sum.
 pub fn Sum.add_multiple(edit self, factor: Rational, other: Sum<P>) {
+  claim @is_combination(old self, factor.value(), other)
+
   if factor.is_one() { return @add(other) }
-  for product, coefficient in other.terms { @add_term(factor.mul(coefficient), product) }
+  for product, coefficient in other.terms {
+    invariant @is_partly_combined(old self, factor.value(), other, _rest)
+
+    @add_term(factor.mul(coefficient), product)
+  }
 }
 
 pub fn Sum.subtract(edit self, other: Sum<P>) {
-  for product, coefficient in other.terms { @add_term(coefficient.neg(), product) }
+  claim @is_combination(old self, whole(-1), other)
+
+  for product, coefficient in other.terms {
+    invariant @is_partly_combined(old self, whole(-1), other, _rest)
+
+    @add_term(coefficient.neg(), product)
+  }
 }
 
 pub fn Sum.scaled(self, factor: Rational) -> Sum<P> {
+  claim every product: P {
+    result.amount(product) == factor.value().times(@amount(product))
+  }
+
   var scaled = Sum<P>.zero()
   scaled.add_multiple(factor, self)
   scaled
+}
+
+// `==` is true of two sums exactly when each product has the same coefficient in both.
+pub proof fn equal_by_amounts<P: Key + Copy + Owned>(a: Sum<P>, b: Sum<P>) {
+  claim (a == b) == every product: P { a.amount(product) == b.amount(product) }
+
+  prove every product: P {
+    (a.amount(product) == b.amount(product)) == (a.terms.get(product) == b.terms.get(product))
+  } by {
+    if a.terms.get(product) is some(x) { rational.value_is_zero(x) }
+    if b.terms.get(product) is some(y) { rational.value_is_zero(y) }
+    if a.terms.get(product) is some(x) and b.terms.get(product) is some(y) {
+      rational.equal_by_value(x, y)
+    }
+  }
 }
 
 // Anything to the power 0 is 1.
