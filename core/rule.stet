@@ -1,5 +1,6 @@
 // One swapping rule, which can only exist if it makes terms simpler.
 
+import ./pieces { Piece }
 import ./product { Operator }
 import ./rational { Rational }
 import ./sum { Sum }
@@ -19,6 +20,12 @@ pub spec fn is_simpler(operators: [Operator], later: Operator, earlier: Operator
   operators.size < 2
     or (operators.size == 2
       and (operators[0] < later or (operators[0] == later and operators[1] < earlier)))
+}
+
+// The replacement, for claims.
+pub spec fn Rule.pieces(self) -> [Piece] {
+  @replacement.terms.entry_list()
+    .map(entry => Piece { coefficient: entry.value.value(), word: entry.key.operators })
 }
 
 // Returns none if some term of the replacement isn't simpler than the pair.
@@ -43,57 +50,9 @@ pub fn Rule.new(later: Operator, earlier: Operator, replacement: Sum<Word>) -> R
 
 // Returns q if the rule is later*earlier = q*earlier*later, with nothing else left behind.
 pub fn Rule.factor(self) -> Rational? {
+  claim (result is not none) == (@pieces().size == 1 and @pieces()[0].word == [@earlier, @later])
+  claim if result is some(factor) { @pieces()[0].coefficient == factor.value() }
+
   if @replacement.terms.size != 1 { return none }
   try @replacement.terms.get(Word { operators: [@earlier, @later] })
-}
-
-// A product's place in the list of all products of `count` operators, from the simplest up.
-pub spec fn rank(operators: [Operator], count: Size) -> Int {
-  claim result >= 0
-
-  last = operators.last() else return 0
-  rank(operators[..operators.size - 1], count) * count + last + 1
-}
-
-// Swapping can't go on forever. Wherever in a product a rule is used, each term that it leaves has
-// a lower rank, and no rank is below 0.
-pub proof fn swapping_lowers_rank(
-  rule: Rule,
-  word: Word,
-  before: [Operator],
-  after: [Operator],
-  count: Size,
-) {
-  require rule.replacement.terms.has(word)
-  require rule.later < count, every operator in word.operators { operator < count }
-  claim rank(before + word.operators + after, count)
-    < rank(before + [rule.later, rule.earlier] + after, count)
-
-  spec start = rank(before, count)
-  spec pair = before + [rule.later, rule.earlier]
-  prove rank(pair, count) == (start * count + rule.later + 1) * count + rule.earlier + 1
-  prove is_simpler(word.operators, rule.later, rule.earlier)
-  if word.operators.size >= 1 { rank_of_one_more(before, word.operators[0], count) }
-  if word.operators.size == 2 {
-    rank_of_one_more(before + [word.operators[0]], word.operators[1], count)
-    prove before + word.operators == before + [word.operators[0]] + [word.operators[1]]
-  }
-
-  // The order is settled by the end of the swap, and what follows can't change it.
-  prove rank(before + word.operators, count) < rank(pair, count) by { cases word.operators.size }
-  same_ending_keeps_order(before + word.operators, pair, after, count)
-}
-
-proof fn rank_of_one_more(operators: [Operator], last: Operator, count: Size) {
-  claim rank(operators + [last], count) == rank(operators, count) * count + last + 1
-}
-
-proof fn same_ending_keeps_order(a: [Operator], b: [Operator], ending: [Operator], count: Size) {
-  require count > 0, rank(a, count) < rank(b, count)
-  claim rank(a + ending, count) < rank(b + ending, count)
-
-  if ending.last() is some(last) {
-    spec rest = ending[..ending.size - 1]
-    same_ending_keeps_order(a, b, rest, count)
-  }
 }

@@ -1,0 +1,242 @@
+// How totals of pieces add, scale and regroup.
+
+part of pieces
+
+pub proof fn total_of_one(piece: Piece, f: fn([Operator]) -> Fraction) {
+  claim total([piece], f) == piece.coefficient.times(f(piece.word))
+}
+
+pub proof fn total_of_join(a: [Piece], b: [Piece], f: fn([Operator]) -> Fraction) {
+  decreases b.size
+  claim total(a + b, f) == total(a, f).plus(total(b, f))
+
+  if b.last() is some(last) {
+    spec rest = b[..b.size - 1]
+    total_of_join(a, rest, f)
+    prove (a + b)[..(a + b).size - 1] == a + rest
+    plus_associates(total(a, f), total(rest, f), last.coefficient.times(f(last.word)))
+  }
+}
+
+pub proof fn total_of_scaled(factor: Fraction, pieces: [Piece], f: fn([Operator]) -> Fraction) {
+  decreases pieces.size
+  claim total(scaled(factor, pieces), f) == factor.times(total(pieces, f))
+
+  if pieces.last() is some(last) {
+    spec rest = pieces[..pieces.size - 1]
+    total_of_scaled(factor, rest, f)
+    prove scaled(factor, pieces)[..rest.size] == scaled(factor, rest)
+    times_associates(factor, last.coefficient, f(last.word))
+    times_distributes(factor, total(rest, f), last.coefficient.times(f(last.word)))
+  }
+}
+
+pub proof fn total_of_substituted(
+  pieces: [Piece],
+  g: fn([Operator]) -> [Piece],
+  f: fn([Operator]) -> Fraction,
+) {
+  decreases pieces.size
+  claim total(substituted(pieces, g), f) == total(pieces, word => total(g(word), f))
+
+  if pieces.last() is some(last) {
+    spec rest = pieces[..pieces.size - 1]
+    spec ending = scaled(last.coefficient, g(last.word))
+    total_of_substituted(rest, g, f)
+    prove substituted(pieces, g) == substituted(rest, g) + ending
+    total_of_join(substituted(rest, g), ending, f)
+    total_of_scaled(last.coefficient, g(last.word), f)
+  }
+}
+
+pub proof fn collected_in_substituted(
+  pieces: [Piece],
+  g: fn([Operator]) -> [Piece],
+  target: [Operator],
+) {
+  claim collected(substituted(pieces, g), target)
+    == total(pieces, word => collected(g(word), target))
+
+  total_of_substituted(pieces, g, word => if word == target { whole(1) } else { whole(0) })
+  same_worths(
+    pieces,
+    word => collected(g(word), target),
+    outer => total(g(outer), word => if word == target { whole(1) } else { whole(0) }),
+  )
+}
+
+pub proof fn holds_when_substituted(
+  pieces: [Piece],
+  g: fn([Operator]) -> [Piece],
+  holds: fn([Operator]) -> Bool,
+) {
+  require every piece in pieces {
+    every inner in g(piece.word) { holds(inner.word) }
+  }
+
+  decreases pieces.size
+  claim every piece in substituted(pieces, g) { holds(piece.word) }
+
+  if pieces.last() is some(last) {
+    spec rest = pieces[..pieces.size - 1]
+    holds_when_substituted(rest, g, holds)
+    prove substituted(pieces, g) == substituted(rest, g) + scaled(last.coefficient, g(last.word))
+  }
+}
+
+pub proof fn same_worths(
+  pieces: [Piece],
+  f: fn([Operator]) -> Fraction,
+  g: fn([Operator]) -> Fraction,
+) {
+  require every piece in pieces { f(piece.word) == g(piece.word) }
+  decreases pieces.size
+  claim total(pieces, f) == total(pieces, g)
+
+  if pieces.size > 0 { same_worths(pieces[..pieces.size - 1], f, g) }
+}
+
+// (a + k*b) + (c + k*d) is (a + c) + k*(b + d).
+pub proof fn combinations_add(a: Fraction, b: Fraction, c: Fraction, d: Fraction, k: Fraction) {
+  claim a.plus(k.times(b)).plus(c.plus(k.times(d))) == a.plus(c).plus(k.times(b.plus(d)))
+
+  times_distributes(k, b, d)
+  plus_associates(a, k.times(b), c.plus(k.times(d)))
+  plus_associates(k.times(b), c, k.times(d))
+  plus_commutes(k.times(b), c)
+  plus_associates(c, k.times(b), k.times(d))
+  plus_associates(a, c, k.times(b).plus(k.times(d)))
+}
+
+// c*(a + k*b) is c*a + k*(c*b).
+pub proof fn combination_scales(c: Fraction, a: Fraction, b: Fraction, k: Fraction) {
+  claim c.times(a.plus(k.times(b))) == c.times(a).plus(k.times(c.times(b)))
+
+  times_distributes(c, a, k.times(b))
+  times_associates(c, k, b)
+  times_commutes(c, k)
+  times_associates(k, c, b)
+}
+
+pub proof fn combined_worths(
+  pieces: [Piece],
+  h: fn([Operator]) -> Fraction,
+  f: fn([Operator]) -> Fraction,
+  factor: Fraction,
+  g: fn([Operator]) -> Fraction,
+) {
+  require every piece in pieces {
+    h(piece.word) == f(piece.word).plus(factor.times(g(piece.word)))
+  }
+
+  decreases pieces.size
+  claim total(pieces, h) == total(pieces, f).plus(factor.times(total(pieces, g)))
+
+  if pieces.last() is some(last) {
+    spec rest = pieces[..pieces.size - 1]
+    spec c = last.coefficient
+    combined_worths(rest, h, f, factor, g)
+    combination_scales(c, f(last.word), g(last.word), factor)
+    combinations_add(
+      total(rest, f),
+      total(rest, g),
+      c.times(f(last.word)),
+      c.times(g(last.word)),
+      factor,
+    )
+  }
+}
+
+pub proof fn worthless(pieces: [Piece], f: fn([Operator]) -> Fraction) {
+  require every piece in pieces { f(piece.word) == whole(0) }
+  decreases pieces.size
+  claim total(pieces, f) == whole(0)
+
+  if pieces.size > 0 { worthless(pieces[..pieces.size - 1], f) }
+}
+
+// A sum over two lists can be taken in either order.
+pub proof fn totals_commute(a: [Piece], b: [Piece], f: fn([Operator], [Operator]) -> Fraction) {
+  decreases a.size
+  claim total(a, x => total(b, y => f(x, y))) == total(b, y => total(a, x => f(x, y)))
+
+  if a.last() is some(last) {
+    spec rest = a[..a.size - 1]
+    totals_commute(rest, b, f)
+    combined_worths(
+      b,
+      y => total(a, x => f(x, y)),
+      y => total(rest, x => f(x, y)),
+      last.coefficient,
+      y => f(last.word, y),
+    )
+  } else {
+    worthless(b, y => total(a, x => f(x, y)))
+  }
+}
+
+// Leaves out the pieces that have this product.
+spec fn others(pieces: [Piece], word: [Operator]) -> [Piece] {
+  claim result.size <= pieces.size
+  claim if pieces.last() is some(last) and last.word == word { result.size < pieces.size }
+
+  last = pieces.last() else return []
+  rest = others(pieces[..pieces.size - 1], word)
+  if last.word == word { rest } else { rest + [last] }
+}
+
+proof fn collect_one(pieces: [Piece], word: [Operator], f: fn([Operator]) -> Fraction) {
+  decreases pieces.size
+  claim total(pieces, f)
+    == total(others(pieces, word), f).plus(collected(pieces, word).times(f(word)))
+
+  if pieces.last() is some(last) {
+    spec rest = pieces[..pieces.size - 1]
+    spec kept = total(others(rest, word), f)
+    spec like = collected(rest, word).times(f(word))
+    spec worth = last.coefficient.times(f(last.word))
+    collect_one(rest, word, f)
+    plus_associates(kept, like, worth)
+    if last.word == word {
+      times_distributes(f(word), collected(rest, word), last.coefficient)
+    } else {
+      prove total(others(rest, word) + [last], f) == kept.plus(worth)
+      plus_commutes(like, worth)
+      plus_associates(kept, worth, like)
+    }
+  }
+}
+
+proof fn collected_in_others(pieces: [Piece], word: [Operator], target: [Operator]) {
+  decreases pieces.size
+  claim collected(others(pieces, word), target)
+    == if word == target { whole(0) } else { collected(pieces, target) }
+
+  if pieces.last() is some(last) {
+    spec rest = others(pieces[..pieces.size - 1], word)
+    collected_in_others(pieces[..pieces.size - 1], word, target)
+    prove (rest + [last])[..rest.size] == rest
+  }
+}
+
+// Only the collected coefficients matter to a total.
+pub proof fn same_when_collected(a: [Piece], b: [Piece], f: fn([Operator]) -> Fraction) {
+  require every target: Letters { collected(a, target.word) == collected(b, target.word) }
+  decreases a.size + b.size
+  claim total(a, f) == total(b, f)
+
+  if a.size + b.size > 0 {
+    spec word = if a.size > 0 { a[a.size - 1].word } else { b[b.size - 1].word }
+    prove every target: Letters {
+      collected(others(a, word), target.word) == collected(others(b, word), target.word)
+    } by {
+      collected_in_others(a, word, target.word)
+      collected_in_others(b, word, target.word)
+    }
+
+    same_when_collected(others(a, word), others(b, word), f)
+    prove collected(a, Letters { word }.word) == collected(b, Letters { word }.word)
+    collect_one(a, word, f)
+    collect_one(b, word, f)
+  }
+}

@@ -1,0 +1,250 @@
+// What follows from swapping the last pair first, whether or not the rules conflict.
+
+part of reordering
+
+pub proof fn total_is_share(
+  rules: Rules,
+  before: [Operator],
+  pieces: [Piece],
+  after: [Operator],
+  target: [Operator],
+  f: fn([Operator]) -> Fraction,
+) {
+  require every piece in pieces {
+    f(piece.word) == share(rules, before + piece.word + after, target)
+  }
+
+  claim total(pieces, f) == share_within(rules, before, pieces, after, target)
+
+  same_worths(pieces, f, word => share(rules, before + word + after, target))
+}
+
+pub proof fn swap_lowers_rank(
+  rules: Rules,
+  before: [Operator],
+  later: Operator,
+  earlier: Operator,
+  after: [Operator],
+) {
+  require earlier < later
+  claim every piece in replacement(rules, later, earlier) {
+    rank(before + piece.word + after) < rank(before + [later, earlier] + after)
+  } by {
+    swapping_lowers_rank(before, later, earlier, piece.word, after)
+  }
+}
+
+// A product that's out of order, cut around its last such pair.
+pub spec data Cut {
+  before: List<Operator>,
+  later: Operator,
+  earlier: Operator,
+  after: List<Operator>,
+}
+
+pub spec fn last_cut(word: [Operator]) -> Cut {
+  opaque
+
+  require not is_in_order(word)
+  claim word == result.before + [result.later, result.earlier] + result.after
+  claim result.earlier < result.later and is_in_order([result.earlier] + result.after)
+
+  at = last_disorder(word) else 0
+  Cut { before: word[..at], later: word[at], earlier: word[at + 1], after: word[at + 2..] }
+}
+
+pub proof fn already_in_order(rules: Rules, word: [Operator], target: [Operator]) {
+  require is_in_order(word)
+  claim reordered(rules, word) == [Piece { coefficient: whole(1), word }]
+  claim share(rules, word, target) == if word == target { whole(1) } else { whole(0) }
+
+  prove last_disorder(word) is none
+
+  unfold reordered(rules, word)
+  unfold share(rules, word, target)
+}
+
+proof fn reordered_by_last_swap(
+  rules: Rules,
+  before: [Operator],
+  later: Operator,
+  earlier: Operator,
+  after: [Operator],
+) {
+  require earlier < later, is_in_order([earlier] + after)
+  claim reordered(rules, before + [later, earlier] + after) == substituted(
+    replacement(rules, later, earlier),
+    word => reordered(rules, before + word + after),
+  )
+
+  spec word = before + [later, earlier] + after
+  prove word[before.size] == later and word[before.size + 1..] == [earlier] + after
+  prove last_disorder(word) == before.size
+  unfold reordered(rules, word)
+  swap_substitutes(rules, before, later, earlier, after, replacement(rules, later, earlier))
+}
+
+proof fn swap_substitutes(
+  rules: Rules,
+  before: [Operator],
+  later: Operator,
+  earlier: Operator,
+  after: [Operator],
+  pieces: [Piece],
+) {
+  require every piece in pieces { is_simpler(piece.word, later, earlier) }
+  decreases pieces.size
+  claim reordered_after_swap(rules, before + [later, earlier] + after, before.size, pieces)
+    == substituted(pieces, word => reordered(rules, before + word + after))
+
+  spec word = before + [later, earlier] + after
+  prove word[..before.size] == before and word[before.size + 2..] == after
+  unfold reordered_after_swap(rules, word, before.size, pieces)
+  if pieces.size > 0 {
+    swap_substitutes(rules, before, later, earlier, after, pieces[..pieces.size - 1])
+  }
+}
+
+pub proof fn total_by_last_swap(
+  rules: Rules,
+  before: [Operator],
+  later: Operator,
+  earlier: Operator,
+  after: [Operator],
+  f: fn([Operator]) -> Fraction,
+) {
+  require earlier < later, is_in_order([earlier] + after)
+  claim total(reordered(rules, before + [later, earlier] + after), f) == total(
+    replacement(rules, later, earlier),
+    word => total(reordered(rules, before + word + after), f),
+  )
+
+  reordered_by_last_swap(rules, before, later, earlier, after)
+  total_of_substituted(
+    replacement(rules, later, earlier),
+    word => reordered(rules, before + word + after),
+    f,
+  )
+}
+
+pub proof fn last_swap(
+  rules: Rules,
+  before: [Operator],
+  later: Operator,
+  earlier: Operator,
+  after: [Operator],
+  target: [Operator],
+) {
+  require earlier < later, is_in_order([earlier] + after)
+  claim share(rules, before + [later, earlier] + after, target)
+    == share_within(rules, before, replacement(rules, later, earlier), after, target)
+
+  spec swaps = replacement(rules, later, earlier)
+  reordered_by_last_swap(rules, before, later, earlier, after)
+  collected_in_substituted(swaps, word => reordered(rules, before + word + after), target)
+  total_is_share(
+    rules,
+    before,
+    swaps,
+    after,
+    target,
+    word => collected(reordered(rules, before + word + after), target),
+  )
+}
+
+// Reordering leaves only products that are in order, and simpler than one that wasn't.
+pub proof fn reordering_simplifies(rules: Rules, word: [Operator]) {
+  decreases rank(word)
+  claim every piece in reordered(rules, word) {
+    is_in_order(piece.word) and (rank(piece.word) < rank(word) or piece.word == word)
+  }
+
+  if is_in_order(word) {
+    already_in_order(rules, word, [])
+  } else {
+    spec cut = last_cut(word)
+    reordered_by_last_swap(rules, cut.before, cut.later, cut.earlier, cut.after)
+    swap_lowers_rank(rules, cut.before, cut.later, cut.earlier, cut.after)
+    prove every swapped in replacement(rules, cut.later, cut.earlier) {
+      every piece in reordered(rules, cut.before + swapped.word + cut.after) {
+        is_in_order(piece.word) and rank(piece.word) < rank(word)
+      }
+    } by {
+      reordering_simplifies(rules, cut.before + swapped.word + cut.after)
+    }
+
+    holds_when_substituted(
+      replacement(rules, cut.later, cut.earlier),
+      swapped => reordered(rules, cut.before + swapped + cut.after),
+      left => is_in_order(left) and rank(left) < rank(word),
+    )
+  }
+}
+
+// The end of a product can be reordered first, even if the rules conflict.
+pub proof fn ending_first(
+  rules: Rules,
+  before: [Operator],
+  ending: [Operator],
+  target: [Operator],
+) {
+  decreases rank(ending)
+  claim share(rules, before + ending, target)
+    == share_within(rules, before, reordered(rules, ending), [], target)
+
+  total_is_share(
+    rules,
+    before,
+    reordered(rules, ending),
+    [],
+    target,
+    word => share(rules, before + word, target),
+  )
+  if is_in_order(ending) {
+    already_in_order(rules, ending, target)
+  } else {
+    spec cut = last_cut(ending)
+    spec swaps = replacement(rules, cut.later, cut.earlier)
+    prove before + ending == before + cut.before + [cut.later, cut.earlier] + cut.after
+    last_swap(rules, before + cut.before, cut.later, cut.earlier, cut.after, target)
+    total_by_last_swap(
+      rules,
+      cut.before,
+      cut.later,
+      cut.earlier,
+      cut.after,
+      word => share(rules, before + word, target),
+    )
+    swap_lowers_rank(rules, cut.before, cut.later, cut.earlier, cut.after)
+    prove every piece in swaps {
+      share(rules, before + cut.before + piece.word + cut.after, target) == total(
+        reordered(rules, cut.before + piece.word + cut.after),
+        word => share(rules, before + word, target),
+      )
+    } by {
+      spec swapped = cut.before + piece.word + cut.after
+      ending_first(rules, before, swapped, target)
+      prove before + swapped == before + cut.before + piece.word + cut.after
+      total_is_share(
+        rules,
+        before,
+        reordered(rules, swapped),
+        [],
+        target,
+        word => share(rules, before + word, target),
+      )
+    }
+
+    total_is_share(
+      rules,
+      before + cut.before,
+      swaps,
+      cut.after,
+      target,
+      swapped => total(
+        reordered(rules, cut.before + swapped + cut.after),
+        word => share(rules, before + word, target),
+      ),
+    )
+  }
+}
