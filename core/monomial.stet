@@ -1,8 +1,12 @@
 // Products of operators that are in the standard order, such as x^2*D.
 
+import ./pieces { Letters, Piece, collected, is_in_order, repeated, total }
+import ./fraction { Fraction, whole }
 import ./product { Operator, Product }
 import ./rational { Rational }
 import ./sum { Sum }
+
+part proofs/monomial
 
 // A Size is the largest power that `big` can raise a coefficient to.
 pub type Exponent = Size where it >= 1
@@ -24,6 +28,48 @@ pub Monomial is Product {
   fn one() -> Monomial { Monomial { powers: [] } }
 
   fn of(operator: Operator) -> Monomial { Monomial { powers: [Power { operator, exponent: 1 }] } }
+}
+
+// The powers written out, as x*x*D is for x^2*D.
+pub spec fn written_out(powers: [Power]) -> [Operator] {
+  opaque
+
+  claim result.size >= powers.size
+
+  first = powers.first() else return []
+  repeated(first.operator, first.exponent) + written_out(powers[1..])
+}
+
+pub spec fn Monomial.word(self) -> [Operator] { written_out(@powers) }
+
+// A sum's terms, written out.
+pub spec fn pieces_of(sum: Sum<Monomial>) -> [Piece] {
+  opaque
+
+  claim result.size == sum.terms.size
+
+  sum.terms.entry_list()
+    .map(entry => Piece { coefficient: entry.value.value(), word: entry.key.word() })
+}
+
+// The powers whose operators come after this one.
+pub spec fn Monomial.powers_after(self, operator: Operator) -> [Power] {
+  at = @place(operator)
+  if at < @powers.size and @powers[at].operator == operator {
+    @powers[at + 1..]
+  } else {
+    @powers[at..]
+  }
+}
+
+// How many of the powers come before an operator's place.
+pub spec fn Monomial.place(self, operator: Operator) -> Int {
+  opaque
+
+  claim 0 <= result <= @powers.size
+  claim every at, power in @powers { (power.operator < operator) == (at < result) }
+
+  @powers.find_where(power => power.operator >= operator) else @powers.size
 }
 
 pub data ExponentTooLarge {}
@@ -54,11 +100,18 @@ pub fn Monomial.with_exponent(self, operator: Operator, exponent: Size) -> Monom
     other == operator or result.exponent_of(other) == @exponent_of(other)
   }
 
+  claim result.word()
+    == written_out(@powers[..@place(operator)])
+      + repeated(operator, exponent)
+      + written_out(@powers_after(operator))
+
   at = @powers.find_where(power => power.operator >= operator) else @powers.size
   is_there = at < @powers.size and @powers[at].operator == operator
   var powers = copy @powers[..at]
   if exponent > 0 { powers.push(Power { operator, exponent }) }
   powers.extend(@powers[if is_there { at + 1 } else { at }..])
+  prove at == @place(operator)
+  proof written_around(@powers[..at], operator, exponent, @powers_after(operator), powers)
   Monomial { powers }
 }
 
@@ -71,6 +124,14 @@ pub fn Monomial.raised(self, operator: Operator, more: Size) -> Monomial {
     }
   }
 
+  claim if succeeds {
+    result.word()
+      == written_out(@powers[..@place(operator)])
+        + repeated(operator, more)
+        + written_out(@powers[@place(operator)..])
+  }
+
+  proof written_from_place(self, operator, @exponent_of(operator), more)
   exponent = Size.of(@exponent_of(operator) + more) else fail ExponentTooLarge {}
   @with_exponent(operator, exponent)
 }

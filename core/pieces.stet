@@ -14,6 +14,22 @@ pub spec data Piece { coefficient: Fraction, word: List<Operator> }
 // One product, of any length, for an `every` to go over.
 pub spec data Letters { word: List<Operator> }
 
+pub spec fn is_in_order(word: [Operator]) -> Bool {
+  every j in 0..word.size {
+    every i in 0..j { word[i] <= word[j] }
+  }
+}
+
+// An operator's power, written out.
+pub spec fn repeated(operator: Operator, count: Int) -> [Operator] {
+  opaque
+
+  claim result.size == max(count, 0)
+  claim every each in result { each == operator }
+
+  if count <= 0 { [] } else { repeated(operator, count - 1) + [operator] }
+}
+
 // What the sum comes to if each product is worth `f` of it.
 pub spec fn total(pieces: [Piece], f: fn([Operator]) -> Fraction) -> Fraction {
   last = pieces.last() else return whole(0)

@@ -3,8 +3,8 @@
 
 import ./fraction { Fraction, whole }
 import ./pieces {
-  Letters, Piece, collected, collected_in_substituted, holds_when_substituted, scaled, same_worths,
-  substituted, total, total_of_one, total_of_substituted,
+  Letters, Piece, collected, collected_in_substituted, holds_when_substituted, is_in_order, scaled,
+  same_worths, substituted, total, total_of_one, total_of_substituted,
 }
 import ./product { Operator }
 import ./rank { context_keeps_order, rank, swapping_lowers_rank }
@@ -12,12 +12,6 @@ import ./rule { is_simpler }
 import ./rules { Pair, Rules }
 
 part proofs/reordering
-
-pub spec fn is_in_order(word: [Operator]) -> Bool {
-  every j in 0..word.size {
-    every i in 0..j { word[i] <= word[j] }
-  }
-}
 
 // What later*earlier is replaced with. A pair that has no rule commutes.
 pub spec fn replacement(rules: Rules, later: Operator, earlier: Operator) -> [Piece] {

@@ -23,6 +23,14 @@ pub spec fn Sum.is_combination(self, start: Sum<P>, factor: Fraction, other: Sum
   }
 }
 
+// Whether this is `start + coefficient*product`.
+pub spec fn Sum.is_one_term_more(self, start: Sum<P>, coefficient: Fraction, product: P) -> Bool {
+  every each: P {
+    @amount(each)
+      == if each == product { start.amount(each).plus(coefficient) } else { start.amount(each) }
+  }
+}
+
 pub fn Sum.zero() -> Sum<P> { Sum { terms: Map() } }
 
 pub fn Sum.term(take coefficient: Rational, product: P) -> Sum<P> {
@@ -59,6 +67,7 @@ pub fn Sum.coefficient(self, product: P) -> Rational {
 pub fn Sum.add_term(edit self, take coefficient: Rational, product: P) {
   // The product's coefficient grows by exactly that much, and no other changes.
   claim @amount(product) == (old self).amount(product).plus(coefficient.value())
+  claim @is_one_term_more(old self, coefficient.value(), product)
   claim every other: P {
     other == product or identical(@terms.get(other), (old @terms).get(other))
   }

@@ -240,3 +240,68 @@ pub proof fn same_when_collected(a: [Piece], b: [Piece], f: fn([Operator]) -> Fr
     collect_one(b, word, f)
   }
 }
+
+pub proof fn collected_if_absent(pieces: [Piece], target: [Operator]) {
+  require every piece in pieces { piece.word != target }
+  claim collected(pieces, target) == whole(0)
+
+  worthless(pieces, word => if word == target { whole(1) } else { whole(0) })
+}
+
+pub proof fn collected_if_once(pieces: [Piece], at: Int) {
+  require 0 <= at < pieces.size
+  require every other, piece in pieces { other == at or piece.word != pieces[at].word }
+  decreases pieces.size
+  claim collected(pieces, pieces[at].word) == pieces[at].coefficient
+
+  spec rest = pieces[..pieces.size - 1]
+  if at == rest.size {
+    collected_if_absent(rest, pieces[at].word)
+  } else {
+    collected_if_once(rest, at)
+  }
+}
+
+pub proof fn combined_when_collected(
+  pieces: [Piece],
+  start: [Piece],
+  factor: Fraction,
+  other: [Piece],
+  f: fn([Operator]) -> Fraction,
+) {
+  require every target: Letters {
+    collected(pieces, target.word)
+      == collected(start, target.word).plus(factor.times(collected(other, target.word)))
+  }
+
+  claim total(pieces, f) == total(start, f).plus(factor.times(total(other, f)))
+
+  spec written = start + scaled(factor, other)
+  prove every target: Letters {
+    collected(pieces, target.word) == collected(written, target.word)
+  } by {
+    collected_in_combination(start, factor, other, target.word)
+  }
+
+  same_when_collected(pieces, written, f)
+  total_of_join(start, scaled(factor, other), f)
+  total_of_scaled(factor, other, f)
+}
+
+proof fn collected_in_combination(
+  start: [Piece],
+  factor: Fraction,
+  other: [Piece],
+  target: [Operator],
+) {
+  claim collected(start + scaled(factor, other), target)
+    == collected(start, target).plus(factor.times(collected(other, target)))
+
+  total_of_join(start, scaled(factor, other), word => if word == target {
+    whole(1)
+  } else {
+    whole(0)
+  })
+
+  total_of_scaled(factor, other, word => if word == target { whole(1) } else { whole(0) })
+}
