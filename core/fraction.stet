@@ -194,3 +194,25 @@ pub proof fn times_distributes(x: Fraction, y: Fraction, z: Fraction) {
   times_commutes(x, z)
   times_commutes(x, y.plus(z))
 }
+
+pub proof fn power_of_one(exponent: Int) {
+  decreases max(exponent, 0)
+  claim whole(1).power(exponent) == whole(1)
+
+  if exponent > 0 { power_of_one(exponent - 1) }
+}
+
+pub proof fn power_of_product(x: Fraction, y: Fraction, exponent: Int) {
+  decreases max(exponent, 0)
+  claim x.times(y).power(exponent) == x.power(exponent).times(y.power(exponent))
+
+  if exponent > 0 {
+    spec (xs, ys) = (x.power(exponent - 1), y.power(exponent - 1))
+    power_of_product(x, y, exponent - 1)
+    times_associates(x, y, xs.times(ys))
+    times_associates(y, xs, ys)
+    times_commutes(y, xs)
+    times_associates(xs, y, ys)
+    times_associates(x, xs, y.times(ys))
+  }
+}

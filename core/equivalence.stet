@@ -1,0 +1,50 @@
+// When two written sums have the same standard form, for claims.
+
+import ./fraction { Fraction, plus_associates, plus_commutes, times_associates, whole }
+import ./monomial { Monomial, pieces_of }
+import ./pieces {
+  Piece, collected, same_worths, substituted, total, total_of_join, total_of_substituted,
+}
+import ./product { Operator }
+import ./reordering { share, share_within, total_is_share }
+import ./rules { Rules }
+import ./sum { Sum }
+
+part proofs/equivalence
+
+// One way to look at a sum: put a product on its left, reorder it, and read one coefficient.
+pub spec data View { before: List<Operator>, target: List<Operator> }
+
+pub spec fn seen(rules: Rules, view: View, pieces: [Piece]) -> Fraction {
+  opaque
+  share_within(rules, view.before, pieces, [], view.target)
+}
+
+// Whether two sums reorder alike, whatever is put on their left.
+pub spec fn is_equivalent(rules: Rules, a: [Piece], b: [Piece]) -> Bool {
+  every view: View { seen(rules, view, a) == seen(rules, view, b) }
+}
+
+// Whether a sum of monomials is the standard form of a written sum.
+pub spec fn stands_for(rules: Rules, sum: Sum<Monomial>, pieces: [Piece]) -> Bool {
+  is_equivalent(rules, pieces_of(sum), pieces)
+}
+
+pub spec fn single(coefficient: Fraction, word: [Operator]) -> [Piece] {
+  [Piece { coefficient, word }]
+}
+
+// Returns before*(pieces)*after, multiplied out.
+pub spec fn surrounded(before: [Operator], pieces: [Piece], after: [Operator]) -> [Piece] {
+  opaque
+
+  claim result.size == pieces.size
+
+  pieces.map(piece => Piece { coefficient: piece.coefficient, word: before + piece.word + after })
+}
+
+// Returns (left)*(right), multiplied out with no swaps.
+pub spec fn multiplied_out(left: [Piece], right: [Piece]) -> [Piece] {
+  opaque
+  substituted(left, word => surrounded(word, right, []))
+}

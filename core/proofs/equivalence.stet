@@ -1,0 +1,211 @@
+// How a view sees sums that are built in each way.
+
+part of equivalence
+
+pub spec fn View.behind(self, word: [Operator]) -> View {
+  View { before: @before + word, target: @target }
+}
+
+pub proof fn seen_is_total(rules: Rules, view: View, pieces: [Piece]) {
+  claim seen(rules, view, pieces)
+    == total(pieces, word => share(rules, view.before + word, view.target))
+
+  total_is_share(
+    rules,
+    view.before,
+    pieces,
+    [],
+    view.target,
+    word => share(rules, view.before + word, view.target),
+  )
+}
+
+pub proof fn seen_in_nothing(rules: Rules, view: View, pieces: [Piece]) {
+  about seen(rules, view, pieces)
+  claim if pieces.size == 0 { seen(rules, view, pieces) == whole(0) }
+
+  seen_is_total(rules, view, pieces)
+}
+
+pub proof fn seen_in_single(rules: Rules, view: View, coefficient: Fraction, word: [Operator]) {
+  claim seen(rules, view, single(coefficient, word))
+    == coefficient.times(share(rules, view.before + word, view.target))
+
+  seen_is_total(rules, view, single(coefficient, word))
+}
+
+pub proof fn seen_in_join(rules: Rules, view: View, a: [Piece], b: [Piece]) {
+  claim seen(rules, view, a + b) == seen(rules, view, a).plus(seen(rules, view, b))
+
+  seen_is_total(rules, view, a)
+  seen_is_total(rules, view, b)
+  seen_is_total(rules, view, a + b)
+  total_of_join(a, b, word => share(rules, view.before + word, view.target))
+}
+
+pub proof fn total_of_surrounded(
+  before: [Operator],
+  pieces: [Piece],
+  after: [Operator],
+  f: fn([Operator]) -> Fraction,
+) {
+  decreases pieces.size
+  claim total(surrounded(before, pieces, after), f)
+    == total(pieces, word => f(before + word + after))
+
+  if pieces.size > 0 {
+    total_of_surrounded(before, pieces[..pieces.size - 1], after, f)
+    surrounded_step(before, pieces, after, pieces.size - 1)
+    prove pieces[..pieces.size] == pieces
+    prove surrounded(before, pieces, after)[..pieces.size - 1]
+      == surrounded(before, pieces[..pieces.size - 1], after)
+  }
+}
+
+pub proof fn surrounded_step(before: [Operator], pieces: [Piece], after: [Operator], at: Int) {
+  require 0 <= at < pieces.size
+  claim surrounded(before, pieces[..at + 1], after)
+    == surrounded(before, pieces[..at], after)
+      + single(pieces[at].coefficient, before + pieces[at].word + after)
+
+  unfold surrounded(before, pieces[..at + 1], after)
+  unfold surrounded(before, pieces[..at], after)
+}
+
+pub proof fn seen_in_surrounded(
+  rules: Rules,
+  view: View,
+  before: [Operator],
+  pieces: [Piece],
+  after: [Operator],
+) {
+  claim seen(rules, view, surrounded(before, pieces, after))
+    == share_within(rules, view.before + before, pieces, after, view.target)
+
+  seen_is_total(rules, view, surrounded(before, pieces, after))
+  total_of_surrounded(before, pieces, after, word => share(rules, view.before + word, view.target))
+  prove every piece in pieces {
+    view.before + (before + piece.word + after) == view.before + before + piece.word + after
+  }
+
+  total_is_share(
+    rules,
+    view.before + before,
+    pieces,
+    after,
+    view.target,
+    word => share(rules, view.before + (before + word + after), view.target),
+  )
+}
+
+pub proof fn seen_behind(rules: Rules, view: View, before: [Operator], pieces: [Piece]) {
+  claim seen(rules, view, surrounded(before, pieces, []))
+    == seen(rules, view.behind(before), pieces)
+
+  seen_in_surrounded(rules, view, before, pieces, [])
+  unfold seen(rules, view.behind(before), pieces)
+}
+
+pub proof fn seen_in_product(rules: Rules, view: View, left: [Piece], right: [Piece]) {
+  claim seen(rules, view, multiplied_out(left, right))
+    == total(left, word => seen(rules, view.behind(word), right))
+
+  unfold multiplied_out(left, right)
+  seen_is_total(rules, view, multiplied_out(left, right))
+  total_of_substituted(
+    left,
+    word => surrounded(word, right, []),
+    word => share(rules, view.before + word, view.target),
+  )
+  prove every piece in left {
+    total(surrounded(piece.word, right, []), word => share(rules, view.before + word, view.target))
+      == seen(rules, view.behind(piece.word), right)
+  } by {
+    seen_is_total(rules, view, surrounded(piece.word, right, []))
+    seen_behind(rules, view, piece.word, right)
+  }
+
+  same_worths(
+    left,
+    word => seen(rules, view.behind(word), right),
+    outer => total(
+      surrounded(outer, right, []),
+      word => share(rules, view.before + word, view.target),
+    ),
+  )
+}
+
+pub proof fn seen_in_combination(
+  rules: Rules,
+  view: View,
+  sum: Sum<Monomial>,
+  start: Sum<Monomial>,
+  factor: Fraction,
+  other: Sum<Monomial>,
+) {
+  require sum.is_combination(start, factor, other)
+  claim seen(rules, view, pieces_of(sum))
+    == seen(rules, view, pieces_of(start)).plus(factor.times(seen(rules, view, pieces_of(other))))
+
+  seen_is_total(rules, view, pieces_of(sum))
+  seen_is_total(rules, view, pieces_of(start))
+  seen_is_total(rules, view, pieces_of(other))
+  monomial.total_of_combination(
+    sum,
+    start,
+    factor,
+    other,
+    word => share(rules, view.before + word, view.target),
+  )
+}
+
+pub proof fn seen_with_term(
+  rules: Rules,
+  view: View,
+  sum: Sum<Monomial>,
+  start: Sum<Monomial>,
+  coefficient: Fraction,
+  term: Monomial,
+) {
+  require sum.is_one_term_more(start, coefficient, term)
+  claim seen(rules, view, pieces_of(sum)) == seen(rules, view, pieces_of(start))
+    .plus(coefficient.times(share(rules, view.before + term.word(), view.target)))
+
+  seen_is_total(rules, view, pieces_of(sum))
+  seen_is_total(rules, view, pieces_of(start))
+  monomial.total_with_term(
+    sum,
+    start,
+    coefficient,
+    term,
+    word => share(rules, view.before + word, view.target),
+  )
+}
+
+// Putting the same product on the left of both keeps two sums equivalent.
+pub proof fn equivalent_behind(rules: Rules, before: [Operator], a: [Piece], b: [Piece]) {
+  require is_equivalent(rules, a, b)
+  claim is_equivalent(rules, surrounded(before, a, []), surrounded(before, b, []))
+
+  prove every view: View {
+    seen(rules, view, surrounded(before, a, [])) == seen(rules, view, surrounded(before, b, []))
+  } by {
+    seen_behind(rules, view, before, a)
+    seen_behind(rules, view, before, b)
+  }
+}
+
+pub proof fn surrounded_twice(outer: [Operator], inner: [Operator], pieces: [Piece]) {
+  claim surrounded(outer, surrounded(inner, pieces, []), [])
+    == surrounded(outer + inner, pieces, [])
+
+  unfold surrounded(outer, surrounded(inner, pieces, []), [])
+  unfold surrounded(inner, pieces, [])
+  unfold surrounded(outer + inner, pieces, [])
+}
+
+pub proof fn surrounded_by_nothing(pieces: [Piece]) {
+  claim surrounded([], pieces, []) == pieces
+
+  unfold surrounded([], pieces, [])
+}
