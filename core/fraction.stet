@@ -216,3 +216,11 @@ pub proof fn power_of_product(x: Fraction, y: Fraction, exponent: Int) {
     times_associates(x, xs, y.times(ys))
   }
 }
+
+pub proof fn plus_in_either_order(x: Fraction, y: Fraction, z: Fraction) {
+  claim x.plus(y).plus(z) == x.plus(z).plus(y)
+
+  plus_associates(x, y, z)
+  plus_associates(x, z, y)
+  plus_commutes(y, z)
+}

@@ -5,19 +5,35 @@
 // the monomial's first operator, which asks for the same step on simpler products. Those answers
 // are remembered, since the same ones come up again and again.
 
-import ./monomial { Monomial, Power }
+import ./equivalence { View, is_equivalent, multiplied_out, seen, single, stands_for, surrounded }
+import ./fraction { Fraction, whole }
+import ./monomial {
+  Exponent, Monomial, Power, piece_of_term, pieces_of, word_is_in_order, written_from_powers,
+  written_join, written_one, written_out,
+}
+import ./pieces { Piece, is_in_order, repeated }
 import ./product { Operator }
 import ./rational { Rational }
-import ./rules { Rules }
+import ./reordering { replacement, share }
+import ./rules { Pair, Rules }
+import ./sliding { factor_of, factor_past, leaves_only_factor }
 import ./sum { Sum }
+
+part proofs/multiplier
 
 pub type Standard = Sum<Monomial>
 
-// The product operator*monomial.
-data Step { operator: Operator, monomial: Monomial }
+// The product operator*monomial, which is out of order.
+type Step { operator: Operator, monomial: Monomial }
+  claim @monomial.powers.size > 0 and @monomial.powers[0].operator < @operator
+
+spec fn Step.word(self) -> [Operator] { [@operator] + @monomial.word() }
 
 // It only ever applies the rules, so it can be used on rules that may still turn out to conflict.
 pub type Multiplier { rules: read Rules, known: Map<Step, Standard> }
+  // Each answer that's remembered is right.
+  claim every step, answer in @known { stands_for(@rules, answer, single(whole(1), step.word())) }
+  claim every method { identical(@rules, old @rules) }
 
 pub fn Multiplier.new(rules: Rules) -> Multiplier { Multiplier { rules, known: Map() } }
 
@@ -26,20 +42,41 @@ pub fn Multiplier.new(rules: Rules) -> Multiplier { Multiplier { rules, known: M
 data Partial { power: Power, product: Standard }
 
 pub fn Multiplier.multiply(edit self, left: Standard, right: Standard) -> Standard {
+  // The result is what multiplying out, and then swapping one pair at a time, would give.
+  claim if succeeds {
+    stands_for(@rules, result, multiplied_out(pieces_of(left), pieces_of(right)))
+  }
+
   // A monomial's powers go on from its end. Sorting by the ends brings together the monomials that
   // can share that work: x*D^3 and x^2*D^3 both need D^3*right, which is one more D than D^2*right.
   var terms =
     left.terms.map((monomial, coefficient) => (monomial.powers.reversed(), copy coefficient))
+  spec unsorted = terms
   terms.sort_with((a, b) => a.0 < b.0)
+  proof sorting_changes_nothing(@rules, left, unsorted, terms, right)
 
   var total = Standard.zero(), partials = List<Partial>()
-  for (powers, coefficient) in terms {
-    for depth, power in powers { @extend_partials(edit partials, depth, power, right) }
+  proof nothing_multiplied(@rules, total, pieces_in(terms), right)
+  for at, (powers, coefficient) in terms {
+    invariant identical(@rules, old @rules) and are_right(@rules, partials, right)
+    invariant stands_for(@rules, total, multiplied_out(pieces_in(terms)[..at], pieces_of(right)))
+
+    for depth, power in powers {
+      invariant identical(@rules, old @rules) and are_right(@rules, partials, right)
+      invariant depth <= partials.size
+        and every done in 0..depth { partials[done].power == powers[done] }
+
+      @extend_partials(edit partials, depth, power, right)
+    }
+
+    spec start = total
     if powers.is_empty() {
       total.add_multiple(coefficient, right)
     } else {
       total.add_multiple(coefficient, partials[powers.size - 1].product)
     }
+
+    proof term_multiplied(@rules, total, start, terms, at, partials, right)
   }
 
   total
@@ -54,6 +91,14 @@ fn Multiplier.extend_partials(
   power: Power,
   right: Standard,
 ) {
+  proved require depth <= partials.size and are_right(@rules, partials, right)
+  claim if succeeds {
+    are_right(@rules, partials, right)
+      and depth < partials.size
+      and partials[depth].power == power
+      and every done in 0..depth { partials[done].power == (old partials)[done].power }
+  }
+
   if partials.get(depth)?.power == power { return }
 
   product = if partials.get(depth) is some(lower) and lower.power.operator == power.operator {
@@ -64,6 +109,7 @@ fn Multiplier.extend_partials(
     @power_times(power.operator, power.exponent, right)
   }
 
+  proof partial_extended(@rules, partials, depth, Partial { power, product }, right)
   partials.truncate(depth)
   partials.push(Partial { power, product })
 }
@@ -72,17 +118,35 @@ fn Multiplier.extend_partials(
 fn Multiplier.power_times(
   edit self,
   operator: Operator,
-  exponent: Size,
+  exponent: Exponent,
   sum: Standard,
 ) -> Standard {
+  spec goal = power_of(operator, exponent, sum)
+  claim if succeeds { stands_for(@rules, result, goal) }
+
   var total = Standard.zero()
+  prove pieces_of(total) + goal == goal
   var unfinished = @advance(edit total, operator, exponent, sum)
   for remaining in reverse 1..exponent {
-    if unfinished.is_zero() { break }
+    invariant identical(@rules, old @rules)
+    invariant is_equivalent(
+      @rules,
+      pieces_of(total) + power_of(operator, remaining - 1, unfinished),
+      goal,
+    )
+
+    if unfinished.is_zero() {
+      prove power_of(operator, remaining, unfinished) == power_of(operator, 0, unfinished)
+      break
+    }
+
     unfinished = @advance(edit total, operator, remaining, unfinished)
   }
 
+  prove is_equivalent(@rules, pieces_of(total) + power_of(operator, 0, unfinished), goal)
+  spec start = total
   total.add(unfinished)
+  proof power_finished(@rules, total, start, operator, unfinished)
   total
 }
 
@@ -92,25 +156,76 @@ fn Multiplier.advance(
   edit self,
   edit total: Standard,
   operator: Operator,
-  exponent: Size,
+  exponent: Exponent,
   sum: Standard,
 ) -> Standard {
+  claim if succeeds {
+    is_equivalent(
+      @rules,
+      pieces_of(total) + power_of(operator, exponent - 1, result),
+      pieces_of(old total) + power_of(operator, exponent, sum),
+    )
+  }
+
   var unfinished = Standard.zero()
+  spec var done = 0
+  proof nothing_advanced(@rules, total, unfinished, operator, exponent, sum)
   for monomial, coefficient in sum.terms {
+    invariant identical(@rules, old @rules) and is_left(_rest, sum.terms, done)
+    invariant has_advanced(@rules, total, unfinished, old total, operator, exponent, sum, done)
+
+    proof piece_of_term(sum, done)
+    spec (was_total, was_unfinished) = (total, unfinished)
     if @can_slide(operator, monomial) {
       @add_slid(edit total, coefficient, operator, exponent, monomial)
+      proof advanced_by_sliding(
+        @rules,
+        total,
+        was_total,
+        unfinished,
+        old total,
+        operator,
+        exponent,
+        sum,
+        done,
+      )
     } else {
       step = Step { operator, monomial }
       if not @known.has(step) { @learn(step) }
       unfinished.add_multiple(coefficient, @known[step])
+      proof answer_added(
+        @rules,
+        unfinished,
+        was_unfinished,
+        coefficient.value(),
+        @known[step],
+        step.word(),
+      )
+      proof advanced_by_one(
+        @rules,
+        total,
+        unfinished,
+        was_unfinished,
+        old total,
+        operator,
+        exponent,
+        sum,
+        done,
+      )
     }
+
+    spec done += 1
   }
+
+  prove pieces_of(sum)[..done] == pieces_of(sum)
 
   unfinished
 }
 
 // Whether each swap on the operator's way to its place leaves only a factor.
 fn Multiplier.can_slide(self, operator: Operator, monomial: Monomial) -> Bool {
+  claim result == slides(@rules, operator, monomial)
+
   for power in monomial.powers {
     if power.operator >= operator { break }
     if @rules.get(operator, power.operator) is some(rule) and rule.factor() is none { return false }
@@ -128,15 +243,36 @@ fn Multiplier.add_slid(
   exponent: Size,
   monomial: Monomial,
 ) {
+  proved require slides(@rules, operator, monomial)
+  claim if succeeds {
+    has_gained(
+      @rules,
+      total,
+      old total,
+      coefficient.value(),
+      repeated(operator, exponent) + monomial.word(),
+    )
+  }
+
   var scaled = copy coefficient
-  for power in monomial.powers {
+  proof nothing_passed(@rules, operator, exponent, monomial)
+  for at, power in monomial.powers {
+    invariant at <= monomial.place(operator)
+    invariant scaled.value()
+      == coefficient.value().times(slide_factor(@rules, operator, exponent, monomial, at))
+
     if power.operator >= operator { break }
+    proof one_more_passed(@rules, coefficient.value(), operator, exponent, monomial, at)
     rule = @rules.get(operator, power.operator) else continue
     factor = rule.factor() else panic("the operator can slide")
     scaled = scaled.mul(factor.pow(power.exponent).pow(exponent))
   }
 
-  total.add_term(scaled, monomial.raised(operator, exponent))
+  prove scaled.value() == coefficient.value()
+    .times(slide_factor(@rules, operator, exponent, monomial, monomial.place(operator)))
+  raised = monomial.raised(operator, exponent)
+  total.add_term(scaled, raised)
+  proof slid(@rules, total, old total, coefficient.value(), operator, exponent, monomial, raised)
 }
 
 // Works out a step, and first all that it needs. A chain of those is as long as an exponent, which
@@ -160,8 +296,14 @@ fn Multiplier.learn(edit self, goal: Step) {
 // Swaps a step's operator with the monomial's first, and multiplies out what that leaves. The
 // result is incomplete if any step is added to `missing`.
 fn Multiplier.swap_first(self, step: Step, edit missing: List<Step>) -> Standard {
+  claim missing.size >= old missing.size
+  claim if succeeds and missing.size == old missing.size {
+    stands_for(@rules, result, single(whole(1), step.word()))
+  }
+
   first = step.monomial.powers[0]
   rest = step.monomial.with_exponent(first.operator, first.exponent - 1)
+  proof first_swap(@rules, step, rest)
   rule = @rules.get(step.operator, first.operator) else return @known_times(
     [first.operator, step.operator],
     Rational.from_int(1),
@@ -170,9 +312,24 @@ fn Multiplier.swap_first(self, step: Step, edit missing: List<Step>) -> Standard
   )
 
   var total = Standard.zero()
+  spec var done = 0
   for word, coefficient in rule.replacement.terms {
-    total.add(@known_times(word.operators, coefficient, rest, edit missing))
+    invariant is_left(_rest, rule.replacement.terms, done) and missing.size >= old missing.size
+    invariant if missing.size == old missing.size {
+      stands_for(@rules, total, surrounded([], rule.pieces()[..done], rest.word()))
+    }
+
+    product = @known_times(word.operators, coefficient, rest, edit missing)
+    spec start = total
+    total.add(product)
+    proof if missing.size == old missing.size {
+      replaced_one_more(@rules, total, start, product, rule.pieces(), done, rest.word())
+    }
+
+    spec done += 1
   }
+
+  prove rule.pieces()[..done] == replacement(@rules, step.operator, first.operator)
 
   total
 }
@@ -185,17 +342,65 @@ fn Multiplier.known_times(
   start: Monomial,
   edit missing: List<Step>,
 ) -> Standard {
+  claim missing.size >= old missing.size
+  claim if succeeds and missing.size == old missing.size {
+    stands_for(@rules, result, single(factor.value(), operators + start.word()))
+  }
+
   var product = Standard.term(factor, start)
-  for operator in reverse operators {
+  proof one_term(@rules, product, factor.value(), start)
+  for at, operator in reverse operators {
+    invariant missing.size >= old missing.size
+    invariant if missing.size == old missing.size {
+      stands_for(@rules, product, single(factor.value(), operators[at..] + start.word()))
+    }
+
     var next = Standard.zero()
+    spec var done = 0
+    spec missed = missing.size
     for monomial, coefficient in product.terms {
+      invariant is_left(_rest, product.terms, done) and missing.size >= missed
+      invariant if missing.size == missed {
+        stands_for(@rules, next, surrounded([operator], pieces_of(product)[..done], []))
+      }
+
+      proof piece_of_term(product, done)
+      spec was = next
       if @can_slide(operator, monomial) {
         @add_slid(edit next, coefficient, operator, 1, monomial)
       } else if @known.get(Step { operator, monomial }) is some(answer) {
         next.add_multiple(coefficient, answer)
+        proof answer_added(
+          @rules,
+          next,
+          was,
+          coefficient.value(),
+          answer,
+          [operator] + monomial.word(),
+        )
       } else {
         missing.push(Step { operator, monomial })
       }
+
+      prove repeated(operator, 1) == [operator]
+      proof if missing.size == missed {
+        put_on_one_more(@rules, next, was, operator, pieces_of(product), done)
+      }
+
+      spec done += 1
+    }
+
+    prove pieces_of(product)[..done] == pieces_of(product)
+    prove operators[at..] + start.word() == [operator] + (operators[at + 1..] + start.word())
+    proof if missing.size == old missing.size {
+      put_on_all(
+        @rules,
+        next,
+        operator,
+        product,
+        factor.value(),
+        operators[at + 1..] + start.word(),
+      )
     }
 
     product = next

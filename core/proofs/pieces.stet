@@ -305,3 +305,22 @@ proof fn collected_in_combination(
 
   total_of_scaled(factor, other, word => if word == target { whole(1) } else { whole(0) })
 }
+
+pub proof fn total_in_any_order(a: [Piece], b: [Piece], f: fn([Operator]) -> Fraction) {
+  require is_permutation(a, b)
+  decreases a.size
+  claim total(a, f) == total(b, f)
+
+  if a.last() is some(last) {
+    prove b.has(last)
+    spec at = b.find_where(piece => piece == last) else 0
+    spec (before, after) = (b[..at], b[at + 1..])
+    prove b == before + [last] + after
+    prove a == a[..a.size - 1] + [last]
+    total_in_any_order(a[..a.size - 1], before + after, f)
+    total_of_join(before, after, f)
+    total_of_join(before + [last], after, f)
+    total_of_join(before, [last], f)
+    fraction.plus_in_either_order(total(before, f), total([last], f), total(after, f))
+  }
+}

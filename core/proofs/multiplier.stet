@@ -1,0 +1,665 @@
+// Why each of the multiplier's steps keeps to what the rules say.
+
+part of multiplier
+
+// Whether a loop over a map has passed this many entries.
+spec fn is_left<K: Key>(rest: SpecMap<K, Rational>, all: Map<K, Rational>, done: Int) -> Bool {
+  0 <= done <= all.size and identical(rest.entry_list(), all.entry_list()[done..])
+}
+
+// Whether `sum` is `start + coefficient*word`.
+spec fn has_gained(
+  rules: Rules,
+  sum: Standard,
+  start: Standard,
+  coefficient: Fraction,
+  word: [Operator],
+) -> Bool {
+  opaque
+  every view: View {
+    seen(rules, view, pieces_of(sum))
+      == seen(rules, view, pieces_of(start)).plus(seen(rules, view, single(coefficient, word)))
+  }
+}
+
+// Returns operator^exponent * sum, multiplied out.
+spec fn power_of(operator: Operator, exponent: Int, sum: Standard) -> [Piece] {
+  surrounded(repeated(operator, exponent), pieces_of(sum), [])
+}
+
+proof fn answer_added(
+  rules: Rules,
+  sum: Standard,
+  start: Standard,
+  coefficient: Fraction,
+  answer: Standard,
+  word: [Operator],
+) {
+  require sum.is_combination(start, coefficient, answer),
+    stands_for(rules, answer, single(whole(1), word))
+  claim has_gained(rules, sum, start, coefficient, word)
+
+  prove every view: View {
+    seen(rules, view, pieces_of(sum))
+      == seen(rules, view, pieces_of(start)).plus(seen(rules, view, single(coefficient, word)))
+  } by {
+    equivalence.seen_in_combination(rules, view, sum, start, coefficient, answer)
+    equivalence.seen_in_single(rules, view, whole(1), word)
+    equivalence.seen_in_single(rules, view, coefficient, word)
+  }
+}
+
+// Sliding
+
+spec fn slides(rules: Rules, operator: Operator, monomial: Monomial) -> Bool {
+  every power in monomial.powers {
+    power.operator >= operator or leaves_only_factor(rules, operator, power.operator)
+  }
+}
+
+// The factor that's left when operator^exponent passes a monomial's first powers.
+spec fn slide_factor(
+  rules: Rules,
+  operator: Operator,
+  exponent: Int,
+  monomial: Monomial,
+  count: Int,
+) -> Fraction {
+  opaque
+
+  require 0 <= count <= monomial.powers.size
+
+  factor_past(rules, operator, written_out(monomial.powers[..count])).power(exponent)
+}
+
+proof fn nothing_passed(rules: Rules, operator: Operator, exponent: Int, monomial: Monomial) {
+  claim slide_factor(rules, operator, exponent, monomial, 0) == whole(1)
+
+  prove written_out(monomial.powers[..0]) == []
+  prove factor_past(rules, operator, []) == whole(1)
+
+  fraction.power_of_one(exponent)
+}
+
+proof fn one_more_passed(
+  rules: Rules,
+  coefficient: Fraction,
+  operator: Operator,
+  exponent: Int,
+  monomial: Monomial,
+  at: Int,
+) {
+  require 0 <= at < monomial.powers.size
+
+  spec power = monomial.powers[at]
+  spec so_far = slide_factor(rules, operator, exponent, monomial, at)
+  spec factor = factor_of(rules, operator, power.operator)
+  claim coefficient.times(slide_factor(rules, operator, exponent, monomial, at + 1))
+    == coefficient.times(so_far).times(factor.power(power.exponent).power(exponent))
+  claim if not rules.by_pair.has(Pair { later: operator, earlier: power.operator }) {
+    slide_factor(rules, operator, exponent, monomial, at + 1) == so_far
+  }
+
+  written_join(monomial.powers[..at], [power])
+  written_one(power)
+  prove monomial.powers[..at + 1] == monomial.powers[..at] + [power]
+  sliding.pass_power(
+    rules,
+    operator,
+    exponent,
+    written_out(monomial.powers[..at]),
+    power.operator,
+    power.exponent,
+  )
+  prove slide_factor(rules, operator, exponent, monomial, at + 1)
+    == so_far.times(factor.power(power.exponent).power(exponent))
+  fraction.times_associates(coefficient, so_far, factor.power(power.exponent).power(exponent))
+  fraction.power_of_one(power.exponent)
+  fraction.power_of_one(exponent)
+  unfold replacement(rules, operator, power.operator)
+}
+
+proof fn slid(
+  rules: Rules,
+  sum: Standard,
+  start: Standard,
+  coefficient: Fraction,
+  operator: Operator,
+  exponent: Int,
+  monomial: Monomial,
+  raised: Monomial,
+) {
+  spec place = monomial.place(operator)
+  spec passed = written_out(monomial.powers[..place])
+  spec rest = written_out(monomial.powers[place..])
+  spec factor = slide_factor(rules, operator, exponent, monomial, place)
+  spec word = repeated(operator, exponent) + monomial.word()
+
+  require slides(rules, operator, monomial)
+  require raised.word() == passed + repeated(operator, exponent) + rest
+  require sum.is_one_term_more(start, coefficient.times(factor), raised)
+
+  claim has_gained(rules, sum, start, coefficient, word)
+
+  written_join(monomial.powers[..place], monomial.powers[place..])
+  prove monomial.powers == monomial.powers[..place] + monomial.powers[place..]
+  word_is_in_order(monomial)
+  written_from_powers(
+    monomial.powers[..place],
+    other => other < operator and leaves_only_factor(rules, operator, other),
+  )
+  written_from_powers(monomial.powers[place..], other => other >= operator)
+  unfold slide_factor(rules, operator, exponent, monomial, place)
+  prove every view: View {
+    seen(rules, view, pieces_of(sum))
+      == seen(rules, view, pieces_of(start)).plus(seen(rules, view, single(coefficient, word)))
+  } by {
+    equivalence.seen_with_term(rules, view, sum, start, coefficient.times(factor), raised)
+    equivalence.seen_in_single(rules, view, coefficient, word)
+    sliding.slide(rules, view.before, operator, exponent, passed, rest, view.target)
+    prove view.before + word == view.before + repeated(operator, exponent) + passed + rest
+    prove view.before + raised.word() == view.before + passed + repeated(operator, exponent) + rest
+    fraction.times_associates(
+      coefficient,
+      factor,
+      share(rules, view.before + raised.word(), view.target),
+    )
+  }
+}
+
+// Learning a step
+
+proof fn first_swap(rules: Rules, step: Step, rest: Monomial) {
+  spec first = step.monomial.powers[0]
+  spec swaps = replacement(rules, step.operator, first.operator)
+
+  require rest.word()
+    == written_out(step.monomial.powers[..step.monomial.place(first.operator)])
+      + repeated(first.operator, first.exponent - 1)
+      + written_out(step.monomial.powers_after(first.operator))
+
+  claim step.word() == [step.operator, first.operator] + rest.word()
+  claim is_equivalent(rules, surrounded([], swaps, rest.word()), single(whole(1), step.word()))
+  claim if not rules.by_pair.has(Pair { later: step.operator, earlier: first.operator }) {
+    surrounded([], swaps, rest.word())
+      == single(whole(1), [first.operator, step.operator] + rest.word())
+  } by {
+    unfold replacement(rules, step.operator, first.operator)
+    unfold surrounded([], swaps, rest.word())
+  }
+
+  prove step.monomial.place(first.operator) == 0
+  prove written_out(step.monomial.powers[..0]) == []
+  prove repeated(first.operator, first.exponent)
+    == [first.operator] + repeated(first.operator, first.exponent - 1)
+  prove step.monomial.word() == [first.operator] + rest.word() by {
+    unfold written_out(step.monomial.powers)
+  }
+
+  word_is_in_order(step.monomial)
+  prove every view: View {
+    seen(rules, view, surrounded([], swaps, rest.word()))
+      == seen(rules, view, single(whole(1), step.word()))
+  } by {
+    equivalence.seen_in_surrounded(rules, view, [], swaps, rest.word())
+    equivalence.seen_in_single(rules, view, whole(1), step.word())
+    reordering.last_swap(
+      rules,
+      view.before,
+      step.operator,
+      first.operator,
+      rest.word(),
+      view.target,
+    )
+    prove view.before + step.word() == view.before + [step.operator, first.operator] + rest.word()
+  }
+}
+
+proof fn replaced_one_more(
+  rules: Rules,
+  sum: Standard,
+  start: Standard,
+  product: Standard,
+  pieces: [Piece],
+  done: Int,
+  after: [Operator],
+) {
+  require 0 <= done < pieces.size, sum.is_combination(start, whole(1), product)
+
+  spec next = single(pieces[done].coefficient, pieces[done].word + after)
+
+  require stands_for(rules, start, surrounded([], pieces[..done], after)),
+    stands_for(rules, product, next)
+
+  claim stands_for(rules, sum, surrounded([], pieces[..done + 1], after))
+
+  equivalence.surrounded_step([], pieces, after, done)
+  prove every view: View {
+    seen(rules, view, pieces_of(sum))
+      == seen(rules, view, surrounded([], pieces[..done], after) + next)
+  } by {
+    equivalence.seen_in_combination(rules, view, sum, start, whole(1), product)
+    equivalence.seen_in_join(rules, view, surrounded([], pieces[..done], after), next)
+  }
+}
+
+proof fn one_term(rules: Rules, sum: Standard, coefficient: Fraction, monomial: Monomial) {
+  require every each: Monomial {
+    sum.amount(each) == if each == monomial { coefficient } else { whole(0) }
+  }
+
+  claim stands_for(rules, sum, single(coefficient, monomial.word()))
+
+  prove every view: View {
+    seen(rules, view, pieces_of(sum)) == seen(rules, view, single(coefficient, monomial.word()))
+  } by {
+    equivalence.seen_with_term(rules, view, sum, Standard.zero(), coefficient, monomial)
+    equivalence.seen_in_single(rules, view, coefficient, monomial.word())
+  }
+}
+
+proof fn put_on_one_more(
+  rules: Rules,
+  sum: Standard,
+  start: Standard,
+  operator: Operator,
+  pieces: [Piece],
+  done: Int,
+) {
+  require 0 <= done < pieces.size
+
+  spec next = single(pieces[done].coefficient, [operator] + pieces[done].word)
+
+  require has_gained(rules, sum, start, pieces[done].coefficient, [operator] + pieces[done].word)
+  require stands_for(rules, start, surrounded([operator], pieces[..done], []))
+
+  claim stands_for(rules, sum, surrounded([operator], pieces[..done + 1], []))
+
+  equivalence.surrounded_step([operator], pieces, [], done)
+  unfold has_gained(rules, sum, start, pieces[done].coefficient, [operator] + pieces[done].word)
+  prove every view: View {
+    seen(rules, view, pieces_of(sum))
+      == seen(rules, view, surrounded([operator], pieces[..done], []) + next)
+  } by {
+    equivalence.seen_in_join(rules, view, surrounded([operator], pieces[..done], []), next)
+  }
+}
+
+proof fn put_on_all(
+  rules: Rules,
+  next: Standard,
+  operator: Operator,
+  product: Standard,
+  factor: Fraction,
+  word: [Operator],
+) {
+  require stands_for(rules, product, single(factor, word)),
+    stands_for(rules, next, surrounded([operator], pieces_of(product), []))
+  claim stands_for(rules, next, single(factor, [operator] + word))
+
+  equivalence.equivalent_behind(rules, [operator], pieces_of(product), single(factor, word))
+  prove surrounded([operator], single(factor, word), []) == single(factor, [operator] + word) by {
+    unfold surrounded([operator], single(factor, word), [])
+  }
+}
+
+// Putting on a power
+
+// Whether `advance` has dealt with the sum's first terms.
+spec fn has_advanced(
+  rules: Rules,
+  total: Standard,
+  unfinished: Standard,
+  start: Standard,
+  operator: Operator,
+  exponent: Int,
+  sum: Standard,
+  done: Int,
+) -> Bool {
+  require 0 <= done <= sum.terms.size
+
+  is_equivalent(
+    rules,
+    pieces_of(total) + power_of(operator, exponent - 1, unfinished),
+    pieces_of(start) + surrounded(repeated(operator, exponent), pieces_of(sum)[..done], []),
+  )
+}
+
+proof fn nothing_advanced(
+  rules: Rules,
+  total: Standard,
+  unfinished: Standard,
+  operator: Operator,
+  exponent: Int,
+  sum: Standard,
+) {
+  require unfinished.terms.size == 0
+  claim has_advanced(rules, total, unfinished, total, operator, exponent, sum, 0)
+
+  prove power_of(operator, exponent - 1, unfinished)
+    == surrounded(repeated(operator, exponent), pieces_of(sum)[..0], [])
+}
+
+proof fn advanced_by_sliding(
+  rules: Rules,
+  total: Standard,
+  was: Standard,
+  unfinished: Standard,
+  start: Standard,
+  operator: Operator,
+  exponent: Int,
+  sum: Standard,
+  done: Int,
+) {
+  require 0 <= done < sum.terms.size
+
+  spec power = repeated(operator, exponent)
+  spec piece = pieces_of(sum)[done]
+
+  require has_advanced(rules, was, unfinished, start, operator, exponent, sum, done)
+  require has_gained(rules, total, was, piece.coefficient, power + piece.word)
+
+  claim has_advanced(rules, total, unfinished, start, operator, exponent, sum, done + 1)
+
+  spec next = single(piece.coefficient, power + piece.word)
+  spec later = power_of(operator, exponent - 1, unfinished)
+  spec goal = pieces_of(start) + surrounded(power, pieces_of(sum)[..done], [])
+  equivalence.surrounded_step(power, pieces_of(sum), [], done)
+  prove pieces_of(start) + surrounded(power, pieces_of(sum)[..done + 1], []) == goal + next
+  unfold has_gained(rules, total, was, piece.coefficient, power + piece.word)
+  prove every view: View {
+    seen(rules, view, pieces_of(total) + later) == seen(rules, view, goal + next)
+  } by {
+    equivalence.seen_in_join(rules, view, pieces_of(total), later)
+    equivalence.seen_in_join(rules, view, pieces_of(was), later)
+    equivalence.seen_in_join(rules, view, goal, next)
+    fraction.plus_in_either_order(
+      seen(rules, view, pieces_of(was)),
+      seen(rules, view, next),
+      seen(rules, view, later),
+    )
+  }
+}
+
+proof fn advanced_by_one(
+  rules: Rules,
+  total: Standard,
+  unfinished: Standard,
+  was: Standard,
+  start: Standard,
+  operator: Operator,
+  exponent: Int,
+  sum: Standard,
+  done: Int,
+) {
+  require 0 <= done < sum.terms.size, exponent >= 1
+
+  spec piece = pieces_of(sum)[done]
+
+  require has_advanced(rules, total, was, start, operator, exponent, sum, done)
+  require has_gained(rules, unfinished, was, piece.coefficient, [operator] + piece.word)
+
+  claim has_advanced(rules, total, unfinished, start, operator, exponent, sum, done + 1)
+
+  spec (power, fewer) = (repeated(operator, exponent), repeated(operator, exponent - 1))
+  spec next = single(piece.coefficient, power + piece.word)
+  spec (later, later_before) =
+    (power_of(operator, exponent - 1, unfinished), power_of(operator, exponent - 1, was))
+  spec goal = pieces_of(start) + surrounded(power, pieces_of(sum)[..done], [])
+  equivalence.surrounded_step(power, pieces_of(sum), [], done)
+  prove pieces_of(start) + surrounded(power, pieces_of(sum)[..done + 1], []) == goal + next
+  prove power == fewer + [operator]
+  unfold has_gained(rules, unfinished, was, piece.coefficient, [operator] + piece.word)
+  prove every view: View {
+    seen(rules, view, pieces_of(total) + later) == seen(rules, view, goal + next)
+  } by {
+    equivalence.seen_in_join(rules, view, pieces_of(total), later)
+    equivalence.seen_in_join(rules, view, pieces_of(total), later_before)
+    equivalence.seen_in_join(rules, view, goal, next)
+    equivalence.seen_behind(rules, view, fewer, pieces_of(unfinished))
+    equivalence.seen_behind(rules, view, fewer, pieces_of(was))
+    equivalence.seen_in_single(
+      rules,
+      view.behind(fewer),
+      piece.coefficient,
+      [operator] + piece.word,
+    )
+    equivalence.seen_in_single(rules, view, piece.coefficient, power + piece.word)
+    prove view.before + fewer + ([operator] + piece.word) == view.before + (power + piece.word)
+    fraction.plus_associates(
+      seen(rules, view, pieces_of(total)),
+      seen(rules, view, later_before),
+      seen(rules, view, next),
+    )
+  }
+}
+
+proof fn power_finished(
+  rules: Rules,
+  total: Standard,
+  start: Standard,
+  operator: Operator,
+  unfinished: Standard,
+) {
+  require total.is_combination(start, whole(1), unfinished)
+  claim stands_for(rules, total, pieces_of(start) + power_of(operator, 0, unfinished))
+
+  prove repeated(operator, 0) == []
+
+  equivalence.surrounded_by_nothing(pieces_of(unfinished))
+  prove every view: View {
+    seen(rules, view, pieces_of(total))
+      == seen(rules, view, pieces_of(start) + pieces_of(unfinished))
+  } by {
+    equivalence.seen_in_combination(rules, view, total, start, whole(1), unfinished)
+    equivalence.seen_in_join(rules, view, pieces_of(start), pieces_of(unfinished))
+  }
+}
+
+// Sharing work between terms
+
+// What the partial at this depth puts its power on.
+spec fn source_of(partials: [Partial], depth: Int, right: Standard) -> Standard {
+  require 0 <= depth <= partials.size
+
+  if depth > 0 { partials[depth - 1].product } else { right }
+}
+
+spec fn is_right(rules: Rules, partial: Partial, source: Standard) -> Bool {
+  opaque
+  stands_for(
+    rules,
+    partial.product,
+    power_of(partial.power.operator, partial.power.exponent, source),
+  )
+}
+
+spec fn are_right(rules: Rules, partials: [Partial], right: Standard) -> Bool {
+  every depth in 0..partials.size {
+    is_right(rules, partials[depth], source_of(partials, depth, right))
+  }
+}
+
+proof fn partial_extended(
+  rules: Rules,
+  partials: [Partial],
+  depth: Int,
+  next: Partial,
+  right: Standard,
+) {
+  spec (operator, exponent) = (next.power.operator, next.power.exponent)
+
+  require 0 <= depth <= partials.size, are_right(rules, partials, right)
+  require if partials.get(depth) is some(lower) and lower.power.operator == operator {
+    exponent > lower.power.exponent
+      and stands_for(
+        rules,
+        next.product,
+        power_of(operator, exponent - lower.power.exponent, lower.product),
+      )
+  } else {
+    stands_for(rules, next.product, power_of(operator, exponent, source_of(partials, depth, right)))
+  }
+
+  claim are_right(rules, partials[..depth] + [next], right)
+
+  spec source = source_of(partials, depth, right)
+  if partials.get(depth) is some(lower) and lower.power.operator == operator {
+    spec more = repeated(operator, exponent - lower.power.exponent)
+    prove is_right(rules, lower, source)
+    unfold is_right(rules, lower, source)
+    equivalence.equivalent_behind(
+      rules,
+      more,
+      pieces_of(lower.product),
+      power_of(operator, lower.power.exponent, source),
+    )
+    equivalence.surrounded_twice(more, repeated(operator, lower.power.exponent), pieces_of(source))
+    prove repeated(operator, exponent) == more + repeated(operator, lower.power.exponent)
+  }
+
+  prove is_right(rules, next, source) by { unfold is_right(rules, next, source) }
+}
+
+proof fn partial_is_product(rules: Rules, partials: [Partial], powers: [Power], right: Standard) {
+  require powers.size <= partials.size, are_right(rules, partials, right)
+  require every depth in 0..powers.size { partials[depth].power == powers[depth] }
+  decreases powers.size
+  claim stands_for(
+    rules,
+    source_of(partials, powers.size, right),
+    surrounded(written_out(powers.reversed()), pieces_of(right), []),
+  )
+
+  unfold written_out(powers.reversed())
+  if powers.last() is some(last) {
+    spec rest = powers[..powers.size - 1]
+    spec source = source_of(partials, rest.size, right)
+    spec power = repeated(last.operator, last.exponent)
+    partial_is_product(rules, partials, rest, right)
+    prove powers.reversed()[1..] == rest.reversed()
+    prove written_out(powers.reversed()) == power + written_out(rest.reversed())
+    prove is_right(rules, partials[rest.size], source)
+    unfold is_right(rules, partials[rest.size], source)
+    equivalence.equivalent_behind(
+      rules,
+      power,
+      pieces_of(source),
+      surrounded(written_out(rest.reversed()), pieces_of(right), []),
+    )
+    equivalence.surrounded_twice(power, written_out(rest.reversed()), pieces_of(right))
+  } else {
+    equivalence.surrounded_by_nothing(pieces_of(right))
+  }
+}
+
+// The left-hand terms, which have their powers in reverse, written out.
+spec fn pieces_in(terms: [(List<Power>, Rational)]) -> [Piece] {
+  opaque
+
+  claim result.size == terms.size
+
+  terms.map(term => Piece { coefficient: term.1.value(), word: written_out(term.0.reversed()) })
+}
+
+proof fn sorting_changes_nothing(
+  rules: Rules,
+  left: Standard,
+  unsorted: [(List<Power>, Rational)],
+  terms: [(List<Power>, Rational)],
+  right: Standard,
+) {
+  spec entries = left.terms.entry_list()
+
+  require is_permutation(terms, unsorted), unsorted.size == entries.size
+  require every at, entry in entries {
+    unsorted[at].0 == entry.key.powers.reversed() and unsorted[at].1 == entry.value
+  }
+
+  claim is_equivalent(
+    rules,
+    multiplied_out(pieces_in(terms), pieces_of(right)),
+    multiplied_out(pieces_of(left), pieces_of(right)),
+  )
+
+  unfold pieces_in(terms)
+  unfold pieces_in(unsorted)
+  prove every at in 0..entries.size { pieces_in(unsorted)[at] == pieces_of(left)[at] } by {
+    piece_of_term(left, at)
+    prove unsorted[at].0.reversed() == entries[at].key.powers
+  }
+
+  prove pieces_in(unsorted) == pieces_of(left)
+  permutation_map(terms, unsorted, term => Piece {
+    coefficient: term.1.value(),
+    word: written_out(term.0.reversed()),
+  })
+
+  spec others = pieces_of(right)
+  prove every view: View {
+    seen(rules, view, multiplied_out(pieces_in(terms), others))
+      == seen(rules, view, multiplied_out(pieces_of(left), others))
+  } by {
+    equivalence.seen_in_product(rules, view, pieces_in(terms), others)
+    equivalence.seen_in_product(rules, view, pieces_of(left), others)
+    pieces.total_in_any_order(
+      pieces_in(terms),
+      pieces_of(left),
+      word => seen(rules, view.behind(word), others),
+    )
+  }
+}
+
+proof fn nothing_multiplied(rules: Rules, total: Standard, left: [Piece], right: Standard) {
+  require total.terms.size == 0
+  claim stands_for(rules, total, multiplied_out(left[..0], pieces_of(right)))
+
+  prove multiplied_out(left[..0], pieces_of(right)).size == 0 by {
+    unfold multiplied_out(left[..0], pieces_of(right))
+  }
+}
+
+proof fn term_multiplied(
+  rules: Rules,
+  total: Standard,
+  start: Standard,
+  terms: [(List<Power>, Rational)],
+  at: Int,
+  partials: [Partial],
+  right: Standard,
+) {
+  require 0 <= at < terms.size
+
+  spec (powers, coefficient) = (terms[at].0, terms[at].1)
+  spec (left, others) = (pieces_in(terms), pieces_of(right))
+
+  require powers.size <= partials.size, are_right(rules, partials, right)
+  require every depth in 0..powers.size { partials[depth].power == powers[depth] }
+  require total.is_combination(start, coefficient.value(), source_of(partials, powers.size, right))
+  require stands_for(rules, start, multiplied_out(left[..at], others))
+
+  claim stands_for(rules, total, multiplied_out(left[..at + 1], others))
+
+  partial_is_product(rules, partials, powers, right)
+  prove left[at]
+      == Piece { coefficient: coefficient.value(), word: written_out(powers.reversed()) } by {
+    unfold pieces_in(terms)
+  }
+
+  prove left[..at + 1][..at] == left[..at]
+  prove every view: View {
+    seen(rules, view, pieces_of(total)) == seen(rules, view, multiplied_out(left[..at + 1], others))
+  } by {
+    equivalence.seen_in_combination(
+      rules,
+      view,
+      total,
+      start,
+      coefficient.value(),
+      source_of(partials, powers.size, right),
+    )
+    equivalence.seen_in_product(rules, view, left[..at], others)
+    equivalence.seen_in_product(rules, view, left[..at + 1], others)
+    equivalence.seen_behind(rules, view, left[at].word, others)
+  }
+}
