@@ -6,6 +6,8 @@ import ./pieces {
   Piece, collected, same_worths, substituted, total, total_of_join, total_of_substituted,
 }
 import ./product { Operator }
+import ./rank { rank }
+import ./rational
 import ./reordering { share, share_within, total_is_share }
 import ./rules { Rules }
 import ./sum { Sum }
@@ -28,6 +30,10 @@ pub spec fn is_equivalent(rules: Rules, a: [Piece], b: [Piece]) -> Bool {
 // Whether a sum of monomials is the standard form of a written sum.
 pub spec fn stands_for(rules: Rules, sum: Sum<Monomial>, pieces: [Piece]) -> Bool {
   is_equivalent(rules, pieces_of(sum), pieces)
+}
+
+pub spec fn ranks_at_most(pieces: [Piece], limit: Int) -> Bool {
+  every piece in pieces { rank(piece.word) <= limit }
 }
 
 pub spec fn single(coefficient: Fraction, word: [Operator]) -> [Piece] {

@@ -5,14 +5,17 @@
 // the monomial's first operator, which asks for the same step on simpler products. Those answers
 // are remembered, since the same ones come up again and again.
 
-import ./equivalence { View, is_equivalent, multiplied_out, seen, single, stands_for, surrounded }
+import ./equivalence {
+  View, is_equivalent, multiplied_out, ranks_at_most, seen, single, stands_for, surrounded,
+}
 import ./fraction { Fraction, whole }
 import ./monomial {
-  Exponent, Monomial, Power, piece_of_term, pieces_of, word_is_in_order, written_from_powers,
-  written_join, written_one, written_out,
+  Exponent, Monomial, Power, piece_of_term, pieces_of, word_is_in_order, words_differ,
+  written_from_powers, written_join, written_one, written_out,
 }
 import ./pieces { Piece, is_in_order, repeated }
 import ./product { Operator }
+import ./rank { ending_ranks_lower, rank, ranks_differ, same_beginning, swapping_lowers_rank }
 import ./rational { Rational }
 import ./reordering { replacement, share }
 import ./rules { Pair, Rules }
@@ -46,6 +49,8 @@ pub fn Multiplier.multiply(edit self, left: Standard, right: Standard) -> Standa
   claim if succeeds {
     stands_for(@rules, result, multiplied_out(pieces_of(left), pieces_of(right)))
   }
+
+  claim terminates
 
   // A monomial's powers go on from its end. Sorting by the ends brings together the monomials that
   // can share that work: x*D^3 and x^2*D^3 both need D^3*right, which is one more D than D^2*right.
@@ -278,8 +283,22 @@ fn Multiplier.add_slid(
 // Works out a step, and first all that it needs. A chain of those is as long as an exponent, which
 // is too deep for recursion. It ends because each is simpler than the step that needs it.
 fn Multiplier.learn(edit self, goal: Step) {
+  claim if succeeds { @known.has(goal) }
+
+  spec limit = rank(goal.word())
   var pending: List<Step> = [goal]
   while pending.pop() is some(step) {
+    invariant identical(@rules, old @rules) and (@known.has(goal) or pending.first() == goal)
+    invariant every waiting in pending { rank(waiting.word()) <= limit }
+
+    // Each pass learns one of the steps up to the goal, drops a known one, or goes on to a simpler
+    // one.
+    decreases (
+      steps_to_learn(@known, limit),
+      pending.count(waiting => @known.has(waiting)),
+      rank_of_last(pending),
+    )
+
     if @known.has(step) { continue }
 
     var missing = List<Step>()
@@ -296,7 +315,7 @@ fn Multiplier.learn(edit self, goal: Step) {
 // Swaps a step's operator with the monomial's first, and multiplies out what that leaves. The
 // result is incomplete if any step is added to `missing`.
 fn Multiplier.swap_first(self, step: Step, edit missing: List<Step>) -> Standard {
-  claim missing.size >= old missing.size
+  claim if succeeds { @are_added(missing, old missing, rank(step.word()) - 1) }
   claim if succeeds and missing.size == old missing.size {
     stands_for(@rules, result, single(whole(1), step.word()))
   }
@@ -314,7 +333,8 @@ fn Multiplier.swap_first(self, step: Step, edit missing: List<Step>) -> Standard
   var total = Standard.zero()
   spec var done = 0
   for word, coefficient in rule.replacement.terms {
-    invariant is_left(_rest, rule.replacement.terms, done) and missing.size >= old missing.size
+    invariant is_left(_rest, rule.replacement.terms, done)
+    invariant @are_added(missing, old missing, rank(step.word()) - 1)
     invariant if missing.size == old missing.size {
       stands_for(@rules, total, surrounded([], rule.pieces()[..done], rest.word()))
     }
@@ -342,15 +362,26 @@ fn Multiplier.known_times(
   start: Monomial,
   edit missing: List<Step>,
 ) -> Standard {
-  claim missing.size >= old missing.size
+  claim if succeeds {
+    @are_added(missing, old missing, rank(operators + start.word()))
+  }
+
   claim if succeeds and missing.size == old missing.size {
     stands_for(@rules, result, single(factor.value(), operators + start.word()))
   }
 
+  spec limit = rank(operators + start.word())
   var product = Standard.term(factor, start)
   proof one_term(@rules, product, factor.value(), start)
+  proof equivalence.no_higher_rank(
+    @rules,
+    product,
+    single(factor.value(), start.word()),
+    rank(start.word()),
+  )
   for at, operator in reverse operators {
-    invariant missing.size >= old missing.size
+    invariant @are_added(missing, old missing, limit)
+    invariant ranks_at_most(pieces_of(product), rank(operators[at..] + start.word()))
     invariant if missing.size == old missing.size {
       stands_for(@rules, product, single(factor.value(), operators[at..] + start.word()))
     }
@@ -358,13 +389,20 @@ fn Multiplier.known_times(
     var next = Standard.zero()
     spec var done = 0
     spec missed = missing.size
+    spec so_far = operators[at + 1..] + start.word()
+    prove operators[at..] + start.word() == [operator] + so_far
+    proof ending_ranks_lower(operators[..at], [operator] + so_far)
+    prove operators + start.word() == operators[..at] + ([operator] + so_far)
     for monomial, coefficient in product.terms {
       invariant is_left(_rest, product.terms, done) and missing.size >= missed
+      invariant @are_added(missing, old missing, limit)
+      invariant ranks_at_most(pieces_of(next), rank([operator] + so_far))
       invariant if missing.size == missed {
         stands_for(@rules, next, surrounded([operator], pieces_of(product)[..done], []))
       }
 
       proof piece_of_term(product, done)
+      proof same_beginning([operator], monomial.word(), so_far)
       spec was = next
       if @can_slide(operator, monomial) {
         @add_slid(edit next, coefficient, operator, 1, monomial)
@@ -383,6 +421,14 @@ fn Multiplier.known_times(
       }
 
       prove repeated(operator, 1) == [operator]
+      proof gain_keeps_rank(
+        @rules,
+        next,
+        was,
+        coefficient.value(),
+        [operator] + monomial.word(),
+        rank([operator] + so_far),
+      )
       proof if missing.size == missed {
         put_on_one_more(@rules, next, was, operator, pieces_of(product), done)
       }
@@ -391,16 +437,8 @@ fn Multiplier.known_times(
     }
 
     prove pieces_of(product)[..done] == pieces_of(product)
-    prove operators[at..] + start.word() == [operator] + (operators[at + 1..] + start.word())
     proof if missing.size == old missing.size {
-      put_on_all(
-        @rules,
-        next,
-        operator,
-        product,
-        factor.value(),
-        operators[at + 1..] + start.word(),
-      )
+      put_on_all(@rules, next, operator, product, factor.value(), so_far)
     }
 
     product = next

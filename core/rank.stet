@@ -102,3 +102,20 @@ proof fn same_ending_keeps_order(a: [Operator], b: [Operator], ending: [Operator
     rank_of_one_more(b + rest, last)
   }
 }
+
+pub proof fn same_beginning(beginning: [Operator], a: [Operator], b: [Operator]) {
+  require rank(a) <= rank(b)
+  claim rank(beginning + a) <= rank(beginning + b)
+
+  context_keeps_order(beginning, a, b, [])
+}
+
+pub proof fn ending_ranks_lower(beginning: [Operator], ending: [Operator]) {
+  claim rank(ending) <= rank(beginning + ending)
+
+  if beginning.size > 0 {
+    longer_ranks_higher(ending, beginning + ending)
+  } else {
+    prove beginning + ending == ending
+  }
+}

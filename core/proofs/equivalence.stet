@@ -209,3 +209,55 @@ pub proof fn surrounded_by_nothing(pieces: [Piece]) {
 
   unfold surrounded([], pieces, [])
 }
+
+// A sum of monomials is in order already, so a view with nothing before it sees its coefficients.
+pub proof fn seen_in_standard(rules: Rules, sum: Sum<Monomial>, target: [Operator]) {
+  claim seen(rules, View { before: [], target }, pieces_of(sum))
+    == collected(pieces_of(sum), target)
+
+  spec written = pieces_of(sum)
+  prove every at in 0..written.size {
+    share(rules, [] + written[at].word + [], target)
+      == if written[at].word == target { whole(1) } else { whole(0) }
+  } by {
+    monomial.piece_of_term(sum, at)
+    monomial.word_is_in_order(sum.terms.entry_list()[at].key)
+    reordering.already_in_order(rules, written[at].word, target)
+  }
+
+  pieces.collected_is_total(written, target, word => share(rules, [] + word + [], target))
+  total_is_share(rules, [], written, [], target, word => share(rules, [] + word + [], target))
+  unfold seen(rules, View { before: [], target }, written)
+}
+
+proof fn no_share_above(rules: Rules, word: [Operator], target: [Operator]) {
+  require rank(word) < rank(target)
+  claim share(rules, word, target) == whole(0)
+
+  reordering.reordering_simplifies(rules, word)
+  pieces.collected_if_absent(reordering.reordered(rules, word), target)
+}
+
+// A standard form has no term that ranks higher than all that it stands for.
+pub proof fn no_higher_rank(rules: Rules, sum: Sum<Monomial>, written: [Piece], limit: Int) {
+  require stands_for(rules, sum, written), ranks_at_most(written, limit)
+  claim ranks_at_most(pieces_of(sum), limit)
+
+  prove every at in 0..sum.terms.size { rank(pieces_of(sum)[at].word) <= limit } by {
+    spec entry = sum.terms.entry_list()[at]
+    spec view = View { before: [], target: entry.key.word() }
+    monomial.piece_of_term(sum, at)
+    seen_in_standard(rules, sum, view.target)
+    monomial.collected_is_amount(sum, entry.key)
+    rational.value_is_zero(entry.value)
+    prove seen(rules, view, written) != whole(0)
+    prove every piece in written {
+      share(rules, view.before + piece.word, view.target) == whole(0)
+    } by {
+      no_share_above(rules, piece.word, view.target)
+    }
+
+    seen_is_total(rules, view, written)
+    pieces.worthless(written, word => share(rules, view.before + word, view.target))
+  }
+}

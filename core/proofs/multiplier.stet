@@ -179,6 +179,20 @@ proof fn first_swap(rules: Rules, step: Step, rest: Monomial) {
       + written_out(step.monomial.powers_after(first.operator))
 
   claim step.word() == [step.operator, first.operator] + rest.word()
+  claim every piece in swaps { rank(piece.word + rest.word()) < rank(step.word()) } by {
+    reordering.swap_lowers_rank(rules, [], step.operator, first.operator, rest.word())
+  }
+
+  claim rank([first.operator, step.operator] + rest.word()) < rank(step.word()) by {
+    swapping_lowers_rank(
+      [],
+      step.operator,
+      first.operator,
+      [first.operator, step.operator],
+      rest.word(),
+    )
+  }
+
   claim is_equivalent(rules, surrounded([], swaps, rest.word()), single(whole(1), step.word()))
   claim if not rules.by_pair.has(Pair { later: step.operator, earlier: first.operator }) {
     surrounded([], swaps, rest.word())
@@ -300,6 +314,82 @@ proof fn put_on_all(
   equivalence.equivalent_behind(rules, [operator], pieces_of(product), single(factor, word))
   prove surrounded([operator], single(factor, word), []) == single(factor, [operator] + word) by {
     unfold surrounded([operator], single(factor, word), [])
+  }
+}
+
+// Why learning ends
+
+// Whether all that `missing` has after `start` are steps that aren't known, and rank no higher than
+// the limit.
+spec fn Multiplier.are_added(self, missing: [Step], start: [Step], limit: Int) -> Bool {
+  start.is_prefix_of(missing) and every at in start.size..missing.size {
+    not @known.has(missing[at]) and rank(missing[at].word()) <= limit
+  }
+}
+
+spec fn rank_of_last(steps: [Step]) -> Int {
+  if steps.last() is some(step) { rank(step.word()) } else { 0 }
+}
+
+// At least as many as the steps up to a rank that aren't known yet.
+spec fn steps_to_learn(known: Map<Step, Standard>, limit: Int) -> Int {
+  require limit >= 0
+  claim result >= 0 by { few_steps_rank_so_low(known, limit) }
+
+  limit + 1 - known.entry_list().count(entry => rank(entry.key.word()) <= limit)
+}
+
+proof fn few_steps_rank_so_low(known: Map<Step, Standard>, limit: Int) {
+  require limit >= 0
+  claim known.entry_list().count(entry => rank(entry.key.word()) <= limit) <= limit + 1
+
+  spec entries = known.entry_list()
+  prove every j in 0..entries.size {
+    every i in 0..j { rank(entries[i].key.word()) != rank(entries[j].key.word()) }
+  } by {
+    steps_rank_apart(entries[i].key, entries[j].key)
+  }
+
+  pigeonhole_in_range(
+    entries.filter(entry => rank(entry.key.word()) <= limit),
+    entry => rank(entry.key.word()),
+    0,
+    limit + 1,
+  )
+}
+
+proof fn steps_rank_apart(a: Step, b: Step) {
+  claim if rank(a.word()) == rank(b.word()) { a == b }
+
+  if rank(a.word()) == rank(b.word()) {
+    ranks_differ(a.word(), b.word())
+    prove a.operator == a.word()[0] and b.operator == b.word()[0]
+    prove a.monomial.word() == a.word()[1..] and b.monomial.word() == b.word()[1..]
+    words_differ(a.monomial, b.monomial)
+  }
+}
+
+proof fn gain_keeps_rank(
+  rules: Rules,
+  sum: Standard,
+  start: Standard,
+  coefficient: Fraction,
+  word: [Operator],
+  limit: Int,
+) {
+  require ranks_at_most(pieces_of(start), limit), rank(word) <= limit
+  claim if has_gained(rules, sum, start, coefficient, word) { ranks_at_most(pieces_of(sum), limit) }
+
+  if has_gained(rules, sum, start, coefficient, word) {
+    spec written = pieces_of(start) + single(coefficient, word)
+    unfold has_gained(rules, sum, start, coefficient, word)
+    prove every view: View {
+      seen(rules, view, pieces_of(sum)) == seen(rules, view, written)
+    } by {
+      equivalence.seen_in_join(rules, view, pieces_of(start), single(coefficient, word))
+    }
+
+    equivalence.no_higher_rank(rules, sum, written, limit)
   }
 }
 

@@ -324,3 +324,17 @@ pub proof fn total_in_any_order(a: [Piece], b: [Piece], f: fn([Operator]) -> Fra
     fraction.plus_in_either_order(total(before, f), total([last], f), total(after, f))
   }
 }
+
+pub proof fn collected_is_total(
+  pieces: [Piece],
+  target: [Operator],
+  f: fn([Operator]) -> Fraction,
+) {
+  require every piece in pieces {
+    f(piece.word) == if piece.word == target { whole(1) } else { whole(0) }
+  }
+
+  claim collected(pieces, target) == total(pieces, f)
+
+  same_worths(pieces, f, word => if word == target { whole(1) } else { whole(0) })
+}
