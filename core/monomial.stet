@@ -118,6 +118,7 @@ pub fn Monomial.with_exponent(self, operator: Operator, exponent: Size) -> Monom
 // Adds to one operator's exponent, as multiplying would if everything commuted.
 pub fn Monomial.raised(self, operator: Operator, more: Size) -> Monomial {
   claim fails == (@exponent_of(operator) + more > 1 << 56)
+  claim if fails { @word().size + more > 1 << 56 }
   claim if succeeds {
     every other: Operator {
       result.exponent_of(other) == @exponent_of(other) + if other == operator { more } else { 0 }

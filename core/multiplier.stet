@@ -13,9 +13,11 @@ import ./monomial {
   Exponent, Monomial, Power, piece_of_term, pieces_of, word_is_in_order, words_differ,
   written_from_powers, written_join, written_one, written_out,
 }
-import ./pieces { Piece, is_in_order, repeated }
+import ./pieces { Piece, degree, is_in_order, repeated }
 import ./product { Operator }
-import ./rank { ending_ranks_lower, rank, ranks_differ, same_beginning, swapping_lowers_rank }
+import ./rank {
+  ending_ranks_lower, lower_is_no_longer, rank, ranks_differ, same_beginning, swapping_lowers_rank,
+}
 import ./rational { Rational }
 import ./reordering { replacement, share }
 import ./rules { Pair, Rules }
@@ -25,6 +27,11 @@ import ./sum { Sum }
 part proofs/multiplier
 
 pub type Standard = Sum<Monomial>
+
+pub spec fn degree_of(sum: Standard) -> Int { degree(pieces_of(sum)) }
+
+// Whether a product of this many operators could have an exponent that's too large.
+pub spec fn is_too_long(count: Int) -> Bool { count > 1 << 56 }
 
 // The product operator*monomial, which is out of order.
 type Step { operator: Operator, monomial: Monomial }
@@ -50,6 +57,8 @@ pub fn Multiplier.multiply(edit self, left: Standard, right: Standard) -> Standa
     stands_for(@rules, result, multiplied_out(pieces_of(left), pieces_of(right)))
   }
 
+  // It's only refused if some term would have more operators than an exponent can count.
+  claim if fails { is_too_long(degree_of(left) + degree_of(right)) }
   claim terminates
 
   // A monomial's powers go on from its end. Sorting by the ends brings together the monomials that
@@ -71,6 +80,7 @@ pub fn Multiplier.multiply(edit self, left: Standard, right: Standard) -> Standa
       invariant depth <= partials.size
         and every done in 0..depth { partials[done].power == powers[done] }
 
+      proof partial_is_shorter(@rules, partials, terms, at, depth, right)
       @extend_partials(edit partials, depth, power, right)
     }
 
@@ -104,7 +114,15 @@ fn Multiplier.extend_partials(
       and every done in 0..depth { partials[done].power == (old partials)[done].power }
   }
 
+  claim if fails {
+    is_too_long(power.exponent + degree_of(source_of(old partials, depth, right)))
+  }
+
   if partials.get(depth)?.power == power { return }
+
+  proof if depth < partials.size {
+    degree_of_partial(@rules, partials[depth], source_of(partials, depth, right))
+  }
 
   product = if partials.get(depth) is some(lower) and lower.power.operator == power.operator {
     @power_times(power.operator, power.exponent - lower.power.exponent, lower.product)
@@ -128,11 +146,13 @@ fn Multiplier.power_times(
 ) -> Standard {
   spec goal = power_of(operator, exponent, sum)
   claim if succeeds { stands_for(@rules, result, goal) }
+  claim if fails { is_too_long(exponent + degree_of(sum)) }
 
   var total = Standard.zero()
   prove pieces_of(total) + goal == goal
   var unfinished = @advance(edit total, operator, exponent, sum)
   for remaining in reverse 1..exponent {
+    invariant remaining - 1 + degree_of(unfinished) <= exponent + degree_of(sum)
     invariant identical(@rules, old @rules)
     invariant is_equivalent(
       @rules,
@@ -172,11 +192,18 @@ fn Multiplier.advance(
     )
   }
 
+  claim if succeeds {
+    degree_of(result) <= 1 + degree_of(sum)
+  } else {
+    is_too_long(exponent + degree_of(sum))
+  }
+
   var unfinished = Standard.zero()
   spec var done = 0
   proof nothing_advanced(@rules, total, unfinished, operator, exponent, sum)
   for monomial, coefficient in sum.terms {
     invariant identical(@rules, old @rules) and is_left(_rest, sum.terms, done)
+    invariant degree_of(unfinished) <= 1 + degree_of(sum)
     invariant has_advanced(@rules, total, unfinished, old total, operator, exponent, sum, done)
 
     proof piece_of_term(sum, done)
@@ -206,6 +233,7 @@ fn Multiplier.advance(
         @known[step],
         step.word(),
       )
+      proof gain_keeps_degree(@rules, unfinished, was_unfinished, coefficient.value(), step.word())
       proof advanced_by_one(
         @rules,
         total,
@@ -259,6 +287,8 @@ fn Multiplier.add_slid(
     )
   }
 
+  claim if fails { is_too_long(exponent + monomial.word().size) }
+
   var scaled = copy coefficient
   proof nothing_passed(@rules, operator, exponent, monomial)
   for at, power in monomial.powers {
@@ -283,7 +313,7 @@ fn Multiplier.add_slid(
 // Works out a step, and first all that it needs. A chain of those is as long as an exponent, which
 // is too deep for recursion. It ends because each is simpler than the step that needs it.
 fn Multiplier.learn(edit self, goal: Step) {
-  claim if succeeds { @known.has(goal) }
+  claim if succeeds { @known.has(goal) } else { is_too_long(goal.word().size) }
 
   spec limit = rank(goal.word())
   var pending: List<Step> = [goal]
@@ -301,6 +331,7 @@ fn Multiplier.learn(edit self, goal: Step) {
 
     if @known.has(step) { continue }
 
+    proof lower_is_no_longer(step.word(), goal.word())
     var missing = List<Step>()
     product = @swap_first(step, edit missing)
     if missing.is_empty() {
@@ -315,6 +346,7 @@ fn Multiplier.learn(edit self, goal: Step) {
 // Swaps a step's operator with the monomial's first, and multiplies out what that leaves. The
 // result is incomplete if any step is added to `missing`.
 fn Multiplier.swap_first(self, step: Step, edit missing: List<Step>) -> Standard {
+  claim if fails { is_too_long(step.word().size) }
   claim if succeeds { @are_added(missing, old missing, rank(step.word()) - 1) }
   claim if succeeds and missing.size == old missing.size {
     stands_for(@rules, result, single(whole(1), step.word()))
@@ -362,6 +394,7 @@ fn Multiplier.known_times(
   start: Monomial,
   edit missing: List<Step>,
 ) -> Standard {
+  claim if fails { is_too_long(operators.size + start.word().size) }
   claim if succeeds {
     @are_added(missing, old missing, rank(operators + start.word()))
   }
@@ -403,6 +436,7 @@ fn Multiplier.known_times(
 
       proof piece_of_term(product, done)
       proof same_beginning([operator], monomial.word(), so_far)
+      proof lower_is_no_longer(monomial.word(), so_far)
       spec was = next
       if @can_slide(operator, monomial) {
         @add_slid(edit next, coefficient, operator, 1, monomial)

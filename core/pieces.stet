@@ -30,6 +30,18 @@ pub spec fn repeated(operator: Operator, count: Int) -> [Operator] {
   if count <= 0 { [] } else { repeated(operator, count - 1) + [operator] }
 }
 
+// The most operators that any piece has.
+pub spec fn degree(pieces: [Piece]) -> Int {
+  opaque
+
+  claim every piece in pieces { piece.word.size <= result }
+  claim result == 0 or any piece in pieces { piece.word.size == result }
+  claim result >= 0
+
+  last = pieces.last() else return 0
+  max(degree(pieces[..pieces.size - 1]), last.word.size)
+}
+
 // What the sum comes to if each product is worth `f` of it.
 pub spec fn total(pieces: [Piece], f: fn([Operator]) -> Fraction) -> Fraction {
   last = pieces.last() else return whole(0)

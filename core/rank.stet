@@ -1,5 +1,6 @@
 // Numbers the products from the simplest up, to show that swapping can't go on forever.
 
+import ./pieces { repeated }
 import ./product { Operator }
 import ./rule { is_simpler }
 
@@ -118,4 +119,27 @@ pub proof fn ending_ranks_lower(beginning: [Operator], ending: [Operator]) {
   } else {
     prove beginning + ending == ending
   }
+}
+
+pub proof fn highest_of_its_length(word: [Operator], length: Int) {
+  require word.size <= length
+  decreases word.size
+  claim rank(word) <= rank(repeated(1 << 56, length))
+
+  spec highest = repeated(1 << 56, length)
+  if word.size < length {
+    longer_ranks_higher(word, highest)
+  } else {
+    if word.size > 0 {
+      highest_of_its_length(word[..word.size - 1], length - 1)
+      prove highest[..length - 1] == repeated(1 << 56, length - 1)
+    }
+  }
+}
+
+pub proof fn lower_is_no_longer(a: [Operator], b: [Operator]) {
+  require rank(a) <= rank(b)
+  claim a.size <= b.size
+
+  if b.size < a.size { longer_ranks_higher(b, a) }
 }

@@ -261,3 +261,30 @@ pub proof fn no_higher_rank(rules: Rules, sum: Sum<Monomial>, written: [Piece], 
     pieces.worthless(written, word => share(rules, view.before + word, view.target))
   }
 }
+
+pub proof fn no_higher_degree(rules: Rules, sum: Sum<Monomial>, written: [Piece]) {
+  require stands_for(rules, sum, written)
+  claim degree(pieces_of(sum)) <= degree(written)
+
+  spec highest = repeated(1 << 56, degree(written))
+  prove every piece in written { rank(piece.word) <= rank(highest) } by {
+    highest_of_its_length(piece.word, degree(written))
+  }
+
+  no_higher_rank(rules, sum, written, rank(highest))
+  prove every piece in pieces_of(sum) { piece.word.size <= degree(written) } by {
+    lower_is_no_longer(piece.word, highest)
+  }
+}
+
+pub proof fn degree_behind(rules: Rules, sum: Sum<Monomial>, before: [Operator], pieces: [Piece]) {
+  require stands_for(rules, sum, surrounded(before, pieces, []))
+  claim degree(pieces_of(sum)) <= before.size + degree(pieces)
+
+  no_higher_degree(rules, sum, surrounded(before, pieces, []))
+  prove every piece in surrounded(before, pieces, []) {
+    piece.word.size <= before.size + degree(pieces)
+  } by {
+    unfold surrounded(before, pieces, [])
+  }
+}

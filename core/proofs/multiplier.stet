@@ -381,15 +381,43 @@ proof fn gain_keeps_rank(
   claim if has_gained(rules, sum, start, coefficient, word) { ranks_at_most(pieces_of(sum), limit) }
 
   if has_gained(rules, sum, start, coefficient, word) {
-    spec written = pieces_of(start) + single(coefficient, word)
-    unfold has_gained(rules, sum, start, coefficient, word)
-    prove every view: View {
-      seen(rules, view, pieces_of(sum)) == seen(rules, view, written)
-    } by {
-      equivalence.seen_in_join(rules, view, pieces_of(start), single(coefficient, word))
-    }
+    gain_is_written(rules, sum, start, coefficient, word)
+    equivalence.no_higher_rank(rules, sum, pieces_of(start) + single(coefficient, word), limit)
+  }
+}
 
-    equivalence.no_higher_rank(rules, sum, written, limit)
+proof fn gain_keeps_degree(
+  rules: Rules,
+  sum: Standard,
+  start: Standard,
+  coefficient: Fraction,
+  word: [Operator],
+) {
+  require has_gained(rules, sum, start, coefficient, word)
+  claim degree_of(sum) <= max(degree_of(start), word.size)
+
+  gain_is_written(rules, sum, start, coefficient, word)
+  equivalence.no_higher_degree(rules, sum, pieces_of(start) + single(coefficient, word))
+}
+
+proof fn gain_is_written(
+  rules: Rules,
+  sum: Standard,
+  start: Standard,
+  coefficient: Fraction,
+  word: [Operator],
+) {
+  spec written = pieces_of(start) + single(coefficient, word)
+
+  require has_gained(rules, sum, start, coefficient, word)
+
+  claim stands_for(rules, sum, written)
+
+  unfold has_gained(rules, sum, start, coefficient, word)
+  prove every view: View {
+    seen(rules, view, pieces_of(sum)) == seen(rules, view, written)
+  } by {
+    equivalence.seen_in_join(rules, view, pieces_of(start), single(coefficient, word))
   }
 }
 
@@ -643,6 +671,52 @@ proof fn partial_is_product(rules: Rules, partials: [Partial], powers: [Power], 
   }
 }
 
+proof fn degree_of_partial(rules: Rules, partial: Partial, source: Standard) {
+  require is_right(rules, partial, source)
+  claim degree_of(partial.product) <= partial.power.exponent + degree_of(source)
+
+  unfold is_right(rules, partial, source)
+  equivalence.degree_behind(
+    rules,
+    partial.product,
+    repeated(partial.power.operator, partial.power.exponent),
+    pieces_of(source),
+  )
+}
+
+proof fn partial_is_shorter(
+  rules: Rules,
+  partials: [Partial],
+  terms: [(List<Power>, Rational)],
+  at: Int,
+  depth: Int,
+  right: Standard,
+) {
+  require 0 <= at < terms.size
+
+  spec powers = terms[at].0
+
+  require 0 <= depth < powers.size, depth <= partials.size, are_right(rules, partials, right)
+  require every done in 0..depth { partials[done].power == powers[done] }
+
+  claim powers[depth].exponent + degree_of(source_of(partials, depth, right))
+    <= degree(pieces_in(terms)) + degree_of(right)
+
+  spec (done, left) = (powers[..depth].reversed(), powers[depth + 1..].reversed())
+  partial_is_product(rules, partials, powers[..depth], right)
+  equivalence.degree_behind(
+    rules,
+    source_of(partials, depth, right),
+    written_out(done),
+    pieces_of(right),
+  )
+  prove powers.reversed() == left + [powers[depth]] + done
+  written_join(left, [powers[depth]])
+  written_join(left + [powers[depth]], done)
+  written_one(powers[depth])
+  prove pieces_in(terms)[at].word == written_out(powers.reversed()) by { unfold pieces_in(terms) }
+}
+
 // The left-hand terms, which have their powers in reverse, written out.
 spec fn pieces_in(terms: [(List<Power>, Rational)]) -> [Piece] {
   opaque
@@ -671,6 +745,8 @@ proof fn sorting_changes_nothing(
     multiplied_out(pieces_in(terms), pieces_of(right)),
     multiplied_out(pieces_of(left), pieces_of(right)),
   )
+
+  claim degree(pieces_in(terms)) <= degree_of(left)
 
   unfold pieces_in(terms)
   unfold pieces_in(unsorted)
