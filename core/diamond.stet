@@ -1,0 +1,96 @@
+// Bergman's diamond lemma: if no three operators conflict, then the order of swaps never matters.
+
+import ./fraction { Fraction, whole }
+import ./pieces {
+  Letters, Piece, collected, collected_in_substituted, is_in_order, same_when_collected,
+  same_worths, substituted, total, total_of_substituted, totals_commute,
+}
+import ./product { Operator }
+import ./rank { context_keeps_order, rank }
+import ./reordering {
+  already_in_order, last_cut, last_swap, reordered, reordering_simplifies, replacement, share,
+  share_within, swap_lowers_rank, total_by_last_swap, total_is_share,
+}
+import ./rules { Rules }
+
+part proofs/diamond
+
+// A pair somewhere in a product.
+pub spec data Swap {
+  before: List<Operator>,
+  later: Operator,
+  earlier: Operator,
+  after: List<Operator>,
+}
+
+pub spec fn Swap.word(self) -> [Operator] { @before + [@later, @earlier] + @after }
+
+// Whether making this swap first leaves the product's standard form as it is.
+pub spec fn Swap.is_harmless(self, rules: Rules) -> Bool {
+  opaque
+  every target: Letters {
+    share(rules, @word(), target.word)
+      == share_within(rules, @before, replacement(rules, @later, @earlier), @after, target.word)
+  }
+}
+
+// Whether every product has one standard form, whichever swap is made first.
+pub spec fn is_consistent(rules: Rules) -> Bool {
+  opaque
+  every swap: Swap { swap.earlier >= swap.later or swap.is_harmless(rules) }
+}
+
+// Whether c*b*a comes out the same if c*b is reordered first, as it does if b*a is.
+pub spec fn resolves(rules: Rules, c: Operator, b: Operator, a: Operator) -> Bool {
+  opaque
+  every target: Letters {
+    share_within(rules, [], reordered(rules, [c, b]), [a], target.word)
+      == share(rules, [c, b, a], target.word)
+  }
+}
+
+pub spec fn all_resolve(rules: Rules) -> Bool {
+  every c: Operator {
+    every b: Operator {
+      every a: Operator { not (a < b < c) or resolves(rules, c, b, a) }
+    }
+  }
+}
+
+pub proof fn diamond_lemma(rules: Rules) {
+  claim is_consistent(rules) == all_resolve(rules)
+
+  if all_resolve(rules) {
+    prove every swap: Swap { swap.earlier >= swap.later or swap.is_harmless(rules) } by {
+      consistent_up_to(rules, rank(swap.word()) + 1)
+    }
+
+    unfold is_consistent(rules)
+  }
+
+  if is_consistent(rules) {
+    prove every c: Operator {
+      every b: Operator {
+        every a: Operator { resolves(rules, c, b, a) }
+      }
+    } by {
+      consistent_rules_resolve(rules, c, b, a)
+    }
+  }
+}
+
+// With consistent rules, any part of a product can be reordered first.
+pub proof fn any_part_first(
+  rules: Rules,
+  before: [Operator],
+  middle: [Operator],
+  after: [Operator],
+  target: [Operator],
+) {
+  require is_consistent(rules)
+  claim share(rules, before + middle + after, target)
+    == share_within(rules, before, reordered(rules, middle), after, target)
+
+  unfold is_consistent(rules)
+  middle_first(rules, rank(before + middle + after) + 1, before, middle, after, target)
+}
