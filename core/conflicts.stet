@@ -4,9 +4,21 @@
 // order. By Bergman's diamond lemma, if every swap makes terms simpler, and each such product comes
 // out the same from either of its two first swaps, then every expression has one standard form.
 
+import ./diamond { all_resolve, diamond_lemma, is_consistent, resolves }
+import ./equivalence { View, multiplied_out, seen, single, stands_for }
+import ./fraction { times_associates, times_commutes, whole }
+import ./monomial { Power, pieces_of, written_one }
 import ./multiplier { Multiplier, Standard }
+import ./pieces { Letters, Piece, collected, is_in_order, repeated, total }
 import ./product { Operator }
-import ./rules { Rules }
+import ./rank { rank }
+import ./reordering {
+  last_cut, last_swap, reordered, replacement, share, share_within, total_is_share,
+}
+import ./rules { Pair, Rules }
+import ./sliding { factor_of, leaves_only_factor, swap_leaves_factor }
+
+part proofs/conflicts
 
 // Three operators that reorder in two ways. `product` is as in "z*y*x", and the other two are what
 // it becomes when its left pair, or its right pair, is swapped first.
@@ -19,15 +31,32 @@ pub Conflict is Shown {
 }
 
 pub fn find(rules: Rules) -> Conflict? {
+  claim (result is none) == is_consistent(rules)
+  claim terminates
+
+  proof diamond_lemma(rules)
+
   // Three operators whose swaps leave only factors collect the same three factors either way, so
   // this only tries those that have some other rule among them.
   var tried = Set<List<Operator>>()
   for pair, rule in rules.by_pair {
+    invariant have_resolved(rules, tried)
+    invariant every done, _ in rules.by_pair {
+      _rest.has(done) or is_cleared(rules, done, rules.names.size)
+    }
+
+    prove rule.pieces() == replacement(rules, pair.later, pair.earlier) by {
+      unfold replacement(rules, pair.later, pair.earlier)
+    }
+
     if rule.factor() is not none { continue }
 
     for third in 0..rules.names.size {
+      invariant have_resolved(rules, tried) and is_cleared(rules, pair, third)
+
       if third == pair.later or third == pair.earlier { continue }
       triple = [pair.earlier, pair.later, Operator(third)].sorted()
+      proof sorted_triple(rules, pair, third, triple)
       if tried.has(triple) { continue }
       if conflict_among(rules, triple[2], triple[1], triple[0]) is some(conflict) {
         return conflict
@@ -37,25 +66,40 @@ pub fn find(rules: Rules) -> Conflict? {
     }
   }
 
+  proof the_rest_resolve(rules)
   none
 }
 
 fn conflict_among(rules: Rules, last: Operator, middle: Operator, first: Operator) -> Conflict? {
-  (c, b, a) = (Standard.of(last), Standard.of(middle), Standard.of(first))
+  claim (result is none) == resolves(rules, last, middle, first)
+
+  (c, b, a) = (operator_alone(last), operator_alone(middle), operator_alone(first))
   var multiplier = Multiplier.new(rules)
   (left_first, right_first) = {
-    (
-      multiplier.multiply(multiplier.multiply(c, b), a),
-      multiplier.multiply(c, multiplier.multiply(b, a)),
-    )
+    (cb, ba) = (multiplier.multiply(c, b), multiplier.multiply(b, a))
+    (cb_a, c_ba) = (multiplier.multiply(cb, a), multiplier.multiply(c, ba))
+    proof left_pair_first(rules, last, middle, first, cb, cb_a)
+    proof right_pair_first(rules, last, middle, first, ba, c_ba)
+    (cb_a, c_ba)
   } catch _ {
     panic("no exponent here is above 3")
   }
 
+  proof monomial.equal_when_collected(left_first, right_first)
+  proof unfold resolves(rules, last, middle, first)
   if left_first == right_first { return none }
   Conflict {
     product: "{rules.names[last]}*{rules.names[middle]}*{rules.names[first]}",
     left_first: rules.spell(left_first),
     right_first: rules.spell(right_first),
   }
+}
+
+fn operator_alone(operator: Operator) -> Standard {
+  claim pieces_of(result) == single(whole(1), [operator]) by {
+    written_one(Power { operator, exponent: 1 })
+    unfold pieces_of(result)
+  }
+
+  Standard.of(operator)
 }

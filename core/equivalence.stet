@@ -3,13 +3,13 @@
 import ./fraction { Fraction, plus_associates, plus_commutes, times_associates, whole }
 import ./monomial { Monomial, pieces_of }
 import ./pieces {
-  Piece, collected, degree, repeated, same_worths, substituted, total, total_of_join,
+  Letters, Piece, collected, degree, repeated, same_worths, substituted, total, total_of_join,
   total_of_substituted,
 }
 import ./product { Operator }
 import ./rank { highest_of_its_length, lower_is_no_longer, rank }
 import ./rational
-import ./reordering { share, share_within, total_is_share }
+import ./reordering { reordered, share, share_within, total_is_share }
 import ./rules { Rules }
 import ./sum { Sum }
 

@@ -224,3 +224,11 @@ pub proof fn plus_in_either_order(x: Fraction, y: Fraction, z: Fraction) {
   plus_associates(x, z, y)
   plus_commutes(y, z)
 }
+
+pub proof fn times_in_either_order(x: Fraction, y: Fraction, z: Fraction) {
+  claim x.times(y.times(z)) == y.times(x.times(z))
+
+  times_associates(x, y, z)
+  times_associates(y, x, z)
+  times_commutes(x, y)
+}

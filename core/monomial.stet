@@ -4,7 +4,7 @@ import ./pieces { Letters, Piece, collected, is_in_order, repeated, total }
 import ./fraction { Fraction, whole }
 import ./product { Operator, Product }
 import ./rational { Rational }
-import ./sum { Sum }
+import ./sum { Sum, equal_by_amounts }
 
 part proofs/monomial
 

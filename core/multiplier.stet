@@ -40,7 +40,7 @@ type Step { operator: Operator, monomial: Monomial }
 spec fn Step.word(self) -> [Operator] { [@operator] + @monomial.word() }
 
 // It only ever applies the rules, so it can be used on rules that may still turn out to conflict.
-pub type Multiplier { rules: read Rules, known: Map<Step, Standard> }
+pub type Multiplier { pub readonly rules: read Rules, known: Map<Step, Standard> }
   // Each answer that's remembered is right.
   claim every step, answer in @known { stands_for(@rules, answer, single(whole(1), step.word())) }
   claim every method { identical(@rules, old @rules) }
@@ -405,7 +405,7 @@ fn Multiplier.known_times(
 
   spec limit = rank(operators + start.word())
   var product = Standard.term(factor, start)
-  proof one_term(@rules, product, factor.value(), start)
+  proof equivalence.one_term(@rules, product, factor.value(), start)
   proof equivalence.no_higher_rank(
     @rules,
     product,

@@ -48,6 +48,12 @@ pub fn Rule.new(later: Operator, earlier: Operator, replacement: Sum<Word>) -> R
   Rule { later, earlier, replacement }
 }
 
+// Whether the rule mentions only the first `count` operators.
+pub fn Rule.is_among(self, count: Size) -> Bool {
+  @later < count
+    and every word, _ in @replacement.terms { word.operators.all(operator => operator < count) }
+}
+
 // Returns q if the rule is later*earlier = q*earlier*later, with nothing else left behind.
 pub fn Rule.factor(self) -> Rational? {
   claim (result is not none) == (@pieces().size == 1 and @pieces()[0].word == [@earlier, @later])

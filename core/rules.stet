@@ -13,6 +13,7 @@ import ./word { Word }
 // A pair that commutes has no entry, whether or not the user wrote its rule. So `==` is true of two
 // ways to write the same rules.
 pub type Rules { pub readonly names: List<Text>, pub readonly by_pair: Map<Pair, Rule> }
+  where every _, rule in by_pair { rule.is_among(names.size) }
   // A rule is only simpler than its own pair, so it mustn't be used for another.
   claim every pair, rule in @by_pair { rule.later == pair.later and rule.earlier == pair.earlier }
 

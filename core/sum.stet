@@ -38,6 +38,10 @@ pub fn Sum.term(take coefficient: Rational, product: P) -> Sum<P> {
     result.amount(each) == if each == product { coefficient.value() } else { whole(0) }
   }
 
+  claim if not coefficient.is_zero() {
+    result.terms.size == 1 and result.terms.get(product) == coefficient
+  }
+
   var sum = Sum<P>.zero()
   sum.add_term(coefficient, product)
   sum

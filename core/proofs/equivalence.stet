@@ -288,3 +288,79 @@ pub proof fn degree_behind(rules: Rules, sum: Sum<Monomial>, before: [Operator],
     unfold surrounded(before, pieces, [])
   }
 }
+
+// A standard form has the coefficients that reordering each written piece gives.
+pub proof fn collected_in_standard(
+  rules: Rules,
+  sum: Sum<Monomial>,
+  written: [Piece],
+  target: [Operator],
+) {
+  require stands_for(rules, sum, written)
+  claim collected(pieces_of(sum), target) == total(written, word => share(rules, word, target))
+
+  spec view = View { before: [], target }
+  seen_in_standard(rules, sum, target)
+  prove seen(rules, view, pieces_of(sum)) == seen(rules, view, written)
+  unfold seen(rules, view, written)
+  total_is_share(rules, [], written, [], target, word => share(rules, word, target))
+}
+
+pub proof fn total_in_standard(
+  rules: Rules,
+  sum: Sum<Monomial>,
+  written: [Piece],
+  f: fn([Operator]) -> Fraction,
+) {
+  require stands_for(rules, sum, written)
+  claim total(pieces_of(sum), f) == total(written, word => total(reordered(rules, word), f))
+
+  spec all = substituted(written, word => reordered(rules, word))
+  prove every target: Letters {
+    collected(pieces_of(sum), target.word) == collected(all, target.word)
+  } by {
+    collected_in_standard(rules, sum, written, target.word)
+    pieces.collected_in_substituted(written, word => reordered(rules, word), target.word)
+    same_worths(
+      written,
+      word => share(rules, word, target.word),
+      word => collected(reordered(rules, word), target.word),
+    )
+  }
+
+  pieces.same_when_collected(pieces_of(sum), all, f)
+  total_of_substituted(written, word => reordered(rules, word), f)
+}
+
+pub proof fn one_term(rules: Rules, sum: Sum<Monomial>, coefficient: Fraction, term: Monomial) {
+  require every each: Monomial {
+    sum.amount(each) == if each == term { coefficient } else { whole(0) }
+  }
+
+  claim stands_for(rules, sum, single(coefficient, term.word()))
+
+  prove every view: View {
+    seen(rules, view, pieces_of(sum)) == seen(rules, view, single(coefficient, term.word()))
+  } by {
+    seen_with_term(rules, view, sum, Sum<Monomial>.zero(), coefficient, term)
+    seen_in_single(rules, view, coefficient, term.word())
+  }
+}
+
+// What's on the right of a product can be replaced with anything equivalent.
+pub proof fn equivalent_on_right(rules: Rules, left: [Piece], a: [Piece], b: [Piece]) {
+  require is_equivalent(rules, a, b)
+  claim is_equivalent(rules, multiplied_out(left, a), multiplied_out(left, b))
+
+  prove every view: View {
+    seen(rules, view, multiplied_out(left, a)) == seen(rules, view, multiplied_out(left, b))
+  } by {
+    seen_in_product(rules, view, left, a)
+    seen_in_product(rules, view, left, b)
+    same_worths(
+      left,
+      word => seen(rules, view.behind(word), a),
+      word => seen(rules, view.behind(word), b),
+    )
+  }
+}

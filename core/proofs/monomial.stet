@@ -248,3 +248,36 @@ pub proof fn total_with_term(
 
   pieces.combined_when_collected(pieces_of(sum), pieces_of(start), coefficient, single, f)
 }
+
+// Two sums are `==` exactly when their written-out pieces collect alike.
+pub proof fn equal_when_collected(a: Sum<Monomial>, b: Sum<Monomial>) {
+  claim (a == b) == every target: Letters {
+    collected(pieces_of(a), target.word) == collected(pieces_of(b), target.word)
+  }
+
+  equal_by_amounts(a, b)
+  if a == b {
+    prove every target: Letters {
+      collected(pieces_of(a), target.word) == collected(pieces_of(b), target.word)
+    } by {
+      if (monomial_in(a, target.word) else monomial_in(b, target.word)) is some(monomial) {
+        collected_is_amount(a, monomial)
+        collected_is_amount(b, monomial)
+      } else {
+        collected_without_monomial(a, target.word)
+        collected_without_monomial(b, target.word)
+      }
+    }
+  }
+
+  if every target: Letters {
+    collected(pieces_of(a), target.word) == collected(pieces_of(b), target.word)
+  } {
+    prove every monomial: Monomial { a.amount(monomial) == b.amount(monomial) } by {
+      spec target = Letters { word: monomial.word() }
+      prove collected(pieces_of(a), target.word) == collected(pieces_of(b), target.word)
+      collected_is_amount(a, monomial)
+      collected_is_amount(b, monomial)
+    }
+  }
+}

@@ -257,21 +257,6 @@ proof fn replaced_one_more(
   }
 }
 
-proof fn one_term(rules: Rules, sum: Standard, coefficient: Fraction, monomial: Monomial) {
-  require every each: Monomial {
-    sum.amount(each) == if each == monomial { coefficient } else { whole(0) }
-  }
-
-  claim stands_for(rules, sum, single(coefficient, monomial.word()))
-
-  prove every view: View {
-    seen(rules, view, pieces_of(sum)) == seen(rules, view, single(coefficient, monomial.word()))
-  } by {
-    equivalence.seen_with_term(rules, view, sum, Standard.zero(), coefficient, monomial)
-    equivalence.seen_in_single(rules, view, coefficient, monomial.word())
-  }
-}
-
 proof fn put_on_one_more(
   rules: Rules,
   sum: Standard,
