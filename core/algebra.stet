@@ -2,10 +2,13 @@
 
 import scan { ParseError }
 import ./conflicts { Conflict }
+import ./diamond { is_consistent }
+import ./equivalence { multiplied_out, stands_for }
 import ./fraction { Fraction, whole }
-import ./monomial { ExponentTooLarge, Monomial, in_display_order }
-import ./multiplier { Multiplier, Standard }
+import ./monomial { ExponentTooLarge, Monomial, in_display_order, pieces_of }
+import ./multiplier { Multiplier, Standard, degree_of, is_too_long }
 import ./notation
+import ./pieces { Piece, scaled }
 import ./product { Operator }
 import ./rational { Rational }
 import ./rules { RuleError, Rules }
@@ -14,6 +17,8 @@ import ./sum
 // Operators in a preferred order, with rules that have passed their checks. It's cheap to copy. Two
 // are equal if they have the same names in the same order, and rules that say the same.
 pub type Algebra { rules: Frozen<Rules> }
+  // Every product has one standard form, whichever swap is made first.
+  claim is_consistent(@rules)
 
 Algebra is Equal
 
@@ -46,6 +51,11 @@ pub DifferentAlgebras is Shown {
 // Takes the operators' names in their standard order, and a rule for each pair that doesn't
 // commute, such as "D*x = x*D + 1" or "[D, x] = 1".
 pub fn Algebra.new(operators: [Str], rules: [Str]) -> Algebra fails RuleError | Conflict {
+  // Rules that can be read are accepted unless they conflict.
+  claim every Rules.read(_, _) returned read {
+    if is_consistent(read) { succeeds and result.rules == read } else { fails Conflict }
+  }
+
   checked = Rules.read(operators, rules)
   if conflicts.find(checked) is some(conflict) { fail conflict }
   Algebra { rules: Frozen.of(checked) }
@@ -78,6 +88,19 @@ internal fn Algebra.expression(self, take sum: Standard) -> Expression {
 
 internal fn Algebra.check_owns(self, expression: Expression) {
   if expression.algebra != self { fail DifferentAlgebras {} }
+}
+
+// The terms, written out.
+spec fn Expression.pieces(self) -> [Piece] { pieces_of(@sum) }
+
+// Whether this is the standard form of a written sum, in that algebra.
+spec fn Expression.is_standard_form(self, algebra: Algebra, written: [Piece]) -> Bool {
+  identical(@algebra, algebra) and stands_for(algebra.rules, @sum, written)
+}
+
+// Whether a product of these two could have an exponent above 2^56.
+spec fn are_too_long(a: Expression, b: Expression) -> Bool {
+  is_too_long(degree_of(a.sum) + degree_of(b.sum))
 }
 
 // Whether this is `factor*other`.
@@ -123,6 +146,14 @@ pub fn Expression.scale(self, factor: Rational) -> Expression {
 // Returns self*other, in that order.
 pub fn Expression.mul(self, other: Expression) -> Expression
     fails DifferentAlgebras | ExponentTooLarge {
+  claim if succeeds {
+    result.is_standard_form(@algebra, multiplied_out(@pieces(), other.pieces()))
+  }
+
+  claim (fails DifferentAlgebras) == (other.algebra != @algebra)
+  claim if fails ExponentTooLarge(_) { are_too_long(self, other) }
+  claim terminates
+
   @algebra.check_owns(other)
   var multiplier = Multiplier.new(@algebra.rules)
   @algebra.expression(multiplier.multiply(@sum, other.sum))
@@ -130,6 +161,8 @@ pub fn Expression.mul(self, other: Expression) -> Expression
 
 // Anything to the power 0 is 1.
 pub fn Expression.pow(self, exponent: Size) -> Expression fails ExponentTooLarge {
+  claim terminates
+
   var multiplier = Multiplier.new(@algebra.rules)
   @algebra.expression(sum.power(@sum, exponent, (a, b) => multiplier.multiply(a, b)))
 }
@@ -137,7 +170,18 @@ pub fn Expression.pow(self, exponent: Size) -> Expression fails ExponentTooLarge
 // Returns self*other - other*self.
 pub fn Expression.commutator(self, other: Expression) -> Expression
     fails DifferentAlgebras | ExponentTooLarge {
+  spec forward = multiplied_out(@pieces(), other.pieces())
+  spec backward = multiplied_out(other.pieces(), @pieces())
+  claim if succeeds {
+    result.is_standard_form(@algebra, forward + scaled(whole(-1), backward))
+  }
+
+  claim (fails DifferentAlgebras) == (other.algebra != @algebra)
+  claim if fails ExponentTooLarge(_) { are_too_long(self, other) }
+  claim terminates
+
   @algebra.check_owns(other)
+  proof equivalence.any_difference(@algebra.rules, forward, backward)
   var multiplier = Multiplier.new(@algebra.rules)
   @algebra.expression(sum.commutator(@sum, other.sum, (a, b) => multiplier.multiply(a, b)))
 }

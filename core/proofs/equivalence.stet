@@ -364,3 +364,48 @@ pub proof fn equivalent_on_right(rules: Rules, left: [Piece], a: [Piece], b: [Pi
     )
   }
 }
+
+pub proof fn any_difference(rules: Rules, first: [Piece], second: [Piece]) {
+  spec written = first + pieces.scaled(whole(-1), second)
+  claim every a: Sum<Monomial> {
+    every b: Sum<Monomial> {
+      every difference: Sum<Monomial> {
+        if stands_for(rules, a, first)
+            and stands_for(rules, b, second)
+            and difference.is_combination(a, whole(-1), b) {
+          stands_for(rules, difference, written)
+        }
+      }
+    }
+  } by {
+    combination_stands_for(rules, difference, a, whole(-1), b, first, second)
+  }
+}
+
+pub proof fn combination_stands_for(
+  rules: Rules,
+  sum: Sum<Monomial>,
+  a: Sum<Monomial>,
+  factor: Fraction,
+  b: Sum<Monomial>,
+  first: [Piece],
+  second: [Piece],
+) {
+  spec multiple = pieces.scaled(factor, second)
+
+  require sum.is_combination(a, factor, b),
+    stands_for(rules, a, first),
+    stands_for(rules, b, second)
+
+  claim stands_for(rules, sum, first + multiple)
+
+  prove every view: View {
+    seen(rules, view, pieces_of(sum)) == seen(rules, view, first + multiple)
+  } by {
+    seen_in_combination(rules, view, sum, a, factor, b)
+    seen_in_join(rules, view, first, multiple)
+    seen_is_total(rules, view, second)
+    seen_is_total(rules, view, multiple)
+    pieces.total_of_scaled(factor, second, word => share(rules, view.before + word, view.target))
+  }
+}
