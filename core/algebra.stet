@@ -2,17 +2,21 @@
 
 import scan { ParseError }
 import ./conflicts { Conflict }
-import ./diamond { is_consistent }
-import ./equivalence { multiplied_out, stands_for }
+import ./diamond { any_part_first, is_consistent }
+import ./equivalence { View, is_equivalent, multiplied_out, seen, seen_in_product, stands_for }
 import ./fraction { Fraction, whole }
 import ./monomial { ExponentTooLarge, Monomial, in_display_order, pieces_of }
 import ./multiplier { Multiplier, Standard, degree_of, is_too_long }
 import ./notation
-import ./pieces { Piece, scaled }
+import ./pieces { Letters, Piece, collected, is_in_order, same_worths, scaled, total }
 import ./product { Operator }
+import ./rank { rank }
 import ./rational { Rational }
-import ./rules { RuleError, Rules }
+import ./reordering { reordered, replacement, share, total_is_share }
+import ./rules { Pair, RuleError, Rules }
 import ./sum
+
+part laws, proofs/laws
 
 // Operators in a preferred order, with rules that have passed their checks. It's cheap to copy. Two
 // are equal if they have the same names in the same order, and rules that say the same.
@@ -71,10 +75,19 @@ pub fn Algebra.parse(self, text: Str) -> Expression fails ParseError | ExponentT
 }
 
 pub fn Algebra.operator(self, name: Str) -> Expression fails UnknownOperator {
+  claim fails == not @operators().any(known => known == name)
+  claim if succeeds {
+    any place, known in @operators() {
+      known == name and result.is_term(self, whole(1), Monomial.of(place))
+    }
+  }
+
   @expression(Standard.of(@place_of(name)))
 }
 
 pub fn Algebra.constant(self, number: Rational) -> Expression {
+  claim result.is_term(self, number.value(), Monomial.one())
+
   @expression(Standard.constant(number))
 }
 
@@ -92,6 +105,13 @@ internal fn Algebra.check_owns(self, expression: Expression) {
 
 // The terms, written out.
 spec fn Expression.pieces(self) -> [Piece] { pieces_of(@sum) }
+
+// Whether this is one term of that algebra, or 0 if the coefficient is.
+spec fn Expression.is_term(self, algebra: Algebra, coefficient: Fraction, term: Monomial) -> Bool {
+  identical(@algebra, algebra) and every each: Monomial {
+    @sum.amount(each) == if each == term { coefficient } else { whole(0) }
+  }
+}
 
 // Whether this is the standard form of a written sum, in that algebra.
 spec fn Expression.is_standard_form(self, algebra: Algebra, written: [Piece]) -> Bool {
@@ -117,9 +137,9 @@ pub fn Expression.add(self, other: Expression) -> Expression fails DifferentAlge
   }
 
   @algebra.check_owns(other)
-  var total = copy @sum
-  total.add(other.sum)
-  @algebra.expression(total)
+  var both = copy @sum
+  both.add(other.sum)
+  @algebra.expression(both)
 }
 
 pub fn Expression.sub(self, other: Expression) -> Expression fails DifferentAlgebras {

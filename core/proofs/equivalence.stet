@@ -409,3 +409,19 @@ pub proof fn combination_stands_for(
     pieces.total_of_scaled(factor, second, word => share(rules, view.before + word, view.target))
   }
 }
+
+pub proof fn total_of_product(left: [Piece], right: [Piece], f: fn([Operator]) -> Fraction) {
+  claim total(multiplied_out(left, right), f) == total(left, x => total(right, y => f(x + y)))
+
+  spec nothing: [Operator] = []
+  unfold multiplied_out(left, right)
+  total_of_substituted(left, word => surrounded(word, right, []), f)
+  prove every piece in left {
+    total(surrounded(piece.word, right, []), f) == total(right, y => f(piece.word + y))
+  } by {
+    total_of_surrounded(piece.word, right, nothing, f)
+    same_worths(right, word => f(piece.word + word + nothing), y => f(piece.word + y))
+  }
+
+  same_worths(left, word => total(surrounded(word, right, []), f), x => total(right, y => f(x + y)))
+}

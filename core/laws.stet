@@ -1,0 +1,119 @@
+// The laws that the spec promises, stated of the calls that users make. Each supposes that its
+// calls succeed, and the claims on those calls say when they do.
+
+part of algebra
+
+pub proof fn multiplication_is_associative(a: Expression, b: Expression, c: Expression) {
+  claim if a.mul(b) returns ab
+      and ab.mul(c) returns ab_c
+      and b.mul(c) returns bc
+      and a.mul(bc) returns a_bc {
+    ab_c == a_bc
+  }
+
+  if a.mul(b) returns ab
+      and ab.mul(c) returns ab_c
+      and b.mul(c) returns bc
+      and a.mul(bc) returns a_bc {
+    same_in_equal_rules(
+      b.algebra.rules,
+      a.algebra.rules,
+      bc.sum,
+      multiplied_out(b.pieces(), c.pieces()),
+    )
+    sums_associate(a.algebra.rules, a.sum, b.sum, c.sum, ab.sum, ab_c.sum, bc.sum, a_bc.sum)
+  }
+}
+
+pub proof fn multiplication_distributes_from_the_left(a: Expression, b: Expression, c: Expression) {
+  claim if b.add(c) returns both
+      and a.mul(both) returns product
+      and a.mul(b) returns ab
+      and a.mul(c) returns ac
+      and ab.add(ac) returns expanded {
+    product == expanded
+  }
+
+  if b.add(c) returns both
+      and a.mul(both) returns product
+      and a.mul(b) returns ab
+      and a.mul(c) returns ac
+      and ab.add(ac) returns expanded {
+    sum_on_right(a.algebra.rules, a.pieces(), both.sum, b.sum, c.sum)
+    same_sum(
+      a.algebra.rules,
+      product.sum,
+      expanded.sum,
+      ab.sum,
+      ac.sum,
+      multiplied_out(a.pieces(), b.pieces()),
+      multiplied_out(a.pieces(), c.pieces()),
+    )
+  }
+}
+
+pub proof fn multiplication_distributes_from_the_right(
+  a: Expression,
+  b: Expression,
+  c: Expression,
+) {
+  claim if a.add(b) returns both
+      and both.mul(c) returns product
+      and a.mul(c) returns ac
+      and b.mul(c) returns bc
+      and ac.add(bc) returns expanded {
+    product == expanded
+  }
+
+  if a.add(b) returns both
+      and both.mul(c) returns product
+      and a.mul(c) returns ac
+      and b.mul(c) returns bc
+      and ac.add(bc) returns expanded {
+    same_in_equal_rules(
+      b.algebra.rules,
+      a.algebra.rules,
+      bc.sum,
+      multiplied_out(b.pieces(), c.pieces()),
+    )
+    sum_on_left(a.algebra.rules, both.sum, a.sum, b.sum, c.pieces())
+    same_sum(
+      a.algebra.rules,
+      product.sum,
+      expanded.sum,
+      ac.sum,
+      bc.sum,
+      multiplied_out(a.pieces(), c.pieces()),
+      multiplied_out(b.pieces(), c.pieces()),
+    )
+  }
+}
+
+// `==` is true of two expressions exactly when the sums that they stand for reorder to the same
+// coefficients.
+pub proof fn equal_exactly_by_the_rules(
+  algebra: Algebra,
+  a: Expression,
+  first: [Piece],
+  b: Expression,
+  second: [Piece],
+) {
+  spec rules = algebra.rules
+
+  require a.is_standard_form(algebra, first), b.is_standard_form(algebra, second)
+
+  claim (a == b) == every target: Letters {
+    total(first, word => share(rules, word, target.word))
+      == total(second, word => share(rules, word, target.word))
+  }
+
+  monomial.equal_when_collected(a.sum, b.sum)
+  prove every target: Letters {
+    collected(a.pieces(), target.word) == total(first, word => share(rules, word, target.word))
+      and collected(b.pieces(), target.word)
+        == total(second, word => share(rules, word, target.word))
+  } by {
+    equivalence.collected_in_standard(rules, a.sum, first, target.word)
+    equivalence.collected_in_standard(rules, b.sum, second, target.word)
+  }
+}
