@@ -1,68 +1,10 @@
 // Compares the package with the slow model, on rules and expressions that are made up at random.
 
-import noncommutative { Algebra, Conflict, Expression }
+import noncommutative { Conflict, Rational }
 import random { Rng }
-import ./model { Expansion, Swaps, Written }
-
-const letters: [Str] = ["a", "b", "c", "d"]
-
-fn spelled(terms: [Written]) -> Text {
-  var text = "0"
-  for term in terms {
-    text.add(" + {term.coefficient}")
-    for operator in term.operators { text.add("*{letters[operator]}") }
-  }
-
-  text
-}
-
-fn algebra_of(swaps: Swaps, count: Int) -> Algebra {
-  rules = swaps.map((pair, terms) => "{letters[pair.0]}*{letters[pair.1]} = {spelled(terms)}")
-  Algebra.new(letters[..count], rules)
-}
-
-fn expansion_of(expression: Expression) -> Expansion {
-  Map.of(expression.terms(), term => {
-    expect term.coefficient.is_whole()
-    var word = List<Int>()
-    for operator, exponent in term.exponents { word.grow_by(exponent, operator) }
-    (word, copy term.coefficient.numerator)
-  })
-}
-
-fn random_term(edit rng: Rng, count: Int, max_length: Int) -> Written {
-  var operators = List<Int>()
-  for _ in 0..rng.below(max_length + 1) { operators.push(rng.below(count)) }
-  Written { coefficient: [1, -1, 2, -3][rng.below(4)], operators }
-}
-
-fn random_sum(edit rng: Rng, count: Int) -> List<Written> {
-  var terms = List<Written>()
-  for _ in 0..=rng.below(4) { terms.push(random_term(edit rng, count, 3)) }
-  terms
-}
-
-// The rules are all simpler, and sparse enough that many sets of them don't conflict.
-fn random_swaps(edit rng: Rng, count: Int) -> Swaps {
-  var swaps = Swaps()
-  for later in 0..count {
-    for earlier in 0..later {
-      if rng.below(count) > 1 { continue }
-
-      var terms = [
-        Written { coefficient: [1, 1, 1, -1, 2, 0][rng.below(6)], operators: [earlier, later] },
-      ].list()
-      for _ in 0..rng.below(4) {
-        term = random_term(edit rng, count, 2)
-        if term.operators.size < 2 or term.operators < [later, earlier] { terms.push(term) }
-      }
-
-      swaps[(later, earlier)] = terms
-    }
-  }
-
-  swaps
-}
+import ./made_up { algebra_of, expansion_of, random_number, random_sum, random_swaps, spelled }
+import ./model { Swaps, Written }
+import ./ratio { Ratio }
 
 // Makes up rules, and compares the verdicts on them, and then a product if they're accepted.
 // Returns whether they were.
@@ -100,4 +42,79 @@ test "the made-up rules are often accepted, and often refused" {
   count = each(3, 4)
   for _ in 0..300 { accepted += Int(compare(edit rng, count)) }
   expect 50 <= accepted <= 250
+}
+
+fn consistent_swaps(edit rng: Rng, count: Int) -> Swaps {
+  loop {
+    swaps = random_swaps(edit rng, count)
+    if not model.has_conflict(swaps, count) { return swaps }
+  }
+}
+
+// Terms in standard order, with up to six operators. Each differs from the one before in a single
+// exponent, so that the multiplier finds work to share between them.
+fn random_powers(edit rng: Rng, count: Int, size: Int) -> List<Written> {
+  var exponents = List.filled(count, 0), terms = List<Written>()
+  exponents[rng.below(count)] = rng.below(4)
+  for _ in 0..size {
+    changed = rng.below(count)
+    exponents[changed] = rng.below(7 - (exponents.sum() - exponents[changed]))
+
+    var operators = List<Int>()
+    for operator, exponent in exponents { operators.grow_by(exponent, operator) }
+    terms.push(Written { coefficient: random_number(edit rng), operators })
+  }
+
+  terms
+}
+
+test "high powers multiply as the model's do" (seed: Int, count: Count) {
+  var rng = random.new(seed)
+  swaps = consistent_swaps(edit rng, count)
+  algebra = algebra_of(swaps, count)
+  left = random_powers(edit rng, count, 5)
+  right = random_powers(edit rng, count, 2)
+
+  product = algebra.parse(spelled(left)).mul(algebra.parse(spelled(right)))
+  expect expansion_of(product) == model.reorder(swaps, model.times(left, right), n => rng.below(n))
+}
+
+test "a power is what the model's repeated product is" (seed: Int, count: Count) {
+  var rng = random.new(seed)
+  swaps = consistent_swaps(edit rng, count)
+  algebra = algebra_of(swaps, count)
+
+  // One term is squared where it can be, and a longer sum is taken a factor at a time.
+  size = 1 + rng.below(3)
+  var base = List<Written>()
+  for _ in 0..size { base.push(made_up.random_term(edit rng, count, 2)) }
+
+  var written: List<Written> = [Written { coefficient: Ratio(1), operators: [] }]
+  for exponent in 0..=if size == 1 { 6 } else { 4 } {
+    expected = model.reorder(swaps, written, n => rng.below(n))
+    expect expansion_of(algebra.parse(spelled(base)).pow(exponent)) == expected
+    expect expansion_of(algebra.parse("({spelled(base)})^{exponent}")) == expected
+    written = model.times(written, base)
+  }
+}
+
+test "differences, multiples and commutators are the model's, by calls and by text" (
+  seed: Int,
+  count: Count,
+) {
+  var rng = random.new(seed)
+  swaps = consistent_swaps(edit rng, count)
+  algebra = algebra_of(swaps, count)
+  left = random_sum(edit rng, count)
+  right = random_sum(edit rng, count)
+  (a, b) = (algebra.parse(spelled(left)), algebra.parse(spelled(right)))
+  factor = Rational.fraction(-2, 3) else panic("3 isn't 0")
+
+  written = model.times(left, right)
+    + model.scaled(Ratio(-1), model.times(right, left))
+    + model.scaled(Ratio(2, 3), left)
+    + model.scaled(Ratio(-1), right)
+  expected = model.reorder(swaps, written, n => rng.below(n))
+  expect expansion_of(a.commutator(b).sub(a.scale(factor)).add(b.neg())) == expected
+  expect expansion_of(algebra.parse("[{a}, {b}] - ({a})*-2/3 + -({b})")) == expected
 }

@@ -1,22 +1,25 @@
 // A slow model, written from the spec, which calls nothing of the package's. It keeps each product
 // as a plain list of operators, and swaps one pair at a time, wherever its caller says.
 
-import big { Integer }
+import ./ratio { Ratio }
 
-pub data Written { coefficient: Int, operators: List<Int> }
+pub data Written { coefficient: Ratio, operators: List<Int> }
 
 // What replaces the pair (later, earlier). A pair that isn't here commutes.
 pub type Swaps = Map<(Int, Int), List<Written>>
 
-pub type Expansion = Map<List<Int>, Integer>
+pub type Expansion = Map<List<Int>, Ratio>
+
+// Shorter, or as long and earlier in dictionary order.
+pub fn is_simpler(word: List<Int>, than: List<Int>) -> Bool {
+  word.size < than.size or (word.size == than.size and word < than)
+}
 
 // Swaps until every product is in order. `choose` is given the number of pairs that are out of
 // order in one product, and picks the one to swap.
 pub fn reorder(swaps: Swaps, terms: [Written], choose: fn(Int) -> Int) -> Expansion {
   var pending = Expansion(), finished = Expansion()
-  for term in terms {
-    collect(edit pending, term.operators, Integer.from_int(term.coefficient))
-  }
+  for term in terms { collect(edit pending, term.operators, term.coefficient) }
 
   // Taking the least simple product first lets like terms meet before they're swapped.
   while pending.keys().max_by(word => (word.size, copy word)) is some(word) {
@@ -32,18 +35,20 @@ pub fn reorder(swaps: Swaps, terms: [Written], choose: fn(Int) -> Int) -> Expans
     }
 
     at = places[choose(places.size)]
-    commuted: List<Written> = [Written { coefficient: 1, operators: [word[at + 1], word[at]] }]
+    commuted: List<Written> = [
+      Written { coefficient: Ratio(1), operators: [word[at + 1], word[at]] },
+    ]
     for term in swaps.get((word[at], word[at + 1])) else commuted {
       swapped = word[..at] + term.operators + word[at + 2..]
-      collect(edit pending, swapped, coefficient.mul_int(term.coefficient))
+      collect(edit pending, swapped, coefficient.mul(term.coefficient))
     }
   }
 
   finished
 }
 
-fn collect(edit sum: Expansion, word: List<Int>, coefficient: Integer) {
-  total = coefficient.add(sum.get(word) else Integer.from_int(0))
+pub fn collect(edit sum: Expansion, word: List<Int>, coefficient: Ratio) {
+  total = coefficient.add(sum.get(word) else Ratio(0))
   if total.is_zero() { sum.swap_remove(word) } else { sum[word] = total }
 }
 
@@ -52,7 +57,7 @@ pub fn has_conflict(swaps: Swaps, count: Int) -> Bool {
   for a in 0..count {
     for b in 0..count {
       for c in 0..count {
-        product = [Written { coefficient: 1, operators: [a, b, c] }]
+        product = [Written { coefficient: Ratio(1), operators: [a, b, c] }]
         if reorder(swaps, product, _ => 0) != reorder(swaps, product, n => n - 1) { return true }
       }
     }
@@ -64,7 +69,11 @@ pub fn has_conflict(swaps: Swaps, count: Int) -> Bool {
 // Multiplies out, with no swaps.
 pub fn times(left: [Written], right: [Written]) -> List<Written> {
   left.flat_map(a => right.map(b => Written {
-    coefficient: a.coefficient * b.coefficient,
+    coefficient: a.coefficient.mul(b.coefficient),
     operators: a.operators + b.operators,
   }))
+}
+
+pub fn scaled(factor: Ratio, terms: [Written]) -> List<Written> {
+  times([Written { coefficient: factor, operators: [] }], terms)
 }

@@ -1,0 +1,73 @@
+// Makes up rules and sums for the slow models, and carries them to the package and back.
+
+import noncommutative { Algebra, Expression }
+import random { Rng }
+import ./model { Expansion, Swaps, Written }
+import ./ratio { Ratio }
+
+pub const letters: [Str] = ["a", "b", "c", "d"]
+
+// Writes each run of one operator as a power.
+pub fn spelled(terms: [Written]) -> Text {
+  var text = "0"
+  for term in terms {
+    text.add(" + {term.coefficient}")
+    for run in term.operators.chunks_by(operator => operator) {
+      text.add("*{letters[run[0]]}")
+      if run.size > 1 { text.add("^{run.size}") }
+    }
+  }
+
+  text
+}
+
+pub fn algebra_of(swaps: Swaps, count: Int) -> Algebra {
+  rules = swaps.map((pair, terms) => "{letters[pair.0]}*{letters[pair.1]} = {spelled(terms)}")
+  Algebra.new(letters[..count], rules)
+}
+
+pub fn expansion_of(expression: Expression) -> Expansion {
+  Map.of(expression.terms(), term => {
+    var word = List<Int>()
+    for operator, exponent in term.exponents { word.grow_by(exponent, operator) }
+    (word, Ratio { top: term.coefficient.numerator, bottom: term.coefficient.denominator })
+  })
+}
+
+// It's never 0.
+pub fn random_number(edit rng: Rng) -> Ratio {
+  Ratio([1, -1, 2, -3][rng.below(4)], [1, 1, 1, 2, 3, 6][rng.below(6)])
+}
+
+pub fn random_term(edit rng: Rng, count: Int, max_length: Int) -> Written {
+  var operators = List<Int>()
+  for _ in 0..rng.below(max_length + 1) { operators.push(rng.below(count)) }
+  Written { coefficient: random_number(edit rng), operators }
+}
+
+pub fn random_sum(edit rng: Rng, count: Int) -> List<Written> {
+  var terms = List<Written>()
+  for _ in 0..=rng.below(4) { terms.push(random_term(edit rng, count, 3)) }
+  terms
+}
+
+// The rules are all simpler, and sparse enough that many sets of them don't conflict.
+pub fn random_swaps(edit rng: Rng, count: Int) -> Swaps {
+  var swaps = Swaps()
+  for later in 0..count {
+    for earlier in 0..later {
+      if rng.below(count) > 1 { continue }
+
+      (top, bottom) = [(1, 1), (1, 1), (1, 1), (-1, 1), (2, 1), (0, 1), (-2, 3)][rng.below(7)]
+      var terms = [Written { coefficient: Ratio(top, bottom), operators: [earlier, later] }].list()
+      for _ in 0..rng.below(4) {
+        term = random_term(edit rng, count, 2)
+        if model.is_simpler(term.operators, [later, earlier]) { terms.push(term) }
+      }
+
+      swaps[(later, earlier)] = terms
+    }
+  }
+
+  swaps
+}
