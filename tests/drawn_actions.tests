@@ -1,0 +1,202 @@
+// Compares actions with a slow model, on roles and rules that are made up at random.
+
+import noncommutative { Action, Algebra, Conflict, Rational, Role }
+import random { Rng }
+import ./made_up {
+  algebra_of, expansion_of, letters, random_number, random_sum, random_term, spelled,
+}
+import ./model { Expansion, Swaps, Written, collect }
+import ./ratio { Ratio }
+
+type Part = variable | derivative(Int) | shift(Int, Ratio)
+
+// What one operator does to a polynomial, by the schoolbook, with no formula for a power.
+fn act_once(part: Part, operator: Int, polynomial: Expansion) -> Expansion {
+  var image = Expansion()
+  for word, coefficient in polynomial {
+    match part {
+      :variable => collect(edit image, (word + [operator]).sorted(), coefficient)
+      :derivative(variable) => for at, factor in word {
+        if factor == variable {
+          collect(edit image, word[..at] + word[at + 1..], coefficient)
+        }
+      }
+      :shift(variable, step) => {
+        var terms: List<Written> = [Written { coefficient, operators: [] }]
+        for factor in word {
+          var shifted: List<Written> = [Written { coefficient: Ratio(1), operators: [factor] }]
+          if factor == variable { shifted.push(Written { coefficient: step, operators: [] }) }
+          terms = model.times(terms, shifted)
+        }
+
+        for term in terms { collect(edit image, term.operators, term.coefficient) }
+      }
+    }
+  }
+
+  image
+}
+
+// Applies each product's operators in turn, from the right, and never swaps them.
+fn act(parts: [Part], terms: [Written], polynomial: Expansion) -> Expansion {
+  var total = Expansion()
+  for term in terms {
+    var image = copy polynomial
+    for operator in reverse term.operators { image = act_once(parts[operator], operator, image) }
+    for word, coefficient in image { collect(edit total, word, coefficient.mul(term.coefficient)) }
+  }
+
+  total
+}
+
+// The rules that NOTES.md gives: [D, x] = 1, [S, x] = step*S, and every other pair commuting.
+fn usual_swaps(parts: [Part]) -> Swaps {
+  var swaps = Swaps()
+  for operator, part in parts {
+    (variable, left_behind) = match part {
+      :variable => continue
+      :derivative(on) => (on, Written { coefficient: Ratio(1), operators: [] })
+      :shift(on, step) => (on, Written { coefficient: step, operators: [operator] })
+    }
+
+    (later, earlier) = (max(operator, variable), min(operator, variable))
+    var terms = model.scaled(Ratio(if operator == later { 1 } else { -1 }), [left_behind])
+    terms.push(Written { coefficient: Ratio(1), operators: [earlier, later] })
+    swaps[(later, earlier)] = terms
+  }
+
+  swaps
+}
+
+fn say_the_same(a: Swaps, b: Swaps, count: Int) -> Bool {
+  for later in 0..count {
+    for earlier in 0..later {
+      pair = [Written { coefficient: Ratio(1), operators: [later, earlier] }]
+      if model.reorder(a, pair, _ => 0) != model.reorder(b, pair, _ => 0) { return false }
+    }
+  }
+
+  true
+}
+
+// At least one is a variable. Operators may share a role, and a shift may be by 0.
+fn random_parts(edit rng: Rng, count: Int) -> List<Part> {
+  var variables: List<Int> = [rng.below(count)]
+  if rng.below(2) == 0 { variables.push(rng.below(count)) }
+
+  var parts = List<Part>()
+  for operator in 0..count {
+    variable = variables[rng.below(variables.size)]
+    step = if rng.below(6) == 0 { Ratio(0) } else { random_number(edit rng) }
+    parts.push(
+      if variables.has(operator) {
+        :variable
+      } else if rng.below(2) == 0 {
+        :derivative(variable)
+      } else {
+        :shift(variable, step)
+      }
+    )
+  }
+
+  parts
+}
+
+// The usual rules for these roles or for others, perhaps with one pair's rule lost or changed.
+fn random_rules(edit rng: Rng, parts: [Part]) -> Swaps {
+  var swaps = usual_swaps(parts)
+  later = 1 + rng.below(parts.size - 1)
+  earlier = rng.below(later)
+  commuted: List<Written> = [Written { coefficient: Ratio(1), operators: [earlier, later] }]
+  match rng.below(5) {
+    0 => swaps = usual_swaps(random_parts(edit rng, parts.size))
+    1 => swaps[(later, earlier)] = commuted
+    2 => {
+      term = random_term(edit rng, parts.size, 2)
+      if model.is_simpler(term.operators, [later, earlier]) {
+        swaps.get_or_insert((later, earlier), commuted).push(term)
+      }
+    }
+    else => {}
+  }
+
+  swaps
+}
+
+fn action_of(edit rng: Rng, algebra: Algebra, parts: [Part]) -> Action {
+  var roles = List<(Str, Role)>()
+  for operator, part in parts {
+    role: Role = match part {
+      :variable => :variable
+      :derivative(variable) => :derivative(letters[variable])
+      :shift(variable, step) =>
+        :shift(letters[variable], algebra.parse("{step}").to_constant() else panic("it's a number"))
+    }
+
+    roles.push((letters[operator], role))
+  }
+
+  rng.shuffle(edit roles)
+  Action.new(algebra, roles)
+}
+
+fn random_polynomial(edit rng: Rng, parts: [Part]) -> List<Written> {
+  var terms = List<Written>()
+  for _ in 0..=rng.below(3) {
+    var operators = List<Int>()
+    for operator, part in parts {
+      if part is :variable { operators.grow_by(rng.below(5), operator) }
+    }
+
+    terms.push(Written { coefficient: random_number(edit rng), operators })
+  }
+
+  terms
+}
+
+type Verdict = conflicting | refused | accepted
+
+fn compare(edit rng: Rng, count: Int) -> Verdict {
+  parts = random_parts(edit rng, count)
+  swaps = random_rules(edit rng, parts)
+  is_usual = say_the_same(swaps, usual_swaps(parts), count)
+  algebra = algebra_of(swaps, count) catch Conflict(_) {
+    expect not is_usual
+    return :conflicting
+  }
+
+  if not is_usual {
+    expect action_of(edit rng, algebra, parts) fails :needs_rule(_)
+    return :refused
+  }
+
+  action = action_of(edit rng, algebra, parts)
+  left = random_sum(edit rng, count)
+  right = random_sum(edit rng, count)
+  terms = random_polynomial(edit rng, parts)
+  (a, b, polynomial) =
+    (algebra.parse(spelled(left)), algebra.parse(spelled(right)), algebra.parse(spelled(terms)))
+
+  expected = act(parts, left, act(parts, right, model.reorder(Swaps(), terms, _ => 0)))
+  expect expansion_of(action.apply(a.mul(b), polynomial)) == expected
+  expect expansion_of(action.apply(a, action.apply(b, polynomial))) == expected
+  :accepted
+}
+
+type Count = Int where 2 <= it <= 4
+
+test "roles are accepted just when they fit, and a product then acts as its factors do in turn" (
+  seed: Int,
+  count: Count,
+) {
+  var rng = random.new(seed)
+  _ = compare(edit rng, count)
+}
+
+test "the made-up roles are often accepted, and often refused" {
+  var rng = random.new(1), verdicts = List<Verdict>()
+  count = each(2, 3, 4)
+  for _ in 0..150 { verdicts.push(compare(edit rng, count)) }
+  expect verdicts.count(verdict => verdict is :accepted) >= 50
+  expect verdicts.count(verdict => verdict is :refused) >= 30
+}
