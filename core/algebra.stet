@@ -206,7 +206,11 @@ pub fn Expression.commutator(self, other: Expression) -> Expression
   @algebra.expression(sum.commutator(@sum, other.sum, (a, b) => multiplier.multiply(a, b)))
 }
 
-pub fn Expression.is_zero(self) -> Bool { @sum.is_zero() }
+pub fn Expression.is_zero(self) -> Bool {
+  claim result == every monomial: Monomial { @sum.amount(monomial) == whole(0) }
+
+  @sum.is_zero()
+}
 
 // Returns none if any term has an operator.
 pub fn Expression.to_constant(self) -> Rational? { @sum.to_constant() }

@@ -59,7 +59,16 @@ pub fn Sum.to_constant<P: Product>(self) -> Rational? {
   if @terms.any((product, _) => product != P.one()) { none } else { @coefficient(P.one()) }
 }
 
-pub fn Sum.is_zero(self) -> Bool { @terms.is_empty() }
+pub fn Sum.is_zero(self) -> Bool {
+  claim result == every product: P { @amount(product) == whole(0) } by {
+    if @terms.entry_list().first() is some(first) {
+      rational.value_is_zero(first.value)
+      prove @amount(first.key) != whole(0)
+    }
+  }
+
+  @terms.is_empty()
+}
 
 // Returns 0 for a product that isn't there.
 pub fn Sum.coefficient(self, product: P) -> Rational {

@@ -100,6 +100,10 @@ test "each operator has one role, which acts on a variable" {
   expect Action.new(weyl, [("x", :variable), ("x", :variable)]) fails :second_role("x")
   expect Action.new(weyl, [("t", :variable)]) fails UnknownOperator { name: "t" }
   expect Action.new(weyl, [("D", :derivative("t"))]) fails UnknownOperator { name: "t" }
+  expect Action.new(weyl, [
+    ("x", :variable),
+    ("D", :shift("D", Rational.from_int(0))),
+  ]) fails NotAVariable { name: "D" }
   expect Action.new(weyl, [("x", :variable), ("D", :derivative("D"))]) fails NotAVariable {
     name: "D",
   }

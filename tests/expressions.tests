@@ -20,6 +20,7 @@ test "a commutator is the first order minus the second" {
   expect "{d.commutator(cube)}" == "3*x^2"
   expect "{cube.commutator(d)}" == "-3*x^2"
   expect d.commutator(d).is_zero()
+  expect not d.commutator(weyl().operator("x")).is_zero()
 }
 
 test "the user's order decides the standard form" {

@@ -35,8 +35,16 @@ fn role_verdict(roles: [(Str, Role)]) -> Text {
 
 test "a refused role says what's wrong with it" {
   expect role_verdict([("x", :variable)]) == "the operator D has no role"
+  expect role_verdict([("x", :variable), ("x", :variable)]) == "the operator x has two roles"
   expect role_verdict([("t", :variable)]) == "there's no operator named t"
   expect role_verdict([("x", :derivative("D")), ("D", :derivative("x"))]) == "D isn't a variable"
   expect role_verdict([("x", :variable), ("D", :derivative("x"))])
     == `these roles need the rule "[D, x] = 1", which the algebra doesn't have`
+}
+
+test "a refused product says why" {
+  x = Algebra.new(["x"], []).parse("x^72057594037927936")
+  expect x.mul(x) fails large and "{large}" == "an exponent can't be more than 2^56"
+  expect x.mul(Algebra.new(["y"], []).parse("y")) fails mixed
+    and "{mixed}" == "these belong to algebras with different operators or rules"
 }
