@@ -50,7 +50,9 @@ fn of(first: Nat, second: Nat) -> Nat {
 
   if small_gcd(first, second) is some(common) { return common }
 
-  var a = copy first, b = copy second
+  // The first step is often the only one that's on a large number, so it's made without a copy.
+  start = first.div_rem(second) else return first
+  var a = copy second, b = start.remainder
   while not b.is_zero() {
     invariant gcd(a.value(), b.value()) == gcd(first.value(), second.value())
     decreases b.value()

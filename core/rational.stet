@@ -98,6 +98,11 @@ pub fn Rational.add(self, other: Rational) -> Rational {
     return Rational.from_integer(@numerator.add(other.numerator))
   }
 
+  if have_short_denominators(self, other) {
+    crossed = @numerator.mul(other.denominator).add(other.numerator.mul(@denominator))
+    return in_lowest_terms(crossed, @denominator.mul(other.denominator))
+  }
+
   // Only what the denominators share can cancel, and a gcd with that is quicker than one with both.
   (common, own, others) = gcd.cancel(@denominator, other.denominator)
   top = @numerator.mul(others).add(other.numerator.mul(own))
@@ -128,8 +133,8 @@ pub fn Rational.mul(self, other: Rational) -> Rational {
   claim result.is_ratio(@top() * other.top(), @bottom() * other.bottom())
   claim result.value() == @value().times(other.value()) by { value_of_product(result, self, other) }
 
-  if @is_whole() and other.is_whole() {
-    return Rational.from_integer(@numerator.mul(other.numerator))
+  if have_short_denominators(self, other) {
+    return in_lowest_terms(@numerator.mul(other.numerator), @denominator.mul(other.denominator))
   }
 
   // Cancelling crosswise first keeps the gcds small.
@@ -180,11 +185,17 @@ pub fn Rational.pow(self, exponent: Size) -> Rational {
   Rational { numerator: @numerator.pow(exponent), denominator: @denominator.pow(exponent) }
 }
 
+// A gcd with one machine word is quick, so then it's best to multiply out and cancel once.
+fn have_short_denominators(a: Rational, b: Rational) -> Bool {
+  a.denominator.magnitude.bit_length() + b.denominator.magnitude.bit_length() < 64
+}
+
 fn in_lowest_terms(take top: Integer, take bottom: Integer) -> Rational {
   proved require bottom.value() > 0
   claim result.is_ratio((old top).value(), (old bottom).value())
 
-  if bottom.to_int() == 1 { return Rational.from_integer(top) }
+  proof gcd.coprime_if_mix_is_one(top.value(), 1, 0, 1)
+  if bottom.to_int() == 1 { return Rational { numerator: top, denominator: bottom } }
   (_, numerator, denominator) = gcd.cancel(top, bottom)
   Rational { numerator, denominator }
 }
