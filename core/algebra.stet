@@ -3,7 +3,7 @@
 import scan { ParseError }
 import ./conflicts { Conflict }
 import ./diamond { any_part_first, is_consistent }
-import ./equivalence { View, is_equivalent, multiplied_out, seen, seen_in_product, stands_for }
+import ./equivalence { View, multiplied_out, seen, seen_in_product, stands_for }
 import ./fraction { Fraction, whole }
 import ./monomial { ExponentTooLarge, Monomial, in_display_order, pieces_of }
 import ./multiplier { Multiplier, Standard, degree_of, is_too_long }

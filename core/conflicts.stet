@@ -6,10 +6,10 @@
 
 import ./diamond { all_resolve, diamond_lemma, is_consistent, resolves }
 import ./equivalence { View, multiplied_out, seen, single, stands_for }
-import ./fraction { times_associates, times_commutes, whole }
+import ./fraction { whole }
 import ./monomial { Power, pieces_of, written_one }
 import ./multiplier { Multiplier, Standard }
-import ./pieces { Letters, Piece, collected, is_in_order, repeated, total }
+import ./pieces { Letters, Piece, collected, is_in_order, total }
 import ./product { Operator }
 import ./rank { rank }
 import ./reordering {

@@ -1,9 +1,8 @@
 // Bergman's diamond lemma: if no three operators conflict, then the order of swaps never matters.
 
-import ./fraction { Fraction, whole }
 import ./pieces {
-  Letters, Piece, collected, collected_in_substituted, is_in_order, same_when_collected,
-  same_worths, substituted, total, total_of_substituted, totals_commute,
+  Letters, collected, collected_in_substituted, is_in_order, same_when_collected, substituted,
+  total, total_of_substituted, totals_commute,
 }
 import ./product { Operator }
 import ./rank { context_keeps_order, rank }

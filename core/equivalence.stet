@@ -1,6 +1,6 @@
 // When two written sums have the same standard form, for claims.
 
-import ./fraction { Fraction, plus_associates, plus_commutes, times_associates, whole }
+import ./fraction { Fraction, whole }
 import ./monomial { Monomial, pieces_of }
 import ./pieces {
   Letters, Piece, collected, degree, repeated, same_worths, substituted, total, total_of_join,

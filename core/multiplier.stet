@@ -13,7 +13,7 @@ import ./monomial {
   Exponent, Monomial, Power, piece_of_term, pieces_of, word_is_in_order, words_differ,
   written_from_powers, written_join, written_one, written_out,
 }
-import ./pieces { Piece, degree, is_in_order, repeated }
+import ./pieces { Piece, degree, repeated }
 import ./product { Operator }
 import ./rank {
   ending_ranks_lower, lower_is_no_longer, rank, ranks_differ, same_beginning, swapping_lowers_rank,
@@ -199,52 +199,27 @@ fn Multiplier.advance(
   }
 
   var unfinished = Standard.zero()
+  spec goal = Goal { start: total, operator, exponent, sum }
   spec var done = 0
-  proof nothing_advanced(@rules, total, unfinished, operator, exponent, sum)
+  proof nothing_advanced(@rules, goal, unfinished)
   for monomial, coefficient in sum.terms {
     invariant identical(@rules, old @rules) and is_left(_rest, sum.terms, done)
     invariant degree_of(unfinished) <= 1 + degree_of(sum)
-    invariant has_advanced(@rules, total, unfinished, old total, operator, exponent, sum, done)
+    invariant has_advanced(@rules, goal, done, total, unfinished)
 
     proof piece_of_term(sum, done)
-    spec (was_total, was_unfinished) = (total, unfinished)
     if @can_slide(operator, monomial) {
+      spec was = total
       @add_slid(edit total, coefficient, operator, exponent, monomial)
-      proof advanced_by_sliding(
-        @rules,
-        total,
-        was_total,
-        unfinished,
-        old total,
-        operator,
-        exponent,
-        sum,
-        done,
-      )
+      proof advanced_by_sliding(@rules, goal, done, total, was, unfinished)
     } else {
       step = Step { operator, monomial }
       if not @known.has(step) { @learn(step) }
+      spec was = unfinished
       unfinished.add_multiple(coefficient, @known[step])
-      proof answer_added(
-        @rules,
-        unfinished,
-        was_unfinished,
-        coefficient.value(),
-        @known[step],
-        step.word(),
-      )
-      proof gain_keeps_degree(@rules, unfinished, was_unfinished, coefficient.value(), step.word())
-      proof advanced_by_one(
-        @rules,
-        total,
-        unfinished,
-        was_unfinished,
-        old total,
-        operator,
-        exponent,
-        sum,
-        done,
-      )
+      proof answer_added(@rules, unfinished, was, coefficient.value(), @known[step], step.word())
+      proof gain_keeps_degree(@rules, unfinished, was, coefficient.value(), step.word())
+      proof advanced_by_one(@rules, goal, done, total, unfinished, was)
     }
 
     spec done += 1
@@ -437,32 +412,18 @@ fn Multiplier.known_times(
       proof piece_of_term(product, done)
       proof same_beginning([operator], monomial.word(), so_far)
       proof lower_is_no_longer(monomial.word(), so_far)
-      spec was = next
+      spec (was, word) = (next, [operator] + monomial.word())
       if @can_slide(operator, monomial) {
         @add_slid(edit next, coefficient, operator, 1, monomial)
       } else if @known.get(Step { operator, monomial }) is some(answer) {
         next.add_multiple(coefficient, answer)
-        proof answer_added(
-          @rules,
-          next,
-          was,
-          coefficient.value(),
-          answer,
-          [operator] + monomial.word(),
-        )
+        proof answer_added(@rules, next, was, coefficient.value(), answer, word)
       } else {
         missing.push(Step { operator, monomial })
       }
 
       prove repeated(operator, 1) == [operator]
-      proof gain_keeps_rank(
-        @rules,
-        next,
-        was,
-        coefficient.value(),
-        [operator] + monomial.word(),
-        rank([operator] + so_far),
-      )
+      proof gain_keeps_rank(@rules, next, was, coefficient.value(), word, rank([operator] + so_far))
       proof if missing.size == missed {
         put_on_one_more(@rules, next, was, operator, pieces_of(product), done)
       }

@@ -3,11 +3,11 @@
 
 import ./fraction { Fraction, whole }
 import ./pieces {
-  Letters, Piece, collected, collected_in_substituted, holds_when_substituted, is_in_order, scaled,
-  same_worths, substituted, total, total_of_one, total_of_substituted,
+  Piece, collected, collected_in_substituted, holds_when_substituted, is_in_order, same_worths,
+  scaled, substituted, total, total_of_substituted,
 }
 import ./product { Operator }
-import ./rank { context_keeps_order, rank, swapping_lowers_rank }
+import ./rank { rank, swapping_lowers_rank }
 import ./rule { is_simpler }
 import ./rules { Pair, Rules }
 

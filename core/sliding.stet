@@ -1,10 +1,12 @@
 // Why a power can pass a run of operators in one go, if each swap leaves only a factor.
 
-import ./fraction { Fraction, times_associates, times_commutes, whole }
-import ./pieces { is_in_order, repeated, total_of_one }
+import ./fraction { Fraction, times_associates, whole }
+import ./pieces { is_in_order, repeated }
 import ./product { Operator }
 import ./reordering { last_swap, replacement, share, share_within }
 import ./rules { Rules }
+
+part proofs/sliding
 
 // Whether later*earlier is some multiple of earlier*later, with nothing else left behind.
 pub spec fn leaves_only_factor(rules: Rules, later: Operator, earlier: Operator) -> Bool {
@@ -25,165 +27,4 @@ pub spec fn factor_past(rules: Rules, operator: Operator, word: [Operator]) -> F
   opaque
   first = word.first() else return whole(1)
   factor_of(rules, operator, first).times(factor_past(rules, operator, word[1..]))
-}
-
-pub proof fn swap_leaves_factor(
-  rules: Rules,
-  before: [Operator],
-  later: Operator,
-  earlier: Operator,
-  after: [Operator],
-  target: [Operator],
-) {
-  require earlier < later, leaves_only_factor(rules, later, earlier), is_in_order([earlier] + after)
-  claim share(rules, before + [later, earlier] + after, target)
-    == factor_of(rules, later, earlier)
-      .times(share(rules, before + [earlier, later] + after, target))
-
-  last_swap(rules, before, later, earlier, after, target)
-  unfold share_within(rules, before, replacement(rules, later, earlier), after, target)
-}
-
-proof fn slide_once(
-  rules: Rules,
-  before: [Operator],
-  operator: Operator,
-  passed: [Operator],
-  rest: [Operator],
-  target: [Operator],
-) {
-  require is_in_order(passed + rest)
-  require every other in passed {
-    other < operator and leaves_only_factor(rules, operator, other)
-  }
-
-  decreases passed.size
-  claim share(rules, before + [operator] + passed + rest, target)
-    == factor_past(rules, operator, passed)
-      .times(share(rules, before + passed + [operator] + rest, target))
-
-  unfold factor_past(rules, operator, passed)
-  if passed.first() is some(first) {
-    spec others = passed[1..]
-    prove passed + rest == [first] + (others + rest)
-    prove others + rest == (passed + rest)[1..]
-    swap_leaves_factor(rules, before, operator, first, others + rest, target)
-    slide_once(rules, before + [first], operator, others, rest, target)
-    prove before + [operator] + passed + rest == before + [operator, first] + (others + rest)
-    prove before + [first, operator] + (others + rest)
-      == before + [first] + [operator] + others + rest
-    prove before + [first] + others + [operator] + rest == before + passed + [operator] + rest
-    times_associates(
-      factor_of(rules, operator, first),
-      factor_past(rules, operator, others),
-      share(rules, before + passed + [operator] + rest, target),
-    )
-  } else {
-    prove before + [operator] + passed + rest == before + passed + [operator] + rest
-  }
-}
-
-pub proof fn slide(
-  rules: Rules,
-  before: [Operator],
-  operator: Operator,
-  exponent: Int,
-  passed: [Operator],
-  rest: [Operator],
-  target: [Operator],
-) {
-  require is_in_order(passed + rest), every other in rest { other >= operator }
-  require every other in passed {
-    other < operator and leaves_only_factor(rules, operator, other)
-  }
-
-  decreases max(exponent, 0)
-  claim share(rules, before + repeated(operator, exponent) + passed + rest, target)
-    == factor_past(rules, operator, passed)
-      .power(exponent)
-      .times(share(rules, before + passed + repeated(operator, exponent) + rest, target))
-
-  spec all = repeated(operator, exponent)
-  if exponent > 0 {
-    spec fewer = repeated(operator, exponent - 1)
-    spec factor = factor_past(rules, operator, passed)
-    prove all == fewer + [operator]
-    slide_once(rules, before + fewer, operator, passed, rest, target)
-    in_order_between(passed, operator, rest)
-    slide(rules, before, operator, exponent - 1, passed, [operator] + rest, target)
-    prove before + all + passed + rest == before + fewer + [operator] + passed + rest
-    prove before + fewer + passed + [operator] + rest
-      == before + fewer + passed + ([operator] + rest)
-    prove before + passed + fewer + ([operator] + rest) == before + passed + all + rest
-    times_associates(
-      factor,
-      factor.power(exponent - 1),
-      share(rules, before + passed + all + rest, target),
-    )
-  } else {
-    prove before + all + passed + rest == before + passed + all + rest
-  }
-}
-
-proof fn in_order_between(passed: [Operator], operator: Operator, rest: [Operator]) {
-  require is_in_order(passed + rest)
-  require every other in passed { other < operator }, every other in rest { other >= operator }
-  claim is_in_order(passed + ([operator] + rest))
-
-  prove every at in 0..rest.size { rest[at] == (passed + rest)[passed.size + at] }
-  prove every at in 0..passed.size { passed[at] == (passed + rest)[at] }
-  prove is_in_order(rest) and is_in_order(passed)
-}
-
-proof fn factor_past_join(rules: Rules, operator: Operator, a: [Operator], b: [Operator]) {
-  decreases a.size
-  claim factor_past(rules, operator, a + b)
-    == factor_past(rules, operator, a).times(factor_past(rules, operator, b))
-
-  unfold factor_past(rules, operator, a)
-  if a.first() is some(first) {
-    factor_past_join(rules, operator, a[1..], b)
-    unfold factor_past(rules, operator, a + b)
-    prove (a + b)[1..] == a[1..] + b
-    times_associates(
-      factor_of(rules, operator, first),
-      factor_past(rules, operator, a[1..]),
-      factor_past(rules, operator, b),
-    )
-  }
-}
-
-proof fn factor_past_power(rules: Rules, operator: Operator, other: Operator, count: Int) {
-  decreases max(count, 0)
-  claim factor_past(rules, operator, repeated(other, count))
-    == factor_of(rules, operator, other).power(count)
-
-  unfold factor_past(rules, operator, repeated(other, count))
-  if count > 0 {
-    factor_past_power(rules, operator, other, count - 1)
-    prove repeated(other, count)[1..] == repeated(other, count - 1)
-  }
-}
-
-// What passing one more power does to the factor of operator^exponent.
-pub proof fn pass_power(
-  rules: Rules,
-  operator: Operator,
-  exponent: Int,
-  passed: [Operator],
-  other: Operator,
-  count: Int,
-) {
-  claim factor_past(rules, operator, passed + repeated(other, count)).power(exponent)
-    == factor_past(rules, operator, passed)
-      .power(exponent)
-      .times(factor_of(rules, operator, other).power(count).power(exponent))
-
-  factor_past_join(rules, operator, passed, repeated(other, count))
-  factor_past_power(rules, operator, other, count)
-  fraction.power_of_product(
-    factor_past(rules, operator, passed),
-    factor_of(rules, operator, other).power(count),
-    exponent,
-  )
 }

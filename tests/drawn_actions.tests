@@ -1,6 +1,6 @@
 // Compares actions with a slow model, on roles and rules that are made up at random.
 
-import noncommutative { Action, Algebra, Conflict, Rational, Role }
+import noncommutative { Action, Algebra, Conflict, Role }
 import random { Rng }
 import ./made_up {
   algebra_of, expansion_of, letters, random_number, random_sum, random_term, spelled,

@@ -408,18 +408,20 @@ proof fn gain_is_written(
 
 // Putting on a power
 
+// What `advance` works toward: start + operator^exponent * sum.
+spec data Goal { start: Standard, operator: Operator, exponent: Int, sum: Standard }
+
 // Whether `advance` has dealt with the sum's first terms.
 spec fn has_advanced(
   rules: Rules,
+  goal: Goal,
+  done: Int,
   total: Standard,
   unfinished: Standard,
-  start: Standard,
-  operator: Operator,
-  exponent: Int,
-  sum: Standard,
-  done: Int,
 ) -> Bool {
-  require 0 <= done <= sum.terms.size
+  require 0 <= done <= goal.sum.terms.size
+
+  Goal { start, operator, exponent, sum } = goal
 
   is_equivalent(
     rules,
@@ -428,16 +430,12 @@ spec fn has_advanced(
   )
 }
 
-proof fn nothing_advanced(
-  rules: Rules,
-  total: Standard,
-  unfinished: Standard,
-  operator: Operator,
-  exponent: Int,
-  sum: Standard,
-) {
+proof fn nothing_advanced(rules: Rules, goal: Goal, unfinished: Standard) {
+  spec (operator, exponent, sum) = (goal.operator, goal.exponent, goal.sum)
+
   require unfinished.terms.size == 0
-  claim has_advanced(rules, total, unfinished, total, operator, exponent, sum, 0)
+
+  claim has_advanced(rules, goal, 0, goal.start, unfinished)
 
   prove power_of(operator, exponent - 1, unfinished)
     == surrounded(repeated(operator, exponent), pieces_of(sum)[..0], [])
@@ -445,37 +443,36 @@ proof fn nothing_advanced(
 
 proof fn advanced_by_sliding(
   rules: Rules,
+  goal: Goal,
+  done: Int,
   total: Standard,
   was: Standard,
   unfinished: Standard,
-  start: Standard,
-  operator: Operator,
-  exponent: Int,
-  sum: Standard,
-  done: Int,
 ) {
+  spec (start, operator, exponent, sum) = (goal.start, goal.operator, goal.exponent, goal.sum)
+
   require 0 <= done < sum.terms.size
 
   spec power = repeated(operator, exponent)
   spec piece = pieces_of(sum)[done]
 
-  require has_advanced(rules, was, unfinished, start, operator, exponent, sum, done)
+  require has_advanced(rules, goal, done, was, unfinished)
   require has_gained(rules, total, was, piece.coefficient, power + piece.word)
 
-  claim has_advanced(rules, total, unfinished, start, operator, exponent, sum, done + 1)
+  claim has_advanced(rules, goal, done + 1, total, unfinished)
 
   spec next = single(piece.coefficient, power + piece.word)
   spec later = power_of(operator, exponent - 1, unfinished)
-  spec goal = pieces_of(start) + surrounded(power, pieces_of(sum)[..done], [])
+  spec so_far = pieces_of(start) + surrounded(power, pieces_of(sum)[..done], [])
   equivalence.surrounded_step(power, pieces_of(sum), [], done)
-  prove pieces_of(start) + surrounded(power, pieces_of(sum)[..done + 1], []) == goal + next
+  prove pieces_of(start) + surrounded(power, pieces_of(sum)[..done + 1], []) == so_far + next
   unfold has_gained(rules, total, was, piece.coefficient, power + piece.word)
   prove every view: View {
-    seen(rules, view, pieces_of(total) + later) == seen(rules, view, goal + next)
+    seen(rules, view, pieces_of(total) + later) == seen(rules, view, so_far + next)
   } by {
     equivalence.seen_in_join(rules, view, pieces_of(total), later)
     equivalence.seen_in_join(rules, view, pieces_of(was), later)
-    equivalence.seen_in_join(rules, view, goal, next)
+    equivalence.seen_in_join(rules, view, so_far, next)
     fraction.plus_in_either_order(
       seen(rules, view, pieces_of(was)),
       seen(rules, view, next),
@@ -486,39 +483,38 @@ proof fn advanced_by_sliding(
 
 proof fn advanced_by_one(
   rules: Rules,
+  goal: Goal,
+  done: Int,
   total: Standard,
   unfinished: Standard,
   was: Standard,
-  start: Standard,
-  operator: Operator,
-  exponent: Int,
-  sum: Standard,
-  done: Int,
 ) {
+  spec (start, operator, exponent, sum) = (goal.start, goal.operator, goal.exponent, goal.sum)
+
   require 0 <= done < sum.terms.size, exponent >= 1
 
   spec piece = pieces_of(sum)[done]
 
-  require has_advanced(rules, total, was, start, operator, exponent, sum, done)
+  require has_advanced(rules, goal, done, total, was)
   require has_gained(rules, unfinished, was, piece.coefficient, [operator] + piece.word)
 
-  claim has_advanced(rules, total, unfinished, start, operator, exponent, sum, done + 1)
+  claim has_advanced(rules, goal, done + 1, total, unfinished)
 
   spec (power, fewer) = (repeated(operator, exponent), repeated(operator, exponent - 1))
   spec next = single(piece.coefficient, power + piece.word)
   spec (later, later_before) =
     (power_of(operator, exponent - 1, unfinished), power_of(operator, exponent - 1, was))
-  spec goal = pieces_of(start) + surrounded(power, pieces_of(sum)[..done], [])
+  spec so_far = pieces_of(start) + surrounded(power, pieces_of(sum)[..done], [])
   equivalence.surrounded_step(power, pieces_of(sum), [], done)
-  prove pieces_of(start) + surrounded(power, pieces_of(sum)[..done + 1], []) == goal + next
+  prove pieces_of(start) + surrounded(power, pieces_of(sum)[..done + 1], []) == so_far + next
   prove power == fewer + [operator]
   unfold has_gained(rules, unfinished, was, piece.coefficient, [operator] + piece.word)
   prove every view: View {
-    seen(rules, view, pieces_of(total) + later) == seen(rules, view, goal + next)
+    seen(rules, view, pieces_of(total) + later) == seen(rules, view, so_far + next)
   } by {
     equivalence.seen_in_join(rules, view, pieces_of(total), later)
     equivalence.seen_in_join(rules, view, pieces_of(total), later_before)
-    equivalence.seen_in_join(rules, view, goal, next)
+    equivalence.seen_in_join(rules, view, so_far, next)
     equivalence.seen_behind(rules, view, fewer, pieces_of(unfinished))
     equivalence.seen_behind(rules, view, fewer, pieces_of(was))
     equivalence.seen_in_single(
