@@ -86,7 +86,6 @@ fn conflict_among(rules: Rules, last: Operator, middle: Operator, first: Operato
   }
 
   proof monomial.equal_when_collected(left_first, right_first)
-  proof unfold resolves(rules, last, middle, first)
   if left_first == right_first { return none }
   Conflict {
     product: "{rules.names[last]}*{rules.names[middle]}*{rules.names[first]}",
@@ -98,7 +97,6 @@ fn conflict_among(rules: Rules, last: Operator, middle: Operator, first: Operato
 fn operator_alone(operator: Operator) -> Standard {
   claim pieces_of(result) == single(whole(1), [operator]) by {
     written_one(Power { operator, exponent: 1 })
-    unfold pieces_of(result)
   }
 
   Standard.of(operator)

@@ -63,8 +63,6 @@ pub proof fn diamond_lemma(rules: Rules) {
     prove every swap: Swap { swap.earlier >= swap.later or swap.is_harmless(rules) } by {
       consistent_up_to(rules, rank(swap.word()) + 1)
     }
-
-    unfold is_consistent(rules)
   }
 
   if is_consistent(rules) {
@@ -90,6 +88,5 @@ pub proof fn any_part_first(
   claim share(rules, before + middle + after, target)
     == share_within(rules, before, reordered(rules, middle), after, target)
 
-  unfold is_consistent(rules)
   middle_first(rules, rank(before + middle + after) + 1, before, middle, after, target)
 }

@@ -114,6 +114,5 @@ pub proof fn equal_exactly_by_the_rules(
         == total(second, word => share(rules, word, target.word))
   } by {
     equivalence.collected_in_standard(rules, a.sum, first, target.word)
-    equivalence.collected_in_standard(rules, b.sum, second, target.word)
   }
 }

@@ -110,7 +110,6 @@ pub fn Monomial.with_exponent(self, operator: Operator, exponent: Size) -> Monom
   var powers = copy @powers[..at]
   if exponent > 0 { powers.push(Power { operator, exponent }) }
   powers.extend(@powers[if is_there { at + 1 } else { at }..])
-  prove at == @place(operator)
   proof written_around(@powers[..at], operator, exponent, @powers_after(operator), powers)
   Monomial { powers }
 }
@@ -132,7 +131,6 @@ pub fn Monomial.raised(self, operator: Operator, more: Size) -> Monomial {
         + written_out(@powers[@place(operator)..])
   }
 
-  proof written_from_place(self, operator, @exponent_of(operator), more)
   exponent = Size.of(@exponent_of(operator) + more) else fail ExponentTooLarge {}
   @with_exponent(operator, exponent)
 }

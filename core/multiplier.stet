@@ -149,26 +149,20 @@ fn Multiplier.power_times(
   claim if fails { is_too_long(exponent + degree_of(sum)) }
 
   var total = Standard.zero()
-  prove pieces_of(total) + goal == goal
   var unfinished = @advance(edit total, operator, exponent, sum)
   for remaining in reverse 1..exponent {
     invariant remaining - 1 + degree_of(unfinished) <= exponent + degree_of(sum)
-    invariant identical(@rules, old @rules)
     invariant is_equivalent(
       @rules,
       pieces_of(total) + power_of(operator, remaining - 1, unfinished),
       goal,
     )
 
-    if unfinished.is_zero() {
-      prove power_of(operator, remaining, unfinished) == power_of(operator, 0, unfinished)
-      break
-    }
+    if unfinished.is_zero() { break }
 
     unfinished = @advance(edit total, operator, remaining, unfinished)
   }
 
-  prove is_equivalent(@rules, pieces_of(total) + power_of(operator, 0, unfinished), goal)
   spec start = total
   total.add(unfinished)
   proof power_finished(@rules, total, start, operator, unfinished)
@@ -398,13 +392,16 @@ fn Multiplier.known_times(
     spec var done = 0
     spec missed = missing.size
     spec so_far = operators[at + 1..] + start.word()
-    prove operators[at..] + start.word() == [operator] + so_far
     proof ending_ranks_lower(operators[..at], [operator] + so_far)
     prove operators + start.word() == operators[..at] + ([operator] + so_far)
     for monomial, coefficient in product.terms {
-      invariant is_left(_rest, product.terms, done) and missing.size >= missed
-      invariant @are_added(missing, old missing, limit)
+      // Even an incomplete product ranks no higher than the whole, so nor does a step that it
+      // needs.
       invariant ranks_at_most(pieces_of(next), rank([operator] + so_far))
+      invariant @are_added(missing, old missing, limit)
+
+      // If no step was missing, `next` is the operator times the terms that are done.
+      invariant is_left(_rest, product.terms, done) and missing.size >= missed
       invariant if missing.size == missed {
         stands_for(@rules, next, surrounded([operator], pieces_of(product)[..done], []))
       }
@@ -422,7 +419,6 @@ fn Multiplier.known_times(
         missing.push(Step { operator, monomial })
       }
 
-      prove repeated(operator, 1) == [operator]
       proof gain_keeps_rank(@rules, next, was, coefficient.value(), word, rank([operator] + so_far))
       proof if missing.size == missed {
         put_on_one_more(@rules, next, was, operator, pieces_of(product), done)

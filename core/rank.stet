@@ -26,11 +26,7 @@ pub proof fn swapping_lowers_rank(
   require is_simpler(simpler, later, earlier)
   claim rank(before + simpler + after) < rank(before + [later, earlier] + after)
 
-  rank_of_one_more([], later)
-  rank_of_one_more([later], earlier)
   if simpler.size >= 1 { rank_of_one_more([], simpler[0]) }
-  if simpler.size == 2 { rank_of_one_more([simpler[0]], simpler[1]) }
-  prove rank(simpler) < rank([later, earlier]) by { cases simpler.size }
   context_keeps_order(before, simpler, [later, earlier], after)
 }
 
@@ -81,8 +77,6 @@ proof fn same_beginning_keeps_order(beginning: [Operator], a: [Operator], b: [Op
     longer_ranks_higher(beginning + a, beginning + b)
   } else {
     spec (most_of_a, most_of_b) = (a[..a.size - 1], b[..b.size - 1])
-    rank_of_one_more(beginning + most_of_a, a[a.size - 1])
-    rank_of_one_more(beginning + most_of_b, b[b.size - 1])
     if rank(most_of_a) == rank(most_of_b) {
       ranks_differ(most_of_a, most_of_b)
     } else {
@@ -99,8 +93,6 @@ proof fn same_ending_keeps_order(a: [Operator], b: [Operator], ending: [Operator
   if ending.last() is some(last) {
     spec rest = ending[..ending.size - 1]
     same_ending_keeps_order(a, b, rest)
-    rank_of_one_more(a + rest, last)
-    rank_of_one_more(b + rest, last)
   }
 }
 
@@ -113,12 +105,6 @@ pub proof fn same_beginning(beginning: [Operator], a: [Operator], b: [Operator])
 
 pub proof fn ending_ranks_lower(beginning: [Operator], ending: [Operator]) {
   claim rank(ending) <= rank(beginning + ending)
-
-  if beginning.size > 0 {
-    longer_ranks_higher(ending, beginning + ending)
-  } else {
-    prove beginning + ending == ending
-  }
 }
 
 pub proof fn highest_of_its_length(word: [Operator], length: Int) {
@@ -126,20 +112,10 @@ pub proof fn highest_of_its_length(word: [Operator], length: Int) {
   decreases word.size
   claim rank(word) <= rank(repeated(1 << 56, length))
 
-  spec highest = repeated(1 << 56, length)
-  if word.size < length {
-    longer_ranks_higher(word, highest)
-  } else {
-    if word.size > 0 {
-      highest_of_its_length(word[..word.size - 1], length - 1)
-      prove highest[..length - 1] == repeated(1 << 56, length - 1)
-    }
-  }
+  if word.size == length and length > 0 { highest_of_its_length(word[..word.size - 1], length - 1) }
 }
 
 pub proof fn lower_is_no_longer(a: [Operator], b: [Operator]) {
   require rank(a) <= rank(b)
   claim a.size <= b.size
-
-  if b.size < a.size { longer_ranks_higher(b, a) }
 }

@@ -46,7 +46,6 @@ pub fn Rational.from_int(number: Int) -> Rational {
 pub fn Rational.from_integer(take number: Integer) -> Rational {
   claim result.top() == (old number).value() and result.bottom() == 1
 
-  proof gcd.coprime_if_mix_is_one(number.value(), 1, 0, 1)
   Rational { numerator: number, denominator: Integer.from_int(1) }
 }
 
@@ -60,7 +59,7 @@ pub fn Rational.fraction(numerator: Int, denominator: Int) -> Rational? {
 
 pub fn Rational.is_zero(self) -> Bool {
   claim result == (@top() == 0)
-  claim result == (@value() == whole(0)) by { value_is_zero(self) }
+  claim result == (@value() == whole(0))
 
   @numerator.is_zero()
 }
@@ -194,7 +193,6 @@ fn in_lowest_terms(take top: Integer, take bottom: Integer) -> Rational {
   proved require bottom.value() > 0
   claim result.is_ratio((old top).value(), (old bottom).value())
 
-  proof gcd.coprime_if_mix_is_one(top.value(), 1, 0, 1)
   if bottom.to_int() == 1 { return Rational { numerator: top, denominator: bottom } }
   (_, numerator, denominator) = gcd.cancel(top, bottom)
   Rational { numerator, denominator }
@@ -208,15 +206,10 @@ pub proof fn equal_by_value(a: Rational, b: Rational) {
   fraction.same_ratio(a.top(), a.bottom(), b.top(), b.bottom())
   a.numerator.equals_by_value(b.numerator)
   a.denominator.equals_by_value(b.denominator)
-  if a.is_ratio(b.top(), b.bottom()) {
-    gcd.lowest_terms_are_unique(a.top(), a.bottom(), b.top(), b.bottom())
-  }
 }
 
 pub proof fn value_is_zero(number: Rational) {
   claim (number.value() == whole(0)) == (number.top() == 0)
-
-  fraction.same_ratio(number.top(), number.bottom(), 0, 1)
 }
 
 proof fn value_of_sum(sum: Rational, a: Rational, b: Rational) {

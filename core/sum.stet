@@ -61,10 +61,7 @@ pub fn Sum.to_constant<P: Product>(self) -> Rational? {
 
 pub fn Sum.is_zero(self) -> Bool {
   claim result == every product: P { @amount(product) == whole(0) } by {
-    if @terms.entry_list().first() is some(first) {
-      rational.value_is_zero(first.value)
-      prove @amount(first.key) != whole(0)
-    }
+    if @terms.entry_list().first() is some(first) { rational.value_is_zero(first.value) }
   }
 
   @terms.is_empty()
@@ -86,7 +83,6 @@ pub fn Sum.add_term(edit self, take coefficient: Rational, product: P) {
   }
 
   total = if @terms.get(product) is some(present) { present.add(coefficient) } else { coefficient }
-  prove total.value() == @amount(product).plus((old coefficient).value())
   if total.is_zero() { @terms.swap_remove(product) } else { @terms[product] = total }
 }
 
@@ -154,7 +150,6 @@ pub proof fn equal_by_amounts<P: Key + Copy + Owned>(a: Sum<P>, b: Sum<P>) {
     (a.amount(product) == b.amount(product)) == (a.terms.get(product) == b.terms.get(product))
   } by {
     if a.terms.get(product) is some(x) { rational.value_is_zero(x) }
-    if b.terms.get(product) is some(y) { rational.value_is_zero(y) }
     if a.terms.get(product) is some(x) and b.terms.get(product) is some(y) {
       rational.equal_by_value(x, y)
     }

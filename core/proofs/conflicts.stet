@@ -13,12 +13,6 @@ proof fn operator_times(rules: Rules, view: View, operator: Operator, right: [Pi
 proof fn product_of_pair(rules: Rules, left: Operator, right: Operator) {
   claim multiplied_out(single(whole(1), [left]), single(whole(1), [right]))
     == single(whole(1), [left, right])
-
-  unfold multiplied_out(single(whole(1), [left]), single(whole(1), [right]))
-  prove equivalence.surrounded([left], single(whole(1), [right]), [])
-      == single(whole(1), [left, right]) by {
-    unfold equivalence.surrounded([left], single(whole(1), [right]), [])
-  }
 }
 
 proof fn left_pair_first(
@@ -83,7 +77,6 @@ proof fn right_pair_first(
     equivalence.seen_in_standard(rules, all, target.word)
     operator_times(rules, view, c, pieces_of(pair))
     equivalence.seen_in_single(rules, view.behind([c]), whole(1), [b, a])
-    prove view.behind([c]).before + [b, a] == [c, b, a]
   }
 }
 
@@ -117,8 +110,6 @@ proof fn sorted_triple(rules: Rules, pair: Pair, third: Operator, triple: [Opera
     triple[0] <= triple[1] <= triple[2]
   claim triple[0] < triple[1] < triple[2]
   claim resolves(rules, triple[2], triple[1], triple[0]) == resolves_with(rules, pair, third)
-
-  prove triple.has(pair.earlier) and triple.has(pair.later) and triple.has(third)
 }
 
 proof fn the_rest_resolve(rules: Rules) {
@@ -134,8 +125,6 @@ proof fn the_rest_resolve(rules: Rules) {
       stranger_resolves(rules, c, b, a)
     } else {
       tried_unless_factor(rules, Pair { later: c, earlier: b }, a)
-      tried_unless_factor(rules, Pair { later: c, earlier: a }, b)
-      tried_unless_factor(rules, Pair { later: b, earlier: a }, c)
       factors_resolve(rules, c, b, a)
     }
   }
@@ -145,19 +134,11 @@ proof fn tried_unless_factor(rules: Rules, pair: Pair, third: Operator) {
   require every each, _ in rules.by_pair { is_cleared(rules, each, rules.names.size) }
   require third < rules.names.size
   claim leaves_only_factor(rules, pair.later, pair.earlier) or resolves_with(rules, pair, third)
-
-  if rules.by_pair.has(pair) {
-    prove is_cleared(rules, pair, rules.names.size)
-  } else {
-    no_rule_commutes(rules, pair.later, pair.earlier)
-  }
 }
 
 proof fn no_rule_commutes(rules: Rules, later: Operator, earlier: Operator) {
   require not rules.by_pair.has(Pair { later, earlier })
   claim leaves_only_factor(rules, later, earlier), factor_of(rules, later, earlier) == whole(1)
-
-  unfold replacement(rules, later, earlier)
 }
 
 // If c*b and c*a leave only factors, then reordering c*b first comes to sliding c to the end.
@@ -183,8 +164,6 @@ proof fn left_pair_slides(rules: Rules, c: Operator, b: Operator, a: Operator, t
     target,
     word => share(rules, word + [a], target),
   )
-  reordering.already_in_order(rules, [b, c], target)
-  prove nothing + [b, c] + nothing == [b, c] and nothing + [c, b] + nothing == [c, b]
   prove total(reordered(rules, [b, c]), word => share(rules, word + [a], target))
     == share(rules, [b, c] + [a], target)
   swap_leaves_factor(rules, [b], c, a, [], target)
@@ -199,7 +178,6 @@ proof fn factors_resolve(rules: Rules, c: Operator, b: Operator, a: Operator) {
   claim resolves(rules, c, b, a)
 
   spec (cb, ca, ba) = (factor_of(rules, c, b), factor_of(rules, c, a), factor_of(rules, b, a))
-  spec nothing: [Operator] = []
   prove every target: Letters {
     share_within(rules, [], reordered(rules, [c, b]), [a], target.word)
       == share(rules, [c, b, a], target.word)
@@ -207,18 +185,13 @@ proof fn factors_resolve(rules: Rules, c: Operator, b: Operator, a: Operator) {
     spec ordered = share(rules, [a, b, c], target.word)
     left_pair_slides(rules, c, b, a, target.word)
     swap_leaves_factor(rules, [], b, a, [c], target.word)
-    prove nothing + [b, a] + [c] == [b, a, c] and nothing + [a, b] + [c] == [a, b, c]
     swap_leaves_factor(rules, [c], b, a, [], target.word)
-    prove [c] + [b, a] + nothing == [c, b, a] and [c] + [a, b] + nothing == nothing + [c, a] + [b]
     swap_leaves_factor(rules, [], c, a, [b], target.word)
     swap_leaves_factor(rules, [a], c, b, [], target.word)
-    prove nothing + [a, c] + [b] == [a] + [c, b] + nothing and [a] + [b, c] + nothing == [a, b, c]
     fraction.times_in_either_order(ca, ba, ordered)
     fraction.times_in_either_order(cb, ba, ca.times(ordered))
     fraction.times_in_either_order(cb, ca, ordered)
   }
-
-  unfold resolves(rules, c, b, a)
 }
 
 // The claims cover every Operator, but one that's past the end of the user's list has no rules.
@@ -235,10 +208,7 @@ proof fn stranger_resolves(rules: Rules, c: Operator, b: Operator, a: Operator) 
   } by {
     left_pair_slides(rules, c, b, a, target.word)
     stranger_commutes(rules, c, [b, a], target.word)
-    prove [c] + [b, a] == [c, b, a] and [b, a] + [c] == [b, a, c]
   }
-
-  unfold resolves(rules, c, b, a)
 }
 
 proof fn stranger_commutes(rules: Rules, stranger: Operator, word: [Operator], target: [Operator]) {
@@ -248,19 +218,12 @@ proof fn stranger_commutes(rules: Rules, stranger: Operator, word: [Operator], t
 
   if is_in_order(word) {
     stranger_slides(rules, [], stranger, word, target)
-    prove [] + [stranger] + word == [stranger] + word
-      and [] + word + [stranger] == word + [stranger]
   } else {
     spec cut = last_cut(word)
     spec swaps = replacement(rules, cut.later, cut.earlier)
     spec (before, after) = ([stranger] + cut.before, cut.after + [stranger])
-    prove cut.later == word[cut.before.size] and cut.earlier == word[cut.before.size + 1]
-    prove cut.before == word[..cut.before.size] and cut.after == word[cut.before.size + 2..]
     last_swap(rules, before, cut.later, cut.earlier, cut.after, target)
-    prove [cut.earlier] + after == [cut.earlier] + cut.after + [stranger]
     last_swap(rules, cut.before, cut.later, cut.earlier, after, target)
-    prove before + [cut.later, cut.earlier] + cut.after == [stranger] + word
-    prove cut.before + [cut.later, cut.earlier] + after == word + [stranger]
     reordering.swap_lowers_rank(rules, cut.before, cut.later, cut.earlier, cut.after)
     no_stranger_in_replacement(rules, stranger, cut.later, cut.earlier)
     prove every piece in swaps {
@@ -269,18 +232,8 @@ proof fn stranger_commutes(rules: Rules, stranger: Operator, word: [Operator], t
     } by {
       spec swapped = cut.before + piece.word + cut.after
       stranger_commutes(rules, stranger, swapped, target)
-      prove [stranger] + swapped == before + piece.word + cut.after
-      prove swapped + [stranger] == cut.before + piece.word + after
     }
 
-    total_is_share(
-      rules,
-      before,
-      swaps,
-      cut.after,
-      target,
-      swapped => share(rules, before + swapped + cut.after, target),
-    )
     total_is_share(
       rules,
       cut.before,
@@ -302,8 +255,6 @@ proof fn no_stranger_in_replacement(
   claim every piece in replacement(rules, later, earlier) {
     every operator in piece.word { operator < stranger }
   }
-
-  unfold replacement(rules, later, earlier)
 }
 
 proof fn stranger_slides(
@@ -322,13 +273,7 @@ proof fn stranger_slides(
 
   if word.first() is some(first) {
     no_rule_commutes(rules, stranger, first)
-    prove word == [first] + word[1..]
     swap_leaves_factor(rules, before, stranger, first, word[1..], target)
     stranger_slides(rules, before + [first], stranger, word[1..], target)
-    prove before + [stranger] + word == before + [stranger, first] + word[1..]
-    prove before + [first, stranger] + word[1..] == before + [first] + [stranger] + word[1..]
-    prove before + [first] + word[1..] + [stranger] == before + word + [stranger]
-  } else {
-    prove before + [stranger] + word == before + word + [stranger]
   }
 }

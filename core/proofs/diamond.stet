@@ -19,17 +19,7 @@ proof fn swap_first(rules: Rules, limit: Int, swap: Swap, target: [Operator]) {
     target,
   )
 
-  if rank(swap.word()) < limit {
-    prove swap.is_harmless(rules)
-    unfold swap.is_harmless(rules)
-    prove share(rules, swap.word(), Letters { word: target }.word) == share_within(
-      rules,
-      swap.before,
-      replacement(rules, swap.later, swap.earlier),
-      swap.after,
-      Letters { word: target }.word,
-    )
-  } else {
+  if rank(swap.word()) >= limit {
     last_swap(rules, swap.before, swap.later, swap.earlier, swap.after, target)
   }
 }
@@ -54,17 +44,7 @@ proof fn middle_first(
   claim share(rules, before + middle + after, target)
     == share_within(rules, before, reordered(rules, middle), after, target)
 
-  total_is_share(
-    rules,
-    before,
-    reordered(rules, middle),
-    after,
-    target,
-    word => share(rules, before + word + after, target),
-  )
-  if is_in_order(middle) {
-    already_in_order(rules, middle, target)
-  } else {
+  if not is_in_order(middle) {
     spec cut = last_cut(middle)
     spec swaps = replacement(rules, cut.later, cut.earlier)
     spec swap = Swap {
@@ -72,13 +52,6 @@ proof fn middle_first(
       later: cut.later,
       earlier: cut.earlier,
       after: cut.after + after,
-    }
-
-    prove before + middle + after == swap.word()
-    if whole_rank == limit {
-      prove ([cut.earlier] + cut.after)[cut.after.size] == middle[middle.size - 1]
-      in_order_across([cut.earlier] + cut.after, after)
-      prove [cut.earlier] + cut.after + after == [swap.earlier] + swap.after
     }
 
     swap_first(rules, limit, swap, target)
@@ -100,7 +73,6 @@ proof fn middle_first(
       spec swapped = cut.before + piece.word + cut.after
       context_keeps_order(before, swapped, middle, after)
       middle_first(rules, limit, before, swapped, after, target)
-      prove before + swapped + after == swap.before + piece.word + swap.after
       total_is_share(
         rules,
         before,
@@ -125,15 +97,6 @@ proof fn middle_first(
   }
 }
 
-proof fn in_order_across(a: [Operator], b: [Operator]) {
-  require a.size > 0, is_in_order(a), is_in_order([a[a.size - 1]] + b)
-  claim is_in_order(a + b)
-
-  prove every at in 0..b.size { b[at] == ([a[a.size - 1]] + b)[at + 1] }
-  prove every at in 0..b.size { ([a[a.size - 1]] + b)[0] <= b[at] }
-  prove is_in_order(b)
-}
-
 // Two swaps that share no operator can be made in either order.
 proof fn swaps_apart(
   rules: Rules,
@@ -155,20 +118,14 @@ proof fn swaps_apart(
     == share_within(rules, first.before, firsts, first.after, target)
 
   spec (before, after) = (first.before, last.after)
-  prove first.word() == last.word()
   swap_first(rules, limit, last, target)
-  swap_lowers_rank(rules, first.before, first.later, first.earlier, first.after)
   swap_lowers_rank(rules, last.before, last.later, last.earlier, last.after)
   prove every piece in lasts {
     total(firsts, x => share(rules, before + x + between + piece.word + after, target))
       == share(rules, last.before + piece.word + after, target)
   } by {
     spec swap = Swap { ..first, after: between + piece.word + after }
-    prove swap.word() == last.before + piece.word + after
     swap_first(rules, limit, swap, target)
-    prove every other in firsts {
-      before + other.word + between + piece.word + after == before + other.word + swap.after
-    }
 
     total_is_share(
       rules,
@@ -185,16 +142,7 @@ proof fn swaps_apart(
       == share(rules, before + piece.word + first.after, target)
   } by {
     spec swap = Swap { ..last, before: before + piece.word + between }
-    prove swap.word() == before + piece.word + first.after
     swap_first(rules, limit, swap, target)
-    total_is_share(
-      rules,
-      swap.before,
-      lasts,
-      after,
-      target,
-      y => share(rules, before + piece.word + between + y + after, target),
-    )
   }
 
   total_is_share(
@@ -225,7 +173,6 @@ proof fn pair_fully_first(rules: Rules, swap: Swap, target: [Operator]) {
   claim share_within(rules, before, replacement(rules, c, b), after, target)
     == share_within(rules, before, reordered(rules, [c, b]), after, target)
 
-  swap_lowers_rank(rules, before, c, b, after)
   prove every piece in replacement(rules, c, b) {
     total(
       reordered(rules, [] + piece.word + []),
@@ -233,14 +180,6 @@ proof fn pair_fully_first(rules: Rules, swap: Swap, target: [Operator]) {
     ) == share(rules, before + piece.word + after, target)
   } by {
     middle_first(rules, rank(swap.word()), before, piece.word, after, target)
-    total_is_share(
-      rules,
-      before,
-      reordered(rules, piece.word),
-      after,
-      target,
-      word => share(rules, before + word + after, target),
-    )
   }
 
   spec nothing: [Operator] = []
@@ -262,14 +201,6 @@ proof fn pair_fully_first(rules: Rules, swap: Swap, target: [Operator]) {
       reordered(rules, nothing + swapped + nothing),
       word => share(rules, before + word + after, target),
     ),
-  )
-  total_is_share(
-    rules,
-    before,
-    reordered(rules, [c, b]),
-    after,
-    target,
-    word => share(rules, before + word + after, target),
   )
 }
 
@@ -297,35 +228,16 @@ proof fn swaps_overlap(
   spec left_pair = reordered(rules, [c, b])
   spec left_first = substituted(left_pair, word => reordered(rules, word + [a]))
   spec right_first = reordered(rules, [c, b, a])
-  prove swap.word() == before + [c, b, a] + after
   middle_first(rules, limit, before, [c, b, a], after, target)
-  total_is_share(
-    rules,
-    before,
-    right_first,
-    after,
-    target,
-    word => share(rules, before + word + after, target),
-  )
 
   pair_fully_first(rules, swap, target)
   reordering_simplifies(rules, [c, b])
-  prove not is_in_order([c, b]) by { prove [c, b][0] > [c, b][1] }
   prove every piece in left_pair {
     total(reordered(rules, piece.word + [a]), word => share(rules, before + word + after, target))
       == share(rules, before + piece.word + ([a] + after), target)
   } by {
     context_keeps_order(before, piece.word, [c, b], [a] + after)
-    prove before + piece.word + ([a] + after) == before + (piece.word + [a]) + after
     middle_first(rules, limit, before, piece.word + [a], after, target)
-    total_is_share(
-      rules,
-      before,
-      reordered(rules, piece.word + [a]),
-      after,
-      target,
-      word => share(rules, before + word + after, target),
-    )
   }
 
   total_is_share(
@@ -350,12 +262,6 @@ proof fn swaps_overlap(
     collected(left_first, other.word) == collected(right_first, other.word)
   } by {
     collected_in_substituted(left_pair, word => reordered(rules, word + [a]), other.word)
-    prove every piece in left_pair {
-      collected(reordered(rules, piece.word + [a]), other.word)
-        == share(rules, [] + piece.word + [a], other.word)
-    } by {
-      unfold share(rules, piece.word + [a], other.word)
-    }
 
     total_is_share(
       rules,
@@ -365,7 +271,6 @@ proof fn swaps_overlap(
       other.word,
       word => collected(reordered(rules, word + [a]), other.word),
     )
-    unfold share(rules, [c, b, a], other.word)
   }
 
   same_when_collected(left_first, right_first, word => share(rules, before + word + after, target))
@@ -386,12 +291,11 @@ proof fn swap_at_limit(rules: Rules, swap: Swap, target: [Operator]) {
 
   spec ending = [swap.earlier] + swap.after
   if is_in_order(ending) {
+    // It's the last pair itself.
     last_swap(rules, swap.before, swap.later, swap.earlier, swap.after, target)
   } else {
     spec cut = last_cut(ending)
-    prove swap.after == ending[1..] and swap.earlier == ending[0]
     if cut.before.size == 0 {
-      prove cut.later == swap.earlier and swap.after == [cut.earlier] + cut.after
       swaps_overlap(rules, swap.before, swap.later, swap.earlier, cut.earlier, cut.after, target)
     } else {
       spec between = cut.before[1..]
@@ -439,8 +343,6 @@ proof fn harmless_at_limit(rules: Rules, swap: Swap) {
   } by {
     swap_at_limit(rules, swap, target.word)
   }
-
-  unfold swap.is_harmless(rules)
 }
 
 proof fn consistent_rules_resolve(rules: Rules, c: Operator, b: Operator, a: Operator) {
@@ -452,8 +354,5 @@ proof fn consistent_rules_resolve(rules: Rules, c: Operator, b: Operator, a: Ope
       == share(rules, [c, b, a], target.word)
   } by {
     any_part_first(rules, [], [c, b], [a], target.word)
-    prove [] + [c, b] + [a] == [c, b, a]
   }
-
-  unfold resolves(rules, c, b, a)
 }

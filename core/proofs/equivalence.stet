@@ -23,8 +23,6 @@ pub proof fn seen_is_total(rules: Rules, view: View, pieces: [Piece]) {
 pub proof fn seen_in_nothing(rules: Rules, view: View, pieces: [Piece]) {
   about seen(rules, view, pieces)
   claim if pieces.size == 0 { seen(rules, view, pieces) == whole(0) }
-
-  seen_is_total(rules, view, pieces)
 }
 
 pub proof fn seen_in_single(rules: Rules, view: View, coefficient: Fraction, word: [Operator]) {
@@ -38,8 +36,6 @@ pub proof fn seen_in_join(rules: Rules, view: View, a: [Piece], b: [Piece]) {
   claim seen(rules, view, a + b) == seen(rules, view, a).plus(seen(rules, view, b))
 
   seen_is_total(rules, view, a)
-  seen_is_total(rules, view, b)
-  seen_is_total(rules, view, a + b)
   total_of_join(a, b, word => share(rules, view.before + word, view.target))
 }
 
@@ -55,10 +51,6 @@ pub proof fn total_of_surrounded(
 
   if pieces.size > 0 {
     total_of_surrounded(before, pieces[..pieces.size - 1], after, f)
-    surrounded_step(before, pieces, after, pieces.size - 1)
-    prove pieces[..pieces.size] == pieces
-    prove surrounded(before, pieces, after)[..pieces.size - 1]
-      == surrounded(before, pieces[..pieces.size - 1], after)
   }
 }
 
@@ -67,9 +59,6 @@ pub proof fn surrounded_step(before: [Operator], pieces: [Piece], after: [Operat
   claim surrounded(before, pieces[..at + 1], after)
     == surrounded(before, pieces[..at], after)
       + single(pieces[at].coefficient, before + pieces[at].word + after)
-
-  unfold surrounded(before, pieces[..at + 1], after)
-  unfold surrounded(before, pieces[..at], after)
 }
 
 pub proof fn seen_in_surrounded(
@@ -84,9 +73,6 @@ pub proof fn seen_in_surrounded(
 
   seen_is_total(rules, view, surrounded(before, pieces, after))
   total_of_surrounded(before, pieces, after, word => share(rules, view.before + word, view.target))
-  prove every piece in pieces {
-    view.before + (before + piece.word + after) == view.before + before + piece.word + after
-  }
 
   total_is_share(
     rules,
@@ -103,27 +89,18 @@ pub proof fn seen_behind(rules: Rules, view: View, before: [Operator], pieces: [
     == seen(rules, view.behind(before), pieces)
 
   seen_in_surrounded(rules, view, before, pieces, [])
-  unfold seen(rules, view.behind(before), pieces)
 }
 
 pub proof fn seen_in_product(rules: Rules, view: View, left: [Piece], right: [Piece]) {
   claim seen(rules, view, multiplied_out(left, right))
     == total(left, word => seen(rules, view.behind(word), right))
 
-  unfold multiplied_out(left, right)
   seen_is_total(rules, view, multiplied_out(left, right))
   total_of_substituted(
     left,
     word => surrounded(word, right, []),
     word => share(rules, view.before + word, view.target),
   )
-  prove every piece in left {
-    total(surrounded(piece.word, right, []), word => share(rules, view.before + word, view.target))
-      == seen(rules, view.behind(piece.word), right)
-  } by {
-    seen_is_total(rules, view, surrounded(piece.word, right, []))
-    seen_behind(rules, view, piece.word, right)
-  }
 
   same_worths(
     left,
@@ -148,8 +125,6 @@ pub proof fn seen_in_combination(
     == seen(rules, view, pieces_of(start)).plus(factor.times(seen(rules, view, pieces_of(other))))
 
   seen_is_total(rules, view, pieces_of(sum))
-  seen_is_total(rules, view, pieces_of(start))
-  seen_is_total(rules, view, pieces_of(other))
   monomial.total_of_combination(
     sum,
     start,
@@ -172,7 +147,6 @@ pub proof fn seen_with_term(
     .plus(coefficient.times(share(rules, view.before + term.word(), view.target)))
 
   seen_is_total(rules, view, pieces_of(sum))
-  seen_is_total(rules, view, pieces_of(start))
   monomial.total_with_term(
     sum,
     start,
@@ -191,24 +165,15 @@ pub proof fn equivalent_behind(rules: Rules, before: [Operator], a: [Piece], b: 
     seen(rules, view, surrounded(before, a, [])) == seen(rules, view, surrounded(before, b, []))
   } by {
     seen_behind(rules, view, before, a)
-    seen_behind(rules, view, before, b)
   }
 }
 
 pub proof fn surrounded_twice(outer: [Operator], inner: [Operator], pieces: [Piece]) {
   claim surrounded(outer, surrounded(inner, pieces, []), [])
     == surrounded(outer + inner, pieces, [])
-
-  unfold surrounded(outer, surrounded(inner, pieces, []), [])
-  unfold surrounded(inner, pieces, [])
-  unfold surrounded(outer + inner, pieces, [])
 }
 
-pub proof fn surrounded_by_nothing(pieces: [Piece]) {
-  claim surrounded([], pieces, []) == pieces
-
-  unfold surrounded([], pieces, [])
-}
+pub proof fn surrounded_by_nothing(pieces: [Piece]) { claim surrounded([], pieces, []) == pieces }
 
 // A sum of monomials is in order already, so a view with nothing before it sees its coefficients.
 pub proof fn seen_in_standard(rules: Rules, sum: Sum<Monomial>, target: [Operator]) {
@@ -220,14 +185,12 @@ pub proof fn seen_in_standard(rules: Rules, sum: Sum<Monomial>, target: [Operato
     share(rules, [] + written[at].word + [], target)
       == if written[at].word == target { whole(1) } else { whole(0) }
   } by {
-    monomial.piece_of_term(sum, at)
     monomial.word_is_in_order(sum.terms.entry_list()[at].key)
     reordering.already_in_order(rules, written[at].word, target)
   }
 
   pieces.collected_is_total(written, target, word => share(rules, [] + word + [], target))
   total_is_share(rules, [], written, [], target, word => share(rules, [] + word + [], target))
-  unfold seen(rules, View { before: [], target }, written)
 }
 
 proof fn no_share_above(rules: Rules, word: [Operator], target: [Operator]) {
@@ -250,7 +213,6 @@ pub proof fn no_higher_rank(rules: Rules, sum: Sum<Monomial>, written: [Piece], 
     seen_in_standard(rules, sum, view.target)
     monomial.collected_is_amount(sum, entry.key)
     rational.value_is_zero(entry.value)
-    prove seen(rules, view, written) != whole(0)
     prove every piece in written {
       share(rules, view.before + piece.word, view.target) == whole(0)
     } by {
@@ -282,11 +244,6 @@ pub proof fn degree_behind(rules: Rules, sum: Sum<Monomial>, before: [Operator],
   claim degree(pieces_of(sum)) <= before.size + degree(pieces)
 
   no_higher_degree(rules, sum, surrounded(before, pieces, []))
-  prove every piece in surrounded(before, pieces, []) {
-    piece.word.size <= before.size + degree(pieces)
-  } by {
-    unfold surrounded(before, pieces, [])
-  }
 }
 
 // A standard form has the coefficients that reordering each written piece gives.
@@ -299,10 +256,7 @@ pub proof fn collected_in_standard(
   require stands_for(rules, sum, written)
   claim collected(pieces_of(sum), target) == total(written, word => share(rules, word, target))
 
-  spec view = View { before: [], target }
   seen_in_standard(rules, sum, target)
-  prove seen(rules, view, pieces_of(sum)) == seen(rules, view, written)
-  unfold seen(rules, view, written)
   total_is_share(rules, [], written, [], target, word => share(rules, word, target))
 }
 
@@ -356,7 +310,6 @@ pub proof fn equivalent_on_right(rules: Rules, left: [Piece], a: [Piece], b: [Pi
     seen(rules, view, multiplied_out(left, a)) == seen(rules, view, multiplied_out(left, b))
   } by {
     seen_in_product(rules, view, left, a)
-    seen_in_product(rules, view, left, b)
     same_worths(
       left,
       word => seen(rules, view.behind(word), a),
@@ -405,7 +358,6 @@ pub proof fn combination_stands_for(
     seen_in_combination(rules, view, sum, a, factor, b)
     seen_in_join(rules, view, first, multiple)
     seen_is_total(rules, view, second)
-    seen_is_total(rules, view, multiple)
     pieces.total_of_scaled(factor, second, word => share(rules, view.before + word, view.target))
   }
 }
@@ -414,7 +366,6 @@ pub proof fn total_of_product(left: [Piece], right: [Piece], f: fn([Operator]) -
   claim total(multiplied_out(left, right), f) == total(left, x => total(right, y => f(x + y)))
 
   spec nothing: [Operator] = []
-  unfold multiplied_out(left, right)
   total_of_substituted(left, word => surrounded(word, right, []), f)
   prove every piece in left {
     total(surrounded(piece.word, right, []), f) == total(right, y => f(piece.word + y))
@@ -422,6 +373,4 @@ pub proof fn total_of_product(left: [Piece], right: [Piece], f: fn([Operator]) -
     total_of_surrounded(piece.word, right, nothing, f)
     same_worths(right, word => f(piece.word + word + nothing), y => f(piece.word + y))
   }
-
-  same_worths(left, word => total(surrounded(word, right, []), f), x => total(right, y => f(x + y)))
 }

@@ -59,24 +59,13 @@ proof fn any_quotient_keeps_gcd(a: Int, b: Int, quotient: Int) {
   })
 }
 
-proof fn order_is_ignored(a: Int, b: Int) {
-  claim gcd(b, a) == gcd(a, b)
-
-  any_quotient_keeps_gcd(a, b, 0)
-}
+proof fn order_is_ignored(a: Int, b: Int) { claim gcd(b, a) == gcd(a, b) }
 
 pub proof fn signs_are_ignored(a: Int, b: Int) {
   claim gcd(-a, b) == gcd(a, b), gcd(a, -b) == gcd(a, b), gcd(-a, -b) == gcd(a, b)
 
   spec own = bezout(a, b)
   gcd_is_unique(gcd(a, b), -a, b, Bezout { ..own, x: -own.x, in_a: -own.in_a })
-  gcd_is_unique(gcd(a, b), a, -b, Bezout { ..own, y: -own.y, in_b: -own.in_b })
-  gcd_is_unique(gcd(a, b), -a, -b, Bezout {
-    x: -own.x,
-    y: -own.y,
-    in_a: -own.in_a,
-    in_b: -own.in_b,
-  })
 }
 
 proof fn agrees_with_int_gcd(a: Int, b: Int) {
@@ -103,7 +92,6 @@ pub proof fn coprime_if_mix_is_one(a: Int, b: Int, x: Int, y: Int) {
   claim gcd(a, b) == 1, gcd(b, a) == 1
 
   gcd_is_unique(1, a, b, Bezout { x, y, in_a: a, in_b: b })
-  order_is_ignored(a, b)
 }
 
 pub proof fn cancelling_leaves_coprime(a: Int, b: Int, in_a: Int, in_b: Int) {
@@ -139,7 +127,6 @@ proof fn lowest_terms_stay_coprime(
 
   spec low = bezout(low_top, low_bottom)
   spec times = low.x * top + low.y * bottom
-  prove top == low_top * times
   spec given = bezout(top, other)
   if gcd(top, other) == 1 {
     coprime_if_mix_is_one(low_top, other, given.x * times, given.y)
@@ -162,14 +149,12 @@ pub proof fn product_is_in_lowest_terms(
   claim gcd(e * g, f * h) == 1
 
   order_is_ignored(e, f)
-  order_is_ignored(g, h)
   lowest_terms_stay_coprime(a, d, e, f, b)
   lowest_terms_stay_coprime(b, c, h, g, e)
   lowest_terms_stay_coprime(c, b, g, h, d)
   lowest_terms_stay_coprime(d, a, f, e, g)
   product_stays_coprime(e, f, h)
   product_stays_coprime(g, f, h)
-  product_stays_coprime(f * h, e, g)
 }
 
 // For a/(common*own) plus c/(common*others), where e/f is the sum's numerator over `common`, in
@@ -195,7 +180,6 @@ pub proof fn sum_is_in_lowest_terms(
   numerator_is_coprime(c, a, common, others, own)
   lowest_terms_stay_coprime(top, common, e, f, own)
   lowest_terms_stay_coprime(top, common, e, f, others)
-  product_stays_coprime(e, f, own)
   product_stays_coprime(e, f * own, others)
 }
 
@@ -215,11 +199,8 @@ proof fn power_stays_coprime(a: Int, b: Int, exponent: Int) {
   decreases max(exponent, 0)
   claim gcd(b, big.power(a, exponent)) == 1
 
-  if exponent <= 0 {
-    coprime_if_mix_is_one(b, 1, 0, 1)
-  } else {
+  if exponent > 0 {
     power_stays_coprime(a, b, exponent - 1)
-    order_is_ignored(a, b)
     product_stays_coprime(b, a, big.power(a, exponent - 1))
   }
 }
@@ -229,7 +210,6 @@ pub proof fn powers_stay_coprime(a: Int, b: Int, exponent: Int) {
   claim gcd(big.power(a, exponent), big.power(b, exponent)) == 1
 
   power_stays_coprime(a, b, exponent)
-  power_stays_coprime(b, big.power(a, exponent), exponent)
 }
 
 // A number has only one form in lowest terms.

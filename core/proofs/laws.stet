@@ -29,7 +29,6 @@ proof fn equivalent_on_left(
     == seen(rules, view, multiplied_out(written, right))
 
   seen_in_product(rules, view, pieces_of(left), right)
-  seen_in_product(rules, view, written, right)
   equivalence.total_in_standard(rules, left, written, word => seen(rules, view.behind(word), right))
   prove every piece in written {
     total(reordered(rules, piece.word), word => seen(rules, view.behind(word), right))
@@ -74,14 +73,6 @@ proof fn reordered_on_left(rules: Rules, view: View, left: [Operator], right: [P
       == share(rules, before + left + piece.word, target)
   } by {
     any_part_first(rules, before, left, piece.word, target)
-    total_is_share(
-      rules,
-      before,
-      lefts,
-      piece.word,
-      target,
-      x => share(rules, before + x + piece.word, target),
-    )
   }
 
   seen_by_worths(
@@ -100,7 +91,6 @@ proof fn seen_by_worths(rules: Rules, view: View, written: [Piece], f: fn([Opera
   claim seen(rules, view, written) == total(written, f)
 
   total_is_share(rules, view.before, written, [], view.target, f)
-  unfold seen(rules, view, written)
 }
 
 proof fn multiplying_out_associates(rules: Rules, view: View, a: [Piece], b: [Piece], c: [Piece]) {
@@ -108,17 +98,12 @@ proof fn multiplying_out_associates(rules: Rules, view: View, a: [Piece], b: [Pi
     == seen(rules, view, multiplied_out(a, multiplied_out(b, c)))
 
   seen_in_product(rules, view, multiplied_out(a, b), c)
-  seen_in_product(rules, view, a, multiplied_out(b, c))
   equivalence.total_of_product(a, b, word => seen(rules, view.behind(word), c))
   prove every piece in a {
     total(b, y => seen(rules, view.behind(piece.word + y), c))
       == seen(rules, view.behind(piece.word), multiplied_out(b, c))
   } by {
     spec inner = view.behind(piece.word)
-    seen_in_product(rules, inner, b, c)
-    prove every other in b {
-      view.behind(piece.word + other.word) == inner.behind(other.word)
-    }
 
     same_worths(
       b,
@@ -175,8 +160,6 @@ proof fn sum_on_left(rules: Rules, both: Standard, a: Standard, b: Standard, rig
       == seen(rules, view, first).plus(seen(rules, view, second))
   } by {
     seen_in_product(rules, view, pieces_of(both), right)
-    seen_in_product(rules, view, pieces_of(a), right)
-    seen_in_product(rules, view, pieces_of(b), right)
     monomial.total_of_combination(
       both,
       a,
@@ -197,8 +180,6 @@ proof fn sum_on_right(rules: Rules, left: [Piece], both: Standard, a: Standard, 
       == seen(rules, view, multiplied_out(left, y)).plus(seen(rules, view, multiplied_out(left, z)))
   } by {
     seen_in_product(rules, view, left, x)
-    seen_in_product(rules, view, left, y)
-    seen_in_product(rules, view, left, z)
     prove every piece in left {
       seen(rules, view.behind(piece.word), x) == seen(rules, view.behind(piece.word), y)
         .plus(whole(1).times(seen(rules, view.behind(piece.word), z)))
@@ -254,7 +235,6 @@ proof fn same_in_equal_rules(own: Rules, other: Rules, sum: Standard, written: [
     seen(other, view, pieces_of(sum)) == seen(other, view, written)
   } by {
     seen_in_equal_rules(own, other, view, pieces_of(sum))
-    seen_in_equal_rules(own, other, view, written)
   }
 }
 
@@ -268,9 +248,6 @@ proof fn seen_in_equal_rules(own: Rules, other: Rules, view: View, written: [Pie
   } by {
     share_in_equal_rules(own, other, view.before + piece.word, view.target)
   }
-
-  seen_by_worths(own, view, written, word => share(own, view.before + word, view.target))
-  seen_by_worths(other, view, written, word => share(own, view.before + word, view.target))
 }
 
 proof fn share_in_equal_rules(own: Rules, other: Rules, word: [Operator], target: [Operator]) {
@@ -278,10 +255,7 @@ proof fn share_in_equal_rules(own: Rules, other: Rules, word: [Operator], target
   decreases rank(word)
   claim share(own, word, target) == share(other, word, target)
 
-  if is_in_order(word) {
-    reordering.already_in_order(own, word, target)
-    reordering.already_in_order(other, word, target)
-  } else {
+  if not is_in_order(word) {
     spec cut = reordering.last_cut(word)
     spec (before, after) = (cut.before, cut.after)
     spec (owns, others) =
@@ -299,14 +273,6 @@ proof fn share_in_equal_rules(own: Rules, other: Rules, word: [Operator], target
     replacement_in_equal_rules(own, other, cut.later, cut.earlier)
     pieces.total_in_any_order(owns, others, swapped => share(own, before + swapped + after, target))
     total_is_share(
-      own,
-      before,
-      owns,
-      after,
-      target,
-      swapped => share(own, before + swapped + after, target),
-    )
-    total_is_share(
       other,
       before,
       others,
@@ -321,10 +287,7 @@ proof fn replacement_in_equal_rules(own: Rules, other: Rules, later: Operator, e
   require own == other
   claim is_permutation(replacement(own, later, earlier), replacement(other, later, earlier))
 
-  unfold replacement(own, later, earlier)
-  unfold replacement(other, later, earlier)
   spec pair = Pair { later, earlier }
-  prove own.by_pair.has(pair) == other.by_pair.has(pair)
   if own.by_pair.get(pair) is some(a) and other.by_pair.get(pair) is some(b) {
     permutation_of_equal_maps(a.replacement.terms, b.replacement.terms)
     permutation_map(

@@ -6,17 +6,11 @@ pub proof fn written_join(a: [Power], b: [Power]) {
   decreases a.size
   claim written_out(a + b) == written_out(a) + written_out(b)
 
-  if a.size > 0 {
-    written_join(a[1..], b)
-    prove (a + b)[1..] == a[1..] + b
-    unfold written_out(a + b)
-  }
+  if a.size > 0 { written_join(a[1..], b) }
 }
 
 pub proof fn written_one(power: Power) {
   claim written_out([power]) == repeated(power.operator, power.exponent)
-
-  unfold written_out([power]) 2
 }
 
 proof fn written_around(
@@ -29,36 +23,6 @@ proof fn written_around(
   require all
     == if exponent > 0 { before + [Power { operator, exponent }] + after } else { before + after }
   claim written_out(all) == written_out(before) + repeated(operator, exponent) + written_out(after)
-
-  if exponent > 0 {
-    written_one(Power { operator, exponent })
-    written_join(before, [Power { operator, exponent }])
-    written_join(before + [Power { operator, exponent }], after)
-  } else {
-    written_join(before, after)
-  }
-}
-
-proof fn written_from_place(monomial: Monomial, operator: Operator, exponent: Size, more: Size) {
-  require every power in monomial.powers {
-    if power.operator == operator { exponent == power.exponent }
-  }
-
-  require exponent == 0 or any power in monomial.powers { power.operator == operator }
-  claim repeated(operator, exponent + more) + written_out(monomial.powers_after(operator))
-    == repeated(operator, more) + written_out(monomial.powers[monomial.place(operator)..])
-  claim exponent <= monomial.word().size
-
-  spec rest = monomial.powers[monomial.place(operator)..]
-  written_join(monomial.powers[..monomial.place(operator)], rest)
-  prove monomial.powers == monomial.powers[..monomial.place(operator)] + rest
-  prove written_out(rest)
-      == repeated(operator, exponent) + written_out(monomial.powers_after(operator)) by {
-    unfold written_out(rest)
-  }
-
-  prove repeated(operator, exponent + more)
-    == repeated(operator, more) + repeated(operator, exponent)
 }
 
 // Each operator that's written out comes from one of the powers.
@@ -67,7 +31,6 @@ pub proof fn written_from_powers(powers: [Power], holds: fn(Operator) -> Bool) {
   decreases powers.size
   claim every operator in written_out(powers) { holds(operator) }
 
-  unfold written_out(powers)
   if powers.size > 0 { written_from_powers(powers[1..], holds) }
 }
 
@@ -82,11 +45,7 @@ proof fn rising_is_in_order(powers: [Power]) {
   decreases powers.size
   claim is_in_order(written_out(powers))
 
-  unfold written_out(powers)
-  if powers.first() is some(first) {
-    rising_is_in_order(powers[1..])
-    written_from_powers(powers[1..], operator => operator > first.operator)
-  }
+  if powers.first() is some(first) { rising_is_in_order(powers[1..]) }
 }
 
 pub proof fn word_is_in_order(monomial: Monomial) {
@@ -100,26 +59,12 @@ proof fn rising_powers_differ(a: [Power], b: [Power]) {
   decreases a.size
   claim a == b
 
-  unfold written_out(a)
-  unfold written_out(b)
   if a.size > 0 and b.size > 0 {
     spec (first_of_a, first_of_b) = (a[0].operator, b[0].operator)
     written_from_powers(a[1..], operator => operator > first_of_a)
     written_from_powers(b[1..], operator => operator > first_of_b)
-    prove written_out(a)[0] == a[0].operator and written_out(b)[0] == b[0].operator
-    if a[0].exponent < b[0].exponent {
-      prove written_out(a)[a[0].exponent] != written_out(b)[a[0].exponent]
-    }
 
-    if b[0].exponent < a[0].exponent {
-      prove written_out(a)[b[0].exponent] != written_out(b)[b[0].exponent]
-    }
-
-    prove a[0] == b[0]
-    prove written_out(a[1..]) == written_out(a)[a[0].exponent..]
-    prove written_out(b[1..]) == written_out(b)[b[0].exponent..]
     rising_powers_differ(a[1..], b[1..])
-    prove a == [a[0]] + a[1..] and b == [b[0]] + b[1..]
   }
 }
 
@@ -134,8 +79,6 @@ pub proof fn piece_of_term(sum: Sum<Monomial>, at: Int) {
 
   spec entry = sum.terms.entry_list()[at]
   claim pieces_of(sum)[at] == Piece { coefficient: entry.value.value(), word: entry.key.word() }
-
-  unfold pieces_of(sum)
 }
 
 // Returns the monomial of a sum that's written as this word.
@@ -156,7 +99,6 @@ pub proof fn collected_without_monomial(sum: Sum<Monomial>, word: [Operator]) {
   require monomial_in(sum, word) is none
   claim collected(pieces_of(sum), word) == whole(0)
 
-  unfold pieces_of(sum)
   pieces.collected_if_absent(pieces_of(sum), word)
 }
 
@@ -167,16 +109,13 @@ pub proof fn collected_is_amount(sum: Sum<Monomial>, monomial: Monomial) {
   prove every at in 0..entries.size {
     (pieces_of(sum)[at].word == monomial.word()) == (entries[at].key == monomial)
   } by {
-    piece_of_term(sum, at)
     words_differ(entries[at].key, monomial)
   }
 
   if entries.find_where(entry => entry.key == monomial) is some(at) {
     piece_of_term(sum, at)
-    prove sum.amount(monomial) == entries[at].value.value()
     pieces.collected_if_once(pieces_of(sum), at)
   } else {
-    prove not sum.terms.has(monomial)
     pieces.collected_if_absent(pieces_of(sum), monomial.word())
   }
 }
@@ -206,8 +145,6 @@ pub proof fn total_of_combination(
       collected_is_amount(other, monomial)
     } else {
       collected_without_monomial(sum, target.word)
-      collected_without_monomial(start, target.word)
-      collected_without_monomial(other, target.word)
     }
   }
 
@@ -230,8 +167,6 @@ pub proof fn total_with_term(
     collected(pieces_of(sum), target.word) == collected(pieces_of(start), target.word)
       .plus(coefficient.times(collected(single, target.word)))
   } by {
-    prove collected(single, target.word)
-      == if monomial.word() == target.word { whole(1) } else { whole(0) }
     if monomial.word() == target.word {
       collected_is_amount(sum, monomial)
       collected_is_amount(start, monomial)
@@ -241,7 +176,6 @@ pub proof fn total_with_term(
         collected_is_amount(start, other)
       } else {
         collected_without_monomial(sum, target.word)
-        collected_without_monomial(start, target.word)
       }
     }
   }
@@ -265,7 +199,6 @@ pub proof fn equal_when_collected(a: Sum<Monomial>, b: Sum<Monomial>) {
         collected_is_amount(b, monomial)
       } else {
         collected_without_monomial(a, target.word)
-        collected_without_monomial(b, target.word)
       }
     }
   }
@@ -273,11 +206,6 @@ pub proof fn equal_when_collected(a: Sum<Monomial>, b: Sum<Monomial>) {
   if every target: Letters {
     collected(pieces_of(a), target.word) == collected(pieces_of(b), target.word)
   } {
-    prove every monomial: Monomial { a.amount(monomial) == b.amount(monomial) } by {
-      spec target = Letters { word: monomial.word() }
-      prove collected(pieces_of(a), target.word) == collected(pieces_of(b), target.word)
-      collected_is_amount(a, monomial)
-      collected_is_amount(b, monomial)
-    }
+    prove every monomial: Monomial { a.amount(monomial) == b.amount(monomial) }
   }
 }

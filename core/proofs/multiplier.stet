@@ -45,7 +45,6 @@ proof fn answer_added(
   } by {
     equivalence.seen_in_combination(rules, view, sum, start, coefficient, answer)
     equivalence.seen_in_single(rules, view, whole(1), word)
-    equivalence.seen_in_single(rules, view, coefficient, word)
   }
 }
 
@@ -75,9 +74,6 @@ spec fn slide_factor(
 proof fn nothing_passed(rules: Rules, operator: Operator, exponent: Int, monomial: Monomial) {
   claim slide_factor(rules, operator, exponent, monomial, 0) == whole(1)
 
-  prove written_out(monomial.powers[..0]) == []
-  prove factor_past(rules, operator, []) == whole(1)
-
   fraction.power_of_one(exponent)
 }
 
@@ -102,7 +98,6 @@ proof fn one_more_passed(
 
   written_join(monomial.powers[..at], [power])
   written_one(power)
-  prove monomial.powers[..at + 1] == monomial.powers[..at] + [power]
   sliding.pass_power(
     rules,
     operator,
@@ -111,12 +106,8 @@ proof fn one_more_passed(
     power.operator,
     power.exponent,
   )
-  prove slide_factor(rules, operator, exponent, monomial, at + 1)
-    == so_far.times(factor.power(power.exponent).power(exponent))
   fraction.times_associates(coefficient, so_far, factor.power(power.exponent).power(exponent))
   fraction.power_of_one(power.exponent)
-  fraction.power_of_one(exponent)
-  unfold replacement(rules, operator, power.operator)
 }
 
 proof fn slid(
@@ -142,14 +133,12 @@ proof fn slid(
   claim has_gained(rules, sum, start, coefficient, word)
 
   written_join(monomial.powers[..place], monomial.powers[place..])
-  prove monomial.powers == monomial.powers[..place] + monomial.powers[place..]
   word_is_in_order(monomial)
   written_from_powers(
     monomial.powers[..place],
     other => other < operator and leaves_only_factor(rules, operator, other),
   )
   written_from_powers(monomial.powers[place..], other => other >= operator)
-  unfold slide_factor(rules, operator, exponent, monomial, place)
   prove every view: View {
     seen(rules, view, pieces_of(sum))
       == seen(rules, view, pieces_of(start)).plus(seen(rules, view, single(coefficient, word)))
@@ -158,7 +147,6 @@ proof fn slid(
     equivalence.seen_in_single(rules, view, coefficient, word)
     sliding.slide(rules, view.before, operator, exponent, passed, rest, view.target)
     prove view.before + word == view.before + repeated(operator, exponent) + passed + rest
-    prove view.before + raised.word() == view.before + passed + repeated(operator, exponent) + rest
     fraction.times_associates(
       coefficient,
       factor,
@@ -179,9 +167,7 @@ proof fn first_swap(rules: Rules, step: Step, rest: Monomial) {
       + written_out(step.monomial.powers_after(first.operator))
 
   claim step.word() == [step.operator, first.operator] + rest.word()
-  claim every piece in swaps { rank(piece.word + rest.word()) < rank(step.word()) } by {
-    reordering.swap_lowers_rank(rules, [], step.operator, first.operator, rest.word())
-  }
+  claim every piece in swaps { rank(piece.word + rest.word()) < rank(step.word()) }
 
   claim rank([first.operator, step.operator] + rest.word()) < rank(step.word()) by {
     swapping_lowers_rank(
@@ -197,18 +183,9 @@ proof fn first_swap(rules: Rules, step: Step, rest: Monomial) {
   claim if not rules.by_pair.has(Pair { later: step.operator, earlier: first.operator }) {
     surrounded([], swaps, rest.word())
       == single(whole(1), [first.operator, step.operator] + rest.word())
-  } by {
-    unfold replacement(rules, step.operator, first.operator)
-    unfold surrounded([], swaps, rest.word())
   }
 
-  prove step.monomial.place(first.operator) == 0
-  prove written_out(step.monomial.powers[..0]) == []
-  prove repeated(first.operator, first.exponent)
-    == [first.operator] + repeated(first.operator, first.exponent - 1)
-  prove step.monomial.word() == [first.operator] + rest.word() by {
-    unfold written_out(step.monomial.powers)
-  }
+  prove step.monomial.word() == [first.operator] + rest.word()
 
   word_is_in_order(step.monomial)
   prove every view: View {
@@ -247,7 +224,6 @@ proof fn replaced_one_more(
 
   claim stands_for(rules, sum, surrounded([], pieces[..done + 1], after))
 
-  equivalence.surrounded_step([], pieces, after, done)
   prove every view: View {
     seen(rules, view, pieces_of(sum))
       == seen(rules, view, surrounded([], pieces[..done], after) + next)
@@ -274,8 +250,6 @@ proof fn put_on_one_more(
 
   claim stands_for(rules, sum, surrounded([operator], pieces[..done + 1], []))
 
-  equivalence.surrounded_step([operator], pieces, [], done)
-  unfold has_gained(rules, sum, start, pieces[done].coefficient, [operator] + pieces[done].word)
   prove every view: View {
     seen(rules, view, pieces_of(sum))
       == seen(rules, view, surrounded([operator], pieces[..done], []) + next)
@@ -297,9 +271,6 @@ proof fn put_on_all(
   claim stands_for(rules, next, single(factor, [operator] + word))
 
   equivalence.equivalent_behind(rules, [operator], pieces_of(product), single(factor, word))
-  prove surrounded([operator], single(factor, word), []) == single(factor, [operator] + word) by {
-    unfold surrounded([operator], single(factor, word), [])
-  }
 }
 
 // Why learning ends
@@ -327,31 +298,6 @@ spec fn steps_to_learn(known: Map<Step, Standard>, limit: Int) -> Int {
 proof fn few_steps_rank_so_low(known: Map<Step, Standard>, limit: Int) {
   require limit >= 0
   claim known.entry_list().count(entry => rank(entry.key.word()) <= limit) <= limit + 1
-
-  spec entries = known.entry_list()
-  prove every j in 0..entries.size {
-    every i in 0..j { rank(entries[i].key.word()) != rank(entries[j].key.word()) }
-  } by {
-    steps_rank_apart(entries[i].key, entries[j].key)
-  }
-
-  pigeonhole_in_range(
-    entries.filter(entry => rank(entry.key.word()) <= limit),
-    entry => rank(entry.key.word()),
-    0,
-    limit + 1,
-  )
-}
-
-proof fn steps_rank_apart(a: Step, b: Step) {
-  claim if rank(a.word()) == rank(b.word()) { a == b }
-
-  if rank(a.word()) == rank(b.word()) {
-    ranks_differ(a.word(), b.word())
-    prove a.operator == a.word()[0] and b.operator == b.word()[0]
-    prove a.monomial.word() == a.word()[1..] and b.monomial.word() == b.word()[1..]
-    words_differ(a.monomial, b.monomial)
-  }
 }
 
 proof fn gain_keeps_rank(
@@ -398,7 +344,6 @@ proof fn gain_is_written(
 
   claim stands_for(rules, sum, written)
 
-  unfold has_gained(rules, sum, start, coefficient, word)
   prove every view: View {
     seen(rules, view, pieces_of(sum)) == seen(rules, view, written)
   } by {
@@ -431,14 +376,9 @@ spec fn has_advanced(
 }
 
 proof fn nothing_advanced(rules: Rules, goal: Goal, unfinished: Standard) {
-  spec (operator, exponent, sum) = (goal.operator, goal.exponent, goal.sum)
-
   require unfinished.terms.size == 0
 
   claim has_advanced(rules, goal, 0, goal.start, unfinished)
-
-  prove power_of(operator, exponent - 1, unfinished)
-    == surrounded(repeated(operator, exponent), pieces_of(sum)[..0], [])
 }
 
 proof fn advanced_by_sliding(
@@ -464,15 +404,10 @@ proof fn advanced_by_sliding(
   spec next = single(piece.coefficient, power + piece.word)
   spec later = power_of(operator, exponent - 1, unfinished)
   spec so_far = pieces_of(start) + surrounded(power, pieces_of(sum)[..done], [])
-  equivalence.surrounded_step(power, pieces_of(sum), [], done)
-  prove pieces_of(start) + surrounded(power, pieces_of(sum)[..done + 1], []) == so_far + next
-  unfold has_gained(rules, total, was, piece.coefficient, power + piece.word)
   prove every view: View {
     seen(rules, view, pieces_of(total) + later) == seen(rules, view, so_far + next)
   } by {
-    equivalence.seen_in_join(rules, view, pieces_of(total), later)
     equivalence.seen_in_join(rules, view, pieces_of(was), later)
-    equivalence.seen_in_join(rules, view, so_far, next)
     fraction.plus_in_either_order(
       seen(rules, view, pieces_of(was)),
       seen(rules, view, next),
@@ -506,15 +441,10 @@ proof fn advanced_by_one(
     (power_of(operator, exponent - 1, unfinished), power_of(operator, exponent - 1, was))
   spec so_far = pieces_of(start) + surrounded(power, pieces_of(sum)[..done], [])
   equivalence.surrounded_step(power, pieces_of(sum), [], done)
-  prove pieces_of(start) + surrounded(power, pieces_of(sum)[..done + 1], []) == so_far + next
-  prove power == fewer + [operator]
-  unfold has_gained(rules, unfinished, was, piece.coefficient, [operator] + piece.word)
   prove every view: View {
     seen(rules, view, pieces_of(total) + later) == seen(rules, view, so_far + next)
   } by {
-    equivalence.seen_in_join(rules, view, pieces_of(total), later)
     equivalence.seen_in_join(rules, view, pieces_of(total), later_before)
-    equivalence.seen_in_join(rules, view, so_far, next)
     equivalence.seen_behind(rules, view, fewer, pieces_of(unfinished))
     equivalence.seen_behind(rules, view, fewer, pieces_of(was))
     equivalence.seen_in_single(
@@ -524,7 +454,6 @@ proof fn advanced_by_one(
       [operator] + piece.word,
     )
     equivalence.seen_in_single(rules, view, piece.coefficient, power + piece.word)
-    prove view.before + fewer + ([operator] + piece.word) == view.before + (power + piece.word)
     fraction.plus_associates(
       seen(rules, view, pieces_of(total)),
       seen(rules, view, later_before),
@@ -543,9 +472,6 @@ proof fn power_finished(
   require total.is_combination(start, whole(1), unfinished)
   claim stands_for(rules, total, pieces_of(start) + power_of(operator, 0, unfinished))
 
-  prove repeated(operator, 0) == []
-
-  equivalence.surrounded_by_nothing(pieces_of(unfinished))
   prove every view: View {
     seen(rules, view, pieces_of(total))
       == seen(rules, view, pieces_of(start) + pieces_of(unfinished))
@@ -605,8 +531,6 @@ proof fn partial_extended(
   spec source = source_of(partials, depth, right)
   if partials.get(depth) is some(lower) and lower.power.operator == operator {
     spec more = repeated(operator, exponent - lower.power.exponent)
-    prove is_right(rules, lower, source)
-    unfold is_right(rules, lower, source)
     equivalence.equivalent_behind(
       rules,
       more,
@@ -616,8 +540,6 @@ proof fn partial_extended(
     equivalence.surrounded_twice(more, repeated(operator, lower.power.exponent), pieces_of(source))
     prove repeated(operator, exponent) == more + repeated(operator, lower.power.exponent)
   }
-
-  prove is_right(rules, next, source) by { unfold is_right(rules, next, source) }
 }
 
 proof fn partial_is_product(rules: Rules, partials: [Partial], powers: [Power], right: Standard) {
@@ -636,10 +558,6 @@ proof fn partial_is_product(rules: Rules, partials: [Partial], powers: [Power], 
     spec source = source_of(partials, rest.size, right)
     spec power = repeated(last.operator, last.exponent)
     partial_is_product(rules, partials, rest, right)
-    prove powers.reversed()[1..] == rest.reversed()
-    prove written_out(powers.reversed()) == power + written_out(rest.reversed())
-    prove is_right(rules, partials[rest.size], source)
-    unfold is_right(rules, partials[rest.size], source)
     equivalence.equivalent_behind(
       rules,
       power,
@@ -647,8 +565,6 @@ proof fn partial_is_product(rules: Rules, partials: [Partial], powers: [Power], 
       surrounded(written_out(rest.reversed()), pieces_of(right), []),
     )
     equivalence.surrounded_twice(power, written_out(rest.reversed()), pieces_of(right))
-  } else {
-    equivalence.surrounded_by_nothing(pieces_of(right))
   }
 }
 
@@ -656,7 +572,6 @@ proof fn degree_of_partial(rules: Rules, partial: Partial, source: Standard) {
   require is_right(rules, partial, source)
   claim degree_of(partial.product) <= partial.power.exponent + degree_of(source)
 
-  unfold is_right(rules, partial, source)
   equivalence.degree_behind(
     rules,
     partial.product,
@@ -694,8 +609,6 @@ proof fn partial_is_shorter(
   prove powers.reversed() == left + [powers[depth]] + done
   written_join(left, [powers[depth]])
   written_join(left + [powers[depth]], done)
-  written_one(powers[depth])
-  prove pieces_in(terms)[at].word == written_out(powers.reversed()) by { unfold pieces_in(terms) }
 }
 
 // The left-hand terms, which have their powers in reverse, written out.
@@ -737,10 +650,6 @@ proof fn sorting_changes_nothing(
   }
 
   prove pieces_in(unsorted) == pieces_of(left)
-  permutation_map(terms, unsorted, term => Piece {
-    coefficient: term.1.value(),
-    word: written_out(term.0.reversed()),
-  })
 
   spec others = pieces_of(right)
   prove every view: View {
@@ -748,7 +657,6 @@ proof fn sorting_changes_nothing(
       == seen(rules, view, multiplied_out(pieces_of(left), others))
   } by {
     equivalence.seen_in_product(rules, view, pieces_in(terms), others)
-    equivalence.seen_in_product(rules, view, pieces_of(left), others)
     pieces.total_in_any_order(
       pieces_in(terms),
       pieces_of(left),
@@ -760,10 +668,6 @@ proof fn sorting_changes_nothing(
 proof fn nothing_multiplied(rules: Rules, total: Standard, left: [Piece], right: Standard) {
   require total.terms.size == 0
   claim stands_for(rules, total, multiplied_out(left[..0], pieces_of(right)))
-
-  prove multiplied_out(left[..0], pieces_of(right)).size == 0 by {
-    unfold multiplied_out(left[..0], pieces_of(right))
-  }
 }
 
 proof fn term_multiplied(
@@ -788,10 +692,7 @@ proof fn term_multiplied(
   claim stands_for(rules, total, multiplied_out(left[..at + 1], others))
 
   partial_is_product(rules, partials, powers, right)
-  prove left[at]
-      == Piece { coefficient: coefficient.value(), word: written_out(powers.reversed()) } by {
-    unfold pieces_in(terms)
-  }
+  prove left[at] == Piece { coefficient: coefficient.value(), word: written_out(powers.reversed()) }
 
   prove left[..at + 1][..at] == left[..at]
   prove every view: View {
@@ -806,7 +707,6 @@ proof fn term_multiplied(
       source_of(partials, powers.size, right),
     )
     equivalence.seen_in_product(rules, view, left[..at], others)
-    equivalence.seen_in_product(rules, view, left[..at + 1], others)
     equivalence.seen_behind(rules, view, left[at].word, others)
   }
 }

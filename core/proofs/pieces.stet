@@ -13,7 +13,6 @@ pub proof fn total_of_join(a: [Piece], b: [Piece], f: fn([Operator]) -> Fraction
   if b.last() is some(last) {
     spec rest = b[..b.size - 1]
     total_of_join(a, rest, f)
-    prove (a + b)[..(a + b).size - 1] == a + rest
     plus_associates(total(a, f), total(rest, f), last.coefficient.times(f(last.word)))
   }
 }
@@ -43,7 +42,6 @@ pub proof fn total_of_substituted(
     spec rest = pieces[..pieces.size - 1]
     spec ending = scaled(last.coefficient, g(last.word))
     total_of_substituted(rest, g, f)
-    prove substituted(pieces, g) == substituted(rest, g) + ending
     total_of_join(substituted(rest, g), ending, f)
     total_of_scaled(last.coefficient, g(last.word), f)
   }
@@ -58,11 +56,6 @@ pub proof fn collected_in_substituted(
     == total(pieces, word => collected(g(word), target))
 
   total_of_substituted(pieces, g, word => if word == target { whole(1) } else { whole(0) })
-  same_worths(
-    pieces,
-    word => collected(g(word), target),
-    outer => total(g(outer), word => if word == target { whole(1) } else { whole(0) }),
-  )
 }
 
 pub proof fn holds_when_substituted(
@@ -80,7 +73,6 @@ pub proof fn holds_when_substituted(
   if pieces.last() is some(last) {
     spec rest = pieces[..pieces.size - 1]
     holds_when_substituted(rest, g, holds)
-    prove substituted(pieces, g) == substituted(rest, g) + scaled(last.coefficient, g(last.word))
   }
 }
 
@@ -101,11 +93,8 @@ pub proof fn combinations_add(a: Fraction, b: Fraction, c: Fraction, d: Fraction
   claim a.plus(k.times(b)).plus(c.plus(k.times(d))) == a.plus(c).plus(k.times(b.plus(d)))
 
   times_distributes(k, b, d)
-  plus_associates(a, k.times(b), c.plus(k.times(d)))
   plus_associates(k.times(b), c, k.times(d))
-  plus_commutes(k.times(b), c)
   plus_associates(c, k.times(b), k.times(d))
-  plus_associates(a, c, k.times(b).plus(k.times(d)))
 }
 
 // c*(a + k*b) is c*a + k*(c*b).
@@ -115,7 +104,6 @@ pub proof fn combination_scales(c: Fraction, a: Fraction, b: Fraction, k: Fracti
   times_distributes(c, a, k.times(b))
   times_associates(c, k, b)
   times_commutes(c, k)
-  times_associates(k, c, b)
 }
 
 pub proof fn combined_worths(
@@ -200,8 +188,6 @@ proof fn collect_one(pieces: [Piece], word: [Operator], f: fn([Operator]) -> Fra
     if last.word == word {
       times_distributes(f(word), collected(rest, word), last.coefficient)
     } else {
-      prove total(others(rest, word) + [last], f) == kept.plus(worth)
-      plus_commutes(like, worth)
       plus_associates(kept, worth, like)
     }
   }
@@ -212,11 +198,7 @@ proof fn collected_in_others(pieces: [Piece], word: [Operator], target: [Operato
   claim collected(others(pieces, word), target)
     == if word == target { whole(0) } else { collected(pieces, target) }
 
-  if pieces.last() is some(last) {
-    spec rest = others(pieces[..pieces.size - 1], word)
-    collected_in_others(pieces[..pieces.size - 1], word, target)
-    prove (rest + [last])[..rest.size] == rest
-  }
+  if pieces.last() is some(last) { collected_in_others(pieces[..pieces.size - 1], word, target) }
 }
 
 // Only the collected coefficients matter to a total.
@@ -231,11 +213,9 @@ pub proof fn same_when_collected(a: [Piece], b: [Piece], f: fn([Operator]) -> Fr
       collected(others(a, word), target.word) == collected(others(b, word), target.word)
     } by {
       collected_in_others(a, word, target.word)
-      collected_in_others(b, word, target.word)
     }
 
     same_when_collected(others(a, word), others(b, word), f)
-    prove collected(a, Letters { word }.word) == collected(b, Letters { word }.word)
     collect_one(a, word, f)
     collect_one(b, word, f)
   }
@@ -244,8 +224,6 @@ pub proof fn same_when_collected(a: [Piece], b: [Piece], f: fn([Operator]) -> Fr
 pub proof fn collected_if_absent(pieces: [Piece], target: [Operator]) {
   require every piece in pieces { piece.word != target }
   claim collected(pieces, target) == whole(0)
-
-  worthless(pieces, word => if word == target { whole(1) } else { whole(0) })
 }
 
 pub proof fn collected_if_once(pieces: [Piece], at: Int) {
@@ -312,15 +290,10 @@ pub proof fn total_in_any_order(a: [Piece], b: [Piece], f: fn([Operator]) -> Fra
   claim total(a, f) == total(b, f)
 
   if a.last() is some(last) {
-    prove b.has(last)
     spec at = b.find_where(piece => piece == last) else 0
     spec (before, after) = (b[..at], b[at + 1..])
-    prove b == before + [last] + after
-    prove a == a[..a.size - 1] + [last]
     total_in_any_order(a[..a.size - 1], before + after, f)
-    total_of_join(before, after, f)
     total_of_join(before + [last], after, f)
-    total_of_join(before, [last], f)
     fraction.plus_in_either_order(total(before, f), total([last], f), total(after, f))
   }
 }
@@ -335,6 +308,4 @@ pub proof fn collected_is_total(
   }
 
   claim collected(pieces, target) == total(pieces, f)
-
-  same_worths(pieces, f, word => if word == target { whole(1) } else { whole(0) })
 }

@@ -15,8 +15,6 @@ pub proof fn total_is_share(
   }
 
   claim total(pieces, f) == share_within(rules, before, pieces, after, target)
-
-  same_worths(pieces, f, word => share(rules, before + word + after, target))
 }
 
 pub proof fn swap_lowers_rank(
@@ -29,8 +27,6 @@ pub proof fn swap_lowers_rank(
   require earlier < later
   claim every piece in replacement(rules, later, earlier) {
     rank(before + piece.word + after) < rank(before + [later, earlier] + after)
-  } by {
-    swapping_lowers_rank(before, later, earlier, piece.word, after)
   }
 }
 
@@ -57,11 +53,6 @@ pub proof fn already_in_order(rules: Rules, word: [Operator], target: [Operator]
   require is_in_order(word)
   claim reordered(rules, word) == [Piece { coefficient: whole(1), word }]
   claim share(rules, word, target) == if word == target { whole(1) } else { whole(0) }
-
-  prove last_disorder(word) is none
-
-  unfold reordered(rules, word)
-  unfold share(rules, word, target)
 }
 
 proof fn reordered_by_last_swap(
@@ -77,10 +68,6 @@ proof fn reordered_by_last_swap(
     word => reordered(rules, before + word + after),
   )
 
-  spec word = before + [later, earlier] + after
-  prove word[before.size] == later and word[before.size + 1..] == [earlier] + after
-  prove last_disorder(word) == before.size
-  unfold reordered(rules, word)
   swap_substitutes(rules, before, later, earlier, after, replacement(rules, later, earlier))
 }
 
@@ -97,9 +84,6 @@ proof fn swap_substitutes(
   claim reordered_after_swap(rules, before + [later, earlier] + after, before.size, pieces)
     == substituted(pieces, word => reordered(rules, before + word + after))
 
-  spec word = before + [later, earlier] + after
-  prove word[..before.size] == before and word[before.size + 2..] == after
-  unfold reordered_after_swap(rules, word, before.size, pieces)
   if pieces.size > 0 {
     swap_substitutes(rules, before, later, earlier, after, pieces[..pieces.size - 1])
   }
@@ -159,9 +143,7 @@ pub proof fn reordering_simplifies(rules: Rules, word: [Operator]) {
     is_in_order(piece.word) and (rank(piece.word) < rank(word) or piece.word == word)
   }
 
-  if is_in_order(word) {
-    already_in_order(rules, word, [])
-  } else {
+  if not is_in_order(word) {
     spec cut = last_cut(word)
     reordered_by_last_swap(rules, cut.before, cut.later, cut.earlier, cut.after)
     swap_lowers_rank(rules, cut.before, cut.later, cut.earlier, cut.after)
@@ -200,9 +182,7 @@ pub proof fn ending_first(
     target,
     word => share(rules, before + word, target),
   )
-  if is_in_order(ending) {
-    already_in_order(rules, ending, target)
-  } else {
+  if not is_in_order(ending) {
     spec cut = last_cut(ending)
     spec swaps = replacement(rules, cut.later, cut.earlier)
     prove before + ending == before + cut.before + [cut.later, cut.earlier] + cut.after
@@ -215,7 +195,6 @@ pub proof fn ending_first(
       cut.after,
       word => share(rules, before + word, target),
     )
-    swap_lowers_rank(rules, cut.before, cut.later, cut.earlier, cut.after)
     prove every piece in swaps {
       share(rules, before + cut.before + piece.word + cut.after, target) == total(
         reordered(rules, cut.before + piece.word + cut.after),
@@ -224,7 +203,6 @@ pub proof fn ending_first(
     } by {
       spec swapped = cut.before + piece.word + cut.after
       ending_first(rules, before, swapped, target)
-      prove before + swapped == before + cut.before + piece.word + cut.after
       total_is_share(
         rules,
         before,

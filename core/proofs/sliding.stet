@@ -37,24 +37,15 @@ proof fn slide_once(
     == factor_past(rules, operator, passed)
       .times(share(rules, before + passed + [operator] + rest, target))
 
-  unfold factor_past(rules, operator, passed)
   if passed.first() is some(first) {
     spec others = passed[1..]
-    prove passed + rest == [first] + (others + rest)
-    prove others + rest == (passed + rest)[1..]
     swap_leaves_factor(rules, before, operator, first, others + rest, target)
     slide_once(rules, before + [first], operator, others, rest, target)
-    prove before + [operator] + passed + rest == before + [operator, first] + (others + rest)
-    prove before + [first, operator] + (others + rest)
-      == before + [first] + [operator] + others + rest
-    prove before + [first] + others + [operator] + rest == before + passed + [operator] + rest
     times_associates(
       factor_of(rules, operator, first),
       factor_past(rules, operator, others),
       share(rules, before + passed + [operator] + rest, target),
     )
-  } else {
-    prove before + [operator] + passed + rest == before + passed + [operator] + rest
   }
 }
 
@@ -82,32 +73,14 @@ pub proof fn slide(
   if exponent > 0 {
     spec fewer = repeated(operator, exponent - 1)
     spec factor = factor_past(rules, operator, passed)
-    prove all == fewer + [operator]
     slide_once(rules, before + fewer, operator, passed, rest, target)
-    in_order_between(passed, operator, rest)
     slide(rules, before, operator, exponent - 1, passed, [operator] + rest, target)
-    prove before + all + passed + rest == before + fewer + [operator] + passed + rest
-    prove before + fewer + passed + [operator] + rest
-      == before + fewer + passed + ([operator] + rest)
-    prove before + passed + fewer + ([operator] + rest) == before + passed + all + rest
     times_associates(
       factor,
       factor.power(exponent - 1),
       share(rules, before + passed + all + rest, target),
     )
-  } else {
-    prove before + all + passed + rest == before + passed + all + rest
   }
-}
-
-proof fn in_order_between(passed: [Operator], operator: Operator, rest: [Operator]) {
-  require is_in_order(passed + rest)
-  require every other in passed { other < operator }, every other in rest { other >= operator }
-  claim is_in_order(passed + ([operator] + rest))
-
-  prove every at in 0..rest.size { rest[at] == (passed + rest)[passed.size + at] }
-  prove every at in 0..passed.size { passed[at] == (passed + rest)[at] }
-  prove is_in_order(rest) and is_in_order(passed)
 }
 
 proof fn factor_past_join(rules: Rules, operator: Operator, a: [Operator], b: [Operator]) {
@@ -115,11 +88,8 @@ proof fn factor_past_join(rules: Rules, operator: Operator, a: [Operator], b: [O
   claim factor_past(rules, operator, a + b)
     == factor_past(rules, operator, a).times(factor_past(rules, operator, b))
 
-  unfold factor_past(rules, operator, a)
   if a.first() is some(first) {
     factor_past_join(rules, operator, a[1..], b)
-    unfold factor_past(rules, operator, a + b)
-    prove (a + b)[1..] == a[1..] + b
     times_associates(
       factor_of(rules, operator, first),
       factor_past(rules, operator, a[1..]),
@@ -133,11 +103,7 @@ proof fn factor_past_power(rules: Rules, operator: Operator, other: Operator, co
   claim factor_past(rules, operator, repeated(other, count))
     == factor_of(rules, operator, other).power(count)
 
-  unfold factor_past(rules, operator, repeated(other, count))
-  if count > 0 {
-    factor_past_power(rules, operator, other, count - 1)
-    prove repeated(other, count)[1..] == repeated(other, count - 1)
-  }
+  if count > 0 { factor_past_power(rules, operator, other, count - 1) }
 }
 
 // What passing one more power does to the factor of operator^exponent.
