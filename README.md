@@ -62,14 +62,25 @@ Coefficients have no limit. An exponent above 2^56 is a failure, and so are brac
 Nothing limits time or memory, so don't pass on text from strangers unchecked. Swaps that leave only a factor are made all at once, but the others are made one at a time, and remembered until the call ends. So `D*x^1000000` takes hundreds of megabytes, though its answer is short. In bench/main.stet, that, `(x + D)^200`, `D^1000*x^1000` and sl2's `(e + f + h)^40` each take about a second or less.
 
 ## What's proved, and what's tested
-Proved:
-- Adding, subtracting, multiplying, dividing and taking powers of fractions give the exact value. That a common factor really divides is checked each time that one is cancelled.
-- Every term of an expression has its operators in your order, each at most once, and a coefficient that isn't 0.
-- Adding two expressions adds their coefficients exactly, term by term.
-- Every accepted rule replaces its pair with simpler terms only. Wherever in a product such a rule is used, each term that it leaves has a lower rank, which is a whole number that's never negative. So swapping can't go on forever. That the multiplication code makes just those swaps is only tested.
+Proved, for any rules and expressions:
+- **One standard form.** In an algebra that was accepted, a product comes out the same whichever swap is made first. Two expressions are `==` exactly when the sums that they stand for reorder to the same terms.
+- **Conflicts.** Rules that have been read are refused with a `Conflict` exactly when some product depends on the order of its swaps. That includes a proof of the diamond lemma.
+- **Simpler terms.** A rule, once it's solved for its pair, is kept exactly when it leaves only simpler terms.
+- **Products.** `mul` and `commutator` return what multiplying out, and then swapping one pair at a time, would give. They fail only if the algebras differ, or if the two degrees add up to more than 2^56.
+- **The laws.** Multiplication is associative, and distributes over addition on both sides, wherever the calls succeed.
+- **Ending.** `mul`, `pow`, `commutator` and the search for conflicts always end.
+- **Sums.** `add`, `sub`, `neg` and `scale` are exact, term by term. `operator` and `constant` make just that term, and `is_zero` says whether every coefficient is 0. Every term has its operators in your order, each at most once, and a coefficient that isn't 0.
+- **Fractions.** Adding, subtracting, multiplying, dividing and taking powers give the exact value, in lowest terms, so `==` compares values.
 
-Only tested:
-- The answer is the same whichever swap is made first, and rules are refused as conflicting exactly when they do. Both are compared with a slow model, on random rules for up to four operators. The diamond lemma itself is taken on trust.
-- Multiplication is associative and distributes, and powers and commutators agree with it, on generated expressions in eight algebras.
-- A product acts on a polynomial as its factors do in turn, and derivatives and shifts give the right polynomials.
-- Text is read and printed correctly, and fractions are in lowest terms, which `==` relies on.
+Where the proofs stop:
+- They begin with the rules as they were read, and end before anything is printed. They rely on the claims of `big` and std.
+- They don't limit time or memory, and don't rule out a panic. No test has found one.
+- That no rule mentions an operator beyond your list is checked each time that rules are read.
+
+Only tested, mostly against slow models on made-up rules, with fractions and up to four operators:
+- A rule is read and solved for its pair correctly, in five ways of writing it, and one that has a product of three operators, or its pair on both sides, is refused.
+- `pow` and `parse` make the right multiplications. Each one that they make is proved.
+- Text is read and printed correctly, including the results that a `Conflict` shows, and `terms` and `to_constant` give an expression's own terms.
+- `Action.new` accepts just the roles that fit the rules. A product acts on a polynomial as its factors do in turn, and derivatives and shifts give the right polynomials.
+
+core/reordering.stet defines a standard form, core/diamond.stet says what it is for rules to be consistent, and core/laws.stet states the laws.
