@@ -65,7 +65,7 @@ Nothing limits time or memory, so don't pass on text from strangers unchecked. S
 Proved, for any rules and expressions:
 - **One standard form.** In an algebra that was accepted, a product comes out the same whichever swap is made first. Two expressions are `==` exactly when the sums that they stand for reorder to the same terms.
 - **Conflicts.** Rules that have been read are refused with a `Conflict` exactly when some product depends on the order of its swaps. That includes a proof of the diamond lemma.
-- **Simpler terms.** A rule, once it's solved for its pair, is kept exactly when it leaves only simpler terms.
+- **Simpler terms.** Every rule that's accepted replaces its pair with simpler terms only.
 - **Products.** `mul` and `commutator` return what multiplying out, and then swapping one pair at a time, would give. They fail only if the algebras differ, or if the two degrees add up to more than 2^56.
 - **The laws.** Multiplication is associative, and distributes over addition on both sides, wherever the calls succeed.
 - **Ending.** `mul`, `pow`, `commutator` and the search for conflicts always end.
@@ -78,7 +78,7 @@ Where the proofs stop:
 - That no rule mentions an operator beyond your list is checked each time that rules are read.
 
 Only tested, mostly against slow models on made-up rules, with fractions and up to four operators:
-- A rule is read and solved for its pair correctly, in five ways of writing it, and one that has a product of three operators, or its pair on both sides, is refused.
+- A rule is read and solved for its pair correctly, in five ways of writing it, and is refused as not simpler only when it should be.
 - `pow` and `parse` make the right multiplications. Each one that they make is proved.
 - Text is read and printed correctly, including the results that a `Conflict` shows, and `terms` and `to_constant` give an expression's own terms.
 - `Action.new` accepts just the roles that fit the rules. A product acts on a polynomial as its factors do in turn, and derivatives and shifts give the right polynomials.
