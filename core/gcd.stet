@@ -16,7 +16,7 @@ pub spec fn gcd(a: Int, b: Int) -> Int {
 
 // Returns the gcd, and each number divided by it.
 pub fn cancel(take a: Integer, take b: Integer) -> (Integer, Integer, Integer) {
-  proved require b.value() > 0
+  require b.sign() > 0
   spec common = gcd((old a).value(), (old b).value())
   claim result.0.value() == common and common > 0
   claim a.value() == common * result.1.value() and b.value() == common * result.2.value()

@@ -106,21 +106,21 @@ fn Multiplier.extend_partials(
   power: Power,
   right: Standard,
 ) {
-  proved require depth <= partials.size and are_right(@rules, partials, right)
-  claim if succeeds {
+  spec were_right = depth <= (old partials).size and are_right(old @rules, old partials, right)
+  claim if succeeds and were_right {
     are_right(@rules, partials, right)
       and depth < partials.size
       and partials[depth].power == power
       and every done in 0..depth { partials[done].power == (old partials)[done].power }
   }
 
-  claim if fails {
+  claim if fails and were_right {
     is_too_long(power.exponent + degree_of(source_of(old partials, depth, right)))
   }
 
   if partials.get(depth)?.power == power { return }
 
-  proof if depth < partials.size {
+  proof if were_right and depth < partials.size {
     degree_of_partial(@rules, partials[depth], source_of(partials, depth, right))
   }
 
@@ -132,7 +132,10 @@ fn Multiplier.extend_partials(
     @power_times(power.operator, power.exponent, right)
   }
 
-  proof partial_extended(@rules, partials, depth, Partial { power, product }, right)
+  proof if were_right {
+    partial_extended(@rules, partials, depth, Partial { power, product }, right)
+  }
+
   partials.truncate(depth)
   partials.push(Partial { power, product })
 }
@@ -245,8 +248,7 @@ fn Multiplier.add_slid(
   exponent: Size,
   monomial: Monomial,
 ) {
-  proved require slides(@rules, operator, monomial)
-  claim if succeeds {
+  claim if succeeds and slides(@rules, operator, monomial) {
     has_gained(
       @rules,
       total,
@@ -276,7 +278,9 @@ fn Multiplier.add_slid(
     .times(slide_factor(@rules, operator, exponent, monomial, monomial.place(operator)))
   raised = monomial.raised(operator, exponent)
   total.add_term(scaled, raised)
-  proof slid(@rules, total, old total, coefficient.value(), operator, exponent, monomial, raised)
+  proof if slides(@rules, operator, monomial) {
+    slid(@rules, total, old total, coefficient.value(), operator, exponent, monomial, raised)
+  }
 }
 
 // Works out a step, and first all that it needs. A chain of those is as long as an exponent, which
@@ -340,7 +344,23 @@ fn Multiplier.swap_first(self, step: Step, edit missing: List<Step>) -> Standard
       stands_for(@rules, total, surrounded([], rule.pieces()[..done], rest.word()))
     }
 
+    spec missed = missing
     product = @known_times(word.operators, coefficient, rest, edit missing)
+
+    // These steps spare the prover a long search, which each importer would have to repeat.
+    proof {
+      prove rule.pieces()[done] == replacement(@rules, step.operator, first.operator)[done]
+      prove rank(word.operators + rest.word()) < rank(step.word())
+      added_in_turn(
+        self,
+        missing,
+        missed,
+        old missing,
+        rank(word.operators + rest.word()),
+        rank(step.word()) - 1,
+      )
+    }
+
     spec start = total
     total.add(product)
     proof if missing.size == old missing.size {

@@ -283,6 +283,20 @@ spec fn Multiplier.are_added(self, missing: [Step], start: [Step], limit: Int) -
   }
 }
 
+proof fn added_in_turn(
+  multiplier: Multiplier,
+  missing: [Step],
+  between: [Step],
+  start: [Step],
+  lower: Int,
+  limit: Int,
+) {
+  require multiplier.are_added(between, start, limit),
+    multiplier.are_added(missing, between, lower),
+    lower <= limit
+  claim multiplier.are_added(missing, start, limit)
+}
+
 spec fn rank_of_last(steps: [Step]) -> Int {
   if steps.last() is some(step) { rank(step.word()) } else { 0 }
 }
