@@ -34,6 +34,11 @@ test "operators that slide take no time, however high their powers" {
   expect product == "-x^999999999999*y^999999999999*z^999999999999"
 }
 
+test "a high power is passed at once on the way to a swap that leaves more" {
+  expect expanded(["t", "x", "D"], ["[D, x] = 1"], "D*(t^999999999999*x)")
+    == "t^999999999999*x*D + t^999999999999"
+}
+
 test "a long chain of swaps doesn't overflow the stack" {
   expect in_weyl("D*x^50000") == "x^50000*D + 50000*x^49999"
 }
