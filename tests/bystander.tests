@@ -1,0 +1,63 @@
+// A bystander is an operator that commutes or anticommutes with every other. Its even powers
+// commute with everything, so however high they are, they mustn't change a product's other terms,
+// or make it slow. A product that swapped past one of them a step at a time would run out of time
+// here.
+
+import noncommutative { Expression }
+import random { Rng }
+import ./made_up { algebra_of, letters, random_sum, random_swaps, spelled }
+import ./model { Expansion, Swaps, Written }
+import ./ratio { Ratio }
+
+const high = 1_000_000_000_000
+
+// Rules for four operators that don't conflict.
+fn swaps_with_bystander(edit rng: Rng, bystander: Int) -> Swaps {
+  loop {
+    var swaps = random_swaps(edit rng, 4)
+    for other in 0..4 {
+      if other == bystander { continue }
+      (earlier, later) = (min(other, bystander), max(other, bystander))
+      sign = Ratio(if rng.below(3) == 0 { -1 } else { 1 })
+      swaps[(later, earlier)] = [Written { coefficient: sign, operators: [earlier, later] }]
+    }
+
+    if not model.has_conflict(swaps, 4) { return swaps }
+  }
+}
+
+// An expression's terms, with a power of the bystander taken out of each.
+fn without_power(expression: Expression, bystander: Int, power: Int) -> Expansion {
+  Map.of(expression.terms(), term => {
+    var word = List<Int>()
+    for operator, exponent in term.exponents {
+      word.grow_by(if operator == bystander { exponent - power } else { exponent }, operator)
+    }
+
+    (word, Ratio { top: term.coefficient.numerator, bottom: term.coefficient.denominator })
+  })
+}
+
+// The seed is fixed, since running out of time on a generated input is only a note.
+test "a bystander's power costs no time, wherever it is in the order and in the product" {
+  bystander = each(0..4)
+  power = "{letters[bystander]}^{high}"
+  var rng = random.new(bystander)
+  for _ in 0..50 {
+    swaps = swaps_with_bystander(edit rng, bystander)
+    algebra = algebra_of(swaps, 4)
+    left = random_sum(edit rng, 4)
+    right = random_sum(edit rng, 4)
+    expected = model.reorder(swaps, model.times(left, right), n => rng.below(n))
+
+    (a, b) = (spelled(left), spelled(right))
+    for text in [
+      "({power}*({a}))*({b})",
+      "(({a})*{power})*({b})",
+      "({a})*({power}*({b}))",
+      "({a})*(({b})*{power})",
+    ] {
+      expect without_power(algebra.parse(text), bystander, high) == expected
+    }
+  }
+}
