@@ -59,7 +59,7 @@ Each operator gets one role: `:variable`, `:derivative("x")`, or `:shift("x", st
 ## Limits
 Coefficients have no limit. An exponent above 2^56 is a failure, and so are brackets nested more than 100 deep.
 
-Nothing limits time or memory, so don't pass on text from strangers unchecked. Swaps that leave only a factor are made all at once, but the others are made one at a time, and remembered until the call ends. So `D*x^1000000` takes hundreds of megabytes, though its answer is short. In bench/main.stet, that, `(x + D)^200`, `D^1000*x^1000` and sl2's `(e + f + h)^40` each take about a second or less.
+Nothing limits time or memory, so don't pass on text from strangers unchecked. A power is passed all at once if that leaves only a factor, unless the power then needs a swap that leaves something else. All other swaps are made one at a time, and remembered until the call ends. So `D*x^1000000` takes hundreds of megabytes, though its answer is short. In bench/main.stet, that, `(x + D)^200`, `D^1000*x^1000` and sl2's `(e + f + h)^40` each take about a second or less.
 
 ## What's proved, and what's tested
 Proved, for any rules and expressions:

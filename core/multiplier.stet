@@ -1,9 +1,9 @@
 // Multiplies sums that are in standard form, and gives a sum in standard form.
 //
 // All of it comes down to one step: putting an operator on the left of a monomial. If the operator
-// can slide to its place, leaving only a factor, that's done at once. Otherwise it's swapped with
-// the monomial's first operator, which asks for the same step on simpler products. Those answers
-// are remembered, since the same ones come up again and again.
+// can slide to its place, leaving only a factor, that's done at once. Otherwise it passes the
+// monomial's first power, or is swapped with its first operator, which asks for the same step on
+// simpler products. Those answers are remembered, since the same ones come up again and again.
 
 import ./equivalence {
   View, is_equivalent, multiplied_out, ranks_at_most, seen, single, stands_for, surrounded,
@@ -16,7 +16,8 @@ import ./monomial {
 import ./pieces { Piece, degree, repeated }
 import ./product { Operator }
 import ./rank {
-  ending_ranks_lower, lower_is_no_longer, rank, ranks_differ, same_beginning, swapping_lowers_rank,
+  ending_ranks_lower, longer_ranks_higher, lower_is_no_longer, rank, ranks_differ, same_beginning,
+  swapping_lowers_rank,
 }
 import ./rational { Rational }
 import ./reordering { replacement, share }
@@ -306,7 +307,7 @@ fn Multiplier.learn(edit self, goal: Step) {
 
     proof lower_is_no_longer(step.word(), goal.word())
     var missing = List<Step>()
-    product = @swap_first(step, edit missing)
+    product = @pass_first(step, edit missing) else @swap_first(step, edit missing)
     if missing.is_empty() {
       @known[step] = product
     } else {
@@ -314,6 +315,62 @@ fn Multiplier.learn(edit self, goal: Step) {
       pending.append(missing)
     }
   }
+}
+
+// Takes a step's operator past all of the monomial's first power at once. Returns none unless that
+// leaves only a factor, and the power can then slide back into each term. The result is incomplete
+// if any step is added to `missing`.
+fn Multiplier.pass_first(self, step: Step, edit missing: List<Step>) -> Standard? {
+  claim if fails { is_too_long(step.word().size) }
+  claim if succeeds { @are_added(missing, old missing, rank(step.word()) - 1) }
+  claim if succeeds and result is some(product) and missing.size == old missing.size {
+    stands_for(@rules, product, single(whole(1), step.word()))
+  }
+
+  first = step.monomial.powers[0]
+  factor = if @rules.get(step.operator, first.operator) is some(rule) {
+    (try rule.factor()).pow(first.exponent)
+  } else {
+    Rational.from_int(1)
+  }
+
+  rest = step.monomial.with_exponent(first.operator, 0)
+  proof first_power(@rules, step, rest)
+  prove factor.value() == factor_of(@rules, step.operator, first.operator).power(first.exponent)
+  passed = @known_times([step.operator], factor, rest, edit missing)
+  proof degree_by_rank(passed, [step.operator] + rest.word())
+  product = try @slid_into(first, passed)
+  proof if missing.size == old missing.size { passed_first(@rules, step, rest, passed, product) }
+
+  product
+}
+
+// Returns power*sum, or none if there's a term that it can't slide into.
+fn Multiplier.slid_into(self, power: Power, sum: Standard) -> Standard? {
+  claim if succeeds and result is some(product) {
+    stands_for(@rules, product, power_of(power.operator, power.exponent, sum))
+  }
+
+  claim if fails { is_too_long(power.exponent + degree_of(sum)) }
+
+  var total = Standard.zero()
+  spec word = repeated(power.operator, power.exponent)
+  spec var done = 0
+  for monomial, coefficient in sum.terms {
+    invariant is_left(_rest, sum.terms, done)
+    invariant stands_for(@rules, total, surrounded(word, pieces_of(sum)[..done], []))
+
+    if not @can_slide(power.operator, monomial) { return none }
+    proof piece_of_term(sum, done)
+    spec was = total
+    @add_slid(edit total, coefficient, power.operator, power.exponent, monomial)
+    proof put_on_one_more(@rules, total, was, word, pieces_of(sum), done)
+    spec done += 1
+  }
+
+  prove pieces_of(sum)[..done] == pieces_of(sum)
+
+  total
 }
 
 // Swaps a step's operator with the monomial's first, and multiplies out what that leaves. The
@@ -386,6 +443,7 @@ fn Multiplier.known_times(
   claim if fails { is_too_long(operators.size + start.word().size) }
   claim if succeeds {
     @are_added(missing, old missing, rank(operators + start.word()))
+      and ranks_at_most(pieces_of(result), rank(operators + start.word()))
   }
 
   claim if succeeds and missing.size == old missing.size {
@@ -441,7 +499,7 @@ fn Multiplier.known_times(
 
       proof gain_keeps_rank(@rules, next, was, coefficient.value(), word, rank([operator] + so_far))
       proof if missing.size == missed {
-        put_on_one_more(@rules, next, was, operator, pieces_of(product), done)
+        put_on_one_more(@rules, next, was, [operator], pieces_of(product), done)
       }
 
       spec done += 1
@@ -449,7 +507,7 @@ fn Multiplier.known_times(
 
     prove pieces_of(product)[..done] == pieces_of(product)
     proof if missing.size == old missing.size {
-      put_on_all(@rules, next, operator, product, factor.value(), so_far)
+      put_on_all(@rules, next, [operator], product, factor.value(), so_far)
     }
 
     product = next

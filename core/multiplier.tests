@@ -39,6 +39,12 @@ test "a high power is passed at once on the way to a swap that leaves more" {
     == "t^999999999999*x*D + t^999999999999"
 }
 
+test "a power that was passed is still swapped with what a later swap leaves" {
+  // Once d has passed b^3, its swap with c leaves an a, which belongs before b.
+  rules: List<Str> = ["b*a = -b", "c*b = 0", "d*b = -b*d", "d*c = c*d - a*c"]
+  expect expanded(["a", "b", "c", "d"], rules, "d*(b^3*c)") == "-b^3*c*d - b^3*c"
+}
+
 test "a long chain of swaps doesn't overflow the stack" {
   expect in_weyl("D*x^50000") == "x^50000*D + 50000*x^49999"
 }

@@ -157,6 +157,73 @@ proof fn slid(
 
 // Learning a step
 
+// Whether `rest` is what follows the first power of a step's monomial.
+spec fn is_after_first(step: Step, rest: Monomial) -> Bool {
+  rest.word() == written_out(step.monomial.powers[1..])
+}
+
+proof fn first_power(rules: Rules, step: Step, rest: Monomial) {
+  spec first = step.monomial.powers[0]
+
+  require is_after_first(step, rest)
+
+  claim step.word() == [step.operator] + repeated(first.operator, first.exponent) + rest.word()
+  claim rank([step.operator] + rest.word()) < rank(step.word())
+  claim if not rules.by_pair.has(Pair { later: step.operator, earlier: first.operator }) {
+    leaves_only_factor(rules, step.operator, first.operator)
+      and factor_of(rules, step.operator, first.operator).power(first.exponent) == whole(1)
+  }
+
+  unfold written_out(step.monomial.powers)
+  unfold replacement(rules, step.operator, first.operator)
+  fraction.power_of_one(first.exponent)
+  longer_ranks_higher([step.operator] + rest.word(), step.word())
+}
+
+proof fn passed_first(
+  rules: Rules,
+  step: Step,
+  rest: Monomial,
+  passed: Standard,
+  product: Standard,
+) {
+  spec first = step.monomial.powers[0]
+  spec power = repeated(first.operator, first.exponent)
+  spec factor = factor_of(rules, step.operator, first.operator).power(first.exponent)
+  spec word = [step.operator] + rest.word()
+
+  require is_after_first(step, rest), leaves_only_factor(rules, step.operator, first.operator)
+  require stands_for(rules, passed, single(factor, word))
+  require stands_for(rules, product, power_of(first.operator, first.exponent, passed))
+
+  claim stands_for(rules, product, single(whole(1), step.word()))
+
+  first_power(rules, step, rest)
+  put_on_all(rules, product, power, passed, factor, word)
+  word_is_in_order(step.monomial)
+  prove step.monomial.word() == power + rest.word()
+  sliding.factor_past_power(rules, step.operator, first.operator, first.exponent)
+  prove every view: View {
+    seen(rules, view, single(factor, power + word))
+      == seen(rules, view, single(whole(1), step.word()))
+  } by {
+    equivalence.seen_in_single(rules, view, factor, power + word)
+    equivalence.seen_in_single(rules, view, whole(1), step.word())
+    sliding.slide_once(rules, view.before, step.operator, power, rest.word(), view.target)
+    prove view.before + step.word() == view.before + [step.operator] + power + rest.word()
+    prove view.before + (power + word) == view.before + power + [step.operator] + rest.word()
+  }
+}
+
+proof fn degree_by_rank(sum: Standard, word: [Operator]) {
+  require ranks_at_most(pieces_of(sum), rank(word))
+  claim degree_of(sum) <= word.size
+
+  prove every piece in pieces_of(sum) { piece.word.size <= word.size } by {
+    lower_is_no_longer(piece.word, word)
+  }
+}
+
 proof fn first_swap(rules: Rules, step: Step, rest: Monomial) {
   spec first = step.monomial.powers[0]
   spec swaps = replacement(rules, step.operator, first.operator)
@@ -237,40 +304,40 @@ proof fn put_on_one_more(
   rules: Rules,
   sum: Standard,
   start: Standard,
-  operator: Operator,
+  before: [Operator],
   pieces: [Piece],
   done: Int,
 ) {
   require 0 <= done < pieces.size
 
-  spec next = single(pieces[done].coefficient, [operator] + pieces[done].word)
+  spec next = single(pieces[done].coefficient, before + pieces[done].word)
 
-  require has_gained(rules, sum, start, pieces[done].coefficient, [operator] + pieces[done].word)
-  require stands_for(rules, start, surrounded([operator], pieces[..done], []))
+  require has_gained(rules, sum, start, pieces[done].coefficient, before + pieces[done].word)
+  require stands_for(rules, start, surrounded(before, pieces[..done], []))
 
-  claim stands_for(rules, sum, surrounded([operator], pieces[..done + 1], []))
+  claim stands_for(rules, sum, surrounded(before, pieces[..done + 1], []))
 
   prove every view: View {
     seen(rules, view, pieces_of(sum))
-      == seen(rules, view, surrounded([operator], pieces[..done], []) + next)
+      == seen(rules, view, surrounded(before, pieces[..done], []) + next)
   } by {
-    equivalence.seen_in_join(rules, view, surrounded([operator], pieces[..done], []), next)
+    equivalence.seen_in_join(rules, view, surrounded(before, pieces[..done], []), next)
   }
 }
 
 proof fn put_on_all(
   rules: Rules,
   next: Standard,
-  operator: Operator,
+  before: [Operator],
   product: Standard,
   factor: Fraction,
   word: [Operator],
 ) {
   require stands_for(rules, product, single(factor, word)),
-    stands_for(rules, next, surrounded([operator], pieces_of(product), []))
-  claim stands_for(rules, next, single(factor, [operator] + word))
+    stands_for(rules, next, surrounded(before, pieces_of(product), []))
+  claim stands_for(rules, next, single(factor, before + word))
 
-  equivalence.equivalent_behind(rules, [operator], pieces_of(product), single(factor, word))
+  equivalence.equivalent_behind(rules, before, pieces_of(product), single(factor, word))
 }
 
 // Why learning ends

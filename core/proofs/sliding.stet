@@ -19,7 +19,7 @@ pub proof fn swap_leaves_factor(
   unfold share_within(rules, before, replacement(rules, later, earlier), after, target)
 }
 
-proof fn slide_once(
+pub proof fn slide_once(
   rules: Rules,
   before: [Operator],
   operator: Operator,
@@ -98,7 +98,7 @@ proof fn factor_past_join(rules: Rules, operator: Operator, a: [Operator], b: [O
   }
 }
 
-proof fn factor_past_power(rules: Rules, operator: Operator, other: Operator, count: Int) {
+pub proof fn factor_past_power(rules: Rules, operator: Operator, other: Operator, count: Int) {
   decreases max(count, 0)
   claim factor_past(rules, operator, repeated(other, count))
     == factor_of(rules, operator, other).power(count)
