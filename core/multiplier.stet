@@ -357,6 +357,7 @@ fn Multiplier.slid_into(self, power: Power, sum: Standard) -> Standard? {
   spec word = repeated(power.operator, power.exponent)
   spec var done = 0
   for monomial, coefficient in sum.terms {
+    // `total` is the power times the terms that are done.
     invariant is_left(_rest, sum.terms, done)
     invariant stands_for(@rules, total, surrounded(word, pieces_of(sum)[..done], []))
 
@@ -367,8 +368,6 @@ fn Multiplier.slid_into(self, power: Power, sum: Standard) -> Standard? {
     proof put_on_one_more(@rules, total, was, word, pieces_of(sum), done)
     spec done += 1
   }
-
-  prove pieces_of(sum)[..done] == pieces_of(sum)
 
   total
 }

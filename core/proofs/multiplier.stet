@@ -174,8 +174,6 @@ proof fn first_power(rules: Rules, step: Step, rest: Monomial) {
       and factor_of(rules, step.operator, first.operator).power(first.exponent) == whole(1)
   }
 
-  unfold written_out(step.monomial.powers)
-  unfold replacement(rules, step.operator, first.operator)
   fraction.power_of_one(first.exponent)
   longer_ranks_higher([step.operator] + rest.word(), step.word())
 }
@@ -198,20 +196,15 @@ proof fn passed_first(
 
   claim stands_for(rules, product, single(whole(1), step.word()))
 
-  first_power(rules, step, rest)
   put_on_all(rules, product, power, passed, factor, word)
   word_is_in_order(step.monomial)
-  prove step.monomial.word() == power + rest.word()
   sliding.factor_past_power(rules, step.operator, first.operator, first.exponent)
   prove every view: View {
     seen(rules, view, single(factor, power + word))
       == seen(rules, view, single(whole(1), step.word()))
   } by {
     equivalence.seen_in_single(rules, view, factor, power + word)
-    equivalence.seen_in_single(rules, view, whole(1), step.word())
     sliding.slide_once(rules, view.before, step.operator, power, rest.word(), view.target)
-    prove view.before + step.word() == view.before + [step.operator] + power + rest.word()
-    prove view.before + (power + word) == view.before + power + [step.operator] + rest.word()
   }
 }
 
