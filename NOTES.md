@@ -1,7 +1,8 @@
 # Notes
 
 ## Open questions about the spec
-- **What makes a term "simpler"?** Here it's simpler if it has fewer operators, or as many and comes first in dictionary order by the user's list. So with `x` before `D`, `D*x = x*D + x^2` is accepted, and `D*x = x*D + x^3` is refused, although swapping by it would end. Accepting that one would need a weight for each operator.
+- **How large a product has to work?** Here there's no limit, and some products need gigabytes for an answer of a few megabytes, as `S*x^5000` does (README.md, Limits). Formulas for derivative and shift rules would make those quick, but the multiplier would have to be proved again. A limit on work that the caller sets would turn them into a failure instead.
+- **What makes a term "simpler"?** Here it's simpler if it has fewer operators, or as many and comes first in dictionary order by the user's list. So with `x` before `D`, `D*x = x*D + x^2` is accepted, and `D*x = x*D + x^3` is refused, although swapping by it would end. Accepting that one would need a weight for each operator. Terms are judged as they're written, so with `x`, `D` and a commuting `h` in that order, `[D, x] = h*x` is refused and `[D, x] = x*h` is accepted. Listing `h` first allows both.
 - **What if a pair has no rule?** Here the two commute. The other reading is to refuse the rules, which would catch a forgotten one, but makes users write out every pair.
 - **What are "exact coefficients"?** Here they're fractions of any size. A symbol such as `hbar` can be listed as an operator that commutes with the rest, but nothing can be divided by it, and `y*x = q*x*y` needs a number for `q`.
 
@@ -15,7 +16,7 @@
 
 ## Other rules that a user would notice
 - A rule may be given twice if it says the same both times. Two different rules for one pair are refused.
-- A rule that has a product of three operators is refused as not simpler, even if that product would cancel. So is one that has its out-of-order pair on both sides.
+- A rule that has a product of three operators is refused as not simpler, even if that product would cancel later: `x*y*z*0` is refused, but `0*x*y*z` is just 0. A rule that has its out-of-order pair on both sides is refused too.
 - A rule is always about two different operators, so `x*x = 0` is refused.
 - A rule may drop the pair altogether, as `y*x = 1` and `y*x = 0` do.
 - Anything to the power 0 is 1, even 0. `-x^2` is `-(x^2)`, `1/2*x` is half of `x`, and `x^2^3` is refused.

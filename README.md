@@ -59,7 +59,17 @@ Each operator gets one role: `:variable`, `:derivative("x")`, or `:shift("x", st
 ## Limits
 Coefficients have no limit. An exponent above 2^56 is a failure, and so are brackets nested more than 100 deep.
 
-Nothing limits time or memory, so don't pass on text from strangers unchecked. A power is passed all at once if that leaves only a factor, unless the power then needs a swap that leaves something else. All other swaps are made one at a time, and remembered until the call ends. So `D*x^1000000` takes hundreds of megabytes, though its answer is short. In bench/main.stet, that, `(x + D)^200`, `D^1000*x^1000` and sl2's `(e + f + h)^40` each take about a second or less.
+Nothing limits time or memory, so don't pass on text from strangers unchecked. A power is passed all at once if that leaves only a factor, unless the power then needs a swap that leaves something else. All other swaps are made one at a time, and remembered until the call ends. So a product can take far more memory than its answer. With `[D, x] = 1` and `[S, x] = S`:
+
+| Product | Terms in the answer | Time | Memory |
+|-|-|-|-|
+| `D*x^1000000` | 2 | 1 s | 0.5 GB |
+| `S^1000*x^100` | 101 | 3 s | 1.3 GB |
+| `D^1000*x^1000` | 1,001 | 2 s | 0.5 GB |
+| `D^3000*x^3000` | 3,001 | 25 s | 4 GB |
+| `S*x^5000` | 5,001 | 15 s | 7 GB |
+
+`action.apply` makes no swaps, so it applies `S` to `x^5000` in under a tenth of a second. In bench/main.stet, `(x + D)^200` and sl2's `(e + f + h)^40` each take under a second.
 
 ## What's proved, and what's tested
 Proved, for any rules and expressions:
@@ -80,6 +90,7 @@ Where the proofs stop:
 Only tested, mostly against slow models on made-up rules, with fractions and up to four operators:
 - A rule is read and solved for its pair correctly, in five ways of writing it, and is refused as not simpler only when it should be.
 - `pow` and `parse` make the right multiplications. Each one that they make is proved.
+- A high power of an operator that commutes or anticommutes with all the others doesn't slow a product down.
 - Text is read and printed correctly, including the results that a `Conflict` shows, and `terms` and `to_constant` give an expression's own terms.
 - `Action.new` accepts just the roles that fit the rules. A product acts on a polynomial as its factors do in turn, and derivatives and shifts give the right polynomials.
 
