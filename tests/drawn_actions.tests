@@ -3,12 +3,11 @@
 import noncommutative { Action, Algebra, Conflict, Role }
 import random { Rng }
 import ./made_up {
-  algebra_of, expansion_of, letters, random_number, random_sum, random_term, spelled,
+  Part, algebra_of, expansion_of, letters, random_number, random_parts, random_sum, random_term,
+  spelled, usual_swaps,
 }
 import ./model { Expansion, Swaps, Written, collect }
 import ./ratio { Ratio }
-
-type Part = variable | derivative(Int) | shift(Int, Ratio)
 
 // What one operator does to a polynomial, by the schoolbook, with no formula for a power.
 fn act_once(part: Part, operator: Int, polynomial: Expansion) -> Expansion {
@@ -49,25 +48,6 @@ fn act(parts: [Part], terms: [Written], polynomial: Expansion) -> Expansion {
   total
 }
 
-// The rules that NOTES.md gives: [D, x] = 1, [S, x] = step*S, and every other pair commuting.
-fn usual_swaps(parts: [Part]) -> Swaps {
-  var swaps = Swaps()
-  for operator, part in parts {
-    (variable, left_behind) = match part {
-      :variable => continue
-      :derivative(on) => (on, Written { coefficient: Ratio(1), operators: [] })
-      :shift(on, step) => (on, Written { coefficient: step, operators: [operator] })
-    }
-
-    (later, earlier) = (max(operator, variable), min(operator, variable))
-    var terms = model.scaled(Ratio(if operator == later { 1 } else { -1 }), [left_behind])
-    terms.push(Written { coefficient: Ratio(1), operators: [earlier, later] })
-    swaps[(later, earlier)] = terms
-  }
-
-  swaps
-}
-
 fn say_the_same(a: Swaps, b: Swaps, count: Int) -> Bool {
   for later in 0..count {
     for earlier in 0..later {
@@ -77,29 +57,6 @@ fn say_the_same(a: Swaps, b: Swaps, count: Int) -> Bool {
   }
 
   true
-}
-
-// At least one is a variable. Operators may share a role, and a shift may be by 0.
-fn random_parts(edit rng: Rng, count: Int) -> List<Part> {
-  var variables: List<Int> = [rng.below(count)]
-  if rng.below(2) == 0 { variables.push(rng.below(count)) }
-
-  var parts = List<Part>()
-  for operator in 0..count {
-    variable = variables[rng.below(variables.size)]
-    step = if rng.below(6) == 0 { Ratio(0) } else { random_number(edit rng) }
-    parts.push(
-      if variables.has(operator) {
-        :variable
-      } else if rng.below(2) == 0 {
-        :derivative(variable)
-      } else {
-        :shift(variable, step)
-      }
-    )
-  }
-
-  parts
 }
 
 // The usual rules for these roles or for others, perhaps with one pair's rule lost or changed.

@@ -5,7 +5,7 @@ import random { Rng }
 import ./model { Expansion, Swaps, Written }
 import ./ratio { Ratio }
 
-pub const letters: [Str] = ["a", "b", "c", "d"]
+pub const letters: [Str] = ["a", "b", "c", "d", "e", "f"]
 
 // Writes each run of one operator as a power.
 pub fn spelled(terms: [Written]) -> Text {
@@ -67,6 +67,51 @@ pub fn random_swaps(edit rng: Rng, count: Int) -> Swaps {
 
       swaps[(later, earlier)] = terms
     }
+  }
+
+  swaps
+}
+
+// What an operator does to a polynomial.
+pub type Part = variable | derivative(Int) | shift(Int, Ratio)
+
+// At least one is a variable. Operators may share a role, and a shift may be by 0.
+pub fn random_parts(edit rng: Rng, count: Int) -> List<Part> {
+  var variables: List<Int> = [rng.below(count)]
+  if rng.below(2) == 0 { variables.push(rng.below(count)) }
+
+  var parts = List<Part>()
+  for operator in 0..count {
+    variable = variables[rng.below(variables.size)]
+    step = if rng.below(6) == 0 { Ratio(0) } else { random_number(edit rng) }
+    parts.push(
+      if variables.has(operator) {
+        :variable
+      } else if rng.below(2) == 0 {
+        :derivative(variable)
+      } else {
+        :shift(variable, step)
+      }
+    )
+  }
+
+  parts
+}
+
+// The rules that NOTES.md gives: [D, x] = 1, [S, x] = step*S, and every other pair commuting.
+pub fn usual_swaps(parts: [Part]) -> Swaps {
+  var swaps = Swaps()
+  for operator, part in parts {
+    (variable, left_behind) = match part {
+      :variable => continue
+      :derivative(on) => (on, Written { coefficient: Ratio(1), operators: [] })
+      :shift(on, step) => (on, Written { coefficient: step, operators: [operator] })
+    }
+
+    (later, earlier) = (max(operator, variable), min(operator, variable))
+    var terms = model.scaled(Ratio(if operator == later { 1 } else { -1 }), [left_behind])
+    terms.push(Written { coefficient: Ratio(1), operators: [earlier, later] })
+    swaps[(later, earlier)] = terms
   }
 
   swaps
