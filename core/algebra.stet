@@ -4,6 +4,7 @@ import scan { ParseError }
 import ./conflicts { Conflict }
 import ./diamond { any_part_first, is_consistent }
 import ./equivalence { View, multiplied_out, seen, seen_in_product, stands_for }
+import ./formula { Formulas, formulas_for }
 import ./fraction { Fraction, whole }
 import ./monomial { ExponentTooLarge, Monomial, in_display_order, pieces_of }
 import ./multiplier { Multiplier, Standard, degree_of, is_too_long }
@@ -20,11 +21,14 @@ part laws, proofs/laws
 
 // Operators in a preferred order, with rules that have passed their checks. It's cheap to copy. Two
 // are equal if they have the same names in the same order, and rules that say the same.
-pub type Algebra { rules: Frozen<Rules> }
+pub type Algebra { rules: Frozen<Rules>, formulas: Frozen<Formulas> }
   // Every product has one standard form, whichever swap is made first.
   claim is_consistent(@rules)
 
-Algebra is Equal
+// The formulas follow from the rules, so comparing them would only take time.
+Algebra is Equal {
+  fn equals(self, other: Algebra) -> Bool { @rules == other.rules }
+}
 
 // A polynomial in an algebra's operators. It's always in standard form, so `==` says whether the
 // rules make two expressions equal.
@@ -62,7 +66,7 @@ pub fn Algebra.new(operators: [Str], rules: [Str]) -> Algebra fails RuleError | 
 
   checked = Rules.read(operators, rules)
   if conflicts.find(checked) is some(conflict) { fail conflict }
-  Algebra { rules: Frozen.of(checked) }
+  Algebra { formulas: Frozen.of(formulas_for(checked)), rules: Frozen.of(checked) }
 }
 
 // The operators' names, in their standard order.
@@ -70,7 +74,7 @@ pub fn Algebra.operators(self) -> [Text] { @rules.names }
 
 // Reads and expands a text such as "(x + D)^2 - [D, x^3]/2".
 pub fn Algebra.parse(self, text: Str) -> Expression fails ParseError | ExponentTooLarge {
-  var multiplier = Multiplier.new(@rules)
+  var multiplier = Multiplier.new(@rules, @formulas)
   @expression(notation.read<Monomial>(text, @rules.names, (a, b) => multiplier.multiply(a, b)))
 }
 
@@ -175,7 +179,7 @@ pub fn Expression.mul(self, other: Expression) -> Expression
   claim terminates
 
   @algebra.check_owns(other)
-  var multiplier = Multiplier.new(@algebra.rules)
+  var multiplier = Multiplier.new(@algebra.rules, @algebra.formulas)
   @algebra.expression(multiplier.multiply(@sum, other.sum))
 }
 
@@ -183,7 +187,7 @@ pub fn Expression.mul(self, other: Expression) -> Expression
 pub fn Expression.pow(self, exponent: Size) -> Expression fails ExponentTooLarge {
   claim terminates
 
-  var multiplier = Multiplier.new(@algebra.rules)
+  var multiplier = Multiplier.new(@algebra.rules, @algebra.formulas)
   @algebra.expression(sum.power(@sum, exponent, (a, b) => multiplier.multiply(a, b)))
 }
 
@@ -202,7 +206,7 @@ pub fn Expression.commutator(self, other: Expression) -> Expression
 
   @algebra.check_owns(other)
   proof equivalence.any_difference(@algebra.rules, forward, backward)
-  var multiplier = Multiplier.new(@algebra.rules)
+  var multiplier = Multiplier.new(@algebra.rules, @algebra.formulas)
   @algebra.expression(sum.commutator(@sum, other.sum, (a, b) => multiplier.multiply(a, b)))
 }
 

@@ -6,6 +6,7 @@
 
 import ./diamond { all_resolve, diamond_lemma, is_consistent, resolves }
 import ./equivalence { View, multiplied_out, seen, single, stands_for }
+import ./formula { Formulas }
 import ./fraction { whole }
 import ./monomial { Power, pieces_of, written_one }
 import ./multiplier { Multiplier, Standard }
@@ -74,7 +75,8 @@ fn conflict_among(rules: Rules, last: Operator, middle: Operator, first: Operato
   claim (result is none) == resolves(rules, last, middle, first)
 
   (c, b, a) = (operator_alone(last), operator_alone(middle), operator_alone(first))
-  var multiplier = Multiplier.new(rules)
+  no_formulas = Formulas()
+  var multiplier = Multiplier.new(rules, no_formulas)
   (left_first, right_first) = {
     (cb, ba) = (multiplier.multiply(c, b), multiplier.multiply(b, a))
     (cb_a, c_ba) = (multiplier.multiply(cb, a), multiplier.multiply(c, ba))

@@ -1,13 +1,15 @@
 // Multiplies sums that are in standard form, and gives a sum in standard form.
 //
-// All of it comes down to one step: putting an operator on the left of a monomial. If the operator
-// can slide to its place, leaving only a factor, that's done at once. Otherwise it passes the
-// monomial's first power, or is swapped with its first operator, which asks for the same step on
-// simpler products. Those answers are remembered, since the same ones come up again and again.
+// It puts the left side's powers on the right side, each by its formula if it has one. All else
+// comes down to one step: putting an operator on the left of a monomial. If the operator can slide
+// to its place, leaving only a factor, that's done at once. Otherwise it passes the monomial's
+// first power, or is swapped with its first operator, which asks for the same step on simpler
+// products. Those answers are remembered, since the same ones come up again and again.
 
 import ./equivalence {
   View, is_equivalent, multiplied_out, ranks_at_most, seen, single, stands_for, surrounded,
 }
+import ./formula { Formulas, by_binomial, work_of_binomial }
 import ./fraction { Fraction, whole }
 import ./monomial {
   Exponent, Monomial, Power, piece_of_term, pieces_of, word_is_in_order, words_differ,
@@ -40,13 +42,20 @@ type Step { operator: Operator, monomial: Monomial }
 
 spec fn Step.word(self) -> [Operator] { [@operator] + @monomial.word() }
 
-// It only ever applies the rules, so it can be used on rules that may still turn out to conflict.
-pub type Multiplier { pub readonly rules: read Rules, known: Map<Step, Standard> }
+// With no formulas, it only ever applies the rules, so it can be used on rules that may still turn
+// out to conflict.
+pub type Multiplier {
+  pub readonly rules: read Rules,
+  pub readonly formulas: read Formulas,
+  known: Map<Step, Standard>,
+}
   // Each answer that's remembered is right.
   claim every step, answer in @known { stands_for(@rules, answer, single(whole(1), step.word())) }
   claim every method { identical(@rules, old @rules) }
 
-pub fn Multiplier.new(rules: Rules) -> Multiplier { Multiplier { rules, known: Map() } }
+pub fn Multiplier.new(rules: Rules, formulas: Formulas) -> Multiplier {
+  Multiplier { rules, formulas, known: Map() }
+}
 
 // The right-hand sum after some of a monomial's powers have been put on it, and the latest of
 // those.
@@ -99,7 +108,7 @@ pub fn Multiplier.multiply(edit self, left: Standard, right: Standard) -> Standa
 }
 
 // Makes `partials[depth]` the product of `power` and the partial before it, reusing what's there if
-// it's for the same operator. The terms are sorted, so its exponent is then no higher.
+// that saves work.
 fn Multiplier.extend_partials(
   edit self,
   edit partials: List<Partial>,
@@ -125,12 +134,11 @@ fn Multiplier.extend_partials(
     degree_of_partial(@rules, partials[depth], source_of(partials, depth, right))
   }
 
-  product = if partials.get(depth) is some(lower) and lower.power.operator == power.operator {
-    @power_times(power.operator, power.exponent - lower.power.exponent, lower.product)
-  } else if depth > 0 {
-    @power_times(power.operator, power.exponent, partials[depth - 1].product)
+  source = if depth > 0 { partials[depth - 1].product } else { right }
+  product = if partials.get(depth) is some(lower) and @is_head_start(lower, power, source) {
+    @put_on(power.operator, power.exponent - lower.power.exponent, lower.product)
   } else {
-    @power_times(power.operator, power.exponent, right)
+    @put_on(power.operator, power.exponent, source)
   }
 
   proof if were_right {
@@ -141,7 +149,30 @@ fn Multiplier.extend_partials(
   partials.push(Partial { power, product })
 }
 
-// Returns operator^exponent * sum. A term is finished as soon as the rest of the power can slide.
+// Whether power*source is less work from a partial that has another power on the same source. The
+// terms are sorted, so if that's of the same operator, it's lower.
+fn Multiplier.is_head_start(self, lower: Partial, power: Power, source: Standard) -> Bool {
+  if lower.power.operator != power.operator { return false }
+  match @formulas.get(power.operator) {
+    none => true
+    some(:binomial(leftovers)) => work_of_binomial(
+      leftovers,
+      power.exponent - lower.power.exponent,
+      lower.product,
+    ) < work_of_binomial(leftovers, power.exponent, source)
+  }
+}
+
+// Returns operator^exponent * sum.
+fn Multiplier.put_on(edit self, operator: Operator, exponent: Exponent, sum: Standard) -> Standard {
+  match @formulas.get(operator) {
+    none => @power_times(operator, exponent, sum)
+    some(:binomial(leftovers)) => by_binomial(leftovers, operator, exponent, sum)
+  }
+}
+
+// Returns operator^exponent * sum, by swaps. A term is finished as soon as the rest of the power
+// can slide.
 fn Multiplier.power_times(
   edit self,
   operator: Operator,

@@ -1,8 +1,10 @@
 import ./notation
 
+// Expands by swaps alone.
 fn expanded(names: [Str], texts: [Str], expression: Str) -> Text {
   rules = Rules.read(names, texts)
-  var multiplier = Multiplier.new(rules)
+  no_formulas = Formulas()
+  var multiplier = Multiplier.new(rules, no_formulas)
   rules.spell(notation.read<Monomial>(expression, rules.names, (a, b) => multiplier.multiply(a, b)))
 }
 

@@ -103,7 +103,7 @@ pub fn Rational.add(self, other: Rational) -> Rational {
   }
 
   // Only what the denominators share can cancel, and a gcd with that is quicker than one with both.
-  (common, own, others) = gcd.cancel(@denominator, other.denominator)
+  (common, own, others) = gcd.cancel(copy @denominator, other.denominator)
   top = @numerator.mul(others).add(other.numerator.mul(own))
   spec common_value = common.value()
   cancelled = in_lowest_terms(top, common)

@@ -62,3 +62,18 @@ pub fn Rule.factor(self) -> Rational? {
   if @replacement.terms.size != 1 { return none }
   try @replacement.terms.get(Word { operators: [@earlier, @later] })
 }
+
+// Says that later*earlier = earlier*later + number + of_earlier*earlier + of_later*later.
+pub data Leftover { number: Rational, of_earlier: Rational, of_later: Rational }
+
+// Returns none unless the rule has that form.
+pub fn Rule.leftover(self) -> Leftover? {
+  words = [[@earlier, @later].list(), [], [@earlier], [@later]].map(operators => Word { operators })
+  if not @replacement.terms.all((word, _) => words.has(word)) { return none }
+  if not @replacement.coefficient(words[0]).is_one() { return none }
+  Leftover {
+    number: @replacement.coefficient(words[1]),
+    of_earlier: @replacement.coefficient(words[2]),
+    of_later: @replacement.coefficient(words[3]),
+  }
+}

@@ -1,0 +1,20 @@
+// Each operator's kind of formula, or "-" if it has none.
+fn kinds(names: [Str], texts: [Str]) -> Text {
+  formulas = formulas_for(Rules.read(names, texts))
+  all = List.filled_by(names.size, operator => match formulas.get(operator) {
+    none => "-"
+    some(:binomial(_)) => "binomial"
+  })
+
+  all.join(" ")
+}
+
+test "a derivative or a variable has a formula for passing what's listed before it" {
+  expect kinds(["x", "D"], ["[D, x] = 2/3"]) == "- binomial"
+  expect kinds(["D", "S", "x", "t"], ["[D, x] = 1", "[S, x] = 2*S"]) == "- - binomial -"
+}
+
+test "one rule of another kind leaves an algebra with no formulas" {
+  other = each("z*y = 2*y*z", "z*y = 1", "z*y = 0", "[z, y] = x", "[z, y] = y^2", "[z, y] = z + 1")
+  expect kinds(["x", "D", "y", "z"], ["[D, x] = 1", other]) == "- - - -"
+}
