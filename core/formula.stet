@@ -14,6 +14,9 @@ pub type Formula =
   // a variable after its derivatives and shifts. An operator that isn't a key commutes with it.
   | binomial(Leftovers)
 
+  // It shifts one variable by a step, and commutes with the rest.
+  | shift(Operator, Rational)
+
 pub type Leftovers = Map<Operator, Leftover>
 
 // An operator that commutes with all those before it needs no formula.
@@ -38,11 +41,11 @@ fn formula_for(rules: Rules, operator: Operator) -> Formula? {
     leftovers[earlier] = try rule.leftover()
   }
 
-  if leftovers.all((_, leftover) => leftover.of_later.is_zero()) {
-    :binomial(leftovers)
-  } else {
-    none
-  }
+  if leftovers.all((_, leftover) => leftover.of_later.is_zero()) { return :binomial(leftovers) }
+
+  [only] = leftovers.entry_list() else return none
+  if not only.value.number.is_zero() or not only.value.of_earlier.is_zero() { return none }
+  :shift(only.key, only.value.of_later)
 }
 
 // Returns operator^exponent * sum.
@@ -115,6 +118,49 @@ fn left_behind(leftovers: Leftovers, sum: Standard, scale: Rational) -> Standard
   }
 
   total
+}
+
+// Returns operator^exponent * sum, for an operator that shifts a variable by a step.
+pub fn by_shifting(
+  variable: Operator,
+  step: Rational,
+  operator: Operator,
+  exponent: Exponent,
+  sum: Standard,
+) -> Standard {
+  distance = step.mul(Rational.from_int(exponent))
+
+  // Sorting brings together the terms that need the same expansion, so only one is kept at a time.
+  var terms = sum.terms.entry_list()
+  terms.sort_by_int(term => term.key.exponent_of(variable))
+
+  var total = Standard.zero(), expansion = Expansion.new(distance, 0)
+  for term in terms {
+    power = term.key.exponent_of(variable)
+    if expansion.exponent != power { expansion = Expansion.new(distance, power) }
+    raised = term.key.raised(operator, exponent)
+    for lost, coefficient in expansion.coefficients {
+      total.add_term(term.value.mul(coefficient), raised.with_exponent(variable, power - lost))
+    }
+  }
+
+  total
+}
+
+// The coefficients of (x + distance)^exponent, from the highest power of x down.
+type Expansion { exponent: Size, coefficients: List<Rational> }
+
+fn Expansion.new(distance: Rational, exponent: Size) -> Expansion {
+  var coefficients: List<Rational> = [Rational.from_int(1)]
+
+  // With a distance of 0 the others are all 0, and are left out.
+  if not distance.is_zero() {
+    for done in 0..exponent {
+      coefficients.push(coefficients[done].mul(binomial_ratio(exponent, done).mul(distance)))
+    }
+  }
+
+  Expansion { exponent, coefficients }
 }
 
 // What "n choose k" is multiplied by to give "n choose k + 1". Going by these ratios keeps one side

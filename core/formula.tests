@@ -4,6 +4,7 @@ fn kinds(names: [Str], texts: [Str]) -> Text {
   all = List.filled_by(names.size, operator => match formulas.get(operator) {
     none => "-"
     some(:binomial(_)) => "binomial"
+    some(:shift(variable, step)) => "shift({names[variable]}, {step})"
   })
 
   all.join(" ")
@@ -12,6 +13,13 @@ fn kinds(names: [Str], texts: [Str]) -> Text {
 test "a derivative or a variable has a formula for passing what's listed before it" {
   expect kinds(["x", "D"], ["[D, x] = 2/3"]) == "- binomial"
   expect kinds(["D", "S", "x", "t"], ["[D, x] = 1", "[S, x] = 2*S"]) == "- - binomial -"
+}
+
+test "a shift has a formula if it passes just one variable" {
+  expect kinds(["t", "x", "S", "D"], ["[S, x] = -1/2*S", "[D, x] = 1"])
+    == "- - shift(x, -1/2) binomial"
+  expect kinds(["x", "y", "S"], ["[S, x] = S", "[S, y] = S"]) == "- - -"
+  expect kinds(["x", "S"], ["[S, x] = S + x"]) == "- -"
 }
 
 test "one rule of another kind leaves an algebra with no formulas" {

@@ -9,7 +9,7 @@
 import ./equivalence {
   View, is_equivalent, multiplied_out, ranks_at_most, seen, single, stands_for, surrounded,
 }
-import ./formula { Formulas, by_binomial, work_of_binomial }
+import ./formula { Formulas, by_binomial, by_shifting, work_of_binomial }
 import ./fraction { Fraction, whole }
 import ./monomial {
   Exponent, Monomial, Power, piece_of_term, pieces_of, word_is_in_order, words_differ,
@@ -155,11 +155,11 @@ fn Multiplier.is_head_start(self, lower: Partial, power: Power, source: Standard
   if lower.power.operator != power.operator { return false }
   match @formulas.get(power.operator) {
     none => true
-    some(:binomial(leftovers)) => work_of_binomial(
-      leftovers,
-      power.exponent - lower.power.exponent,
-      lower.product,
-    ) < work_of_binomial(leftovers, power.exponent, source)
+    some(:shift(_, _)) => false
+    some(:binomial(leftovers)) => {
+      from_lower = work_of_binomial(leftovers, power.exponent - lower.power.exponent, lower.product)
+      from_lower < work_of_binomial(leftovers, power.exponent, source)
+    }
   }
 }
 
@@ -168,6 +168,7 @@ fn Multiplier.put_on(edit self, operator: Operator, exponent: Exponent, sum: Sta
   match @formulas.get(operator) {
     none => @power_times(operator, exponent, sum)
     some(:binomial(leftovers)) => by_binomial(leftovers, operator, exponent, sum)
+    some(:shift(variable, step)) => by_shifting(variable, step, operator, exponent, sum)
   }
 }
 
