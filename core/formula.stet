@@ -1,7 +1,7 @@
 // Formulas that put a whole power on the left of a sum, under derivative and shift rules. Each of
 // their steps gives terms of the answer, so none is spent on an exponent that adds no terms.
 
-import ./monomial { Exponent, Monomial }
+import ./monomial { Exponent, Monomial, Power }
 import ./multiplier { Standard }
 import ./product { Operator }
 import ./rational { Rational }
@@ -120,15 +120,27 @@ fn left_behind(leftovers: Leftovers, sum: Standard, scale: Rational) -> Standard
   total
 }
 
-// Returns operator^exponent * sum, for an operator that shifts a variable by a step.
+// Returns the variable that an operator shifts, if its formula is a shift.
+pub fn shifted_by(formulas: Formulas, operator: Operator) -> Operator? {
+  if formulas.get(operator) is some(:shift(variable, _)) { variable } else { none }
+}
+
+// Returns shifts*sum, for powers that all shift the same variable.
 pub fn by_shifting(
+  formulas: Formulas,
   variable: Operator,
-  step: Rational,
-  operator: Operator,
-  exponent: Exponent,
+  shifts: [Power],
   sum: Standard,
 ) -> Standard {
-  distance = step.mul(Rational.from_int(exponent))
+  var distance = Rational.from_int(0)
+  for shift in shifts {
+    step = match formulas.get(shift.operator) {
+      some(:shift(shifted, step)) if shifted == variable => step
+      else => panic("they all shift the variable")
+    }
+
+    distance = distance.add(step.mul(Rational.from_int(shift.exponent)))
+  }
 
   // Sorting brings together the terms that need the same expansion, so only one is kept at a time.
   var terms = sum.terms.entry_list()
@@ -138,7 +150,8 @@ pub fn by_shifting(
   for term in terms {
     power = term.key.exponent_of(variable)
     if expansion.exponent != power { expansion = Expansion.new(distance, power) }
-    raised = term.key.raised(operator, exponent)
+    var raised = copy term.key
+    for shift in reverse shifts { raised = raised.raised(shift.operator, shift.exponent) }
     for lost, coefficient in expansion.coefficients {
       total.add_term(term.value.mul(coefficient), raised.with_exponent(variable, power - lost))
     }

@@ -9,7 +9,7 @@
 import ./equivalence {
   View, is_equivalent, multiplied_out, ranks_at_most, seen, single, stands_for, surrounded,
 }
-import ./formula { Formulas, by_binomial, by_shifting, work_of_binomial }
+import ./formula { Formulas, by_binomial, by_shifting, shifted_by, work_of_binomial }
 import ./fraction { Fraction, whole }
 import ./monomial {
   Exponent, Monomial, Power, piece_of_term, pieces_of, word_is_in_order, words_differ,
@@ -25,6 +25,7 @@ import ./rational { Rational }
 import ./reordering { replacement, share }
 import ./rules { Pair, Rules }
 import ./sliding { factor_of, factor_past, leaves_only_factor }
+import ./stage { Stage, stages_of, word_of }
 import ./sum { Sum }
 
 part proofs/multiplier
@@ -57,9 +58,9 @@ pub fn Multiplier.new(rules: Rules, formulas: Formulas) -> Multiplier {
   Multiplier { rules, formulas, known: Map() }
 }
 
-// The right-hand sum after some of a monomial's powers have been put on it, and the latest of
+// The right-hand sum after some of a monomial's stages have been put on it, and the latest of
 // those.
-data Partial { power: Power, product: Standard }
+data Partial { stage: Stage, product: Standard }
 
 pub fn Multiplier.multiply(edit self, left: Standard, right: Standard) -> Standard {
   // The result is what multiplying out, and then swapping one pair at a time, would give.
@@ -71,34 +72,34 @@ pub fn Multiplier.multiply(edit self, left: Standard, right: Standard) -> Standa
   claim if fails { is_too_long(degree_of(left) + degree_of(right)) }
   claim terminates
 
-  // A monomial's powers go on from its end. Sorting by the ends brings together the monomials that
+  // A monomial's stages go on from its end. Sorting by the ends brings together the monomials that
   // can share that work: x*D^3 and x^2*D^3 both need D^3*right, which is one more D than D^2*right.
   var terms =
-    left.terms.map((monomial, coefficient) => (monomial.powers.reversed(), copy coefficient))
+    left.terms.map((monomial, coefficient) => (stages_of(@formulas, monomial), copy coefficient))
   spec unsorted = terms
   terms.sort_with((a, b) => a.0 < b.0)
   proof sorting_changes_nothing(@rules, left, unsorted, terms, right)
 
   var total = Standard.zero(), partials = List<Partial>()
   proof nothing_multiplied(@rules, total, pieces_in(terms), right)
-  for at, (powers, coefficient) in terms {
+  for at, (stages, coefficient) in terms {
     invariant identical(@rules, old @rules) and are_right(@rules, partials, right)
     invariant stands_for(@rules, total, multiplied_out(pieces_in(terms)[..at], pieces_of(right)))
 
-    for depth, power in powers {
+    for depth, stage in stages {
       invariant identical(@rules, old @rules) and are_right(@rules, partials, right)
       invariant depth <= partials.size
-        and every done in 0..depth { partials[done].power == powers[done] }
+        and every done in 0..depth { partials[done].stage == stages[done] }
 
       proof partial_is_shorter(@rules, partials, terms, at, depth, right)
-      @extend_partials(edit partials, depth, power, right)
+      @extend_partials(edit partials, depth, stage, right)
     }
 
     spec start = total
-    if powers.is_empty() {
+    if stages.is_empty() {
       total.add_multiple(coefficient, right)
     } else {
-      total.add_multiple(coefficient, partials[powers.size - 1].product)
+      total.add_multiple(coefficient, partials[stages.size - 1].product)
     }
 
     proof term_multiplied(@rules, total, start, terms, at, partials, right)
@@ -107,68 +108,80 @@ pub fn Multiplier.multiply(edit self, left: Standard, right: Standard) -> Standa
   total
 }
 
-// Makes `partials[depth]` the product of `power` and the partial before it, reusing what's there if
+// Makes `partials[depth]` the product of `stage` and the partial before it, reusing what's there if
 // that saves work.
 fn Multiplier.extend_partials(
   edit self,
   edit partials: List<Partial>,
   depth: Size,
-  power: Power,
+  stage: Stage,
   right: Standard,
 ) {
   spec were_right = depth <= (old partials).size and are_right(old @rules, old partials, right)
   claim if succeeds and were_right {
     are_right(@rules, partials, right)
       and depth < partials.size
-      and partials[depth].power == power
-      and every done in 0..depth { partials[done].power == (old partials)[done].power }
+      and partials[depth].stage == stage
+      and every done in 0..depth { partials[done].stage == (old partials)[done].stage }
   }
 
   claim if fails and were_right {
-    is_too_long(power.exponent + degree_of(source_of(old partials, depth, right)))
+    is_too_long(written_out(stage).size + degree_of(source_of(old partials, depth, right)))
   }
 
-  if partials.get(depth)?.power == power { return }
+  if partials.get(depth) is some(last) and last.stage == stage { return }
 
   proof if were_right and depth < partials.size {
     degree_of_partial(@rules, partials[depth], source_of(partials, depth, right))
   }
 
   source = if depth > 0 { partials[depth - 1].product } else { right }
-  product = if partials.get(depth) is some(lower) and @is_head_start(lower, power, source) {
-    @put_on(power.operator, power.exponent - lower.power.exponent, lower.product)
+  product = if partials.get(depth) is some(lower)
+      and @shortcut(lower, stage, source) is some(more) {
+    @put_on([more], lower.product)
   } else {
-    @put_on(power.operator, power.exponent, source)
+    @put_on(stage, source)
   }
 
   proof if were_right {
-    partial_extended(@rules, partials, depth, Partial { power, product }, right)
+    partial_extended(@rules, partials, depth, Partial { stage, product }, right)
   }
 
   partials.truncate(depth)
-  partials.push(Partial { power, product })
+  partials.push(Partial { stage, product })
 }
 
-// Whether power*source is less work from a partial that has another power on the same source. The
-// terms are sorted, so if that's of the same operator, it's lower.
-fn Multiplier.is_head_start(self, lower: Partial, power: Power, source: Standard) -> Bool {
-  if lower.power.operator != power.operator { return false }
-  match @formulas.get(power.operator) {
+// Returns the power that turns another partial of the same source into stage*source, if there is
+// one and it's less work. The terms are sorted, so a partial for the same operator is lower.
+fn Multiplier.shortcut(self, lower: Partial, stage: Stage, source: Standard) -> Power? {
+  [had] = lower.stage else return none
+  [wanted] = stage else return none
+  if had.operator != wanted.operator { return none }
+
+  more = Power { operator: wanted.operator, exponent: wanted.exponent - had.exponent }
+  is_less_work = match @formulas.get(wanted.operator) {
     none => true
     some(:shift(_, _)) => false
     some(:binomial(leftovers)) => {
-      from_lower = work_of_binomial(leftovers, power.exponent - lower.power.exponent, lower.product)
-      from_lower < work_of_binomial(leftovers, power.exponent, source)
+      from_lower = work_of_binomial(leftovers, more.exponent, lower.product)
+      from_lower < work_of_binomial(leftovers, wanted.exponent, source)
     }
   }
+
+  if is_less_work { more } else { none }
 }
 
-// Returns operator^exponent * sum.
-fn Multiplier.put_on(edit self, operator: Operator, exponent: Exponent, sum: Standard) -> Standard {
-  match @formulas.get(operator) {
-    none => @power_times(operator, exponent, sum)
-    some(:binomial(leftovers)) => by_binomial(leftovers, operator, exponent, sum)
-    some(:shift(variable, step)) => by_shifting(variable, step, operator, exponent, sum)
+// Returns stage*sum.
+fn Multiplier.put_on(edit self, stage: [Power], sum: Standard) -> Standard {
+  if shifted_by(@formulas, stage[0].operator) is some(variable) {
+    return by_shifting(@formulas, variable, stage, sum)
+  }
+
+  [power] = stage else panic("only shifts share a stage")
+  if @formulas.get(power.operator) is some(:binomial(leftovers)) {
+    by_binomial(leftovers, power.operator, power.exponent, sum)
+  } else {
+    @power_times(power.operator, power.exponent, sum)
   }
 }
 

@@ -75,3 +75,17 @@ test "an exponent can reach 2^56, and no more" {
     == "x*S^72057594037927936 + 72057594037927935*S^72057594037927936"
   expect shifts().parse("S^72057594037927936*(x*S)") fails ExponentTooLarge {}
 }
+
+test "shifts that cancel pass a high power as one term" {
+  rules: List<Str> = ["[S, x] = 2*S", "[T, x] = -T"]
+  expect "{Algebra.new(["x", "S", "T"], rules).parse("x^1000000000*S*T^2").pow(3)}"
+    == "x^3000000000*S^3*T^6"
+  expect "{Algebra.new(["S", "T", "x"], rules).parse("S*T^2*x^1000000000").pow(3)}"
+    == "S^3*T^6*x^3000000000"
+}
+
+test "each power in a sum passes at once, however far apart they are" {
+  (d, s) = (weyl().parse("D^3000 + D^6000"), shifts().parse("S + S^2"))
+  expect d.mul(weyl().parse("x^3000")) == weyl().parse("D^3000*x^3000 + D^6000*x^3000")
+  expect s.mul(shifts().parse("x^5000")) == shifts().parse("S*x^5000 + S^2*x^5000")
+}

@@ -557,20 +557,21 @@ proof fn power_finished(
 
 // Sharing work between terms
 
-// What the partial at this depth puts its power on.
+// What the partial at this depth puts its stage on.
 spec fn source_of(partials: [Partial], depth: Int, right: Standard) -> Standard {
   require 0 <= depth <= partials.size
 
   if depth > 0 { partials[depth - 1].product } else { right }
 }
 
+// Returns stage*sum, multiplied out.
+spec fn stage_on(stage: [Power], sum: Standard) -> [Piece] {
+  surrounded(written_out(stage), pieces_of(sum), [])
+}
+
 spec fn is_right(rules: Rules, partial: Partial, source: Standard) -> Bool {
   opaque
-  stands_for(
-    rules,
-    partial.product,
-    power_of(partial.power.operator, partial.power.exponent, source),
-  )
+  stands_for(rules, partial.product, stage_on(partial.stage, source))
 }
 
 spec fn are_right(rules: Rules, partials: [Partial], right: Standard) -> Bool {
@@ -586,126 +587,91 @@ proof fn partial_extended(
   next: Partial,
   right: Standard,
 ) {
-  spec (operator, exponent) = (next.power.operator, next.power.exponent)
-
   require 0 <= depth <= partials.size, are_right(rules, partials, right)
-  require if partials.get(depth) is some(lower) and lower.power.operator == operator {
-    exponent > lower.power.exponent
-      and stands_for(
-        rules,
-        next.product,
-        power_of(operator, exponent - lower.power.exponent, lower.product),
-      )
-  } else {
-    stands_for(rules, next.product, power_of(operator, exponent, source_of(partials, depth, right)))
-  }
+  require stands_for(rules, next.product, stage_on(next.stage, source_of(partials, depth, right)))
 
   claim are_right(rules, partials[..depth] + [next], right)
-
-  spec source = source_of(partials, depth, right)
-  if partials.get(depth) is some(lower) and lower.power.operator == operator {
-    spec more = repeated(operator, exponent - lower.power.exponent)
-    equivalence.equivalent_behind(
-      rules,
-      more,
-      pieces_of(lower.product),
-      power_of(operator, lower.power.exponent, source),
-    )
-    equivalence.surrounded_twice(more, repeated(operator, lower.power.exponent), pieces_of(source))
-    prove repeated(operator, exponent) == more + repeated(operator, lower.power.exponent)
-  }
 }
 
-proof fn partial_is_product(rules: Rules, partials: [Partial], powers: [Power], right: Standard) {
-  require powers.size <= partials.size, are_right(rules, partials, right)
-  require every depth in 0..powers.size { partials[depth].power == powers[depth] }
-  decreases powers.size
+proof fn partial_is_product(rules: Rules, partials: [Partial], stages: [Stage], right: Standard) {
+  require stages.size <= partials.size, are_right(rules, partials, right)
+  require every depth in 0..stages.size { partials[depth].stage == stages[depth] }
+  decreases stages.size
   claim stands_for(
     rules,
-    source_of(partials, powers.size, right),
-    surrounded(written_out(powers.reversed()), pieces_of(right), []),
+    source_of(partials, stages.size, right),
+    surrounded(word_of(stages), pieces_of(right), []),
   )
 
-  unfold written_out(powers.reversed())
-  if powers.last() is some(last) {
-    spec rest = powers[..powers.size - 1]
+  if stages.last() is some(last) {
+    spec rest = stages[..stages.size - 1]
     spec source = source_of(partials, rest.size, right)
-    spec power = repeated(last.operator, last.exponent)
     partial_is_product(rules, partials, rest, right)
     equivalence.equivalent_behind(
       rules,
-      power,
+      written_out(last),
       pieces_of(source),
-      surrounded(written_out(rest.reversed()), pieces_of(right), []),
+      surrounded(word_of(rest), pieces_of(right), []),
     )
-    equivalence.surrounded_twice(power, written_out(rest.reversed()), pieces_of(right))
+    equivalence.surrounded_twice(written_out(last), word_of(rest), pieces_of(right))
   }
 }
 
 proof fn degree_of_partial(rules: Rules, partial: Partial, source: Standard) {
   require is_right(rules, partial, source)
-  claim degree_of(partial.product) <= partial.power.exponent + degree_of(source)
+  claim degree_of(partial.product) <= written_out(partial.stage).size + degree_of(source)
 
-  equivalence.degree_behind(
-    rules,
-    partial.product,
-    repeated(partial.power.operator, partial.power.exponent),
-    pieces_of(source),
-  )
+  equivalence.degree_behind(rules, partial.product, written_out(partial.stage), pieces_of(source))
 }
 
 proof fn partial_is_shorter(
   rules: Rules,
   partials: [Partial],
-  terms: [(List<Power>, Rational)],
+  terms: [(List<Stage>, Rational)],
   at: Int,
   depth: Int,
   right: Standard,
 ) {
   require 0 <= at < terms.size
 
-  spec powers = terms[at].0
+  spec stages = terms[at].0
 
-  require 0 <= depth < powers.size, depth <= partials.size, are_right(rules, partials, right)
-  require every done in 0..depth { partials[done].power == powers[done] }
+  require 0 <= depth < stages.size, depth <= partials.size, are_right(rules, partials, right)
+  require every done in 0..depth { partials[done].stage == stages[done] }
 
-  claim powers[depth].exponent + degree_of(source_of(partials, depth, right))
+  claim written_out(stages[depth]).size + degree_of(source_of(partials, depth, right))
     <= degree(pieces_in(terms)) + degree_of(right)
 
-  spec (done, left) = (powers[..depth].reversed(), powers[depth + 1..].reversed())
-  partial_is_product(rules, partials, powers[..depth], right)
+  partial_is_product(rules, partials, stages[..depth], right)
   equivalence.degree_behind(
     rules,
     source_of(partials, depth, right),
-    written_out(done),
+    word_of(stages[..depth]),
     pieces_of(right),
   )
-  prove powers.reversed() == left + [powers[depth]] + done
-  written_join(left, [powers[depth]])
-  written_join(left + [powers[depth]], done)
 }
 
-// The left-hand terms, which have their powers in reverse, written out.
-spec fn pieces_in(terms: [(List<Power>, Rational)]) -> [Piece] {
+// The left-hand terms, which are in stages, written out.
+spec fn pieces_in(terms: [(List<Stage>, Rational)]) -> [Piece] {
   opaque
 
   claim result.size == terms.size
 
-  terms.map(term => Piece { coefficient: term.1.value(), word: written_out(term.0.reversed()) })
+  terms.map(term => Piece { coefficient: term.1.value(), word: word_of(term.0) })
 }
 
 proof fn sorting_changes_nothing(
   rules: Rules,
   left: Standard,
-  unsorted: [(List<Power>, Rational)],
-  terms: [(List<Power>, Rational)],
+  unsorted: [(List<Stage>, Rational)],
+  terms: [(List<Stage>, Rational)],
   right: Standard,
 ) {
   spec entries = left.terms.entry_list()
 
   require is_permutation(terms, unsorted), unsorted.size == entries.size
   require every at, entry in entries {
-    unsorted[at].0 == entry.key.powers.reversed() and unsorted[at].1 == entry.value
+    word_of(unsorted[at].0) == entry.key.word() and unsorted[at].1 == entry.value
   }
 
   claim is_equivalent(
@@ -720,7 +686,6 @@ proof fn sorting_changes_nothing(
   unfold pieces_in(unsorted)
   prove every at in 0..entries.size { pieces_in(unsorted)[at] == pieces_of(left)[at] } by {
     piece_of_term(left, at)
-    prove unsorted[at].0.reversed() == entries[at].key.powers
   }
 
   prove pieces_in(unsorted) == pieces_of(left)
@@ -748,25 +713,25 @@ proof fn term_multiplied(
   rules: Rules,
   total: Standard,
   start: Standard,
-  terms: [(List<Power>, Rational)],
+  terms: [(List<Stage>, Rational)],
   at: Int,
   partials: [Partial],
   right: Standard,
 ) {
   require 0 <= at < terms.size
 
-  spec (powers, coefficient) = (terms[at].0, terms[at].1)
+  spec (stages, coefficient) = (terms[at].0, terms[at].1)
   spec (left, others) = (pieces_in(terms), pieces_of(right))
 
-  require powers.size <= partials.size, are_right(rules, partials, right)
-  require every depth in 0..powers.size { partials[depth].power == powers[depth] }
-  require total.is_combination(start, coefficient.value(), source_of(partials, powers.size, right))
+  require stages.size <= partials.size, are_right(rules, partials, right)
+  require every depth in 0..stages.size { partials[depth].stage == stages[depth] }
+  require total.is_combination(start, coefficient.value(), source_of(partials, stages.size, right))
   require stands_for(rules, start, multiplied_out(left[..at], others))
 
   claim stands_for(rules, total, multiplied_out(left[..at + 1], others))
 
-  partial_is_product(rules, partials, powers, right)
-  prove left[at] == Piece { coefficient: coefficient.value(), word: written_out(powers.reversed()) }
+  partial_is_product(rules, partials, stages, right)
+  prove left[at] == Piece { coefficient: coefficient.value(), word: word_of(stages) }
 
   prove left[..at + 1][..at] == left[..at]
   prove every view: View {
@@ -778,7 +743,7 @@ proof fn term_multiplied(
       total,
       start,
       coefficient.value(),
-      source_of(partials, powers.size, right),
+      source_of(partials, stages.size, right),
     )
     equivalence.seen_in_product(rules, view, left[..at], others)
     equivalence.seen_behind(rules, view, left[at].word, others)

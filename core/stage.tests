@@ -1,0 +1,19 @@
+import ./formula { formulas_for }
+import ./rules { Rules }
+
+// The stages of the product of all the operators.
+fn staged(names: [Str], texts: [Str]) -> List<Text> {
+  var monomial = Monomial.one()
+  for operator in 0..names.size { monomial = monomial.raised(operator, 1) }
+  stages = stages_of(formulas_for(Rules.read(names, texts)), monomial)
+  stages.map(stage => stage.map(power => names[power.operator]).join("*"))
+}
+
+test "each variable's shifts share a stage, whatever is between them" {
+  rules: List<Str> = ["[S, x] = S", "[T, x] = -T", "[D, x] = 1", "[U, y] = U", "[V, y] = 2*V"]
+  expect staged(["x", "S", "y", "U", "D", "T", "V"], rules) == ["D", "U*V", "y", "S*T", "x"]
+}
+
+test "a shift that's listed before its variable never has to pass it from the left" {
+  expect staged(["S", "x", "T"], ["[S, x] = S", "[T, x] = -T"]) == ["T", "x", "S"]
+}
