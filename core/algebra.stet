@@ -4,7 +4,7 @@ import scan { ParseError }
 import ./conflicts { Conflict }
 import ./diamond { any_part_first, is_consistent }
 import ./equivalence { View, multiplied_out, seen, seen_in_product, stands_for }
-import ./formula { Formulas, formulas_for }
+import ./formula { Formulas, all_fit, formulas_for }
 import ./fraction { Fraction, whole }
 import ./monomial { ExponentTooLarge, Monomial, in_display_order, pieces_of }
 import ./multiplier { Multiplier, Standard, degree_of, is_too_long }
@@ -24,6 +24,7 @@ part laws, proofs/laws
 pub type Algebra { rules: Frozen<Rules>, formulas: Frozen<Formulas> }
   // Every product has one standard form, whichever swap is made first.
   claim is_consistent(@rules)
+  claim all_fit(@rules, @formulas)
 
 // The formulas follow from the rules, so comparing them would only take time.
 Algebra is Equal {

@@ -1,12 +1,29 @@
 // Formulas that put a whole power on the left of a sum, under derivative and shift rules. Each of
 // their steps gives terms of the answer, so none is spent on an exponent that adds no terms.
 
-import ./monomial { Exponent, Monomial, Power }
-import ./multiplier { Standard }
+import ./binomial { coefficient_in, first_terms, leaves_behind, still_owed }
+import ./diamond { is_consistent }
+import ./equivalence { View, is_equivalent, seen, single, stands_for, surrounded }
+import ./fraction {
+  Fraction, plus_associates, plus_commutes, ratio, times_associates, times_commutes,
+  times_distributes, whole,
+}
+import ./monomial {
+  Exponent, Monomial, Power, piece_of_term, pieces_of, written_from_powers, written_join,
+  written_one, written_out,
+}
+import ./multiplier {
+  Standard, degree_of, has_gained, is_left, is_too_long, power_of, put_on_one_more,
+}
+import ./passing { Gap, are_alike, commute, leaves, shifts_by }
+import ./pieces { Piece, repeated, total }
 import ./product { Operator }
 import ./rational { Rational }
+import ./reordering { replacement, share }
 import ./rule { Leftover }
-import ./rules { Rules }
+import ./rules { Pair, Rules }
+
+part proofs/formula
 
 // How an operator passes those that are listed before it.
 pub type Formula =
@@ -22,11 +39,59 @@ pub type Leftovers = Map<Operator, Leftover>
 // An operator that commutes with all those before it needs no formula.
 pub type Formulas = Map<Operator, Formula>
 
+// Whether each formula says what the rules do. A function that's given both only needs the rules
+// for its claims.
+pub spec fn all_fit(rules: Rules, formulas: Formulas) -> Bool {
+  every operator, formula in formulas { fits(rules, operator, formula) }
+}
+
+spec fn fits(rules: Rules, operator: Operator, formula: Formula) -> Bool {
+  match formula {
+    :binomial(leftovers) => is_binomial(rules, operator, leftovers)
+    :shift(variable, step) => is_shift(rules, operator, variable, step.value())
+  }
+}
+
+pub spec fn is_binomial(rules: Rules, operator: Operator, leftovers: Leftovers) -> Bool {
+  opaque
+  every earlier: Operator {
+    earlier >= operator
+      or if leftovers.get(earlier) is some(leftover) {
+        leaves(
+          rules,
+          operator,
+          earlier,
+          leftover.number.value(),
+          leftover.of_earlier.value(),
+          whole(0),
+        )
+      } else {
+        commute(rules, operator, earlier)
+      }
+  }
+}
+
+spec fn is_shift(rules: Rules, operator: Operator, variable: Operator, step: Fraction) -> Bool {
+  leaves(rules, operator, variable, whole(0), whole(0), step)
+    and passes_all_but(rules, operator, variable)
+}
+
+// Whether an operator comes after a variable, and commutes with all else that's before it.
+pub spec fn passes_all_but(rules: Rules, operator: Operator, variable: Operator) -> Bool {
+  variable < operator and every earlier: Operator {
+    earlier >= operator or earlier == variable or commute(rules, operator, earlier)
+  }
+}
+
 // Returns no formulas unless they cover every rule. Under other rules a term can vanish on the way,
 // so the order of the work would decide whether an exponent gets too large.
 pub fn formulas_for(rules: Rules) -> Formulas {
+  claim if is_consistent(rules) { all_fit(rules, result) }
+
   var formulas = Formulas()
   for pair, _ in rules.by_pair {
+    invariant if is_consistent(rules) { all_fit(rules, formulas) }
+
     if formulas.has(pair.later) { continue }
     formulas[pair.later] = formula_for(rules, pair.later) else return Formulas()
   }
@@ -35,10 +100,25 @@ pub fn formulas_for(rules: Rules) -> Formulas {
 }
 
 fn formula_for(rules: Rules, operator: Operator) -> Formula? {
+  claim if is_consistent(rules) and result is some(formula) { fits(rules, operator, formula) }
+
   var leftovers = Leftovers()
   for earlier in 0..operator {
-    rule = rules.get(operator, earlier) else continue
-    leftovers[earlier] = try rule.leftover()
+    invariant every done, _ in leftovers { done < earlier }
+    invariant if is_consistent(rules) {
+      every done: Operator {
+        done >= earlier or is_noted(rules, operator, done, leftovers.get(done))
+      }
+    }
+
+    if rules.get(operator, earlier) is some(rule) {
+      leftover = try rule.leftover()
+      prove rule.pieces() == replacement(rules, operator, earlier)
+      proof if is_consistent(rules) { passing.pair_leaves(rules, operator, earlier, leftover) }
+      leftovers[earlier] = leftover
+    } else {
+      proof if is_consistent(rules) { passing.pair_commutes(rules, operator, earlier) }
+    }
   }
 
   if leftovers.all((_, leftover) => leftover.of_later.is_zero()) { return :binomial(leftovers) }
@@ -54,24 +134,256 @@ fn formula_for(rules: Rules, operator: Operator) -> Formula? {
 // behind. Those two can be done in either order, so the binomial theorem gives the power. It stops
 // as soon as nothing is left behind.
 pub fn by_binomial(
+  rules: Rules,
   leftovers: Leftovers,
   operator: Operator,
   exponent: Exponent,
   sum: Standard,
 ) -> Standard {
+  spec does_fit = is_binomial(rules, operator, leftovers)
+  claim if succeeds and does_fit { stands_for(rules, result, power_of(operator, exponent, sum)) }
+  claim if fails { is_too_long(exponent + degree_of(sum)) }
+
+  power = Power { operator, exponent }
   var total = Standard.zero()
-  add_raised(edit total, operator, exponent, sum)
-  var part = left_behind(leftovers, sum, binomial_ratio(exponent, 0))
-  for done in 1..=exponent {
+  proof all_owed(rules, power, sum, total)
+  var part = add_part(rules, leftovers, edit total, power, 0, sum)
+  spec var reached = 1
+  for done in 1..exponent {
+    invariant reached == done and degree_of(part) <= degree_of(sum)
+    invariant if does_fit { is_on_course(rules, power, sum, total, done, part) }
+
     if part.is_zero() { break }
 
-    add_raised(edit total, operator, exponent - done, part)
-    if done < exponent {
-      part = left_behind(leftovers, part, binomial_ratio(exponent, done))
-    }
+    part = add_part(rules, leftovers, edit total, power, done, part)
+    spec reached += 1
   }
 
+  spec start = total
+  total.add(part)
+  proof if does_fit { nothing_owed(rules, power, sum, total, start, reached, part) }
   total
+}
+
+// Takes what `done` swaps leave behind, times "exponent choose done". Adds it to `total` with the
+// rest of the power in its place, and returns the same for one more swap.
+fn add_part(
+  rules: Rules,
+  leftovers: Leftovers,
+  edit total: Standard,
+  power: Power,
+  done: Size,
+  part: Standard,
+) -> Standard {
+  require done < power.exponent
+  claim if succeeds and is_binomial(rules, power.operator, leftovers) {
+    is_paid(rules, power, done, part, result, total, old total)
+  }
+
+  claim if succeeds {
+    degree_of(result) <= degree_of(part)
+  } else {
+    is_too_long(power.exponent + degree_of(part))
+  }
+
+  add_raised(rules, edit total, power.operator, power.exponent - done, part)
+  next = left_behind(rules, leftovers, power.operator, part, binomial_ratio(power.exponent, done))
+  proof if is_binomial(rules, power.operator, leftovers) {
+    part_added(rules, power, done, part, next, total, old total)
+  }
+
+  next
+}
+
+// Adds each of a sum's terms, with more of an operator in its place.
+fn add_raised(rules: Rules, edit total: Standard, operator: Operator, more: Size, sum: Standard) {
+  claim if succeeds {
+    has_raised(rules, total, old total, operator, more, pieces_of(sum))
+  }
+
+  claim if fails { is_too_long(more + degree_of(sum)) }
+
+  spec var done = 0
+  proof nothing_raised(rules, total, operator, more, pieces_of(sum))
+  for monomial, coefficient in sum.terms {
+    invariant is_left(_rest, sum.terms, done)
+    invariant has_raised(rules, total, old total, operator, more, pieces_of(sum)[..done])
+
+    proof piece_of_term(sum, done)
+    raised = monomial.raised(operator, more)
+    spec was = total
+    total.add_term(coefficient, raised)
+    proof raised_is_inserted(monomial, operator, more)
+    proof raised_one_more(
+      rules,
+      total,
+      was,
+      old total,
+      operator,
+      more,
+      pieces_of(sum),
+      done,
+      raised,
+    )
+    spec done += 1
+  }
+
+  prove pieces_of(sum)[..done] == pieces_of(sum)
+}
+
+// Returns `scale` times what the swaps leave behind as an operator goes to its place in each term.
+fn left_behind(
+  rules: Rules,
+  leftovers: Leftovers,
+  operator: Operator,
+  sum: Standard,
+  scale: Rational,
+) -> Standard {
+  spec does_fit = is_binomial(rules, operator, leftovers)
+  claim if does_fit {
+    is_left_behind(rules, operator, result, scale.value(), pieces_of(sum))
+  }
+
+  claim degree_of(result) <= degree_of(sum)
+
+  var total = Standard.zero()
+  spec var done = 0
+  proof nothing_left_behind(rules, operator, total, scale.value(), pieces_of(sum))
+  for monomial, coefficient in sum.terms {
+    invariant is_left(_rest, sum.terms, done) and is_no_longer(total, degree_of(sum))
+    invariant if does_fit {
+      is_left_behind(rules, operator, total, scale.value(), pieces_of(sum)[..done])
+    }
+
+    proof piece_of_term(sum, done)
+    spec start = total
+    spec factor = scale.value().times(coefficient.value())
+    proof none_passed(rules, operator, total, factor, monomial)
+    spec var passed = 0
+    for at, power in monomial.powers {
+      invariant passed == at
+        and at <= monomial.place(operator)
+        and is_no_longer(total, degree_of(sum))
+      invariant if does_fit {
+        has_passed(rules, operator, total, start, factor, monomial, at)
+      }
+
+      if power.operator >= operator { break }
+      spec was = total
+      if leftovers.get(power.operator) is some(leftover) {
+        add_leftover(edit total, coefficient, scale, leftover, monomial, at)
+        proof if does_fit {
+          one_more_passed(
+            rules,
+            operator,
+            total,
+            was,
+            start,
+            factor,
+            monomial,
+            at,
+            leftover.number.value(),
+            leftover.of_earlier.value(),
+          )
+        }
+      } else {
+        proof if does_fit {
+          no_leftover(total, factor, monomial, at)
+          one_more_passed(
+            rules,
+            operator,
+            total,
+            was,
+            start,
+            factor,
+            monomial,
+            at,
+            whole(0),
+            whole(0),
+          )
+        }
+      }
+
+      spec passed += 1
+    }
+
+    prove passed == monomial.place(operator)
+    proof if does_fit {
+      all_passed(rules, operator, total, start, scale.value(), pieces_of(sum), done, monomial)
+    }
+
+    spec done += 1
+  }
+
+  prove pieces_of(sum)[..done] == pieces_of(sum)
+  proof degree_if_no_longer(total, degree_of(sum))
+
+  total
+}
+
+// Adds `scale` times what's left behind when an operator passes one of a term's powers.
+fn add_leftover(
+  edit total: Standard,
+  coefficient: Rational,
+  scale: Rational,
+  leftover: Leftover,
+  monomial: Monomial,
+  at: Size,
+) {
+  require at < monomial.powers.size
+  spec factor = scale.value().times(coefficient.value())
+  claim has_leftover(
+    total,
+    old total,
+    factor,
+    monomial,
+    at,
+    leftover.number.value(),
+    leftover.of_earlier.value(),
+  )
+  claim every each, _ in total.terms {
+    (old total).terms.has(each) or each.word().size <= monomial.word().size
+  }
+
+  power = monomial.powers[at]
+  swaps = scale.mul(Rational.from_int(power.exponent))
+  spec weight = factor.times(whole(power.exponent))
+  proof regrouped(
+    coefficient.value(),
+    scale.value(),
+    whole(power.exponent),
+    leftover.number.value(),
+  )
+  proof regrouped(
+    coefficient.value(),
+    scale.value(),
+    whole(power.exponent),
+    leftover.of_earlier.value(),
+  )
+  proof cut_at_power(monomial, at)
+  if not leftover.number.is_zero() {
+    lowered = monomial.with_exponent(power.operator, power.exponent - 1)
+    total.add_term(coefficient.mul(swaps.mul(leftover.number)), lowered)
+    prove has_term_more(
+      total,
+      old total,
+      weight.times(leftover.number.value()),
+      lowered_at(monomial, at),
+    )
+  }
+
+  spec between = total
+  prove has_term_more(
+    between,
+    old total,
+    weight.times(leftover.number.value()),
+    lowered_at(monomial, at),
+  )
+  if not leftover.of_earlier.is_zero() {
+    total.add_term(coefficient.mul(swaps.mul(leftover.of_earlier)), monomial)
+  }
+
+  prove has_term_more(total, between, weight.times(leftover.of_earlier.value()), monomial.word())
 }
 
 // About how many terms `by_binomial` goes through.
@@ -93,33 +405,6 @@ pub fn work_of_binomial(leftovers: Leftovers, exponent: Exponent, sum: Standard)
   work
 }
 
-fn add_raised(edit total: Standard, operator: Operator, more: Size, sum: Standard) {
-  for monomial, coefficient in sum.terms {
-    total.add_term(coefficient, monomial.raised(operator, more))
-  }
-}
-
-// Returns `scale` times what the swaps leave behind as an operator goes to its place in each term.
-fn left_behind(leftovers: Leftovers, sum: Standard, scale: Rational) -> Standard {
-  var total = Standard.zero()
-  for monomial, coefficient in sum.terms {
-    for power in monomial.powers {
-      leftover = leftovers.get(power.operator) else continue
-      swaps = scale.mul(Rational.from_int(power.exponent))
-      if not leftover.number.is_zero() {
-        lowered = monomial.with_exponent(power.operator, power.exponent - 1)
-        total.add_term(coefficient.mul(swaps.mul(leftover.number)), lowered)
-      }
-
-      if not leftover.of_earlier.is_zero() {
-        total.add_term(coefficient.mul(swaps.mul(leftover.of_earlier)), monomial)
-      }
-    }
-  }
-
-  total
-}
-
 // Returns the variable that an operator shifts, if its formula is a shift.
 pub fn shifted_by(formulas: Formulas, operator: Operator) -> Operator? {
   if formulas.get(operator) is some(:shift(variable, _)) { variable } else { none }
@@ -127,48 +412,158 @@ pub fn shifted_by(formulas: Formulas, operator: Operator) -> Operator? {
 
 // Returns shifts*sum, for powers that all shift the same variable.
 pub fn by_shifting(
+  rules: Rules,
   formulas: Formulas,
   variable: Operator,
   shifts: [Power],
   sum: Standard,
 ) -> Standard {
+  spec does_fit = all_fit(rules, formulas)
+  spec word = written_out(shifts)
+  claim if succeeds and does_fit {
+    stands_for(rules, result, surrounded(word, pieces_of(sum), []))
+  }
+
+  claim if fails { is_too_long(word.size + degree_of(sum)) }
+
+  distance = distance_of(rules, formulas, variable, shifts)
+
+  // Sorting brings together the terms that need the same expansion, so only one is kept at a time.
+  var terms = sum.terms.entry_list()
+  terms.sort_by_int(term => term.key.exponent_of(variable))
+  spec sorted = pieces_in(terms)
+  proof any_order_of_terms(rules, word, sum, terms)
+
+  var total = Standard.zero(), expansion = Expansion.new(distance, 0)
+  for at, term in terms {
+    invariant expansion.is_for(distance.value())
+    invariant if does_fit { stands_for(rules, total, surrounded(word, sorted[..at], [])) }
+
+    exponent = term.key.exponent_of(variable)
+    if expansion.exponent != exponent { expansion = Expansion.new(distance, exponent) }
+    prove sorted[at] == Piece { coefficient: term.value.value(), word: term.key.word() }
+    raised = raised_by(term.key, shifts)
+    spec (start, coefficient) = (total, term.value.value())
+    spec shifted = Shifted { word, variable, term: term.key, raised }
+    proof if does_fit { raised_is_ready(rules, shifted, shifts) }
+    proof none_expanded(rules, shifted, distance.value(), total, coefficient)
+    for lost, binomial in expansion.coefficients {
+      invariant if does_fit {
+        has_expanded(rules, shifted, distance.value(), total, start, coefficient, lost)
+      }
+
+      lowered = raised.with_exponent(variable, exponent - lost)
+      spec was = total
+      total.add_term(term.value.mul(binomial), lowered)
+      proof if does_fit {
+        expanded_one_more(
+          rules,
+          shifted,
+          distance.value(),
+          total,
+          was,
+          start,
+          coefficient,
+          lost,
+          lowered,
+        )
+      }
+    }
+
+    proof if does_fit {
+      all_expanded(
+        rules,
+        shifted,
+        distance.value(),
+        total,
+        start,
+        coefficient,
+        expansion.coefficients.size,
+      )
+      put_on_one_more(rules, total, start, word, sorted, at)
+    }
+  }
+
+  prove sorted[..terms.size] == sorted
+
+  total
+}
+
+// How far some powers shift a variable, all together.
+fn distance_of(rules: Rules, formulas: Formulas, variable: Operator, shifts: [Power]) -> Rational {
+  spec does_fit = all_fit(rules, formulas)
+  claim if does_fit {
+    shifts_by(rules, written_out(shifts), variable, result.value())
+      and every shift in shifts { passes_all_but(rules, shift.operator, variable) }
+  }
+
   var distance = Rational.from_int(0)
-  for shift in shifts {
+  proof passing.no_shift(rules, written_out(shifts[..0]), variable)
+  for at, shift in shifts {
+    invariant if does_fit {
+      shifts_by(rules, written_out(shifts[..at]), variable, distance.value())
+        and every done in 0..at { passes_all_but(rules, shifts[done].operator, variable) }
+    }
+
     step = match formulas.get(shift.operator) {
       some(:shift(shifted, step)) if shifted == variable => step
       else => panic("they all shift the variable")
     }
 
+    proof if does_fit {
+      shifted_further(rules, shifts, at, variable, distance.value(), step.value())
+    }
+
     distance = distance.add(step.mul(Rational.from_int(shift.exponent)))
   }
 
-  // Sorting brings together the terms that need the same expansion, so only one is kept at a time.
-  var terms = sum.terms.entry_list()
-  terms.sort_by_int(term => term.key.exponent_of(variable))
+  prove shifts[..shifts.size] == shifts
 
-  var total = Standard.zero(), expansion = Expansion.new(distance, 0)
-  for term in terms {
-    power = term.key.exponent_of(variable)
-    if expansion.exponent != power { expansion = Expansion.new(distance, power) }
-    var raised = copy term.key
-    for shift in reverse shifts { raised = raised.raised(shift.operator, shift.exponent) }
-    for lost, coefficient in expansion.coefficients {
-      total.add_term(term.value.mul(coefficient), raised.with_exponent(variable, power - lost))
-    }
+  distance
+}
+
+// Multiplies a monomial by some powers, as if everything commuted.
+fn raised_by(monomial: Monomial, powers: [Power]) -> Monomial {
+  claim if succeeds { result.word() == all_inserted(powers, monomial.word()) }
+  claim if fails { is_too_long(written_out(powers).size + monomial.word().size) }
+
+  var raised = copy monomial
+  for at, power in reverse powers {
+    invariant raised.word() == all_inserted(powers[at..], monomial.word())
+
+    proof raised_is_inserted(raised, power.operator, power.exponent)
+    proof one_more_inserted(powers, at, monomial.word())
+    raised = raised.raised(power.operator, power.exponent)
   }
 
-  total
+  prove powers[0..] == powers
+
+  raised
 }
 
 // The coefficients of (x + distance)^exponent, from the highest power of x down.
 type Expansion { exponent: Size, coefficients: List<Rational> }
 
-fn Expansion.new(distance: Rational, exponent: Size) -> Expansion {
-  var coefficients: List<Rational> = [Rational.from_int(1)]
+// With a distance of 0, all but the first are 0 and are left out.
+spec fn Expansion.is_for(self, distance: Fraction) -> Bool {
+  @coefficients.size == (if distance == whole(0) { 1 } else { @exponent + 1 })
+    and every lost, coefficient in @coefficients {
+      coefficient.value() == coefficient_in(distance, @exponent, lost)
+    }
+}
 
-  // With a distance of 0 the others are all 0, and are left out.
+fn Expansion.new(distance: Rational, exponent: Size) -> Expansion {
+  claim result.exponent == exponent and result.is_for(distance.value())
+
+  var coefficients: List<Rational> = [Rational.from_int(1)]
+  proof binomial.first_coefficient(distance.value(), exponent)
   if not distance.is_zero() {
     for done in 0..exponent {
+      invariant coefficients.size == done + 1 and every lost, coefficient in coefficients {
+        coefficient.value() == coefficient_in(distance.value(), exponent, lost)
+      }
+
+      proof binomial.next_coefficient(distance.value(), exponent, done)
       coefficients.push(coefficients[done].mul(binomial_ratio(exponent, done).mul(distance)))
     }
   }
@@ -179,5 +574,9 @@ fn Expansion.new(distance: Rational, exponent: Size) -> Expansion {
 // What "n choose k" is multiplied by to give "n choose k + 1". Going by these ratios keeps one side
 // of each product short, and so its gcds quick.
 fn binomial_ratio(n: Size, k: Size) -> Rational {
+  claim result.value() == ratio(n - k, k + 1) by {
+    fraction.same_ratio(result.top(), result.bottom(), n - k, k + 1)
+  }
+
   Rational.fraction(n - k, k + 1) else panic("k + 1 isn't 0")
 }

@@ -9,12 +9,13 @@
 import ./equivalence {
   View, is_equivalent, multiplied_out, ranks_at_most, seen, single, stands_for, surrounded,
 }
-import ./formula { Formulas, by_binomial, by_shifting, shifted_by, work_of_binomial }
+import ./formula { Formulas, all_fit, by_binomial, by_shifting, shifted_by, work_of_binomial }
 import ./fraction { Fraction, whole }
 import ./monomial {
   Exponent, Monomial, Power, piece_of_term, pieces_of, word_is_in_order, words_differ,
   written_from_powers, written_join, written_one, written_out,
 }
+import ./passing
 import ./pieces { Piece, degree, repeated }
 import ./product { Operator }
 import ./rank {
@@ -25,7 +26,7 @@ import ./rational { Rational }
 import ./reordering { replacement, share }
 import ./rules { Pair, Rules }
 import ./sliding { factor_of, factor_past, leaves_only_factor }
-import ./stage { Stage, stages_of, word_of }
+import ./stage { Stage, are_stages_of, first_stages_are_shorter, stages_of, word_of }
 import ./sum { Sum }
 
 part proofs/multiplier
@@ -52,7 +53,9 @@ pub type Multiplier {
 }
   // Each answer that's remembered is right.
   claim every step, answer in @known { stands_for(@rules, answer, single(whole(1), step.word())) }
-  claim every method { identical(@rules, old @rules) }
+  claim every method {
+    identical(@rules, old @rules) and identical(@formulas, old @formulas)
+  }
 
 pub fn Multiplier.new(rules: Rules, formulas: Formulas) -> Multiplier {
   Multiplier { rules, formulas, known: Map() }
@@ -63,35 +66,49 @@ pub fn Multiplier.new(rules: Rules, formulas: Formulas) -> Multiplier {
 data Partial { stage: Stage, product: Standard }
 
 pub fn Multiplier.multiply(edit self, left: Standard, right: Standard) -> Standard {
+  spec does_fit = all_fit(old @rules, old @formulas)
+
   // The result is what multiplying out, and then swapping one pair at a time, would give.
-  claim if succeeds {
+  claim if succeeds and does_fit {
     stands_for(@rules, result, multiplied_out(pieces_of(left), pieces_of(right)))
   }
 
   // It's only refused if some term would have more operators than an exponent can count.
-  claim if fails { is_too_long(degree_of(left) + degree_of(right)) }
+  claim if fails and does_fit { is_too_long(degree_of(left) + degree_of(right)) }
   claim terminates
 
   // A monomial's stages go on from its end. Sorting by the ends brings together the monomials that
   // can share that work: x*D^3 and x^2*D^3 both need D^3*right, which is one more D than D^2*right.
-  var terms =
-    left.terms.map((monomial, coefficient) => (stages_of(@formulas, monomial), copy coefficient))
+  var terms = left.terms.map(
+    (monomial, coefficient) => (stages_of(@rules, @formulas, monomial), copy coefficient)
+  )
   spec unsorted = terms
   terms.sort_with((a, b) => a.0 < b.0)
-  proof sorting_changes_nothing(@rules, left, unsorted, terms, right)
+  proof if does_fit {
+    sorting_changes_nothing(@rules, left, unsorted, terms, right)
+  }
 
   var total = Standard.zero(), partials = List<Partial>()
   proof nothing_multiplied(@rules, total, pieces_in(terms), right)
   for at, (stages, coefficient) in terms {
-    invariant identical(@rules, old @rules) and are_right(@rules, partials, right)
-    invariant stands_for(@rules, total, multiplied_out(pieces_in(terms)[..at], pieces_of(right)))
+    invariant identical(@rules, old @rules) and identical(@formulas, old @formulas)
+    invariant if does_fit {
+      are_right(@rules, partials, right)
+        and stands_for(@rules, total, multiplied_out(pieces_in(terms)[..at], pieces_of(right)))
+    }
 
     for depth, stage in stages {
-      invariant identical(@rules, old @rules) and are_right(@rules, partials, right)
-      invariant depth <= partials.size
-        and every done in 0..depth { partials[done].stage == stages[done] }
+      invariant identical(@rules, old @rules) and identical(@formulas, old @formulas)
+      invariant if does_fit {
+        are_right(@rules, partials, right)
+          and depth <= partials.size
+          and every done in 0..depth { partials[done].stage == stages[done] }
+      }
 
-      proof partial_is_shorter(@rules, partials, terms, at, depth, right)
+      proof if does_fit {
+        partial_is_shorter(@rules, partials, terms, at, depth, right)
+      }
+
       @extend_partials(edit partials, depth, stage, right)
     }
 
@@ -102,7 +119,9 @@ pub fn Multiplier.multiply(edit self, left: Standard, right: Standard) -> Standa
       total.add_multiple(coefficient, partials[stages.size - 1].product)
     }
 
-    proof term_multiplied(@rules, total, start, terms, at, partials, right)
+    proof if does_fit {
+      term_multiplied(@rules, total, start, terms, at, partials, right)
+    }
   }
 
   total
@@ -117,7 +136,9 @@ fn Multiplier.extend_partials(
   stage: Stage,
   right: Standard,
 ) {
-  spec were_right = depth <= (old partials).size and are_right(old @rules, old partials, right)
+  spec were_right = all_fit(old @rules, old @formulas)
+    and depth <= (old partials).size
+    and are_right(old @rules, old partials, right)
   claim if succeeds and were_right {
     are_right(@rules, partials, right)
       and depth < partials.size
@@ -138,7 +159,9 @@ fn Multiplier.extend_partials(
   source = if depth > 0 { partials[depth - 1].product } else { right }
   product = if partials.get(depth) is some(lower)
       and @shortcut(lower, stage, source) is some(more) {
-    @put_on([more], lower.product)
+    further = @put_on([more], lower.product)
+    proof if were_right { shortcut_taken(@rules, lower, more, stage, source, further) }
+    further
   } else {
     @put_on(stage, source)
   }
@@ -154,11 +177,17 @@ fn Multiplier.extend_partials(
 // Returns the power that turns another partial of the same source into stage*source, if there is
 // one and it's less work. The terms are sorted, so a partial for the same operator is lower.
 fn Multiplier.shortcut(self, lower: Partial, stage: Stage, source: Standard) -> Power? {
+  claim if result is some(more) {
+    written_out(stage) == written_out([more]) + written_out(lower.stage)
+  }
+
   [had] = lower.stage else return none
   [wanted] = stage else return none
   if had.operator != wanted.operator { return none }
 
   more = Power { operator: wanted.operator, exponent: wanted.exponent - had.exponent }
+  proof powers_add(more, had, wanted)
+  prove stage == [wanted] and lower.stage == [had]
   is_less_work = match @formulas.get(wanted.operator) {
     none => true
     some(:shift(_, _)) => false
@@ -173,13 +202,21 @@ fn Multiplier.shortcut(self, lower: Partial, stage: Stage, source: Standard) -> 
 
 // Returns stage*sum.
 fn Multiplier.put_on(edit self, stage: [Power], sum: Standard) -> Standard {
+  claim if succeeds and all_fit(@rules, @formulas) {
+    stands_for(@rules, result, stage_on(stage, sum))
+  }
+
+  claim if fails { is_too_long(written_out(stage).size + degree_of(sum)) }
+
   if shifted_by(@formulas, stage[0].operator) is some(variable) {
-    return by_shifting(@formulas, variable, stage, sum)
+    return by_shifting(@rules, @formulas, variable, stage, sum)
   }
 
   [power] = stage else panic("only shifts share a stage")
+  prove stage == [power]
+  proof written_one(power)
   if @formulas.get(power.operator) is some(:binomial(leftovers)) {
-    by_binomial(leftovers, power.operator, power.exponent, sum)
+    by_binomial(@rules, leftovers, power.operator, power.exponent, sum)
   } else {
     @power_times(power.operator, power.exponent, sum)
   }

@@ -1,10 +1,13 @@
 // One swapping rule, which can only exist if it makes terms simpler.
 
-import ./pieces { Piece }
+import ./fraction { Fraction, whole }
+import ./pieces { Letters, Piece, collected }
 import ./product { Operator }
 import ./rational { Rational }
 import ./sum { Sum }
 import ./word { Word }
+
+part proofs/rule
 
 // Says that later*earlier, which is out of order, equals the replacement.
 pub type Rule {
@@ -66,8 +69,26 @@ pub fn Rule.factor(self) -> Rational? {
 // Says that later*earlier = earlier*later + number + of_earlier*earlier + of_later*later.
 pub data Leftover { number: Rational, of_earlier: Rational, of_later: Rational }
 
+// What later*earlier is replaced with, for claims.
+pub spec fn Leftover.pieces(self, later: Operator, earlier: Operator) -> [Piece] {
+  [
+    Piece { coefficient: whole(1), word: [earlier, later] },
+    Piece { coefficient: @number.value(), word: [] },
+    Piece { coefficient: @of_earlier.value(), word: [earlier] },
+    Piece { coefficient: @of_later.value(), word: [later] },
+  ]
+}
+
 // Returns none unless the rule has that form.
 pub fn Rule.leftover(self) -> Leftover? {
+  claim if result is some(leftover) {
+    every target: Letters {
+      collected(@pieces(), target.word) == collected(leftover.pieces(@later, @earlier), target.word)
+    }
+  } by {
+    if result is some(leftover) { collected_in_leftover(self, leftover, target.word) }
+  }
+
   words = [[@earlier, @later].list(), [], [@earlier], [@later]].map(operators => Word { operators })
   if not @replacement.terms.all((word, _) => words.has(word)) { return none }
   if not @replacement.coefficient(words[0]).is_one() { return none }

@@ -1,33 +1,60 @@
 // Cuts a monomial into stages, which the multiplier puts on the left of a sum one after another.
 
-import ./formula { Formulas, shifted_by }
-import ./monomial { Monomial, Power, written_out }
+import ./formula { Formulas, all_fit, passes_all_but, shifted_by }
+import ./monomial { Monomial, Power, written_from_powers, written_join, written_out }
+import ./passing { are_alike }
 import ./product { Operator }
+import ./rules { Rules }
+
+part proofs/stage
 
 // One power, or all the powers that shift one variable. Those go on together because their
 // distances may cancel: if T undoes S, S*T*x^n has one term, but T*x^n has n + 1.
 pub type Stage = List<Power>
 
-// Returns the stages in the order in which they go on, which is from the monomial's end.
-pub fn stages_of(formulas: Formulas, monomial: Monomial) -> List<Stage> {
-  var stages = List<Stage>()
-  for power in monomial.powers {
-    // A shift commutes with all that's between it and an earlier shift of its variable.
-    if shifted_by(formulas, power.operator) is some(variable)
-        and stages.find_where(stage => shifted_by(formulas, stage[0].operator) == variable)
-          is some(at) {
-      stages[at].push(power)
-    } else {
-      stages.push([power])
-    }
-  }
-
-  stages.reverse()
-  stages
-}
-
 // The stages' product, written out. The one that goes on last is on the left.
 pub spec fn word_of(stages: [Stage]) -> [Operator] {
   last = stages.last() else return []
   written_out(last) + word_of(stages[..stages.size - 1])
+}
+
+// Whether the stages have as many operators as the monomial, and the same product.
+pub spec fn are_stages_of(rules: Rules, stages: [Stage], monomial: Monomial) -> Bool {
+  word_of(stages).size == monomial.word().size
+    and are_alike(rules, word_of(stages), monomial.word())
+}
+
+// Returns the stages in the order in which they go on, which is from the monomial's end.
+pub fn stages_of(rules: Rules, formulas: Formulas, monomial: Monomial) -> List<Stage> {
+  spec does_fit = all_fit(rules, formulas)
+  claim if does_fit { are_stages_of(rules, result, monomial) }
+
+  var stages = List<Stage>()
+  proof nothing_staged(rules, stages, monomial.powers[..0])
+  for done, power in monomial.powers {
+    invariant are_rising(stages)
+      and (done == monomial.powers.size or are_before(stages, monomial.powers[done].operator))
+    invariant if does_fit { have_product(rules, stages, monomial.powers[..done]) }
+
+    prove monomial.powers[..done + 1] == monomial.powers[..done] + [power]
+
+    // A shift commutes with all that's between it and an earlier shift of its variable.
+    if shifted_by(formulas, power.operator) is some(variable)
+        and stages.find_where(stage => shifted_by(formulas, stage[0].operator) == variable)
+          is some(at) {
+      spec was = stages
+      stages[at].push(power)
+      proof if does_fit {
+        stage_joined(rules, stages, was, monomial.powers[..done], power, variable, at)
+      }
+    } else {
+      proof if does_fit { stage_added(rules, stages, monomial.powers[..done], power) }
+      stages.push([power])
+    }
+  }
+
+  prove monomial.powers[..monomial.powers.size] == monomial.powers
+  proof word_of_reversed(stages)
+  stages.reverse()
+  stages
 }

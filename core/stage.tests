@@ -5,7 +5,8 @@ import ./rules { Rules }
 fn staged(names: [Str], texts: [Str]) -> List<Text> {
   var monomial = Monomial.one()
   for operator in 0..names.size { monomial = monomial.raised(operator, 1) }
-  stages = stages_of(formulas_for(Rules.read(names, texts)), monomial)
+  rules = Rules.read(names, texts)
+  stages = stages_of(rules, formulas_for(rules), monomial)
   stages.map(stage => stage.map(power => names[power.operator]).join("*"))
 }
 

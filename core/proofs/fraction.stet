@@ -138,3 +138,17 @@ pub proof fn times_in_either_order(x: Fraction, y: Fraction, z: Fraction) {
   times_associates(x, y, z)
   times_associates(y, x, z)
 }
+
+pub proof fn sum_of_wholes(a: Int, b: Int) {
+  claim whole(a).plus(whole(b)) == whole(a + b)
+
+  sum_of_ratios(a, 1, b, 1)
+}
+
+pub proof fn ratio_times_inverse(a: Int, b: Int) {
+  require a > 0, b > 0
+  claim ratio(a, b).times(ratio(b, a)) == whole(1)
+
+  product_of_ratios(a, b, b, a)
+  same_ratio(a * b, b * a, 1, 1)
+}

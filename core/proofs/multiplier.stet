@@ -3,12 +3,12 @@
 part of multiplier
 
 // Whether a loop over a map has passed this many entries.
-spec fn is_left<K: Key>(rest: SpecMap<K, Rational>, all: Map<K, Rational>, done: Int) -> Bool {
+pub spec fn is_left<K: Key>(rest: SpecMap<K, Rational>, all: Map<K, Rational>, done: Int) -> Bool {
   0 <= done <= all.size and identical(rest.entry_list(), all.entry_list()[done..])
 }
 
 // Whether `sum` is `start + coefficient*word`.
-spec fn has_gained(
+pub spec fn has_gained(
   rules: Rules,
   sum: Standard,
   start: Standard,
@@ -23,7 +23,7 @@ spec fn has_gained(
 }
 
 // Returns operator^exponent * sum, multiplied out.
-spec fn power_of(operator: Operator, exponent: Int, sum: Standard) -> [Piece] {
+pub spec fn power_of(operator: Operator, exponent: Int, sum: Standard) -> [Piece] {
   surrounded(repeated(operator, exponent), pieces_of(sum), [])
 }
 
@@ -293,7 +293,7 @@ proof fn replaced_one_more(
   }
 }
 
-proof fn put_on_one_more(
+pub proof fn put_on_one_more(
   rules: Rules,
   sum: Standard,
   start: Standard,
@@ -580,6 +580,40 @@ spec fn are_right(rules: Rules, partials: [Partial], right: Standard) -> Bool {
   }
 }
 
+proof fn powers_add(more: Power, had: Power, wanted: Power) {
+  require more.operator == wanted.operator,
+    had.operator == wanted.operator,
+    more.exponent + had.exponent == wanted.exponent
+  claim written_out([wanted]) == written_out([more]) + written_out([had])
+
+  written_one(more)
+  written_one(had)
+  written_one(wanted)
+}
+
+proof fn shortcut_taken(
+  rules: Rules,
+  lower: Partial,
+  more: Power,
+  stage: [Power],
+  source: Standard,
+  product: Standard,
+) {
+  require written_out(stage) == written_out([more]) + written_out(lower.stage)
+  require is_right(rules, lower, source),
+    stands_for(rules, product, stage_on([more], lower.product))
+
+  claim stands_for(rules, product, stage_on(stage, source))
+
+  equivalence.equivalent_behind(
+    rules,
+    written_out([more]),
+    pieces_of(lower.product),
+    stage_on(lower.stage, source),
+  )
+  equivalence.surrounded_twice(written_out([more]), written_out(lower.stage), pieces_of(source))
+}
+
 proof fn partial_extended(
   rules: Rules,
   partials: [Partial],
@@ -649,6 +683,9 @@ proof fn partial_is_shorter(
     word_of(stages[..depth]),
     pieces_of(right),
   )
+  prove stages[..depth + 1][..depth] == stages[..depth]
+  first_stages_are_shorter(stages, depth + 1)
+  prove pieces_in(terms)[at].word == word_of(stages)
 }
 
 // The left-hand terms, which are in stages, written out.
@@ -671,7 +708,7 @@ proof fn sorting_changes_nothing(
 
   require is_permutation(terms, unsorted), unsorted.size == entries.size
   require every at, entry in entries {
-    word_of(unsorted[at].0) == entry.key.word() and unsorted[at].1 == entry.value
+    are_stages_of(rules, unsorted[at].0, entry.key) and unsorted[at].1 == entry.value
   }
 
   claim is_equivalent(
@@ -684,24 +721,79 @@ proof fn sorting_changes_nothing(
 
   unfold pieces_in(terms)
   unfold pieces_in(unsorted)
-  prove every at in 0..entries.size { pieces_in(unsorted)[at] == pieces_of(left)[at] } by {
+  spec (staged, others) = (pieces_in(unsorted), pieces_of(right))
+  prove every at in 0..entries.size {
+    staged[at].coefficient == pieces_of(left)[at].coefficient
+      and staged[at].word.size == pieces_of(left)[at].word.size
+      and passing.are_alike(rules, staged[at].word, pieces_of(left)[at].word)
+  } by {
     piece_of_term(left, at)
   }
 
-  prove pieces_in(unsorted) == pieces_of(left)
+  permutation_map(terms, unsorted, term => Piece {
+    coefficient: term.1.value(),
+    word: word_of(term.0),
+  })
 
-  spec others = pieces_of(right)
+  prove every piece in staged { piece.word.size <= degree_of(left) }
   prove every view: View {
     seen(rules, view, multiplied_out(pieces_in(terms), others))
       == seen(rules, view, multiplied_out(pieces_of(left), others))
   } by {
     equivalence.seen_in_product(rules, view, pieces_in(terms), others)
+    equivalence.seen_in_product(rules, view, pieces_of(left), others)
     pieces.total_in_any_order(
       pieces_in(terms),
+      staged,
+      word => seen(rules, view.behind(word), others),
+    )
+    prove every at in 0..entries.size {
+      seen(rules, view.behind(staged[at].word), others)
+        == seen(rules, view.behind(pieces_of(left)[at].word), others)
+    } by {
+      alike_on_the_left(rules, view, staged[at].word, pieces_of(left)[at].word, others)
+    }
+
+    pieces.same_piece_by_piece(
+      staged,
       pieces_of(left),
       word => seen(rules, view.behind(word), others),
     )
   }
+}
+
+proof fn alike_on_the_left(rules: Rules, view: View, a: [Operator], b: [Operator], right: [Piece]) {
+  require passing.are_alike(rules, a, b)
+  claim seen(rules, view.behind(a), right) == seen(rules, view.behind(b), right)
+
+  prove every piece in right {
+    share(rules, view.before + a + piece.word, view.target)
+      == share(rules, view.before + b + piece.word + [], view.target)
+  } by {
+    passing.alike_in_gap(
+      rules,
+      passing.Gap { before: view.before, after: piece.word, target: view.target },
+      a,
+      b,
+    )
+  }
+
+  reordering.total_is_share(
+    rules,
+    view.before + a,
+    right,
+    [],
+    view.target,
+    word => share(rules, view.before + a + word, view.target),
+  )
+  reordering.total_is_share(
+    rules,
+    view.before + b,
+    right,
+    [],
+    view.target,
+    word => share(rules, view.before + a + word, view.target),
+  )
 }
 
 proof fn nothing_multiplied(rules: Rules, total: Standard, left: [Piece], right: Standard) {

@@ -88,6 +88,18 @@ pub proof fn same_worths(
   if pieces.size > 0 { same_worths(pieces[..pieces.size - 1], f, g) }
 }
 
+pub proof fn same_piece_by_piece(a: [Piece], b: [Piece], f: fn([Operator]) -> Fraction) {
+  require a.size == b.size
+  require every at in 0..a.size {
+    a[at].coefficient == b[at].coefficient and f(a[at].word) == f(b[at].word)
+  }
+
+  decreases a.size
+  claim total(a, f) == total(b, f)
+
+  if a.size > 0 { same_piece_by_piece(a[..a.size - 1], b[..b.size - 1], f) }
+}
+
 // (a + k*b) + (c + k*d) is (a + c) + k*(b + d).
 pub proof fn combinations_add(a: Fraction, b: Fraction, c: Fraction, d: Fraction, k: Fraction) {
   claim a.plus(k.times(b)).plus(c.plus(k.times(d))) == a.plus(c).plus(k.times(b.plus(d)))

@@ -1,0 +1,65 @@
+// How operators pass each other under derivative and shift rules, for claims. Each fact holds
+// anywhere in a product, so it rests on the rules being consistent.
+
+import ./diamond { Swap, is_consistent }
+import ./fraction {
+  Fraction, plus_associates, plus_commutes, sum_of_wholes, times_distributes, whole,
+}
+import ./pieces { Letters, Piece, collected, repeated, total }
+import ./product { Operator }
+import ./reordering { replacement, share, share_within, total_is_share }
+import ./rule { Leftover }
+import ./rules { Pair, Rules }
+
+part proofs/passing
+
+// A place in a product, and a coefficient of its standard form to read.
+pub spec data Gap { before: List<Operator>, after: List<Operator>, target: List<Operator> }
+
+// What's read when a word fills the gap.
+pub spec fn Gap.worth(self, rules: Rules, word: [Operator]) -> Fraction {
+  share(rules, @before + word + @after, @target)
+}
+
+// Whether either word can stand for the other.
+pub spec fn are_alike(rules: Rules, a: [Operator], b: [Operator]) -> Bool {
+  opaque
+  every gap: Gap { gap.worth(rules, a) == gap.worth(rules, b) }
+}
+
+// Whether later*earlier = earlier*later + number + of_earlier*earlier + of_later*later.
+pub spec fn leaves(
+  rules: Rules,
+  later: Operator,
+  earlier: Operator,
+  number: Fraction,
+  of_earlier: Fraction,
+  of_later: Fraction,
+) -> Bool {
+  opaque
+  every gap: Gap {
+    gap.worth(rules, [later, earlier])
+      == gap.worth(rules, [earlier, later])
+        .plus(number.times(gap.worth(rules, [])))
+        .plus(of_earlier.times(gap.worth(rules, [earlier])))
+        .plus(of_later.times(gap.worth(rules, [later])))
+  }
+}
+
+pub spec fn commute(rules: Rules, later: Operator, earlier: Operator) -> Bool {
+  leaves(rules, later, earlier, whole(0), whole(0), whole(0))
+}
+
+// Whether word*variable = (variable + distance)*word.
+pub spec fn shifts_by(
+  rules: Rules,
+  word: [Operator],
+  variable: Operator,
+  distance: Fraction,
+) -> Bool {
+  opaque
+  every gap: Gap {
+    gap.worth(rules, word + [variable])
+      == gap.worth(rules, [variable] + word).plus(distance.times(gap.worth(rules, word)))
+  }
+}

@@ -1,0 +1,42 @@
+// Ties a rule's coefficients to its replacement, written out.
+
+part of rule
+
+proof fn collected_is_amount(rule: Rule, word: Word) {
+  claim collected(rule.pieces(), word.operators) == rule.replacement.amount(word)
+
+  if rule.replacement.terms.entry_list().find_where(entry => entry.key == word) is some(at) {
+    pieces.collected_if_once(rule.pieces(), at)
+  } else {
+    pieces.collected_if_absent(rule.pieces(), word.operators)
+  }
+}
+
+proof fn collected_in_leftover(rule: Rule, leftover: Leftover, target: [Operator]) {
+  spec written = leftover.pieces(rule.later, rule.earlier)
+
+  require every word, _ in rule.replacement.terms {
+    word.operators == [rule.earlier, rule.later]
+      or word.operators.size == 0
+      or word.operators == [rule.earlier]
+      or word.operators == [rule.later]
+  }
+
+  require rule.replacement.amount(Word { operators: [rule.earlier, rule.later] }) == whole(1)
+  require rule.replacement.amount(Word { operators: [] }) == leftover.number.value()
+  require rule.replacement.amount(Word { operators: [rule.earlier] }) == leftover.of_earlier.value()
+  require rule.replacement.amount(Word { operators: [rule.later] }) == leftover.of_later.value()
+
+  claim collected(rule.pieces(), target) == collected(written, target)
+
+  collected_is_amount(rule, Word { operators: [rule.earlier, rule.later] })
+  collected_is_amount(rule, Word { operators: [] })
+  collected_is_amount(rule, Word { operators: [rule.earlier] })
+  collected_is_amount(rule, Word { operators: [rule.later] })
+  if written.find_where(piece => piece.word == target) is some(at) {
+    pieces.collected_if_once(written, at)
+  } else {
+    pieces.collected_if_absent(written, target)
+    pieces.collected_if_absent(rule.pieces(), target)
+  }
+}
