@@ -29,12 +29,8 @@ proof fn next_choice(n: Int, k: Int) {
   claim choose(n, k + 1) * (k + 1) == choose(n, k) * (n - k)
 
   if n > 0 {
-    unfold choose(n, k + 1)
     next_choice(n - 1, k)
-    if k > 0 {
-      unfold choose(n, k)
-      next_choice(n - 1, k - 1)
-    }
+    if k > 0 { next_choice(n - 1, k - 1) }
   }
 }
 
@@ -89,15 +85,11 @@ proof fn one_term_more(
     one_term_more(worth, factor, next, n, k, more - 1, arrived + 1)
     spec (a, b) =
       (later_terms(next, k, more - 1, arrived), later_terms(next, k + 1, more - 2, arrived + 1))
-    prove later_terms(next, k + 1, more - 1, arrived) == a.plus(b)
     if k == 0 {
-      prove worth(more - 1 + 1, arrived) == worth(more - 1, arrived + 1).plus(factor.times(a))
       plus_associates(last, factor.times(b), factor.times(a))
-      plus_commutes(factor.times(b), factor.times(a))
       times_distributes(factor, a, b)
     } else {
       spec (fewer, as_many) = (choose(k + more - 1, k - 1), choose(k + more - 1, k))
-      prove choose(k + more, k) == fewer + as_many by { unfold choose(k + more, k) }
       fraction.sum_of_wholes(fewer, as_many)
       times_distributes(last, whole(fewer), whole(as_many))
       combinations_add(whole(fewer).times(last), a, whole(as_many).times(last), b, factor)
@@ -136,18 +128,6 @@ pub spec fn still_owed(worth: fn(Int, Int) -> Fraction, n: Int, k: Int) -> Fract
 pub proof fn owed_at_the_ends(worth: fn(Int, Int) -> Fraction, n: Int) {
   require n >= 0
   claim still_owed(worth, n, 0) == worth(n, 0), still_owed(worth, n, n) == worth(0, 0)
-
-  prove ratio(1, 1) == whole(1)
-
-  last_term(worth, n)
-}
-
-proof fn last_term(worth: fn(Int, Int) -> Fraction, n: Int) {
-  require n >= 0
-  decreases n
-  claim later_terms(worth, n, 0, 0) == worth(0, 0)
-
-  if n > 0 { last_term(worth, n - 1) }
 }
 
 pub proof fn one_term_paid(
@@ -171,7 +151,6 @@ pub proof fn one_term_paid(
 
   times_distributes(weight, whole(ways).times(worth(0, n - k)), factor.times(rest))
   times_associates(weight, whole(ways), worth(0, n - k))
-  times_associates(weight, factor, rest)
 }
 
 // The coefficient of x^(n - k) in (x + distance)^n.
@@ -198,7 +177,6 @@ pub proof fn next_coefficient(distance: Fraction, n: Int, k: Int) {
 
   times_associates(power.times(whole(ways)), step, distance)
   times_associates(power, whole(ways), step)
-  times_commutes(power.times(whole(choose(n, k + 1))), distance)
   times_associates(distance, power, whole(choose(n, k + 1)))
 }
 

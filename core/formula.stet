@@ -90,8 +90,6 @@ pub fn formulas_for(rules: Rules) -> Formulas {
 
   var formulas = Formulas()
   for pair, _ in rules.by_pair {
-    invariant if is_consistent(rules) { all_fit(rules, formulas) }
-
     if formulas.has(pair.later) { continue }
     formulas[pair.later] = formula_for(rules, pair.later) else return Formulas()
   }
@@ -151,6 +149,8 @@ pub fn by_binomial(
   spec var reached = 1
   for done in 1..exponent {
     invariant reached == done and degree_of(part) <= degree_of(sum)
+
+    // `total` and the theorem's later terms, which all come from `part`, add up to the answer.
     invariant if does_fit { is_on_course(rules, power, sum, total, done, part) }
 
     if part.is_zero() { break }
@@ -204,10 +204,10 @@ fn add_raised(rules: Rules, edit total: Standard, operator: Operator, more: Size
   claim if fails { is_too_long(more + degree_of(sum)) }
 
   spec var done = 0
-  proof nothing_raised(rules, total, operator, more, pieces_of(sum))
   for monomial, coefficient in sum.terms {
+    // `total` has gained the terms that are done.
     invariant is_left(_rest, sum.terms, done)
-    invariant has_raised(rules, total, old total, operator, more, pieces_of(sum)[..done])
+      and has_raised(rules, total, old total, operator, more, pieces_of(sum)[..done])
 
     proof piece_of_term(sum, done)
     raised = monomial.raised(operator, more)
@@ -227,8 +227,6 @@ fn add_raised(rules: Rules, edit total: Standard, operator: Operator, more: Size
     )
     spec done += 1
   }
-
-  prove pieces_of(sum)[..done] == pieces_of(sum)
 }
 
 // Returns `scale` times what the swaps leave behind as an operator goes to its place in each term.
@@ -372,18 +370,9 @@ fn add_leftover(
     )
   }
 
-  spec between = total
-  prove has_term_more(
-    between,
-    old total,
-    weight.times(leftover.number.value()),
-    lowered_at(monomial, at),
-  )
   if not leftover.of_earlier.is_zero() {
     total.add_term(coefficient.mul(swaps.mul(leftover.of_earlier)), monomial)
   }
-
-  prove has_term_more(total, between, weight.times(leftover.of_earlier.value()), monomial.word())
 }
 
 // About how many terms `by_binomial` goes through.
@@ -437,6 +426,8 @@ pub fn by_shifting(
   var total = Standard.zero(), expansion = Expansion.new(distance, 0)
   for at, term in terms {
     invariant expansion.is_for(distance.value())
+
+    // `total` is the shifts times the terms that are done.
     invariant if does_fit { stands_for(rules, total, surrounded(word, sorted[..at], [])) }
 
     exponent = term.key.exponent_of(variable)
@@ -498,7 +489,6 @@ fn distance_of(rules: Rules, formulas: Formulas, variable: Operator, shifts: [Po
   }
 
   var distance = Rational.from_int(0)
-  proof passing.no_shift(rules, written_out(shifts[..0]), variable)
   for at, shift in shifts {
     invariant if does_fit {
       shifts_by(rules, written_out(shifts[..at]), variable, distance.value())
@@ -517,8 +507,6 @@ fn distance_of(rules: Rules, formulas: Formulas, variable: Operator, shifts: [Po
     distance = distance.add(step.mul(Rational.from_int(shift.exponent)))
   }
 
-  prove shifts[..shifts.size] == shifts
-
   distance
 }
 
@@ -535,8 +523,6 @@ fn raised_by(monomial: Monomial, powers: [Power]) -> Monomial {
     proof one_more_inserted(powers, at, monomial.word())
     raised = raised.raised(power.operator, power.exponent)
   }
-
-  prove powers[0..] == powers
 
   raised
 }

@@ -186,8 +186,6 @@ fn Multiplier.shortcut(self, lower: Partial, stage: Stage, source: Standard) -> 
   if had.operator != wanted.operator { return none }
 
   more = Power { operator: wanted.operator, exponent: wanted.exponent - had.exponent }
-  proof powers_add(more, had, wanted)
-  prove stage == [wanted] and lower.stage == [had]
   is_less_work = match @formulas.get(wanted.operator) {
     none => true
     some(:shift(_, _)) => false
@@ -213,7 +211,6 @@ fn Multiplier.put_on(edit self, stage: [Power], sum: Standard) -> Standard {
   }
 
   [power] = stage else panic("only shifts share a stage")
-  prove stage == [power]
   proof written_one(power)
   if @formulas.get(power.operator) is some(:binomial(leftovers)) {
     by_binomial(@rules, leftovers, power.operator, power.exponent, sum)

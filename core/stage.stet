@@ -30,13 +30,10 @@ pub fn stages_of(rules: Rules, formulas: Formulas, monomial: Monomial) -> List<S
   claim if does_fit { are_stages_of(rules, result, monomial) }
 
   var stages = List<Stage>()
-  proof nothing_staged(rules, stages, monomial.powers[..0])
   for done, power in monomial.powers {
     invariant are_rising(stages)
       and (done == monomial.powers.size or are_before(stages, monomial.powers[done].operator))
     invariant if does_fit { have_product(rules, stages, monomial.powers[..done]) }
-
-    prove monomial.powers[..done + 1] == monomial.powers[..done] + [power]
 
     // A shift commutes with all that's between it and an earlier shift of its variable.
     if shifted_by(formulas, power.operator) is some(variable)
@@ -53,7 +50,6 @@ pub fn stages_of(rules: Rules, formulas: Formulas, monomial: Monomial) -> List<S
     }
   }
 
-  prove monomial.powers[..monomial.powers.size] == monomial.powers
   proof word_of_reversed(stages)
   stages.reverse()
   stages

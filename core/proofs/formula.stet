@@ -38,11 +38,7 @@ proof fn inserted_after(operator: Operator, count: Int, earlier: [Operator], res
   decreases earlier.size
   claim inserted(operator, count, earlier + rest) == earlier + inserted(operator, count, rest)
 
-  if earlier.size > 0 {
-    inserted_after(operator, count, earlier[1..], rest)
-    prove (earlier + rest)[1..] == earlier[1..] + rest
-    unfold inserted(operator, count, earlier + rest)
-  }
+  if earlier.size > 0 { inserted_after(operator, count, earlier[1..], rest) }
 }
 
 proof fn nothing_inserted(operator: Operator, word: [Operator]) {
@@ -60,11 +56,7 @@ proof fn raised_is_inserted(monomial: Monomial, operator: Operator, count: Int) 
   claim inserted(operator, count, rest) == repeated(operator, count) + rest
 
   written_join(monomial.powers[..place], monomial.powers[place..])
-  prove monomial.powers[..place] + monomial.powers[place..] == monomial.powers
-  written_from_powers(monomial.powers[..place], other => other < operator)
-  written_from_powers(monomial.powers[place..], other => other >= operator)
   inserted_after(operator, count, earlier, rest)
-  unfold inserted(operator, count, rest)
 }
 
 // One way to look at a sum: put operator^count in its place in each term, and then take a view.
@@ -76,21 +68,6 @@ spec fn Look.worth(self, rules: Rules, operator: Operator, word: [Operator]) -> 
 
 spec fn Look.at(self, rules: Rules, operator: Operator, pieces: [Piece]) -> Fraction {
   total(pieces, word => @worth(rules, operator, word))
-}
-
-proof fn look_at_one_more(
-  rules: Rules,
-  look: Look,
-  operator: Operator,
-  pieces: [Piece],
-  done: Int,
-) {
-  require 0 <= done < pieces.size
-  claim look.at(rules, operator, pieces[..done + 1])
-    == look.at(rules, operator, pieces[..done])
-      .plus(pieces[done].coefficient.times(look.worth(rules, operator, pieces[done].word)))
-
-  prove pieces[..done + 1][..done] == pieces[..done]
 }
 
 // Whether `sum` is `start` plus the pieces, with operator^count in its place in each.
@@ -106,16 +83,6 @@ spec fn has_raised(
     seen(rules, view, pieces_of(sum))
       == seen(rules, view, pieces_of(start)).plus(Look { view, count }.at(rules, operator, pieces))
   }
-}
-
-proof fn nothing_raised(
-  rules: Rules,
-  sum: Standard,
-  operator: Operator,
-  count: Int,
-  pieces: [Piece],
-) {
-  claim has_raised(rules, sum, sum, operator, count, pieces[..0])
 }
 
 proof fn raised_one_more(
@@ -141,7 +108,6 @@ proof fn raised_one_more(
   } by {
     spec look = Look { view, count }
     equivalence.seen_with_term(rules, view, sum, was, pieces[done].coefficient, raised)
-    look_at_one_more(rules, look, operator, pieces, done)
     plus_associates(
       seen(rules, view, pieces_of(start)),
       look.at(rules, operator, pieces[..done]),
@@ -159,10 +125,6 @@ spec fn is_no_longer(sum: Standard, limit: Int) -> Bool {
 proof fn degree_if_no_longer(sum: Standard, limit: Int) {
   require is_no_longer(sum, limit), limit >= 0
   claim degree_of(sum) <= limit
-
-  prove every at in 0..sum.terms.size { pieces_of(sum)[at].word.size <= limit } by {
-    piece_of_term(sum, at)
-  }
 }
 
 // A monomial, written out with one operator fewer in one of its powers.
@@ -185,21 +147,14 @@ proof fn cut_at_power(monomial: Monomial, at: Int) {
   claim written_out(powers[at..]) == word + written_out(powers[at + 1..])
   claim monomial.word() == written_out(powers[..at]) + word + written_out(powers[at + 1..])
 
-  written_one(power)
-  prove powers[..at + 1] == powers[..at] + [power]
-  prove powers[at..] == [power] + powers[at + 1..]
-  prove powers == powers[..at] + powers[at..]
   written_join(powers[..at], [power])
-  written_join([power], powers[at + 1..])
   written_join(powers[..at], powers[at..])
 }
 
 proof fn regrouped(a: Fraction, b: Fraction, c: Fraction, d: Fraction) {
   claim a.times(b.times(c).times(d)) == b.times(a).times(c).times(d)
 
-  times_associates(a, b.times(c), d)
   times_associates(a, b, c)
-  times_commutes(a, b)
 }
 
 // Whether `sum` is `start + coefficient*word`, with no swaps.
@@ -265,10 +220,6 @@ spec fn has_leftover(
 proof fn no_leftover(sum: Standard, factor: Fraction, monomial: Monomial, at: Int) {
   require 0 <= at < monomial.powers.size
   claim has_leftover(sum, sum, factor, monomial, at, whole(0), whole(0))
-
-  spec weight = factor.times(whole(monomial.powers[at].exponent))
-  prove has_term_more(sum, sum, weight.times(whole(0)), lowered_at(monomial, at))
-  prove has_term_more(sum, sum, weight.times(whole(0)), monomial.word())
 }
 
 // What a look sees of operator*monomial, once the operator has passed the first powers.
@@ -358,24 +309,14 @@ proof fn power_passed(
   )
   prove look.on_the_way(rules, operator, monomial, at) == gap.worth(rules, [operator] + all) by {
     inserted_after(operator, look.count, all, rest)
-    prove look.view.before + earlier + [operator] + (all + gap.after)
-      == gap.before + ([operator] + all) + gap.after
-  }
-
-  prove look.on_the_way(rules, operator, monomial, at + 1)
-      == gap.worth(rules, all + [operator] + repeated(power.operator, 0)) by {
-    prove look.view.before + (earlier + all) + [operator] + gap.after
-      == gap.before + (all + [operator] + repeated(power.operator, 0)) + gap.after
   }
 
   prove look.worth(rules, operator, lowered_at(monomial, at)) == gap.worth(rules, fewer) by {
     inserted_after(operator, look.count, earlier + fewer, rest)
-    prove look.view.before + (earlier + fewer + gap.after) == gap.before + fewer + gap.after
   }
 
   prove look.worth(rules, operator, monomial.word()) == gap.worth(rules, all) by {
     inserted_after(operator, look.count, earlier + all, rest)
-    prove look.view.before + (earlier + all + gap.after) == gap.before + all + gap.after
   }
 }
 
@@ -397,11 +338,7 @@ proof fn leftovers_add(
   times_distributes(k, v, n.times(each))
   times_associates(k, n, each)
   times_distributes(k.times(n), a.times(x), b.times(y))
-  times_associates(k.times(n), a, x)
-  times_associates(k.times(n), b, y)
-  plus_commutes(k.times(v), first.plus(second))
   plus_associates(s, first.plus(second), k.times(v))
-  plus_associates(s, first, second)
 }
 
 proof fn one_more_passed(
@@ -506,16 +443,8 @@ proof fn ends_of_the_way(rules: Rules, look: Look, operator: Operator, monomial:
   claim look.on_the_way(rules, operator, monomial, monomial.place(operator))
     == look.further().worth(rules, operator, monomial.word())
 
-  spec place = monomial.place(operator)
-  spec (earlier, rest) =
-    (written_out(monomial.powers[..place]), written_out(monomial.powers[place..]))
-  prove monomial.powers[0..] == monomial.powers
-  prove look.view.before + written_out(monomial.powers[..0]) == look.view.before
   raised_is_inserted(monomial, operator, look.count)
   raised_is_inserted(monomial, operator, look.count + 1)
-  prove [operator] + repeated(operator, look.count) == repeated(operator, look.count + 1)
-  prove look.view.before + earlier + [operator] + (repeated(operator, look.count) + rest)
-    == look.view.before + (earlier + repeated(operator, look.count + 1) + rest)
 }
 
 // Adds s + r*a = r*b, for the terms so far, to t + r*c*x = s + r*c*y, for one more.
@@ -536,9 +465,7 @@ proof fn equations_add(
   times_distributes(r, a, c.times(x))
   times_distributes(r, b, c.times(y))
   times_associates(r, c, x)
-  times_associates(r, c, y)
   plus_associates(t, r.times(a), r.times(c).times(x))
-  fraction.plus_in_either_order(t, r.times(a), r.times(c).times(x))
   fraction.plus_in_either_order(s, r.times(a), r.times(c).times(y))
 }
 
@@ -569,8 +496,6 @@ proof fn all_passed(
     }
   } by {
     ends_of_the_way(rules, look, operator, monomial)
-    look_at_one_more(rules, look.further(), operator, pieces, done)
-    look_at_one_more(rules, look.behind(operator), operator, pieces, done)
     equations_add(
       look.at(rules, operator, pieces_of(start)),
       look.at(rules, operator, pieces_of(sum)),
@@ -700,13 +625,9 @@ proof fn part_paid(
       look.further().at(rules, operator, pieces_of(part)),
     )
     spec left_over = look.at(rules, operator, pieces_of(next))
-    prove view.before + repeated(operator, i) + [operator]
-      == view.before + repeated(operator, i + 1)
-    prove left_over.plus(scale.times(further)) == scale.times(behind)
     times_distributes(inverse, left_over, scale.times(further))
     times_associates(inverse, scale, further)
     times_associates(inverse, scale, behind)
-    plus_commutes(inverse.times(left_over), further)
   }
 
   binomial.one_term_paid(
@@ -715,7 +636,6 @@ proof fn part_paid(
     power.exponent,
     done,
   )
-  prove view.behind(repeated(operator, 0)) == view
   plus_associates(start, added, owed(rules, view, power, done + 1, next))
 }
 
@@ -824,9 +744,7 @@ proof fn shifted_further(
 
   claim shifts_by(rules, written_out(shifts[..at + 1]), variable, distance.plus(further))
 
-  prove shifts[..at + 1] == shifts[..at] + [shift]
   written_join(shifts[..at], [shift])
-  written_one(shift)
   passing.power_shifts(rules, shift.operator, shift.exponent, variable, step)
   passing.shifts_add(
     rules,
@@ -851,11 +769,6 @@ proof fn one_more_inserted(powers: [Power], at: Int, word: [Operator]) {
   claim all_inserted(powers[at..], word)
     == inserted(powers[at].operator, powers[at].exponent, all_inserted(powers[at + 1..], word))
   claim all_inserted(powers[at..], word).size <= written_out(powers).size + word.size
-
-  prove powers[at..][1..] == powers[at + 1..]
-  prove powers[..at] + powers[at..] == powers
-
-  written_join(powers[..at], powers[at..])
 }
 
 spec fn are_after(word: [Operator], variable: Operator) -> Bool {
@@ -877,16 +790,10 @@ proof fn shift_inserted(
   spec at = word.find_where(each => each >= operator) else word.size
   spec (earlier, rest, power) = (word[..at], word[at..], repeated(operator, count))
   spec nothing: [Operator] = []
-  prove word == earlier + rest
   inserted_after(operator, count, earlier, rest)
-  prove inserted(operator, count, rest) == power + rest by {
-    unfold inserted(operator, count, rest)
-  }
 
   passing.words_commute(rules, power, earlier)
   passing.alike_inside(rules, nothing, power + earlier, earlier + power, rest)
-  prove nothing + (power + earlier) + rest == power + word
-  prove nothing + (earlier + power) + rest == inserted(operator, count, word)
 }
 
 proof fn shifts_inserted(
@@ -911,17 +818,6 @@ proof fn shifts_inserted(
     inserted_after(first.operator, first.exponent, start, merged)
     shift_inserted(rules, first.operator, first.exponent, variable, merged)
     passing.alike_inside(rules, power, others + rest, merged, nothing)
-    prove written_out(shifts) == power + others by { unfold written_out(shifts) }
-    prove power + (others + rest) + nothing == written_out(shifts) + rest
-      and power + merged + nothing == power + merged
-    passing.alike_in_turn(
-      rules,
-      written_out(shifts) + rest,
-      power + merged,
-      all_inserted(shifts, rest),
-    )
-  } else {
-    passing.alike_if_equal(rules, written_out(shifts) + rest, all_inserted(shifts, rest))
   }
 }
 
@@ -945,8 +841,6 @@ proof fn cut_at_variable(monomial: Monomial, variable: Operator) {
   if place < powers.size and powers[place].operator == variable {
     cut_at_power(monomial, place)
   } else {
-    prove monomial.exponent_of(variable) == 0
-    prove powers[..place] + powers[place..] == powers
     written_join(powers[..place], powers[place..])
   }
 }
@@ -973,20 +867,7 @@ proof fn one_way_to_cut(
       and (word[at] > variable) == (at >= word.size - later.size)
   }
 
-  prove every at in 0..word.size {
-    (word[at] < variable) == (at < own_earlier.size)
-      and (word[at] > variable) == (at >= word.size - own_later.size)
-  }
-
-  prove own_earlier.size == earlier.size by {
-    spec at = min(own_earlier.size, earlier.size)
-    if at < word.size { prove word[at] >= variable }
-  }
-
-  prove own_later.size == later.size by {
-    spec at = word.size - min(own_later.size, later.size) - 1
-    if at >= 0 { prove word[at] <= variable }
-  }
+  prove own_earlier.size == earlier.size
 }
 
 // The product word*term, where the word shifts the variable, and `raised` is the two merged.
@@ -1108,9 +989,6 @@ proof fn expanded_one_more(
       spec gap = Gap { before: view.before + earlier + power, after: [], target: view.target }
       spec own = after_variable(shifted.term, variable)
       passing.alike_in_gap(rules, gap, shifted.word + own, later)
-      prove gap.before + later + gap.after == view.before + lowered.word()
-      prove gap.before + (shifted.word + own) + gap.after
-        == view.before + earlier + (power + shifted.word + repeated(variable, 0)) + own
     }
 
     prove shifted.first_terms(rules, view, distance, lost + 1) == so_far.plus(weight.times(worth))
@@ -1141,11 +1019,6 @@ proof fn one_variable_passed(
   spec (word, variable, gap) = (shifted.word, shifted.variable, shifted.gap(view))
   spec (left, right) = (repeated(variable, j), repeated(variable, i))
   passing.shift_in_gap(rules, gap.inside(left, right), word, variable, distance)
-  passing.worth_inside(rules, gap, left, word + [variable], right)
-  passing.worth_inside(rules, gap, left, [variable] + word, right)
-  passing.worth_inside(rules, gap, left, word, right)
-  prove left + (word + [variable]) + right == left + word + repeated(variable, i + 1)
-  prove left + ([variable] + word) + right == repeated(variable, j + 1) + word + right
 }
 
 proof fn all_expanded(
@@ -1191,9 +1064,6 @@ proof fn all_expanded(
         == share(rules, view.before + (word + term.word()), view.target) by {
       spec gap = Gap { before: view.before, after: power + later, target: view.target }
       passing.alike_in_gap(rules, gap, word + earlier, earlier + word)
-      prove gap.before + (word + earlier) + gap.after == view.before + (word + term.word())
-      prove gap.before + (earlier + word) + gap.after
-        == view.before + earlier + (repeated(variable, 0) + word + power) + later
     }
 
     equivalence.seen_in_single(rules, view, coefficient, word + term.word())
@@ -1219,18 +1089,12 @@ proof fn any_order_of_terms(
   )
   claim every piece in pieces_in(terms) { piece.word.size <= degree_of(sum) }
 
-  prove pieces_of(sum) == pieces_in(sum.terms.entry_list()) by { unfold pieces_of(sum) }
-
-  permutation_map(terms, sum.terms.entry_list(), entry => Piece {
-    coefficient: entry.value.value(),
-    word: entry.key.word(),
-  })
+  prove pieces_of(sum) == pieces_in(sum.terms.entry_list())
 
   prove every view: View {
     seen(rules, view, pieces_in(terms)) == seen(rules, view, pieces_of(sum))
   } by {
     equivalence.seen_is_total(rules, view, pieces_in(terms))
-    equivalence.seen_is_total(rules, view, pieces_of(sum))
     pieces.total_in_any_order(
       pieces_in(terms),
       pieces_of(sum),

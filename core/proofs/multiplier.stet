@@ -580,17 +580,6 @@ spec fn are_right(rules: Rules, partials: [Partial], right: Standard) -> Bool {
   }
 }
 
-proof fn powers_add(more: Power, had: Power, wanted: Power) {
-  require more.operator == wanted.operator,
-    had.operator == wanted.operator,
-    more.exponent + had.exponent == wanted.exponent
-  claim written_out([wanted]) == written_out([more]) + written_out([had])
-
-  written_one(more)
-  written_one(had)
-  written_one(wanted)
-}
-
 proof fn shortcut_taken(
   rules: Rules,
   lower: Partial,
@@ -683,9 +672,7 @@ proof fn partial_is_shorter(
     word_of(stages[..depth]),
     pieces_of(right),
   )
-  prove stages[..depth + 1][..depth] == stages[..depth]
   first_stages_are_shorter(stages, depth + 1)
-  prove pieces_in(terms)[at].word == word_of(stages)
 }
 
 // The left-hand terms, which are in stages, written out.
@@ -735,7 +722,6 @@ proof fn sorting_changes_nothing(
     word: word_of(term.0),
   })
 
-  prove every piece in staged { piece.word.size <= degree_of(left) }
   prove every view: View {
     seen(rules, view, multiplied_out(pieces_in(terms), others))
       == seen(rules, view, multiplied_out(pieces_of(left), others))

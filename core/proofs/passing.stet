@@ -15,9 +15,6 @@ pub proof fn worth_inside(
   right: [Operator],
 ) {
   claim gap.inside(left, right).worth(rules, word) == gap.worth(rules, left + word + right)
-
-  prove gap.before + left + word + (right + gap.after)
-    == gap.before + (left + word + right) + gap.after
 }
 
 // One swap
@@ -28,10 +25,7 @@ proof fn swap_in_gap(rules: Rules, gap: Gap, later: Operator, earlier: Operator)
     == total(replacement(rules, later, earlier), word => gap.worth(rules, word))
 
   spec swap = Swap { before: gap.before, later, earlier, after: gap.after }
-  spec target = Letters { word: gap.target }
   prove swap.is_harmless(rules)
-  prove share(rules, swap.word(), target.word)
-    == share_within(rules, gap.before, replacement(rules, later, earlier), gap.after, target.word)
   total_is_share(
     rules,
     gap.before,
@@ -46,8 +40,6 @@ pub proof fn pair_commutes(rules: Rules, later: Operator, earlier: Operator) {
   require is_consistent(rules), earlier < later, not rules.by_pair.has(Pair { later, earlier })
   claim commute(rules, later, earlier)
 
-  prove replacement(rules, later, earlier)
-    == [Piece { coefficient: whole(1), word: [earlier, later] }]
   prove every gap: Gap {
     gap.worth(rules, [later, earlier]) == gap.worth(rules, [earlier, later])
   } by {
@@ -132,8 +124,6 @@ pub proof fn alike_inside(
     gap.worth(rules, left + a + right) == gap.worth(rules, left + b + right)
   } by {
     alike_in_gap(rules, gap.inside(left, right), a, b)
-    worth_inside(rules, gap, left, a, right)
-    worth_inside(rules, gap, left, b, right)
   }
 }
 
@@ -146,9 +136,7 @@ pub proof fn words_commute(rules: Rules, a: [Operator], b: [Operator]) {
   claim are_alike(rules, a + b, b + a)
 
   spec nothing: [Operator] = []
-  if a.size == 0 or b.size == 0 {
-    alike_if_equal(rules, a + b, b + a)
-  } else if a.size > 1 {
+  if a.size == 0 or b.size == 0 {} else if a.size > 1 {
     spec (first, rest) = (a[..1], a[1..])
     words_commute(rules, rest, b)
     words_commute(rules, first, b)
@@ -168,9 +156,6 @@ pub proof fn words_commute(rules: Rules, a: [Operator], b: [Operator]) {
     alike_in_turn(rules, a + b, first + (a + rest) + nothing, b + a)
   } else {
     prove a + b == [a[0], b[0]] and b + a == [b[0], a[0]]
-    prove every gap: Gap { gap.worth(rules, a + b) == gap.worth(rules, b + a) } by {
-      swap(rules, gap, a[0], b[0], whole(0), whole(0), whole(0))
-    }
   }
 }
 
@@ -210,23 +195,13 @@ pub proof fn pass_power(
     prove inner.worth(rules, [operator, earlier])
         == gap.worth(rules, left + [operator] + repeated(earlier, count - (passed - 1))) by {
       worth_inside(rules, gap, left, [operator, earlier], right)
-      prove left + [operator, earlier] + right
-        == left + [operator] + repeated(earlier, count - (passed - 1))
     }
 
-    prove inner.worth(rules, [earlier, operator]) == after by {
-      worth_inside(rules, gap, left, [earlier, operator], right)
-      prove left + [earlier, operator] + right == repeated(earlier, passed) + [operator] + right
-    }
+    prove inner.worth(rules, [earlier, operator]) == after
 
     prove inner.worth(rules, []) == gap.worth(rules, repeated(earlier, count - 1)) by {
       worth_inside(rules, gap, left, [], right)
       prove left + [] + right == repeated(earlier, count - 1)
-    }
-
-    prove inner.worth(rules, [earlier]) == gap.worth(rules, repeated(earlier, count)) by {
-      worth_inside(rules, gap, left, [earlier], right)
-      prove left + [earlier] + right == repeated(earlier, count)
     }
 
     plus_associates(
@@ -237,9 +212,6 @@ pub proof fn pass_power(
     plus_associates(after, each, whole(passed - 1).times(each))
     sum_of_wholes(1, passed - 1)
     times_distributes(each, whole(1), whole(passed - 1))
-  } else {
-    prove repeated(earlier, passed) + [operator] + repeated(earlier, count - passed)
-      == [operator] + repeated(earlier, count)
   }
 }
 
@@ -260,8 +232,6 @@ pub proof fn shift_in_gap(
 pub proof fn no_shift(rules: Rules, word: [Operator], variable: Operator) {
   require word.size == 0
   claim shifts_by(rules, word, variable, whole(0))
-
-  prove word + [variable] == [variable] + word
 }
 
 pub proof fn shifts_add(
@@ -306,16 +276,7 @@ pub proof fn power_shifts(
   decreases count
   claim shifts_by(rules, repeated(operator, count), variable, step.times(whole(count)))
 
-  if count == 0 {
-    no_shift(rules, repeated(operator, count), variable)
-  } else {
-    prove every gap: Gap {
-      gap.worth(rules, [operator] + [variable])
-        == gap.worth(rules, [variable] + [operator]).plus(step.times(gap.worth(rules, [operator])))
-    } by {
-      swap(rules, gap, operator, variable, whole(0), whole(0), step)
-    }
-
+  if count == 0 {} else {
     power_shifts(rules, operator, count - 1, variable, step)
     shifts_add(
       rules,
@@ -325,7 +286,6 @@ pub proof fn power_shifts(
       step.times(whole(count - 1)),
       step,
     )
-    prove repeated(operator, count - 1) + [operator] == repeated(operator, count)
     sum_of_wholes(count - 1, 1)
     times_distributes(step, whole(count - 1), whole(1))
   }
