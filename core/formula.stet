@@ -254,52 +254,29 @@ fn left_behind(
     }
 
     proof piece_of_term(sum, done)
-    spec start = total
-    spec factor = scale.value().times(coefficient.value())
-    proof none_passed(rules, operator, total, factor, monomial)
+    spec way = Way {
+      operator,
+      monomial,
+      factor: scale.value().times(coefficient.value()),
+      start: total,
+    }
+
+    proof none_passed(rules, way)
     spec var passed = 0
     for at, power in monomial.powers {
       invariant passed == at
         and at <= monomial.place(operator)
         and is_no_longer(total, degree_of(sum))
-      invariant if does_fit {
-        has_passed(rules, operator, total, start, factor, monomial, at)
-      }
+      invariant if does_fit { has_passed(rules, way, total, at) }
 
       if power.operator >= operator { break }
       spec was = total
       if leftovers.get(power.operator) is some(leftover) {
         add_leftover(edit total, coefficient, scale, leftover, monomial, at)
-        proof if does_fit {
-          one_more_passed(
-            rules,
-            operator,
-            total,
-            was,
-            start,
-            factor,
-            monomial,
-            at,
-            leftover.number.value(),
-            leftover.of_earlier.value(),
-          )
-        }
-      } else {
-        proof if does_fit {
-          no_leftover(total, factor, monomial, at)
-          one_more_passed(
-            rules,
-            operator,
-            total,
-            was,
-            start,
-            factor,
-            monomial,
-            at,
-            whole(0),
-            whole(0),
-          )
-        }
+      }
+
+      proof if does_fit {
+        one_more_passed(rules, way, total, was, at, leftovers.get(power.operator))
       }
 
       spec passed += 1
@@ -307,7 +284,7 @@ fn left_behind(
 
     prove passed == monomial.place(operator)
     proof if does_fit {
-      all_passed(rules, operator, total, start, scale.value(), pieces_of(sum), done, monomial)
+      all_passed(rules, way, total, scale.value(), pieces_of(sum), done)
     }
 
     spec done += 1
@@ -330,44 +307,20 @@ fn add_leftover(
 ) {
   require at < monomial.powers.size
   spec factor = scale.value().times(coefficient.value())
-  claim has_leftover(
-    total,
-    old total,
-    factor,
-    monomial,
-    at,
-    leftover.number.value(),
-    leftover.of_earlier.value(),
-  )
+  claim has_leftover(total, old total, factor, monomial, at, leftover)
   claim every each, _ in total.terms {
     (old total).terms.has(each) or each.word().size <= monomial.word().size
   }
 
   power = monomial.powers[at]
   swaps = scale.mul(Rational.from_int(power.exponent))
-  spec weight = factor.times(whole(power.exponent))
-  proof regrouped(
-    coefficient.value(),
-    scale.value(),
-    whole(power.exponent),
-    leftover.number.value(),
-  )
-  proof regrouped(
-    coefficient.value(),
-    scale.value(),
-    whole(power.exponent),
-    leftover.of_earlier.value(),
-  )
+  proof regrouped(coefficient.value(), scale.value(), whole(power.exponent))
   proof cut_at_power(monomial, at)
   if not leftover.number.is_zero() {
     lowered = monomial.with_exponent(power.operator, power.exponent - 1)
     total.add_term(coefficient.mul(swaps.mul(leftover.number)), lowered)
-    prove has_term_more(
-      total,
-      old total,
-      weight.times(leftover.number.value()),
-      lowered_at(monomial, at),
-    )
+    spec amount = factor.times(whole(power.exponent)).times(leftover.number.value())
+    prove has_term_more(total, old total, amount, lowered_at(monomial, at))
   }
 
   if not leftover.of_earlier.is_zero() {
@@ -434,44 +387,30 @@ pub fn by_shifting(
     if expansion.exponent != exponent { expansion = Expansion.new(distance, exponent) }
     prove sorted[at] == Piece { coefficient: term.value.value(), word: term.key.word() }
     raised = raised_by(term.key, shifts)
-    spec (start, coefficient) = (total, term.value.value())
-    spec shifted = Shifted { word, variable, term: term.key, raised }
+    spec shifted = Shifted {
+      word,
+      variable,
+      distance: distance.value(),
+      coefficient: term.value.value(),
+      term: term.key,
+      raised,
+      start: total,
+    }
+
     proof if does_fit { raised_is_ready(rules, shifted, shifts) }
-    proof none_expanded(rules, shifted, distance.value(), total, coefficient)
+    proof none_expanded(rules, shifted)
     for lost, binomial in expansion.coefficients {
-      invariant if does_fit {
-        has_expanded(rules, shifted, distance.value(), total, start, coefficient, lost)
-      }
+      invariant if does_fit { has_expanded(rules, shifted, total, lost) }
 
       lowered = raised.with_exponent(variable, exponent - lost)
       spec was = total
       total.add_term(term.value.mul(binomial), lowered)
-      proof if does_fit {
-        expanded_one_more(
-          rules,
-          shifted,
-          distance.value(),
-          total,
-          was,
-          start,
-          coefficient,
-          lost,
-          lowered,
-        )
-      }
+      proof if does_fit { expanded_one_more(rules, shifted, total, was, lost, lowered) }
     }
 
     proof if does_fit {
-      all_expanded(
-        rules,
-        shifted,
-        distance.value(),
-        total,
-        start,
-        coefficient,
-        expansion.coefficients.size,
-      )
-      put_on_one_more(rules, total, start, word, sorted, at)
+      all_expanded(rules, shifted, total, expansion.coefficients.size)
+      put_on_one_more(rules, total, shifted.start, word, sorted, at)
     }
   }
 

@@ -151,10 +151,11 @@ proof fn cut_at_power(monomial: Monomial, at: Int) {
   written_join(powers[..at], powers[at..])
 }
 
-proof fn regrouped(a: Fraction, b: Fraction, c: Fraction, d: Fraction) {
-  claim a.times(b.times(c).times(d)) == b.times(a).times(c).times(d)
-
-  times_associates(a, b, c)
+proof fn regrouped(a: Fraction, b: Fraction, c: Fraction) {
+  claim every d: Fraction { a.times(b.times(c).times(d)) == b.times(a).times(c).times(d) } by {
+    times_associates(a, b.times(c), d)
+    times_associates(a, b, c)
+  }
 }
 
 // Whether `sum` is `start + coefficient*word`, with no swaps.
@@ -205,21 +206,15 @@ spec fn has_leftover(
   factor: Fraction,
   monomial: Monomial,
   at: Int,
-  number: Fraction,
-  of_earlier: Fraction,
+  leftover: Leftover,
 ) -> Bool {
   require 0 <= at < monomial.powers.size
 
   weight = factor.times(whole(monomial.powers[at].exponent))
   any between: Standard {
-    has_term_more(between, start, weight.times(number), lowered_at(monomial, at))
-      and has_term_more(sum, between, weight.times(of_earlier), monomial.word())
+    has_term_more(between, start, weight.times(leftover.number.value()), lowered_at(monomial, at))
+      and has_term_more(sum, between, weight.times(leftover.of_earlier.value()), monomial.word())
   }
-}
-
-proof fn no_leftover(sum: Standard, factor: Fraction, monomial: Monomial, at: Int) {
-  require 0 <= at < monomial.powers.size
-  claim has_leftover(sum, sum, factor, monomial, at, whole(0), whole(0))
 }
 
 // What a look sees of operator*monomial, once the operator has passed the first powers.
@@ -236,37 +231,30 @@ spec fn Look.on_the_way(
   share(rules, @view.before + earlier + [operator] + inserted(operator, @count, rest), @view.target)
 }
 
-// Whether `sum` is `start` plus `factor` times what's left behind by passing the first powers.
-spec fn has_passed(
-  rules: Rules,
-  operator: Operator,
-  sum: Standard,
-  start: Standard,
-  factor: Fraction,
-  monomial: Monomial,
-  passed: Int,
-) -> Bool {
+// An operator's way to its place in a monomial. What it leaves behind is added to `start`, times
+// `factor`.
+spec data Way { operator: Operator, monomial: Monomial, factor: Fraction, start: Standard }
+
+// What a look sees of a sum, along with the product whose operator has passed the first powers.
+spec fn Way.with_sum(self, rules: Rules, look: Look, sum: Standard, passed: Int) -> Fraction {
+  require 0 <= passed <= @monomial.powers.size
+
+  look.at(rules, @operator, pieces_of(sum))
+    .plus(@factor.times(look.on_the_way(rules, @operator, @monomial, passed)))
+}
+
+// Whether `sum` has gained what's left behind by passing the first powers.
+spec fn has_passed(rules: Rules, way: Way, sum: Standard, passed: Int) -> Bool {
   opaque
 
-  require 0 <= passed <= monomial.powers.size
+  require 0 <= passed <= way.monomial.powers.size
 
   every look: Look {
-    look.at(rules, operator, pieces_of(sum))
-        .plus(factor.times(look.on_the_way(rules, operator, monomial, passed)))
-      == look.at(rules, operator, pieces_of(start))
-        .plus(factor.times(look.on_the_way(rules, operator, monomial, 0)))
+    way.with_sum(rules, look, sum, passed) == way.with_sum(rules, look, way.start, 0)
   }
 }
 
-proof fn none_passed(
-  rules: Rules,
-  operator: Operator,
-  sum: Standard,
-  factor: Fraction,
-  monomial: Monomial,
-) {
-  claim has_passed(rules, operator, sum, sum, factor, monomial, 0)
-}
+proof fn none_passed(rules: Rules, way: Way) { claim has_passed(rules, way, way.start, 0) }
 
 proof fn power_passed(
   rules: Rules,
@@ -343,33 +331,34 @@ proof fn leftovers_add(
 
 proof fn one_more_passed(
   rules: Rules,
-  operator: Operator,
+  way: Way,
   sum: Standard,
   was: Standard,
-  start: Standard,
-  factor: Fraction,
-  monomial: Monomial,
   at: Int,
-  number: Fraction,
-  of_earlier: Fraction,
+  noted: Leftover?,
 ) {
+  spec (operator, monomial, factor) = (way.operator, way.monomial, way.factor)
+
   require 0 <= at < monomial.powers.size
 
   spec power = monomial.powers[at]
+  spec number = if noted is some(leftover) { leftover.number.value() } else { whole(0) }
+  spec of_earlier = if noted is some(leftover) { leftover.of_earlier.value() } else { whole(0) }
 
   require power.operator < operator,
     leaves(rules, operator, power.operator, number, of_earlier, whole(0))
-  require has_passed(rules, operator, was, start, factor, monomial, at)
-  require has_leftover(sum, was, factor, monomial, at, number, of_earlier)
+  require has_passed(rules, way, was, at)
+  require if noted is some(leftover) {
+    has_leftover(sum, was, factor, monomial, at, leftover)
+  } else {
+    identical(sum, was)
+  }
 
-  claim has_passed(rules, operator, sum, start, factor, monomial, at + 1)
+  claim has_passed(rules, way, sum, at + 1)
 
   spec (weight, lowered) = (factor.times(whole(power.exponent)), lowered_at(monomial, at))
   prove every look: Look {
-    look.at(rules, operator, pieces_of(sum))
-        .plus(factor.times(look.on_the_way(rules, operator, monomial, at + 1)))
-      == look.at(rules, operator, pieces_of(was))
-        .plus(factor.times(look.on_the_way(rules, operator, monomial, at)))
+    way.with_sum(rules, look, sum, at + 1) == way.with_sum(rules, look, was, at)
   } by {
     spec (x, y) =
       (look.worth(rules, operator, lowered), look.worth(rules, operator, monomial.word()))
@@ -471,20 +460,20 @@ proof fn equations_add(
 
 proof fn all_passed(
   rules: Rules,
-  operator: Operator,
+  way: Way,
   sum: Standard,
-  start: Standard,
   scale: Fraction,
   pieces: [Piece],
   done: Int,
-  monomial: Monomial,
 ) {
+  spec (operator, monomial, start) = (way.operator, way.monomial, way.start)
+
   require 0 <= done < pieces.size, pieces[done].word == monomial.word()
 
   spec (coefficient, place) = (pieces[done].coefficient, monomial.place(operator))
 
   require is_left_behind(rules, operator, start, scale, pieces[..done])
-  require has_passed(rules, operator, sum, start, scale.times(coefficient), monomial, place)
+  require way.factor == scale.times(coefficient), has_passed(rules, way, sum, place)
 
   claim is_left_behind(rules, operator, sum, scale, pieces[..done + 1])
 
@@ -870,8 +859,17 @@ proof fn one_way_to_cut(
   prove own_earlier.size == earlier.size
 }
 
-// The product word*term, where the word shifts the variable, and `raised` is the two merged.
-spec data Shifted { word: List<Operator>, variable: Operator, term: Monomial, raised: Monomial }
+// The product coefficient*word*term, which is being added to `start`. The word shifts the variable
+// by the distance, and `raised` is the word and the term merged.
+spec data Shifted {
+  word: List<Operator>,
+  variable: Operator,
+  distance: Fraction,
+  coefficient: Fraction,
+  term: Monomial,
+  raised: Monomial,
+  start: Standard,
+}
 
 // What a view sees of the term with the word in the middle of the variable's power.
 spec fn Shifted.worth(self, rules: Rules, view: View, waiting: Int, arrived: Int) -> Fraction {
@@ -917,54 +915,32 @@ proof fn raised_is_ready(rules: Rules, shifted: Shifted, shifts: [Power]) {
   passing.words_commute(rules, shifted.word, earlier)
 }
 
-spec fn Shifted.first_terms(
-  self,
-  rules: Rules,
-  view: View,
-  distance: Fraction,
-  count: Int,
-) -> Fraction {
-  first_terms((i, j) => @worth(rules, view, i, j), distance, @term.exponent_of(@variable), count)
+spec fn Shifted.first_terms(self, rules: Rules, view: View, count: Int) -> Fraction {
+  first_terms((i, j) => @worth(rules, view, i, j), @distance, @term.exponent_of(@variable), count)
 }
 
-// Whether `sum` is `start` plus `coefficient` times the first terms of the shifted term.
-spec fn has_expanded(
-  rules: Rules,
-  shifted: Shifted,
-  distance: Fraction,
-  sum: Standard,
-  start: Standard,
-  coefficient: Fraction,
-  count: Int,
-) -> Bool {
+// Whether `sum` has gained the first terms of the product.
+spec fn has_expanded(rules: Rules, shifted: Shifted, sum: Standard, count: Int) -> Bool {
   opaque
   every view: View {
-    seen(rules, view, pieces_of(sum)) == seen(rules, view, pieces_of(start))
-      .plus(coefficient.times(shifted.first_terms(rules, view, distance, count)))
+    seen(rules, view, pieces_of(sum)) == seen(rules, view, pieces_of(shifted.start))
+      .plus(shifted.coefficient.times(shifted.first_terms(rules, view, count)))
   }
 }
 
-proof fn none_expanded(
-  rules: Rules,
-  shifted: Shifted,
-  distance: Fraction,
-  sum: Standard,
-  coefficient: Fraction,
-) {
-  claim has_expanded(rules, shifted, distance, sum, sum, coefficient, 0)
+proof fn none_expanded(rules: Rules, shifted: Shifted) {
+  claim has_expanded(rules, shifted, shifted.start, 0)
 }
 
 proof fn expanded_one_more(
   rules: Rules,
   shifted: Shifted,
-  distance: Fraction,
   sum: Standard,
   was: Standard,
-  start: Standard,
-  coefficient: Fraction,
   lost: Int,
   lowered: Monomial,
 ) {
+  spec (distance, coefficient, start) = (shifted.distance, shifted.coefficient, shifted.start)
   spec (variable, exponent) = (shifted.variable, shifted.term.exponent_of(shifted.variable))
   spec (earlier, later) =
     (before_variable(shifted.raised, variable), after_variable(shifted.raised, variable))
@@ -972,26 +948,24 @@ proof fn expanded_one_more(
     (repeated(variable, exponent - lost), coefficient_in(distance, exponent, lost))
 
   require lost >= 0, shifted.is_ready(rules), lowered.word() == earlier + power + later
-  require has_expanded(rules, shifted, distance, was, start, coefficient, lost)
+  require has_expanded(rules, shifted, was, lost)
   require sum.is_one_term_more(was, coefficient.times(weight), lowered)
 
-  claim has_expanded(rules, shifted, distance, sum, start, coefficient, lost + 1)
+  claim has_expanded(rules, shifted, sum, lost + 1)
 
   prove every view: View {
     seen(rules, view, pieces_of(sum)) == seen(rules, view, pieces_of(start))
-      .plus(coefficient.times(shifted.first_terms(rules, view, distance, lost + 1)))
+      .plus(coefficient.times(shifted.first_terms(rules, view, lost + 1)))
   } by {
-    spec (so_far, worth) = (
-      shifted.first_terms(rules, view, distance, lost),
-      shifted.worth(rules, view, 0, exponent - lost),
-    )
+    spec (so_far, worth) =
+      (shifted.first_terms(rules, view, lost), shifted.worth(rules, view, 0, exponent - lost))
     prove worth == share(rules, view.before + lowered.word(), view.target) by {
       spec gap = Gap { before: view.before + earlier + power, after: [], target: view.target }
       spec own = after_variable(shifted.term, variable)
       passing.alike_in_gap(rules, gap, shifted.word + own, later)
     }
 
-    prove shifted.first_terms(rules, view, distance, lost + 1) == so_far.plus(weight.times(worth))
+    prove shifted.first_terms(rules, view, lost + 1) == so_far.plus(weight.times(worth))
 
     equivalence.seen_with_term(rules, view, sum, was, coefficient.times(weight), lowered)
     times_distributes(coefficient, so_far, weight.times(worth))
@@ -1004,15 +978,11 @@ proof fn expanded_one_more(
   }
 }
 
-proof fn one_variable_passed(
-  rules: Rules,
-  view: View,
-  shifted: Shifted,
-  distance: Fraction,
-  i: Int,
-  j: Int,
-) {
+proof fn one_variable_passed(rules: Rules, view: View, shifted: Shifted, i: Int, j: Int) {
+  spec distance = shifted.distance
+
   require shifts_by(rules, shifted.word, shifted.variable, distance), i >= 0, j >= 0
+
   claim shifted.worth(rules, view, i + 1, j)
     == shifted.worth(rules, view, i, j + 1).plus(distance.times(shifted.worth(rules, view, i, j)))
 
@@ -1021,21 +991,14 @@ proof fn one_variable_passed(
   passing.shift_in_gap(rules, gap.inside(left, right), word, variable, distance)
 }
 
-proof fn all_expanded(
-  rules: Rules,
-  shifted: Shifted,
-  distance: Fraction,
-  sum: Standard,
-  start: Standard,
-  coefficient: Fraction,
-  count: Int,
-) {
+proof fn all_expanded(rules: Rules, shifted: Shifted, sum: Standard, count: Int) {
+  spec (distance, coefficient, start) = (shifted.distance, shifted.coefficient, shifted.start)
   spec (word, variable, term) = (shifted.word, shifted.variable, shifted.term)
   spec exponent = term.exponent_of(variable)
 
   require shifted.is_ready(rules), shifts_by(rules, word, variable, distance)
   require count == if distance == whole(0) { 1 } else { exponent + 1 }
-  require has_expanded(rules, shifted, distance, sum, start, coefficient, count)
+  require has_expanded(rules, shifted, sum, count)
 
   claim has_gained(rules, sum, start, coefficient, word + term.word())
 
@@ -1046,15 +1009,14 @@ proof fn all_expanded(
     seen(rules, view, pieces_of(sum)) == seen(rules, view, pieces_of(start))
       .plus(seen(rules, view, single(coefficient, word + term.word())))
   } by {
-    prove shifted.worth(rules, view, exponent, 0)
-        == shifted.first_terms(rules, view, distance, count) by {
+    prove shifted.worth(rules, view, exponent, 0) == shifted.first_terms(rules, view, count) by {
       prove every i in 0..exponent {
         every j in 0..exponent {
           shifted.worth(rules, view, i + 1, j) == shifted.worth(rules, view, i, j + 1)
             .plus(distance.times(shifted.worth(rules, view, i, j)))
         }
       } by {
-        one_variable_passed(rules, view, shifted, distance, i, j)
+        one_variable_passed(rules, view, shifted, i, j)
       }
 
       binomial.theorem((i, j) => shifted.worth(rules, view, i, j), distance, exponent, count)
