@@ -398,13 +398,14 @@ pub fn by_shifting(
     }
 
     proof if does_fit { raised_is_ready(rules, shifted, shifts) }
-    proof none_expanded(rules, shifted)
-    for lost, binomial in expansion.coefficients {
+    total.add_term(term.value, raised)
+    proof if does_fit { first_expanded(rules, shifted, total) }
+    for lost in 1..expansion.coefficients.size {
       invariant if does_fit { has_expanded(rules, shifted, total, lost) }
 
       lowered = raised.with_exponent(variable, exponent - lost)
       spec was = total
-      total.add_term(term.value.mul(binomial), lowered)
+      total.add_term(term.value.mul(expansion.coefficients[lost]), lowered)
       proof if does_fit { expanded_one_more(rules, shifted, total, was, lost, lowered) }
     }
 

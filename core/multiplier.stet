@@ -9,7 +9,7 @@
 import ./equivalence {
   View, is_equivalent, multiplied_out, ranks_at_most, seen, single, stands_for, surrounded,
 }
-import ./formula { Formulas, all_fit, by_binomial, by_shifting, shifted_by, work_of_binomial }
+import ./formula { Formulas, all_fit, by_binomial, by_shifting, work_of_binomial }
 import ./fraction { Fraction, whole }
 import ./monomial {
   Exponent, Monomial, Power, piece_of_term, pieces_of, word_is_in_order, words_differ,
@@ -206,16 +206,21 @@ fn Multiplier.put_on(edit self, stage: [Power], sum: Standard) -> Standard {
 
   claim if fails { is_too_long(written_out(stage).size + degree_of(sum)) }
 
-  if shifted_by(@formulas, stage[0].operator) is some(variable) {
-    return by_shifting(@rules, @formulas, variable, stage, sum)
+  first = stage[0]
+  proof written_one(first)
+
+  // A formula takes longer to set up than a power takes to slide.
+  if stage.size == 1
+      and (not @formulas.has(first.operator)
+        or sum.terms.all((monomial, _) => @can_slide(first.operator, monomial))) {
+    return @power_times(first.operator, first.exponent, sum)
   }
 
-  [power] = stage else panic("only shifts share a stage")
-  proof written_one(power)
-  if @formulas.get(power.operator) is some(:binomial(leftovers)) {
-    by_binomial(@rules, leftovers, power.operator, power.exponent, sum)
-  } else {
-    @power_times(power.operator, power.exponent, sum)
+  match @formulas.get(first.operator) {
+    some(:shift(variable, _)) => by_shifting(@rules, @formulas, variable, stage, sum)
+    some(:binomial(leftovers)) if stage.size == 1 =>
+      by_binomial(@rules, leftovers, first.operator, first.exponent, sum)
+    else => panic("only shifts share a stage")
   }
 }
 

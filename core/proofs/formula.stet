@@ -888,7 +888,9 @@ spec fn Shifted.gap(self, view: View) -> Gap {
 // Whether the word passes all of the term but the variable's power freely, and so gives `raised`.
 spec fn Shifted.is_ready(self, rules: Rules) -> Bool {
   earlier = before_variable(@term, @variable)
+  power = repeated(@variable, @term.exponent_of(@variable))
   before_variable(@raised, @variable) == earlier
+    and @raised.word() == earlier + power + after_variable(@raised, @variable)
     and are_alike(rules, @word + earlier, earlier + @word)
     and are_alike(
       rules,
@@ -928,8 +930,14 @@ spec fn has_expanded(rules: Rules, shifted: Shifted, sum: Standard, count: Int) 
   }
 }
 
-proof fn none_expanded(rules: Rules, shifted: Shifted) {
-  claim has_expanded(rules, shifted, shifted.start, 0)
+proof fn first_expanded(rules: Rules, shifted: Shifted, sum: Standard) {
+  require shifted.is_ready(rules),
+    sum.is_one_term_more(shifted.start, shifted.coefficient, shifted.raised)
+  claim has_expanded(rules, shifted, sum, 1)
+
+  binomial.first_coefficient(shifted.distance, shifted.term.exponent_of(shifted.variable))
+  prove has_expanded(rules, shifted, shifted.start, 0)
+  expanded_one_more(rules, shifted, sum, shifted.start, 0, shifted.raised)
 }
 
 proof fn expanded_one_more(
