@@ -1,10 +1,7 @@
 # Notes
 
 ## Open questions about the spec
-- **How large a product has to work?** Here there's no limit, and some products need gigabytes for an answer of a few megabytes, as `S*x^5000` does (README.md, Limits). Formulas for derivative and shift rules would make those quick, but the multiplier would have to be proved again. A limit on work that the caller sets would turn them into a failure instead.
-- **What makes a term "simpler"?** Here it's simpler if it has fewer operators, or as many and comes first in dictionary order by the user's list. So with `x` before `D`, `D*x = x*D + x^2` is accepted, and `D*x = x*D + x^3` is refused, although swapping by it would end. Accepting that one would need a weight for each operator. Terms are judged as they're written, so with `x`, `D` and a commuting `h` in that order, `[D, x] = h*x` is refused and `[D, x] = x*h` is accepted. Listing `h` first allows both.
-- **What if a pair has no rule?** Here the two commute. The other reading is to refuse the rules, which would catch a forgotten one, but makes users write out every pair.
-- **What are "exact coefficients"?** Here they're fractions of any size. A symbol such as `hbar` can be listed as an operator that commutes with the rest, but nothing can be divided by it, and `y*x = q*x*y` needs a number for `q`.
+None.
 
 ## What must always hold
 1. An expression has one standard form, whichever swap is made first. So two expressions are equal exactly when the rules make them so.
@@ -13,8 +10,14 @@
 4. Multiplication is associative, and distributes over addition.
 5. No coefficient is ever rounded, and no exponent wraps around.
 6. Applying a product to a polynomial gives the same as applying its factors in turn, from the right.
+7. A product is just what swapping one pair at a time would give, however high its powers. All that's proved of products covers the quick ones too.
+8. Under derivative and shift rules, an exponent that doesn't add terms to a product doesn't add steps to the work. That's in every algebra that an action can be made for, also with another number in place of the 1 in `[D, x] = 1`. For each pair of terms, moving `D^a` past `x^b`, or the other way around, may take work that grows with the smaller of a and b. Moving `S^a` past `x^b`, or the other way around, may take work that grows with b. Longer coefficients may take longer.
 
 ## Other rules that a user would notice
+- There's no limit on work, and none for the caller to set.
+- A term is simpler if it has fewer operators, or as many and is earlier in dictionary order by the user's list. Terms are judged as they're written. So with `x` before `D`, `D*x = x*D + x^2` is accepted and `D*x = x*D + x^3` is refused.
+- A pair with no rule commutes.
+- Coefficients are fractions of any size. A symbol such as `hbar` can be listed as an operator that commutes with the rest, but nothing can be divided by it, and `y*x = q*x*y` needs a number for `q`.
 - A rule may be given twice if it says the same both times. Two different rules for one pair are refused.
 - A rule that has a product of three operators is refused as not simpler, even if that product would cancel later: `x*y*z*0` is refused, but `0*x*y*z` is just 0. A rule that has its out-of-order pair on both sides is refused too.
 - A rule is always about two different operators, so `x*x = 0` is refused.

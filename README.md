@@ -53,30 +53,48 @@ The rules are refused in two cases:
 - **One doesn't make terms simpler.** Each term that replaces the out-of-order pair has to have fewer than two operators, or two that come earlier in dictionary order. With `x` before `y`, `[y, x] = x^2` is accepted. `[y, x] = y^2` isn't, unless you list `y` first.
 - **Some three operators reorder in two ways.** The `Conflict` names them, and shows both results. By Bergman's diamond lemma, if no three do, then the order of swaps never matters.
 
+**List a commuting symbol such as `h` first.** Terms are judged as they're written, so in the order `x`, `D`, `h`, the rule `[D, x] = h*x` is refused and `[D, x] = x*h` is accepted. With `h` first, both are accepted.
+
 ## Acting on polynomials
 Each operator gets one role: `:variable`, `:derivative("x")`, or `:shift("x", step)`, which puts `x + step` in place of `x`. A polynomial is an expression of the same algebra that has only variables in it. `Action.new` refuses roles that don't obey the algebra's rules, and says which rule they need.
 
 ## Limits
 Coefficients have no limit. An exponent above 2^56 is a failure, and so are brackets nested more than 100 deep.
 
-Nothing limits time or memory, so don't pass on text from strangers unchecked. A power is passed all at once if that leaves only a factor, unless the power then needs a swap that leaves something else. All other swaps are made one at a time, and remembered until the call ends. So a product can take far more memory than its answer. With `[D, x] = 1` and `[S, x] = S`:
+Nothing limits time or memory, so don't pass on text from strangers unchecked.
 
-| Product | Terms in the answer | Time | Memory |
-|-|-|-|-|
-| `D*x^1000000` | 2 | 1 s | 0.5 GB |
-| `S^1000*x^100` | 101 | 3 s | 1.3 GB |
-| `D^1000*x^1000` | 1,001 | 2 s | 0.5 GB |
-| `D^3000*x^3000` | 3,001 | 25 s | 4 GB |
-| `S*x^5000` | 5,001 | 15 s | 7 GB |
+**Products are quick under derivative and shift rules.** That's every algebra that an action can be made for, in any order and with any number in place of the 1 in `[D, x] = 1`. There, whole powers are passed by formulas, in `parse`, `mul`, `pow` and `commutator` alike:
+- Moving `D^a` past `x^b`, or the other way around, takes as many steps as the smaller of a and b.
+- Moving `S^a` past `x^b`, or the other way around, takes b steps. A term's shifts of one variable pass it together, so shifts that cancel take one step.
 
-`action.apply` makes no swaps, so it applies `S` to `x^5000` in under a tenth of a second. In bench/main.stet, `(x + D)^200` and sl2's `(e + f + h)^40` each take under a second.
+With `[D, x] = 1` and `[S, x] = S`, each of these takes under 50 MB:
+
+| Product | Terms in the answer | Time |
+|-|-|-|
+| `D*x^20000000` | 2 | under 1 ms |
+| `S^1000000*x^3` | 4 | under 1 ms |
+| `S^300*x^300` | 301 | under 1 ms |
+| `S*x^5000` | 5,001 | 10 ms |
+| `D^3000*x^3000` | 3,001 | 30 ms |
+
+**Other algebras can still be costly,** even if only one of their rules is of another kind. There, a power is passed all at once if that leaves only a factor, unless the power then needs a swap that leaves something else. All other swaps are made one at a time, and remembered until the call ends. So a product can take far more memory than its answer:
+
+| Algebra | Product | Terms in the answer | Time | Memory |
+|-|-|-|-|-|
+| `[D, x] = h` | `D*x^1000000` | 2 | 1 s | 0.5 GB |
+| sl2 | `e*f^1000000` | 3 | 3 s | 1.3 GB |
+| sl2 | `e^100*f^100` | 5,150 | 6 s | 2.5 GB |
+
+In any algebra, a power of a sum takes a multiplication for each unit of the exponent. In bench/main.stet, `(x + D)^200` and sl2's `(e + f + h)^40` each take under a second.
+
+`action.apply` makes no swaps, so it applies `S` to `x^5000` in under a tenth of a second. It applies a term's shifts one after another, even if they cancel.
 
 ## What's proved, and what's tested
 Proved, for any rules and expressions:
 - **One standard form.** In an algebra that was accepted, a product comes out the same whichever swap is made first. Two expressions are `==` exactly when the sums that they stand for reorder to the same terms.
 - **Conflicts.** Rules that have been read are refused with a `Conflict` exactly when some product depends on the order of its swaps. That includes a proof of the diamond lemma.
 - **Simpler terms.** Every rule that's accepted replaces its pair with simpler terms only.
-- **Products.** `mul` and `commutator` return what multiplying out, and then swapping one pair at a time, would give. They fail only if the algebras differ, or if the two degrees add up to more than 2^56.
+- **Products.** `mul` and `commutator` return what multiplying out, and then swapping one pair at a time, would give. That includes the products that are made by formulas. They fail only if the algebras differ, or if the two degrees add up to more than 2^56.
 - **The laws.** Multiplication is associative, and distributes over addition on both sides, wherever the calls succeed.
 - **Ending.** `mul`, `pow`, `commutator` and the search for conflicts always end.
 - **Sums.** `add`, `sub`, `neg` and `scale` are exact, term by term. `operator` and `constant` make just that term, and `is_zero` says whether every coefficient is 0. Every term has its operators in your order, each at most once, and a coefficient that isn't 0.
@@ -90,6 +108,7 @@ Where the proofs stop:
 Only tested, mostly against slow models on made-up rules, with fractions and up to four operators:
 - A rule is read and solved for its pair correctly, in five ways of writing it, and is refused as not simpler only when it should be.
 - `pow` and `parse` make the right multiplications. Each one that they make is proved.
+- Under derivative and shift rules, with up to six operators, an exponent that adds no terms doesn't slow a product down.
 - A high power of an operator that commutes or anticommutes with all the others doesn't slow a product down.
 - Text is read and printed correctly, including the results that a `Conflict` shows, and `terms` and `to_constant` give an expression's own terms.
 - `Action.new` accepts just the roles that fit the rules. A product acts on a polynomial as its factors do in turn, and derivatives and shifts give the right polynomials.

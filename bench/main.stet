@@ -35,8 +35,8 @@ fn matrix_units(n: Int) -> Algebra {
 fn main() {
   calculus = Algebra.new(["x", "D", "S"], ["[D, x] = 1", "[S, x] = S"])
   time_expansions("calculus", calculus, [
-    "(x + D)^200", "(D*x)^655", "D^1000*x^1000", "D*x^1000000", "D^1000000*x", "S*x^2000",
-    "(x/2 + D/3 + S)^40", "9^775940",
+    "(x + D)^200", "(D*x)^655", "D^3000*x^3000", "D*x^20000000", "D^100000000*x", "S*x^5000",
+    "S^1000000*x^3", "S^300*x^300", "(x + S)^90", "(x/2 + D/3 + S)^40", "9^775940",
   ])
 
   sl2 = Algebra.new(["f", "h", "e"], ["[e, f] = h", "[h, e] = 2*e", "[h, f] = -2*f"])
