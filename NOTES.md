@@ -1,28 +1,31 @@
 # Notes
 
 ## Open questions about the spec
-None.
+- Should `x^3 = 1` get the message for a left side of the wrong shape? It's still refused as not simpler, as any rule with a product of three operators is, so its message doesn't show a square rule.
 
 ## What must always hold
-1. An expression has one standard form, whichever swap is made first. So two expressions are equal exactly when the rules make them so.
+1. An expression has one standard form, whichever swap or square is rewritten first. So two expressions are equal exactly when the rules make them so.
 2. Rules that don't make terms simpler are refused, so reordering always ends.
-3. Rules by which some three operators reorder in two conflicting ways are refused, and rules that are simpler and don't conflict are accepted.
+3. Rules by which some three operators reorder in two conflicting ways are refused, and rules that are simpler and don't conflict are accepted. The three needn't differ: `b*b*a`, `b*a*a` and `a*a*a` count wherever both pairs can be rewritten.
 4. Multiplication is associative, and distributes over addition.
 5. No coefficient is ever rounded, and no exponent wraps around.
 6. Applying a product to a polynomial gives the same as applying its factors in turn, from the right.
-7. A product is just what swapping one pair at a time would give, however high its powers. All that's proved of products covers the quick ones too.
-8. Under derivative and shift rules, an exponent that doesn't add terms to a product doesn't add steps to the work. That's in every algebra that an action can be made for, also with another number in place of the 1 in `[D, x] = 1`. For each pair of terms, moving `D^a` past `x^b`, or the other way around, may take work that grows with the smaller of a and b. Moving `S^a` past `x^b`, or the other way around, may take work that grows with b. Longer coefficients may take longer.
+7. A product is just what rewriting one pair or square at a time would give, however high its powers. All that's proved of products covers the quick ones too.
+8. Under derivative and shift rules, an exponent that doesn't add terms to a product doesn't add steps to the work. That's in every algebra with no square rule that an action can be made for, also with another number in place of the 1 in `[D, x] = 1`, and also with commuting operators whose squares are numbers. For each pair of terms, moving `D^a` past `x^b`, or the other way around, may take work that grows with the smaller of a and b. Moving `S^a` past `x^b`, or the other way around, may take work that grows with b. Longer coefficients may take longer.
+9. No result has the square of an operator that has a square rule.
+10. A power of one operator whose square is 0, 1, -1 or itself is quick, however high.
 
 ## Other rules that a user would notice
 - There's no limit on work, and none for the caller to set.
 - A term is simpler if it has fewer operators, or as many and is earlier in dictionary order by the user's list. Terms are judged as they're written. So with `x` before `D`, `D*x = x*D + x^2` is accepted and `D*x = x*D + x^3` is refused.
 - A pair with no rule commutes.
 - Coefficients are fractions of any size. A symbol such as `hbar` can be listed as an operator that commutes with the rest, but nothing can be divided by it, and `y*x = q*x*y` needs a number for `q`.
-- A rule may be given twice if it says the same both times. Two different rules for one pair are refused.
-- A rule that has a product of three operators is refused as not simpler, even if that product would cancel later: `x*y*z*0` is refused, but `0*x*y*z` is just 0. A rule that has its out-of-order pair on both sides is refused too.
-- A rule is always about two different operators, so `x*x = 0` is refused.
+- A rule may be given twice if it says the same both times. Two different rules for one pair, or for one square, are refused.
+- A rule that has a product of three operators is refused as not simpler, even if that product would cancel later: `x*y*z*0` is refused, but `0*x*y*z` is just 0. A rule that has its out-of-order pair, or its square, on both sides is refused too.
+- A square rule's left side comes to a nonzero number times one operator's square, as in `g*g + g*g = 2`. `x^2 + y^2 = 1` is refused.
 - A rule may drop the pair altogether, as `y*x = 1` and `y*x = 0` do.
 - Anything to the power 0 is 1, even 0. `-x^2` is `-(x^2)`, `1/2*x` is half of `x`, and `x^2^3` is refused.
 - A name has ASCII letters, digits and `_`, or any printable characters beyond ASCII, and doesn't begin with a digit. Names are compared byte for byte.
 - Terms are printed with the highest degree first, and then in dictionary order.
 - An action needs a role for every operator, and the algebra's rules have to be the usual ones for those roles: `[D, x] = 1`, `[S, x] = step*S`, and every other pair commuting.
+- In an action, an operator that has a square rule has to be a variable, and so does each operator on that rule's right side, as it's written. A refusal for the right side names both operators.
