@@ -90,6 +90,7 @@ pub fn formulas_for(rules: Rules) -> Formulas {
 
   var formulas = Formulas()
   for pair, _ in rules.by_pair {
+    if pair.later == pair.earlier { return Formulas() }
     if formulas.has(pair.later) { continue }
     formulas[pair.later] = formula_for(rules, pair.later) else return Formulas()
   }

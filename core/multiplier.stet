@@ -3,8 +3,9 @@
 // It puts the left side's powers on the right side, each by its formula if it has one. All else
 // comes down to one step: putting an operator on the left of a monomial. If the operator can slide
 // to its place, leaving only a factor, that's done at once. Otherwise it passes the monomial's
-// first power, or is swapped with its first operator, which asks for the same step on simpler
-// products. Those answers are remembered, since the same ones come up again and again.
+// first power, or the rule for it and the first operator is applied, which asks for the same step
+// on simpler products. That rule is a square's if the two are the same. Those answers are
+// remembered, since the same ones come up again and again.
 
 import ./equivalence {
   View, is_equivalent, multiplied_out, ranks_at_most, seen, single, stands_for, surrounded,
@@ -38,9 +39,9 @@ pub spec fn degree_of(sum: Standard) -> Int { degree(pieces_of(sum)) }
 // Whether a product of this many operators could have an exponent that's too large.
 pub spec fn is_too_long(count: Int) -> Bool { count > 1 << 56 }
 
-// The product operator*monomial, which is out of order.
+// The product operator*monomial, which is out of order or begins with a square.
 type Step { operator: Operator, monomial: Monomial }
-  claim @monomial.powers.size > 0 and @monomial.powers[0].operator < @operator
+  claim @monomial.powers.size > 0 and @monomial.powers[0].operator <= @operator
 
 spec fn Step.word(self) -> [Operator] { [@operator] + @monomial.word() }
 
@@ -312,12 +313,13 @@ fn Multiplier.advance(
   unfinished
 }
 
-// Whether each swap on the operator's way to its place leaves only a factor.
+// Whether each swap on the operator's way to its place leaves only a factor, and it makes no square
+// there that has a rule.
 fn Multiplier.can_slide(self, operator: Operator, monomial: Monomial) -> Bool {
   claim result == slides(@rules, operator, monomial)
 
   for power in monomial.powers {
-    if power.operator >= operator { break }
+    if power.operator > operator { break }
     if @rules.get(operator, power.operator) is some(rule) and rule.factor() is none { return false }
   }
 
@@ -456,8 +458,8 @@ fn Multiplier.slid_into(self, power: Power, sum: Standard) -> Standard? {
   total
 }
 
-// Swaps a step's operator with the monomial's first, and multiplies out what that leaves. The
-// result is incomplete if any step is added to `missing`.
+// Applies the rule for a step's operator and the monomial's first, and multiplies out what that
+// leaves. The result is incomplete if any step is added to `missing`.
 fn Multiplier.swap_first(self, step: Step, edit missing: List<Step>) -> Standard {
   claim if fails { is_too_long(step.word().size) }
   claim if succeeds { @are_added(missing, old missing, rank(step.word()) - 1) }

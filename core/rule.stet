@@ -1,4 +1,4 @@
-// One swapping rule, which can only exist if it makes terms simpler.
+// One rule for a swap or a square, which can only exist if it makes terms simpler.
 
 import ./fraction { Fraction, whole }
 import ./pieces { Letters, Piece, collected }
@@ -9,13 +9,14 @@ import ./word { Word }
 
 part proofs/rule
 
-// Says that later*earlier, which is out of order, equals the replacement.
+// Says that later*earlier equals the replacement. The two are out of order, or else they're one
+// operator, and this is the rule for its square.
 pub type Rule {
   pub readonly later: Operator,
   pub readonly earlier: Operator,
   pub readonly replacement: Sum<Word>,
 }
-  claim @earlier < @later
+  claim @earlier <= @later
   claim every word, _ in @replacement.terms { is_simpler(word.operators, @later, @earlier) }
 
 // Whether a product is shorter than later*earlier, or as long and before it in dictionary order.
@@ -33,7 +34,7 @@ pub spec fn Rule.pieces(self) -> [Piece] {
 
 // Returns none if some term of the replacement isn't simpler than the pair.
 pub fn Rule.new(later: Operator, earlier: Operator, replacement: Sum<Word>) -> Rule? {
-  require earlier < later
+  require earlier <= later
   claim (result is not none)
     == every word, _ in replacement.terms { is_simpler(word.operators, later, earlier) }
   claim if result is some(rule) {

@@ -11,7 +11,7 @@ import ./sum { Sum }
 import ./word { Word }
 
 // A pair that commutes has no entry, whether or not the user wrote its rule. So `==` is true of two
-// ways to write the same rules.
+// ways to write the same rules. A square's rule is under the pair that has its operator twice.
 pub type Rules { pub readonly names: List<Text>, pub readonly by_pair: Map<Pair, Rule> }
   where every _, rule in by_pair { rule.is_among(names.size) }
   // A rule is only simpler than its own pair, so it mustn't be used for another.
@@ -34,8 +34,7 @@ pub RuleError is Shown {
       :bad_name(name) => "\"{name}\" isn't a name: use letters, digits and _, with no digit first"
       :repeated_name(name) => "the operator {name} is listed twice"
       :unreadable(rule, error) => "can't read the rule \"{rule}\": {error}"
-      :not_a_swap(rule) =>
-        "the rule \"{rule}\" doesn't swap two operators, as \"b*a = a*b + 1\" and \"[b, a] = 1\" do"
+      :not_a_swap(rule) => "the rule \"{rule}\" doesn't swap two operators, as \"b*a = a*b + 1\" and \"[b, a] = 1\" do, or give one operator's square, as \"a^2 = -1\" does"
       :not_simpler(rule) => "the rule \"{rule}\" doesn't make terms simpler: each term that replaces the pair has to be shorter, or as long and earlier in the operators' order"
       :second_rule(rule) => "the rule \"{rule}\" differs from an earlier one for the same pair"
     }
@@ -62,7 +61,7 @@ pub fn Rules.read(names: [Str], texts: [Str]) -> Rules fails RuleError {
   Rules { names: known, by_pair }
 }
 
-// Returns none if the pair commutes.
+// Returns none if the pair commutes, or is a square that has no rule.
 pub fn Rules.get(self, later: Operator, earlier: Operator) -> read Rule? {
   @by_pair.get(Pair { later, earlier })
 }
@@ -75,7 +74,7 @@ pub fn Rules.spell(self, sum: Sum<Monomial>) -> Text {
   )
 }
 
-// Reads an equation, and solves it for the product of its pair that's out of order.
+// Reads an equation, and solves it for its square, or the product of its pair that's out of order.
 fn read_rule(text: Str, names: [Text]) -> Rule fails RuleError {
   (left, right) = notation.read_equation<Word>(text, names, multiply_words) catch e {
     match e {
@@ -98,13 +97,14 @@ fn read_rule(text: Str, names: [Text]) -> Rule fails RuleError {
   Rule.new(later, earlier, difference.scaled(inverse)) else fail :not_simpler(text)
 }
 
-// Returns the pair that a rule's left side is about, if each term is those two in some order.
+// Returns the pair that a rule's left side is about, if each term is those two in some order. They
+// may be the same operator.
 fn swapped_pair(left: Sum<Word>) -> Pair? {
   var found: Pair? = none
   for word, _ in left.terms {
     [a, b] = word.operators else return none
     pair = Pair { later: max(a, b), earlier: min(a, b) }
-    if a == b or (found is not none and found != pair) { return none }
+    if found is not none and found != pair { return none }
     found = pair
   }
 

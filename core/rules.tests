@@ -28,12 +28,31 @@ test "a rule that doesn't make terms simpler is refused" {
     "y*x = z*x",
     "[y, x] = x^3",
     "y*x = (x + y)^1000000",
+    "x^2 = 1 - y^2",
+    "y^2 = 2*y^2",
+    "y^2 = y^2",
+    "y^2 = y*z",
+    "y^2 = z*x",
+    "x^3 = 1",
   )
   expect read_xyz([text]) fails :not_simpler(_)
 }
 
-test "a rule that isn't about swapping one pair is refused" {
-  text = each("x*x = 1", "x = y", "0 = 0", "x*y = 1", "y*x + z*x = 1", "y*x - 1 = x*y")
+test "a rule that isn't about one pair or one square is refused" {
+  text = each(
+    "x = y",
+    "0 = 0",
+    "x*y = 1",
+    "y*x + z*x = 1",
+    "y*x - 1 = x*y",
+    "x^2 + y^2 = 1",
+    "y^2 + y*x = 1",
+    "x^2 + 1 = 0",
+    "x^2 - x = 0",
+    "0*x^2 = 1",
+    "[x, x] = 1",
+    "1 = x^2",
+  )
   expect read_xyz([text]) fails :not_a_swap(_)
 }
 
@@ -41,6 +60,12 @@ test "a pair can have only one rule, though it may be repeated" {
   expect read_xyz(["[y, x] = 1", "x*y = y*x - 1"]) == read_xyz(["[y, x] = 1"])
   expect read_xyz(["[y, x] = 1", "[x, y] = 1"]) fails :second_rule("[x, y] = 1")
   expect read_xyz(["[y, x] = 0", "[y, x] = 1"]) fails :second_rule("[y, x] = 1")
+}
+
+test "so can a square, however it's written" {
+  text = each("y*y = 1", "y*y + y*y = 2", "-y^2/3 = -1/3", "(y + 1)*(y - 1) + 1 = 1")
+  expect read_xyz([text, "y^2 = 1"]) == read_xyz([text])
+  expect read_xyz([text, "y^2 = -1"]) fails :second_rule("y^2 = -1")
 }
 
 test "names have to be readable, and different" {
