@@ -1,8 +1,9 @@
-// Checks that the order of swaps never matters.
+// Checks that it never matters which swap or square is rewritten first.
 //
-// Two swaps only compete for an operator in a product c*b*a whose three operators are in reverse
-// order. By Bergman's diamond lemma, if every swap makes terms simpler, and each such product comes
-// out the same from either of its two first swaps, then every expression has one standard form.
+// Two rules only compete for an operator in a product c*b*a where both pairs can be rewritten. Each
+// of those is out of order, or a square that has a rule. By Bergman's diamond lemma, if every rule
+// makes terms simpler, and each such product comes out the same whichever pair is rewritten first,
+// then every expression has one standard form.
 
 import ./diamond { all_resolve, diamond_lemma, is_consistent, resolves }
 import ./equivalence { View, multiplied_out, seen, single, stands_for }
@@ -21,8 +22,8 @@ import ./sliding { factor_of, leaves_only_factor, swap_leaves_factor }
 
 part proofs/conflicts
 
-// Three operators that reorder in two ways. `product` is as in "z*y*x", and the other two are what
-// it becomes when its left pair, or its right pair, is swapped first.
+// Three operators that reorder in two ways. `product` is as in "z*y*x" or "y*y*x", and the other
+// two are what it becomes when its left pair, or its right pair, is rewritten first.
 pub data Conflict { product: Text, left_first: Text, right_first: Text }
 
 pub Conflict is Shown {
@@ -55,7 +56,8 @@ pub fn find(rules: Rules) -> Conflict? {
     for third in 0..rules.names.size {
       invariant have_resolved(rules, tried) and is_cleared(rules, pair, third)
 
-      if third == pair.later or third == pair.earlier { continue }
+      // An operator can only come twice if it has a square rule, which has its own turn.
+      if pair.earlier < pair.later and (third == pair.later or third == pair.earlier) { continue }
       triple = [pair.earlier, pair.later, Operator(third)].sorted()
       proof sorted_triple(rules, pair, third, triple)
       if tried.has(triple) { continue }

@@ -26,3 +26,21 @@ test "factors alone never conflict, and nor do fewer than three operators" {
   expect conflict_in(["x", "y"], ["y*x = 5*x*y + x^2 - y + 1"]) is none
   expect conflict_in([], []) is none
 }
+
+test "a square can conflict with a swap on either side of it, or with itself" {
+  expect conflict_in(["x", "D"], ["[D, x] = 1", "x^2 = 0"])
+    == Conflict { product: "D*x*x", left_first: "2*x", right_first: "0" }
+  expect conflict_in(["x", "y"], ["y*x = 2*x*y", "y^2 = 1"])
+    == Conflict { product: "y*y*x", left_first: "x", right_first: "4*x" }
+  expect conflict_in(["x", "y"], ["y*x = -x*y", "y^2 = x"])
+    == Conflict { product: "y*y*y", left_first: "x*y", right_first: "-x*y" }
+}
+
+test "a square can conflict with a pair that has no rule" {
+  expect conflict_in(["x", "y", "D"], ["[D, x] = 1", "y^2 = x"])?.product == "D*y*y"
+  expect conflict_in(["x", "D", "y"], ["[D, x] = 1", "y^2 = D"])?.product == "y*y*x"
+}
+
+test "a square of 0 goes with any factor" {
+  expect conflict_in(["x", "y"], ["y*x = 2*x*y", "y^2 = 0"]) is none
+}
