@@ -2,14 +2,25 @@
 
 import noncommutative { Conflict, Rational }
 import random { Rng }
-import ./made_up { algebra_of, expansion_of, random_number, random_sum, random_swaps, spelled }
+import ./made_up {
+  algebra_of, expansion_of, random_number, random_sum, random_swaps, random_swaps_and_squares,
+  spelled,
+}
 import ./model { Swaps, Written }
 import ./ratio { Ratio }
 
+fn random_rules(edit rng: Rng, count: Int, has_squares: Bool) -> Swaps {
+  if has_squares {
+    random_swaps_and_squares(edit rng, count)
+  } else {
+    random_swaps(edit rng, count)
+  }
+}
+
 // Makes up rules, and compares the verdicts on them, and then a product if they're accepted.
 // Returns whether they were.
-fn compare(edit rng: Rng, count: Int) -> Bool {
-  swaps = random_swaps(edit rng, count)
+fn compare(edit rng: Rng, count: Int, has_squares: Bool) -> Bool {
+  swaps = random_rules(edit rng, count, has_squares)
   if model.has_conflict(swaps, count) {
     expect algebra_of(swaps, count) fails Conflict { .. }
     return false
@@ -34,19 +45,19 @@ test "any order of swaps gives the package's answer, unless it refused the rules
   count: Count,
 ) {
   var rng = random.new(seed)
-  _ = compare(edit rng, count)
+  _ = compare(edit rng, count, each(false, true))
 }
 
 test "the made-up rules are often accepted, and often refused" {
   var rng = random.new(1), accepted = 0
-  count = each(3, 4)
-  for _ in 0..300 { accepted += Int(compare(edit rng, count)) }
+  (count, has_squares) = each((3, false), (4, false), (2, true), (3, true), (4, true))
+  for _ in 0..300 { accepted += Int(compare(edit rng, count, has_squares)) }
   expect 50 <= accepted <= 250
 }
 
-fn consistent_swaps(edit rng: Rng, count: Int) -> Swaps {
+fn consistent_swaps(edit rng: Rng, count: Int, has_squares: Bool) -> Swaps {
   loop {
-    swaps = random_swaps(edit rng, count)
+    swaps = random_rules(edit rng, count, has_squares)
     if not model.has_conflict(swaps, count) { return swaps }
   }
 }
@@ -70,7 +81,7 @@ fn random_powers(edit rng: Rng, count: Int, size: Int) -> List<Written> {
 
 test "high powers multiply as the model's do" (seed: Int, count: Count) {
   var rng = random.new(seed)
-  swaps = consistent_swaps(edit rng, count)
+  swaps = consistent_swaps(edit rng, count, each(false, true))
   algebra = algebra_of(swaps, count)
   left = random_powers(edit rng, count, 5)
   right = random_powers(edit rng, count, 2)
@@ -81,7 +92,7 @@ test "high powers multiply as the model's do" (seed: Int, count: Count) {
 
 test "a power is what the model's repeated product is" (seed: Int, count: Count) {
   var rng = random.new(seed)
-  swaps = consistent_swaps(edit rng, count)
+  swaps = consistent_swaps(edit rng, count, each(false, true))
   algebra = algebra_of(swaps, count)
 
   // One term is squared where it can be, and a longer sum is taken a factor at a time.
@@ -103,7 +114,7 @@ test "differences, multiples and commutators are the model's, by calls and by te
   count: Count,
 ) {
   var rng = random.new(seed)
-  swaps = consistent_swaps(edit rng, count)
+  swaps = consistent_swaps(edit rng, count, each(false, true))
   algebra = algebra_of(swaps, count)
   left = random_sum(edit rng, count)
   right = random_sum(edit rng, count)

@@ -2,7 +2,19 @@
 
 import noncommutative { Algebra, Expression, Rational }
 
-type Family = weyl | shifts | sl2 | rotations | quantum_space | quantum_weyl | jordan | one_sided
+type Family =
+  | weyl
+  | shifts
+  | sl2
+  | rotations
+  | quantum_space
+  | quantum_weyl
+  | jordan
+  | one_sided
+  | fermion
+  | clifford
+  | complex_weyl
+  | sphere
 
 fn algebra_of(family: Family) -> Algebra {
   rules: List<Str> = match family {
@@ -14,6 +26,10 @@ fn algebra_of(family: Family) -> Algebra {
     :quantum_weyl => ["b*a = 2/3*a*b + c"]
     :jordan => ["[b, a] = a^2", "[c, b] = a*c"]
     :one_sided => ["b*a = 1"]
+    :fermion => ["c*a + a*c = b", "a^2 = 0", "c^2 = 0"]
+    :clifford => ["a^2 = 1", "b^2 = -1", "c^2 = 2", "b*a = -a*b", "c*a = 1 - a*c", "c*b = -b*c"]
+    :complex_weyl => ["[c, a] = 1", "b^2 = -1"]
+    :sphere => ["c^2 = 1 - a^2 - b^2", "b^2 = a*c + b"]
   }
 
   Algebra.new(["a", "b", "c"], rules)

@@ -72,6 +72,42 @@ pub fn random_swaps(edit rng: Rng, count: Int) -> Swaps {
   swaps
 }
 
+// What replaces an operator's square. It's always simpler, and is often just a number.
+pub fn random_square(edit rng: Rng, operator: Int, count: Int) -> List<Written> {
+  var terms = List<Written>()
+  for _ in 0..rng.below(4) {
+    term = random_term(edit rng, count, rng.below(3))
+    if model.is_simpler(term.operators, [operator, operator]) { terms.push(term) }
+  }
+
+  terms
+}
+
+// At least one operator has a square rule. Few of the other made-up swaps agree with one, so at
+// times these are a Clifford algebra's rules, where pairs anticommute and leave only numbers.
+pub fn random_swaps_and_squares(edit rng: Rng, count: Int) -> Swaps {
+  var swaps = random_swaps(edit rng, count)
+  is_clifford = rng.below(4) == 0
+  if is_clifford {
+    for later in 0..count {
+      for earlier in 0..later {
+        var terms = [Written { coefficient: Ratio(-1), operators: [earlier, later] }].list()
+        if rng.below(2) == 0 { terms.push(random_term(edit rng, count, 0)) }
+        swaps[(later, earlier)] = terms
+      }
+    }
+  }
+
+  for _ in 0..=rng.below(2 * count) {
+    operator = rng.below(count)
+    var terms = random_square(edit rng, operator, count)
+    if is_clifford { terms.retain(term => term.operators.is_empty()) }
+    swaps[(operator, operator)] = terms
+  }
+
+  swaps
+}
+
 // What an operator does to a polynomial.
 pub type Part = variable | derivative(Int) | shift(Int, Ratio)
 

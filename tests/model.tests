@@ -5,7 +5,8 @@ import ./ratio { Ratio }
 
 pub data Written { coefficient: Ratio, operators: List<Int> }
 
-// What replaces the pair (later, earlier). A pair that isn't here commutes.
+// What replaces the pair (later, earlier), or the square (operator, operator). A pair that isn't
+// here commutes, and a square that isn't here stays.
 pub type Swaps = Map<(Int, Int), List<Written>>
 
 pub type Expansion = Map<List<Int>, Ratio>
@@ -15,8 +16,8 @@ pub fn is_simpler(word: List<Int>, than: List<Int>) -> Bool {
   word.size < than.size or (word.size == than.size and word < than)
 }
 
-// Swaps until every product is in order. `choose` is given the number of pairs that are out of
-// order in one product, and picks the one to swap.
+// Rewrites until every product is in order, and has no square that has a rule. `choose` is given
+// the number of pairs that can be rewritten in one product, and picks one.
 pub fn reorder(swaps: Swaps, terms: [Written], choose: fn(Int) -> Int) -> Expansion {
   var pending = Expansion(), finished = Expansion()
   for term in terms { collect(edit pending, term.operators, term.coefficient) }
@@ -26,7 +27,8 @@ pub fn reorder(swaps: Swaps, terms: [Written], choose: fn(Int) -> Int) -> Expans
     coefficient = pending.swap_remove(word) else panic("it's a key")
     var places = List<Int>()
     for at in 1..word.size {
-      if word[at - 1] > word[at] { places.push(at - 1) }
+      (left, right) = (word[at - 1], word[at])
+      if left > right or (left == right and swaps.has((left, left))) { places.push(at - 1) }
     }
 
     if places.is_empty() {
@@ -52,7 +54,7 @@ pub fn collect(edit sum: Expansion, word: List<Int>, coefficient: Ratio) {
   if total.is_zero() { sum.swap_remove(word) } else { sum[word] = total }
 }
 
-// Whether any product of three operators depends on which swap is made first.
+// Whether any product of three operators depends on which pair is rewritten first.
 pub fn has_conflict(swaps: Swaps, count: Int) -> Bool {
   for a in 0..count {
     for b in 0..count {

@@ -100,3 +100,25 @@ test "every product of up to three operators is tried as what a swap leaves behi
     _ = check_rule(edit rng, way, later, earlier, terms)
   }
 }
+
+test "every product of up to three operators is tried as what a square leaves" {
+  operator = each(0..3)
+  name = letters[operator]
+  left = each("{name}^2*2", "{name}*{name} + {name}*{name}", "[{name}, {name}] + 4*{name}^2/2")
+  var words: List<List<Int>> = [[]]
+  for at in 0..13 {
+    for next in 0..3 { words.push(words[at] + [next]) }
+  }
+
+  for word in words {
+    terms = [Written { coefficient: Ratio(-3, 2), operators: word }].list()
+    rule = "{left} = 2*({spelled(terms)})"
+    if model.is_simpler(word, [operator, operator]) {
+      swaps = Map.of_pairs([((operator, operator), copy terms)])
+      square = Algebra.new(letters[..3], [rule]).parse("{name}^2")
+      expect expansion_of(square) == model.reorder(swaps, terms, _ => 0)
+    } else {
+      expect Algebra.new(letters[..3], [rule]) fails :not_simpler(quoted) and quoted == rule
+    }
+  }
+}
