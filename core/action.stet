@@ -27,6 +27,8 @@ pub type RoleError =
   | missing_role(Text)
   | second_role(Text)
   | needs_rule(Text)  // It holds the rule that the roles obey, where the algebra has another.
+  | has_square_rule(Text)  // This operator has one, and isn't a variable.
+  | in_square_rule(Text, Text)  // The first isn't a variable, and the second's square rule has it.
 
 pub RoleError is Shown {
   fn text(self) -> Text {
@@ -34,6 +36,10 @@ pub RoleError is Shown {
       :missing_role(name) => "the operator {name} has no role"
       :second_role(name) => "the operator {name} has two roles"
       :needs_rule(rule) => "these roles need the rule \"{rule}\", which the algebra doesn't have"
+      :has_square_rule(name) =>
+        "the operator {name} has a square rule, so it can only be a variable"
+      :in_square_rule(name, squared) =>
+        "the operator {name} is in the rule for {squared}^2, so it can only be a variable"
     }
   }
 }
@@ -70,6 +76,7 @@ pub fn Action.new(algebra: Algebra, roles: [(Str, Role)]) -> Action
     if effect is :differentiate(variable) | :shift(variable, _) { action.check_variable(variable) }
   }
 
+  action.check_squares()
   action.check_rules()
   action
 }
@@ -77,6 +84,22 @@ pub fn Action.new(algebra: Algebra, roles: [(Str, Role)]) -> Action
 fn Action.check_variable(self, operator: Operator) {
   if @effects[operator] is not :multiply {
     fail NotAVariable { name: @algebra.operators()[operator] }
+  }
+}
+
+// A variable obeys its square rule, since that's applied to polynomials too, but it has to leave a
+// polynomial. Nothing makes a derivative or a shift obey one.
+fn Action.check_squares(self) {
+  names = @algebra.operators()
+  for squared, effect in @effects {
+    rule = @algebra.square_rule(squared) else continue
+    if effect is not :multiply { fail RoleError.has_square_rule(names[squared]) }
+    for word, _ in rule.replacement.terms {
+      if word.operators.first_where(operator => @effects[operator] is not :multiply)
+          is some(other) {
+        fail RoleError.in_square_rule(names[other], names[squared])
+      }
+    }
   }
 }
 
@@ -130,6 +153,12 @@ pub fn Action.apply(self, operator: Expression, polynomial: Expression) -> Expre
 }
 
 fn Action.apply_power(self, power: Power, polynomial: Standard) -> Standard {
+  // This is a variable, with an exponent of 1. Raising it in each term could leave its square.
+  if @algebra.square_rule(power.operator) is not none {
+    variable = @algebra.expression(Standard.of(power.operator))
+    return variable.mul(@algebra.expression(polynomial)).sum
+  }
+
   var image = Standard.zero()
   for monomial, coefficient in polynomial.terms {
     match @effects[power.operator] {

@@ -14,6 +14,7 @@ import ./product { Operator }
 import ./rank { rank }
 import ./rational { Rational }
 import ./reordering { reordered, replacement, share, total_is_share }
+import ./rule { Rule }
 import ./rules { Pair, RuleError, Rules }
 import ./sum
 
@@ -58,7 +59,8 @@ pub DifferentAlgebras is Shown {
 }
 
 // Takes the operators' names in their standard order, and a rule for each pair that doesn't
-// commute, such as "D*x = x*D + 1" or "[D, x] = 1".
+// commute, such as "D*x = x*D + 1" or "[D, x] = 1". An operator's square may have a rule too, such
+// as "i^2 = -1".
 pub fn Algebra.new(operators: [Str], rules: [Str]) -> Algebra fails RuleError | Conflict {
   // Rules that can be read are accepted unless they conflict.
   claim every Rules.read(_, _) returned read {
@@ -98,6 +100,10 @@ pub fn Algebra.constant(self, number: Rational) -> Expression {
 
 internal fn Algebra.place_of(self, name: Str) -> Operator {
   @rules.names.find_where(known => known == name) else fail UnknownOperator { name }
+}
+
+internal fn Algebra.square_rule(self, operator: Operator) -> read Rule? {
+  @rules.get(operator, operator)
 }
 
 internal fn Algebra.expression(self, take sum: Standard) -> Expression {

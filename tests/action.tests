@@ -1,5 +1,6 @@
 import noncommutative {
-  Action, Algebra, DifferentAlgebras, ExponentTooLarge, NotAVariable, Rational, UnknownOperator,
+  Action, Algebra, DifferentAlgebras, ExponentTooLarge, NotAVariable, Rational, Role,
+  UnknownOperator,
 }
 
 // D and S differentiate and shift x, E differentiates y, and T shifts it by -1/2.
@@ -117,4 +118,38 @@ test "only the algebra's own polynomials can be acted on" {
   (own, stranger) = (action.algebra.operator("x"), Algebra.new(["x"], []).operator("x"))
   expect action.apply(own, stranger) fails DifferentAlgebras {}
   expect action.apply(stranger, own) fails DifferentAlgebras {}
+}
+
+fn turned(action: Action, operator: Str, polynomial: Str) -> Text {
+  "{action.apply(action.algebra.parse(operator), action.algebra.parse(polynomial))}"
+}
+
+test "a variable can have a square rule" {
+  algebra = Algebra.new(["i", "x", "D"], ["i^2 = -1", "[D, x] = 1"])
+  complex = Action.new(algebra, [("i", :variable), ("x", :variable), ("D", :derivative("x"))])
+  expect turned(complex, "-i*D", "i*x^3 + x") == "3*x^2 - i"
+  expect turned(complex, "(-i*D)^2", "x^3") == "-6*x"
+
+  with_root = Algebra.new(["x", "D", "y"], ["[D, x] = 1", "y^2 = 2"])
+  real = Action.new(with_root, [("x", :variable), ("y", :variable), ("D", :derivative("x"))])
+  expect turned(real, "y*D", "x^2*y") == "4*x"
+  expect turned(real, "y*D", "x^1000000000*y") == "2000000000*x^999999999"
+}
+
+test "a variable's square can leave another that has a rule" {
+  algebra = Algebra.new(["x", "y", "z"], ["z^2 = y + x^2", "y^2 = 3"])
+  action = Action.new(algebra, [("x", :variable), ("y", :variable), ("z", :variable)])
+  expect turned(action, "z", "y*z") == "x^2*y + 3"
+}
+
+test "a square rule can only have variables, on either side" {
+  roles: List<(Str, Role)> = [("S", :shift("x", Rational.from_int(0))), ("x", :variable)]
+  expect Action.new(Algebra.new(["x", "S"], ["S^2 = 1"]), roles) fails :has_square_rule("S")
+  expect Action.new(Algebra.new(["x", "S"], ["x^2 = S"]), roles) fails :in_square_rule("S", "x")
+
+  nilpotent = Algebra.new(["x", "S"], ["[S, x] = S", "S^2 = 0"])
+  expect Action.new(nilpotent, [
+    ("x", :variable),
+    ("S", :shift("x", Rational.from_int(1))),
+  ]) fails :has_square_rule("S")
 }

@@ -3,8 +3,8 @@
 import noncommutative { Action, Algebra, Conflict, Role }
 import random { Rng }
 import ./made_up {
-  Part, algebra_of, expansion_of, letters, random_number, random_parts, random_sum, random_term,
-  spelled, usual_swaps,
+  Part, algebra_of, expansion_of, letters, random_number, random_parts, random_square, random_sum,
+  random_term, spelled, usual_swaps,
 }
 import ./model { Expansion, Swaps, Written, collect }
 import ./ratio { Ratio }
@@ -127,6 +127,12 @@ fn compare(edit rng: Rng, count: Int) -> Verdict {
     return :refused
   }
 
+  compare_products(edit rng, algebra, swaps, parts)
+  :accepted
+}
+
+fn compare_products(edit rng: Rng, algebra: Algebra, swaps: Swaps, parts: [Part]) {
+  count = parts.size
   action = action_of(edit rng, algebra, parts)
   left = random_sum(edit rng, count)
   right = random_sum(edit rng, count)
@@ -134,9 +140,44 @@ fn compare(edit rng: Rng, count: Int) -> Verdict {
   (a, b, polynomial) =
     (algebra.parse(spelled(left)), algebra.parse(spelled(right)), algebra.parse(spelled(terms)))
 
-  expected = act(parts, left, act(parts, right, model.reorder(Swaps(), terms, _ => 0)))
+  // Squares are only rewritten at the end.
+  image = act(parts, left, act(parts, right, model.reorder(Swaps(), terms, _ => 0)))
+  written = image.map((operators, coefficient) => Written { coefficient, operators })
+  expected = model.reorder(swaps, written, _ => 0)
   expect expansion_of(action.apply(a.mul(b), polynomial)) == expected
   expect expansion_of(action.apply(a, action.apply(b, polynomial))) == expected
+}
+
+// Adds square rules to the usual ones, mostly for a variable that nothing acts on.
+fn compare_with_squares(edit rng: Rng, count: Int) -> Verdict {
+  var parts = random_parts(edit rng, count)
+  parts.grow_by(2, :variable)
+  var swaps = usual_swaps(parts), has_only_variables = true
+  for operator in 0..parts.size {
+    if rng.below(8) >= if operator < count { 1 } else { 6 } { continue }
+
+    terms = random_square(edit rng, operator, parts.size)
+    var collected = Expansion()
+    for term in terms { collect(edit collected, term.operators, term.coefficient) }
+    if parts[operator] is not :variable
+        or collected.any((word, _) => word.any(other => parts[other] is not :variable)) {
+      has_only_variables = false
+    }
+
+    swaps[(operator, operator)] = terms
+  }
+
+  algebra = algebra_of(swaps, parts.size) catch Conflict(_) {
+    expect model.has_conflict(swaps, parts.size)
+    return :conflicting
+  }
+
+  if not has_only_variables {
+    expect action_of(edit rng, algebra, parts) fails :has_square_rule(_) | :in_square_rule(_, _)
+    return :refused
+  }
+
+  compare_products(edit rng, algebra, swaps, parts)
   :accepted
 }
 
@@ -156,4 +197,19 @@ test "the made-up roles are often accepted, and often refused" {
   for _ in 0..150 { verdicts.push(compare(edit rng, count)) }
   expect verdicts.count(verdict => verdict is :accepted) >= 50
   expect verdicts.count(verdict => verdict is :refused) >= 30
+}
+
+test "with square rules too, a product acts as its factors do, unless a rule has more than variables" (
+  seed: Int,
+  count: Count,
+) {
+  var rng = random.new(seed)
+  _ = compare_with_squares(edit rng, count)
+}
+
+test "the made-up square rules often allow an action, and at times forbid it" {
+  var rng = random.new(1), verdicts = List<Verdict>()
+  for round in 0..450 { verdicts.push(compare_with_squares(edit rng, 2 + round % 3)) }
+  expect verdicts.count(verdict => verdict is :accepted) >= 150
+  expect verdicts.count(verdict => verdict is :refused) >= 5
 }

@@ -28,8 +28,8 @@ test "a refusal quotes the name or the rule" {
     .starts_with(`the rule "[D, x] = 2" differs`)
 }
 
-fn role_verdict(roles: [(Str, Role)]) -> Text {
-  algebra = Algebra.new(["x", "D"], [])
+fn role_verdict(roles: [(Str, Role)], rules: [Str] = []) -> Text {
+  algebra = Algebra.new(["x", "D"], rules)
   _ = Action.new(algebra, roles) catch e { return "{e}" }
   "accepted"
 }
@@ -41,6 +41,14 @@ test "a refused role says what's wrong with it" {
   expect role_verdict([("x", :derivative("D")), ("D", :derivative("x"))]) == "D isn't a variable"
   expect role_verdict([("x", :variable), ("D", :derivative("x"))])
     == `these roles need the rule "[D, x] = 1", which the algebra doesn't have`
+}
+
+test "a role that a square rule forbids names the operator" {
+  roles: List<(Str, Role)> = [("x", :variable), ("D", :derivative("x"))]
+  expect role_verdict(roles, ["D^2 = 0"])
+    == "the operator D has a square rule, so it can only be a variable"
+  expect role_verdict(roles, ["x^2 = D"])
+    == "the operator D is in the rule for x^2, so it can only be a variable"
 }
 
 test "a refused product says why" {
