@@ -83,15 +83,14 @@ pub spec fn passes_all_but(rules: Rules, operator: Operator, variable: Operator)
   }
 }
 
-// Returns no formulas unless they cover every rule. Under other rules a term can vanish on the way,
+// Returns no formulas unless they cover every swap. Under other swaps a term can vanish on the way,
 // so the order of the work would decide whether an exponent gets too large.
 pub fn formulas_for(rules: Rules) -> Formulas {
   claim if is_consistent(rules) { all_fit(rules, result) }
 
   var formulas = Formulas()
   for pair, _ in rules.by_pair {
-    if pair.later == pair.earlier { return Formulas() }
-    if formulas.has(pair.later) { continue }
+    if pair.later == pair.earlier or formulas.has(pair.later) { continue }
     formulas[pair.later] = formula_for(rules, pair.later) else return Formulas()
   }
 
@@ -100,6 +99,10 @@ pub fn formulas_for(rules: Rules) -> Formulas {
 
 fn formula_for(rules: Rules, operator: Operator) -> Formula? {
   claim if is_consistent(rules) and result is some(formula) { fits(rules, operator, formula) }
+
+  // A formula raises its own operator's exponent, and only lowers others. So it never leaves a
+  // square to rewrite, unless it's that operator's.
+  if rules.has_square(operator) { return none }
 
   var leftovers = Leftovers()
   for earlier in 0..operator {

@@ -26,3 +26,8 @@ test "one rule of another kind leaves an algebra with no formulas" {
   other = each("z*y = 2*y*z", "z*y = 1", "z*y = 0", "[z, y] = x", "[z, y] = y^2", "[z, y] = z + 1")
   expect kinds(["x", "D", "y", "z"], ["[D, x] = 1", other]) == "- - - -"
 }
+
+test "a square rule leaves the formulas, unless its operator would need one" {
+  expect kinds(["x", "i", "D", "j"], ["[D, x] = 1", "i^2 = -1", "j^2 = 1"]) == "- - binomial -"
+  expect kinds(["x", "D", "S"], ["[D, x] = 1", "[S, x] = S", "S^2 = 0"]) == "- - -"
+}

@@ -66,6 +66,10 @@ pub fn Rules.get(self, later: Operator, earlier: Operator) -> read Rule? {
   @by_pair.get(Pair { later, earlier })
 }
 
+pub fn Rules.has_square(self, operator: Operator) -> Bool {
+  @by_pair.has(Pair { later: operator, earlier: operator })
+}
+
 // Writes a sum in the notation that `notation.read` reads, with the highest terms first.
 pub fn Rules.spell(self, sum: Sum<Monomial>) -> Text {
   terms = in_display_order(sum)

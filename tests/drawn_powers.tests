@@ -106,11 +106,17 @@ fn add_expected(edit answer: Answer, swaps: Swaps, left: Term, right: Term) {
 }
 
 // Compares the product of two sums with the model's. Returns false if it would be too long to try.
-fn compare(edit rng: Rng, parts: [Part], left: [Term], right: [Term]) -> Bool {
+fn compare(
+  edit rng: Rng,
+  parts: [Part],
+  left: [Term],
+  right: [Term],
+  squares: Swaps = Swaps(),
+) -> Bool {
   if not left.all(a => right.all(b => is_short(parts, a, b))) { return false }
 
   // Any number can stand for the 1 in [D, x] = 1.
-  var swaps = Swaps()
+  var swaps = copy squares
   for pair, terms in usual_swaps(parts) {
     number = random_number(edit rng)
     swaps[pair] = terms.map(term => if term.operators.is_empty() {
@@ -185,5 +191,32 @@ test "nor does a variable's exponent, if the shifts that it passes cancel" {
 
     (left, right) = if variable < forward { (shifts, power) } else { (power, shifts) }
     compared += Int(compare(edit rng, parts, [left], [right]))
+  }
+}
+
+fn is_acted_on(parts: [Part], operator: Int) -> Bool {
+  parts.any(part => part is :derivative(on) | :shift(on, _) and on == operator)
+}
+
+test "nor does an exponent, among commuting operators whose squares are numbers" {
+  count = each(3..=6)
+  var rng = random.new(count), compared = 0
+  while compared < 30 {
+    var parts = random_parts(edit rng, count), squares = Swaps()
+    var left = random_terms(edit rng, count), right = random_terms(edit rng, count)
+    for _ in 0..2 {
+      symbol = rng.below(count)
+      if is_acted_on(parts, symbol) { continue }
+
+      parts[symbol] = :variable
+      number = if rng.below(4) == 0 { Ratio(0) } else { random_number(edit rng) }
+      squares[(symbol, symbol)] = [Written { coefficient: number, operators: [] }]
+      for edit term in left { term[symbol] = Exponent { of_n: 0, more: rng.below(3) } }
+      for edit term in right { term[symbol] = Exponent { of_n: 0, more: 1 } }
+    }
+
+    if not squares.is_empty() {
+      compared += Int(compare(edit rng, parts, left, right, squares))
+    }
   }
 }

@@ -89,3 +89,14 @@ test "each power in a sum passes at once, however far apart they are" {
   expect d.mul(weyl().parse("x^3000")) == weyl().parse("D^3000*x^3000 + D^6000*x^3000")
   expect s.mul(shifts().parse("x^5000")) == shifts().parse("S*x^5000 + S^2*x^5000")
 }
+
+test "products are as quick with a commuting root of -1, wherever it's listed" {
+  rules: List<Str> = ["i^2 = -1", "[D, x] = 1", "[S, x] = S"]
+  algebra = Algebra.new(
+    each(["i", "x", "D", "S"], ["x", "i", "D", "S"], ["x", "D", "i", "S"], ["x", "D", "S", "i"]),
+    rules,
+  )
+  expect "{algebra.parse("(i*D)*(i*x^1000000000)")}" == "-x^1000000000*D - 1000000000*x^999999999"
+  expect algebra.parse("(i*D^3000)*(i*x^3000)") == algebra.parse("-D^3000*x^3000")
+  expect algebra.parse("(i*S)*(i*x^5000)") == algebra.parse("-S*x^5000")
+}
