@@ -42,6 +42,10 @@ fn main() {
   sl2 = Algebra.new(["f", "h", "e"], ["[e, f] = h", "[h, e] = 2*e", "[h, f] = -2*f"])
   time_expansions("sl2", sl2, ["(e + f + h)^40", "e^50*f^50", "(e + f)^15*(e + h)^15"])
   time_expansions("quantum plane", Algebra.new(["x", "y"], ["y*x = 2/3*x*y"]), ["(x + y)^100"])
+
+  complex = Algebra.new(["i", "x", "D"], ["i^2 = -1", "[D, x] = 1"])
+  time_expansions("complex", complex, ["(x + i*D)^200", "(i*D^3000)*(i*x^3000)"])
+
   time("gl(10): checking 4,950 rules", () => matrix_units(10).parse("[E0_1, E1_0]"))
 
   action = Action.new(calculus, [

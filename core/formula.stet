@@ -25,7 +25,7 @@ import ./rules { Pair, Rules }
 
 part proofs/formula
 
-// How an operator passes those that are listed before it.
+// How an operator passes those that are listed before it, or that it needn't wait its turn.
 pub type Formula =
   // No swap leaves the operator itself behind. That's so of a derivative after its variable, and of
   // a variable after its derivatives and shifts. An operator that isn't a key commutes with it.
@@ -34,9 +34,13 @@ pub type Formula =
   // It shifts one variable by a step, and commutes with the rest.
   | shift(Operator, Rational)
 
+  // Its square is 0, and it commutes with all the others. It goes on first, so that no work is done
+  // on the terms that it wipes out.
+  | vanishing
+
 pub type Leftovers = Map<Operator, Leftover>
 
-// An operator that commutes with all those before it needs no formula.
+// Any other operator that commutes with all those before it needs no formula.
 pub type Formulas = Map<Operator, Formula>
 
 // Whether each formula says what the rules do. A function that's given both only needs the rules
@@ -49,7 +53,13 @@ spec fn fits(rules: Rules, operator: Operator, formula: Formula) -> Bool {
   match formula {
     :binomial(leftovers) => is_binomial(rules, operator, leftovers)
     :shift(variable, step) => is_shift(rules, operator, variable, step.value())
+    :vanishing => is_passed_freely(rules, operator)
   }
+}
+
+// Whether an operator commutes with all that come after it.
+pub spec fn is_passed_freely(rules: Rules, operator: Operator) -> Bool {
+  every later: Operator { later <= operator or commute(rules, later, operator) }
 }
 
 pub spec fn is_binomial(rules: Rules, operator: Operator, leftovers: Leftovers) -> Bool {
@@ -89,12 +99,21 @@ pub fn formulas_for(rules: Rules) -> Formulas {
   claim if is_consistent(rules) { all_fit(rules, result) }
 
   var formulas = Formulas()
-  for pair, _ in rules.by_pair {
-    if pair.later == pair.earlier or formulas.has(pair.later) { continue }
-    formulas[pair.later] = formula_for(rules, pair.later) else return Formulas()
+  for pair, rule in rules.by_pair {
+    if pair.later == pair.earlier {
+      if rule.replacement.is_zero() and has_no_swap(rules, pair.later) {
+        formulas[pair.later] = :vanishing
+      }
+    } else if not formulas.has(pair.later) {
+      formulas[pair.later] = formula_for(rules, pair.later) else return Formulas()
+    }
   }
 
   formulas
+}
+
+fn has_no_swap(rules: Rules, operator: Operator) -> Bool {
+  rules.by_pair.all((pair, _) => (pair.later == operator) == (pair.earlier == operator))
 }
 
 fn formula_for(rules: Rules, operator: Operator) -> Formula? {

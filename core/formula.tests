@@ -3,6 +3,7 @@ fn kinds(names: [Str], texts: [Str]) -> Text {
   formulas = formulas_for(Rules.read(names, texts))
   all = List.filled_by(names.size, operator => match formulas.get(operator) {
     none => "-"
+    some(:vanishing) => "vanishing"
     some(:binomial(_)) => "binomial"
     some(:shift(variable, step)) => "shift({names[variable]}, {step})"
   })
@@ -30,4 +31,9 @@ test "one rule of another kind leaves an algebra with no formulas" {
 test "a square rule leaves the formulas, unless its operator would need one" {
   expect kinds(["x", "i", "D", "j"], ["[D, x] = 1", "i^2 = -1", "j^2 = 1"]) == "- - binomial -"
   expect kinds(["x", "D", "S"], ["[D, x] = 1", "[S, x] = S", "S^2 = 0"]) == "- - -"
+}
+
+test "an operator is vanishing if its square is 0 and it commutes with all the others" {
+  expect kinds(["e", "x", "D"], ["e^2 = 0", "[D, x] = 1"]) == "vanishing - binomial"
+  expect kinds(["S", "x"], ["S^2 = 0", "[S, x] = S"]) == "- binomial"
 }

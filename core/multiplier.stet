@@ -188,7 +188,7 @@ fn Multiplier.shortcut(self, lower: Partial, stage: Stage, source: Standard) -> 
 
   more = Power { operator: wanted.operator, exponent: wanted.exponent - had.exponent }
   is_less_work = match @formulas.get(wanted.operator) {
-    none => true
+    none | some(:vanishing) => true
     some(:shift(_, _)) => false
     some(:binomial(leftovers)) => {
       from_lower = work_of_binomial(leftovers, more.exponent, lower.product)
@@ -212,7 +212,7 @@ fn Multiplier.put_on(edit self, stage: [Power], sum: Standard) -> Standard {
 
   // A formula takes longer to set up than a power takes to slide.
   if stage.size == 1
-      and (not @formulas.has(first.operator)
+      and (@formulas.get(first.operator) is none | some(:vanishing)
         or sum.terms.all((monomial, _) => @can_slide(first.operator, monomial))) {
     return @power_times(first.operator, first.exponent, sum)
   }

@@ -24,16 +24,22 @@ pub spec fn are_stages_of(rules: Rules, stages: [Stage], monomial: Monomial) -> 
     and are_alike(rules, word_of(stages), monomial.word())
 }
 
-// Returns the stages in the order in which they go on, which is from the monomial's end.
+// Returns the stages in the order in which they go on, which is from the monomial's end, except
+// that vanishing operators go on before all the rest.
 pub fn stages_of(rules: Rules, formulas: Formulas, monomial: Monomial) -> List<Stage> {
   spec does_fit = all_fit(rules, formulas)
   claim if does_fit { are_stages_of(rules, result, monomial) }
 
-  var stages = List<Stage>()
+  var stages = List<Stage>(), vanishing = List<Stage>()
   for done, power in monomial.powers {
     invariant are_rising(stages)
       and (done == monomial.powers.size or are_before(stages, monomial.powers[done].operator))
     invariant if does_fit { have_product(rules, stages, monomial.powers[..done]) }
+
+    if formulas.get(power.operator) is some(:vanishing) {
+      vanishing.push([power])
+      continue
+    }
 
     // A shift commutes with all that's between it and an earlier shift of its variable.
     if shifted_by(formulas, power.operator) is some(variable)
@@ -50,6 +56,7 @@ pub fn stages_of(rules: Rules, formulas: Formulas, monomial: Monomial) -> List<S
     }
   }
 
+  stages.append(vanishing)
   proof word_of_reversed(stages)
   stages.reverse()
   stages

@@ -18,3 +18,8 @@ test "each variable's shifts share a stage, whatever is between them" {
 test "a shift that's listed before its variable never has to pass it from the left" {
   expect staged(["S", "x", "T"], ["[S, x] = S", "[T, x] = -T"]) == ["T", "x", "S"]
 }
+
+test "vanishing operators go on first" {
+  rules: List<Str> = ["e^2 = 0", "f^2 = 0", "i^2 = -1", "[D, x] = 1"]
+  expect staged(["e", "i", "x", "f", "D"], rules) == ["f", "e", "D", "x", "i"]
+}

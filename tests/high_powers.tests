@@ -100,3 +100,11 @@ test "products are as quick with a commuting root of -1, wherever it's listed" {
   expect algebra.parse("(i*D^3000)*(i*x^3000)") == algebra.parse("-D^3000*x^3000")
   expect algebra.parse("(i*S)*(i*x^5000)") == algebra.parse("-S*x^5000")
 }
+
+test "no work is done on a pair of terms that a commuting square of 0 wipes out" {
+  algebra = Algebra.new(each(["e", "x", "D", "S"], ["x", "e", "D", "S"], ["x", "D", "S", "e"]), [
+    "e^2 = 0", "[D, x] = 1", "[S, x] = S",
+  ])
+  expect "{algebra.parse("(e*D^1000000000)*(e*x^1000000000)")}" == "0"
+  expect algebra.parse("(e*S)*(e*x^1000000000 + x)") == algebra.parse("e*x*S + e*S")
+}
