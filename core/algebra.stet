@@ -9,11 +9,11 @@ import ./fraction { Fraction, whole }
 import ./monomial { ExponentTooLarge, Monomial, in_display_order, pieces_of }
 import ./multiplier { Multiplier, Standard, degree_of, is_too_long }
 import ./notation
-import ./pieces { Letters, Piece, collected, is_in_order, same_worths, scaled, total }
+import ./pieces { Letters, Piece, collected, same_worths, scaled, total }
 import ./product { Operator }
 import ./rank { rank }
 import ./rational { Rational }
-import ./reordering { reordered, replacement, share, total_is_share }
+import ./reordering { is_standard, reordered, replacement, share, total_is_share }
 import ./rule { Rule }
 import ./rules { Pair, RuleError, Rules }
 import ./sum
@@ -23,7 +23,7 @@ part laws, proofs/laws
 // Operators in a preferred order, with rules that have passed their checks. It's cheap to copy. Two
 // are equal if they have the same names in the same order, and rules that say the same.
 pub type Algebra { rules: Frozen<Rules>, formulas: Frozen<Formulas> }
-  // Every product has one standard form, whichever swap is made first.
+  // Every product has one standard form, whichever swap or square is rewritten first.
   claim is_consistent(@rules)
   claim all_fit(@rules, @formulas)
 

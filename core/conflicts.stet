@@ -5,17 +5,18 @@
 // makes terms simpler, and each such product comes out the same whichever pair is rewritten first,
 // then every expression has one standard form.
 
-import ./diamond { all_resolve, diamond_lemma, is_consistent, resolves }
+import ./diamond { all_resolve, diamond_lemma, is_consistent, overlap, resolves }
 import ./equivalence { View, multiplied_out, seen, single, stands_for }
 import ./formula { Formulas }
 import ./fraction { whole }
 import ./monomial { Power, pieces_of, written_one }
 import ./multiplier { Multiplier, Standard }
-import ./pieces { Letters, Piece, collected, is_in_order, total }
+import ./pieces { Letters, Piece, collected, total }
 import ./product { Operator }
 import ./rank { rank }
 import ./reordering {
-  last_cut, last_swap, reordered, replacement, share, share_within, total_is_share,
+  can_rewrite, is_standard, last_cut, last_swap, reordered, replacement, share, share_within,
+  total_is_share,
 }
 import ./rules { Pair, Rules }
 import ./sliding { factor_of, leaves_only_factor, swap_leaves_factor }

@@ -1,20 +1,20 @@
 // Bergman's diamond lemma: if no three operators conflict, then the order of swaps never matters.
 
 import ./pieces {
-  Letters, collected, collected_in_substituted, is_in_order, same_when_collected, substituted,
-  total, total_of_substituted, totals_commute,
+  Letters, collected, collected_in_substituted, same_when_collected, substituted, total,
+  total_of_substituted, totals_commute,
 }
 import ./product { Operator }
 import ./rank { context_keeps_order, rank }
 import ./reordering {
-  already_in_order, last_cut, last_swap, reordered, reordering_simplifies, replacement, share,
-  share_within, swap_lowers_rank, total_by_last_swap, total_is_share,
+  can_rewrite, is_standard, last_cut, last_swap, reordered, reordering_simplifies, replacement,
+  share, share_within, swap_lowers_rank, total_by_last_swap, total_is_share,
 }
 import ./rules { Rules }
 
 part proofs/diamond
 
-// A pair somewhere in a product.
+// A pair somewhere in a product. It may be a square.
 pub spec data Swap {
   before: List<Operator>,
   later: Operator,
@@ -23,6 +23,8 @@ pub spec data Swap {
 }
 
 pub spec fn Swap.word(self) -> [Operator] { @before + [@later, @earlier] + @after }
+
+pub spec fn Swap.can_be_made(self, rules: Rules) -> Bool { can_rewrite(rules, @later, @earlier) }
 
 // Whether making this swap first leaves the product's standard form as it is.
 pub spec fn Swap.is_harmless(self, rules: Rules) -> Bool {
@@ -33,10 +35,10 @@ pub spec fn Swap.is_harmless(self, rules: Rules) -> Bool {
   }
 }
 
-// Whether every product has one standard form, whichever swap is made first.
+// Whether every product has one standard form, whichever swap or square is rewritten first.
 pub spec fn is_consistent(rules: Rules) -> Bool {
   opaque
-  every swap: Swap { swap.earlier >= swap.later or swap.is_harmless(rules) }
+  every swap: Swap { not swap.can_be_made(rules) or swap.is_harmless(rules) }
 }
 
 // Whether c*b*a comes out the same if c*b is reordered first, as it does if b*a is.
@@ -48,10 +50,15 @@ pub spec fn resolves(rules: Rules, c: Operator, b: Operator, a: Operator) -> Boo
   }
 }
 
+// Whether both pairs in c*b*a can be rewritten.
+pub spec fn overlap(rules: Rules, c: Operator, b: Operator, a: Operator) -> Bool {
+  can_rewrite(rules, c, b) and can_rewrite(rules, b, a)
+}
+
 pub spec fn all_resolve(rules: Rules) -> Bool {
   every c: Operator {
     every b: Operator {
-      every a: Operator { not (a < b < c) or resolves(rules, c, b, a) }
+      every a: Operator { not overlap(rules, c, b, a) or resolves(rules, c, b, a) }
     }
   }
 }
@@ -60,7 +67,7 @@ pub proof fn diamond_lemma(rules: Rules) {
   claim is_consistent(rules) == all_resolve(rules)
 
   if all_resolve(rules) {
-    prove every swap: Swap { swap.earlier >= swap.later or swap.is_harmless(rules) } by {
+    prove every swap: Swap { not swap.can_be_made(rules) or swap.is_harmless(rules) } by {
       consistent_up_to(rules, rank(swap.word()) + 1)
     }
   }

@@ -1,10 +1,11 @@
-// What the rules make of a product, for claims. It swaps one pair at a time, as the spec says, and
-// shares nothing with the multiplier.
+// What the rules make of a product, for claims. It rewrites one pair at a time, as the spec says,
+// and shares nothing with the multiplier. Applying a square's rule counts as a swap here, and in
+// the lemmas that build on this: the square is a pair whose two operators are the same.
 
 import ./fraction { Fraction, whole }
 import ./pieces {
-  Piece, collected, collected_in_substituted, holds_when_substituted, is_in_order, same_worths,
-  scaled, substituted, total, total_of_substituted,
+  Piece, collected, collected_in_substituted, holds_when_substituted, same_worths, scaled,
+  substituted, total, total_of_substituted,
 }
 import ./product { Operator }
 import ./rank { rank, swapping_lowers_rank }
@@ -13,11 +14,23 @@ import ./rules { Pair, Rules }
 
 part proofs/reordering
 
+// Whether later*earlier is out of order, or is a square that has a rule.
+pub spec fn can_rewrite(rules: Rules, later: Operator, earlier: Operator) -> Bool {
+  earlier < later or (earlier == later and rules.by_pair.has(Pair { later, earlier }))
+}
+
+// Whether a product is in order, and has no operator twice whose square has a rule.
+pub spec fn is_standard(rules: Rules, word: [Operator]) -> Bool {
+  every j in 0..word.size {
+    every i in 0..j { not can_rewrite(rules, word[i], word[j]) }
+  }
+}
+
 // What later*earlier is replaced with. A pair that has no rule commutes.
 pub spec fn replacement(rules: Rules, later: Operator, earlier: Operator) -> [Piece] {
   opaque
 
-  claim if earlier < later {
+  claim if can_rewrite(rules, later, earlier) {
     every piece in result { is_simpler(piece.word, later, earlier) }
   }
 
@@ -26,29 +39,31 @@ pub spec fn replacement(rules: Rules, later: Operator, earlier: Operator) -> [Pi
   rule.pieces()
 }
 
-// Where the last pair that's out of order begins.
-spec fn last_disorder(word: [Operator]) -> Int? {
+// Where the last pair that can be rewritten begins.
+spec fn last_disorder(rules: Rules, word: [Operator]) -> Int? {
   opaque
 
   decreases word.size
   claim if result is some(at) {
-    0 <= at < word.size - 1 and word[at] > word[at + 1] and is_in_order(word[at + 1..])
+    0 <= at < word.size - 1
+      and can_rewrite(rules, word[at], word[at + 1])
+      and is_standard(rules, word[at + 1..])
   } else {
-    is_in_order(word)
+    is_standard(rules, word)
   }
 
   if word.size < 2 { return none }
-  if last_disorder(word[1..]) is some(at) { return at + 1 }
-  if word[0] > word[1] { 0 } else { none }
+  if last_disorder(rules, word[1..]) is some(at) { return at + 1 }
+  if can_rewrite(rules, word[0], word[1]) { 0 } else { none }
 }
 
-// Swaps the last pair that's out of order, until there's none.
+// Rewrites the last pair that it can, until there's none.
 pub spec fn reordered(rules: Rules, word: [Operator]) -> [Piece] {
   opaque
 
   decreases (rank(word), 1, 0)
 
-  at = last_disorder(word) else return [Piece { coefficient: whole(1), word }]
+  at = last_disorder(rules, word) else return [Piece { coefficient: whole(1), word }]
   reordered_after_swap(rules, word, at, replacement(rules, word[at], word[at + 1]))
 }
 

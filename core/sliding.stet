@@ -1,9 +1,9 @@
 // Why a power can pass a run of operators in one go, if each swap leaves only a factor.
 
 import ./fraction { Fraction, times_associates, whole }
-import ./pieces { is_in_order, repeated }
+import ./pieces { repeated }
 import ./product { Operator }
-import ./reordering { last_swap, replacement, share, share_within }
+import ./reordering { can_rewrite, is_standard, last_swap, replacement, share, share_within }
 import ./rules { Rules }
 
 part proofs/sliding

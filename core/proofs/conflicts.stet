@@ -86,14 +86,17 @@ spec fn have_resolved(rules: Rules, tried: Set<List<Operator>>) -> Bool {
   }
 }
 
-// Whether a pair resolves with a third operator, wherever that falls in the order.
+// Whether a pair resolves with a third operator, wherever that falls in the order. An operator
+// that comes twice is left to its square.
 spec fn resolves_with(rules: Rules, pair: Pair, third: Operator) -> Bool {
-  if third > pair.later {
+  if pair.earlier < pair.later and (third == pair.later or third == pair.earlier) {
+    true
+  } else if third > pair.later {
     resolves(rules, third, pair.later, pair.earlier)
-  } else if pair.earlier < third < pair.later {
+  } else if third > pair.earlier {
     resolves(rules, pair.later, third, pair.earlier)
   } else {
-    third >= pair.earlier or resolves(rules, pair.later, pair.earlier, third)
+    resolves(rules, pair.later, pair.earlier, third)
   }
 }
 
@@ -104,11 +107,12 @@ spec fn is_cleared(rules: Rules, pair: Pair, count: Int) -> Bool {
 }
 
 proof fn sorted_triple(rules: Rules, pair: Pair, third: Operator, triple: [Operator]) {
-  require pair.earlier < pair.later, third != pair.earlier, third != pair.later
+  require rules.by_pair.has(pair)
+  require pair.earlier == pair.later or (third != pair.earlier and third != pair.later)
   require is_permutation(triple, [pair.earlier, pair.later, third]),
     triple.size == 3,
     triple[0] <= triple[1] <= triple[2]
-  claim triple[0] < triple[1] < triple[2]
+  claim overlap(rules, triple[2], triple[1], triple[0])
   claim resolves(rules, triple[2], triple[1], triple[0]) == resolves_with(rules, pair, third)
 }
 
@@ -118,11 +122,15 @@ proof fn the_rest_resolve(rules: Rules) {
 
   prove every c: Operator {
     every b: Operator {
-      every a: Operator { not (a < b < c) or resolves(rules, c, b, a) }
+      every a: Operator { not overlap(rules, c, b, a) or resolves(rules, c, b, a) }
     }
   } by {
     if c >= rules.names.size {
       stranger_resolves(rules, c, b, a)
+    } else if c == b {
+      square_was_tried(rules, b, a)
+    } else if b == a {
+      square_was_tried(rules, b, c)
     } else {
       tried_unless_factor(rules, Pair { later: c, earlier: b }, a)
       factors_resolve(rules, c, b, a)
@@ -136,6 +144,15 @@ proof fn tried_unless_factor(rules: Rules, pair: Pair, third: Operator) {
   claim leaves_only_factor(rules, pair.later, pair.earlier) or resolves_with(rules, pair, third)
 }
 
+// No square leaves only a factor, since it isn't simpler than itself.
+proof fn square_was_tried(rules: Rules, squared: Operator, third: Operator) {
+  require every each, _ in rules.by_pair { is_cleared(rules, each, rules.names.size) }
+  require can_rewrite(rules, squared, squared), third < rules.names.size
+  claim resolves_with(rules, Pair { later: squared, earlier: squared }, third)
+
+  tried_unless_factor(rules, Pair { later: squared, earlier: squared }, third)
+}
+
 proof fn no_rule_commutes(rules: Rules, later: Operator, earlier: Operator) {
   require not rules.by_pair.has(Pair { later, earlier })
   claim leaves_only_factor(rules, later, earlier), factor_of(rules, later, earlier) == whole(1)
@@ -143,7 +160,7 @@ proof fn no_rule_commutes(rules: Rules, later: Operator, earlier: Operator) {
 
 // If c*b and c*a leave only factors, then reordering c*b first comes to sliding c to the end.
 proof fn left_pair_slides(rules: Rules, c: Operator, b: Operator, a: Operator, target: [Operator]) {
-  require a < b < c, leaves_only_factor(rules, c, b), leaves_only_factor(rules, c, a)
+  require a <= b < c, leaves_only_factor(rules, c, b), leaves_only_factor(rules, c, a)
   claim share_within(rules, [], reordered(rules, [c, b]), [a], target)
     == factor_of(rules, c, b).times(factor_of(rules, c, a).times(share(rules, [b, a, c], target)))
 
@@ -197,7 +214,7 @@ proof fn factors_resolve(rules: Rules, c: Operator, b: Operator, a: Operator) {
 // The claims cover every Operator, but one that's past the end of the user's list has no rules.
 
 proof fn stranger_resolves(rules: Rules, c: Operator, b: Operator, a: Operator) {
-  require a < b < c, c >= rules.names.size
+  require overlap(rules, c, b, a), c >= rules.names.size
   claim resolves(rules, c, b, a)
 
   no_rule_commutes(rules, c, b)
@@ -216,10 +233,10 @@ proof fn stranger_commutes(rules: Rules, stranger: Operator, word: [Operator], t
   decreases rank(word)
   claim share(rules, [stranger] + word, target) == share(rules, word + [stranger], target)
 
-  if is_in_order(word) {
+  if is_standard(rules, word) {
     stranger_slides(rules, [], stranger, word, target)
   } else {
-    spec cut = last_cut(word)
+    spec cut = last_cut(rules, word)
     spec swaps = replacement(rules, cut.later, cut.earlier)
     spec (before, after) = ([stranger] + cut.before, cut.after + [stranger])
     last_swap(rules, before, cut.later, cut.earlier, cut.after, target)
@@ -251,7 +268,7 @@ proof fn no_stranger_in_replacement(
   later: Operator,
   earlier: Operator,
 ) {
-  require stranger >= rules.names.size, earlier < later < stranger
+  require stranger >= rules.names.size, earlier <= later < stranger
   claim every piece in replacement(rules, later, earlier) {
     every operator in piece.word { operator < stranger }
   }
@@ -265,7 +282,7 @@ proof fn stranger_slides(
   target: [Operator],
 ) {
   require stranger >= rules.names.size,
-    is_in_order(word),
+    is_standard(rules, word),
     every operator in word { operator < stranger }
   decreases word.size
   claim share(rules, before + [stranger] + word, target)

@@ -4,13 +4,13 @@ part of diamond
 
 spec fn is_consistent_below(rules: Rules, limit: Int) -> Bool {
   every swap: Swap {
-    swap.earlier >= swap.later or rank(swap.word()) >= limit or swap.is_harmless(rules)
+    not swap.can_be_made(rules) or rank(swap.word()) >= limit or swap.is_harmless(rules)
   }
 }
 
 proof fn swap_first(rules: Rules, limit: Int, swap: Swap, target: [Operator]) {
-  require is_consistent_below(rules, limit), swap.earlier < swap.later
-  require rank(swap.word()) < limit or is_in_order([swap.earlier] + swap.after)
+  require is_consistent_below(rules, limit), swap.can_be_made(rules)
+  require rank(swap.word()) < limit or is_standard(rules, [swap.earlier] + swap.after)
   claim share(rules, swap.word(), target) == share_within(
     rules,
     swap.before,
@@ -25,7 +25,7 @@ proof fn swap_first(rules: Rules, limit: Int, swap: Swap, target: [Operator]) {
 }
 
 // The middle of a product can be reordered first, if the product ranks below the limit. It may be
-// at the limit if the middle has its last pair that's out of order.
+// at the limit if the middle has its last pair that can be rewritten.
 proof fn middle_first(
   rules: Rules,
   limit: Int,
@@ -38,14 +38,16 @@ proof fn middle_first(
 
   require is_consistent_below(rules, limit)
   require whole_rank < limit
-    or (whole_rank == limit and middle.size > 0 and is_in_order([middle[middle.size - 1]] + after))
+    or (whole_rank == limit
+      and middle.size > 0
+      and is_standard(rules, [middle[middle.size - 1]] + after))
   decreases rank(middle)
 
   claim share(rules, before + middle + after, target)
     == share_within(rules, before, reordered(rules, middle), after, target)
 
-  if not is_in_order(middle) {
-    spec cut = last_cut(middle)
+  if not is_standard(rules, middle) {
+    spec cut = last_cut(rules, middle)
     spec swaps = replacement(rules, cut.later, cut.earlier)
     spec swap = Swap {
       before: before + cut.before,
@@ -109,10 +111,10 @@ proof fn swaps_apart(
   spec (firsts, lasts) =
     (replacement(rules, first.later, first.earlier), replacement(rules, last.later, last.earlier))
 
-  require is_consistent_below(rules, limit), first.earlier < first.later, last.earlier < last.later
+  require is_consistent_below(rules, limit), first.can_be_made(rules), last.can_be_made(rules)
   require first.after == between + [last.later, last.earlier] + last.after
   require last.before == first.before + [first.later, first.earlier] + between
-  require is_in_order([last.earlier] + last.after)
+  require is_standard(rules, [last.earlier] + last.after)
 
   claim share(rules, first.word(), target)
     == share_within(rules, first.before, firsts, first.after, target)
@@ -168,7 +170,7 @@ proof fn swaps_apart(
 proof fn pair_fully_first(rules: Rules, swap: Swap, target: [Operator]) {
   spec (c, b, before, after) = (swap.later, swap.earlier, swap.before, swap.after)
 
-  require is_consistent_below(rules, rank(swap.word())), b < c
+  require is_consistent_below(rules, rank(swap.word())), swap.can_be_made(rules)
 
   claim share_within(rules, before, replacement(rules, c, b), after, target)
     == share_within(rules, before, reordered(rules, [c, b]), after, target)
@@ -218,9 +220,9 @@ proof fn swaps_overlap(
   spec limit = rank(swap.word())
 
   require is_consistent_below(rules, limit),
-    a < b < c,
+    overlap(rules, c, b, a),
     resolves(rules, c, b, a),
-    is_in_order([a] + after)
+    is_standard(rules, [a] + after)
 
   claim share(rules, swap.word(), target)
     == share_within(rules, before, replacement(rules, c, b), [a] + after, target)
@@ -276,11 +278,9 @@ proof fn swaps_overlap(
   same_when_collected(left_first, right_first, word => share(rules, before + word + after, target))
 }
 
-// Compares a swap with that of the product's last pair that's out of order.
+// Compares a swap with that of the product's last pair that can be rewritten.
 proof fn swap_at_limit(rules: Rules, swap: Swap, target: [Operator]) {
-  require all_resolve(rules),
-    is_consistent_below(rules, rank(swap.word())),
-    swap.earlier < swap.later
+  require all_resolve(rules), is_consistent_below(rules, rank(swap.word())), swap.can_be_made(rules)
   claim share(rules, swap.word(), target) == share_within(
     rules,
     swap.before,
@@ -290,11 +290,11 @@ proof fn swap_at_limit(rules: Rules, swap: Swap, target: [Operator]) {
   )
 
   spec ending = [swap.earlier] + swap.after
-  if is_in_order(ending) {
+  if is_standard(rules, ending) {
     // It's the last pair itself.
     last_swap(rules, swap.before, swap.later, swap.earlier, swap.after, target)
   } else {
-    spec cut = last_cut(ending)
+    spec cut = last_cut(rules, ending)
     if cut.before.size == 0 {
       swaps_overlap(rules, swap.before, swap.later, swap.earlier, cut.earlier, cut.after, target)
     } else {
@@ -319,7 +319,7 @@ proof fn consistent_up_to(rules: Rules, limit: Int) {
   if limit > 0 {
     consistent_up_to(rules, limit - 1)
     prove every swap: Swap {
-      swap.earlier >= swap.later or rank(swap.word()) != limit - 1 or swap.is_harmless(rules)
+      not swap.can_be_made(rules) or rank(swap.word()) != limit - 1 or swap.is_harmless(rules)
     } by {
       harmless_at_limit(rules, swap)
     }
@@ -327,9 +327,7 @@ proof fn consistent_up_to(rules: Rules, limit: Int) {
 }
 
 proof fn harmless_at_limit(rules: Rules, swap: Swap) {
-  require all_resolve(rules),
-    is_consistent_below(rules, rank(swap.word())),
-    swap.earlier < swap.later
+  require all_resolve(rules), is_consistent_below(rules, rank(swap.word())), swap.can_be_made(rules)
   claim swap.is_harmless(rules)
 
   prove every target: Letters {

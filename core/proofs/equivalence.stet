@@ -186,7 +186,7 @@ pub proof fn seen_in_standard(rules: Rules, sum: Sum<Monomial>, target: [Operato
       == if written[at].word == target { whole(1) } else { whole(0) }
   } by {
     monomial.word_is_in_order(sum.terms.entry_list()[at].key)
-    reordering.already_in_order(rules, written[at].word, target)
+    reordering.already_standard(rules, written[at].word, target)
   }
 
   pieces.collected_is_total(written, target, word => share(rules, [] + word + [], target))

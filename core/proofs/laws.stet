@@ -255,8 +255,8 @@ proof fn share_in_equal_rules(own: Rules, other: Rules, word: [Operator], target
   decreases rank(word)
   claim share(own, word, target) == share(other, word, target)
 
-  if not is_in_order(word) {
-    spec cut = reordering.last_cut(word)
+  if not is_standard(own, word) {
+    spec cut = reordering.last_cut(own, word)
     spec (before, after) = (cut.before, cut.after)
     spec (owns, others) =
       (replacement(own, cut.later, cut.earlier), replacement(other, cut.later, cut.earlier))

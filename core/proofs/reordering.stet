@@ -24,13 +24,13 @@ pub proof fn swap_lowers_rank(
   earlier: Operator,
   after: [Operator],
 ) {
-  require earlier < later
+  require can_rewrite(rules, later, earlier)
   claim every piece in replacement(rules, later, earlier) {
     rank(before + piece.word + after) < rank(before + [later, earlier] + after)
   }
 }
 
-// A product that's out of order, cut around its last such pair.
+// A product that isn't standard, cut around the last pair that can be rewritten.
 pub spec data Cut {
   before: List<Operator>,
   later: Operator,
@@ -38,19 +38,20 @@ pub spec data Cut {
   after: List<Operator>,
 }
 
-pub spec fn last_cut(word: [Operator]) -> Cut {
+pub spec fn last_cut(rules: Rules, word: [Operator]) -> Cut {
   opaque
 
-  require not is_in_order(word)
+  require not is_standard(rules, word)
   claim word == result.before + [result.later, result.earlier] + result.after
-  claim result.earlier < result.later and is_in_order([result.earlier] + result.after)
+  claim can_rewrite(rules, result.later, result.earlier)
+    and is_standard(rules, [result.earlier] + result.after)
 
-  at = last_disorder(word) else 0
+  at = last_disorder(rules, word) else 0
   Cut { before: word[..at], later: word[at], earlier: word[at + 1], after: word[at + 2..] }
 }
 
-pub proof fn already_in_order(rules: Rules, word: [Operator], target: [Operator]) {
-  require is_in_order(word)
+pub proof fn already_standard(rules: Rules, word: [Operator], target: [Operator]) {
+  require is_standard(rules, word)
   claim reordered(rules, word) == [Piece { coefficient: whole(1), word }]
   claim share(rules, word, target) == if word == target { whole(1) } else { whole(0) }
 }
@@ -62,7 +63,7 @@ proof fn reordered_by_last_swap(
   earlier: Operator,
   after: [Operator],
 ) {
-  require earlier < later, is_in_order([earlier] + after)
+  require can_rewrite(rules, later, earlier), is_standard(rules, [earlier] + after)
   claim reordered(rules, before + [later, earlier] + after) == substituted(
     replacement(rules, later, earlier),
     word => reordered(rules, before + word + after),
@@ -97,7 +98,7 @@ pub proof fn total_by_last_swap(
   after: [Operator],
   f: fn([Operator]) -> Fraction,
 ) {
-  require earlier < later, is_in_order([earlier] + after)
+  require can_rewrite(rules, later, earlier), is_standard(rules, [earlier] + after)
   claim total(reordered(rules, before + [later, earlier] + after), f) == total(
     replacement(rules, later, earlier),
     word => total(reordered(rules, before + word + after), f),
@@ -119,7 +120,7 @@ pub proof fn last_swap(
   after: [Operator],
   target: [Operator],
 ) {
-  require earlier < later, is_in_order([earlier] + after)
+  require can_rewrite(rules, later, earlier), is_standard(rules, [earlier] + after)
   claim share(rules, before + [later, earlier] + after, target)
     == share_within(rules, before, replacement(rules, later, earlier), after, target)
 
@@ -136,20 +137,20 @@ pub proof fn last_swap(
   )
 }
 
-// Reordering leaves only products that are in order, and simpler than one that wasn't.
+// Reordering leaves only products that are standard, and simpler than one that wasn't.
 pub proof fn reordering_simplifies(rules: Rules, word: [Operator]) {
   decreases rank(word)
   claim every piece in reordered(rules, word) {
-    is_in_order(piece.word) and (rank(piece.word) < rank(word) or piece.word == word)
+    is_standard(rules, piece.word) and (rank(piece.word) < rank(word) or piece.word == word)
   }
 
-  if not is_in_order(word) {
-    spec cut = last_cut(word)
+  if not is_standard(rules, word) {
+    spec cut = last_cut(rules, word)
     reordered_by_last_swap(rules, cut.before, cut.later, cut.earlier, cut.after)
     swap_lowers_rank(rules, cut.before, cut.later, cut.earlier, cut.after)
     prove every swapped in replacement(rules, cut.later, cut.earlier) {
       every piece in reordered(rules, cut.before + swapped.word + cut.after) {
-        is_in_order(piece.word) and rank(piece.word) < rank(word)
+        is_standard(rules, piece.word) and rank(piece.word) < rank(word)
       }
     } by {
       reordering_simplifies(rules, cut.before + swapped.word + cut.after)
@@ -158,7 +159,7 @@ pub proof fn reordering_simplifies(rules: Rules, word: [Operator]) {
     holds_when_substituted(
       replacement(rules, cut.later, cut.earlier),
       swapped => reordered(rules, cut.before + swapped + cut.after),
-      left => is_in_order(left) and rank(left) < rank(word),
+      left => is_standard(rules, left) and rank(left) < rank(word),
     )
   }
 }
@@ -182,8 +183,8 @@ pub proof fn ending_first(
     target,
     word => share(rules, before + word, target),
   )
-  if not is_in_order(ending) {
-    spec cut = last_cut(ending)
+  if not is_standard(rules, ending) {
+    spec cut = last_cut(rules, ending)
     spec swaps = replacement(rules, cut.later, cut.earlier)
     prove before + ending == before + cut.before + [cut.later, cut.earlier] + cut.after
     last_swap(rules, before + cut.before, cut.later, cut.earlier, cut.after, target)

@@ -10,7 +10,9 @@ pub proof fn swap_leaves_factor(
   after: [Operator],
   target: [Operator],
 ) {
-  require earlier < later, leaves_only_factor(rules, later, earlier), is_in_order([earlier] + after)
+  require earlier < later,
+    leaves_only_factor(rules, later, earlier),
+    is_standard(rules, [earlier] + after)
   claim share(rules, before + [later, earlier] + after, target)
     == factor_of(rules, later, earlier)
       .times(share(rules, before + [earlier, later] + after, target))
@@ -27,7 +29,7 @@ pub proof fn slide_once(
   rest: [Operator],
   target: [Operator],
 ) {
-  require is_in_order(passed + rest)
+  require is_standard(rules, passed + rest)
   require every other in passed {
     other < operator and leaves_only_factor(rules, operator, other)
   }
@@ -58,7 +60,8 @@ pub proof fn slide(
   rest: [Operator],
   target: [Operator],
 ) {
-  require is_in_order(passed + rest), every other in rest { other >= operator }
+  require is_standard(rules, passed + rest), every other in rest { other >= operator }
+  require exponent <= 1 or not can_rewrite(rules, operator, operator)
   require every other in passed {
     other < operator and leaves_only_factor(rules, operator, other)
   }
@@ -74,7 +77,10 @@ pub proof fn slide(
     spec fewer = repeated(operator, exponent - 1)
     spec factor = factor_past(rules, operator, passed)
     slide_once(rules, before + fewer, operator, passed, rest, target)
-    slide(rules, before, operator, exponent - 1, passed, [operator] + rest, target)
+    if exponent > 1 {
+      slide(rules, before, operator, exponent - 1, passed, [operator] + rest, target)
+    }
+
     times_associates(
       factor,
       factor.power(exponent - 1),
