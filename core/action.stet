@@ -152,7 +152,7 @@ pub fn Action.apply(self, operator: Expression, polynomial: Expression) -> Expre
   @algebra.expression(total)
 }
 
-fn Action.apply_power(self, power: Power, polynomial: Standard) -> Standard {
+fn Action.apply_power(self, power: Power, take polynomial: Standard) -> Standard {
   // This is a variable, with an exponent of 1. Raising it in each term could leave its square.
   if @algebra.square_rule(power.operator) is not none {
     variable = @algebra.expression(Standard.of(power.operator))

@@ -188,8 +188,8 @@ fn Multiplier.shortcut(self, lower: Partial, stage: Stage, source: Standard) -> 
 
   more = Power { operator: wanted.operator, exponent: wanted.exponent - had.exponent }
   is_less_work = match @formulas.get(wanted.operator) {
-    none | some(:vanishing) => true
-    some(:shift(_, _)) => false
+    none => true
+    some(:shift(_, _) | :vanishing) => false
     some(:binomial(leftovers)) => {
       from_lower = work_of_binomial(leftovers, more.exponent, lower.product)
       from_lower < work_of_binomial(leftovers, wanted.exponent, source)
