@@ -9,6 +9,7 @@ import ./pieces {
 import ./product { Operator }
 import ./rank { highest_of_its_length, lower_is_no_longer, rank }
 import ./rational
+import ./reduced { are_reduced }
 import ./reordering { reordered, share, share_within, total_is_share }
 import ./rules { Rules }
 import ./sum { Sum }
@@ -28,7 +29,7 @@ pub spec fn is_equivalent(rules: Rules, a: [Piece], b: [Piece]) -> Bool {
   every view: View { seen(rules, view, a) == seen(rules, view, b) }
 }
 
-// Whether a sum of monomials is the standard form of a written sum.
+// Whether a sum of monomials is the standard form of a written sum, provided that it's reduced.
 pub spec fn stands_for(rules: Rules, sum: Sum<Monomial>, pieces: [Piece]) -> Bool {
   is_equivalent(rules, pieces_of(sum), pieces)
 }

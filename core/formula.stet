@@ -19,7 +19,8 @@ import ./passing { Gap, are_alike, commute, leaves, shifts_by }
 import ./pieces { Piece, repeated, total }
 import ./product { Operator }
 import ./rational { Rational }
-import ./reordering { replacement, share }
+import ./reduced { are_reduced, is_reduced, stays_reduced }
+import ./reordering { can_rewrite, replacement, share }
 import ./rule { Leftover }
 import ./rules { Pair, Rules }
 
@@ -51,10 +52,16 @@ pub spec fn all_fit(rules: Rules, formulas: Formulas) -> Bool {
 
 spec fn fits(rules: Rules, operator: Operator, formula: Formula) -> Bool {
   match formula {
-    :binomial(leftovers) => is_binomial(rules, operator, leftovers)
-    :shift(variable, step) => is_shift(rules, operator, variable, step.value())
+    :binomial(leftovers) => is_binomial(rules, operator, leftovers) and is_free(rules, operator)
+    :shift(variable, step) =>
+      is_shift(rules, operator, variable, step.value()) and is_free(rules, operator)
     :vanishing => is_passed_freely(rules, operator)
   }
+}
+
+// Whether an operator has no square rule, so that its exponent can be raised.
+pub spec fn is_free(rules: Rules, operator: Operator) -> Bool {
+  not can_rewrite(rules, operator, operator)
 }
 
 // Whether an operator commutes with all that come after it.
@@ -100,6 +107,8 @@ pub fn formulas_for(rules: Rules) -> Formulas {
 
   var formulas = Formulas()
   for pair, rule in rules.by_pair {
+    invariant if is_consistent(rules) { all_fit(rules, formulas) }
+
     if pair.later == pair.earlier {
       if rule.replacement.is_zero() and has_no_swap(rules, pair.later) {
         formulas[pair.later] = :vanishing
@@ -113,6 +122,14 @@ pub fn formulas_for(rules: Rules) -> Formulas {
 }
 
 fn has_no_swap(rules: Rules, operator: Operator) -> Bool {
+  claim if is_consistent(rules) and result { is_passed_freely(rules, operator) } by {
+    prove every later: Operator {
+      if later > operator { commute(rules, later, operator) }
+    } by {
+      passing.pair_commutes(rules, later, operator)
+    }
+  }
+
   rules.by_pair.all((pair, _) => (pair.later == operator) == (pair.earlier == operator))
 }
 
@@ -163,6 +180,8 @@ pub fn by_binomial(
 ) -> Standard {
   spec does_fit = is_binomial(rules, operator, leftovers)
   claim if succeeds and does_fit { stands_for(rules, result, power_of(operator, exponent, sum)) }
+  spec is_proper = is_free(rules, operator) and are_reduced(rules, sum)
+  claim if succeeds and is_proper { are_reduced(rules, result) }
   claim if fails { is_too_long(exponent + degree_of(sum)) }
 
   power = Power { operator, exponent }
@@ -172,6 +191,7 @@ pub fn by_binomial(
   spec var reached = 1
   for done in 1..exponent {
     invariant reached == done and degree_of(part) <= degree_of(sum)
+    invariant if is_proper { are_reduced(rules, total) and are_reduced(rules, part) }
 
     // `total` and the theorem's later terms, which all come from `part`, add up to the answer.
     invariant if does_fit { is_on_course(rules, power, sum, total, done, part) }
@@ -203,6 +223,13 @@ fn add_part(
     is_paid(rules, power, done, part, result, total, old total)
   }
 
+  claim if succeeds
+      and is_free(rules, power.operator)
+      and are_reduced(rules, part)
+      and are_reduced(rules, old total) {
+    are_reduced(rules, total) and are_reduced(rules, result)
+  }
+
   claim if succeeds {
     degree_of(result) <= degree_of(part)
   } else {
@@ -224,6 +251,9 @@ fn add_raised(rules: Rules, edit total: Standard, operator: Operator, more: Size
     has_raised(rules, total, old total, operator, more, pieces_of(sum))
   }
 
+  spec is_proper =
+    is_free(rules, operator) and are_reduced(rules, sum) and are_reduced(rules, old total)
+  claim if succeeds and is_proper { are_reduced(rules, total) }
   claim if fails { is_too_long(more + degree_of(sum)) }
 
   spec var done = 0
@@ -231,11 +261,13 @@ fn add_raised(rules: Rules, edit total: Standard, operator: Operator, more: Size
     // `total` has gained the terms that are done.
     invariant is_left(_rest, sum.terms, done)
       and has_raised(rules, total, old total, operator, more, pieces_of(sum)[..done])
+    invariant if is_proper { are_reduced(rules, total) }
 
     proof piece_of_term(sum, done)
     raised = monomial.raised(operator, more)
     spec was = total
     total.add_term(coefficient, raised)
+    proof stays_reduced(rules, raised, monomial, operator)
     proof raised_is_inserted(monomial, operator, more)
     proof raised_one_more(
       rules,
@@ -266,12 +298,14 @@ fn left_behind(
   }
 
   claim degree_of(result) <= degree_of(sum)
+  claim if are_reduced(rules, sum) { are_reduced(rules, result) }
 
   var total = Standard.zero()
   spec var done = 0
   proof nothing_left_behind(rules, operator, total, scale.value(), pieces_of(sum))
   for monomial, coefficient in sum.terms {
     invariant is_left(_rest, sum.terms, done) and is_no_longer(total, degree_of(sum))
+    invariant if are_reduced(rules, sum) { are_reduced(rules, total) }
     invariant if does_fit {
       is_left_behind(rules, operator, total, scale.value(), pieces_of(sum)[..done])
     }
@@ -290,12 +324,13 @@ fn left_behind(
       invariant passed == at
         and at <= monomial.place(operator)
         and is_no_longer(total, degree_of(sum))
+      invariant if are_reduced(rules, sum) { are_reduced(rules, total) }
       invariant if does_fit { has_passed(rules, way, total, at) }
 
       if power.operator >= operator { break }
       spec was = total
       if leftovers.get(power.operator) is some(leftover) {
-        add_leftover(edit total, coefficient, scale, leftover, monomial, at)
+        add_leftover(rules, edit total, coefficient, scale, leftover, monomial, at)
       }
 
       proof if does_fit {
@@ -321,6 +356,7 @@ fn left_behind(
 
 // Adds `scale` times what's left behind when an operator passes one of a term's powers.
 fn add_leftover(
+  rules: Rules,
   edit total: Standard,
   coefficient: Rational,
   scale: Rational,
@@ -331,6 +367,10 @@ fn add_leftover(
   require at < monomial.powers.size
   spec factor = scale.value().times(coefficient.value())
   claim has_leftover(total, old total, factor, monomial, at, leftover)
+  claim if is_reduced(rules, monomial) and are_reduced(rules, old total) {
+    are_reduced(rules, total)
+  }
+
   claim every each, _ in total.terms {
     (old total).terms.has(each) or each.word().size <= monomial.word().size
   }
@@ -341,6 +381,7 @@ fn add_leftover(
   proof cut_at_power(monomial, at)
   if not leftover.number.is_zero() {
     lowered = monomial.with_exponent(power.operator, power.exponent - 1)
+    proof stays_reduced(rules, lowered, monomial, power.operator)
     total.add_term(coefficient.mul(swaps.mul(leftover.number)), lowered)
     spec amount = factor.times(whole(power.exponent)).times(leftover.number.value())
     prove has_term_more(total, old total, amount, lowered_at(monomial, at))
@@ -389,6 +430,8 @@ pub fn by_shifting(
     stands_for(rules, result, surrounded(word, pieces_of(sum), []))
   }
 
+  spec is_proper = does_fit and are_reduced(rules, sum)
+  claim if succeeds and is_proper { are_reduced(rules, result) }
   claim if fails { is_too_long(word.size + degree_of(sum)) }
 
   distance = distance_of(rules, formulas, variable, shifts)
@@ -402,6 +445,7 @@ pub fn by_shifting(
   var total = Standard.zero(), expansion = Expansion.new(distance, 0)
   for at, term in terms {
     invariant expansion.is_for(distance.value())
+    invariant if is_proper { are_reduced(rules, total) }
 
     // `total` is the shifts times the terms that are done.
     invariant if does_fit { stands_for(rules, total, surrounded(word, sorted[..at], [])) }
@@ -409,7 +453,8 @@ pub fn by_shifting(
     exponent = term.key.exponent_of(variable)
     if expansion.exponent != exponent { expansion = Expansion.new(distance, exponent) }
     prove sorted[at] == Piece { coefficient: term.value.value(), word: term.key.word() }
-    raised = raised_by(term.key, shifts)
+    raised = raised_by(rules, term.key, shifts)
+    prove if is_proper { is_reduced(rules, term.key) and is_reduced(rules, raised) }
     spec shifted = Shifted {
       word,
       variable,
@@ -424,9 +469,11 @@ pub fn by_shifting(
     total.add_term(term.value, raised)
     proof if does_fit { first_expanded(rules, shifted, total) }
     for lost in 1..expansion.coefficients.size {
+      invariant if is_proper { are_reduced(rules, total) }
       invariant if does_fit { has_expanded(rules, shifted, total, lost) }
 
       lowered = raised.with_exponent(variable, exponent - lost)
+      proof stays_reduced(rules, lowered, raised, variable)
       spec was = total
       total.add_term(term.value.mul(expansion.coefficients[lost]), lowered)
       proof if does_fit { expanded_one_more(rules, shifted, total, was, lost, lowered) }
@@ -447,15 +494,19 @@ pub fn by_shifting(
 fn distance_of(rules: Rules, formulas: Formulas, variable: Operator, shifts: [Power]) -> Rational {
   spec does_fit = all_fit(rules, formulas)
   claim if does_fit {
-    shifts_by(rules, written_out(shifts), variable, result.value())
-      and every shift in shifts { passes_all_but(rules, shift.operator, variable) }
+    shifts_by(rules, written_out(shifts), variable, result.value()) and every shift in shifts {
+      passes_all_but(rules, shift.operator, variable) and is_free(rules, shift.operator)
+    }
   }
 
   var distance = Rational.from_int(0)
   for at, shift in shifts {
     invariant if does_fit {
       shifts_by(rules, written_out(shifts[..at]), variable, distance.value())
-        and every done in 0..at { passes_all_but(rules, shifts[done].operator, variable) }
+        and every done in 0..at {
+          passes_all_but(rules, shifts[done].operator, variable)
+            and is_free(rules, shifts[done].operator)
+        }
     }
 
     step = match formulas.get(shift.operator) {
@@ -474,17 +525,32 @@ fn distance_of(rules: Rules, formulas: Formulas, variable: Operator, shifts: [Po
 }
 
 // Multiplies a monomial by some powers, as if everything commuted.
-fn raised_by(monomial: Monomial, powers: [Power]) -> Monomial {
+fn raised_by(rules: Rules, monomial: Monomial, powers: [Power]) -> Monomial {
+  spec is_proper = is_reduced(rules, monomial)
+    and every power in powers { is_free(rules, power.operator) }
+  claim if succeeds and is_proper { is_reduced(rules, result) }
+  claim if succeeds {
+    every operator: Operator {
+      result.exponent_of(operator) >= monomial.exponent_of(operator)
+    }
+  }
+
   claim if succeeds { result.word() == all_inserted(powers, monomial.word()) }
   claim if fails { is_too_long(written_out(powers).size + monomial.word().size) }
 
   var raised = copy monomial
   for at, power in reverse powers {
     invariant raised.word() == all_inserted(powers[at..], monomial.word())
+    invariant if is_proper { is_reduced(rules, raised) }
+    invariant every operator: Operator {
+      raised.exponent_of(operator) >= monomial.exponent_of(operator)
+    }
 
     proof raised_is_inserted(raised, power.operator, power.exponent)
     proof one_more_inserted(powers, at, monomial.word())
+    spec was = raised
     raised = raised.raised(power.operator, power.exponent)
+    proof stays_reduced(rules, raised, was, power.operator)
   }
 
   raised

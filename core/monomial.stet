@@ -1,7 +1,7 @@
 // Products of operators that are in the standard order, such as x^2*D.
 
 import ./fraction { Fraction, whole }
-import ./pieces { Letters, Piece, collected, is_in_order, repeated, total }
+import ./pieces { Letters, Piece, collected, repeated, total }
 import ./product { Operator, Product }
 import ./rational { Rational }
 import ./sum { Sum, equal_by_amounts }

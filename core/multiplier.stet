@@ -13,8 +13,8 @@ import ./equivalence {
 import ./formula { Formulas, all_fit, by_binomial, by_shifting, work_of_binomial }
 import ./fraction { Fraction, whole }
 import ./monomial {
-  Exponent, Monomial, Power, piece_of_term, pieces_of, word_is_in_order, words_differ,
-  written_from_powers, written_join, written_one, written_out,
+  Exponent, Monomial, Power, piece_of_term, pieces_of, words_differ, written_from_powers,
+  written_join, written_one, written_out,
 }
 import ./passing
 import ./pieces { Piece, degree, repeated }
@@ -24,7 +24,10 @@ import ./rank {
   swapping_lowers_rank,
 }
 import ./rational { Rational }
-import ./reordering { replacement, share }
+import ./reduced {
+  are_reduced, can_all_stand, can_stand, is_reduced, reduced_is_standard, stays_reduced,
+}
+import ./reordering { can_rewrite, replacement, share }
 import ./rules { Pair, Rules }
 import ./sliding { factor_of, factor_past, leaves_only_factor }
 import ./stage { Stage, are_stages_of, first_stages_are_shorter, stages_of, word_of }
@@ -45,6 +48,12 @@ type Step { operator: Operator, monomial: Monomial }
 
 spec fn Step.word(self) -> [Operator] { [@operator] + @monomial.word() }
 
+// Whether the monomial is in standard form, and its first operator can be rewritten with the
+// step's.
+spec fn Step.is_proper(self, rules: Rules) -> Bool {
+  is_reduced(rules, @monomial) and can_rewrite(rules, @operator, @monomial.powers[0].operator)
+}
+
 // With no formulas, it only ever applies the rules, so it can be used on rules that may still turn
 // out to conflict.
 pub type Multiplier {
@@ -54,6 +63,7 @@ pub type Multiplier {
 }
   // Each answer that's remembered is right.
   claim every step, answer in @known { stands_for(@rules, answer, single(whole(1), step.word())) }
+  claim every _, answer in @known { are_reduced(@rules, answer) }
   claim every method {
     identical(@rules, old @rules) and identical(@formulas, old @formulas)
   }
@@ -68,10 +78,13 @@ data Partial { stage: Stage, product: Standard }
 
 pub fn Multiplier.multiply(edit self, left: Standard, right: Standard) -> Standard {
   spec does_fit = all_fit(old @rules, old @formulas)
+    and are_reduced(old @rules, left)
+    and are_reduced(old @rules, right)
 
-  // The result is what multiplying out, and then swapping one pair at a time, would give.
+  // The result is what multiplying out, and then rewriting one pair at a time, would give.
   claim if succeeds and does_fit {
     stands_for(@rules, result, multiplied_out(pieces_of(left), pieces_of(right)))
+      and are_reduced(@rules, result)
   }
 
   // It's only refused if some term would have more operators than an exponent can count.
@@ -87,6 +100,7 @@ pub fn Multiplier.multiply(edit self, left: Standard, right: Standard) -> Standa
   terms.sort_with((a, b) => a.0 < b.0)
   proof if does_fit {
     sorting_changes_nothing(@rules, left, unsorted, terms, right)
+    sorted_stages_can_stand(@rules, left, unsorted, terms)
   }
 
   var total = Standard.zero(), partials = List<Partial>()
@@ -95,6 +109,7 @@ pub fn Multiplier.multiply(edit self, left: Standard, right: Standard) -> Standa
     invariant identical(@rules, old @rules) and identical(@formulas, old @formulas)
     invariant if does_fit {
       are_right(@rules, partials, right)
+        and are_reduced(@rules, total)
         and stands_for(@rules, total, multiplied_out(pieces_in(terms)[..at], pieces_of(right)))
     }
 
@@ -138,6 +153,7 @@ fn Multiplier.extend_partials(
   right: Standard,
 ) {
   spec were_right = all_fit(old @rules, old @formulas)
+    and can_all_stand(old @rules, stage)
     and depth <= (old partials).size
     and are_right(old @rules, old partials, right)
   claim if succeeds and were_right {
@@ -180,6 +196,8 @@ fn Multiplier.extend_partials(
 fn Multiplier.shortcut(self, lower: Partial, stage: Stage, source: Standard) -> Power? {
   claim if result is some(more) {
     written_out(stage) == written_out([more]) + written_out(lower.stage)
+      and more.operator == stage[0].operator
+      and more.exponent <= stage[0].exponent
   }
 
   [had] = lower.stage else return none
@@ -201,8 +219,11 @@ fn Multiplier.shortcut(self, lower: Partial, stage: Stage, source: Standard) -> 
 
 // Returns stage*sum.
 fn Multiplier.put_on(edit self, stage: [Power], sum: Standard) -> Standard {
-  claim if succeeds and all_fit(@rules, @formulas) {
-    stands_for(@rules, result, stage_on(stage, sum))
+  claim if succeeds
+      and all_fit(@rules, @formulas)
+      and can_all_stand(@rules, stage)
+      and are_reduced(@rules, sum) {
+    stands_for(@rules, result, stage_on(stage, sum)) and are_reduced(@rules, result)
   }
 
   claim if fails { is_too_long(written_out(stage).size + degree_of(sum)) }
@@ -234,18 +255,26 @@ fn Multiplier.power_times(
   sum: Standard,
 ) -> Standard {
   spec goal = power_of(operator, exponent, sum)
-  claim if succeeds { stands_for(@rules, result, goal) }
+  spec is_proper = can_stand(old @rules, operator, exponent) and are_reduced(old @rules, sum)
+  claim if succeeds and is_proper {
+    stands_for(@rules, result, goal) and are_reduced(@rules, result)
+  }
+
   claim if fails { is_too_long(exponent + degree_of(sum)) }
 
   var total = Standard.zero()
   var unfinished = @advance(edit total, operator, exponent, sum)
   for remaining in reverse 1..exponent {
     invariant remaining - 1 + degree_of(unfinished) <= exponent + degree_of(sum)
-    invariant is_equivalent(
-      @rules,
-      pieces_of(total) + power_of(operator, remaining - 1, unfinished),
-      goal,
-    )
+    invariant identical(@rules, old @rules) and are_reduced(@rules, unfinished)
+    invariant if is_proper {
+      are_reduced(@rules, total)
+        and is_equivalent(
+          @rules,
+          pieces_of(total) + power_of(operator, remaining - 1, unfinished),
+          goal,
+        )
+    }
 
     if unfinished.is_zero() { break }
 
@@ -267,16 +296,20 @@ fn Multiplier.advance(
   exponent: Exponent,
   sum: Standard,
 ) -> Standard {
-  claim if succeeds {
-    is_equivalent(
-      @rules,
-      pieces_of(total) + power_of(operator, exponent - 1, result),
-      pieces_of(old total) + power_of(operator, exponent, sum),
-    )
+  spec is_proper = can_stand(old @rules, operator, exponent)
+    and are_reduced(old @rules, sum)
+    and are_reduced(old @rules, old total)
+  claim if succeeds and is_proper {
+    are_reduced(@rules, total)
+      and is_equivalent(
+        @rules,
+        pieces_of(total) + power_of(operator, exponent - 1, result),
+        pieces_of(old total) + power_of(operator, exponent, sum),
+      )
   }
 
   claim if succeeds {
-    degree_of(result) <= 1 + degree_of(sum)
+    are_reduced(@rules, result) and degree_of(result) <= 1 + degree_of(sum)
   } else {
     is_too_long(exponent + degree_of(sum))
   }
@@ -287,14 +320,18 @@ fn Multiplier.advance(
   proof nothing_advanced(@rules, goal, unfinished)
   for monomial, coefficient in sum.terms {
     invariant identical(@rules, old @rules) and is_left(_rest, sum.terms, done)
-    invariant degree_of(unfinished) <= 1 + degree_of(sum)
-    invariant has_advanced(@rules, goal, done, total, unfinished)
+    invariant are_reduced(@rules, unfinished) and degree_of(unfinished) <= 1 + degree_of(sum)
+    invariant if is_proper {
+      are_reduced(@rules, total) and has_advanced(@rules, goal, done, total, unfinished)
+    }
 
     proof piece_of_term(sum, done)
     if @can_slide(operator, monomial) {
       spec was = total
       @add_slid(edit total, coefficient, operator, exponent, monomial)
-      proof advanced_by_sliding(@rules, goal, done, total, was, unfinished)
+      proof if is_proper {
+        advanced_by_sliding(@rules, goal, done, total, was, unfinished)
+      }
     } else {
       step = Step { operator, monomial }
       if not @known.has(step) { @learn(step) }
@@ -302,7 +339,7 @@ fn Multiplier.advance(
       unfinished.add_multiple(coefficient, @known[step])
       proof answer_added(@rules, unfinished, was, coefficient.value(), @known[step], step.word())
       proof gain_keeps_degree(@rules, unfinished, was, coefficient.value(), step.word())
-      proof advanced_by_one(@rules, goal, done, total, unfinished, was)
+      proof if is_proper { advanced_by_one(@rules, goal, done, total, unfinished, was) }
     }
 
     spec done += 1
@@ -335,7 +372,11 @@ fn Multiplier.add_slid(
   exponent: Size,
   monomial: Monomial,
 ) {
-  claim if succeeds and slides(@rules, operator, monomial) {
+  spec is_proper = slides(@rules, operator, monomial)
+    and can_stand(@rules, operator, exponent)
+    and is_reduced(@rules, monomial)
+  claim if succeeds and is_proper and are_reduced(@rules, old total) { are_reduced(@rules, total) }
+  claim if succeeds and is_proper {
     has_gained(
       @rules,
       total,
@@ -365,7 +406,8 @@ fn Multiplier.add_slid(
     .times(slide_factor(@rules, operator, exponent, monomial, monomial.place(operator)))
   raised = monomial.raised(operator, exponent)
   total.add_term(scaled, raised)
-  proof if slides(@rules, operator, monomial) {
+  proof if is_proper {
+    slid_is_reduced(@rules, operator, exponent, monomial, raised)
     slid(@rules, total, old total, coefficient.value(), operator, exponent, monomial, raised)
   }
 }
@@ -373,13 +415,16 @@ fn Multiplier.add_slid(
 // Works out a step, and first all that it needs. A chain of those is as long as an exponent, which
 // is too deep for recursion. It ends because each is simpler than the step that needs it.
 fn Multiplier.learn(edit self, goal: Step) {
+  require @is_proper(goal)
   claim if succeeds { @known.has(goal) } else { is_too_long(goal.word().size) }
 
   spec limit = rank(goal.word())
   var pending: List<Step> = [goal]
   while pending.pop() is some(step) {
     invariant identical(@rules, old @rules) and (@known.has(goal) or pending.first() == goal)
-    invariant every waiting in pending { rank(waiting.word()) <= limit }
+    invariant every waiting in pending {
+      waiting.is_proper(@rules) and rank(waiting.word()) <= limit
+    }
 
     // Each pass learns one of the steps up to the goal, drops a known one, or goes on to a simpler
     // one.
@@ -403,14 +448,24 @@ fn Multiplier.learn(edit self, goal: Step) {
   }
 }
 
+// No caller gives `learn` any other step. It's checked so that learning ends whatever it's given.
+fn Multiplier.is_proper(self, step: Step) -> Bool {
+  claim result == step.is_proper(@rules)
+
+  powers = step.monomial.powers
+  (powers[0].operator < step.operator or @rules.has_square(step.operator))
+    and powers.all(power => power.exponent == 1 or not @rules.has_square(power.operator))
+}
+
 // Takes a step's operator past all of the monomial's first power at once. Returns none unless that
 // leaves only a factor, and the power can then slide back into each term. The result is incomplete
 // if any step is added to `missing`.
 fn Multiplier.pass_first(self, step: Step, edit missing: List<Step>) -> Standard? {
-  claim if fails { is_too_long(step.word().size) }
-  claim if succeeds { @are_added(missing, old missing, rank(step.word()) - 1) }
-  claim if succeeds and result is some(product) and missing.size == old missing.size {
-    stands_for(@rules, product, single(whole(1), step.word()))
+  spec is_proper = step.is_proper(@rules)
+  claim if fails and is_proper { is_too_long(step.word().size) }
+  claim if succeeds and is_proper { @are_added(missing, old missing, rank(step.word()) - 1) }
+  claim if succeeds and is_proper and result is some(product) and missing.size == old missing.size {
+    stands_for(@rules, product, single(whole(1), step.word())) and are_reduced(@rules, product)
   }
 
   first = step.monomial.powers[0]
@@ -422,19 +477,24 @@ fn Multiplier.pass_first(self, step: Step, edit missing: List<Step>) -> Standard
 
   rest = step.monomial.with_exponent(first.operator, 0)
   proof first_power(@rules, step, rest)
+  proof stays_reduced(@rules, rest, step.monomial, first.operator)
   prove factor.value() == factor_of(@rules, step.operator, first.operator).power(first.exponent)
   passed = @known_times([step.operator], factor, rest, edit missing)
-  proof degree_by_rank(passed, [step.operator] + rest.word())
+  proof if is_proper { degree_by_rank(passed, [step.operator] + rest.word()) }
   product = try @slid_into(first, passed)
-  proof if missing.size == old missing.size { passed_first(@rules, step, rest, passed, product) }
+  proof if is_proper and missing.size == old missing.size {
+    passed_first(@rules, step, rest, passed, product)
+  }
 
   product
 }
 
 // Returns power*sum, or none if there's a term that it can't slide into.
 fn Multiplier.slid_into(self, power: Power, sum: Standard) -> Standard? {
-  claim if succeeds and result is some(product) {
+  spec is_proper = can_stand(@rules, power.operator, power.exponent) and are_reduced(@rules, sum)
+  claim if succeeds and is_proper and result is some(product) {
     stands_for(@rules, product, power_of(power.operator, power.exponent, sum))
+      and are_reduced(@rules, product)
   }
 
   claim if fails { is_too_long(power.exponent + degree_of(sum)) }
@@ -445,13 +505,19 @@ fn Multiplier.slid_into(self, power: Power, sum: Standard) -> Standard? {
   for monomial, coefficient in sum.terms {
     // `total` is the power times the terms that are done.
     invariant is_left(_rest, sum.terms, done)
-    invariant stands_for(@rules, total, surrounded(word, pieces_of(sum)[..done], []))
+    invariant if is_proper {
+      stands_for(@rules, total, surrounded(word, pieces_of(sum)[..done], []))
+        and are_reduced(@rules, total)
+    }
 
     if not @can_slide(power.operator, monomial) { return none }
     proof piece_of_term(sum, done)
     spec was = total
     @add_slid(edit total, coefficient, power.operator, power.exponent, monomial)
-    proof put_on_one_more(@rules, total, was, word, pieces_of(sum), done)
+    proof if is_proper {
+      put_on_one_more(@rules, total, was, word, pieces_of(sum), done)
+    }
+
     spec done += 1
   }
 
@@ -461,15 +527,17 @@ fn Multiplier.slid_into(self, power: Power, sum: Standard) -> Standard? {
 // Applies the rule for a step's operator and the monomial's first, and multiplies out what that
 // leaves. The result is incomplete if any step is added to `missing`.
 fn Multiplier.swap_first(self, step: Step, edit missing: List<Step>) -> Standard {
-  claim if fails { is_too_long(step.word().size) }
-  claim if succeeds { @are_added(missing, old missing, rank(step.word()) - 1) }
-  claim if succeeds and missing.size == old missing.size {
-    stands_for(@rules, result, single(whole(1), step.word()))
+  spec is_proper = step.is_proper(@rules)
+  claim if fails and is_proper { is_too_long(step.word().size) }
+  claim if succeeds and is_proper { @are_added(missing, old missing, rank(step.word()) - 1) }
+  claim if succeeds and is_proper and missing.size == old missing.size {
+    stands_for(@rules, result, single(whole(1), step.word())) and are_reduced(@rules, result)
   }
 
   first = step.monomial.powers[0]
   rest = step.monomial.with_exponent(first.operator, first.exponent - 1)
-  proof first_swap(@rules, step, rest)
+  proof if is_proper { first_swap(@rules, step, rest) }
+  proof stays_reduced(@rules, rest, step.monomial, first.operator)
   rule = @rules.get(step.operator, first.operator) else return @known_times(
     [first.operator, step.operator],
     Rational.from_int(1),
@@ -481,8 +549,11 @@ fn Multiplier.swap_first(self, step: Step, edit missing: List<Step>) -> Standard
   spec var done = 0
   for word, coefficient in rule.replacement.terms {
     invariant is_left(_rest, rule.replacement.terms, done)
-    invariant @are_added(missing, old missing, rank(step.word()) - 1)
-    invariant if missing.size == old missing.size {
+    invariant if is_proper {
+      @are_added(missing, old missing, rank(step.word()) - 1) and are_reduced(@rules, total)
+    }
+
+    invariant if is_proper and missing.size == old missing.size {
       stands_for(@rules, total, surrounded([], rule.pieces()[..done], rest.word()))
     }
 
@@ -490,7 +561,7 @@ fn Multiplier.swap_first(self, step: Step, edit missing: List<Step>) -> Standard
     product = @known_times(word.operators, coefficient, rest, edit missing)
 
     // These steps spare the prover a long search, which each importer would have to repeat.
-    proof {
+    proof if is_proper {
       prove rule.pieces()[done] == replacement(@rules, step.operator, first.operator)[done]
       prove rank(word.operators + rest.word()) < rank(step.word())
       added_in_turn(
@@ -505,7 +576,7 @@ fn Multiplier.swap_first(self, step: Step, edit missing: List<Step>) -> Standard
 
     spec start = total
     total.add(product)
-    proof if missing.size == old missing.size {
+    proof if is_proper and missing.size == old missing.size {
       replaced_one_more(@rules, total, start, product, rule.pieces(), done, rest.word())
     }
 
@@ -525,29 +596,38 @@ fn Multiplier.known_times(
   start: Monomial,
   edit missing: List<Step>,
 ) -> Standard {
-  claim if fails { is_too_long(operators.size + start.word().size) }
-  claim if succeeds {
+  spec is_proper = is_reduced(@rules, start)
+  claim if fails and is_proper { is_too_long(operators.size + start.word().size) }
+  claim if succeeds and is_proper {
     @are_added(missing, old missing, rank(operators + start.word()))
+      and are_reduced(@rules, result)
       and ranks_at_most(pieces_of(result), rank(operators + start.word()))
   }
 
-  claim if succeeds and missing.size == old missing.size {
+  claim if succeeds and is_proper and missing.size == old missing.size {
     stands_for(@rules, result, single(factor.value(), operators + start.word()))
   }
 
   spec limit = rank(operators + start.word())
   var product = Standard.term(factor, start)
   proof equivalence.one_term(@rules, product, factor.value(), start)
-  proof equivalence.no_higher_rank(
-    @rules,
-    product,
-    single(factor.value(), start.word()),
-    rank(start.word()),
-  )
+  proof if is_proper {
+    equivalence.no_higher_rank(
+      @rules,
+      product,
+      single(factor.value(), start.word()),
+      rank(start.word()),
+    )
+  }
+
   for at, operator in reverse operators {
-    invariant @are_added(missing, old missing, limit)
-    invariant ranks_at_most(pieces_of(product), rank(operators[at..] + start.word()))
-    invariant if missing.size == old missing.size {
+    invariant if is_proper {
+      @are_added(missing, old missing, limit)
+        and are_reduced(@rules, product)
+        and ranks_at_most(pieces_of(product), rank(operators[at..] + start.word()))
+    }
+
+    invariant if is_proper and missing.size == old missing.size {
       stands_for(@rules, product, single(factor.value(), operators[at..] + start.word()))
     }
 
@@ -560,18 +640,24 @@ fn Multiplier.known_times(
     for monomial, coefficient in product.terms {
       // Even an incomplete product ranks no higher than the whole, so nor does a step that it
       // needs.
-      invariant ranks_at_most(pieces_of(next), rank([operator] + so_far))
-      invariant @are_added(missing, old missing, limit)
+      invariant if is_proper {
+        ranks_at_most(pieces_of(next), rank([operator] + so_far))
+          and are_reduced(@rules, next)
+          and @are_added(missing, old missing, limit)
+      }
 
       // If no step was missing, `next` is the operator times the terms that are done.
       invariant is_left(_rest, product.terms, done) and missing.size >= missed
-      invariant if missing.size == missed {
+      invariant if is_proper and missing.size == missed {
         stands_for(@rules, next, surrounded([operator], pieces_of(product)[..done], []))
       }
 
       proof piece_of_term(product, done)
-      proof same_beginning([operator], monomial.word(), so_far)
-      proof lower_is_no_longer(monomial.word(), so_far)
+      proof if is_proper {
+        same_beginning([operator], monomial.word(), so_far)
+        lower_is_no_longer(monomial.word(), so_far)
+      }
+
       spec (was, word) = (next, [operator] + monomial.word())
       if @can_slide(operator, monomial) {
         @add_slid(edit next, coefficient, operator, 1, monomial)
@@ -582,8 +668,11 @@ fn Multiplier.known_times(
         missing.push(Step { operator, monomial })
       }
 
-      proof gain_keeps_rank(@rules, next, was, coefficient.value(), word, rank([operator] + so_far))
-      proof if missing.size == missed {
+      proof if is_proper {
+        gain_keeps_rank(@rules, next, was, coefficient.value(), word, rank([operator] + so_far))
+      }
+
+      proof if is_proper and missing.size == missed {
         put_on_one_more(@rules, next, was, [operator], pieces_of(product), done)
       }
 
@@ -591,7 +680,7 @@ fn Multiplier.known_times(
     }
 
     prove pieces_of(product)[..done] == pieces_of(product)
-    proof if missing.size == old missing.size {
+    proof if is_proper and missing.size == old missing.size {
       put_on_all(@rules, next, [operator], product, factor.value(), so_far)
     }
 

@@ -14,12 +14,6 @@ pub spec data Piece { coefficient: Fraction, word: List<Operator> }
 // One product, of any length, for an `every` to go over.
 pub spec data Letters { word: List<Operator> }
 
-pub spec fn is_in_order(word: [Operator]) -> Bool {
-  every j in 0..word.size {
-    every i in 0..j { word[i] <= word[j] }
-  }
-}
-
 // An operator's power, written out.
 pub spec fn repeated(operator: Operator, count: Int) -> [Operator] {
   opaque

@@ -1,9 +1,11 @@
 // Cuts a monomial into stages, which the multiplier puts on the left of a sum one after another.
 
-import ./formula { Formulas, all_fit, passes_all_but, shifted_by }
+import ./formula { Formulas, all_fit, is_passed_freely, passes_all_but, shifted_by }
 import ./monomial { Monomial, Power, written_from_powers, written_join, written_out }
 import ./passing { are_alike }
+import ./pieces
 import ./product { Operator }
+import ./reduced { can_all_stand, is_reduced }
 import ./rules { Rules }
 
 part proofs/stage
@@ -18,10 +20,15 @@ pub spec fn word_of(stages: [Stage]) -> [Operator] {
   written_out(last) + word_of(stages[..stages.size - 1])
 }
 
-// Whether the stages have as many operators as the monomial, and the same product.
+// Whether the stages have as many operators as the monomial, the same product, and no new square.
 pub spec fn are_stages_of(rules: Rules, stages: [Stage], monomial: Monomial) -> Bool {
   word_of(stages).size == monomial.word().size
     and are_alike(rules, word_of(stages), monomial.word())
+    and (not is_reduced(rules, monomial) or have_no_square(rules, stages))
+}
+
+pub spec fn have_no_square(rules: Rules, stages: [Stage]) -> Bool {
+  every stage in stages { can_all_stand(rules, stage) }
 }
 
 // Returns the stages in the order in which they go on, which is from the monomial's end, except
@@ -31,12 +38,27 @@ pub fn stages_of(rules: Rules, formulas: Formulas, monomial: Monomial) -> List<S
   claim if does_fit { are_stages_of(rules, result, monomial) }
 
   var stages = List<Stage>(), vanishing = List<Stage>()
+  spec var kept: [Power] = []
   for done, power in monomial.powers {
     invariant are_rising(stages)
       and (done == monomial.powers.size or are_before(stages, monomial.powers[done].operator))
-    invariant if does_fit { have_product(rules, stages, monomial.powers[..done]) }
+    invariant if is_reduced(rules, monomial) {
+      have_no_square(rules, stages) and have_no_square(rules, vanishing)
+    }
+
+    // `kept` is the powers so far that don't vanish. The others can be moved to their right.
+    invariant if does_fit {
+      have_product(rules, stages, kept)
+        and are_set_aside(rules, kept, vanishing, monomial.powers[..done])
+        and (done == monomial.powers.size
+          or are_passed_by(rules, vanishing, monomial.powers[done].operator))
+    }
 
     if formulas.get(power.operator) is some(:vanishing) {
+      proof if does_fit {
+        one_more_set_aside(rules, kept, vanishing, monomial.powers[..done], power)
+      }
+
       vanishing.push([power])
       continue
     }
@@ -47,15 +69,20 @@ pub fn stages_of(rules: Rules, formulas: Formulas, monomial: Monomial) -> List<S
           is some(at) {
       spec was = stages
       stages[at].push(power)
-      proof if does_fit {
-        stage_joined(rules, stages, was, monomial.powers[..done], power, variable, at)
-      }
+      proof if does_fit { stage_joined(rules, stages, was, kept, power, variable, at) }
     } else {
-      proof if does_fit { stage_added(rules, stages, monomial.powers[..done], power) }
+      proof if does_fit { stage_added(rules, stages, kept, power) }
       stages.push([power])
     }
+
+    proof if does_fit {
+      one_more_kept(rules, kept, vanishing, monomial.powers[..done], power)
+    }
+
+    spec kept = kept + [power]
   }
 
+  proof if does_fit { rejoined(rules, stages, kept, vanishing, monomial.powers) }
   stages.append(vanishing)
   proof word_of_reversed(stages)
   stages.reverse()

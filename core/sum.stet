@@ -23,6 +23,11 @@ pub spec fn Sum.is_combination(self, start: Sum<P>, factor: Fraction, other: Sum
   }
 }
 
+// Whether each product here is in one of the two others.
+pub spec fn Sum.is_within(self, first: Sum<P>, second: Sum<P>) -> Bool {
+  every product, _ in @terms { first.terms.has(product) or second.terms.has(product) }
+}
+
 // Whether this is `start + coefficient*product`.
 pub spec fn Sum.is_one_term_more(self, start: Sum<P>, coefficient: Fraction, product: P) -> Bool {
   every each: P {
@@ -101,10 +106,11 @@ spec fn Sum.is_partly_combined(
 }
 
 pub fn Sum.add(edit self, other: Sum<P>) {
-  claim @is_combination(old self, whole(1), other)
+  claim @is_combination(old self, whole(1), other), @is_within(old self, other)
 
   for product, coefficient in other.terms {
     invariant @is_partly_combined(old self, whole(1), other, _rest)
+    invariant @is_within(old self, other)
 
     @add_term(coefficient, product)
   }
@@ -112,21 +118,23 @@ pub fn Sum.add(edit self, other: Sum<P>) {
 
 // Adds `factor` times another sum.
 pub fn Sum.add_multiple(edit self, factor: Rational, other: Sum<P>) {
-  claim @is_combination(old self, factor.value(), other)
+  claim @is_combination(old self, factor.value(), other), @is_within(old self, other)
 
   if factor.is_one() { return @add(other) }
   for product, coefficient in other.terms {
     invariant @is_partly_combined(old self, factor.value(), other, _rest)
+    invariant @is_within(old self, other)
 
     @add_term(factor.mul(coefficient), product)
   }
 }
 
 pub fn Sum.subtract(edit self, other: Sum<P>) {
-  claim @is_combination(old self, whole(-1), other)
+  claim @is_combination(old self, whole(-1), other), @is_within(old self, other)
 
   for product, coefficient in other.terms {
     invariant @is_partly_combined(old self, whole(-1), other, _rest)
+    invariant @is_within(old self, other)
 
     @add_term(coefficient.neg(), product)
   }

@@ -25,6 +25,7 @@ proof fn left_pair_first(
 ) {
   spec last = single(whole(1), [a])
 
+  require are_reduced(rules, pair), are_reduced(rules, all)
   require stands_for(rules, pair, multiplied_out(single(whole(1), [c]), single(whole(1), [b])))
   require stands_for(rules, all, multiplied_out(pieces_of(pair), last))
 
@@ -67,6 +68,7 @@ proof fn right_pair_first(
   pair: Standard,
   all: Standard,
 ) {
+  require are_reduced(rules, all)
   require stands_for(rules, pair, multiplied_out(single(whole(1), [b]), single(whole(1), [a])))
   require stands_for(rules, all, multiplied_out(single(whole(1), [c]), pieces_of(pair)))
   claim every target: Letters {

@@ -175,8 +175,9 @@ pub proof fn surrounded_twice(outer: [Operator], inner: [Operator], pieces: [Pie
 
 pub proof fn surrounded_by_nothing(pieces: [Piece]) { claim surrounded([], pieces, []) == pieces }
 
-// A sum of monomials is in order already, so a view with nothing before it sees its coefficients.
+// A reduced sum has nothing to rewrite, so a view with nothing before it sees its coefficients.
 pub proof fn seen_in_standard(rules: Rules, sum: Sum<Monomial>, target: [Operator]) {
+  require are_reduced(rules, sum)
   claim seen(rules, View { before: [], target }, pieces_of(sum))
     == collected(pieces_of(sum), target)
 
@@ -185,7 +186,7 @@ pub proof fn seen_in_standard(rules: Rules, sum: Sum<Monomial>, target: [Operato
     share(rules, [] + written[at].word + [], target)
       == if written[at].word == target { whole(1) } else { whole(0) }
   } by {
-    monomial.word_is_in_order(sum.terms.entry_list()[at].key)
+    reduced.reduced_is_standard(rules, sum.terms.entry_list()[at].key)
     reordering.already_standard(rules, written[at].word, target)
   }
 
@@ -203,7 +204,7 @@ proof fn no_share_above(rules: Rules, word: [Operator], target: [Operator]) {
 
 // A standard form has no term that ranks higher than all that it stands for.
 pub proof fn no_higher_rank(rules: Rules, sum: Sum<Monomial>, written: [Piece], limit: Int) {
-  require stands_for(rules, sum, written), ranks_at_most(written, limit)
+  require are_reduced(rules, sum), stands_for(rules, sum, written), ranks_at_most(written, limit)
   claim ranks_at_most(pieces_of(sum), limit)
 
   prove every at in 0..sum.terms.size { rank(pieces_of(sum)[at].word) <= limit } by {
@@ -225,7 +226,7 @@ pub proof fn no_higher_rank(rules: Rules, sum: Sum<Monomial>, written: [Piece], 
 }
 
 pub proof fn no_higher_degree(rules: Rules, sum: Sum<Monomial>, written: [Piece]) {
-  require stands_for(rules, sum, written)
+  require are_reduced(rules, sum), stands_for(rules, sum, written)
   claim degree(pieces_of(sum)) <= degree(written)
 
   spec highest = repeated(1 << 56, degree(written))
@@ -240,7 +241,7 @@ pub proof fn no_higher_degree(rules: Rules, sum: Sum<Monomial>, written: [Piece]
 }
 
 pub proof fn degree_behind(rules: Rules, sum: Sum<Monomial>, before: [Operator], pieces: [Piece]) {
-  require stands_for(rules, sum, surrounded(before, pieces, []))
+  require are_reduced(rules, sum), stands_for(rules, sum, surrounded(before, pieces, []))
   claim degree(pieces_of(sum)) <= before.size + degree(pieces)
 
   no_higher_degree(rules, sum, surrounded(before, pieces, []))
@@ -253,7 +254,7 @@ pub proof fn collected_in_standard(
   written: [Piece],
   target: [Operator],
 ) {
-  require stands_for(rules, sum, written)
+  require are_reduced(rules, sum), stands_for(rules, sum, written)
   claim collected(pieces_of(sum), target) == total(written, word => share(rules, word, target))
 
   seen_in_standard(rules, sum, target)
@@ -266,7 +267,7 @@ pub proof fn total_in_standard(
   written: [Piece],
   f: fn([Operator]) -> Fraction,
 ) {
-  require stands_for(rules, sum, written)
+  require are_reduced(rules, sum), stands_for(rules, sum, written)
   claim total(pieces_of(sum), f) == total(written, word => total(reordered(rules, word), f))
 
   spec all = substituted(written, word => reordered(rules, word))

@@ -34,24 +34,10 @@ pub proof fn written_from_powers(powers: [Power], holds: fn(Operator) -> Bool) {
   if powers.size > 0 { written_from_powers(powers[1..], holds) }
 }
 
-spec fn is_rising(powers: [Power]) -> Bool {
+pub spec fn is_rising(powers: [Power]) -> Bool {
   every j in 0..powers.size {
     every i in 0..j { powers[i].operator < powers[j].operator }
   }
-}
-
-proof fn rising_is_in_order(powers: [Power]) {
-  require is_rising(powers)
-  decreases powers.size
-  claim is_in_order(written_out(powers))
-
-  if powers.first() is some(first) { rising_is_in_order(powers[1..]) }
-}
-
-pub proof fn word_is_in_order(monomial: Monomial) {
-  claim is_in_order(monomial.word())
-
-  rising_is_in_order(monomial.powers)
 }
 
 proof fn rising_powers_differ(a: [Power], b: [Power]) {

@@ -52,7 +52,7 @@ proof fn answer_added(
 
 spec fn slides(rules: Rules, operator: Operator, monomial: Monomial) -> Bool {
   every power in monomial.powers {
-    power.operator >= operator or leaves_only_factor(rules, operator, power.operator)
+    power.operator > operator or leaves_only_factor(rules, operator, power.operator)
   }
 }
 
@@ -110,6 +110,26 @@ proof fn one_more_passed(
   fraction.power_of_one(power.exponent)
 }
 
+proof fn slid_is_reduced(
+  rules: Rules,
+  operator: Operator,
+  exponent: Int,
+  monomial: Monomial,
+  raised: Monomial,
+) {
+  require slides(rules, operator, monomial),
+    can_stand(rules, operator, exponent),
+    is_reduced(rules, monomial)
+  require every other: Operator {
+    raised.exponent_of(other)
+      == monomial.exponent_of(other) + if other == operator { exponent } else { 0 }
+  }
+
+  claim is_reduced(rules, raised)
+
+  stays_reduced(rules, raised, monomial, operator)
+}
+
 proof fn slid(
   rules: Rules,
   sum: Standard,
@@ -126,14 +146,16 @@ proof fn slid(
   spec factor = slide_factor(rules, operator, exponent, monomial, place)
   spec word = repeated(operator, exponent) + monomial.word()
 
-  require slides(rules, operator, monomial)
+  require slides(rules, operator, monomial),
+    can_stand(rules, operator, exponent),
+    is_reduced(rules, monomial)
   require raised.word() == passed + repeated(operator, exponent) + rest
   require sum.is_one_term_more(start, coefficient.times(factor), raised)
 
   claim has_gained(rules, sum, start, coefficient, word)
 
   written_join(monomial.powers[..place], monomial.powers[place..])
-  word_is_in_order(monomial)
+  reduced_is_standard(rules, monomial)
   written_from_powers(
     monomial.powers[..place],
     other => other < operator and leaves_only_factor(rules, operator, other),
@@ -190,14 +212,16 @@ proof fn passed_first(
   spec factor = factor_of(rules, step.operator, first.operator).power(first.exponent)
   spec word = [step.operator] + rest.word()
 
-  require is_after_first(step, rest), leaves_only_factor(rules, step.operator, first.operator)
+  require step.is_proper(rules),
+    is_after_first(step, rest),
+    leaves_only_factor(rules, step.operator, first.operator)
   require stands_for(rules, passed, single(factor, word))
   require stands_for(rules, product, power_of(first.operator, first.exponent, passed))
 
   claim stands_for(rules, product, single(whole(1), step.word()))
 
   put_on_all(rules, product, power, passed, factor, word)
-  word_is_in_order(step.monomial)
+  reduced_is_standard(rules, step.monomial)
   sliding.factor_past_power(rules, step.operator, first.operator, first.exponent)
   prove every view: View {
     seen(rules, view, single(factor, power + word))
@@ -221,6 +245,7 @@ proof fn first_swap(rules: Rules, step: Step, rest: Monomial) {
   spec first = step.monomial.powers[0]
   spec swaps = replacement(rules, step.operator, first.operator)
 
+  require step.is_proper(rules)
   require rest.word()
     == written_out(step.monomial.powers[..step.monomial.place(first.operator)])
       + repeated(first.operator, first.exponent - 1)
@@ -229,7 +254,9 @@ proof fn first_swap(rules: Rules, step: Step, rest: Monomial) {
   claim step.word() == [step.operator, first.operator] + rest.word()
   claim every piece in swaps { rank(piece.word + rest.word()) < rank(step.word()) }
 
-  claim rank([first.operator, step.operator] + rest.word()) < rank(step.word()) by {
+  claim if first.operator < step.operator {
+    rank([first.operator, step.operator] + rest.word()) < rank(step.word())
+  } by {
     swapping_lowers_rank(
       [],
       step.operator,
@@ -247,7 +274,7 @@ proof fn first_swap(rules: Rules, step: Step, rest: Monomial) {
 
   prove step.monomial.word() == [first.operator] + rest.word()
 
-  word_is_in_order(step.monomial)
+  reduced_is_standard(rules, step.monomial)
   prove every view: View {
     seen(rules, view, surrounded([], swaps, rest.word()))
       == seen(rules, view, single(whole(1), step.word()))
@@ -335,11 +362,13 @@ proof fn put_on_all(
 
 // Why learning ends
 
-// Whether all that `missing` has after `start` are steps that aren't known, and rank no higher than
-// the limit.
+// Whether all that `missing` has after `start` are proper steps that aren't known, and rank no
+// higher than the limit.
 spec fn Multiplier.are_added(self, missing: [Step], start: [Step], limit: Int) -> Bool {
   start.is_prefix_of(missing) and every at in start.size..missing.size {
-    not @known.has(missing[at]) and rank(missing[at].word()) <= limit
+    missing[at].is_proper(@rules)
+      and not @known.has(missing[at])
+      and rank(missing[at].word()) <= limit
   }
 }
 
@@ -382,7 +411,7 @@ proof fn gain_keeps_rank(
   word: [Operator],
   limit: Int,
 ) {
-  require ranks_at_most(pieces_of(start), limit), rank(word) <= limit
+  require are_reduced(rules, sum), ranks_at_most(pieces_of(start), limit), rank(word) <= limit
   claim if has_gained(rules, sum, start, coefficient, word) { ranks_at_most(pieces_of(sum), limit) }
 
   if has_gained(rules, sum, start, coefficient, word) {
@@ -398,7 +427,7 @@ proof fn gain_keeps_degree(
   coefficient: Fraction,
   word: [Operator],
 ) {
-  require has_gained(rules, sum, start, coefficient, word)
+  require are_reduced(rules, sum), has_gained(rules, sum, start, coefficient, word)
   claim degree_of(sum) <= max(degree_of(start), word.size)
 
   gain_is_written(rules, sum, start, coefficient, word)
@@ -572,10 +601,11 @@ spec fn stage_on(stage: [Power], sum: Standard) -> [Piece] {
 spec fn is_right(rules: Rules, partial: Partial, source: Standard) -> Bool {
   opaque
   stands_for(rules, partial.product, stage_on(partial.stage, source))
+    and are_reduced(rules, partial.product)
 }
 
 spec fn are_right(rules: Rules, partials: [Partial], right: Standard) -> Bool {
-  every depth in 0..partials.size {
+  are_reduced(rules, right) and every depth in 0..partials.size {
     is_right(rules, partials[depth], source_of(partials, depth, right))
   }
 }
@@ -611,6 +641,7 @@ proof fn partial_extended(
   right: Standard,
 ) {
   require 0 <= depth <= partials.size, are_right(rules, partials, right)
+  require are_reduced(rules, next.product)
   require stands_for(rules, next.product, stage_on(next.stage, source_of(partials, depth, right)))
 
   claim are_right(rules, partials[..depth] + [next], right)
@@ -620,6 +651,7 @@ proof fn partial_is_product(rules: Rules, partials: [Partial], stages: [Stage], 
   require stages.size <= partials.size, are_right(rules, partials, right)
   require every depth in 0..stages.size { partials[depth].stage == stages[depth] }
   decreases stages.size
+  claim are_reduced(rules, source_of(partials, stages.size, right))
   claim stands_for(
     rules,
     source_of(partials, stages.size, right),
@@ -642,6 +674,7 @@ proof fn partial_is_product(rules: Rules, partials: [Partial], stages: [Stage], 
 
 proof fn degree_of_partial(rules: Rules, partial: Partial, source: Standard) {
   require is_right(rules, partial, source)
+  claim are_reduced(rules, partial.product)
   claim degree_of(partial.product) <= written_out(partial.stage).size + degree_of(source)
 
   equivalence.degree_behind(rules, partial.product, written_out(partial.stage), pieces_of(source))
@@ -748,6 +781,22 @@ proof fn sorting_changes_nothing(
   }
 }
 
+proof fn sorted_stages_can_stand(
+  rules: Rules,
+  left: Standard,
+  unsorted: [(List<Stage>, Rational)],
+  terms: [(List<Stage>, Rational)],
+) {
+  spec entries = left.terms.entry_list()
+
+  require are_reduced(rules, left), is_permutation(terms, unsorted), unsorted.size == entries.size
+  require every at, entry in entries { are_stages_of(rules, unsorted[at].0, entry.key) }
+
+  claim every term in terms {
+    every stage in term.0 { can_all_stand(rules, stage) }
+  }
+}
+
 proof fn alike_on_the_left(rules: Rules, view: View, a: [Operator], b: [Operator], right: [Piece]) {
   require passing.are_alike(rules, a, b)
   claim seen(rules, view.behind(a), right) == seen(rules, view.behind(b), right)
@@ -807,6 +856,7 @@ proof fn term_multiplied(
   require stands_for(rules, start, multiplied_out(left[..at], others))
 
   claim stands_for(rules, total, multiplied_out(left[..at + 1], others))
+  claim are_reduced(rules, source_of(partials, stages.size, right))
 
   partial_is_product(rules, partials, stages, right)
   prove left[at] == Piece { coefficient: coefficient.value(), word: word_of(stages) }

@@ -94,6 +94,81 @@ proof fn cut_at_stage(stages: [Stage], at: Int) {
     == from_the_left(stages[..at]) + written_out(stages[at]) + from_the_left(stages[at + 1..])
 }
 
+// Whether `kept`, and then the stages that were set aside, have the same product as the powers.
+spec fn are_set_aside(rules: Rules, kept: [Power], aside: [Stage], powers: [Power]) -> Bool {
+  word = written_out(kept) + from_the_left(aside)
+  word.size == written_out(powers).size and are_alike(rules, word, written_out(powers))
+}
+
+// Whether the stages commute with this operator, and with each that comes after it.
+spec fn are_passed_by(rules: Rules, aside: [Stage], operator: Operator) -> Bool {
+  every earlier in from_the_left(aside) { earlier < operator and is_passed_freely(rules, earlier) }
+}
+
+proof fn stages_join(a: [Stage], b: [Stage]) {
+  decreases a.size
+  claim from_the_left(a + b) == from_the_left(a) + from_the_left(b)
+
+  if a.size > 0 { stages_join(a[1..], b) }
+}
+
+proof fn one_more_set_aside(
+  rules: Rules,
+  kept: [Power],
+  aside: [Stage],
+  powers: [Power],
+  power: Power,
+) {
+  require are_set_aside(rules, kept, aside, powers)
+  claim are_set_aside(rules, kept, aside + [[power]], powers + [power])
+  claim from_the_left(aside + [[power]])
+    == from_the_left(aside) + pieces.repeated(power.operator, power.exponent)
+
+  spec (word, nothing) = (written_out([power]), from_the_left([]))
+  spec so_far = written_out(kept) + from_the_left(aside)
+  written_join(powers, [power])
+  stages_join(aside, [[power]])
+  passing.alike_inside(rules, nothing, so_far, written_out(powers), word)
+  prove nothing + so_far + word == written_out(kept) + from_the_left(aside + [[power]])
+}
+
+proof fn one_more_kept(rules: Rules, kept: [Power], aside: [Stage], powers: [Power], power: Power) {
+  require are_set_aside(rules, kept, aside, powers), are_passed_by(rules, aside, power.operator)
+  claim are_set_aside(rules, kept + [power], aside, powers + [power])
+
+  spec (word, nothing) = (written_out([power]), from_the_left([]))
+  spec (earlier, passed) = (written_out(kept), from_the_left(aside))
+  written_join(powers, [power])
+  written_join(kept, [power])
+  monomial.written_one(power)
+  passing.words_commute(rules, word, passed)
+  passing.alike_inside(rules, earlier, word + passed, passed + word, nothing)
+  passing.alike_inside(rules, nothing, earlier + passed, written_out(powers), word)
+  prove earlier + (passed + word) + nothing == nothing + (earlier + passed) + word
+  prove earlier + (word + passed) + nothing == written_out(kept + [power]) + passed
+  passing.alike_in_turn(
+    rules,
+    written_out(kept + [power]) + passed,
+    nothing + (earlier + passed) + word,
+    written_out(powers + [power]),
+  )
+}
+
+proof fn rejoined(rules: Rules, stages: [Stage], kept: [Power], aside: [Stage], powers: [Power]) {
+  require have_product(rules, stages, kept), are_set_aside(rules, kept, aside, powers)
+  claim have_product(rules, stages + aside, powers)
+
+  spec (passed, nothing) = (from_the_left(aside), from_the_left([]))
+  stages_join(stages, aside)
+  passing.alike_inside(rules, nothing, from_the_left(stages), written_out(kept), passed)
+  passing.alike_in_turn(
+    rules,
+    from_the_left(stages + aside),
+    written_out(kept) + passed,
+    written_out(powers),
+  )
+}
+
 pub proof fn first_stages_are_shorter(stages: [Stage], count: Int) {
   require 0 <= count <= stages.size
   decreases stages.size
