@@ -13,6 +13,7 @@ import ./pieces { Letters, Piece, collected, same_worths, scaled, total }
 import ./product { Operator }
 import ./rank { rank }
 import ./rational { Rational }
+import ./reduced { are_reduced, is_reduced }
 import ./reordering { is_standard, reordered, replacement, share, total_is_share }
 import ./rule { Rule }
 import ./rules { Pair, RuleError, Rules }
@@ -34,7 +35,9 @@ Algebra is Equal {
 
 // A polynomial in an algebra's operators. It's always in standard form, so `==` says whether the
 // rules make two expressions equal.
-pub type Expression { pub readonly algebra: Algebra, internal sum: Standard }
+pub type Expression { pub readonly algebra: Algebra, internal readonly sum: Standard }
+  // No term has the square of an operator that has a square rule.
+  claim are_reduced(@algebra.rules, @sum)
 
 Expression is Equal
 
@@ -89,13 +92,13 @@ pub fn Algebra.operator(self, name: Str) -> Expression fails UnknownOperator {
     }
   }
 
-  @expression(Standard.of(@place_of(name)))
+  Expression { algebra: self, sum: Standard.of(@place_of(name)) }
 }
 
 pub fn Algebra.constant(self, number: Rational) -> Expression {
   claim result.is_term(self, number.value(), Monomial.one())
 
-  @expression(Standard.constant(number))
+  Expression { algebra: self, sum: Standard.constant(number) }
 }
 
 internal fn Algebra.place_of(self, name: Str) -> Operator {
@@ -106,7 +109,10 @@ internal fn Algebra.square_rule(self, operator: Operator) -> read Rule? {
   @rules.get(operator, operator)
 }
 
+// For a sum that isn't proved to be reduced, which this checks.
 internal fn Algebra.expression(self, take sum: Standard) -> Expression {
+  require @rules.are_reduced(sum)
+
   Expression { algebra: self, sum }
 }
 
@@ -150,7 +156,7 @@ pub fn Expression.add(self, other: Expression) -> Expression fails DifferentAlge
   @algebra.check_owns(other)
   var both = copy @sum
   both.add(other.sum)
-  @algebra.expression(both)
+  Expression { algebra: @algebra, sum: both }
 }
 
 pub fn Expression.sub(self, other: Expression) -> Expression fails DifferentAlgebras {
@@ -171,7 +177,7 @@ pub fn Expression.neg(self) -> Expression {
 pub fn Expression.scale(self, factor: Rational) -> Expression {
   claim result.is_multiple(factor.value(), self)
 
-  @algebra.expression(@sum.scaled(factor))
+  Expression { algebra: @algebra, sum: @sum.scaled(factor) }
 }
 
 // Returns self*other, in that order.
@@ -187,7 +193,7 @@ pub fn Expression.mul(self, other: Expression) -> Expression
 
   @algebra.check_owns(other)
   var multiplier = Multiplier.new(@algebra.rules, @algebra.formulas)
-  @algebra.expression(multiplier.multiply(@sum, other.sum))
+  Expression { algebra: @algebra, sum: multiplier.multiply(@sum, other.sum) }
 }
 
 // Anything to the power 0 is 1.
@@ -214,7 +220,8 @@ pub fn Expression.commutator(self, other: Expression) -> Expression
   @algebra.check_owns(other)
   proof equivalence.any_difference(@algebra.rules, forward, backward)
   var multiplier = Multiplier.new(@algebra.rules, @algebra.formulas)
-  @algebra.expression(sum.commutator(@sum, other.sum, (a, b) => multiplier.multiply(a, b)))
+  difference = sum.commutator(@sum, other.sum, (a, b) => multiplier.multiply(a, b))
+  Expression { algebra: @algebra, sum: difference }
 }
 
 pub fn Expression.is_zero(self) -> Bool {

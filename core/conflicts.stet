@@ -9,7 +9,7 @@ import ./diamond { all_resolve, diamond_lemma, is_consistent, overlap, resolves 
 import ./equivalence { View, multiplied_out, seen, single, stands_for }
 import ./formula { Formulas }
 import ./fraction { whole }
-import ./monomial { Monomial, Power, pieces_of, written_one }
+import ./monomial { Power, pieces_of, written_one }
 import ./multiplier { Multiplier, Standard }
 import ./pieces { Letters, Piece, collected, total }
 import ./product { Operator }
@@ -79,7 +79,6 @@ fn conflict_among(rules: Rules, last: Operator, middle: Operator, first: Operato
   claim (result is none) == resolves(rules, last, middle, first)
 
   (c, b, a) = (operator_alone(last), operator_alone(middle), operator_alone(first))
-  prove are_reduced(rules, c) and are_reduced(rules, b) and are_reduced(rules, a)
   no_formulas = Formulas()
   var multiplier = Multiplier.new(rules, no_formulas)
   (left_first, right_first) = {
@@ -102,7 +101,6 @@ fn conflict_among(rules: Rules, last: Operator, middle: Operator, first: Operato
 }
 
 fn operator_alone(operator: Operator) -> Standard {
-  claim every monomial, _ in result.terms { monomial == Monomial.of(operator) }
   claim pieces_of(result) == single(whole(1), [operator]) by {
     written_one(Power { operator, exponent: 1 })
   }

@@ -89,6 +89,15 @@ pub proof fn multiplication_distributes_from_the_right(
   }
 }
 
+// No term of an expression has a pair that's out of order, or a square that has a rule.
+pub proof fn nothing_is_left_to_rewrite(expression: Expression) {
+  claim every monomial, _ in expression.sum.terms {
+    is_standard(expression.algebra.rules, monomial.word())
+  } by {
+    reduced.reduced_is_standard(expression.algebra.rules, monomial)
+  }
+}
+
 // `==` is true of two expressions exactly when the sums that they stand for reorder to the same
 // coefficients.
 pub proof fn equal_exactly_by_the_rules(

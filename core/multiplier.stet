@@ -77,9 +77,9 @@ pub fn Multiplier.new(rules: Rules, formulas: Formulas) -> Multiplier {
 data Partial { stage: Stage, product: Standard }
 
 pub fn Multiplier.multiply(edit self, left: Standard, right: Standard) -> Standard {
+  // No proof follows the sums that `parse` and `pow` hand in, so this is checked.
+  require @rules.are_reduced(left), @rules.are_reduced(right)
   spec does_fit = all_fit(old @rules, old @formulas)
-    and are_reduced(old @rules, left)
-    and are_reduced(old @rules, right)
 
   // The result is what multiplying out, and then rewriting one pair at a time, would give.
   claim if succeeds and does_fit {
@@ -452,9 +452,8 @@ fn Multiplier.learn(edit self, goal: Step) {
 fn Multiplier.is_proper(self, step: Step) -> Bool {
   claim result == step.is_proper(@rules)
 
-  powers = step.monomial.powers
-  (powers[0].operator < step.operator or @rules.has_square(step.operator))
-    and powers.all(power => power.exponent == 1 or not @rules.has_square(power.operator))
+  @rules.is_reduced(step.monomial)
+    and (step.monomial.powers[0].operator < step.operator or @rules.has_square(step.operator))
 }
 
 // Takes a step's operator past all of the monomial's first power at once. Returns none unless that

@@ -6,16 +6,21 @@ import ./monomial { Monomial, in_display_order }
 import ./notation
 import ./product { Operator }
 import ./rational { Rational }
+import ./reduced { are_reduced, is_reduced }
 import ./rule { Rule }
 import ./sum { Sum }
 import ./word { Word }
 
 // A pair that commutes has no entry, whether or not the user wrote its rule. So `==` is true of two
 // ways to write the same rules. A square's rule is under the pair that has its operator twice.
-pub type Rules { pub readonly names: List<Text>, pub readonly by_pair: Map<Pair, Rule> }
-  where every _, rule in by_pair { rule.is_among(names.size) }
+pub type Rules {
+  pub readonly names: List<Text>,
+  pub readonly by_pair: Map<Pair, Rule>,
+  has_any_square: Bool,
+} where every _, rule in by_pair { rule.is_among(names.size) }
   // A rule is only simpler than its own pair, so it mustn't be used for another.
   claim every pair, rule in @by_pair { rule.later == pair.later and rule.earlier == pair.earlier }
+  claim @has_any_square == any pair, _ in @by_pair { pair.later == pair.earlier }
 
 pub data Pair { later: Operator, earlier: Operator }
 
@@ -58,7 +63,8 @@ pub fn Rules.read(names: [Str], texts: [Str]) -> Rules fails RuleError {
   }
 
   by_pair.retain((_, rule) => rule.factor() != Rational.from_int(1))
-  Rules { names: known, by_pair }
+  has_any_square = by_pair.any((pair, _) => pair.later == pair.earlier)
+  Rules { names: known, by_pair, has_any_square }
 }
 
 // Returns none if the pair commutes, or is a square that has no rule.
@@ -67,7 +73,22 @@ pub fn Rules.get(self, later: Operator, earlier: Operator) -> read Rule? {
 }
 
 pub fn Rules.has_square(self, operator: Operator) -> Bool {
-  @by_pair.has(Pair { later: operator, earlier: operator })
+  claim result == @by_pair.has(Pair { later: operator, earlier: operator })
+
+  @has_any_square and @by_pair.has(Pair { later: operator, earlier: operator })
+}
+
+// Whether a monomial has no square that has a rule.
+pub fn Rules.is_reduced(self, monomial: Monomial) -> Bool {
+  claim result == is_reduced(self, monomial)
+
+  monomial.powers.all(power => power.exponent == 1 or not @has_square(power.operator))
+}
+
+pub fn Rules.are_reduced(self, sum: Sum<Monomial>) -> Bool {
+  claim result == are_reduced(self, sum)
+
+  not @has_any_square or sum.terms.all((monomial, _) => @is_reduced(monomial))
 }
 
 // Writes a sum in the notation that `notation.read` reads, with the highest terms first.

@@ -3,7 +3,7 @@
 part of algebra
 
 proof fn one_standard_form(rules: Rules, a: Standard, b: Standard) {
-  require stands_for(rules, a, pieces_of(b))
+  require are_reduced(rules, a), are_reduced(rules, b), stands_for(rules, a, pieces_of(b))
   claim a == b
 
   prove every target: Letters {
@@ -24,7 +24,7 @@ proof fn equivalent_on_left(
   written: [Piece],
   right: [Piece],
 ) {
-  require is_consistent(rules), stands_for(rules, left, written)
+  require is_consistent(rules), are_reduced(rules, left), stands_for(rules, left, written)
   claim seen(rules, view, multiplied_out(pieces_of(left), right))
     == seen(rules, view, multiplied_out(written, right))
 
@@ -131,7 +131,10 @@ proof fn sums_associate(
 ) {
   spec (x, y, z) = (pieces_of(a), pieces_of(b), pieces_of(c))
 
-  require is_consistent(rules)
+  require is_consistent(rules),
+    are_reduced(rules, ab),
+    are_reduced(rules, ab_c),
+    are_reduced(rules, a_bc)
   require stands_for(rules, ab, multiplied_out(x, y)),
     stands_for(rules, ab_c, multiplied_out(pieces_of(ab), z))
   require stands_for(rules, bc, multiplied_out(y, z)),
@@ -206,6 +209,7 @@ proof fn same_sum(
   first: [Piece],
   second: [Piece],
 ) {
+  require are_reduced(rules, product), are_reduced(rules, both)
   require both.is_combination(a, whole(1), b),
     stands_for(rules, a, first),
     stands_for(rules, b, second)
