@@ -107,8 +107,6 @@ pub fn formulas_for(rules: Rules) -> Formulas {
 
   var formulas = Formulas()
   for pair, rule in rules.by_pair {
-    invariant if is_consistent(rules) { all_fit(rules, formulas) }
-
     if pair.later == pair.earlier {
       if rule.replacement.is_zero() and has_no_swap(rules, pair.later) {
         formulas[pair.later] = :vanishing
@@ -305,7 +303,6 @@ fn left_behind(
   proof nothing_left_behind(rules, operator, total, scale.value(), pieces_of(sum))
   for monomial, coefficient in sum.terms {
     invariant is_left(_rest, sum.terms, done) and is_no_longer(total, degree_of(sum))
-    invariant if are_reduced(rules, sum) { are_reduced(rules, total) }
     invariant if does_fit {
       is_left_behind(rules, operator, total, scale.value(), pieces_of(sum)[..done])
     }
@@ -541,10 +538,6 @@ fn raised_by(rules: Rules, monomial: Monomial, powers: [Power]) -> Monomial {
   var raised = copy monomial
   for at, power in reverse powers {
     invariant raised.word() == all_inserted(powers[at..], monomial.word())
-    invariant if is_proper { is_reduced(rules, raised) }
-    invariant every operator: Operator {
-      raised.exponent_of(operator) >= monomial.exponent_of(operator)
-    }
 
     proof raised_is_inserted(raised, power.operator, power.exponent)
     proof one_more_inserted(powers, at, monomial.word())

@@ -266,7 +266,6 @@ fn Multiplier.power_times(
   var unfinished = @advance(edit total, operator, exponent, sum)
   for remaining in reverse 1..exponent {
     invariant remaining - 1 + degree_of(unfinished) <= exponent + degree_of(sum)
-    invariant identical(@rules, old @rules) and are_reduced(@rules, unfinished)
     invariant if is_proper {
       are_reduced(@rules, total)
         and is_equivalent(

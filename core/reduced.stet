@@ -1,7 +1,7 @@
 // Monomials and sums that have no square left to rewrite, for claims. A monomial is in order by its
 // type, but doesn't know the rules, so this is the rest of what makes it a standard form.
 
-import ./monomial { Monomial, Power, written_from_powers, written_out }
+import ./monomial { Monomial, Power, written_out }
 import ./product { Operator }
 import ./reordering { can_rewrite, is_standard }
 import ./rules { Rules }
@@ -37,10 +37,7 @@ proof fn powers_are_standard(rules: Rules, powers: [Power]) {
   decreases powers.size
   claim is_standard(rules, written_out(powers))
 
-  if powers.first() is some(first) {
-    powers_are_standard(rules, powers[1..])
-    written_from_powers(powers[1..], operator => operator > first.operator)
-  }
+  if powers.first() is some(first) { powers_are_standard(rules, powers[1..]) }
 }
 
 // Changing one exponent keeps a monomial reduced, if it's lowered or the new power can stand.

@@ -110,7 +110,6 @@ pub fn Sum.add(edit self, other: Sum<P>) {
 
   for product, coefficient in other.terms {
     invariant @is_partly_combined(old self, whole(1), other, _rest)
-    invariant @is_within(old self, other)
 
     @add_term(coefficient, product)
   }
@@ -123,7 +122,6 @@ pub fn Sum.add_multiple(edit self, factor: Rational, other: Sum<P>) {
   if factor.is_one() { return @add(other) }
   for product, coefficient in other.terms {
     invariant @is_partly_combined(old self, factor.value(), other, _rest)
-    invariant @is_within(old self, other)
 
     @add_term(factor.mul(coefficient), product)
   }
@@ -134,7 +132,6 @@ pub fn Sum.subtract(edit self, other: Sum<P>) {
 
   for product, coefficient in other.terms {
     invariant @is_partly_combined(old self, whole(-1), other, _rest)
-    invariant @is_within(old self, other)
 
     @add_term(coefficient.neg(), product)
   }

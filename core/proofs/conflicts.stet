@@ -151,8 +151,6 @@ proof fn square_was_tried(rules: Rules, squared: Operator, third: Operator) {
   require every each, _ in rules.by_pair { is_cleared(rules, each, rules.names.size) }
   require can_rewrite(rules, squared, squared), third < rules.names.size
   claim resolves_with(rules, Pair { later: squared, earlier: squared }, third)
-
-  tried_unless_factor(rules, Pair { later: squared, earlier: squared }, third)
 }
 
 proof fn no_rule_commutes(rules: Rules, later: Operator, earlier: Operator) {

@@ -126,8 +126,6 @@ proof fn slid_is_reduced(
   }
 
   claim is_reduced(rules, raised)
-
-  stays_reduced(rules, raised, monomial, operator)
 }
 
 proof fn slid(

@@ -129,7 +129,6 @@ proof fn one_more_set_aside(
   written_join(powers, [power])
   stages_join(aside, [[power]])
   passing.alike_inside(rules, nothing, so_far, written_out(powers), word)
-  prove nothing + so_far + word == written_out(kept) + from_the_left(aside + [[power]])
 }
 
 proof fn one_more_kept(rules: Rules, kept: [Power], aside: [Stage], powers: [Power], power: Power) {
@@ -139,19 +138,9 @@ proof fn one_more_kept(rules: Rules, kept: [Power], aside: [Stage], powers: [Pow
   spec (word, nothing) = (written_out([power]), from_the_left([]))
   spec (earlier, passed) = (written_out(kept), from_the_left(aside))
   written_join(powers, [power])
-  written_join(kept, [power])
-  monomial.written_one(power)
   passing.words_commute(rules, word, passed)
   passing.alike_inside(rules, earlier, word + passed, passed + word, nothing)
   passing.alike_inside(rules, nothing, earlier + passed, written_out(powers), word)
-  prove earlier + (passed + word) + nothing == nothing + (earlier + passed) + word
-  prove earlier + (word + passed) + nothing == written_out(kept + [power]) + passed
-  passing.alike_in_turn(
-    rules,
-    written_out(kept + [power]) + passed,
-    nothing + (earlier + passed) + word,
-    written_out(powers + [power]),
-  )
 }
 
 proof fn rejoined(rules: Rules, stages: [Stage], kept: [Power], aside: [Stage], powers: [Power]) {
@@ -161,12 +150,6 @@ proof fn rejoined(rules: Rules, stages: [Stage], kept: [Power], aside: [Stage], 
   spec (passed, nothing) = (from_the_left(aside), from_the_left([]))
   stages_join(stages, aside)
   passing.alike_inside(rules, nothing, from_the_left(stages), written_out(kept), passed)
-  passing.alike_in_turn(
-    rules,
-    from_the_left(stages + aside),
-    written_out(kept) + passed,
-    written_out(powers),
-  )
 }
 
 pub proof fn first_stages_are_shorter(stages: [Stage], count: Int) {
