@@ -5,16 +5,24 @@
 
 import noncommutative { Expression }
 import random { Rng }
-import ./made_up { algebra_of, letters, random_sum, random_swaps, spelled }
+import ./made_up {
+  algebra_of, letters, random_sum, random_swaps, random_swaps_and_squares, spelled,
+}
 import ./model { Expansion, Swaps, Written }
 import ./ratio { Ratio }
 
 const high = 1_000_000_000_000
 
-// Rules for four operators that don't conflict.
-fn swaps_with_bystander(edit rng: Rng, bystander: Int) -> Swaps {
+// Rules for four operators that don't conflict. The bystander's square has none.
+fn swaps_with_bystander(edit rng: Rng, bystander: Int, has_squares: Bool) -> Swaps {
   loop {
-    var swaps = random_swaps(edit rng, 4)
+    var swaps = if has_squares {
+      random_swaps_and_squares(edit rng, 4)
+    } else {
+      random_swaps(edit rng, 4)
+    }
+
+    swaps.retain((pair, _) => pair != (bystander, bystander))
     for other in 0..4 {
       if other == bystander { continue }
       (earlier, later) = (min(other, bystander), max(other, bystander))
@@ -40,11 +48,11 @@ fn without_power(expression: Expression, bystander: Int, power: Int) -> Expansio
 
 // The seed is fixed, since running out of time on a generated input is only a note.
 test "a bystander's power costs no time, wherever it is in the order and in the product" {
-  bystander = each(0..4)
+  (bystander, has_squares) = (each(0..4), each(false, true))
   power = "{letters[bystander]}^{high}"
   var rng = random.new(bystander)
   for _ in 0..50 {
-    swaps = swaps_with_bystander(edit rng, bystander)
+    swaps = swaps_with_bystander(edit rng, bystander, has_squares)
     algebra = algebra_of(swaps, 4)
     left = random_sum(edit rng, 4)
     right = random_sum(edit rng, 4)
