@@ -11,7 +11,7 @@
 5. No coefficient is ever rounded, and no exponent wraps around.
 6. Applying a product to a polynomial gives the same as applying its factors in turn, from the right.
 7. A product is just what rewriting one pair or square at a time would give, however high its powers. All that's proved of products covers the quick ones too.
-8. Under derivative and shift rules, an exponent that doesn't add terms to a product doesn't add steps to the work. That's in every algebra with no square rule that an action can be made for, also with another number in place of the 1 in `[D, x] = 1`, and also with commuting operators whose squares are numbers. For each pair of terms, moving `D^a` past `x^b`, or the other way around, may take work that grows with the smaller of a and b. Moving `S^a` past `x^b`, or the other way around, may take work that grows with b. Longer coefficients may take longer.
+8. Under derivative and shift rules, an exponent that doesn't add terms to a product doesn't add steps to the work. That's in every algebra with no square rule that an action can be made for, also with another number in place of the 1 in `[D, x] = 1`, and also with commuting operators whose squares are numbers. A pair of terms that such a square of 0 wipes out isn't expanded. For each other pair of terms, moving `D^a` past `x^b`, or the other way around, may take work that grows with the smaller of a and b. Moving `S^a` past `x^b`, or the other way around, may take work that grows with b. Longer coefficients may take longer.
 9. No result has the square of an operator that has a square rule.
 10. A power of one operator whose square is 0, 1, -1 or itself is quick, however high.
 

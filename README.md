@@ -1,5 +1,5 @@
 # noncommutative
-A Stet package for polynomials in operators that don't commute. You list the operators in the order that you want them written, and say what swapping each pair leaves behind. The package checks your rules, and then keeps every expression in one standard form, with exact fractions as its coefficients.
+A Stet package for polynomials in operators that don't commute. You list the operators in the order that you want them written, and say what swapping each pair leaves behind. You can also say what an operator's square is. The package checks your rules, and then keeps every expression in one standard form, with exact fractions as its coefficients.
 
 Add it to a project with `stet add DIR local/noncommutative`, where DIR is this folder.
 
@@ -39,7 +39,7 @@ An expression is written with `+`, `-`, `*`, `^`, parentheses, `/` by a number, 
 Combining expressions whose algebras have different operators or rules fails with `DifferentAlgebras`.
 
 ## Rules
-A rule is an equation whose left side has just the two products of one pair, or one of them. **A pair with no rule commutes.**
+A rule is an equation whose left side has just the two products of one pair, or one of them, or else [one operator's square](#squares). **A pair with no rule commutes.**
 
 | Algebra | Operators | Rules |
 |-|-|-|
@@ -50,20 +50,36 @@ A rule is an equation whose left side has just the two products of one pair, or 
 | sl2 | `f`, `h`, `e` | `[e, f] = h`, `[h, e] = 2*e`, `[h, f] = -2*f` |
 
 The rules are refused in two cases:
-- **One doesn't make terms simpler.** Each term that replaces the out-of-order pair has to have fewer than two operators, or two that come earlier in dictionary order. With `x` before `y`, `[y, x] = x^2` is accepted. `[y, x] = y^2` isn't, unless you list `y` first.
-- **Some three operators reorder in two ways.** The `Conflict` names them, and shows both results. By Bergman's diamond lemma, if no three do, then the order of swaps never matters.
+- **One doesn't make terms simpler.** Each term that replaces the out-of-order pair, or the square, has to have fewer than two operators, or two that come earlier in dictionary order. With `x` before `y`, `[y, x] = x^2` is accepted. `[y, x] = y^2` isn't, unless you list `y` first.
+- **Some three operators reorder in two ways.** The `Conflict` names them, and shows both results. With square rules the three needn't differ: if `[D, x] = 1` and `x^2 = 0`, then `D*x*x` becomes `2*x` or `0`. By Bergman's diamond lemma, if no three conflict, then it never matters which swap or square is rewritten first.
 
 **List a commuting symbol such as `h` first.** Terms are judged as they're written, so in the order `x`, `D`, `h`, the rule `[D, x] = h*x` is refused and `[D, x] = x*h` is accepted. With `h` first, both are accepted.
 
+## Squares
+A square rule goes anywhere in the list of rules. Its left side comes to a nonzero number times one operator's square, as in `g^2 = 1` or `g*g + g*g = 2`, and its right side is any sum of simpler terms. That operator then has no exponent above 1 in any result. The others keep their powers.
+
+| Algebra | Operators | Rules | For example |
+|-|-|-|-|
+| A fermion | `c†`, `c` | `c*c† + c†*c = 1`, `c^2 = 0`, `c†^2 = 0` | `(c†*c)^2` is `c†*c` |
+| Complex coefficients | `i`, `x`, `p` | `i^2 = -1`, `[x, p] = i` | `[x, [x, p^2]]` is `-2` |
+| A Clifford algebra | `e1`, `e2` | `e1^2 = 1`, `e2^2 = 1`, `e2*e1 = -e1*e2` | `(3*e1 + 4*e2)^2` is `25` |
+| A circle | `x`, `y` | `y^2 = 1 - x^2` | `y^3` is `-x^2*y + y` |
+
+**Different fermions need their own rules to anticommute,** since a pair with no rule still commutes. For fermions `a` and `b`, that's four more rules: `a*b + b*a = 0`, and the same for `a†` and `b`, for `a` and `b†`, and for `a†` and `b†`.
+
+**List `i` first,** as you would `h`. Then `[x, p] = i*x` is accepted however you write its right side, and `i` is printed next to each coefficient.
+
 ## Acting on polynomials
 Each operator gets one role: `:variable`, `:derivative("x")`, or `:shift("x", step)`, which puts `x + step` in place of `x`. A polynomial is an expression of the same algebra that has only variables in it. `Action.new` refuses roles that don't obey the algebra's rules, and says which rule they need.
+
+An operator that has a square rule can only be a variable, and so can each operator on that rule's right side. With `i` as a variable, `-i*D` turns `i*x^3 + x` into `3*x^2 - i`.
 
 ## Limits
 Coefficients have no limit. An exponent above 2^56 is a failure, and so are brackets nested more than 100 deep.
 
 Nothing limits time or memory, so don't pass on text from strangers unchecked.
 
-**Products are quick under derivative and shift rules.** That's every algebra that an action can be made for, in any order and with any number in place of the 1 in `[D, x] = 1`. There, whole powers are passed by formulas, in `parse`, `mul`, `pow` and `commutator` alike:
+**Products are quick under derivative and shift rules.** That's every algebra with no square rule that an action can be made for, in any order and with any number in place of the 1 in `[D, x] = 1`. It may also have commuting operators whose squares are numbers, such as `i`, but not in place of that 1. There, whole powers are passed by formulas, in `parse`, `mul`, `pow` and `commutator` alike:
 - Moving `D^a` past `x^b`, or the other way around, takes as many steps as the smaller of a and b.
 - Moving `S^a` past `x^b`, or the other way around, takes b steps. A term's shifts of one variable pass it together, so shifts that cancel take one step.
 
@@ -77,6 +93,8 @@ With `[D, x] = 1` and `[S, x] = S`, each of these takes under 50 MB:
 | `S*x^5000` | 5,001 | 10 ms |
 | `D^3000*x^3000` | 3,001 | 30 ms |
 
+**A power of one operator whose square is 0, 1, -1 or itself is quick,** however high. Other square rules come with no promise.
+
 **Other algebras can still be costly,** even if only one of their rules is of another kind. There, a power is passed all at once if that leaves only a factor, unless the power then needs a swap that leaves something else. All other swaps are made one at a time, and remembered until the call ends. So a product can take far more memory than its answer:
 
 | Algebra | Product | Terms in the answer | Time | Memory |
@@ -87,14 +105,15 @@ With `[D, x] = 1` and `[S, x] = S`, each of these takes under 50 MB:
 
 In any algebra, a power of a sum takes a multiplication for each unit of the exponent. In bench/main.stet, `(x + D)^200` and sl2's `(e + f + h)^40` each take under a second.
 
-`action.apply` makes no swaps, so it applies `S` to `x^5000` in under a tenth of a second. It applies a term's shifts one after another, even if they cancel.
+`action.apply` makes no swaps for a derivative or a shift, so it applies `S` to `x^5000` in under a tenth of a second. It applies a term's shifts one after another, even if they cancel.
 
 ## What's proved, and what's tested
-Proved, for any rules and expressions:
-- **One standard form.** In an algebra that was accepted, a product comes out the same whichever swap is made first. Two expressions are `==` exactly when the sums that they stand for reorder to the same terms.
-- **Conflicts.** Rules that have been read are refused with a `Conflict` exactly when some product depends on the order of its swaps. That includes a proof of the diamond lemma.
-- **Simpler terms.** Every rule that's accepted replaces its pair with simpler terms only.
-- **Products.** `mul` and `commutator` return what multiplying out, and then swapping one pair at a time, would give. That includes the products that are made by formulas. They fail only if the algebras differ, or if the two degrees add up to more than 2^56.
+Proved, for any rules and expressions, with square rules or without:
+- **One standard form.** In an algebra that was accepted, a product comes out the same whichever swap or square is rewritten first. Two expressions are `==` exactly when the sums that they stand for reorder to the same terms.
+- **Conflicts.** Rules that have been read are refused with a `Conflict` exactly when some product depends on which swap or square is rewritten first. That includes a proof of the diamond lemma.
+- **Simpler terms.** Every rule that's accepted replaces its pair or square with simpler terms only.
+- **No square is left.** No result of `mul`, `commutator`, `add`, `sub`, `neg`, `scale`, `operator` or `constant` has the square of an operator that has a square rule.
+- **Products.** `mul` and `commutator` return what multiplying out, and then rewriting one pair or square at a time, would give. That includes the products that are made by formulas. They fail only if the algebras differ, or if the two degrees add up to more than 2^56.
 - **The laws.** Multiplication is associative, and distributes over addition on both sides, wherever the calls succeed.
 - **Ending.** `mul`, `pow`, `commutator` and the search for conflicts always end.
 - **Sums.** `add`, `sub`, `neg` and `scale` are exact, term by term. `operator` and `constant` make just that term, and `is_zero` says whether every coefficient is 0. Every term has its operators in your order, each at most once, and a coefficient that isn't 0.
@@ -104,11 +123,13 @@ Where the proofs stop:
 - They begin with the rules as they were read, and end before anything is printed. They rely on the claims of `big` and std.
 - They don't limit time or memory, and don't rule out a panic. No test has found one.
 - That no rule mentions an operator beyond your list is checked each time that rules are read.
+- That `parse`, `pow` and `action.apply` leave no square that has a rule is checked on every call, and so are the sums that they multiply.
 
 Only tested, mostly against slow models on made-up rules, with fractions and up to four operators:
-- A rule is read and solved for its pair correctly, in five ways of writing it, and is refused as not simpler only when it should be.
+- A rule is read and solved for its pair correctly, in five ways of writing it, or for its square in three, and is refused as not simpler only when it should be.
 - `pow` and `parse` make the right multiplications. Each one that they make is proved.
-- Under derivative and shift rules, with up to six operators, an exponent that adds no terms doesn't slow a product down.
+- Under derivative and shift rules, with up to six operators, an exponent that adds no terms doesn't slow a product down. That includes commuting operators whose squares are numbers.
+- The highest powers of an operator whose square is 0, 1, -1 or itself are quick.
 - A high power of an operator that commutes or anticommutes with all the others doesn't slow a product down.
 - Text is read and printed correctly, including the results that a `Conflict` shows, and `terms` and `to_constant` give an expression's own terms.
 - `Action.new` accepts just the roles that fit the rules. A product acts on a polynomial as its factors do in turn, and derivatives and shifts give the right polynomials.

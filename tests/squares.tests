@@ -78,3 +78,16 @@ test "hopping keeps the number of fermions" {
   expect cube.terms().size == 1738
   expect "{cube.commutator(algebra.parse(counts.join(" + ")))}" == "0"
 }
+
+test "the README's Clifford algebra, and its advice on fermions and on i" {
+  clifford = Algebra.new(["e1", "e2"], ["e1^2 = 1", "e2^2 = 1", "e2*e1 = -e1*e2"])
+  expect "{clifford.parse("(3*e1 + 4*e2)^2")}" == "25"
+
+  squares: List<Str> = ["a^2 = 0", "b^2 = 0"]
+  expect "{Algebra.new(["a", "b"], squares).parse("(a + b)^2")}" == "2*a*b"
+  expect "{Algebra.new(["a", "b"], squares + ["a*b + b*a = 0"]).parse("(a + b)^2")}" == "0"
+
+  rules: List<Str> = ["i^2 = -1", "[x, p] = i*x"]
+  expect "{Algebra.new(["i", "x", "p"], rules).parse("[x, p]")}" == "i*x"
+  expect Algebra.new(["x", "p", "i"], rules) fails :not_simpler(_)
+}
