@@ -1,7 +1,7 @@
 # Notes
 
 ## Open questions about the spec
-- Should `x^3 = 1` get the message for a left side of the wrong shape? It's still refused as not simpler, as any rule with a product of three operators is, so its message doesn't show a square rule.
+- What should become of the rules for the very operator that a number replaces? The ticket has no such case, and by hand `1^2 = 1` isn't a rule at all. For now such a rule is dropped if it still holds, as `g^2 = 1` does with -1 for `g`, and otherwise the number is refused. It's never solved for another operator, so 0 for `y` in `y^2 = 1 - x^2` is refused, and doesn't become `x^2 = 1`.
 
 ## What must always hold
 1. An expression has one standard form, whichever swap or square is rewritten first. So two expressions are equal exactly when the rules make them so.
@@ -14,6 +14,9 @@
 8. Under derivative and shift rules, an exponent that doesn't add terms to a product doesn't add steps to the work. That's in every algebra with no square rule that an action can be made for, also with another number in place of the 1 in `[D, x] = 1`, and also with commuting operators whose squares are numbers. A pair of terms that such a square of 0 wipes out isn't expanded. For each other pair of terms, moving `D^a` past `x^b`, or the other way around, may take work that grows with the smaller of a and b. Moving `S^a` past `x^b`, or the other way around, may take work that grows with b. Longer coefficients may take longer.
 9. No result has the square of an operator that has a square rule.
 10. A power of one operator whose square is 0, 1, -1 or itself is quick, however high.
+11. Putting a number into a sum or a product gives the same as putting it into each part, and then adding or multiplying. So a number that would break a rule is refused, whatever the expression is.
+12. What a number leaves is exact, and in the standard form of a smaller algebra. That's equal to one made by hand from the other operators, in the same order, and the rules with the number put in.
+13. A high power costs no time when 0, 1 or -1 is put in place of its operator.
 
 ## Other rules that a user would notice
 - There's no limit on work, and none for the caller to set.
@@ -21,7 +24,7 @@
 - A pair with no rule commutes.
 - Coefficients are fractions of any size. A symbol such as `hbar` can be listed as an operator that commutes with the rest, but nothing can be divided by it, and `y*x = q*x*y` needs a number for `q`.
 - A rule may be given twice if it says the same both times. Two different rules for one pair, or for one square, are refused.
-- A rule that has a product of three operators is refused as not simpler, even if that product would cancel later: `x*y*z*0` is refused, but `0*x*y*z` is just 0. A rule that has its out-of-order pair, or its square, on both sides is refused too.
+- A rule that has a product of three operators is refused as not simpler, even if that product would cancel later: `x*y*z*0` is refused, but `0*x*y*z` is just 0. `x^3 = 1` is refused in that way too, with that message. A rule that has its out-of-order pair, or its square, on both sides is refused too.
 - A square rule's left side comes to a nonzero number times one operator's square, as in `g*g + g*g = 2`. `x^2 + y^2 = 1` is refused.
 - A rule may drop the pair altogether, as `y*x = 1` and `y*x = 0` do.
 - Anything to the power 0 is 1, even 0. `-x^2` is `-(x^2)`, `1/2*x` is half of `x`, and `x^2^3` is refused.
@@ -29,3 +32,4 @@
 - Terms are printed with the highest degree first, and then in dictionary order.
 - An action needs a role for every operator, and the algebra's rules have to be the usual ones for those roles: `[D, x] = 1`, `[S, x] = step*S`, and every other pair commuting.
 - In an action, an operator that has a square rule has to be a variable, and so does each operator on that rule's right side, as it's written. A refusal for the right side names both operators.
+- Putting a number in place of an unknown name fails as `operator` does. Any other refusal names the operator.
