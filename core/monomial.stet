@@ -2,7 +2,7 @@
 
 import ./fraction { Fraction, whole }
 import ./pieces { Letters, Piece, collected, repeated, total }
-import ./product { Operator, Product }
+import ./product { Operator, Product, renumbered }
 import ./rational { Rational }
 import ./sum { Sum, equal_by_amounts }
 
@@ -28,6 +28,12 @@ pub Monomial is Product {
   fn one() -> Monomial { Monomial { powers: [] } }
 
   fn of(operator: Operator) -> Monomial { Monomial { powers: [Power { operator, exponent: 1 }] } }
+
+  fn without(self, removed: Operator) -> (Monomial, Size) {
+    powers = @with_exponent(removed, 0).powers
+      .map(power => Power { ..power, operator: renumbered(power.operator, removed) })
+    (Monomial { powers }, @exponent_of(removed))
+  }
 }
 
 // The powers written out, as x*x*D is for x^2*D.

@@ -23,6 +23,11 @@ test "a monomial agrees with a list of exponents" (changes: List<(Place, Place)>
   expect built == monomial(model)
 }
 
+test "taking an operator out moves the later ones up" (exponents: [Size; 3], removed: Place) {
+  others = exponents[..removed] + exponents[removed + 1..]
+  expect monomial(exponents).without(removed) == (monomial(others), exponents[removed])
+}
+
 test "an exponent never wraps around" {
   largest = monomial([1 << 56, 1 << 56])
   expect largest.degree() == 1 << 57

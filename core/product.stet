@@ -4,7 +4,15 @@
 // An operator is known by its place in the user's list.
 pub type Operator = Size
 
+// An operator's place once another has been taken out of the list.
+pub fn renumbered(operator: Operator, removed: Operator) -> Operator {
+  if operator > removed { operator - 1 } else { operator }
+}
+
 pub trait Product: Key + Copy + Owned {
   one() -> Self
   of(operator: Operator) -> Self
+
+  // Takes an operator out, and renumbers the others. Also returns how many times it was there.
+  without(self, removed: Operator) -> (Self, Size)
 }

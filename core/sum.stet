@@ -147,6 +147,17 @@ pub fn Sum.scaled(self, factor: Rational) -> Sum<P> {
   scaled
 }
 
+// Puts a number in place of an operator, and renumbers the others.
+pub fn Sum.with_number<P: Product>(self, operator: Operator, number: Rational) -> Sum<P> {
+  var collected = Sum<P>.zero()
+  for product, coefficient in @terms {
+    (rest, exponent) = product.without(operator)
+    collected.add_term(coefficient.mul(number.pow(exponent)), rest)
+  }
+
+  collected
+}
+
 // `==` is true of two sums exactly when each product has the same coefficient in both.
 pub proof fn equal_by_amounts<P: Key + Copy + Owned>(a: Sum<P>, b: Sum<P>) {
   claim (a == b) == every product: P { a.amount(product) == b.amount(product) }

@@ -1,12 +1,18 @@
 // Products of operators in any order, as they're written in a rule.
 
-import ./product { Operator, Product }
+import ./product { Operator, Product, renumbered }
 
 pub data Word { operators: List<Operator> }
 
 pub Word is Product {
   fn one() -> Word { Word { operators: [] } }
   fn of(operator: Operator) -> Word { Word { operators: [operator] } }
+
+  fn without(self, removed: Operator) -> (Word, Size) {
+    others = @operators.filter(operator => operator != removed)
+    word = Word { operators: others.map(operator => renumbered(operator, removed)) }
+    (word, @operators.size - others.size)
+  }
 }
 
 // The number 1 has an empty text.
