@@ -2,7 +2,7 @@
 
 import ./fraction { Fraction, whole }
 import ./pieces { Letters, Piece, collected }
-import ./product { Operator }
+import ./product { Operator, renumbered }
 import ./rational { Rational }
 import ./sum { Sum }
 import ./word { Word }
@@ -50,6 +50,15 @@ pub fn Rule.new(later: Operator, earlier: Operator, replacement: Sum<Word>) -> R
   }
 
   Rule { later, earlier, replacement }
+}
+
+// Puts a number in place of an operator that isn't one of the pair, and renumbers the others.
+pub fn Rule.with_number(self, operator: Operator, number: Rational) -> Rule {
+  require operator != @later, operator != @earlier
+
+  (later, earlier) = (renumbered(@later, operator), renumbered(@earlier, operator))
+  Rule.new(later, earlier, @replacement.with_number(operator, number))
+    else panic("a term that loses an operator only gets simpler")
 }
 
 // Whether the rule mentions only the first `count` operators.

@@ -62,9 +62,28 @@ pub fn Rules.read(names: [Str], texts: [Str]) -> Rules fails RuleError {
     by_pair[pair] = rule
   }
 
+  Rules.of(known, by_pair)
+}
+
+// Leaves out the rules that only say that a pair commutes.
+fn Rules.of(take names: List<Text>, take by_pair: Map<Pair, Rule>) -> Rules {
   by_pair.retain((_, rule) => rule.factor() != Rational.from_int(1))
   has_any_square = by_pair.any((pair, _) => pair.later == pair.earlier)
-  Rules { names: known, by_pair, has_any_square }
+  Rules { names, by_pair, has_any_square }
+}
+
+// The other operators' rules, with a number in place of this one. Its own rules are left out,
+// whether or not the number obeys them.
+pub fn Rules.with_number(self, operator: Operator, number: Rational) -> Rules {
+  var by_pair = Map<Pair, Rule>()
+  for pair, rule in @by_pair {
+    if pair.later == operator or pair.earlier == operator { continue }
+
+    kept = rule.with_number(operator, number)
+    by_pair[Pair { later: kept.later, earlier: kept.earlier }] = kept
+  }
+
+  Rules.of(@names[..operator] + @names[operator + 1..], by_pair)
 }
 
 // Returns none if the pair commutes, or is a square that has no rule.
