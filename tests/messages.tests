@@ -22,6 +22,8 @@ test "a refusal quotes the name or the rule" {
   expect verdict(["x", "x"], []) == "the operator x is listed twice"
   expect verdict(["x", "y"], ["x^2 + y^2 = 1"])
     == `the rule "x^2 + y^2 = 1" doesn't swap two operators, as "b*a = a*b + 1" and "[b, a] = 1" do, or give one operator's square, as "a^2 = -1" does`
+  expect verdict(["x"], ["x^3 = 1"])
+    == `the rule "x^3 = 1" doesn't make terms simpler: each term that replaces the pair has to be shorter, or as long and earlier in the operators' order`
   expect verdict(["x"], ["[D, x] = 1"]).starts_with(`can't read the rule "[D, x] = 1": `)
   expect verdict(["x"], ["[D, x] = 1"]).contains("there's no operator named D")
   expect verdict(["x", "D"], ["[D, x] = 1", "[D, x] = 2"])
