@@ -26,6 +26,7 @@ pub type Conflict = conflicts.Conflict
 pub type ParseError = scan.ParseError
 pub type UnknownOperator = algebra.UnknownOperator
 pub type DifferentAlgebras = algebra.DifferentAlgebras
+pub type BrokenRule = algebra.BrokenRule
 pub type ExponentTooLarge = monomial.ExponentTooLarge
 pub type RoleError = action.RoleError
 pub type NotAVariable = action.NotAVariable

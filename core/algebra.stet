@@ -61,6 +61,15 @@ pub DifferentAlgebras is Shown {
   fn text(self) -> Text { "these belong to algebras with different operators or rules" }
 }
 
+// A number can't be put in place of the named operator. `rule` is an equation that would be false.
+pub data BrokenRule { name: Text, number: Rational, rule: Text }
+
+pub BrokenRule is Shown {
+  fn text(self) -> Text {
+    "can't put {@number} in place of {@name}, since \"{@rule}\" would no longer hold"
+  }
+}
+
 // Takes the operators' names in their standard order, and a rule for each pair that doesn't
 // commute, such as "D*x = x*D + 1" or "[D, x] = 1". An operator's square may have a rule too, such
 // as "i^2 = -1".
@@ -118,6 +127,36 @@ internal fn Algebra.expression(self, take sum: Standard) -> Expression {
 
 internal fn Algebra.check_owns(self, expression: Expression) {
   if expression.algebra != self { fail DifferentAlgebras {} }
+}
+
+// The algebra of the other operators, with a number in place of this one in their rules.
+fn Algebra.with_number(self, operator: Operator, number: Rational) -> Algebra fails BrokenRule {
+  for other in 0..@rules.names.size { @check_obeys(operator, number, other) }
+
+  // Each step that resolved three of the other operators can still be made, or now changes nothing.
+  rules = @rules.with_number(operator, number)
+  if conflicts.find(rules) is not none { panic("a number that breaks no rule makes no conflict") }
+  Algebra { formulas: Frozen.of(formulas_for(rules)), rules: Frozen.of(rules) }
+}
+
+// The smaller algebra has no rule for `operator` and `other`, so what this one makes of their
+// product has to come to number*other by itself. If the two are the same, that's number^2.
+fn Algebra.check_obeys(self, operator: Operator, number: Rational, other: Operator)
+    fails BrokenRule {
+  (later, earlier) = (max(operator, other), min(operator, other))
+  if @rules.get(later, earlier) is none { return }
+
+  var multiplier = Multiplier.new(@rules, @formulas)
+  product = multiplier.multiply(Standard.of(later), Standard.of(earlier)) catch _ {
+    panic("no exponent here is above 2")
+  }
+
+  expected = Standard.of(other).with_number(operator, number).scaled(number)
+  if product.with_number(operator, number) != expected {
+    names = @rules.names
+    rule = "{names[later]}*{names[earlier]} = {@rules.spell(product)}"
+    fail BrokenRule { name: names[operator], number, rule }
+  }
 }
 
 // The terms, written out.
@@ -222,6 +261,18 @@ pub fn Expression.commutator(self, other: Expression) -> Expression
   var multiplier = Multiplier.new(@algebra.rules, @algebra.formulas)
   difference = sum.commutator(@sum, other.sum, (a, b) => multiplier.multiply(a, b))
   Expression { algebra: @algebra, sum: difference }
+}
+
+// Puts a number in place of an operator, here and in the rules. The result belongs to the algebra
+// of the other operators. A number that would break one of the operator's own rules is refused, as
+// any is for x if [D, x] = 1.
+pub fn Expression.substitute(self, name: Str, number: Rational) -> Expression
+    fails UnknownOperator | BrokenRule {
+  operator = @algebra.place_of(name)
+  Expression {
+    algebra: @algebra.with_number(operator, number),
+    sum: @sum.with_number(operator, number),
+  }
 }
 
 pub fn Expression.is_zero(self) -> Bool {
