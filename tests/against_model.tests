@@ -1,10 +1,10 @@
 // Compares the package with the slow model, on rules and expressions that are made up at random.
 
-import noncommutative { Conflict, Rational }
+import noncommutative { Algebra, BrokenRule, Conflict, Rational }
 import random { Rng }
 import ./made_up {
-  algebra_of, expansion_of, random_number, random_sum, random_swaps, random_swaps_and_squares,
-  spelled,
+  algebra_of, expansion_of, letters, random_number, random_sum, random_swaps,
+  random_swaps_and_squares, rules_of, spelled,
 }
 import ./model { Swaps, Written }
 import ./ratio { Ratio }
@@ -128,4 +128,78 @@ test "differences, multiples and commutators are the model's, by calls and by te
   expected = model.reorder(swaps, written, n => rng.below(n))
   expect expansion_of(a.commutator(b).sub(a.scale(factor)).add(b.neg())) == expected
   expect expansion_of(algebra.parse("[{a}, {b}] - ({a})*-2/3 + -({b})")) == expected
+}
+
+// Few made-up rules leave an operator with none of its own, as h is, so at times they're taken
+// away.
+fn swaps_around(edit rng: Rng, count: Int, has_squares: Bool, operator: Int) -> Swaps {
+  if rng.below(2) == 0 { return consistent_swaps(edit rng, count, has_squares) }
+  loop {
+    var swaps = random_rules(edit rng, count, has_squares)
+    swaps.retain((pair, _) => pair.0 != operator and pair.1 != operator)
+    if not model.has_conflict(swaps, count) { return swaps }
+  }
+}
+
+// What a number did to the rules: broke one, obeyed its operator's own, went into the others', or
+// met none.
+type Outcome = refused | obeyed | put_in | unused
+
+// Puts a number in place of an operator, under made-up rules, and compares the verdict, the
+// algebra, a sum and a product.
+fn compare_numbers(edit rng: Rng, count: Int, has_squares: Bool) -> Outcome {
+  operator = rng.below(count)
+  swaps = swaps_around(edit rng, count, has_squares, operator)
+  (top, bottom) = [(0, 1), (0, 1), (1, 1), (-1, 1), (2, 1), (-2, 3)][rng.below(6)]
+  (name, ratio) = (letters[operator], Ratio(top, bottom))
+  number = Rational.fraction(top, bottom) else panic("the bottom isn't 0")
+
+  algebra = algebra_of(swaps, count)
+  left = random_sum(edit rng, count)
+  right = random_powers(edit rng, count, 3)
+  (a, b) = (algebra.parse(spelled(left)), algebra.parse(spelled(right)))
+  kept = model.swaps_with_number(swaps, count, operator, ratio) else {
+    expect a.substitute(name, number) fails BrokenRule(e) and e.name == name
+    return :refused
+  }
+
+  by_hand = Algebra.new(letters[..count].filter(letter => letter != name), rules_of(kept))
+  (new_a, new_b) = (a.substitute(name, number), b.substitute(name, number))
+  expect new_a.algebra == by_hand
+  expect new_a == by_hand.parse(spelled(model.with_number(left, operator, ratio)))
+  expect a.add(b).substitute(name, number) == new_a.add(new_b)
+
+  product = a.mul(b).substitute(name, number)
+  expect product == new_a.mul(new_b)
+
+  written = model.with_number(model.times(left, right), operator, ratio)
+  expected = model
+    .reorder(kept, written, n => rng.below(n))
+    .map((word, coefficient) => (word.map(each => each - Int(each > operator)), copy coefficient))
+  expect expansion_of(product) == Map.of_pairs(expected)
+
+  // A drawn rule may only say that its pair commutes, so this asks the algebra.
+  symbol = algebra.operator(name)
+  if swaps.has((operator, operator))
+      or letters[..count].any(other => not symbol.commutator(algebra.operator(other)).is_zero()) {
+    return :obeyed
+  }
+
+  is_put_in = kept.any((pair, _) => swaps[pair].any(term => term.operators.has(operator)))
+  if is_put_in { :put_in } else { :unused }
+}
+
+test "a number gives what writing it from the start would, unless it breaks a rule" (
+  seed: Int,
+  count: Count,
+) {
+  var rng = random.new(seed)
+  _ = compare_numbers(edit rng, count, each(false, true))
+}
+
+test "made-up numbers often break a rule, obey one, or go into one" {
+  var rng = random.new(1), outcomes = List<Outcome>()
+  (count, has_squares) = each((3, false), (4, false), (2, true), (3, true), (4, true))
+  for _ in 0..300 { outcomes.push(compare_numbers(edit rng, count, has_squares)) }
+  for outcome in Outcome.all { expect outcomes.count(seen => seen == outcome) >= 5 }
 }

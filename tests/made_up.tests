@@ -21,9 +21,12 @@ pub fn spelled(terms: [Written]) -> Text {
   text
 }
 
+pub fn rules_of(swaps: Swaps) -> List<Text> {
+  swaps.map((pair, terms) => "{letters[pair.0]}*{letters[pair.1]} = {spelled(terms)}")
+}
+
 pub fn algebra_of(swaps: Swaps, count: Int) -> Algebra {
-  rules = swaps.map((pair, terms) => "{letters[pair.0]}*{letters[pair.1]} = {spelled(terms)}")
-  Algebra.new(letters[..count], rules)
+  Algebra.new(letters[..count], rules_of(swaps))
 }
 
 pub fn expansion_of(expression: Expression) -> Expansion {

@@ -79,3 +79,39 @@ pub fn times(left: [Written], right: [Written]) -> List<Written> {
 pub fn scaled(factor: Ratio, terms: [Written]) -> List<Written> {
   times([Written { coefficient: factor, operators: [] }], terms)
 }
+
+// Writes a number wherever an operator stands. The others keep their places in the list.
+pub fn with_number(terms: [Written], operator: Int, number: Ratio) -> List<Written> {
+  terms.map(term => {
+    var coefficient = copy term.coefficient, operators = List<Int>()
+    for letter in term.operators {
+      if letter == operator {
+        coefficient = coefficient.mul(number)
+      } else {
+        operators.push(letter)
+      }
+    }
+
+    Written { coefficient, operators }
+  })
+}
+
+// The other operators' rules, with the number written in. Returns none if those conflict, or if
+// they don't make the two sides of each of the first rules equal.
+pub fn swaps_with_number(swaps: Swaps, count: Int, operator: Int, number: Ratio) -> Swaps? {
+  var kept = Swaps()
+  for pair, terms in swaps {
+    if pair.0 != operator and pair.1 != operator {
+      kept[pair] = with_number(terms, operator, number)
+    }
+  }
+
+  if has_conflict(kept, count) { return none }
+  for (later, earlier), terms in swaps {
+    pair = [Written { coefficient: Ratio(1), operators: [later, earlier] }]
+    left = reorder(kept, with_number(pair, operator, number), _ => 0)
+    if left != reorder(kept, with_number(terms, operator, number), _ => 0) { return none }
+  }
+
+  kept
+}
