@@ -17,6 +17,7 @@ import ./reduced { are_reduced, is_reduced }
 import ./reordering { is_standard, reordered, replacement, share, total_is_share }
 import ./rule { Rule }
 import ./rules { Pair, RuleError, Rules }
+import ./substitution { Substitution }
 import ./sum
 
 part laws, proofs/laws
@@ -131,6 +132,9 @@ internal fn Algebra.check_owns(self, expression: Expression) {
 
 // The algebra of the other operators, with a number in place of this one in their rules.
 fn Algebra.with_number(self, operator: Operator, number: Rational) -> Algebra fails BrokenRule {
+  spec substitution = Substitution { operator, number: number.value() }
+  claim if succeeds { substitution.turns_rules(@rules, result.rules) }
+
   for other in 0..@rules.names.size { @check_obeys(operator, number, other) }
 
   // Each step that resolved three of the other operators can still be made, or now changes nothing.
@@ -184,6 +188,18 @@ spec fn Expression.is_multiple(self, factor: Fraction, other: Expression) -> Boo
   identical(@algebra, other.algebra) and every monomial: Monomial {
     @sum.amount(monomial) == factor.times(other.sum.amount(monomial))
   }
+}
+
+// What a call of `substitute` asks for. An unknown name's place is past the end of the list.
+spec fn Algebra.substitution(self, name: Str, number: Rational) -> Substitution {
+  operator = @rules.names.find_where(known => known == name) else @rules.names.size
+  Substitution { operator, number: number.value() }
+}
+
+// Whether this is `start` with the number written in, in its terms and in its rules.
+spec fn Expression.is_substituted(self, start: Expression, substitution: Substitution) -> Bool {
+  substitution.turns_rules(start.algebra.rules, @algebra.rules)
+    and substitution.turns(start.pieces(), @pieces())
 }
 
 pub fn Expression.add(self, other: Expression) -> Expression fails DifferentAlgebras {
@@ -268,11 +284,15 @@ pub fn Expression.commutator(self, other: Expression) -> Expression
 // any is for x if [D, x] = 1.
 pub fn Expression.substitute(self, name: Str, number: Rational) -> Expression
     fails UnknownOperator | BrokenRule {
+  spec substitution = @algebra.substitution(name, number)
+  claim (fails UnknownOperator(_)) == not @algebra.operators().any(known => known == name)
+  claim if succeeds { result.is_substituted(self, substitution) }
+
   operator = @algebra.place_of(name)
-  Expression {
-    algebra: @algebra.with_number(operator, number),
-    sum: @sum.with_number(operator, number),
-  }
+  (algebra, terms) = (@algebra.with_number(operator, number), @sum.with_number(operator, number))
+  proof monomial.turned_as_written(substitution, @sum, terms)
+  proof reduced.reduced_with_number(substitution, @algebra.rules, @sum, algebra.rules, terms)
+  Expression { algebra, sum: terms }
 }
 
 pub fn Expression.is_zero(self) -> Bool {

@@ -4,6 +4,7 @@ import ./fraction { Fraction, whole }
 import ./pieces { Letters, Piece, collected, repeated, total }
 import ./product { Operator, Product, renumbered }
 import ./rational { Rational }
+import ./substitution { Substitution, place_after, rest_of }
 import ./sum { Sum, equal_by_amounts }
 
 part proofs/monomial
@@ -29,8 +30,14 @@ pub Monomial is Product {
 
   fn of(operator: Operator) -> Monomial { Monomial { powers: [Power { operator, exponent: 1 }] } }
 
+  spec fn letters(self) -> [Operator] { @word() }
+
   fn without(self, removed: Operator) -> (Monomial, Size) {
-    powers = @with_exponent(removed, 0).powers
+    proof written_without(@powers, removed)
+    proof exponent_is_count(self, removed)
+    proof all_words_differ()
+    powers = @powers
+      .filter(power => power.operator != removed)
       .map(power => Power { ..power, operator: renumbered(power.operator, removed) })
     (Monomial { powers }, @exponent_of(removed))
   }

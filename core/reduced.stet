@@ -1,10 +1,13 @@
 // Monomials and sums that have no square left to rewrite, for claims. A monomial is in order by its
 // type, but doesn't know the rules, so this is the rest of what makes it a standard form.
 
-import ./monomial { Monomial, Power, written_out }
+import ./monomial { Monomial, Power, exponent_is_count, pieces_of, written_out }
+import ./pieces { collected }
 import ./product { Operator }
+import ./rational
 import ./reordering { can_rewrite, is_standard }
-import ./rules { Rules }
+import ./rules { Pair, Rules }
+import ./substitution { Substitution, count_in_rest, rest_of }
 import ./sum { Sum }
 
 // Whether a standard form can have this power. An operator with a square rule has none above 1.
@@ -55,5 +58,61 @@ pub proof fn stays_reduced(
       and (changed.exponent_of(operator) <= monomial.exponent_of(operator)
         or can_stand(rules, operator, changed.exponent_of(operator))) {
     is_reduced(rules, changed)
+  }
+}
+
+// A number makes no new square, and gives no square a rule.
+pub proof fn reduced_with_number(
+  substitution: Substitution,
+  rules: Rules,
+  sum: Sum<Monomial>,
+  smaller: Rules,
+  after: Sum<Monomial>,
+) {
+  require substitution.turns_rules(rules, smaller), are_reduced(rules, sum)
+  require substitution.turns(pieces_of(sum), pieces_of(after))
+  claim are_reduced(smaller, after)
+
+  spec (written, entries) = (substitution.applied(pieces_of(sum)), sum.terms.entry_list())
+  prove every term, _ in after.terms { is_reduced(smaller, term) } by {
+    monomial.collected_is_amount(after, term)
+    rational.value_is_zero(after.terms[term])
+    prove collected(written, term.word()) == after.amount(term)
+    if written.find_where(piece => piece.word == term.word()) is some(at) {
+      monomial.piece_of_term(sum, at)
+      rest_is_reduced(substitution, rules, entries[at].key, smaller, term)
+    } else {
+      pieces.collected_if_absent(written, term.word())
+    }
+  }
+}
+
+proof fn rest_is_reduced(
+  substitution: Substitution,
+  rules: Rules,
+  term: Monomial,
+  smaller: Rules,
+  rest: Monomial,
+) {
+  spec removed = substitution.operator
+
+  require substitution.turns_rules(rules, smaller), is_reduced(rules, term)
+  require rest.word() == rest_of(term.word(), removed)
+
+  claim is_reduced(smaller, rest)
+
+  prove every power in rest.powers { can_stand(smaller, power.operator, power.exponent) } by {
+    exponent_is_count(rest, power.operator)
+    count_in_rest(term.word(), removed, power.operator)
+    if power.operator < 1 << 56 {
+      spec was: Operator = if power.operator < removed {
+        power.operator
+      } else {
+        power.operator + 1
+      }
+
+      exponent_is_count(term, was)
+      prove substitution.turns_rule(rules, smaller, Pair { later: was, earlier: was })
+    }
   }
 }

@@ -4,6 +4,7 @@ import ./fraction { Fraction, whole }
 import ./pieces { Letters, Piece, collected }
 import ./product { Operator, renumbered }
 import ./rational { Rational }
+import ./substitution { Substitution }
 import ./sum { Sum }
 import ./word { Word }
 
@@ -55,6 +56,12 @@ pub fn Rule.new(later: Operator, earlier: Operator, replacement: Sum<Word>) -> R
 // Puts a number in place of an operator that isn't one of the pair, and renumbers the others.
 pub fn Rule.with_number(self, operator: Operator, number: Rational) -> Rule {
   require operator != @later, operator != @earlier
+  spec substitution = Substitution { operator, number: number.value() }
+  claim result.later == renumbered(@later, operator),
+    result.earlier == renumbered(@earlier, operator)
+  claim substitution.turns(@pieces(), result.pieces()) by {
+    turned_as_written(substitution, self, result)
+  }
 
   (later, earlier) = (renumbered(@later, operator), renumbered(@earlier, operator))
   Rule.new(later, earlier, @replacement.with_number(operator, number))
@@ -74,6 +81,15 @@ pub fn Rule.factor(self) -> Rational? {
 
   if @replacement.terms.size != 1 { return none }
   try @replacement.terms.get(Word { operators: [@earlier, @later] })
+}
+
+// Whether the rule only says that its pair commutes.
+pub fn Rule.commutes(self) -> Bool {
+  claim if result {
+    @earlier < @later and @pieces() == [Piece { coefficient: whole(1), word: [@earlier, @later] }]
+  }
+
+  @factor() is some(factor) and factor.is_one()
 }
 
 // Says that later*earlier = earlier*later + number + of_earlier*earlier + of_later*later.

@@ -2,14 +2,20 @@
 // conflicts.stet checks them against each other.
 
 import scan { ParseError }
+import ./fraction { whole }
 import ./monomial { Monomial, in_display_order }
 import ./notation
+import ./pieces { Piece }
 import ./product { Operator }
 import ./rational { Rational }
 import ./reduced { are_reduced, is_reduced }
+import ./reordering { can_rewrite, replacement }
 import ./rule { Rule }
+import ./substitution { Substitution, still_commute }
 import ./sum { Sum }
 import ./word { Word }
+
+part proofs/rules
 
 // A pair that commutes has no entry, whether or not the user wrote its rule. So `==` is true of two
 // ways to write the same rules. A square's rule is under the pair that has its operator twice.
@@ -67,7 +73,10 @@ pub fn Rules.read(names: [Str], texts: [Str]) -> Rules fails RuleError {
 
 // Leaves out the rules that only say that a pair commutes.
 fn Rules.of(take names: List<Text>, take by_pair: Map<Pair, Rule>) -> Rules {
-  by_pair.retain((_, rule) => rule.factor() != Rational.from_int(1))
+  require every pair, rule in by_pair { rule.later == pair.later and rule.earlier == pair.earlier }
+  claim result.names == old names, result.says_as(old by_pair)
+
+  by_pair.retain((_, rule) => not rule.commutes())
   has_any_square = by_pair.any((pair, _) => pair.later == pair.earlier)
   Rules { names, by_pair, has_any_square }
 }
@@ -75,15 +84,30 @@ fn Rules.of(take names: List<Text>, take by_pair: Map<Pair, Rule>) -> Rules {
 // The other operators' rules, with a number in place of this one. Its own rules are left out,
 // whether or not the number obeys them.
 pub fn Rules.with_number(self, operator: Operator, number: Rational) -> Rules {
+  spec substitution = Substitution { operator, number: number.value() }
+  claim substitution.turns_rules(self, result)
+
   var by_pair = Map<Pair, Rule>()
   for pair, rule in @by_pair {
+    invariant every each: Pair {
+      substitution.is_in(each)
+        or is_turned(
+          substitution,
+          if _rest.has(each) { none } else { @by_pair.get(each) },
+          by_pair.get(substitution.moved(each)),
+        )
+    }
+
     if pair.later == operator or pair.earlier == operator { continue }
 
     kept = rule.with_number(operator, number)
     by_pair[Pair { later: kept.later, earlier: kept.earlier }] = kept
   }
 
-  Rules.of(@names[..operator] + @names[operator + 1..], by_pair)
+  spec all_kept = by_pair
+  smaller = Rules.of(@names[..operator] + @names[operator + 1..], by_pair)
+  proof all_turned(substitution, self, all_kept, smaller)
+  smaller
 }
 
 // Returns none if the pair commutes, or is a square that has no rule.

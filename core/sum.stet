@@ -1,8 +1,13 @@
 // Sums of terms, each a coefficient times a product. The caller says how products multiply.
 
 import ./fraction { Fraction, whole }
+import ./multiplier { is_left }
+import ./pieces { Piece, collected }
 import ./product { Operator, Product }
 import ./rational { Rational }
+import ./substitution { Substitution, one_more_applied, rest_of }
+
+part proofs/sum
 
 // With no terms, it's the number 0.
 pub type Sum<P: Key + Copy + Owned> { pub readonly terms: Map<P, Rational> }
@@ -147,15 +152,56 @@ pub fn Sum.scaled(self, factor: Rational) -> Sum<P> {
   scaled
 }
 
+// The terms, written out.
+pub spec fn Sum.written<P: Product>(self) -> [Piece] {
+  opaque
+
+  claim result.size == @terms.size
+
+  @terms.entry_list()
+    .map(entry => Piece { coefficient: entry.value.value(), word: entry.key.letters() })
+}
+
+// Whether this is what a written sum collects to.
+pub spec fn Sum.is_collected<P: Product>(self, pieces: [Piece]) -> Bool {
+  every product: P { @amount(product) == collected(pieces, product.letters()) }
+    and every piece in pieces {
+      any product: P { product.letters() == piece.word }
+    }
+}
+
+// Whether this is `start` with the number written in, and like terms collected.
+pub spec fn Sum.is_substituted<P: Product>(
+  self,
+  start: Sum<P>,
+  substitution: Substitution,
+) -> Bool {
+  @is_collected(substitution.applied(start.written()))
+}
+
 // Puts a number in place of an operator, and renumbers the others.
 pub fn Sum.with_number<P: Product>(self, operator: Operator, number: Rational) -> Sum<P> {
-  var collected = Sum<P>.zero()
+  spec substitution = Substitution { operator, number: number.value() }
+  claim result.is_substituted(self, substitution)
+
+  var total = Sum<P>.zero()
+  spec var done = 0
   for product, coefficient in @terms {
+    invariant is_left(_rest, @terms, done)
+    invariant total.is_collected(substitution.applied(@written()[..done]))
+
     (rest, exponent) = product.without(operator)
-    collected.add_term(coefficient.mul(number.pow(exponent)), rest)
+    spec was = total
+    total.add_term(coefficient.mul(number.pow(exponent)), rest)
+    prove @written()[done] == Piece { coefficient: coefficient.value(), word: product.letters() }
+    prove number.value().power(exponent) == substitution.factor(product.letters())
+    proof collected_one_more(total, was, substitution, @written(), done, rest)
+    spec done += 1
   }
 
-  collected
+  prove @written()[..done] == @written()
+
+  total
 }
 
 // `==` is true of two sums exactly when each product has the same coefficient in both.

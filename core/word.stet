@@ -1,6 +1,7 @@
 // Products of operators in any order, as they're written in a rule.
 
 import ./product { Operator, Product, renumbered }
+import ./substitution
 
 pub data Word { operators: List<Operator> }
 
@@ -8,7 +9,10 @@ pub Word is Product {
   fn one() -> Word { Word { operators: [] } }
   fn of(operator: Operator) -> Word { Word { operators: [operator] } }
 
+  spec fn letters(self) -> [Operator] { @operators }
+
   fn without(self, removed: Operator) -> (Word, Size) {
+    proof substitution.rest_is_filtered(@operators, removed)
     others = @operators.filter(operator => operator != removed)
     word = Word { operators: others.map(operator => renumbered(operator, removed)) }
     (word, @operators.size - others.size)

@@ -195,3 +195,74 @@ pub proof fn equal_when_collected(a: Sum<Monomial>, b: Sum<Monomial>) {
     prove every monomial: Monomial { a.amount(monomial) == b.amount(monomial) }
   }
 }
+
+proof fn all_words_differ() {
+  claim every a: Monomial {
+    every b: Monomial { (a.word() == b.word()) == (a == b) }
+  } by {
+    words_differ(a, b)
+  }
+}
+
+proof fn written_without(powers: [Power], removed: Operator) {
+  decreases powers.size
+  claim rest_of(written_out(powers), removed)
+    == written_out(powers
+      .filter(power => power.operator != removed)
+      .map(power => Power { ..power, operator: place_after(removed, power.operator) }))
+
+  if powers.first() is some(first) {
+    written_without(powers[1..], removed)
+    substitution.rest_of_join(
+      repeated(first.operator, first.exponent),
+      written_out(powers[1..]),
+      removed,
+    )
+    substitution.rest_of_power(first.operator, first.exponent, removed)
+  }
+}
+
+proof fn count_in_powers(powers: [Power], operator: Operator) {
+  require is_rising(powers)
+  decreases powers.size
+
+  spec count = written_out(powers).count(letter => letter == operator)
+  claim every power in powers { power.operator != operator or count == power.exponent }
+  claim count == 0 or any power in powers { power.operator == operator }
+
+  if powers.size > 0 { count_in_powers(powers[1..], operator) }
+}
+
+pub proof fn exponent_is_count(monomial: Monomial, operator: Operator) {
+  claim monomial.exponent_of(operator) == monomial.word().count(letter => letter == operator)
+
+  count_in_powers(monomial.powers, operator)
+}
+
+// What `Sum.with_number` claims of each monomial is so of every word.
+pub proof fn turned_as_written(
+  substitution: Substitution,
+  before: Sum<Monomial>,
+  after: Sum<Monomial>,
+) {
+  require after.is_substituted(before, substitution)
+  claim substitution.turns(pieces_of(before), pieces_of(after))
+
+  spec written = substitution.applied(pieces_of(before))
+  prove before.written() == pieces_of(before)
+  prove every target: Letters {
+    collected(pieces_of(after), target.word) == collected(written, target.word)
+  } by {
+    if written.any(piece => piece.word == target.word)
+        or monomial_in(after, target.word) is not none {
+      prove every monomial: Monomial {
+        collected(pieces_of(after), monomial.word()) == after.amount(monomial)
+      } by {
+        collected_is_amount(after, monomial)
+      }
+    } else {
+      collected_without_monomial(after, target.word)
+      pieces.collected_if_absent(written, target.word)
+    }
+  }
+}

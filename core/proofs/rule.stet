@@ -40,3 +40,26 @@ proof fn collected_in_leftover(rule: Rule, leftover: Leftover, target: [Operator
     pieces.collected_if_absent(rule.pieces(), target)
   }
 }
+
+// What `Sum.with_number` claims of each Word is so of a product of any length.
+proof fn turned_as_written(substitution: Substitution, before: Rule, after: Rule) {
+  require after.replacement.is_substituted(before.replacement, substitution)
+  claim substitution.turns(before.pieces(), after.pieces())
+
+  spec written = substitution.applied(before.pieces())
+  prove before.replacement.written() == before.pieces()
+  prove every word: Word {
+    collected(after.pieces(), word.operators) == after.replacement.amount(word)
+  } by {
+    collected_is_amount(after, word)
+  }
+
+  prove every target: Letters {
+    collected(after.pieces(), target.word) == collected(written, target.word)
+  } by {
+    if not (written + after.pieces()).any(piece => piece.word == target.word) {
+      pieces.collected_if_absent(after.pieces(), target.word)
+      pieces.collected_if_absent(written, target.word)
+    }
+  }
+}
