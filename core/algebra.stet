@@ -1,9 +1,9 @@
 // Checked rules, and the expressions that obey them.
 
 import scan { ParseError }
-import ./conflicts { Conflict }
+import ./conflicts { Conflict, operator_alone }
 import ./diamond { any_part_first, is_consistent }
-import ./equivalence { View, multiplied_out, seen, seen_in_product, stands_for }
+import ./equivalence { View, multiplied_out, seen, seen_in_product, single, stands_for }
 import ./formula { Formulas, all_fit, formulas_for }
 import ./fraction { Fraction, whole }
 import ./monomial { ExponentTooLarge, Monomial, in_display_order, pieces_of }
@@ -17,10 +17,10 @@ import ./reduced { are_reduced, is_reduced }
 import ./reordering { is_standard, reordered, replacement, share, total_is_share }
 import ./rule { Rule }
 import ./rules { Pair, RuleError, Rules }
-import ./substitution { Substitution }
+import ./substitution { Substitution, collected_in_applied, number_beside }
 import ./sum
 
-part laws, proofs/laws
+part laws, proofs/algebra, proofs/laws
 
 // Operators in a preferred order, with rules that have passed their checks. It's cheap to copy. Two
 // are equal if they have the same names in the same order, and rules that say the same.
@@ -133,9 +133,20 @@ internal fn Algebra.check_owns(self, expression: Expression) {
 // The algebra of the other operators, with a number in place of this one in their rules.
 fn Algebra.with_number(self, operator: Operator, number: Rational) -> Algebra fails BrokenRule {
   spec substitution = Substitution { operator, number: number.value() }
+  require operator < @rules.names.size
+  claim succeeds == substitution.obeys_all(@rules)
   claim if succeeds { substitution.turns_rules(@rules, result.rules) }
 
-  for other in 0..@rules.names.size { @check_obeys(operator, number, other) }
+  for other in 0..@rules.names.size {
+    invariant every pair, _ in @rules.by_pair {
+      if (pair.later == operator and pair.earlier < other)
+          or (pair.earlier == operator and pair.later < other) {
+        substitution.obeys(@rules, pair.later, pair.earlier)
+      }
+    }
+
+    @check_obeys(operator, number, other)
+  }
 
   // Each step that resolved three of the other operators can still be made, or now changes nothing.
   rules = @rules.with_number(operator, number)
@@ -147,16 +158,26 @@ fn Algebra.with_number(self, operator: Operator, number: Rational) -> Algebra fa
 // product has to come to number*other by itself. If the two are the same, that's number^2.
 fn Algebra.check_obeys(self, operator: Operator, number: Rational, other: Operator)
     fails BrokenRule {
+  spec substitution = Substitution { operator, number: number.value() }
+  spec pair = Pair { later: max(operator, other), earlier: min(operator, other) }
+  claim fails
+    == (@rules.by_pair.has(pair) and not substitution.obeys(@rules, pair.later, pair.earlier))
+
   (later, earlier) = (max(operator, other), min(operator, other))
   if @rules.get(later, earlier) is none { return }
 
   var multiplier = Multiplier.new(@rules, @formulas)
-  product = multiplier.multiply(Standard.of(later), Standard.of(earlier)) catch _ {
+  product = multiplier.multiply(operator_alone(later), operator_alone(earlier)) catch _ {
     panic("no exponent here is above 2")
   }
 
-  expected = Standard.of(other).with_number(operator, number).scaled(number)
-  if product.with_number(operator, number) != expected {
+  alone = operator_alone(other)
+  (actual, factor) = (product.with_number(operator, number), alone.with_number(operator, number))
+  expected = factor.scaled(number)
+  proof monomial.turned_as_written(substitution, product, actual)
+  proof monomial.turned_as_written(substitution, alone, factor)
+  proof obeyed_if_equal(substitution, @rules, other, product, actual, factor, expected)
+  if actual != expected {
     names = @rules.names
     rule = "{names[later]}*{names[earlier]} = {@rules.spell(product)}"
     fail BrokenRule { name: names[operator], number, rule }
@@ -286,6 +307,9 @@ pub fn Expression.substitute(self, name: Str, number: Rational) -> Expression
     fails UnknownOperator | BrokenRule {
   spec substitution = @algebra.substitution(name, number)
   claim (fails UnknownOperator(_)) == not @algebra.operators().any(known => known == name)
+  claim succeeds
+    == (substitution.operator < @algebra.operators().size
+      and substitution.obeys_all(@algebra.rules))
   claim if succeeds { result.is_substituted(self, substitution) }
 
   operator = @algebra.place_of(name)

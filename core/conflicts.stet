@@ -100,7 +100,7 @@ fn conflict_among(rules: Rules, last: Operator, middle: Operator, first: Operato
   }
 }
 
-fn operator_alone(operator: Operator) -> Standard {
+pub fn operator_alone(operator: Operator) -> Standard {
   claim pieces_of(result) == single(whole(1), [operator]) by {
     written_one(Power { operator, exponent: 1 })
   }

@@ -2,9 +2,9 @@
 // written, a letter at a time, and shares nothing with the code.
 
 import ./fraction { Fraction, times_associates, whole }
-import ./pieces { Letters, Piece, collected, repeated, total }
+import ./pieces { Letters, Piece, collected, repeated, same_when_collected, total }
 import ./product { Operator }
-import ./reordering { can_rewrite, replacement }
+import ./reordering { can_rewrite, reordered, replacement }
 import ./rules { Pair, Rules }
 
 part proofs/substitution
@@ -81,4 +81,18 @@ pub spec fn Substitution.turns_rules(self, before: Rules, after: Rules) -> Bool 
   @operator < before.names.size
     and after.names == before.names[..@operator] + before.names[@operator + 1..]
     and every pair: Pair { @is_in(pair) or @turns_rule(before, after, pair) }
+}
+
+// Whether later*earlier and its standard form are still the same sum with the number put in.
+pub spec fn Substitution.obeys(self, rules: Rules, later: Operator, earlier: Operator) -> Bool {
+  opaque
+  @turns(
+    reordered(rules, [later, earlier]),
+    @applied([Piece { coefficient: whole(1), word: [later, earlier] }]),
+  )
+}
+
+// Whether the number obeys each rule for its operator's swaps and square.
+pub spec fn Substitution.obeys_all(self, rules: Rules) -> Bool {
+  every pair, _ in rules.by_pair { not @is_in(pair) or @obeys(rules, pair.later, pair.earlier) }
 }

@@ -125,6 +125,17 @@ pub proof fn power_of_product(x: Fraction, y: Fraction, exponent: Int) {
   }
 }
 
+pub proof fn power_of_sum(x: Fraction, a: Int, b: Int) {
+  require a >= 0, b >= 0
+  decreases a
+  claim x.power(a + b) == x.power(a).times(x.power(b))
+
+  if a > 0 {
+    power_of_sum(x, a - 1, b)
+    times_associates(x, x.power(a - 1), x.power(b))
+  }
+}
+
 pub proof fn plus_in_either_order(x: Fraction, y: Fraction, z: Fraction) {
   claim x.plus(y).plus(z) == x.plus(z).plus(y)
 

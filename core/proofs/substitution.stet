@@ -74,3 +74,74 @@ pub proof fn count_in_rest(word: [Operator], removed: Operator, place: Operator)
 
   if word.size > 0 { count_in_rest(word[..word.size - 1], removed, place) }
 }
+
+pub proof fn total_of_applied(
+  substitution: Substitution,
+  pieces: [Piece],
+  f: fn([Operator]) -> Fraction,
+  g: fn([Operator]) -> Fraction,
+) {
+  require every piece in pieces {
+    g(piece.word)
+      == substitution.factor(piece.word).times(f(rest_of(piece.word, substitution.operator)))
+  }
+
+  decreases pieces.size
+  claim total(substitution.applied(pieces), f) == total(pieces, g)
+
+  if pieces.last() is some(last) {
+    spec rest = pieces[..pieces.size - 1]
+    total_of_applied(substitution, rest, f, g)
+    prove substitution.applied(pieces)[..rest.size] == substitution.applied(rest)
+    times_associates(
+      last.coefficient,
+      substitution.factor(last.word),
+      f(rest_of(last.word, substitution.operator)),
+    )
+  }
+}
+
+// What a product adds to `target`'s coefficient, with the number put in and nothing reordered.
+pub spec fn Substitution.part_in(self, word: [Operator], target: [Operator]) -> Fraction {
+  if rest_of(word, @operator) == target { @factor(word) } else { whole(0) }
+}
+
+pub proof fn collected_in_applied(substitution: Substitution, pieces: [Piece], target: [Operator]) {
+  claim collected(substitution.applied(pieces), target)
+    == total(pieces, word => substitution.part_in(word, target))
+
+  total_of_applied(
+    substitution,
+    pieces,
+    word => if word == target { whole(1) } else { whole(0) },
+    word => substitution.part_in(word, target),
+  )
+}
+
+pub proof fn factor_of_join(substitution: Substitution, a: [Operator], b: [Operator]) {
+  claim substitution.factor(a + b) == substitution.factor(a).times(substitution.factor(b))
+
+  spec operator = substitution.operator
+  fraction.power_of_sum(
+    substitution.number,
+    a.count(letter => letter == operator),
+    b.count(letter => letter == operator),
+  )
+}
+
+// The number comes out as a factor from either side of another operator.
+pub proof fn number_beside(substitution: Substitution, other: Operator) {
+  spec (operator, factor) =
+    (substitution.operator, substitution.number.times(substitution.factor([other])))
+  claim rest_of([operator, other], operator) == rest_of([other], operator)
+  claim rest_of([other, operator], operator) == rest_of([other], operator)
+  claim substitution.factor([operator, other]) == factor,
+    substitution.factor([other, operator]) == factor
+
+  prove substitution.factor([operator]) == substitution.number
+  rest_of_join([operator], [other], operator)
+  rest_of_join([other], [operator], operator)
+  factor_of_join(substitution, [operator], [other])
+  factor_of_join(substitution, [other], [operator])
+  fraction.times_commutes(substitution.number, substitution.factor([other]))
+}
