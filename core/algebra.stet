@@ -17,8 +17,11 @@ import ./reduced { are_reduced, is_reduced }
 import ./reordering { is_standard, reordered, replacement, share, total_is_share }
 import ./rule { Rule }
 import ./rules { Pair, RuleError, Rules }
-import ./substitution { Substitution, collected_in_applied, number_beside }
+import ./substitution {
+  Substitution, collected_in_applied, number_beside, rest_of, total_of_applied,
+}
 import ./sum
+import ./surviving { Reading, reordered_first, total_is_within, within_turned }
 
 part laws, proofs/algebra, proofs/laws
 

@@ -89,6 +89,81 @@ pub proof fn multiplication_distributes_from_the_right(
   }
 }
 
+pub proof fn a_number_goes_into_each_term(
+  a: Expression,
+  b: Expression,
+  name: Str,
+  number: Rational,
+) {
+  claim if a.add(b) returns both
+      and both.substitute(name, number) returns new_both
+      and a.substitute(name, number) returns new_a
+      and b.substitute(name, number) returns new_b
+      and new_a.add(new_b) returns added {
+    new_both == added
+  }
+
+  if a.add(b) returns both
+      and both.substitute(name, number) returns new_both
+      and a.substitute(name, number) returns new_a
+      and b.substitute(name, number) returns new_b
+      and new_a.add(new_b) returns added {
+    spec substitution = a.algebra.substitution(name, number)
+    prove b.algebra.substitution(name, number) == substitution
+    sums_survive(
+      substitution, a.sum, b.sum, both.sum, new_a.sum, new_b.sum, new_both.sum, added.sum,
+    )
+  }
+}
+
+pub proof fn a_number_goes_into_each_factor(
+  a: Expression,
+  b: Expression,
+  name: Str,
+  number: Rational,
+) {
+  claim if a.mul(b) returns ab
+      and ab.substitute(name, number) returns new_ab
+      and a.substitute(name, number) returns new_a
+      and b.substitute(name, number) returns new_b
+      and new_a.mul(new_b) returns product {
+    new_ab == product
+  }
+
+  if a.mul(b) returns ab
+      and ab.substitute(name, number) returns new_ab
+      and a.substitute(name, number) returns new_a
+      and b.substitute(name, number) returns new_b
+      and new_a.mul(new_b) returns product {
+    spec substitution = a.algebra.substitution(name, number)
+    spec (rules, smaller) = (a.algebra.rules, new_a.algebra.rules)
+    prove b.algebra.substitution(name, number) == substitution
+    prove identical(new_ab.algebra, new_a.algebra)
+    prove every target: Letters {
+      collected(new_ab.pieces(), target.word) == collected(product.pieces(), target.word)
+    } by {
+      spec reading = Reading { substitution, smaller, target: target.word }
+      product_then_number(
+        reading,
+        rules,
+        multiplied_out(a.pieces(), b.pieces()),
+        ab.sum,
+        new_ab.sum,
+      )
+      number_then_product(
+        reading,
+        a.pieces(),
+        b.pieces(),
+        new_a.pieces(),
+        new_b.pieces(),
+        product.sum,
+      )
+    }
+
+    monomial.equal_when_collected(new_ab.sum, product.sum)
+  }
+}
+
 // No term of an expression has a pair that's out of order, or a square that has a rule.
 pub proof fn nothing_is_left_to_rewrite(expression: Expression) {
   claim every monomial, _ in expression.sum.terms {

@@ -1,0 +1,231 @@
+// How each kind of rule is read once the number is in.
+
+part of surviving
+
+pub proof fn total_is_within(
+  reading: Reading,
+  before: [Operator],
+  pieces: [Piece],
+  after: [Operator],
+  f: fn([Operator]) -> Fraction,
+) {
+  require every piece in pieces { f(piece.word) == reading.of(before + piece.word + after) }
+  claim total(pieces, f) == reading.within(before, pieces, after)
+
+  same_worths(pieces, f, word => reading.of(before + word + after))
+}
+
+proof fn within_one(reading: Reading, before: [Operator], word: [Operator], after: [Operator]) {
+  claim reading.within(before, [Piece { coefficient: whole(1), word }], after)
+    == reading.of(before + word + after)
+}
+
+proof fn pair_ranks_lower(before: [Operator], pair: [Operator], after: [Operator]) {
+  claim rank(pair) <= rank(before + pair + after)
+
+  if before.size + after.size > 0 { rank.longer_ranks_higher(pair, before + pair + after) }
+}
+
+// The numbers on either side come out as one factor.
+proof fn read_in_parts(reading: Reading, before: [Operator], word: [Operator], after: [Operator]) {
+  spec (substitution, removed) = (reading.substitution, reading.substitution.operator)
+  spec rest = rest_of(before, removed) + rest_of(word, removed) + rest_of(after, removed)
+  spec outer = substitution.factor(before + after)
+  spec inner = substitution.factor(word)
+  claim reading.of(before + word + after)
+    == outer.times(inner.times(share(reading.smaller, rest, reading.target)))
+
+  rest_of_join(before, word, removed)
+  rest_of_join(before + word, after, removed)
+  factor_of_join(substitution, before + after, word)
+  prove substitution.factor(before + word + after) == substitution.factor(before + after + word)
+  times_associates(outer, inner, share(reading.smaller, rest, reading.target))
+}
+
+pub proof fn within_turned(
+  reading: Reading,
+  before: [Operator],
+  written: [Piece],
+  turned: [Piece],
+  after: [Operator],
+) {
+  spec (substitution, smaller, target) = (reading.substitution, reading.smaller, reading.target)
+  spec (left, right) =
+    (rest_of(before, substitution.operator), rest_of(after, substitution.operator))
+  spec outer = substitution.factor(before + after)
+
+  require substitution.turns(written, turned)
+
+  claim reading.within(before, written, after)
+    == outer.times(share_within(smaller, left, turned, right, target))
+
+  spec removed = substitution.operator
+  prove every piece in written {
+    reading.of(before + piece.word + after) == outer.times(
+      substitution.factor(piece.word)
+        .times(share(smaller, left + rest_of(piece.word, removed) + right, target))
+    )
+  } by {
+    read_in_parts(reading, before, piece.word, after)
+  }
+
+  pieces.worthless(written, _ => whole(0))
+  pieces.combined_worths(
+    written,
+    word => reading.of(before + word + after),
+    _ => whole(0),
+    outer,
+    word => substitution.factor(word)
+      .times(share(smaller, left + rest_of(word, removed) + right, target)),
+  )
+  total_of_applied(
+    substitution,
+    written,
+    word => share(smaller, left + word + right, target),
+    word => substitution.factor(word)
+      .times(share(smaller, left + rest_of(word, removed) + right, target)),
+  )
+  same_when_collected(
+    turned,
+    substitution.applied(written),
+    word => share(smaller, left + word + right, target),
+  )
+  total_is_share(
+    smaller,
+    left,
+    turned,
+    right,
+    target,
+    word => share(smaller, left + word + right, target),
+  )
+}
+
+// A rule for two other operators is one of the smaller algebra's, which can be applied anywhere.
+proof fn kept_rule_holds(
+  reading: Reading,
+  rules: Rules,
+  before: [Operator],
+  pair: Pair,
+  after: [Operator],
+) {
+  spec (substitution, word) = (reading.substitution, [pair.later, pair.earlier])
+  spec pieces = replacement(rules, pair.later, pair.earlier)
+
+  require reading.fits(rules),
+    can_rewrite(rules, pair.later, pair.earlier),
+    not substitution.is_in(pair)
+
+  claim reading.of(before + word + after) == reading.within(before, pieces, after)
+
+  spec (moved, removed) = (substitution.moved(pair), substitution.operator)
+  spec swap = Swap {
+    before: rest_of(before, removed),
+    later: moved.later,
+    earlier: moved.earlier,
+    after: rest_of(after, removed),
+  }
+
+  spec kept = replacement(reading.smaller, moved.later, moved.earlier)
+  prove substitution.turns_rule(rules, reading.smaller, pair)
+  prove swap.is_harmless(reading.smaller)
+  prove share(reading.smaller, swap.word(), reading.target)
+    == share_within(reading.smaller, swap.before, kept, swap.after, reading.target)
+  prove rest_of(word, removed) == [moved.later, moved.earlier] by {
+    rest_is_filtered(word, removed)
+  }
+
+  prove substitution.factor(word) == whole(1)
+  read_in_parts(reading, before, word, after)
+  within_turned(reading, before, pieces, kept, after)
+}
+
+proof fn own_rule_holds(
+  reading: Reading,
+  rules: Rules,
+  before: [Operator],
+  pair: Pair,
+  after: [Operator],
+) {
+  spec word = [pair.later, pair.earlier]
+
+  require reading.substitution.obeys(rules, pair.later, pair.earlier)
+
+  claim reading.of(before + word + after) == reading.within(before, reordered(rules, word), after)
+
+  spec written: [Piece] = [Piece { coefficient: whole(1), word }]
+  spec turned = reading.substitution.applied(written)
+  within_one(reading, before, word, after)
+  within_turned(reading, before, written, turned, after)
+  within_turned(reading, before, reordered(rules, word), turned, after)
+}
+
+proof fn number_commutes(
+  reading: Reading,
+  rules: Rules,
+  before: [Operator],
+  pair: Pair,
+  after: [Operator],
+) {
+  require reading.substitution.is_in(pair), not rules.by_pair.has(pair)
+  claim reading.of(before + [pair.later, pair.earlier] + after)
+    == reading.within(before, replacement(rules, pair.later, pair.earlier), after)
+
+  prove replacement(rules, pair.later, pair.earlier)
+    == [Piece { coefficient: whole(1), word: [pair.earlier, pair.later] }]
+
+  within_one(reading, before, [pair.earlier, pair.later], after)
+  number_beside(reading.substitution, pair.later)
+  number_beside(reading.substitution, pair.earlier)
+  read_in_parts(reading, before, [pair.later, pair.earlier], after)
+  read_in_parts(reading, before, [pair.earlier, pair.later], after)
+}
+
+// After the last swap in left*pair*right, all that's left is simpler, so it needn't be reordered.
+proof fn swapped_first(
+  reading: Reading,
+  rules: Rules,
+  before: [Operator],
+  left: [Operator],
+  pair: Pair,
+  right: [Operator],
+  after: [Operator],
+) {
+  spec middle = left + [pair.later, pair.earlier] + right
+  spec pieces = replacement(rules, pair.later, pair.earlier)
+
+  require reading.fits(rules), can_rewrite(rules, pair.later, pair.earlier)
+  require is_standard(rules, [pair.earlier] + right)
+  decreases (rank(left + [pair.later, pair.earlier] + right), 0)
+
+  claim reading.within(before, reordered(rules, middle), after)
+    == reading.within(before + left, pieces, right + after)
+
+  reordering.swap_lowers_rank(rules, left, pair.later, pair.earlier, right)
+  total_by_last_swap(
+    rules,
+    left,
+    pair.later,
+    pair.earlier,
+    right,
+    word => reading.of(before + word + after),
+  )
+  prove every piece in pieces {
+    total(reordered(rules, left + piece.word + right), word => reading.of(before + word + after))
+      == reading.of(before + left + piece.word + (right + after))
+  } by {
+    reordered_first(reading, rules, before, left + piece.word + right, after)
+    prove before + (left + piece.word + right) + after
+      == before + left + piece.word + (right + after)
+  }
+
+  total_is_within(
+    reading,
+    before + left,
+    pieces,
+    right + after,
+    swapped => total(
+      reordered(rules, left + swapped + right),
+      word => reading.of(before + word + after),
+    ),
+  )
+}

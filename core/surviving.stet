@@ -1,0 +1,81 @@
+// Why products survive a number that obeys the rules, for claims: it doesn't matter whether a
+// product is reordered before the number goes in, or only after.
+
+import ./diamond { Swap, is_consistent }
+import ./fraction { Fraction, times_associates, times_commutes, whole }
+import ./pieces { Piece, same_when_collected, same_worths, total }
+import ./product { Operator }
+import ./rank { ending_ranks_lower, rank }
+import ./reordering {
+  can_rewrite, is_standard, last_cut, reordered, replacement, share, share_within,
+  total_by_last_swap, total_is_share,
+}
+import ./rules { Pair, Rules }
+import ./substitution {
+  Substitution, factor_of_join, number_beside, rest_is_filtered, rest_of, rest_of_join,
+  total_of_applied,
+}
+
+part proofs/surviving
+
+// One way to look at a product: put the number in, reorder it by the smaller algebra's rules, and
+// read one coefficient.
+pub spec data Reading { substitution: Substitution, smaller: Rules, target: List<Operator> }
+
+// Whether the smaller algebra is what the number leaves of these rules, and it breaks none of them.
+pub spec fn Reading.fits(self, rules: Rules) -> Bool {
+  @substitution.turns_rules(rules, @smaller)
+    and @substitution.obeys_all(rules)
+    and is_consistent(@smaller)
+}
+
+pub spec fn Reading.of(self, word: [Operator]) -> Fraction {
+  opaque
+  @substitution.factor(word).times(share(@smaller, rest_of(word, @substitution.operator), @target))
+}
+
+// What's read of before*(pieces)*after.
+pub spec fn Reading.within(
+  self,
+  before: [Operator],
+  pieces: [Piece],
+  after: [Operator],
+) -> Fraction {
+  opaque
+  total(pieces, word => @of(before + word + after))
+}
+
+// Any part of a product can be reordered by the first rules, before the number goes in.
+pub proof fn reordered_first(
+  reading: Reading,
+  rules: Rules,
+  before: [Operator],
+  middle: [Operator],
+  after: [Operator],
+) {
+  require reading.fits(rules)
+  decreases (rank(middle), 1)
+  claim reading.of(before + middle + after)
+    == reading.within(before, reordered(rules, middle), after)
+
+  if is_standard(rules, middle) {
+    reordering.already_standard(rules, middle, [])
+    within_one(reading, before, middle, after)
+  } else {
+    spec cut = last_cut(rules, middle)
+    spec pair = Pair { later: cut.later, earlier: cut.earlier }
+    spec (left, right) = (before + cut.before, cut.after + after)
+    prove before + middle + after == left + [cut.later, cut.earlier] + right
+    swapped_first(reading, rules, before, cut.before, pair, cut.after, after)
+    if not reading.substitution.is_in(pair) {
+      kept_rule_holds(reading, rules, left, pair, right)
+    } else if rules.by_pair.has(pair) {
+      // The number obeys the pair's standard form, which is that of what replaces the pair.
+      own_rule_holds(reading, rules, left, pair, right)
+      pair_ranks_lower(cut.before, [cut.later, cut.earlier], cut.after)
+      swapped_first(reading, rules, left, [], pair, [], right)
+    } else {
+      number_commutes(reading, rules, left, pair, right)
+    }
+  }
+}
