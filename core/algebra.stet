@@ -174,12 +174,11 @@ fn Algebra.check_obeys(self, operator: Operator, number: Rational, other: Operat
     panic("no exponent here is above 2")
   }
 
-  alone = operator_alone(other)
-  (actual, factor) = (product.with_number(operator, number), alone.with_number(operator, number))
-  expected = factor.scaled(number)
+  actual = product.with_number(operator, number)
+  partner = operator_alone(other).with_number(operator, number)
+  expected = partner.scaled(number)
   proof monomial.turned_as_written(substitution, product, actual)
-  proof monomial.turned_as_written(substitution, alone, factor)
-  proof obeyed_if_equal(substitution, @rules, other, product, actual, factor, expected)
+  proof obeyed_if_equal(substitution, @rules, other, product, actual, partner, expected)
   if actual != expected {
     names = @rules.names
     rule = "{names[later]}*{names[earlier]} = {@rules.spell(product)}"

@@ -187,6 +187,7 @@ pub fn Sum.with_number<P: Product>(self, operator: Operator, number: Rational) -
   var total = Sum<P>.zero()
   spec var done = 0
   for product, coefficient in @terms {
+    // `total` is the terms that are done, with the number written in.
     invariant is_left(_rest, @terms, done)
     invariant total.is_collected(substitution.applied(@written()[..done]))
 
@@ -194,12 +195,9 @@ pub fn Sum.with_number<P: Product>(self, operator: Operator, number: Rational) -
     spec was = total
     total.add_term(coefficient.mul(number.pow(exponent)), rest)
     prove @written()[done] == Piece { coefficient: coefficient.value(), word: product.letters() }
-    prove number.value().power(exponent) == substitution.factor(product.letters())
     proof collected_one_more(total, was, substitution, @written(), done, rest)
     spec done += 1
   }
-
-  prove @written()[..done] == @written()
 
   total
 }

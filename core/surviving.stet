@@ -2,18 +2,17 @@
 // product is reordered before the number goes in, or only after.
 
 import ./diamond { Swap, is_consistent }
-import ./fraction { Fraction, times_associates, times_commutes, whole }
-import ./pieces { Piece, same_when_collected, same_worths, total }
+import ./fraction { Fraction, times_associates, whole }
+import ./pieces { Piece, same_when_collected, total }
 import ./product { Operator }
-import ./rank { ending_ranks_lower, rank }
+import ./rank { rank }
 import ./reordering {
   can_rewrite, is_standard, last_cut, reordered, replacement, share, share_within,
-  total_by_last_swap, total_is_share,
+  total_by_last_swap,
 }
 import ./rules { Pair, Rules }
 import ./substitution {
-  Substitution, factor_of_join, number_beside, rest_is_filtered, rest_of, rest_of_join,
-  total_of_applied,
+  Substitution, factor_of_join, number_beside, rest_of, rest_of_join, total_of_applied,
 }
 
 part proofs/surviving
@@ -59,20 +58,17 @@ pub proof fn reordered_first(
     == reading.within(before, reordered(rules, middle), after)
 
   if is_standard(rules, middle) {
-    reordering.already_standard(rules, middle, [])
     within_one(reading, before, middle, after)
   } else {
     spec cut = last_cut(rules, middle)
     spec pair = Pair { later: cut.later, earlier: cut.earlier }
     spec (left, right) = (before + cut.before, cut.after + after)
-    prove before + middle + after == left + [cut.later, cut.earlier] + right
     swapped_first(reading, rules, before, cut.before, pair, cut.after, after)
     if not reading.substitution.is_in(pair) {
       kept_rule_holds(reading, rules, left, pair, right)
     } else if rules.by_pair.has(pair) {
       // The number obeys the pair's standard form, which is that of what replaces the pair.
       own_rule_holds(reading, rules, left, pair, right)
-      pair_ranks_lower(cut.before, [cut.later, cut.earlier], cut.after)
       swapped_first(reading, rules, left, [], pair, [], right)
     } else {
       number_commutes(reading, rules, left, pair, right)

@@ -9,7 +9,7 @@ proof fn obeyed_if_equal(
   other: Operator,
   product: Standard,
   actual: Standard,
-  factor: Standard,
+  partner: Standard,
   expected: Standard,
 ) {
   spec (later, earlier) = (max(substitution.operator, other), min(substitution.operator, other))
@@ -17,9 +17,9 @@ proof fn obeyed_if_equal(
 
   require are_reduced(rules, product), stands_for(rules, product, multiplied_out(first, second))
   require substitution.turns(pieces_of(product), pieces_of(actual))
-  require substitution.turns(single(whole(1), [other]), pieces_of(factor))
+  require substitution.turns(single(whole(1), [other]), pieces_of(partner))
   require every monomial: Monomial {
-    expected.amount(monomial) == substitution.number.times(factor.amount(monomial))
+    expected.amount(monomial) == substitution.number.times(partner.amount(monomial))
   }
 
   claim (actual == expected) == substitution.obeys(rules, later, earlier)
@@ -39,7 +39,7 @@ proof fn obeyed_if_equal(
     collected(pieces_of(expected), target.word)
       == collected(substitution.applied(written), target.word)
   } by {
-    collected_in_multiple(expected, substitution.number, factor, target.word)
+    collected_in_multiple(expected, substitution.number, partner, target.word)
     collected_in_applied(substitution, single(whole(1), [other]), target.word)
     collected_in_applied(substitution, written, target.word)
     number_beside(substitution, other)
@@ -137,8 +137,6 @@ proof fn product_then_number(
   claim collected(pieces_of(after), reading.target) == reading.within([], written, [])
 
   spec nothing: [Operator] = []
-  prove reading.substitution.factor(nothing + nothing) == whole(1)
-  prove rest_of(nothing, reading.substitution.operator) == nothing
   equivalence.seen_in_standard(reading.smaller, after, reading.target)
   within_turned(reading, nothing, pieces_of(product), pieces_of(after), nothing)
   equivalence.total_in_standard(
@@ -193,7 +191,6 @@ proof fn number_then_product(
     total(b, y => reading.of(piece.word + y)) == substitution.factor(piece.word)
       .times(seen(smaller, view.behind(rest_of(piece.word, substitution.operator)), new_b))
   } by {
-    prove rest_of(nothing, substitution.operator) == nothing
     total_is_within(reading, piece.word, b, nothing, y => reading.of(piece.word + y))
     within_turned(reading, piece.word, b, new_b, nothing)
   }

@@ -59,7 +59,6 @@ proof fn turned_as_written(substitution: Substitution, before: Rule, after: Rule
   } by {
     if not (written + after.pieces()).any(piece => piece.word == target.word) {
       pieces.collected_if_absent(after.pieces(), target.word)
-      pieces.collected_if_absent(written, target.word)
     }
   }
 }

@@ -43,11 +43,6 @@ proof fn all_turned(
   prove every pair: Pair {
     substitution.is_in(pair) or substitution.turns_rule(before, after, pair)
   } by {
-    if not substitution.is_in(pair) {
-      spec moved = substitution.moved(pair)
-      still_commute(substitution, pair)
-      unfold replacement(before, pair.later, pair.earlier)
-      unfold replacement(after, moved.later, moved.earlier)
-    }
+    if not substitution.is_in(pair) { still_commute(substitution, pair) }
   }
 }

@@ -6,10 +6,7 @@ pub proof fn rest_of_join(a: [Operator], b: [Operator], removed: Operator) {
   decreases b.size
   claim rest_of(a + b, removed) == rest_of(a, removed) + rest_of(b, removed)
 
-  if b.size > 0 {
-    rest_of_join(a, b[..b.size - 1], removed)
-    prove (a + b)[..a.size + b.size - 1] == a + b[..b.size - 1]
-  }
+  if b.size > 0 { rest_of_join(a, b[..b.size - 1], removed) }
 }
 
 pub proof fn rest_of_power(operator: Operator, count: Int, removed: Operator) {
@@ -56,11 +53,6 @@ pub proof fn still_commute(substitution: Substitution, pair: Pair) {
   spec before = [Piece { coefficient: whole(1), word: [pair.earlier, pair.later] }]
   spec after = [Piece { coefficient: whole(1), word: [moved.earlier, moved.later] }]
   claim substitution.turns(before, after)
-
-  prove rest_of([pair.earlier, pair.later], substitution.operator)
-      == [moved.earlier, moved.later] by {
-    rest_is_filtered([pair.earlier, pair.later], substitution.operator)
-  }
 
   prove substitution.factor([pair.earlier, pair.later]) == whole(1)
   prove substitution.applied(before) == after
@@ -137,11 +129,4 @@ pub proof fn number_beside(substitution: Substitution, other: Operator) {
   claim rest_of([other, operator], operator) == rest_of([other], operator)
   claim substitution.factor([operator, other]) == factor,
     substitution.factor([other, operator]) == factor
-
-  prove substitution.factor([operator]) == substitution.number
-  rest_of_join([operator], [other], operator)
-  rest_of_join([other], [operator], operator)
-  factor_of_join(substitution, [operator], [other])
-  factor_of_join(substitution, [other], [operator])
-  fraction.times_commutes(substitution.number, substitution.factor([other]))
 }

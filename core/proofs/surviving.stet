@@ -11,19 +11,11 @@ pub proof fn total_is_within(
 ) {
   require every piece in pieces { f(piece.word) == reading.of(before + piece.word + after) }
   claim total(pieces, f) == reading.within(before, pieces, after)
-
-  same_worths(pieces, f, word => reading.of(before + word + after))
 }
 
 proof fn within_one(reading: Reading, before: [Operator], word: [Operator], after: [Operator]) {
   claim reading.within(before, [Piece { coefficient: whole(1), word }], after)
     == reading.of(before + word + after)
-}
-
-proof fn pair_ranks_lower(before: [Operator], pair: [Operator], after: [Operator]) {
-  claim rank(pair) <= rank(before + pair + after)
-
-  if before.size + after.size > 0 { rank.longer_ranks_higher(pair, before + pair + after) }
 }
 
 // The numbers on either side come out as one factor.
@@ -35,7 +27,6 @@ proof fn read_in_parts(reading: Reading, before: [Operator], word: [Operator], a
   claim reading.of(before + word + after)
     == outer.times(inner.times(share(reading.smaller, rest, reading.target)))
 
-  rest_of_join(before, word, removed)
   rest_of_join(before + word, after, removed)
   factor_of_join(substitution, before + after, word)
   prove substitution.factor(before + word + after) == substitution.factor(before + after + word)
@@ -90,14 +81,6 @@ pub proof fn within_turned(
     substitution.applied(written),
     word => share(smaller, left + word + right, target),
   )
-  total_is_share(
-    smaller,
-    left,
-    turned,
-    right,
-    target,
-    word => share(smaller, left + word + right, target),
-  )
 }
 
 // A rule for two other operators is one of the smaller algebra's, which can be applied anywhere.
@@ -127,12 +110,9 @@ proof fn kept_rule_holds(
 
   spec kept = replacement(reading.smaller, moved.later, moved.earlier)
   prove substitution.turns_rule(rules, reading.smaller, pair)
-  prove swap.is_harmless(reading.smaller)
   prove share(reading.smaller, swap.word(), reading.target)
     == share_within(reading.smaller, swap.before, kept, swap.after, reading.target)
-  prove rest_of(word, removed) == [moved.later, moved.earlier] by {
-    rest_is_filtered(word, removed)
-  }
+  prove rest_of(word, removed) == [moved.later, moved.earlier]
 
   prove substitution.factor(word) == whole(1)
   read_in_parts(reading, before, word, after)
@@ -169,9 +149,6 @@ proof fn number_commutes(
   require reading.substitution.is_in(pair), not rules.by_pair.has(pair)
   claim reading.of(before + [pair.later, pair.earlier] + after)
     == reading.within(before, replacement(rules, pair.later, pair.earlier), after)
-
-  prove replacement(rules, pair.later, pair.earlier)
-    == [Piece { coefficient: whole(1), word: [pair.earlier, pair.later] }]
 
   within_one(reading, before, [pair.earlier, pair.later], after)
   number_beside(reading.substitution, pair.later)
@@ -214,8 +191,6 @@ proof fn swapped_first(
       == reading.of(before + left + piece.word + (right + after))
   } by {
     reordered_first(reading, rules, before, left + piece.word + right, after)
-    prove before + (left + piece.word + right) + after
-      == before + left + piece.word + (right + after)
   }
 
   total_is_within(
