@@ -30,6 +30,7 @@ An expression is written with `+`, `-`, `*`, `^`, parentheses, `/` by a number, 
 | `algebra.operator(name)`, `algebra.constant(number)` | Make the simplest expressions |
 | `a.add(b)`, `a.sub(b)`, `a.neg()`, `a.scale(number)` | Add, subtract and multiply by a number |
 | `a.mul(b)`, `a.pow(n)`, `a.commutator(b)` | Return `a*b`, `a^n` and `a*b - b*a` |
+| `a.substitute(name, number)` | [Puts a number in place of an operator](#putting-in-a-number). Fails with an `UnknownOperator` or a `BrokenRule` |
 | `a == b`, `a.is_zero()`, `a.to_constant()` | Compare by value |
 | `"{a}"`, `a.terms()` | Give text that `parse` reads back, or each term's coefficient and exponents |
 | `Rational.from_int(n)`, `.from_integer(big)`, `.fraction(n, d)` | Make a number. `fraction` returns none if `d` is 0 |
@@ -69,6 +70,24 @@ A square rule goes anywhere in the list of rules. Its left side comes to a nonze
 
 **List `i` first,** as you would `h`. Then `[x, p] = i*x` is accepted however you write its right side, and `i` is printed next to each coefficient.
 
+## Putting in a number
+`substitute` gives what you'd have got by writing a number in place of an operator from the start, in the rules as well as in the expression.
+
+```stet
+import local/noncommutative { Algebra, Rational }
+
+fn main() {
+  square = Algebra.new(["h", "x", "D"], ["[D, x] = h"]).parse("(x + D)^2")
+  Console.print("{square}")  // x^2 + 2*x*D + D^2 + h
+  Console.print("{square.substitute("h", Rational.from_int(1))}")  // x^2 + 2*x*D + D^2 + 1
+  Console.print("{square.substitute("h", Rational.from_int(0))}")  // x^2 + 2*x*D + D^2
+}
+```
+
+The result belongs to a smaller algebra, which is its `.algebra`. That has the other operators in the same order, and their rules with the number put in. With 1 for `h`, it equals `Algebra.new(["x", "D"], ["[D, x] = 1"])`, so the two mix, and an action on one works on both. Replacing the only operator leaves a constant.
+
+**The number has to obey the operator's own rules,** or the call fails with a `BrokenRule`, whatever the expression is. With `g^2 = 1`, `g` can be 1 or -1. With `y*x = 2*x*y`, `x` can only be 0. With `[D, x] = 1`, no number can replace `x`. Such a rule is never solved for another operator, so with `g^2 = m` you can replace `m`, but not `g` until `m` has a number.
+
 ## Acting on polynomials
 Each operator gets one role: `:variable`, `:derivative("x")`, or `:shift("x", step)`, which puts `x + step` in place of `x`. A polynomial is an expression of the same algebra that has only variables in it. `Action.new` refuses roles that don't obey the algebra's rules, and says which rule they need.
 
@@ -105,6 +124,8 @@ With `[D, x] = 1` and `[S, x] = S`, each of these takes under 50 MB:
 
 In any algebra, a power of a sum takes a multiplication for each unit of the exponent. In bench/main.stet, `(x + D)^200` and sl2's `(e + f + h)^40` each take under a second.
 
+`substitute` takes one step for each term, and checks the smaller algebra's rules on each call, as `Algebra.new` would. A high power costs no time if the number is 0, 1 or -1. Any other number's power is worked out in full.
+
 `action.apply` makes no swaps for a derivative or a shift, so it applies `S` to `x^5000` in under a tenth of a second. It applies a term's shifts one after another, even if they cancel.
 
 ## What's proved, and what's tested
@@ -112,9 +133,10 @@ Proved, for any rules and expressions, with square rules or without:
 - **One standard form.** In an algebra that was accepted, a product comes out the same whichever swap or square is rewritten first. Two expressions are `==` exactly when the sums that they stand for reorder to the same terms.
 - **Conflicts.** Rules that have been read are refused with a `Conflict` exactly when some product depends on which swap or square is rewritten first. That includes a proof of the diamond lemma.
 - **Simpler terms.** Every rule that's accepted replaces its pair or square with simpler terms only.
-- **No square is left.** No result of `mul`, `commutator`, `add`, `sub`, `neg`, `scale`, `operator` or `constant` has the square of an operator that has a square rule.
+- **No square is left.** No result of `mul`, `commutator`, `add`, `sub`, `neg`, `scale`, `substitute`, `operator` or `constant` has the square of an operator that has a square rule.
 - **Products.** `mul` and `commutator` return what multiplying out, and then rewriting one pair or square at a time, would give. That includes the products that are made by formulas. They fail only if the algebras differ, or if the two degrees add up to more than 2^56.
 - **The laws.** Multiplication is associative, and distributes over addition on both sides, wherever the calls succeed.
+- **Putting in a number.** `substitute` gives exactly the expression's terms with the number written in, and collected. Its algebra has the other operators in order, and rewrites each pair and square as the first did, with the number written in. It fails just if the name is unknown, or if the number makes one of the operator's own rules false, once that rule's right side is in standard form. Putting a number into a sum or a product equals putting it into each part, and then adding or multiplying, wherever the calls succeed.
 - **Ending.** `mul`, `pow`, `commutator` and the search for conflicts always end.
 - **Sums.** `add`, `sub`, `neg` and `scale` are exact, term by term. `operator` and `constant` make just that term, and `is_zero` says whether every coefficient is 0. Every term has its operators in your order, each at most once, and a coefficient that isn't 0.
 - **Fractions.** Adding, subtracting, multiplying, dividing and taking powers give the exact value, in lowest terms, so `==` compares values.
@@ -124,6 +146,7 @@ Where the proofs stop:
 - They don't limit time or memory, and don't rule out a panic. No test has found one.
 - That no rule mentions an operator beyond your list is checked each time that rules are read.
 - That `parse`, `pow` and `action.apply` leave no square that has a rule is checked on every call, and so are the sums that they multiply.
+- That the rules which `substitute` leaves are still simpler, and don't conflict, is checked on every call.
 
 Only tested, mostly against slow models on made-up rules, with fractions and up to four operators:
 - A rule is read and solved for its pair correctly, in five ways of writing it, or for its square in three, and is refused as not simpler only when it should be.
@@ -131,7 +154,8 @@ Only tested, mostly against slow models on made-up rules, with fractions and up 
 - Under derivative and shift rules, with up to six operators, an exponent that adds no terms doesn't slow a product down. That includes commuting operators whose squares are numbers.
 - The highest powers of an operator whose square is 0, 1, -1 or itself are quick.
 - A high power of an operator that commutes or anticommutes with all the others doesn't slow a product down.
+- The algebra that `substitute` leaves is `==` to one made by hand, and to the one that the same number leaves of an equal algebra. A `BrokenRule` names the right operator and rule. The highest powers of 0, 1 and -1 are quick.
 - Text is read and printed correctly, including the results that a `Conflict` shows, and `terms` and `to_constant` give an expression's own terms.
 - `Action.new` accepts just the roles that fit the rules. A product acts on a polynomial as its factors do in turn, and derivatives and shifts give the right polynomials.
 
-core/reordering.stet defines a standard form, core/diamond.stet says what it is for rules to be consistent, and core/laws.stet states the laws.
+core/reordering.stet defines a standard form, core/diamond.stet says what it is for rules to be consistent, core/substitution.stet what it is to write a number in, and core/laws.stet states the laws.

@@ -119,3 +119,20 @@ test "a number that obeys its operator's rules is accepted" {
   // This leaves 4 = a^2, which only holds by the other rule.
   expect with_number_for_b(["b^2 = a^2", "a^2 = 4"], 2) == "2*a*c"
 }
+
+test "equal algebras leave equal algebras, however their rules were written" {
+  first = Algebra.new(["h", "x", "D", "g"], ["[D, x] = h + 1", "g^2 = h^2 - h"]).operator("D")
+  second = Algebra.new(["h", "x", "D", "g"], ["2*g*g = 2*h*h - 2*h", "x*D = D*x - 1 - h"])
+  value = number(each(-1, 0, 2))
+  expect first.substitute("h", value) == second.operator("D").substitute("h", value)
+}
+
+test "the README's example, and its numbers that are allowed" {
+  square = with_h().parse("(x + D)^2").substitute("h", number(1))
+  expect "{square}" == "x^2 + 2*x*D + D^2 + 1"
+  expect square.algebra == weyl()
+
+  g = Algebra.new(["m", "g"], ["g^2 = m"]).operator("g")
+  expect g.substitute("g", number(2)) fails BrokenRule { name: "g", rule: "g*g = m", .. }
+  expect "{g.substitute("m", number(4)).substitute("g", number(2))}" == "2"
+}
