@@ -130,31 +130,34 @@ In any algebra, a power of a sum takes a multiplication for each unit of the exp
 
 ## What's proved, and what's tested
 Proved, for any rules and expressions, with square rules or without:
-- **One standard form.** In an algebra that was accepted, a product comes out the same whichever swap or square is rewritten first. Two expressions are `==` exactly when the sums that they stand for reorder to the same terms.
-- **Conflicts.** Rules that have been read are refused with a `Conflict` exactly when some product depends on which swap or square is rewritten first. That includes a proof of the diamond lemma.
+- **One standard form.** In an algebra that was accepted, a product comes out the same whichever swap or square is rewritten first. Two expressions of that algebra are `==` exactly when its rules reorder them to the same terms.
+- **Conflicts.** Rules that pass the other checks are refused with a `Conflict` exactly when some product depends on which swap or square is rewritten first. That includes a proof of the diamond lemma.
 - **Simpler terms.** Every rule that's accepted replaces its pair or square with simpler terms only.
 - **No square is left.** No result of `mul`, `commutator`, `add`, `sub`, `neg`, `scale`, `substitute`, `operator` or `constant` has the square of an operator that has a square rule.
 - **Products.** `mul` and `commutator` return what multiplying out, and then rewriting one pair or square at a time, would give. That includes the products that are made by formulas. They fail only if the algebras differ, or if the two degrees add up to more than 2^56.
 - **The laws.** Multiplication is associative, and distributes over addition on both sides, wherever the calls succeed.
-- **Putting in a number.** `substitute` gives exactly the expression's terms with the number written in, and collected. Its algebra has the other operators in order, and rewrites each pair and square as the first did, with the number written in. It fails just if the name is unknown, or if the number makes one of the operator's own rules false, once that rule's right side is in standard form. Putting a number into a sum or a product equals putting it into each part, and then adding or multiplying, wherever the calls succeed.
+- **Putting in a number.** `substitute` gives exactly the expression's terms with the number written in, and collected. The smaller algebra has the other operators in order, and their rules with the number written in. Putting a number into a sum or a product equals putting it into each part, and then adding or multiplying, wherever the calls succeed.
+- **Refusing a number.** `substitute` fails exactly when the name is unknown, or the number makes one of the operator's own rules false. A rule is judged with its right side in standard form.
 - **Ending.** `mul`, `pow`, `commutator` and the search for conflicts always end.
 - **Sums.** `add`, `sub`, `neg` and `scale` are exact, term by term. `operator` and `constant` make just that term, and `is_zero` says whether every coefficient is 0. Every term has its operators in your order, each at most once, and a coefficient that isn't 0.
 - **Fractions.** Adding, subtracting, multiplying, dividing and taking powers give the exact value, in lowest terms, so `==` compares values.
 
 Where the proofs stop:
-- They begin with the rules as they were read, and end before anything is printed. They rely on the claims of `big` and std.
+- They don't cover reading text or printing it. So they hold for the rules as the package read them, and it's only tested that those are the rules that you wrote. The answers of `parse`, `pow` and `action.apply` are only tested too.
+- They don't say that two algebras are equal whenever their rules mean the same, and that isn't always so. `[x, p] = i*h` and `[x, p] = h*i` make different algebras, whose expressions can't be combined and are never `==`.
+- They rely on the claims of `big` and std.
 - They don't limit time or memory, and don't rule out a panic. No test has found one.
 - That no rule mentions an operator beyond your list is checked each time that rules are read.
-- That `parse`, `pow` and `action.apply` leave no square that has a rule is checked on every call, and so are the sums that they multiply.
+- That `parse`, `pow` and `action.apply` leave no square that has a rule is checked on every call.
 - That the rules which `substitute` leaves are still simpler, and don't conflict, is checked on every call.
 
 Only tested, mostly against slow models on made-up rules, with fractions and up to four operators:
-- A rule is read and solved for its pair correctly, in five ways of writing it, or for its square in three, and is refused as not simpler only when it should be.
+- A rule is read correctly, in five ways of writing a swap and three of writing a square. It's refused as not simpler only when it should be.
 - `pow` and `parse` make the right multiplications. Each one that they make is proved.
 - Under derivative and shift rules, with up to six operators, an exponent that adds no terms doesn't slow a product down. That includes commuting operators whose squares are numbers.
 - The highest powers of an operator whose square is 0, 1, -1 or itself are quick.
 - A high power of an operator that commutes or anticommutes with all the others doesn't slow a product down.
-- The algebra that `substitute` leaves is `==` to one made by hand, and to the one that the same number leaves of an equal algebra. A `BrokenRule` names the right operator and rule. The highest powers of 0, 1 and -1 are quick.
+- The algebra that `substitute` leaves is `==` to one made by hand. The same number in two equal algebras leaves equal algebras. A `BrokenRule` names the right operator and rule. The highest powers of 0, 1 and -1 are quick.
 - Text is read and printed correctly, including the results that a `Conflict` shows, and `terms` and `to_constant` give an expression's own terms.
 - `Action.new` accepts just the roles that fit the rules. A product acts on a polynomial as its factors do in turn, and derivatives and shifts give the right polynomials.
 
