@@ -1,0 +1,53 @@
+// Rules that say the same make the same algebra, however they're spelled or ordered.
+
+import noncommutative { Action, Algebra, DifferentAlgebras }
+
+fn quantum(rules: [Str]) -> Algebra { Algebra.new(["i", "h", "x", "p"], ["i^2 = -1"] + rules) }
+
+test "a rule's right side may have its operators in either order" {
+  (first, second) = (quantum(["[x, p] = i*h"]), quantum(["[x, p] = h*i"]))
+  expect first == second
+  expect quantum(["[x, p] = i*h", "[x, p] = h*i"]) == first
+  expect first.parse("[x, p]") == second.parse("[x, p]")
+  expect "{first.parse("[x, p]").add(second.parse("[x, p]"))}" == "2*i*h"
+}
+
+test "a rule's right side may have a square that has a rule" {
+  expect quantum(["[x, p] = i*i"]) == quantum(["[x, p] = -1"])
+}
+
+test "rules that say different things still differ" {
+  expect quantum(["[x, p] = i*h", "[x, p] = -h*i"]) fails :second_rule("[x, p] = -h*i")
+
+  (first, second) = (quantum(["[x, p] = i*h"]), quantum(["[x, p] = -h*i"]))
+  expect first != second
+  expect first.operator("x").add(second.operator("x")) fails DifferentAlgebras {}
+}
+
+test "whether a rule is simpler is judged as it's written" {
+  expect Algebra.new(["x", "D", "h"], ["[D, x] = h*x"]) fails :not_simpler("[D, x] = h*x")
+  expect Algebra.new(["x", "D", "h"], ["[D, x] = x*h", "[D, x] = h*x"]) fails :not_simpler(_)
+}
+
+test "the first rule that's at fault is the one that's refused" {
+  expect quantum(["[x, p] = 1", "[x, p] = 2", "x = p"]) fails :second_rule("[x, p] = 2")
+  expect quantum(["[x, p] = 1", "x = p", "[x, p] = 2"]) fails :not_a_swap("x = p")
+  expect quantum(["[x, p] = 1", "[x, p] = h^2", "x = p", "h^2 = 1"]) fails :not_a_swap("x = p")
+}
+
+test "an action judges a square rule's right side in standard form" {
+  algebra = Algebra.new(["x", "D", "g"], ["[D, x] = 1", "g^2 = [D, x]"])
+  expect algebra == Algebra.new(["x", "D", "g"], ["[D, x] = 1", "g^2 = 1"])
+
+  action = Action.new(algebra, [("x", :variable), ("g", :variable), ("D", :derivative("x"))])
+  expect "{action.apply(algebra.parse("g*D"), algebra.parse("g*x^2"))}" == "2*x"
+}
+
+test "a refused action names the same operator, however the square rule is spelled" {
+  algebra = Algebra.new(["D", "E", "g"], [each("g^2 = D + E", "g^2 = E + D", "g^2 = E*D")])
+  expect Action.new(algebra, [
+    ("g", :variable),
+    ("D", :derivative("g")),
+    ("E", :derivative("g")),
+  ]) fails :in_square_rule("D", "g")
+}
