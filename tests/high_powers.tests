@@ -108,3 +108,17 @@ test "no work is done on a pair of terms that a commuting square of 0 wipes out"
   expect "{algebra.parse("(e*D^1000000000)*(e*x^1000000000)")}" == "0"
   expect algebra.parse("(e*S)*(e*x^1000000000 + x)") == algebra.parse("e*x*S + e*S")
 }
+
+test "products are as quick when one rule is written in terms of another" {
+  rules = each(["[D, x] = 1", "[E, y] = [D, x]"], ["[E, y] = [D, x]", "[D, x] = 1"])
+  algebra = Algebra.new(["x", "D", "y", "E"], rules)
+  expect "{algebra.parse("D*x^20000000")}" == "x^20000000*D + 20000000*x^19999999"
+  expect "{algebra.parse("E*y^20000000")}" == "y^20000000*E + 20000000*y^19999999"
+  expect algebra == Algebra.new(["x", "D", "y", "E"], ["[D, x] = 1", "[E, y] = 1"])
+}
+
+test "products are as quick with a rule that comes to commuting" {
+  algebra = Algebra.new(["x", "y", "D"], ["[D, x] = 1", "[D, y] = [y, x]"])
+  expect "{algebra.parse("D*x^20000000")}" == "x^20000000*D + 20000000*x^19999999"
+  expect algebra == Algebra.new(["x", "y", "D"], ["[D, x] = 1"])
+}
