@@ -14,7 +14,7 @@ import ./product { Operator }
 import ./rank { rank }
 import ./rational { Rational }
 import ./reduced { are_reduced, is_reduced }
-import ./reordering { is_standard, reordered, replacement, share, total_is_share }
+import ./reordering { is_standard, reorder_alike, reordered, replacement, share, total_is_share }
 import ./rule { Rule }
 import ./rules { Pair, RuleError, Rules }
 import ./substitution {

@@ -164,6 +164,12 @@ pub proof fn a_number_goes_into_each_factor(
   }
 }
 
+// Two algebras are `==` exactly when they have the same operators, and give every product the same
+// standard form.
+pub proof fn algebras_are_equal_by_meaning(a: Algebra, b: Algebra) {
+  claim (a == b) == (a.operators() == b.operators() and reorder_alike(a.rules, b.rules))
+}
+
 // No term of an expression has a pair that's out of order, or a square that has a rule.
 pub proof fn nothing_is_left_to_rewrite(expression: Expression) {
   claim every monomial, _ in expression.sum.terms {

@@ -4,7 +4,7 @@
 
 import ./fraction { Fraction, whole }
 import ./pieces {
-  Piece, collected, collected_in_substituted, holds_when_substituted, same_worths, scaled,
+  Letters, Piece, collected, collected_in_substituted, holds_when_substituted, same_worths, scaled,
   substituted, total, total_of_substituted,
 }
 import ./product { Operator }
@@ -98,4 +98,14 @@ pub spec fn share_within(
 ) -> Fraction {
   opaque
   total(pieces, word => share(rules, before + word + after, target))
+}
+
+// Whether two sets of rules give every product the same standard form.
+pub spec fn reorder_alike(a: Rules, b: Rules) -> Bool {
+  opaque
+  every product: Letters {
+    every target: Letters {
+      share(a, product.word, target.word) == share(b, product.word, target.word)
+    }
+  }
 }

@@ -1,10 +1,10 @@
 // Compares the package with the slow model, on rules and expressions that are made up at random.
 
-import noncommutative { Algebra, BrokenRule, Conflict, Rational }
+import noncommutative { Algebra, BrokenRule, Conflict, DifferentAlgebras, Rational }
 import random { Rng }
 import ./made_up {
   algebra_of, expansion_of, letters, random_number, random_sum, random_swaps,
-  random_swaps_and_squares, rules_of, spelled,
+  random_swaps_and_squares, respelled, rules_of, spelled,
 }
 import ./model { Swaps, Written }
 import ./ratio { Ratio }
@@ -60,6 +60,63 @@ fn consistent_swaps(edit rng: Rng, count: Int, has_squares: Bool) -> Swaps {
     swaps = random_rules(edit rng, count, has_squares)
     if not model.has_conflict(swaps, count) { return swaps }
   }
+}
+
+test "rules in other words, or given twice, make the same algebra or conflict too" (
+  seed: Int,
+  count: Count,
+) {
+  var rng = random.new(seed)
+  swaps = random_rules(edit rng, count, each(false, true))
+  var rules = rules_of(respelled(edit rng, swaps, count))
+  if each(false, true) { rules.append(rules_of(respelled(edit rng, swaps, count))) }
+  rng.shuffle(edit rules)
+  if model.has_conflict(swaps, count) {
+    expect Algebra.new(letters[..count], rules) fails Conflict { .. }
+    return
+  }
+
+  algebra = Algebra.new(letters[..count], rules)
+  expect algebra == algebra_of(swaps, count)
+
+  written = model.times(random_sum(edit rng, count), random_sum(edit rng, count))
+  expect expansion_of(algebra.parse(spelled(written))) == model.reorder(swaps, written, _ => 0)
+}
+
+// Adds a term to one rule, and compares the verdicts on having both forms of it, and on mixing the
+// two algebras. Returns whether the term came to 0.
+fn compare_altered(edit rng: Rng, count: Int, has_squares: Bool) -> Bool {
+  loop {
+    swaps = consistent_swaps(edit rng, count, has_squares)
+    var altered = respelled(edit rng, swaps, count)
+    pair = altered.keys()[rng.below(altered.size)]
+    term = made_up.random_term(edit rng, count, 2)
+    altered[pair].push(term)
+    if not model.is_simpler(term.operators, [pair.0, pair.1])
+        or model.has_conflict(altered, count) {
+      continue
+    }
+
+    rules = rules_of(respelled(edit rng, swaps, count)) + rules_of(altered)
+    (a, b) = (algebra_of(swaps, count).operator("a"), algebra_of(altered, count).operator("a"))
+    if model.reorder(swaps, [term], _ => 0).is_empty() {
+      expect a == b and a.sub(b).is_zero() and Algebra.new(letters[..count], rules) == a.algebra
+      return true
+    }
+
+    expect a != b and a.algebra != b.algebra
+    expect a.add(b) fails DifferentAlgebras {}
+    expect a.mul(b) fails DifferentAlgebras {}
+    expect Algebra.new(letters[..count], rules) fails :second_rule(_)
+    return false
+  }
+}
+
+test "a term more in one rule makes another algebra, unless it comes to 0" {
+  var rng = random.new(1), same = 0
+  (count, has_squares) = each((3, false), (4, false), (3, true), (4, true))
+  for _ in 0..200 { same += Int(compare_altered(edit rng, count, has_squares)) }
+  expect 1 <= same <= 100
 }
 
 // Terms in standard order, with up to six operators. Each differs from the one before in a single

@@ -131,10 +131,14 @@ fn compare(
     for b in right { add_expected(edit expected, swaps, a, b) }
   }
 
-  algebra = algebra_of(swaps, parts.size)
   (a, b) = (spelled(left), spelled(right))
-  expect answer_of(algebra.parse(a).mul(algebra.parse(b))) == expected
-  expect answer_of(algebra.parse("({a})*({b})")) == expected
+  var speller = copy rng
+  for spelling in [swaps, made_up.respelled(edit speller, swaps, parts.size)] {
+    algebra = algebra_of(spelling, parts.size)
+    expect answer_of(algebra.parse(a).mul(algebra.parse(b))) == expected
+    expect answer_of(algebra.parse("({a})*({b})")) == expected
+  }
+
   true
 }
 

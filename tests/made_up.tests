@@ -111,6 +111,38 @@ pub fn random_swaps_and_squares(edit rng: Rng, count: Int) -> Swaps {
   swaps
 }
 
+// What replaces a pair or a square, or none for a square that has no rule.
+fn replacement_in(swaps: Swaps, later: Int, earlier: Int) -> List<Written>? {
+  if swaps.get((later, earlier)) is some(terms) { return terms }
+  if earlier >= later { return none }
+  [Written { coefficient: Ratio(1), operators: [earlier, later] }].list()
+}
+
+// The same rules in other words. A right side may gain the two sides of simpler rules, with
+// opposite signs, and so may a pair that only commutes. Terms and rules come in any order.
+pub fn respelled(edit rng: Rng, swaps: Swaps, count: Int) -> Swaps {
+  var rules = List<((Int, Int), List<Written>)>()
+  for later in 0..count {
+    for earlier in 0..=later {
+      var terms = replacement_in(swaps, later, earlier) else continue
+      for _ in 0..rng.below(5) {
+        (b, a, number) = (rng.below(count), rng.below(count), random_number(edit rng))
+        if model.is_simpler([b, a], [later, earlier])
+            and replacement_in(swaps, b, a) is some(same) {
+          terms.push(Written { coefficient: number.neg(), operators: [b, a] })
+          terms.append(model.scaled(number, same))
+        }
+      }
+
+      rng.shuffle(edit terms)
+      rules.push(((later, earlier), terms))
+    }
+  }
+
+  rng.shuffle(edit rules)
+  Map.of_pairs(rules)
+}
+
 // What an operator does to a polynomial.
 pub type Part = variable | derivative(Int) | shift(Int, Ratio)
 
