@@ -94,11 +94,11 @@ fn Action.check_squares(self) {
   for squared, effect in @effects {
     rule = @algebra.square_rule(squared) else continue
     if effect is not :multiply { fail RoleError.has_square_rule(names[squared]) }
-    for word, _ in rule.replacement.terms {
-      if word.operators.first_where(operator => @effects[operator] is not :multiply)
-          is some(other) {
-        fail RoleError.in_square_rule(names[other], names[squared])
-      }
+
+    // It names the one that's listed first, since the order of the terms means nothing.
+    operators = rule.replacement.terms.keys().flat_map(word => word.operators)
+    if operators.filter(operator => @effects[operator] is not :multiply).min() is some(other) {
+      fail RoleError.in_square_rule(names[other], names[squared])
     }
   }
 }

@@ -83,9 +83,10 @@ pub fn Algebra.new(operators: [Str], rules: [Str]) -> Algebra fails RuleError | 
     if is_consistent(read) { succeeds and result.rules == read } else { fails Conflict }
   }
 
-  checked = Rules.read(operators, rules)
-  if conflicts.find(checked) is some(conflict) { fail conflict }
-  Algebra { formulas: Frozen.of(formulas_for(checked)), rules: Frozen.of(checked) }
+  written = Rules.read(operators, rules)
+  if conflicts.find(written) is some(conflict) { fail conflict }
+  standard = written.restated()
+  Algebra { formulas: Frozen.of(formulas_for(standard)), rules: Frozen.of(standard) }
 }
 
 // The operators' names, in their standard order.

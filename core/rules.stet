@@ -2,14 +2,17 @@
 // conflicts.stet checks them against each other.
 
 import scan { ParseError }
+import ./conflicts { operator_alone }
+import ./formula { Formulas }
 import ./fraction { whole }
 import ./monomial { Monomial, in_display_order }
+import ./multiplier { Multiplier }
 import ./notation
 import ./pieces { Piece }
 import ./product { Operator }
 import ./rational { Rational }
 import ./reduced { are_reduced, is_reduced }
-import ./reordering { can_rewrite, replacement }
+import ./reordering { can_rewrite, is_standard, replacement }
 import ./rule { Rule }
 import ./substitution { Substitution, still_commute }
 import ./sum { Sum }
@@ -17,8 +20,8 @@ import ./word { Word }
 
 part proofs/rules
 
-// A pair that commutes has no entry, whether or not the user wrote its rule. So `==` is true of two
-// ways to write the same rules. A square's rule is under the pair that has its operator twice.
+// A pair that commutes has no entry, whether or not the user wrote its rule. A square's rule is
+// under the pair that has its operator twice.
 pub type Rules {
   pub readonly names: List<Text>,
   pub readonly by_pair: Map<Pair, Rule>,
@@ -52,6 +55,7 @@ pub RuleError is Shown {
   }
 }
 
+// Each right side stays as it's written. A pair that has several rules keeps the first.
 pub fn Rules.read(names: [Str], texts: [Str]) -> Rules fails RuleError {
   var known = List<Text>()
   for name in names {
@@ -60,15 +64,77 @@ pub fn Rules.read(names: [Str], texts: [Str]) -> Rules fails RuleError {
     known.push(name)
   }
 
-  var by_pair = Map<Pair, Rule>()
+  // Whether a second rule agrees with the first can depend on any of the others. So all are read
+  // before the earliest that's at fault is refused.
+  var by_pair = Map<Pair, Rule>(), repeats = List<Str>(), refusal: RuleError? = none
   for text in texts {
-    rule = read_rule(text, known)
+    rule = read_rule(text, known) catch e {
+      if refusal is none { refusal = e }
+      continue
+    }
+
     pair = Pair { later: rule.later, earlier: rule.earlier }
-    if by_pair.get(pair) is some(first) and first != rule { fail :second_rule(text) }
-    by_pair[pair] = rule
+    if not by_pair.has(pair) {
+      by_pair[pair] = rule
+    } else if by_pair[pair] != rule and refusal is none {
+      repeats.push(text)
+    }
   }
 
-  Rules.of(known, by_pair)
+  rules = Rules.of(known, by_pair)
+  rules.check_repeats(repeats)
+  if refusal is some(error) { fail error }
+  rules
+}
+
+// A second rule says the same as the first if its two sides have the same standard form. A product
+// of two operators has just one, even if the rules conflict.
+fn Rules.check_repeats(self, texts: [Str]) fails RuleError {
+  no_formulas = Formulas()
+  var multiplier = Multiplier.new(self, no_formulas)
+  for text in texts {
+    (left, right) = notation.read_equation<Monomial>(
+      text,
+      @names,
+      (a, b) => multiplier.multiply(a, b),
+    ) catch _ {
+      panic("it has been read as a rule")
+    }
+
+    if left != right { fail :second_rule(text) }
+  }
+}
+
+// The same rules, with each right side in standard form. Those that say the same are then `==`.
+pub fn Rules.restated(self) -> Rules {
+  no_formulas = Formulas()
+  var multiplier = Multiplier.new(self, no_formulas), by_pair = Map<Pair, Rule>()
+  for pair, rule in @by_pair {
+    by_pair[pair] = if rule.replacement.terms.all((word, _) => @is_standard(word)) {
+      rule
+    } else {
+      standard_rule(edit multiplier, pair)
+    }
+  }
+
+  Rules.of(@names, by_pair)
+}
+
+// The rule that replaces a pair with its standard form.
+fn standard_rule(edit multiplier: Multiplier, pair: Pair) -> Rule {
+  product = multiplier.multiply(operator_alone(pair.later), operator_alone(pair.earlier)) catch _ {
+    panic("no exponent here is above 2")
+  }
+
+  var words = Sum<Word>.zero()
+  for monomial, coefficient in product.terms { words.add_term(coefficient, Word.from(monomial)) }
+  Rule.new(pair.later, pair.earlier, words) else panic("rewriting only makes terms simpler")
+}
+
+// Whether a term of a rule is in order, and isn't a square that has a rule.
+fn Rules.is_standard(self, word: Word) -> Bool {
+  [first, second] = word.operators else return true
+  first < second or (first == second and not @has_square(first))
 }
 
 // Leaves out the rules that only say that a pair commutes.

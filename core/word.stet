@@ -1,5 +1,6 @@
 // Products of operators in any order, as they're written in a rule.
 
+import ./monomial { Monomial }
 import ./product { Operator, Product, renumbered }
 import ./substitution
 
@@ -17,6 +18,13 @@ pub Word is Product {
     word = Word { operators: others.map(operator => renumbered(operator, removed)) }
     (word, @operators.size - others.size)
   }
+}
+
+// Writes the powers out.
+pub fn Word.from(monomial: Monomial) -> Word {
+  var operators = List<Operator>()
+  for power in monomial.powers { operators.grow_by(power.exponent, power.operator) }
+  Word { operators }
 }
 
 // The number 1 has an empty text.

@@ -83,23 +83,31 @@ test "rules in other words, or given twice, make the same algebra or conflict to
   expect expansion_of(algebra.parse(spelled(written))) == model.reorder(swaps, written, _ => 0)
 }
 
-// Adds a term to one rule, and compares the verdicts on having both forms of it, and on mixing the
-// two algebras. Returns whether the term came to 0.
+// Adds a term or a commutator to one rule, and compares the verdicts on having both forms of it,
+// and on mixing the two algebras. Returns whether what was added came to 0.
 fn compare_altered(edit rng: Rng, count: Int, has_squares: Bool) -> Bool {
   loop {
     swaps = consistent_swaps(edit rng, count, has_squares)
     var altered = respelled(edit rng, swaps, count)
     pair = altered.keys()[rng.below(altered.size)]
     term = made_up.random_term(edit rng, count, 2)
-    altered[pair].push(term)
-    if not model.is_simpler(term.operators, [pair.0, pair.1])
+    var more = [term].list()
+    if rng.below(3) == 0 {
+      more.push(Written {
+        coefficient: term.coefficient.neg(),
+        operators: term.operators.reversed(),
+      })
+    }
+
+    altered[pair].extend(more)
+    if not more.all(each => model.is_simpler(each.operators, [pair.0, pair.1]))
         or model.has_conflict(altered, count) {
       continue
     }
 
     rules = rules_of(respelled(edit rng, swaps, count)) + rules_of(altered)
     (a, b) = (algebra_of(swaps, count).operator("a"), algebra_of(altered, count).operator("a"))
-    if model.reorder(swaps, [term], _ => 0).is_empty() {
+    if model.reorder(swaps, more, _ => 0).is_empty() {
       expect a == b and a.sub(b).is_zero() and Algebra.new(letters[..count], rules) == a.algebra
       return true
     }
@@ -112,11 +120,11 @@ fn compare_altered(edit rng: Rng, count: Int, has_squares: Bool) -> Bool {
   }
 }
 
-test "a term more in one rule makes another algebra, unless it comes to 0" {
+test "adding to one rule makes another algebra, unless it comes to 0" {
   var rng = random.new(1), same = 0
   (count, has_squares) = each((3, false), (4, false), (3, true), (4, true))
   for _ in 0..200 { same += Int(compare_altered(edit rng, count, has_squares)) }
-  expect 1 <= same <= 100
+  expect 40 <= same <= 160
 }
 
 // Terms in standard order, with up to six operators. Each differs from the one before in a single
