@@ -78,9 +78,13 @@ pub BrokenRule is Shown {
 // commute, such as "D*x = x*D + 1" or "[D, x] = 1". An operator's square may have a rule too, such
 // as "i^2 = -1".
 pub fn Algebra.new(operators: [Str], rules: [Str]) -> Algebra fails RuleError | Conflict {
-  // Rules that can be read are accepted unless they conflict.
+  // Rules that can be read are accepted unless they conflict, and keep their meaning.
   claim every Rules.read(_, _) returned read {
-    if is_consistent(read) { succeeds and result.rules == read } else { fails Conflict }
+    if is_consistent(read) {
+      succeeds and result.operators() == read.names and reorder_alike(read, result.rules)
+    } else {
+      fails Conflict
+    }
   }
 
   written = Rules.read(operators, rules)

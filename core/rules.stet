@@ -3,20 +3,23 @@
 
 import scan { ParseError }
 import ./conflicts { operator_alone }
+import ./diamond { is_consistent }
+import ./equivalence { multiplied_out, single, stands_for }
 import ./formula { Formulas }
 import ./fraction { whole }
-import ./monomial { Monomial, in_display_order }
+import ./monomial { Monomial, in_display_order, pieces_of }
 import ./multiplier { Multiplier }
 import ./notation
-import ./pieces { Piece }
+import ./pieces { Letters, Piece, collected }
 import ./product { Operator }
 import ./rational { Rational }
 import ./reduced { are_reduced, is_reduced }
-import ./reordering { can_rewrite, is_standard, replacement }
+import ./reordering { can_rewrite, is_standard, reorder_alike, reordered, replacement }
+import ./restating { can_replace, own_rule_can_replace, restates }
 import ./rule { Rule }
 import ./substitution { Substitution, still_commute }
 import ./sum { Sum }
-import ./word { Word }
+import ./word { Word, in_words }
 
 part proofs/rules
 
@@ -107,9 +110,23 @@ fn Rules.check_repeats(self, texts: [Str]) fails RuleError {
 
 // The same rules, with each right side in standard form. Those that say the same are then `==`.
 pub fn Rules.restated(self) -> Rules {
+  claim result.names == @names
+  claim if is_consistent(self) { is_consistent(result) and reorder_alike(self, result) }
+
   no_formulas = Formulas()
   var multiplier = Multiplier.new(self, no_formulas), by_pair = Map<Pair, Rule>()
   for pair, rule in @by_pair {
+    invariant identical(multiplier.rules, self) and identical(multiplier.formulas, no_formulas)
+    invariant every each: Pair {
+      if _rest.has(each) or not @by_pair.has(each) {
+        not by_pair.has(each)
+      } else {
+        by_pair.get(each) is some(kept) and @is_restated(each, kept)
+      }
+    }
+
+    proof if is_consistent(self) { own_rule_can_replace(self, pair) }
+    prove rule.pieces() == replacement(self, pair.later, pair.earlier)
     by_pair[pair] = if rule.replacement.terms.all((word, _) => @is_standard(word)) {
       rule
     } else {
@@ -117,22 +134,34 @@ pub fn Rules.restated(self) -> Rules {
     }
   }
 
-  Rules.of(@names, by_pair)
+  spec all_kept = by_pair
+  standard = Rules.of(@names, by_pair)
+  proof all_restated(self, all_kept, standard)
+  standard
 }
 
 // The rule that replaces a pair with its standard form.
 fn standard_rule(edit multiplier: Multiplier, pair: Pair) -> Rule {
+  spec rules = old multiplier.rules
+  spec formulas = old multiplier.formulas
+  require pair.earlier <= pair.later
+  claim identical(multiplier.rules, rules) and identical(multiplier.formulas, formulas)
+  claim if formulas.is_empty() { rules.is_restated(pair, result) }
+
   product = multiplier.multiply(operator_alone(pair.later), operator_alone(pair.earlier)) catch _ {
     panic("no exponent here is above 2")
   }
 
-  var words = Sum<Word>.zero()
-  for monomial, coefficient in product.terms { words.add_term(coefficient, Word.from(monomial)) }
-  Rule.new(pair.later, pair.earlier, words) else panic("rewriting only makes terms simpler")
+  rule = Rule.new(pair.later, pair.earlier, in_words(product))
+    else panic("rewriting only makes terms simpler")
+  proof if formulas.is_empty() { product_restates(rules, pair, product, rule) }
+  rule
 }
 
 // Whether a term of a rule is in order, and isn't a square that has a rule.
 fn Rules.is_standard(self, word: Word) -> Bool {
+  claim if word.operators.size <= 2 { result == is_standard(self, word.operators) }
+
   [first, second] = word.operators else return true
   first < second or (first == second and not @has_square(first))
 }

@@ -32,7 +32,13 @@ proof fn obeyed_if_equal(
   } by {
     collected_in_applied(substitution, pieces_of(product), target.word)
     collected_in_applied(substitution, standard, target.word)
-    total_in_pair(rules, later, earlier, product, word => substitution.part_in(word, target.word))
+    equivalence.total_in_pair(
+      rules,
+      later,
+      earlier,
+      product,
+      word => substitution.part_in(word, target.word),
+    )
   }
 
   prove every target: Letters {
@@ -46,23 +52,6 @@ proof fn obeyed_if_equal(
   }
 
   monomial.equal_when_collected(actual, expected)
-}
-
-proof fn total_in_pair(
-  rules: Rules,
-  later: Operator,
-  earlier: Operator,
-  product: Standard,
-  f: fn([Operator]) -> Fraction,
-) {
-  spec (first, second) = (single(whole(1), [later]), single(whole(1), [earlier]))
-
-  require are_reduced(rules, product), stands_for(rules, product, multiplied_out(first, second))
-
-  claim total(pieces_of(product), f) == total(reordered(rules, [later, earlier]), f)
-
-  equivalence.total_in_standard(rules, product, multiplied_out(first, second), f)
-  prove multiplied_out(first, second) == single(whole(1), [later, earlier])
 }
 
 proof fn collected_in_multiple(

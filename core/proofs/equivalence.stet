@@ -375,3 +375,20 @@ pub proof fn total_of_product(left: [Piece], right: [Piece], f: fn([Operator]) -
     same_worths(right, word => f(piece.word + word + nothing), y => f(piece.word + y))
   }
 }
+
+pub proof fn total_in_pair(
+  rules: Rules,
+  later: Operator,
+  earlier: Operator,
+  product: Sum<Monomial>,
+  f: fn([Operator]) -> Fraction,
+) {
+  spec (first, second) = (single(whole(1), [later]), single(whole(1), [earlier]))
+
+  require are_reduced(rules, product), stands_for(rules, product, multiplied_out(first, second))
+
+  claim total(pieces_of(product), f) == total(reordered(rules, [later, earlier]), f)
+
+  total_in_standard(rules, product, multiplied_out(first, second), f)
+  prove multiplied_out(first, second) == single(whole(1), [later, earlier])
+}

@@ -41,24 +41,33 @@ proof fn collected_in_leftover(rule: Rule, leftover: Leftover, target: [Operator
   }
 }
 
-// What `Sum.with_number` claims of each Word is so of a product of any length.
+// What holds of each Word's coefficient is so of a product of any length.
+pub proof fn Rule.collects_as(self, written: [Piece]) {
+  require @replacement.is_collected(written)
+  claim every target: Letters {
+    collected(@pieces(), target.word) == collected(written, target.word)
+  }
+
+  prove every word: Word {
+    collected(@pieces(), word.operators) == @replacement.amount(word)
+  } by {
+    collected_is_amount(self, word)
+  }
+
+  prove every target: Letters {
+    collected(@pieces(), target.word) == collected(written, target.word)
+  } by {
+    if not (written + @pieces()).any(piece => piece.word == target.word) {
+      pieces.collected_if_absent(@pieces(), target.word)
+    }
+  }
+}
+
 proof fn turned_as_written(substitution: Substitution, before: Rule, after: Rule) {
   require after.replacement.is_substituted(before.replacement, substitution)
   claim substitution.turns(before.pieces(), after.pieces())
 
-  spec written = substitution.applied(before.pieces())
   prove before.replacement.written() == before.pieces()
-  prove every word: Word {
-    collected(after.pieces(), word.operators) == after.replacement.amount(word)
-  } by {
-    collected_is_amount(after, word)
-  }
 
-  prove every target: Letters {
-    collected(after.pieces(), target.word) == collected(written, target.word)
-  } by {
-    if not (written + after.pieces()).any(piece => piece.word == target.word) {
-      pieces.collected_if_absent(after.pieces(), target.word)
-    }
-  }
+  after.collects_as(substitution.applied(before.pieces()))
 }
