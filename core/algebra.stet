@@ -6,6 +6,7 @@ import ./diamond { any_part_first, is_consistent }
 import ./equivalence { View, multiplied_out, seen, seen_in_product, single, stands_for }
 import ./formula { Formulas, all_fit, formulas_for }
 import ./fraction { Fraction, whole }
+import ./meaning { are_standard }
 import ./monomial { ExponentTooLarge, Monomial, in_display_order, pieces_of }
 import ./multiplier { Multiplier, Standard, degree_of, is_too_long }
 import ./notation
@@ -30,6 +31,8 @@ part laws, proofs/algebra, proofs/laws
 pub type Algebra { rules: Frozen<Rules>, formulas: Frozen<Formulas> }
   // Every product has one standard form, whichever swap or square is rewritten first.
   claim is_consistent(@rules)
+  // How a rule was spelled is forgotten.
+  claim are_standard(@rules)
   claim all_fit(@rules, @formulas)
 
 // The formulas follow from the rules, so comparing them would only take time.
@@ -158,6 +161,7 @@ fn Algebra.with_number(self, operator: Operator, number: Rational) -> Algebra fa
 
   // Each step that resolved three of the other operators can still be made, or now changes nothing.
   rules = @rules.with_number(operator, number)
+  proof meaning.standard_with_number(substitution, @rules, rules)
   if conflicts.find(rules) is not none { panic("a number that breaks no rule makes no conflict") }
   Algebra { formulas: Frozen.of(formulas_for(rules)), rules: Frozen.of(rules) }
 }

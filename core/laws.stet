@@ -168,6 +168,18 @@ pub proof fn a_number_goes_into_each_factor(
 // standard form.
 pub proof fn algebras_are_equal_by_meaning(a: Algebra, b: Algebra) {
   claim (a == b) == (a.operators() == b.operators() and reorder_alike(a.rules, b.rules))
+
+  if a == b {
+    prove every product: Letters {
+      every target: Letters {
+        share(a.rules, product.word, target.word) == share(b.rules, product.word, target.word)
+      }
+    } by {
+      share_in_equal_rules(a.rules, b.rules, product.word, target.word)
+    }
+  } else if a.operators() == b.operators() and reorder_alike(a.rules, b.rules) {
+    meaning.equal_if_alike(a.rules, b.rules)
+  }
 }
 
 // No term of an expression has a pair that's out of order, or a square that has a rule.

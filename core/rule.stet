@@ -85,11 +85,13 @@ pub fn Rule.factor(self) -> Rational? {
 
 // Whether the rule only says that its pair commutes.
 pub fn Rule.commutes(self) -> Bool {
-  claim if result {
-    @earlier < @later and @pieces() == [Piece { coefficient: whole(1), word: [@earlier, @later] }]
-  }
+  claim result == @only_commutes()
 
   @factor() is some(factor) and factor.is_one()
+}
+
+pub spec fn Rule.only_commutes(self) -> Bool {
+  @earlier < @later and @pieces() == [Piece { coefficient: whole(1), word: [@earlier, @later] }]
 }
 
 // Says that later*earlier = earlier*later + number + of_earlier*earlier + of_later*later.

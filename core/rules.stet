@@ -7,6 +7,7 @@ import ./diamond { is_consistent }
 import ./equivalence { multiplied_out, single, stands_for }
 import ./formula { Formulas }
 import ./fraction { whole }
+import ./meaning { are_standard }
 import ./monomial { Monomial, in_display_order, pieces_of }
 import ./multiplier { Multiplier }
 import ./notation
@@ -32,6 +33,7 @@ pub type Rules {
 } where every _, rule in by_pair { rule.is_among(names.size) }
   // A rule is only simpler than its own pair, so it mustn't be used for another.
   claim every pair, rule in @by_pair { rule.later == pair.later and rule.earlier == pair.earlier }
+  claim every _, rule in @by_pair { not rule.only_commutes() }
   claim @has_any_square == any pair, _ in @by_pair { pair.later == pair.earlier }
 
 pub data Pair { later: Operator, earlier: Operator }
@@ -110,7 +112,7 @@ fn Rules.check_repeats(self, texts: [Str]) fails RuleError {
 
 // The same rules, with each right side in standard form. Those that say the same are then `==`.
 pub fn Rules.restated(self) -> Rules {
-  claim result.names == @names
+  claim result.names == @names and are_standard(result)
   claim if is_consistent(self) { is_consistent(result) and reorder_alike(self, result) }
 
   no_formulas = Formulas()

@@ -2,7 +2,7 @@
 
 part of rule
 
-proof fn collected_is_amount(rule: Rule, word: Word) {
+pub proof fn collected_is_amount(rule: Rule, word: Word) {
   claim collected(rule.pieces(), word.operators) == rule.replacement.amount(word)
 
   if rule.replacement.terms.entry_list().find_where(entry => entry.key == word) is some(at) {
@@ -10,6 +10,21 @@ proof fn collected_is_amount(rule: Rule, word: Word) {
   } else {
     pieces.collected_if_absent(rule.pieces(), word.operators)
   }
+}
+
+pub proof fn Rule.commutes_by_amounts(self) {
+  spec swapped = Word { operators: [@earlier, @later] }
+
+  require every word: Word {
+    @replacement.amount(word) == if word == swapped { whole(1) } else { whole(0) }
+  }
+
+  claim @only_commutes()
+
+  spec entries = @replacement.terms.entry_list()
+  prove @replacement.amount(swapped) == whole(1)
+  prove every entry in entries { entry.key == swapped } by { rational.value_is_zero(entry.value) }
+  if entries.size > 1 { prove entries[0].key != entries[1].key }
 }
 
 proof fn collected_in_leftover(rule: Rule, leftover: Leftover, target: [Operator]) {

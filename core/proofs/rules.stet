@@ -102,6 +102,7 @@ proof fn all_restated(before: Rules, kept: Map<Pair, Rule>, after: Rules) {
     }
   }
 
+  claim are_standard(after)
   claim if is_consistent(before) { is_consistent(after) and reorder_alike(before, after) }
 
   if is_consistent(before) {
