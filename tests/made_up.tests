@@ -29,6 +29,21 @@ pub fn algebra_of(swaps: Swaps, count: Int) -> Algebra {
   Algebra.new(letters[..count], rules_of(swaps))
 }
 
+// Lists a0 and so on, and then c0 and so on. Each square is 0, and every pair anticommutes, but for
+// ci*ai + ai*ci = 1.
+pub fn fermions(count: Int) -> Algebra {
+  names = List.filled_by(2 * count, at => if at < count { "a{at}" } else { "c{at - count}" })
+  var rules = List<Text>()
+  for later, b in names {
+    rules.push("{b}^2 = 0")
+    for earlier, a in names[..later] {
+      rules.push("{b}*{a} + {a}*{b} = {Int(later == earlier + count)}")
+    }
+  }
+
+  Algebra.new(names, rules)
+}
+
 pub fn expansion_of(expression: Expression) -> Expansion {
   Map.of(expression.terms(), term => {
     var word = List<Int>()
