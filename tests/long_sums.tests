@@ -1,6 +1,8 @@
 // Long sums that are built a term at a time. One that copied its total at each step would run out
 // of time here.
 
+import noncommutative { Algebra, DifferentAlgebras, Expression }
+import random
 import ./made_up { fermions }
 
 test "a Hamiltonian is added up a term at a time" {
@@ -16,4 +18,45 @@ test "a Hamiltonian is added up a term at a time" {
 
   expect texts.size == 36_100 and total.terms().size == 36_481
   expect total == algebra.parse(texts.join(" + "))
+}
+
+type Way = added | added_in_front | subtracted
+
+type Tally { total: Expression }
+
+fn Tally.put(edit self, way: Way, term: Expression) {
+  match way {
+    :added => @total = @total.add(term)
+    :added_in_front => @total = term.add(@total)
+    :subtracted => @total = @total.sub(term)
+  }
+}
+
+// The seed is fixed, since running out of time on a generated input is only a note.
+test "a step costs no more as the total grows, and changes nothing that's kept" {
+  algebra = Algebra.new(["x", "y"], [])
+  var rng = random.new(1), tally = Tally { total: algebra.parse("0") }, written = "0"
+  var kept = List<(Expression, Text)>()
+  for step in 0..120_000 {
+    text = "{rng.below(5) - 2}*x^{rng.below(1_000)}*y^{rng.below(200)}"
+    (term, way) = (algebra.parse(text), Way.all[rng.below(3)])
+    if step % 40_000 == 100 { kept.append([(tally.total, written), (term, text)]) }
+    tally.put(way, term)
+    written.add(if way is :subtracted { " - {text}" } else { " + {text}" })
+  }
+
+  expect tally.total == algebra.parse(written)
+  for (expression, text) in kept { expect expression == algebra.parse(text) }
+}
+
+test "both sides of a sum are as they were, and so is a total if a term is refused" {
+  algebra = Algebra.new(["x", "y"], [])
+  (short, long) = (algebra.parse("x"), algebra.parse("y - x"))
+  expect "{short.add(long)}, {long.add(short)}, {long.add(long)}" == "y, y, -2*x + 2*y"
+  expect "{short.sub(long)}, {long.sub(short)}, {long.sub(long)}" == "2*x - y, -2*x + y, 0"
+  expect "{short}, {long}" == "x, -x + y"
+
+  var tally = Tally { total: long }
+  expect tally.put(each(Way.all), Algebra.new(["x"], []).parse("x")) fails DifferentAlgebras {}
+  expect "{tally.total}" == "-x + y"
 }
