@@ -19,6 +19,7 @@ None.
 13. A high power costs no time when 0, 1 or -1 is put in place of its operator.
 14. How accepted rules are spelled or ordered changes neither which algebra they make, nor any answer in it, nor which products are quick. Two rules say the same when they replace their pair, or square, with the same standard form, and one that comes to commuting is the same as no rule.
 15. Expressions of different algebras are never combined, and never equal.
+16. Adding or subtracting a short expression costs no more as a running total grows, unless the caller can still read the old total. An expression that's kept never changes.
 
 ## Other rules that a user would notice
 - There's no limit on work, and none for the caller to set.

@@ -39,6 +39,22 @@ An expression is written with `+`, `-`, `*`, `^`, parentheses, `/` by a number, 
 
 Combining expressions whose algebras have different operators or rules fails with `DifferentAlgebras`.
 
+## Long sums
+Add the terms to a running total. The time grows with their number, and an expression that you keep never changes.
+
+```stet
+import local/noncommutative { Algebra }
+
+fn main() {
+  weyl = Algebra.new(["x", "D"], ["[D, x] = 1"])
+  var total = weyl.parse("0")
+  for n in 1..=100_000 { total = total.add(weyl.parse("x^{n}*D")) }
+  Console.print("{total.terms().size}")  // 100000
+}
+```
+
+**Keep the total in a `var` of the function that has the loop.** `add` and `sub` reuse it if nothing can read its old value again. Otherwise it's copied at each step, as it may be if it's a field, an item of a list or a variable from outside a closure, or if you carry on with it after catching `DifferentAlgebras`. There, add up the new terms in a `var` first, and then add that once.
+
 ## Rules
 A rule is an equation whose left side has just the two products of one pair, or one of them, or else [one operator's square](#squares). **A pair with no rule commutes.**
 

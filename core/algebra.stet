@@ -234,22 +234,26 @@ spec fn Expression.is_substituted(self, start: Expression, substitution: Substit
     and substitution.turns(start.pieces(), @pieces())
 }
 
-pub fn Expression.add(self, other: Expression) -> Expression fails DifferentAlgebras {
-  claim fails == (other.algebra != @algebra)
+// The longer side becomes the result, so a running total isn't copied unless the caller keeps it.
+pub fn Expression.add(take self, take other: Expression) -> Expression fails DifferentAlgebras {
+  claim fails == (old other.algebra != old @algebra)
   claim if succeeds {
-    identical(result.algebra, @algebra) and result.sum.is_combination(@sum, whole(1), other.sum)
+    identical(result.algebra, old @algebra)
+      and result.sum.is_combination(old @sum, whole(1), old other.sum)
   }
 
   @algebra.check_owns(other)
-  var both = copy @sum
-  both.add(other.sum)
-  Expression { algebra: @algebra, sum: both }
+  var longer = @sum, shorter = other.sum
+  if longer.terms.size < shorter.terms.size { swap(edit longer, edit shorter) }
+  longer.add(shorter)
+  Expression { algebra: @algebra, sum: longer }
 }
 
-pub fn Expression.sub(self, other: Expression) -> Expression fails DifferentAlgebras {
-  claim fails == (other.algebra != @algebra)
+pub fn Expression.sub(take self, other: Expression) -> Expression fails DifferentAlgebras {
+  claim fails == (other.algebra != old @algebra)
   claim if succeeds {
-    identical(result.algebra, @algebra) and result.sum.is_combination(@sum, whole(-1), other.sum)
+    identical(result.algebra, old @algebra)
+      and result.sum.is_combination(old @sum, whole(-1), other.sum)
   }
 
   @add(other.neg())

@@ -22,30 +22,28 @@ test "a Hamiltonian is added up a term at a time" {
 
 type Way = added | added_in_front | subtracted
 
-type Tally { total: Expression }
-
-fn Tally.put(edit self, way: Way, term: Expression) {
+fn with_term(take total: Expression, way: Way, term: Expression) -> Expression {
   match way {
-    :added => @total = @total.add(term)
-    :added_in_front => @total = term.add(@total)
-    :subtracted => @total = @total.sub(term)
+    :added => total.add(term)
+    :added_in_front => term.add(total)
+    :subtracted => total.sub(term)
   }
 }
 
 // The seed is fixed, since running out of time on a generated input is only a note.
 test "a step costs no more as the total grows, and changes nothing that's kept" {
   algebra = Algebra.new(["x", "y"], [])
-  var rng = random.new(1), tally = Tally { total: algebra.parse("0") }, written = "0"
+  var rng = random.new(1), total = algebra.parse("0"), written = "0"
   var kept = List<(Expression, Text)>()
   for step in 0..120_000 {
     text = "{rng.below(5) - 2}*x^{rng.below(1_000)}*y^{rng.below(200)}"
     (term, way) = (algebra.parse(text), Way.all[rng.below(3)])
-    if step % 40_000 == 100 { kept.append([(tally.total, written), (term, text)]) }
-    tally.put(way, term)
+    if step % 40_000 == 100 { kept.append([(total, written), (term, text)]) }
+    total = with_term(total, way, term)
     written.add(if way is :subtracted { " - {text}" } else { " + {text}" })
   }
 
-  expect tally.total == algebra.parse(written)
+  expect total == algebra.parse(written)
   for (expression, text) in kept { expect expression == algebra.parse(text) }
 }
 
@@ -56,7 +54,8 @@ test "both sides of a sum are as they were, and so is a total if a term is refus
   expect "{short.sub(long)}, {long.sub(short)}, {long.sub(long)}" == "2*x - y, -2*x + y, 0"
   expect "{short}, {long}" == "x, -x + y"
 
-  var tally = Tally { total: long }
-  expect tally.put(each(Way.all), Algebra.new(["x"], []).parse("x")) fails DifferentAlgebras {}
-  expect "{tally.total}" == "-x + y"
+  var total = long
+  (way, stranger) = (each(Way.all), Algebra.new(["x"], []).parse("x"))
+  total = with_term(total, way, stranger) catch DifferentAlgebras(_) { total.neg() }
+  expect "{total}" == "x - y"
 }
