@@ -23,21 +23,34 @@ import ./substitution {
 }
 import ./sum
 import ./surviving { Reading, reordered_first, total_is_within, within_turned }
+import ./transcript { Transcript, is_transcript, transcript_of }
 
 part laws, proofs/algebra, proofs/laws
 
 // Operators in a preferred order, with rules that have passed their checks. It's cheap to copy. Two
 // are equal if they have the same names in the same order, and rules that say the same.
-pub type Algebra { rules: Frozen<Rules>, formulas: Frozen<Formulas> }
+pub type Algebra {
+  rules: Frozen<Rules>,
+  formulas: Frozen<Formulas>,
+  transcript: Frozen<Transcript>,
+}
   // Every product has one standard form, whichever swap or square is rewritten first.
   claim is_consistent(@rules)
   // How a rule was spelled is forgotten.
   claim are_standard(@rules)
   claim all_fit(@rules, @formulas)
+  claim is_transcript(@transcript, @rules)
 
-// The formulas follow from the rules, so comparing them would only take time.
+// Copies of one algebra share a transcript, which settles it at once. The formulas follow from the
+// rules, so comparing them would only take time.
 Algebra is Equal {
-  fn equals(self, other: Algebra) -> Bool { @rules == other.rules }
+  fn equals(self, other: Algebra) -> Bool {
+    claim result == (@rules == other.rules) by {
+      if @transcript == other.transcript { transcript.same_rules(@transcript, @rules, other.rules) }
+    }
+
+    @transcript == other.transcript or @rules == other.rules
+  }
 }
 
 // A polynomial in an algebra's operators. It's always in standard form, so `==` says whether the
@@ -93,7 +106,11 @@ pub fn Algebra.new(operators: [Str], rules: [Str]) -> Algebra fails RuleError | 
   written = Rules.read(operators, rules)
   if conflicts.find(written) is some(conflict) { fail conflict }
   standard = written.restated()
-  Algebra { formulas: Frozen.of(formulas_for(standard)), rules: Frozen.of(standard) }
+  Algebra {
+    formulas: Frozen.of(formulas_for(standard)),
+    transcript: Frozen.of(transcript_of(standard)),
+    rules: Frozen.of(standard),
+  }
 }
 
 // The operators' names, in their standard order.
@@ -163,7 +180,11 @@ fn Algebra.with_number(self, operator: Operator, number: Rational) -> Algebra fa
   rules = @rules.with_number(operator, number)
   proof meaning.standard_with_number(substitution, @rules, rules)
   if conflicts.find(rules) is not none { panic("a number that breaks no rule makes no conflict") }
-  Algebra { formulas: Frozen.of(formulas_for(rules)), rules: Frozen.of(rules) }
+  Algebra {
+    formulas: Frozen.of(formulas_for(rules)),
+    transcript: Frozen.of(transcript_of(rules)),
+    rules: Frozen.of(rules),
+  }
 }
 
 // The smaller algebra has no rule for `operator` and `other`, so what this one makes of their

@@ -3,7 +3,7 @@
 part of multiplier
 
 // Whether a loop over a map has passed this many entries.
-pub spec fn is_left<K: Key>(rest: SpecMap<K, Rational>, all: Map<K, Rational>, done: Int) -> Bool {
+pub spec fn is_left<K: Key, V>(rest: SpecMap<K, V>, all: Map<K, V>, done: Int) -> Bool {
   0 <= done <= all.size and identical(rest.entry_list(), all.entry_list()[done..])
 }
 
