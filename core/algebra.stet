@@ -266,7 +266,16 @@ pub fn Expression.add(take self, take other: Expression) -> Expression fails Dif
   @algebra.check_owns(other)
   var longer = @sum, shorter = other.sum
   if longer.terms.size < shorter.terms.size { swap(edit longer, edit shorter) }
+  spec start = longer
   longer.add(shorter)
+
+  // This step spares the prover a long search.
+  prove every term: Monomial {
+    longer.amount(term) == shorter.amount(term).plus(whole(1).times(start.amount(term)))
+  } by {
+    fraction.plus_commutes(start.amount(term), shorter.amount(term))
+  }
+
   Expression { algebra: @algebra, sum: longer }
 }
 
