@@ -21,6 +21,7 @@ None.
 15. Expressions of different algebras are never combined, and never equal.
 16. Adding or subtracting a short expression costs no more as a running total grows, unless the caller can still read the old total. An expression that's kept never changes.
 17. Multiplying, adding or comparing small expressions that came from one algebra costs no more for the number of its rules. Equal algebras that were made separately still mix, though that may take longer.
+18. In a power, a shift doesn't have to pass ever higher powers of its variable, whichever is listed first. README.md's Limits gives the exceptions.
 
 ## Other rules that a user would notice
 - There's no limit on work, and none for the caller to set.

@@ -18,6 +18,7 @@ import ./reduced { are_reduced, is_reduced }
 import ./reordering { is_standard, reorder_alike, reordered, replacement, share, total_is_share }
 import ./rule { Rule }
 import ./rules { Pair, RuleError, Rules }
+import ./side { quicker_side }
 import ./substitution {
   Substitution, collected_in_applied, number_beside, rest_of, total_of_applied,
 }
@@ -119,7 +120,13 @@ pub fn Algebra.operators(self) -> [Text] { @rules.names }
 // Reads and expands a text such as "(x + D)^2 - [D, x^3]/2".
 pub fn Algebra.parse(self, text: Str) -> Expression fails ParseError | ExponentTooLarge {
   var multiplier = Multiplier.new(@rules, @formulas)
-  @expression(notation.read<Monomial>(text, @rules.names, (a, b) => multiplier.multiply(a, b)))
+  expanded = notation.read<Monomial>(
+    text,
+    @rules.names,
+    (a, b) => multiplier.multiply(a, b),
+    (base, exponent) => quicker_side(@rules, base, exponent),
+  )
+  @expression(expanded)
 }
 
 pub fn Algebra.operator(self, name: Str) -> Expression fails UnknownOperator {
@@ -322,7 +329,13 @@ pub fn Expression.pow(self, exponent: Size) -> Expression fails ExponentTooLarge
   claim terminates
 
   var multiplier = Multiplier.new(@algebra.rules, @algebra.formulas)
-  @algebra.expression(sum.power(@sum, exponent, (a, b) => multiplier.multiply(a, b)))
+  power = sum.power(
+    @sum,
+    exponent,
+    (a, b) => multiplier.multiply(a, b),
+    (base, n) => quicker_side(@algebra.rules, base, n),
+  )
+  @algebra.expression(power)
 }
 
 // Returns self*other - other*self.

@@ -12,7 +12,7 @@ import scan { Scanner }
 import system
 import ./product { Product }
 import ./rational { Rational }
-import ./sum { Multiply, Sum, commutator, power }
+import ./sum { ChooseSide, Multiply, Side, Sum, commutator, power }
 
 // Each level of brackets takes stack, and this many fit on any target.
 const max_nesting = 100
@@ -31,9 +31,14 @@ fn is_name_char(c: Char) -> Bool {
 }
 
 // Reads a text that's one expression.
-pub fn read<P: Product, E>(text: Str, names: [Text], multiply: Multiply<P, E>) -> Sum<P> {
+pub fn read<P: Product, E>(
+  text: Str,
+  names: [Text],
+  multiply: Multiply<P, E>,
+  choose_side: ChooseSide<P> = on_left,
+) -> Sum<P> {
   var input = scan.new(text)
-  expression = read_expression(edit input, names, multiply)
+  expression = read_expression(edit input, names, multiply, choose_side)
   expect_end(edit input)
   expression
 }
@@ -45,12 +50,14 @@ pub fn read_equation<P: Product, E>(
   multiply: Multiply<P, E>,
 ) -> (Sum<P>, Sum<P>) {
   var input = scan.new(text)
-  left = read_expression(edit input, names, multiply)
+  left = read_expression(edit input, names, multiply, on_left)
   if not input.eat_token("=") { fail input.error("expected +, -, *, / or =") }
-  right = read_expression(edit input, names, multiply)
+  right = read_expression(edit input, names, multiply, on_left)
   expect_end(edit input)
   (left, right)
 }
+
+pub fn on_left<P: Product>(_base: Sum<P>, _exponent: Size) -> Side { :left }
 
 fn expect_end(edit input: Scanner) {
   if input.skip_to_token() is not none { fail input.error("expected +, -, *, / or the end") }
@@ -60,19 +67,25 @@ fn read_expression<P: Product, E>(
   edit input: Scanner,
   names: [Text],
   multiply: Multiply<P, E>,
+  choose_side: ChooseSide<P>,
 ) -> Sum<P> {
-  read_sum(edit input, names, multiply) catch TooDeep(_) {
+  read_sum(edit input, names, multiply, choose_side) catch TooDeep(_) {
     fail input.error("brackets can't be nested more than {max_nesting} deep")
   }
 }
 
-fn read_sum<P: Product, E>(edit input: Scanner, names: [Text], multiply: Multiply<P, E>) -> Sum<P> {
+fn read_sum<P: Product, E>(
+  edit input: Scanner,
+  names: [Text],
+  multiply: Multiply<P, E>,
+  choose_side: ChooseSide<P>,
+) -> Sum<P> {
   max_depth max_nesting + 1
 
   // The sign between two terms is read as part of the second.
-  var total = read_product(edit input, names, multiply)
+  var total = read_product(edit input, names, multiply, choose_side)
   while input.skip_to_token() is some('+' | '-') {
-    total.add(read_product(edit input, names, multiply))
+    total.add(read_product(edit input, names, multiply, choose_side))
   }
 
   total
@@ -82,14 +95,15 @@ fn read_product<P: Product, E>(
   edit input: Scanner,
   names: [Text],
   multiply: Multiply<P, E>,
+  choose_side: ChooseSide<P>,
 ) -> Sum<P> {
-  var total = read_factor(edit input, names, multiply)
+  var total = read_factor(edit input, names, multiply, choose_side)
   loop {
     if input.eat_token("*") {
-      total = multiply(total, read_factor(edit input, names, multiply))
+      total = multiply(total, read_factor(edit input, names, multiply, choose_side))
     } else if input.eat_token("/") {
       at = token_offset(edit input)
-      divisor = read_factor(edit input, names, multiply).to_constant()
+      divisor = read_factor(edit input, names, multiply, choose_side).to_constant()
         else fail input.error_at(at, "can only divide by a number")
       inverse = Rational.from_int(1).div(divisor) else fail input.error_at(at, "can't divide by 0")
       total = total.scaled(inverse)
@@ -103,6 +117,7 @@ fn read_factor<P: Product, E>(
   edit input: Scanner,
   names: [Text],
   multiply: Multiply<P, E>,
+  choose_side: ChooseSide<P>,
 ) -> Sum<P> {
   var is_negated = false
   loop {
@@ -113,8 +128,11 @@ fn read_factor<P: Product, E>(
     }
   }
 
-  var factor = read_atom(edit input, names, multiply)
-  if input.eat_token("^") { factor = power(factor, read_exponent(edit input), multiply) }
+  var factor = read_atom(edit input, names, multiply, choose_side)
+  if input.eat_token("^") {
+    factor = power(factor, read_exponent(edit input), multiply, choose_side)
+  }
+
   if is_negated { factor.scaled(Rational.from_int(-1)) } else { factor }
 }
 
@@ -122,17 +140,18 @@ fn read_atom<P: Product, E>(
   edit input: Scanner,
   names: [Text],
   multiply: Multiply<P, E>,
+  choose_side: ChooseSide<P>,
 ) -> Sum<P> {
   if input.eat_token("(") {
-    inner = read_sum(edit input, names, multiply)
+    inner = read_sum(edit input, names, multiply, choose_side)
     input.expect_token(")")
     return inner
   }
 
   if input.eat_token("[") {
-    first = read_sum(edit input, names, multiply)
+    first = read_sum(edit input, names, multiply, choose_side)
     input.expect_token(",")
-    second = read_sum(edit input, names, multiply)
+    second = read_sum(edit input, names, multiply, choose_side)
     input.expect_token("]")
     return commutator(first, second, multiply)
   }

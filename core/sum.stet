@@ -16,6 +16,12 @@ pub type Sum<P: Key + Copy + Owned> { pub readonly terms: Map<P, Rational> }
 
 pub type Multiply<P: Product, E> = fn(Sum<P>, Sum<P>) -> Sum<P> fails E
 
+// Where a power takes each new factor.
+pub type Side = left | right
+
+// Chooses that for a base and an exponent.
+pub type ChooseSide<P: Product> = fn(Sum<P>, Size) -> Side
+
 // A product's coefficient, which is 0 if it isn't there.
 pub spec fn Sum.amount(self, product: P) -> Fraction {
   if @terms.get(product) is some(coefficient) { coefficient.value() } else { whole(0) }
@@ -217,20 +223,34 @@ pub proof fn equal_by_amounts<P: Key + Copy + Owned>(a: Sum<P>, b: Sum<P>) {
 }
 
 // Anything to the power 0 is 1.
-pub fn power<P: Product, E>(base: Sum<P>, exponent: Size, multiply: Multiply<P, E>) -> Sum<P>
-    fails E {
+pub fn power<P: Product, E>(
+  base: Sum<P>,
+  exponent: Size,
+  multiply: Multiply<P, E>,
+  choose_side: ChooseSide<P>,
+) -> Sum<P> fails E {
   var total = Sum<P>.constant(Rational.from_int(1)), factor = copy base, left = exponent
-  while left > 0 {
+
+  // Squaring only pays for a single term. The powers of a longer sum have so many terms that
+  // multiplying two of them costs more than taking one short factor at a time.
+  while left > 0 and factor.terms.size <= 1 {
     decreases left
 
-    // Squaring only pays for a single term. The powers of a longer sum have so many terms that
-    // multiplying two of them costs more than taking one short factor at a time.
-    if left % 2 == 0 and factor.terms.size <= 1 {
+    if left % 2 == 0 {
       factor = multiply(factor, factor)
       left /= 2
     } else {
       total = multiply(factor, total)
       left -= 1
+    }
+  }
+
+  if left == 0 { return total }
+  side = choose_side(base, exponent)
+  for _ in 0..left {
+    total = match side {
+      :left => multiply(factor, total)
+      :right => multiply(total, factor)
     }
   }
 

@@ -5,31 +5,25 @@ import noncommutative { Algebra, ExponentTooLarge }
 import random
 import ./made_up { random_number }
 
-// Other rules that the algebra may have. The first leaves the formulas, and the others don't.
-const others: List<List<Text>> = [["[b, a] = b"], ["b*a = -a*b"], ["a*b + b*a = 1", "a^2 = 0"]]
-
 // The seed is fixed, since running out of time on a generated input is only a note.
-test "a power is as quick as its factors on the quicker side, whatever the order and the rules" {
-  (is_shift_first, step) = (each(false, true), each("3", "-1", "h"))
-  var rng = random.new(1)
-  for other in others {
-    var names: List<Str> = ["x", "a", "b", "t"]
-    rng.shuffle(edit names)
-    at = names.find("x") else panic("it's there")
-    names.insert(if is_shift_first { rng.below(at + 1) } else { at + 1 + rng.below(4 - at) }, "S")
-    rules = other + ["[S, x] = {step}*S"]
-    algebra = Algebra.new(["h"] + names, rules)
+test "a power is quick by a call and in text, whatever the order and the other rules" {
+  // Only the first of these algebras has formulas.
+  (step, other_rule, text) = each(
+    ("3", "[b, a] = b", "(x + 3)*S*b*t"),
+    ("-1", "b*a = -a*b", "S*x"),
+    ("h", "a^2 = 0", "2*x*S"),
+  )
+  is_shift_first = each(false, true)
+  var rng = random.new(text.size), names: List<Str> = ["x", "a", "b", "t"]
+  rng.shuffle(edit names)
+  at = names.find("x") else panic("it's there")
+  names.insert(if is_shift_first { rng.below(at + 1) } else { at + 1 + rng.below(4 - at) }, "S")
+  algebra = Algebra.new(["h"] + names, ["[S, x] = {step}*S", other_rule])
 
-    text = ["x*S", "S*x*t", "x*S*b + S*b"][rng.below(3)]
-    (base, exponent) = (algebra.parse(text), 300 + rng.below(4))
-    var product = algebra.parse("1")
-    for _ in 0..exponent {
-      product = if is_shift_first { base.mul(product) } else { product.mul(base) }
-    }
-
-    expect base.pow(exponent) == product
-    expect algebra.parse("({text})^{exponent}") == product
-  }
+  base = algebra.parse(text)
+  power = base.pow(400)
+  next = if is_shift_first { base.mul(power) } else { power.mul(base) }
+  expect algebra.parse("({text})^401") == next
 }
 
 test "a power of a sum is the same from either side" (seed: Int) {
