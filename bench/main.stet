@@ -32,11 +32,35 @@ fn matrix_units(n: Int) -> Algebra {
   Algebra.new(names, rules)
 }
 
+// Lists the a's and then the c's, where ci*ai + ai*ci = 1 and all other pairs anticommute.
+fn fermions(n: Int) -> Algebra {
+  names = List.filled_by(2 * n, at => if at < n { "a{at}" } else { "c{at - n}" })
+  var rules = List<Text>()
+  for later, b in names {
+    for earlier, a in names[..later + 1] {
+      rules.push("{b}*{a} + {a}*{b} = {Int(later == earlier + n)}")
+    }
+  }
+
+  Algebra.new(names, rules)
+}
+
+fn all_hops(algebra: Algebra, n: Int) -> Expression {
+  var total = algebra.parse("0")
+  for i in 0..n {
+    for j in 0..n {
+      total = total.add(algebra.operator("c{i}").mul(algebra.operator("a{j}")))
+    }
+  }
+
+  total
+}
+
 fn main() {
   calculus = Algebra.new(["x", "D", "S"], ["[D, x] = 1", "[S, x] = S"])
   time_expansions("calculus", calculus, [
     "(x + D)^200", "(D*x)^655", "D^3000*x^3000", "D*x^20000000", "D^100000000*x", "S*x^5000",
-    "S^1000000*x^3", "S^300*x^300", "(x + S)^90", "(x/2 + D/3 + S)^40", "9^775940",
+    "S^1000000*x^3", "S^300*x^300", "(x + S)^200", "(x*S)^1000", "(x/2 + D/3 + S)^40", "9^775940",
   ])
 
   sl2 = Algebra.new(["f", "h", "e"], ["[e, f] = h", "[h, e] = 2*e", "[h, f] = -2*f"])
@@ -47,6 +71,9 @@ fn main() {
   time_expansions("complex", complex, ["(x + i*D)^200", "(i*D^3000)*(i*x^3000)"])
 
   time("gl(10): checking 4,950 rules", () => matrix_units(10).parse("[E0_1, E1_0]"))
+
+  many = fermions(200)
+  time("200 fermions: adding up each ci*aj", () => all_hops(many, 200))
 
   action = Action.new(calculus, [
     ("x", :variable),
