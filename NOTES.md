@@ -20,7 +20,7 @@ None.
 14. How accepted rules are spelled or ordered changes neither which algebra they make, nor any answer in it, nor which products are quick. Two rules say the same when they replace their pair, or square, with the same standard form, and one that comes to commuting is the same as no rule.
 15. Expressions of different algebras are never combined, and never equal.
 16. Adding or subtracting a short expression costs no more as a running total grows, unless the caller can still read the old total. An expression that's kept never changes.
-17. Multiplying, adding or comparing small expressions that came from one algebra costs no more for the number of its rules. Equal algebras that were made separately still mix, though that may take longer.
+17. Multiplying, adding or comparing small expressions that came from one algebra costs no more for the number of its rules. A JavaScript build is the exception. Equal algebras that were made separately still mix, though that may take longer.
 18. In a power, a shift doesn't have to pass ever higher powers of its variable, whichever is listed first. README.md's Limits gives the exceptions.
 
 ## Other rules that a user would notice

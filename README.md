@@ -37,7 +37,7 @@ An expression is written with `+`, `-`, `*`, `^`, parentheses, `/` by a number, 
 | `Action.new(algebra, roles)` | Says what each operator does to a polynomial |
 | `action.apply(operator, polynomial)` | Applies an expression to a polynomial |
 
-Combining expressions whose algebras have different operators or rules fails with `DifferentAlgebras`.
+Two algebras are equal if they list the same operators in the same order, and their rules [say the same](#rules). Combining expressions of unequal algebras fails with `DifferentAlgebras`, and they're never `==`.
 
 ## Long sums
 Add the terms to a running total. The time grows with their number, and an expression that you keep never changes.
@@ -71,6 +71,8 @@ The rules are refused in two cases:
 - **Some three operators reorder in two ways.** The `Conflict` names them, and shows both results. With square rules the three needn't differ: if `[D, x] = 1` and `x^2 = 0`, then `D*x*x` becomes `2*x` or `0`. By Bergman's diamond lemma, if no three conflict, then it never matters which swap or square is rewritten first.
 
 **List a commuting symbol such as `h` first.** Terms are judged as they're written, so in the order `x`, `D`, `h`, the rule `[D, x] = h*x` is refused and `[D, x] = x*h` is accepted. With `h` first, both are accepted.
+
+**Once rules are accepted, their spelling and order don't matter.** Two rules say the same if they replace their pair, or square, with the same standard form. With `i^2 = -1`, `[x, p] = i*i` is the same rule as `[x, p] = -1`, and you may give both. A rule that comes to plain commuting is the same as no rule.
 
 ## Squares
 A square rule goes anywhere in the list of rules. Its left side comes to a nonzero number times one operator's square, as in `g^2 = 1` or `g*g + g*g = 2`, and its right side is any sum of simpler terms. That operator then has no exponent above 1 in any result. The others keep their powers.
@@ -107,7 +109,7 @@ The result belongs to a smaller algebra, which is its `.algebra`. That has the o
 ## Acting on polynomials
 Each operator gets one role: `:variable`, `:derivative("x")`, or `:shift("x", step)`, which puts `x + step` in place of `x`. A polynomial is an expression of the same algebra that has only variables in it. `Action.new` refuses roles that don't obey the algebra's rules, and says which rule they need.
 
-An operator that has a square rule can only be a variable, and so can each operator on that rule's right side. With `i` as a variable, `-i*D` turns `i*x^3 + x` into `3*x^2 - i`.
+An operator that has a square rule can only be a variable, and so can each operator in the standard form of that rule's right side. With `i` as a variable, `-i*D` turns `i*x^3 + x` into `3*x^2 - i`.
 
 ## Limits
 Coefficients have no limit. An exponent above 2^56 is a failure, and so are brackets nested more than 100 deep.
@@ -140,6 +142,14 @@ With `[D, x] = 1` and `[S, x] = S`, each of these takes under 50 MB:
 
 In any algebra, a power of a sum takes a multiplication for each unit of the exponent. In bench/main.stet, `(x + D)^200` and sl2's `(e + f + h)^40` each take under a second.
 
+**A power with a variable and its shift is quick, whichever is listed first.** With `[S, x] = S`, `(x*S)^1000` and `(x + S)^200` each take about a second or less, in text or by `pow`. Each new factor goes on the side where the shift needn't pass the variable's high powers. These can still be slow:
+- **A power that has one shift listed before its variable, and another after.** No side suits both. With `[T, y] = T` too, `(x*S*T*y)^100` takes 2 s in the order `x`, `S`, `T`, `y`, which is several times what it takes with both shifts last, and the gap grows with the exponent. So list all shifts after their variables, or all before.
+- **A power in one of the costly algebras above.** If some other pair anticommutes, and `t` commutes with everything, `(x*S*t)^200` takes 5 s in the order `S`, `x`, `t`, and under 0.1 s with `x` first.
+- **A power whose degree could pass 2^56,** which always takes its factors on the left.
+- **A product that's written out,** which is multiplied from the left as it stands. With `S` listed first, `x*S*x*S*…` with 1,000 pairs takes minutes, so write it as a power.
+
+**Small expressions stay quick in a large algebra,** if they all came from one `Algebra.new`. With 200 fermions, 40,000 products of two operators take 50 ms. Each call still goes through the rules if the two algebras were made separately, as they are by two calls of `substitute`, or in a JavaScript build.
+
 `substitute` takes one step for each term, and checks the smaller algebra's rules on each call, as `Algebra.new` would. A high power costs no time if the number is 0, 1 or -1. Any other number's power is worked out in full.
 
 `action.apply` makes no swaps for a derivative or a shift, so it applies `S` to `x^5000` in under a tenth of a second. It applies a term's shifts one after another, even if they cancel.
@@ -147,6 +157,7 @@ In any algebra, a power of a sum takes a multiplication for each unit of the exp
 ## What's proved, and what's tested
 Proved, for any rules and expressions, with square rules or without:
 - **One standard form.** In an algebra that was accepted, a product comes out the same whichever swap or square is rewritten first. Two expressions of that algebra are `==` exactly when its rules reorder them to the same terms.
+- **Equal algebras.** Two algebras are `==` exactly when they list the same operators and give every product the same standard form. An algebra gives each product the standard form that its rules give as they were written. Expressions of unequal algebras are never `==`, and `add`, `sub`, `mul` and `commutator` refuse them.
 - **Conflicts.** Rules that pass the other checks are refused with a `Conflict` exactly when some product depends on which swap or square is rewritten first. That includes a proof of the diamond lemma.
 - **Simpler terms.** Every rule that's accepted replaces its pair or square with simpler terms only.
 - **No square is left.** No result of `mul`, `commutator`, `add`, `sub`, `neg`, `scale`, `substitute`, `operator` or `constant` has the square of an operator that has a square rule.
@@ -160,17 +171,19 @@ Proved, for any rules and expressions, with square rules or without:
 
 Where the proofs stop:
 - They don't cover reading text or printing it. So they hold for the rules as the package read them, and it's only tested that those are the rules that you wrote. The answers of `parse`, `pow` and `action.apply` are only tested too.
-- They don't say that two algebras are equal whenever their rules mean the same, and that isn't always so. `[x, p] = i*h` and `[x, p] = h*i` make different algebras, whose expressions can't be combined and are never `==`.
+- Where a pair has several rules, they're about the first. It's only tested that the others are accepted just when they say the same.
 - They rely on the claims of `big` and std.
 - They don't limit time or memory, and don't rule out a panic. No test has found one.
 - That no rule mentions an operator beyond your list is checked each time that rules are read.
 - That `parse`, `pow` and `action.apply` leave no square that has a rule is checked on every call.
+- That a rule's right side is still simpler once it's in standard form is checked each time that an algebra is made.
 - That the rules which `substitute` leaves are still simpler, and don't conflict, is checked on every call.
 
 Only tested, mostly against slow models on made-up rules, with fractions and up to four operators:
 - A rule is read correctly, in five ways of writing a swap and three of writing a square. It's refused as not simpler only when it should be.
 - `pow` and `parse` make the right multiplications. Each one that they make is proved.
-- Under derivative and shift rules, with up to six operators, an exponent that adds no terms doesn't slow a product down. That includes commuting operators whose squares are numbers.
+- A power with a variable and its shift is quick in either order, and so are a long running total and small expressions in a large algebra.
+- Under derivative and shift rules, with up to six operators, an exponent that adds no terms doesn't slow a product down, however the rules are spelled. That includes commuting operators whose squares are numbers.
 - The highest powers of an operator whose square is 0, 1, -1 or itself are quick.
 - A high power of an operator that commutes or anticommutes with all the others doesn't slow a product down.
 - The algebra that `substitute` leaves is `==` to one made by hand. The same number in two equal algebras leaves equal algebras. A `BrokenRule` names the right operator and rule. The highest powers of 0, 1 and -1 are quick.

@@ -1,4 +1,5 @@
 # Reviews
+Of the bugs below, only the second review's third is still open: applying a product can take far longer than applying its factors in turn.
 
 ## 2027-01-09, at 49b384f
 Two bugs: one of speed, and one in comparing algebras. No wrong coefficient, and no panic.

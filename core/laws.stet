@@ -182,6 +182,10 @@ pub proof fn algebras_are_equal_by_meaning(a: Algebra, b: Algebra) {
   }
 }
 
+pub proof fn strangers_are_never_equal(a: Expression, b: Expression) {
+  claim if a.algebra != b.algebra { a != b }
+}
+
 // No term of an expression has a pair that's out of order, or a square that has a rule.
 pub proof fn nothing_is_left_to_rewrite(expression: Expression) {
   claim every monomial, _ in expression.sum.terms {

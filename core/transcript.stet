@@ -1,8 +1,8 @@
 // The rules, written out as one flat list of numbers, so that an algebra can recognize itself.
 //
 // Stet can't ask whether two values are the same one, and `==` on rules visits each of them. But
-// `==` on lists of plain numbers answers at once if the two share their memory. A transcript leaves
-// nothing out, as a hash would, so different rules never have the same one.
+// in a native build, `==` on lists of plain numbers answers at once if the two share their memory.
+// A transcript leaves nothing out, as a hash would, so different rules never have the same one.
 
 import ./multiplier { is_left }
 import ./rational { Rational }
