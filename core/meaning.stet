@@ -1,13 +1,13 @@
 // Why rules in standard form can be told apart by the products that they give, for claims.
 
 import ./fraction { whole }
-import ./pieces { Letters, Piece, collected }
+import ./pieces { Letters, collected }
 import ./product { Operator }
 import ./rational
 import ./reordering { can_rewrite, is_standard, reorder_alike, replacement, share, total_is_share }
-import ./rule { Rule }
+import ./rule
 import ./rules { Pair, Rules }
-import ./substitution { Substitution, place_after, rest_of }
+import ./substitution { Substitution, rest_of }
 import ./sum
 import ./word { Word }
 
@@ -22,6 +22,7 @@ pub proof fn equal_if_alike(a: Rules, b: Rules) {
   require are_standard(a), are_standard(b), a.names == b.names, reorder_alike(a, b)
   claim a == b
 
+  // Each has all of the other's rules.
   prove every pair: Pair { a.by_pair.get(pair) == b.by_pair.get(pair) } by {
     same_rule(a, b, pair)
     same_rule(b, a, pair)
@@ -146,10 +147,5 @@ proof fn rest_is_standard(
 
   prove rest_of(word, substitution.operator).size <= word.size by {
     unfold rest_of(word, substitution.operator) 3
-  }
-
-  if word.size == 2 {
-    spec pair = Pair { later: word[0], earlier: word[1] }
-    prove substitution.is_in(pair) or substitution.turns_rule(before, after, pair)
   }
 }

@@ -102,7 +102,6 @@ pub proof fn restating_is_harmless(after: Rules, before: Rules) {
         share(after, swap.word(), target.word)
           == share_within(after, swap.before, pieces, swap.after, target.word)
       } by {
-        same_share(after, before, swap.word(), target.word)
         same_share_once_swapped(after, before, swap, target.word)
       }
     }
@@ -114,17 +113,7 @@ proof fn same_share(after: Rules, before: Rules, word: [Operator], target: [Oper
   decreases (rank(word), 1)
   claim share(before, word, target) == share(after, word, target)
 
-  if is_standard(after, word) {
-    prove every j in 0..word.size {
-      every i in 0..j { not can_rewrite(before, word[i], word[j]) }
-    } by {
-      spec pair = Pair { later: word[i], earlier: word[j] }
-      prove not can_rewrite(after, pair.later, pair.earlier)
-    }
-
-    reordering.already_standard(before, word, target)
-    reordering.already_standard(after, word, target)
-  } else {
+  if not is_standard(after, word) {
     spec cut = last_cut(after, word)
     spec swap = Swap {
       before: cut.before,
@@ -149,8 +138,6 @@ proof fn same_share_once_swapped(after: Rules, before: Rules, swap: Swap, target
 
   spec gap = Gap { before: swap.before, after: swap.after, target }
   prove can_replace(before, Pair { later: swap.later, earlier: swap.earlier }, pieces)
-  prove gap.worth(before, [swap.later, swap.earlier])
-    == share_within(before, swap.before, pieces, swap.after, target)
   swap_lowers_rank(after, swap.before, swap.later, swap.earlier, swap.after)
   prove every piece in pieces {
     gap.worth(before, piece.word) == share(after, swap.before + piece.word + swap.after, target)

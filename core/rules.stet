@@ -16,7 +16,7 @@ import ./product { Operator }
 import ./rational { Rational }
 import ./reduced { are_reduced, is_reduced }
 import ./reordering { can_rewrite, is_standard, reorder_alike, reordered, replacement }
-import ./restating { can_replace, own_rule_can_replace, restates }
+import ./restating { can_replace, own_rule_can_replace }
 import ./rule { Rule }
 import ./substitution { Substitution, still_commute }
 import ./sum { Sum }

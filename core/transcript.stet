@@ -2,12 +2,12 @@
 //
 // Stet can't ask whether two values are the same one, and `==` on rules visits each of them. But
 // in a native build, `==` on lists of plain numbers answers at once if the two share their memory.
-// A transcript leaves nothing out, as a hash would, so different rules never have the same one.
+// Unlike a hash, a transcript leaves nothing out, so different rules never have the same one.
 
 import ./multiplier { is_left }
 import ./rational { Rational }
 import ./rule { Rule }
-import ./rules { Pair, Rules }
+import ./rules { Rules }
 import ./word { Word }
 
 part proofs/transcript

@@ -112,12 +112,6 @@ proof fn all_restated(before: Rules, kept: Map<Pair, Rule>, after: Rules) {
       }
     } by {
       own_rule_can_replace(before, pair)
-      if kept.get(pair) is some(rule) {
-        prove replacement(after, pair.later, pair.earlier) == rule.pieces()
-      } else {
-        prove replacement(after, pair.later, pair.earlier)
-          == replacement(before, pair.later, pair.earlier)
-      }
     }
 
     restating.restating_is_harmless(after, before)

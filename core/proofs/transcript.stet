@@ -62,21 +62,11 @@ pub proof fn same_rules(numbers: [u64], a: Rules, b: Rules) {
 
   spec (parts, firsts, seconds) =
     (parts_of(numbers), a.by_pair.entry_list(), b.by_pair.entry_list())
-  same_names(parts[0], a.names, b.names)
   prove every at in 0..firsts.size {
     firsts[at].key == seconds[at].key and firsts[at].value == seconds[at].value
   } by {
     same_rule(parts[1 + at], firsts[at].value, seconds[at].value)
   }
-
-  prove a.by_pair == b.by_pair
-}
-
-proof fn same_names(numbers: [u64], a: [Text], b: [Text]) {
-  require are_names(numbers, a), are_names(numbers, b)
-  claim a == b
-
-  prove every at in 0..a.size { a[at] == b[at] } by { prove a[at].bytes == b[at].bytes }
 }
 
 proof fn same_rule(numbers: [u64], a: Rule, b: Rule) {
