@@ -55,6 +55,13 @@ test "an algebra with no operators is the fractions" {
   expect "{Algebra.new([], []).parse("(1/2 + 1/3)^2")}" == "25/36"
 }
 
+test "two names that look alike are different operators if their bytes differ" {
+  (composed, decomposed) = ("\u{e9}", "e\u{301}")
+  algebra = Algebra.new([composed, decomposed], [])
+  expect algebra.operator(composed) != algebra.operator(decomposed)
+  expect algebra.parse(composed) != algebra.parse(decomposed)
+}
+
 test "bad rules make no algebra" {
   expect Algebra.new(["x", "y"], ["y*x = x*y + y^2"]) fails :not_simpler("y*x = x*y + y^2")
   expect Algebra.new(["x", "y", "z"], ["[y, x] = z", "[z, x] = x"]) fails Conflict {

@@ -42,6 +42,25 @@ test "a power of a sum is the same from either side" (seed: Int) {
   }
 }
 
+test "a power of h + e in sl2, where e shifts h, is the same in text and by a call" {
+  sl2 = Algebra.new(["f", "h", "e"], ["[e, f] = h", "[h, e] = 2*e", "[h, f] = -2*f"])
+  cube = sl2.parse("(h + e)^3")
+  expect "{cube}" == "h^3 + 3*h^2*e + 3*h*e^2 + e^3 - 6*h*e - 6*e^2 + 4*e"
+  expect sl2.parse("h + e").pow(3) == cube
+
+  power = sl2.parse("(h + e)^100")
+  expect power.terms().size == 5_051
+  expect sl2.parse("h + e").pow(100) == power
+}
+
+test "a power is right when one shift is listed after its variable, and another before" {
+  algebra = Algebra.new(["x", "S", "T", "y"], ["[S, x] = S", "[T, y] = T"])
+  cube = algebra.parse("(x*S*T*y)^3")
+  expect cube.terms().size == 9
+  expect cube == algebra.parse("x*(x + 1)*(x + 2)*S^3*T^3*y*(y - 1)*(y - 2)")
+  expect algebra.parse("x*S*T*y").pow(3) == cube
+}
+
 test "a power's exponent can reach 2^56, and no more" {
   algebra = Algebra.new(["x", "S", "t"], ["[S, x] = S"])
   base = algebra.parse("x*S*t^18014398509481984")

@@ -78,6 +78,13 @@ test "the smaller algebra's products are quick if its rules now have formulas" {
   expect "{d.mul(d.algebra.parse("x^1000000000"))}" == "x^1000000000*D + 1000000000*x^999999999"
 }
 
+test "a number goes into a rule that's written in terms of another, and its products are quick" {
+  algebra = Algebra.new(["h", "x", "D", "y", "E"], ["[D, x] = h", "[E, y] = 2*[D, x]"])
+  smaller = algebra.operator("x").substitute("h", number(1, 2)).algebra
+  expect smaller == Algebra.new(["x", "D", "y", "E"], ["[D, x] = 1/2", "[E, y] = 1"])
+  expect "{smaller.parse("E*y^1000000000")}" == "y^1000000000*E + 1000000000*y^999999999"
+}
+
 test "an unknown name fails, and different numbers make different algebras" {
   x = with_h().operator("x")
   expect x.substitute("q", number(1)) fails UnknownOperator(e)

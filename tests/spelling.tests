@@ -1,6 +1,6 @@
 // Rules that say the same make the same algebra, however they're spelled or ordered.
 
-import noncommutative { Action, Algebra, DifferentAlgebras }
+import noncommutative { Action, Algebra, Conflict, DifferentAlgebras }
 
 fn quantum(rules: [Str]) -> Algebra { Algebra.new(["i", "h", "x", "p"], ["i^2 = -1"] + rules) }
 
@@ -33,6 +33,33 @@ test "the first rule that's at fault is the one that's refused" {
   expect quantum(["[x, p] = 1", "[x, p] = 2", "x = p"]) fails :second_rule("[x, p] = 2")
   expect quantum(["[x, p] = 1", "x = p", "[x, p] = 2"]) fails :not_a_swap("x = p")
   expect quantum(["[x, p] = 1", "[x, p] = h^2", "x = p", "h^2 = 1"]) fails :not_a_swap("x = p")
+}
+
+test "a second rule is judged by a rule that comes after it" {
+  algebra = Algebra.new(["i", "x", "p"], ["[x, p] = i*i", "[x, p] = -1", "i^2 = -1"])
+  expect "{algebra.parse("p*x")}" == "x*p + 1"
+  expect Algebra.new(["i", "x", "p"], ["[x, p] = i*i", "[x, p] = -1"]) fails :second_rule(
+    "[x, p] = -1"
+  )
+}
+
+test "a second rule that differs is refused ahead of a conflict, and one that agrees isn't" {
+  conflicting: List<Str> = ["[y, x] = 1", "z*x = 2*x*z"]
+  expect Algebra.new(["x", "y", "z"], conflicting + ["[y, x] = 2"]) fails :second_rule("[y, x] = 2")
+  expect Algebra.new(["x", "y", "z"], conflicting + ["[x, y] = -1"]) fails Conflict {
+    product: "z*y*x",
+    ..,
+  }
+}
+
+test "a rule's product of three operators is refused, unless it's 0 before it gets that long" {
+  expect Algebra.new(["x", "y", "z"], ["[y, x] = 0*x*y*z"]) == Algebra.new(["x", "y", "z"], [])
+  expect Algebra.new(["x", "y", "z"], ["[y, x] = x*y*z*0"]) fails :not_simpler("[y, x] = x*y*z*0")
+}
+
+test "a rule's right side may be a power of a sum" {
+  algebra = Algebra.new(["x", "y"], ["[y, x] = (x + 1)^2"])
+  expect "{algebra.parse("[y, x^2]")}" == "2*x^3 + 4*x^2 + 2*x"
 }
 
 test "an action judges a square rule's right side in standard form" {
