@@ -190,4 +190,4 @@ Only tested, mostly against slow models on made-up rules, with fractions and up 
 - Text is read and printed correctly, including the results that a `Conflict` shows, and `terms` and `to_constant` give an expression's own terms.
 - `Action.new` accepts just the roles that fit the rules. A product acts on a polynomial as its factors do in turn, and derivatives and shifts give the right polynomials.
 
-core/reordering.stet defines a standard form, core/diamond.stet says what it is for rules to be consistent, core/substitution.stet what it is to write a number in, and core/laws.stet states the laws.
+core/spec/reordering.stet defines a standard form, core/spec/diamond.stet says what it is for rules to be consistent, core/spec/substitution.stet what it is to write a number in, and core/spec/laws.stet states the laws.

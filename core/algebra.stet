@@ -2,31 +2,33 @@
 
 import scan { ParseError }
 import ./conflicts { Conflict, operator_alone }
-import ./diamond { any_part_first, is_consistent }
-import ./equivalence { View, multiplied_out, seen, seen_in_product, single, stands_for }
 import ./formula { Formulas, all_fit, formulas_for }
-import ./fraction { Fraction, whole }
-import ./meaning { are_standard }
 import ./monomial { ExponentTooLarge, Monomial, in_display_order, pieces_of }
 import ./multiplier { Multiplier, Standard, degree_of, is_too_long }
 import ./notation
-import ./pieces { Letters, Piece, collected, same_worths, scaled, total }
 import ./product { Operator }
-import ./rank { rank }
 import ./rational { Rational }
-import ./reduced { are_reduced, is_reduced }
-import ./reordering { is_standard, reorder_alike, reordered, replacement, share, total_is_share }
 import ./rule { Rule }
 import ./rules { Pair, RuleError, Rules }
 import ./side { quicker_side }
-import ./substitution {
+import ./sum
+import ./transcript { Transcript, is_transcript, transcript_of }
+import ./spec/diamond { any_part_first, is_consistent }
+import ./spec/equivalence { View, multiplied_out, seen, seen_in_product, single, stands_for }
+import ./spec/fraction { Fraction, whole }
+import ./spec/meaning { are_standard }
+import ./spec/pieces { Letters, Piece, collected, same_worths, scaled, total }
+import ./spec/rank { rank }
+import ./spec/reduced { are_reduced, is_reduced }
+import ./spec/reordering {
+  is_standard, reorder_alike, reordered, replacement, share, total_is_share,
+}
+import ./spec/substitution {
   Substitution, collected_in_applied, number_beside, rest_of, total_of_applied,
 }
-import ./sum
-import ./surviving { Reading, reordered_first, total_is_within, within_turned }
-import ./transcript { Transcript, is_transcript, transcript_of }
+import ./spec/surviving { Reading, reordered_first, total_is_within, within_turned }
 
-part laws, proofs/algebra, proofs/laws
+part proofs/algebra, spec/laws, spec/proofs/laws
 
 // Operators in a preferred order, with rules that have passed their checks. It's cheap to copy. Two
 // are equal if they have the same names in the same order, and rules that say the same.

@@ -5,22 +5,22 @@
 // makes terms simpler, and each such product comes out the same whichever pair is rewritten first,
 // then every expression has one standard form.
 
-import ./diamond { all_resolve, diamond_lemma, is_consistent, overlap, resolves }
-import ./equivalence { View, multiplied_out, seen, single, stands_for }
 import ./formula { Formulas }
-import ./fraction { whole }
 import ./monomial { Power, pieces_of, written_one }
 import ./multiplier { Multiplier, Standard }
-import ./pieces { Letters, Piece, collected, total }
 import ./product { Operator }
-import ./rank { rank }
-import ./reduced { are_reduced }
-import ./reordering {
+import ./rules { Pair, Rules }
+import ./spec/diamond { all_resolve, diamond_lemma, is_consistent, overlap, resolves }
+import ./spec/equivalence { View, multiplied_out, seen, single, stands_for }
+import ./spec/fraction { whole }
+import ./spec/pieces { Letters, Piece, collected, total }
+import ./spec/rank { rank }
+import ./spec/reduced { are_reduced }
+import ./spec/reordering {
   can_rewrite, is_standard, last_cut, last_swap, reordered, replacement, share, share_within,
   total_is_share,
 }
-import ./rules { Pair, Rules }
-import ./sliding { factor_of, leaves_only_factor, swap_leaves_factor }
+import ./spec/sliding { factor_of, leaves_only_factor, swap_leaves_factor }
 
 part proofs/conflicts
 

@@ -1,13 +1,6 @@
 // Formulas that put a whole power on the left of a sum, under derivative and shift rules. Each of
 // their steps gives terms of the answer, so none is spent on an exponent that adds no terms.
 
-import ./binomial { coefficient_in, first_terms, leaves_behind, still_owed }
-import ./diamond { is_consistent }
-import ./equivalence { View, is_equivalent, seen, single, stands_for, surrounded }
-import ./fraction {
-  Fraction, plus_associates, plus_commutes, ratio, times_associates, times_commutes,
-  times_distributes, whole,
-}
 import ./monomial {
   Exponent, Monomial, Power, piece_of_term, pieces_of, written_from_powers, written_join,
   written_one, written_out,
@@ -15,14 +8,21 @@ import ./monomial {
 import ./multiplier {
   Standard, degree_of, has_gained, is_left, is_too_long, power_of, put_on_one_more,
 }
-import ./passing { Gap, are_alike, commute, leaves, shifts_by }
-import ./pieces { Piece, repeated, total }
 import ./product { Operator }
 import ./rational { Rational }
-import ./reduced { are_reduced, is_reduced, stays_reduced }
-import ./reordering { can_rewrite, replacement, share }
 import ./rule { Leftover }
 import ./rules { Pair, Rules }
+import ./spec/binomial { coefficient_in, first_terms, leaves_behind, still_owed }
+import ./spec/diamond { is_consistent }
+import ./spec/equivalence { View, is_equivalent, seen, single, stands_for, surrounded }
+import ./spec/fraction {
+  Fraction, plus_associates, plus_commutes, ratio, times_associates, times_commutes,
+  times_distributes, whole,
+}
+import ./spec/passing { Gap, are_alike, commute, leaves, shifts_by }
+import ./spec/pieces { Piece, repeated, total }
+import ./spec/reduced { are_reduced, is_reduced, stays_reduced }
+import ./spec/reordering { can_rewrite, replacement, share }
 
 part proofs/formula
 

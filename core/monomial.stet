@@ -1,11 +1,11 @@
 // Products of operators that are in the standard order, such as x^2*D.
 
-import ./fraction { Fraction, whole }
-import ./pieces { Letters, Piece, collected, repeated, total }
 import ./product { Operator, Product, renumbered }
 import ./rational { Rational }
-import ./substitution { Substitution, place_after, rest_of }
 import ./sum { Sum, equal_by_amounts }
+import ./spec/fraction { Fraction, whole }
+import ./spec/pieces { Letters, Piece, collected, repeated, total }
+import ./spec/substitution { Substitution, place_after, rest_of }
 
 part proofs/monomial
 

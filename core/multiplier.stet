@@ -7,31 +7,31 @@
 // on simpler products. That rule is a square's if the two are the same. Those answers are
 // remembered, since the same ones come up again and again.
 
-import ./equivalence {
-  View, is_equivalent, multiplied_out, ranks_at_most, seen, single, stands_for, surrounded,
-}
 import ./formula { Formulas, all_fit, by_binomial, by_shifting, work_of_binomial }
-import ./fraction { Fraction, whole }
 import ./monomial {
   Exponent, Monomial, Power, piece_of_term, pieces_of, words_differ, written_from_powers,
   written_join, written_one, written_out,
 }
-import ./passing
-import ./pieces { Piece, degree, repeated }
 import ./product { Operator }
-import ./rank {
+import ./rational { Rational }
+import ./rules { Pair, Rules }
+import ./stage { Stage, are_stages_of, first_stages_are_shorter, stages_of, word_of }
+import ./sum { Sum }
+import ./spec/equivalence {
+  View, is_equivalent, multiplied_out, ranks_at_most, seen, single, stands_for, surrounded,
+}
+import ./spec/fraction { Fraction, whole }
+import ./spec/passing
+import ./spec/pieces { Piece, degree, repeated }
+import ./spec/rank {
   ending_ranks_lower, longer_ranks_higher, lower_is_no_longer, rank, ranks_differ, same_beginning,
   swapping_lowers_rank,
 }
-import ./rational { Rational }
-import ./reduced {
+import ./spec/reduced {
   are_reduced, can_all_stand, can_stand, is_reduced, reduced_is_standard, stays_reduced,
 }
-import ./reordering { can_rewrite, replacement, share }
-import ./rules { Pair, Rules }
-import ./sliding { factor_of, factor_past, leaves_only_factor }
-import ./stage { Stage, are_stages_of, first_stages_are_shorter, stages_of, word_of }
-import ./sum { Sum }
+import ./spec/reordering { can_rewrite, replacement, share }
+import ./spec/sliding { factor_of, factor_past, leaves_only_factor }
 
 part proofs/multiplier
 

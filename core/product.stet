@@ -1,7 +1,7 @@
 // What a sum needs of the products in its terms. A Monomial is a product in the standard order, and
 // a Word is one in any order.
 
-import ./substitution { rest_of }
+import ./spec/substitution { rest_of }
 
 // An operator is known by its place in the user's list.
 pub type Operator = Size

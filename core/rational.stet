@@ -1,8 +1,8 @@
 // Exact fractions of any size, which are the coefficients of every expression.
 
 import big { Integer }
-import ./fraction { Fraction, whole }
 import ./gcd
+import ./spec/fraction { Fraction, whole }
 
 // It's always in lowest terms, so `==` compares values.
 pub type Rational { pub readonly numerator: Integer, pub readonly denominator: Integer }

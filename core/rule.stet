@@ -1,12 +1,12 @@
 // One rule for a swap or a square, which can only exist if it makes terms simpler.
 
-import ./fraction { Fraction, whole }
-import ./pieces { Letters, Piece, collected }
 import ./product { Operator, renumbered }
 import ./rational { Rational }
-import ./substitution { Substitution }
 import ./sum { Sum }
 import ./word { Word }
+import ./spec/fraction { Fraction, whole }
+import ./spec/pieces { Letters, Piece, collected }
+import ./spec/substitution { Substitution }
 
 part proofs/rule
 

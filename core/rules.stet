@@ -3,24 +3,24 @@
 
 import scan { ParseError }
 import ./conflicts { operator_alone }
-import ./diamond { is_consistent }
-import ./equivalence { multiplied_out, single, stands_for }
 import ./formula { Formulas }
-import ./fraction { whole }
-import ./meaning { are_standard }
 import ./monomial { Monomial, in_display_order, pieces_of }
 import ./multiplier { Multiplier }
 import ./notation
-import ./pieces { Letters, Piece, collected }
 import ./product { Operator }
 import ./rational { Rational }
-import ./reduced { are_reduced, is_reduced }
-import ./reordering { can_rewrite, is_standard, reorder_alike, reordered, replacement }
-import ./restating { can_replace, own_rule_can_replace }
 import ./rule { Rule }
-import ./substitution { Substitution, still_commute }
 import ./sum { Sum }
 import ./word { Word, in_words }
+import ./spec/diamond { is_consistent }
+import ./spec/equivalence { multiplied_out, single, stands_for }
+import ./spec/fraction { whole }
+import ./spec/meaning { are_standard }
+import ./spec/pieces { Letters, Piece, collected }
+import ./spec/reduced { are_reduced, is_reduced }
+import ./spec/reordering { can_rewrite, is_standard, reorder_alike, reordered, replacement }
+import ./spec/restating { can_replace, own_rule_can_replace }
+import ./spec/substitution { Substitution, still_commute }
 
 part proofs/rules
 

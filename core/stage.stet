@@ -2,11 +2,11 @@
 
 import ./formula { Formulas, all_fit, is_passed_freely, passes_all_but, shifted_by }
 import ./monomial { Monomial, Power, written_from_powers, written_join, written_out }
-import ./passing { are_alike }
-import ./pieces
 import ./product { Operator }
-import ./reduced { can_all_stand, is_reduced }
 import ./rules { Rules }
+import ./spec/passing { are_alike }
+import ./spec/pieces
+import ./spec/reduced { can_all_stand, is_reduced }
 
 part proofs/stage
 

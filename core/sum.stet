@@ -1,11 +1,11 @@
 // Sums of terms, each a coefficient times a product. The caller says how products multiply.
 
-import ./fraction { Fraction, whole }
 import ./multiplier { is_left }
-import ./pieces { Piece, collected }
 import ./product { Operator, Product }
 import ./rational { Rational }
-import ./substitution { Substitution, one_more_applied, rest_of }
+import ./spec/fraction { Fraction, whole }
+import ./spec/pieces { Piece, collected }
+import ./spec/substitution { Substitution, one_more_applied, rest_of }
 
 part proofs/sum
 

@@ -3,8 +3,8 @@
 import ./monomial { Monomial, piece_of_term, pieces_of, written_out }
 import ./multiplier { is_left }
 import ./product { Operator, Product, renumbered }
-import ./substitution
 import ./sum { Sum }
+import ./spec/substitution
 
 pub data Word { operators: List<Operator> }
 

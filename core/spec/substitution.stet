@@ -1,11 +1,11 @@
 // What it is to write a number in place of an operator, for claims. It works on sums as they're
 // written, a letter at a time, and shares nothing with the code.
 
+import ../product { Operator }
+import ../rules { Pair, Rules }
 import ./fraction { Fraction, times_associates, whole }
 import ./pieces { Letters, Piece, collected, repeated, same_when_collected, total }
-import ./product { Operator }
 import ./reordering { can_rewrite, reordered, replacement }
-import ./rules { Pair, Rules }
 
 part proofs/substitution
 

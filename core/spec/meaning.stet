@@ -1,15 +1,15 @@
 // Why rules in standard form can be told apart by the products that they give, for claims.
 
+import ../product { Operator }
+import ../rational
+import ../rule
+import ../rules { Pair, Rules }
+import ../sum
+import ../word { Word }
 import ./fraction { whole }
 import ./pieces { Letters, collected }
-import ./product { Operator }
-import ./rational
 import ./reordering { can_rewrite, is_standard, reorder_alike, replacement, share, total_is_share }
-import ./rule
-import ./rules { Pair, Rules }
 import ./substitution { Substitution, rest_of }
-import ./sum
-import ./word { Word }
 
 // Whether no right side has anything left to rewrite.
 pub spec fn are_standard(rules: Rules) -> Bool {

@@ -2,7 +2,7 @@
 // built, so a claim can add up any number of them.
 
 import big
-import ./gcd { bezout, cancelling_leaves_coprime, gcd, lowest_terms_are_unique }
+import ../gcd { bezout, cancelling_leaves_coprime, gcd, lowest_terms_are_unique }
 
 part proofs/fraction
 

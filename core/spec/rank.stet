@@ -1,8 +1,8 @@
 // Numbers the products from the simplest up, to show that swapping can't go on forever.
 
+import ../product { Operator }
+import ../rule { is_simpler }
 import ./pieces { repeated }
-import ./product { Operator }
-import ./rule { is_simpler }
 
 // A product's place in the list of all products, by length and then in dictionary order. It reads
 // the product as a number, in a base that's higher than any Operator.

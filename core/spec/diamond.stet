@@ -1,16 +1,16 @@
 // Bergman's diamond lemma: if no three operators conflict, then the order of swaps never matters.
 
+import ../product { Operator }
+import ../rules { Rules }
 import ./pieces {
   Letters, collected, collected_in_substituted, same_when_collected, substituted, total,
   total_of_substituted, totals_commute,
 }
-import ./product { Operator }
 import ./rank { context_keeps_order, rank }
 import ./reordering {
   can_rewrite, is_standard, last_cut, last_swap, reordered, reordering_simplifies, replacement,
   share, share_within, swap_lowers_rank, total_by_last_swap, total_is_share,
 }
-import ./rules { Rules }
 
 part proofs/diamond
 

@@ -1,10 +1,10 @@
 // Why a power can pass a run of operators in one go, if each swap leaves only a factor.
 
+import ../product { Operator }
+import ../rules { Rules }
 import ./fraction { Fraction, times_associates, whole }
 import ./pieces { repeated }
-import ./product { Operator }
 import ./reordering { can_rewrite, is_standard, last_swap, replacement, share, share_within }
-import ./rules { Rules }
 
 part proofs/sliding
 

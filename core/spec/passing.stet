@@ -1,15 +1,15 @@
 // How operators pass each other under derivative and shift rules, for claims. Each fact holds
 // anywhere in a product, so it rests on the rules being consistent.
 
+import ../product { Operator }
+import ../rule { Leftover }
+import ../rules { Pair, Rules }
 import ./diamond { Swap, is_consistent }
 import ./fraction {
   Fraction, plus_associates, plus_commutes, sum_of_wholes, times_distributes, whole,
 }
 import ./pieces { Letters, Piece, collected, repeated, total }
-import ./product { Operator }
 import ./reordering { replacement, share, share_within, total_is_share }
-import ./rule { Leftover }
-import ./rules { Pair, Rules }
 
 part proofs/passing
 

@@ -2,15 +2,15 @@
 // and shares nothing with the multiplier. Applying a square's rule counts as a swap here, and in
 // the lemmas that build on this: the square is a pair whose two operators are the same.
 
+import ../product { Operator }
+import ../rule { is_simpler }
+import ../rules { Pair, Rules }
 import ./fraction { Fraction, whole }
 import ./pieces {
   Letters, Piece, collected, collected_in_substituted, holds_when_substituted, same_worths, scaled,
   substituted, total, total_of_substituted,
 }
-import ./product { Operator }
 import ./rank { rank, swapping_lowers_rank }
-import ./rule { is_simpler }
-import ./rules { Pair, Rules }
 
 part proofs/reordering
 

@@ -1,14 +1,14 @@
 // Monomials and sums that have no square left to rewrite, for claims. A monomial is in order by its
 // type, but doesn't know the rules, so this is the rest of what makes it a standard form.
 
-import ./monomial { Monomial, Power, exponent_is_count, pieces_of, written_out }
+import ../monomial { Monomial, Power, exponent_is_count, pieces_of, written_out }
+import ../product { Operator }
+import ../rational
+import ../rules { Pair, Rules }
+import ../sum { Sum }
 import ./pieces { collected }
-import ./product { Operator }
-import ./rational
 import ./reordering { can_rewrite, is_standard }
-import ./rules { Pair, Rules }
 import ./substitution { Substitution, count_in_rest, rest_of }
-import ./sum { Sum }
 
 // Whether a standard form can have this power. An operator with a square rule has none above 1.
 pub spec fn can_stand(rules: Rules, operator: Operator, exponent: Int) -> Bool {

@@ -1,18 +1,18 @@
 // When two written sums have the same standard form, for claims.
 
+import ../monomial { Monomial, pieces_of }
+import ../product { Operator }
+import ../rational
+import ../rules { Rules }
+import ../sum { Sum }
 import ./fraction { Fraction, whole }
-import ./monomial { Monomial, pieces_of }
 import ./pieces {
   Letters, Piece, collected, degree, repeated, same_worths, substituted, total, total_of_join,
   total_of_substituted,
 }
-import ./product { Operator }
 import ./rank { highest_of_its_length, lower_is_no_longer, rank }
-import ./rational
 import ./reduced { are_reduced }
 import ./reordering { reordered, share, share_within, total_is_share }
-import ./rules { Rules }
-import ./sum { Sum }
 
 part proofs/equivalence
 

@@ -1,15 +1,15 @@
 // Why a rule's right side can be reordered without changing what the rules mean, for claims.
 
+import ../product { Operator }
+import ../rules { Pair, Rules }
 import ./diamond { Swap, any_part_first, is_consistent }
 import ./passing { Gap }
 import ./pieces { Letters, Piece, collected, same_when_collected }
-import ./product { Operator }
 import ./rank { rank }
 import ./reordering {
   can_rewrite, is_standard, last_cut, last_swap, reorder_alike, reordered, replacement, share,
   share_within, swap_lowers_rank, total_is_share,
 }
-import ./rules { Pair, Rules }
 
 // Whether these pieces can stand for a pair, anywhere in a product.
 pub spec fn can_replace(rules: Rules, pair: Pair, pieces: [Piece]) -> Bool {

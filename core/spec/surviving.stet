@@ -1,16 +1,16 @@
 // Why products survive a number that obeys the rules, for claims: it doesn't matter whether a
 // product is reordered before the number goes in, or only after.
 
+import ../product { Operator }
+import ../rules { Pair, Rules }
 import ./diamond { Swap, is_consistent }
 import ./fraction { Fraction, times_associates, whole }
 import ./pieces { Piece, same_when_collected, total }
-import ./product { Operator }
 import ./rank { rank }
 import ./reordering {
   can_rewrite, is_standard, last_cut, reordered, replacement, share, share_within,
   total_by_last_swap,
 }
-import ./rules { Pair, Rules }
 import ./substitution {
   Substitution, factor_of_join, number_beside, rest_of, rest_of_join, total_of_applied,
 }

@@ -1,11 +1,11 @@
 // Sums as they're written on paper, for claims: a list of products in any order, with like terms
 // not yet collected.
 
+import ../product { Operator }
 import ./fraction {
   Fraction, plus_associates, plus_commutes, times_associates, times_commutes, times_distributes,
   whole,
 }
-import ./product { Operator }
 
 part proofs/pieces
 
