@@ -208,20 +208,6 @@ pub fn Sum.with_number<P: Product>(self, operator: Operator, number: Rational) -
   total
 }
 
-// `==` is true of two sums exactly when each product has the same coefficient in both.
-pub proof fn equal_by_amounts<P: Key + Copy + Owned>(a: Sum<P>, b: Sum<P>) {
-  claim (a == b) == every product: P { a.amount(product) == b.amount(product) }
-
-  prove every product: P {
-    (a.amount(product) == b.amount(product)) == (a.terms.get(product) == b.terms.get(product))
-  } by {
-    if a.terms.get(product) is some(x) { rational.value_is_zero(x) }
-    if a.terms.get(product) is some(x) and b.terms.get(product) is some(y) {
-      rational.equal_by_value(x, y)
-    }
-  }
-}
-
 // Anything to the power 0 is 1.
 pub fn power<P: Product, E>(
   base: Sum<P>,

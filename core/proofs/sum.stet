@@ -1,6 +1,20 @@
-// How a sum's terms are collected as a number goes into them.
+// When two sums are equal, and how a sum's terms are collected as a number goes into them.
 
 part of sum
+
+// `==` is true of two sums exactly when each product has the same coefficient in both.
+pub proof fn equal_by_amounts<P: Key + Copy + Owned>(a: Sum<P>, b: Sum<P>) {
+  claim (a == b) == every product: P { a.amount(product) == b.amount(product) }
+
+  prove every product: P {
+    (a.amount(product) == b.amount(product)) == (a.terms.get(product) == b.terms.get(product))
+  } by {
+    if a.terms.get(product) is some(x) { rational.value_is_zero(x) }
+    if a.terms.get(product) is some(x) and b.terms.get(product) is some(y) {
+      rational.equal_by_value(x, y)
+    }
+  }
+}
 
 proof fn collected_one_more<P: Product>(
   sum: Sum<P>,

@@ -1,4 +1,5 @@
-// Bergman's diamond lemma: if no three operators conflict, then the order of swaps never matters.
+// What it is for rules to be consistent, for claims. By Bergman's diamond lemma, if no three
+// operators conflict, then the order of swaps never matters.
 
 import ../product { Operator }
 import ../rules { Rules }
@@ -61,39 +62,4 @@ pub spec fn all_resolve(rules: Rules) -> Bool {
       every a: Operator { not overlap(rules, c, b, a) or resolves(rules, c, b, a) }
     }
   }
-}
-
-pub proof fn diamond_lemma(rules: Rules) {
-  claim is_consistent(rules) == all_resolve(rules)
-
-  if all_resolve(rules) {
-    prove every swap: Swap { not swap.can_be_made(rules) or swap.is_harmless(rules) } by {
-      consistent_up_to(rules, rank(swap.word()) + 1)
-    }
-  }
-
-  if is_consistent(rules) {
-    prove every c: Operator {
-      every b: Operator {
-        every a: Operator { resolves(rules, c, b, a) }
-      }
-    } by {
-      consistent_rules_resolve(rules, c, b, a)
-    }
-  }
-}
-
-// With consistent rules, any part of a product can be reordered first.
-pub proof fn any_part_first(
-  rules: Rules,
-  before: [Operator],
-  middle: [Operator],
-  after: [Operator],
-  target: [Operator],
-) {
-  require is_consistent(rules)
-  claim share(rules, before + middle + after, target)
-    == share_within(rules, before, reordered(rules, middle), after, target)
-
-  middle_first(rules, rank(before + middle + after) + 1, before, middle, after, target)
 }

@@ -43,35 +43,3 @@ pub spec fn Reading.within(
   opaque
   total(pieces, word => @of(before + word + after))
 }
-
-// Any part of a product can be reordered by the first rules, before the number goes in.
-pub proof fn reordered_first(
-  reading: Reading,
-  rules: Rules,
-  before: [Operator],
-  middle: [Operator],
-  after: [Operator],
-) {
-  require reading.fits(rules)
-  decreases (rank(middle), 1)
-  claim reading.of(before + middle + after)
-    == reading.within(before, reordered(rules, middle), after)
-
-  if is_standard(rules, middle) {
-    within_one(reading, before, middle, after)
-  } else {
-    spec cut = last_cut(rules, middle)
-    spec pair = Pair { later: cut.later, earlier: cut.earlier }
-    spec (left, right) = (before + cut.before, cut.after + after)
-    swapped_first(reading, rules, before, cut.before, pair, cut.after, after)
-    if not reading.substitution.is_in(pair) {
-      kept_rule_holds(reading, rules, left, pair, right)
-    } else if rules.by_pair.has(pair) {
-      // The number obeys the pair's standard form, which is that of what replaces the pair.
-      own_rule_holds(reading, rules, left, pair, right)
-      swapped_first(reading, rules, left, [], pair, [], right)
-    } else {
-      number_commutes(reading, rules, left, pair, right)
-    }
-  }
-}

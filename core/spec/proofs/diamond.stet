@@ -2,6 +2,41 @@
 
 part of diamond
 
+pub proof fn diamond_lemma(rules: Rules) {
+  claim is_consistent(rules) == all_resolve(rules)
+
+  if all_resolve(rules) {
+    prove every swap: Swap { not swap.can_be_made(rules) or swap.is_harmless(rules) } by {
+      consistent_up_to(rules, rank(swap.word()) + 1)
+    }
+  }
+
+  if is_consistent(rules) {
+    prove every c: Operator {
+      every b: Operator {
+        every a: Operator { resolves(rules, c, b, a) }
+      }
+    } by {
+      consistent_rules_resolve(rules, c, b, a)
+    }
+  }
+}
+
+// With consistent rules, any part of a product can be reordered first.
+pub proof fn any_part_first(
+  rules: Rules,
+  before: [Operator],
+  middle: [Operator],
+  after: [Operator],
+  target: [Operator],
+) {
+  require is_consistent(rules)
+  claim share(rules, before + middle + after, target)
+    == share_within(rules, before, reordered(rules, middle), after, target)
+
+  middle_first(rules, rank(before + middle + after) + 1, before, middle, after, target)
+}
+
 spec fn is_consistent_below(rules: Rules, limit: Int) -> Bool {
   every swap: Swap {
     not swap.can_be_made(rules) or rank(swap.word()) >= limit or swap.is_harmless(rules)
