@@ -16,13 +16,13 @@ import ./transcript { Transcript, is_transcript, transcript_of }
 import ./spec/diamond { any_part_first, is_consistent }
 import ./spec/equivalence { View, multiplied_out, seen, seen_in_product, single, stands_for }
 import ./spec/fraction { Fraction, whole }
-import ./spec/meaning { are_standard }
 import ./spec/pieces { Letters, Piece, collected, same_worths, scaled, total }
 import ./spec/rank { rank }
-import ./spec/reduced { are_reduced, is_reduced }
 import ./spec/reordering {
   is_standard, reorder_alike, reordered, replacement, share, total_is_share,
 }
+import ./spec/right_sides { are_standard }
+import ./spec/square_free { are_reduced, is_reduced }
 import ./spec/substitution {
   Substitution, collected_in_applied, number_beside, rest_of, total_of_applied,
 }
@@ -187,7 +187,7 @@ fn Algebra.with_number(self, operator: Operator, number: Rational) -> Algebra fa
 
   // Each step that resolved three of the other operators can still be made, or now changes nothing.
   rules = @rules.with_number(operator, number)
-  proof meaning.standard_with_number(substitution, @rules, rules)
+  proof right_sides.standard_with_number(substitution, @rules, rules)
   if conflicts.find(rules) is not none { panic("a number that breaks no rule makes no conflict") }
   Algebra {
     formulas: Frozen.of(formulas_for(rules)),
@@ -375,7 +375,7 @@ pub fn Expression.substitute(self, name: Str, number: Rational) -> Expression
   operator = @algebra.place_of(name)
   (algebra, terms) = (@algebra.with_number(operator, number), @sum.with_number(operator, number))
   proof monomial.turned_as_written(substitution, @sum, terms)
-  proof reduced.reduced_with_number(substitution, @algebra.rules, @sum, algebra.rules, terms)
+  proof square_free.reduced_with_number(substitution, @algebra.rules, @sum, algebra.rules, terms)
   Expression { algebra, sum: terms }
 }
 

@@ -15,12 +15,12 @@ import ./spec/equivalence { View, multiplied_out, seen, single, stands_for }
 import ./spec/fraction { whole }
 import ./spec/pieces { Letters, Piece, collected, total }
 import ./spec/rank { rank }
-import ./spec/reduced { are_reduced }
 import ./spec/reordering {
   can_rewrite, is_standard, last_cut, last_swap, reordered, replacement, share, share_within,
   total_is_share,
 }
 import ./spec/sliding { factor_of, leaves_only_factor, swap_leaves_factor }
+import ./spec/square_free { are_reduced }
 
 part proofs/conflicts
 

@@ -21,8 +21,8 @@ import ./spec/fraction {
 }
 import ./spec/passing { Gap, are_alike, commute, leaves, shifts_by }
 import ./spec/pieces { Piece, repeated, total }
-import ./spec/reduced { are_reduced, is_reduced, stays_reduced }
 import ./spec/reordering { can_rewrite, replacement, share }
+import ./spec/square_free { are_reduced, is_reduced, stays_reduced }
 
 part proofs/formula
 

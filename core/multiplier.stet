@@ -27,11 +27,11 @@ import ./spec/rank {
   ending_ranks_lower, longer_ranks_higher, lower_is_no_longer, rank, ranks_differ, same_beginning,
   swapping_lowers_rank,
 }
-import ./spec/reduced {
-  are_reduced, can_all_stand, can_stand, is_reduced, reduced_is_standard, stays_reduced,
-}
 import ./spec/reordering { can_rewrite, replacement, share }
 import ./spec/sliding { factor_of, factor_past, leaves_only_factor }
+import ./spec/square_free {
+  are_reduced, can_all_stand, can_stand, is_reduced, reduced_is_standard, stays_reduced,
+}
 
 part proofs/multiplier
 

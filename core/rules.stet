@@ -15,11 +15,10 @@ import ./word { Word, in_words }
 import ./spec/diamond { is_consistent }
 import ./spec/equivalence { multiplied_out, single, stands_for }
 import ./spec/fraction { whole }
-import ./spec/meaning { are_standard }
 import ./spec/pieces { Letters, Piece, collected }
-import ./spec/reduced { are_reduced, is_reduced }
 import ./spec/reordering { can_rewrite, is_standard, reorder_alike, reordered, replacement }
-import ./spec/restating { can_replace, own_rule_can_replace }
+import ./spec/right_sides { are_standard, can_replace, own_rule_can_replace }
+import ./spec/square_free { are_reduced, is_reduced }
 import ./spec/substitution { Substitution, still_commute }
 
 part proofs/rules

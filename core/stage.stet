@@ -6,7 +6,7 @@ import ./product { Operator }
 import ./rules { Rules }
 import ./spec/passing { are_alike }
 import ./spec/pieces
-import ./spec/reduced { can_all_stand, is_reduced }
+import ./spec/square_free { can_all_stand, is_reduced }
 
 part proofs/stage
 

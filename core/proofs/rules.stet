@@ -68,7 +68,7 @@ proof fn product_restates(rules: Rules, pair: Pair, product: Sum<Monomial>, rule
   prove every word, _ in rule.replacement.terms { is_standard(rules, word.operators) } by {
     rational.value_is_zero(rule.replacement.terms[word])
     if monomial.monomial_in(product, word.operators) is some(term) {
-      reduced.reduced_is_standard(rules, term)
+      square_free.reduced_is_standard(rules, term)
     } else {
       monomial.collected_without_monomial(product, word.operators)
     }
@@ -88,7 +88,7 @@ proof fn product_restates(rules: Rules, pair: Pair, product: Sum<Monomial>, rule
       )
     }
 
-    restating.standard_form_can_replace(rules, pair, rule.pieces())
+    right_sides.standard_form_can_replace(rules, pair, rule.pieces())
   }
 }
 
@@ -114,6 +114,6 @@ proof fn all_restated(before: Rules, kept: Map<Pair, Rule>, after: Rules) {
       own_rule_can_replace(before, pair)
     }
 
-    restating.restating_is_harmless(after, before)
+    right_sides.restating_is_harmless(after, before)
   }
 }

@@ -11,8 +11,8 @@ import ./pieces {
   total_of_substituted,
 }
 import ./rank { highest_of_its_length, lower_is_no_longer, rank }
-import ./reduced { are_reduced }
 import ./reordering { reordered, share, share_within, total_is_share }
+import ./square_free { are_reduced }
 
 part proofs/equivalence
 

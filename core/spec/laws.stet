@@ -178,7 +178,7 @@ pub proof fn algebras_are_equal_by_meaning(a: Algebra, b: Algebra) {
       share_in_equal_rules(a.rules, b.rules, product.word, target.word)
     }
   } else if a.operators() == b.operators() and reorder_alike(a.rules, b.rules) {
-    meaning.equal_if_alike(a.rules, b.rules)
+    right_sides.equal_if_alike(a.rules, b.rules)
   }
 }
 
@@ -191,7 +191,7 @@ pub proof fn nothing_is_left_to_rewrite(expression: Expression) {
   claim every monomial, _ in expression.sum.terms {
     is_standard(expression.algebra.rules, monomial.word())
   } by {
-    reduced.reduced_is_standard(expression.algebra.rules, monomial)
+    square_free.reduced_is_standard(expression.algebra.rules, monomial)
   }
 }
 

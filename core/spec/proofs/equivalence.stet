@@ -186,7 +186,7 @@ pub proof fn seen_in_standard(rules: Rules, sum: Sum<Monomial>, target: [Operato
     share(rules, [] + written[at].word + [], target)
       == if written[at].word == target { whole(1) } else { whole(0) }
   } by {
-    reduced.reduced_is_standard(rules, sum.terms.entry_list()[at].key)
+    square_free.reduced_is_standard(rules, sum.terms.entry_list()[at].key)
     reordering.already_standard(rules, written[at].word, target)
   }
 

@@ -10,7 +10,7 @@ import ./pieces { collected }
 import ./reordering { can_rewrite, is_standard }
 import ./substitution { Substitution, count_in_rest, rest_of }
 
-part proofs/reduced
+part proofs/square_free
 
 // Whether a standard form can have this power. An operator with a square rule has none above 1.
 pub spec fn can_stand(rules: Rules, operator: Operator, exponent: Int) -> Bool {

@@ -1,6 +1,6 @@
 // A reduced monomial is in standard form, and what keeps it so.
 
-part of reduced
+part of square_free
 
 pub proof fn reduced_is_standard(rules: Rules, monomial: Monomial) {
   require is_reduced(rules, monomial)
