@@ -22,7 +22,7 @@ import ./spec/reordering {
   is_standard, reorder_alike, reordered, replacement, share, total_is_share,
 }
 import ./spec/right_sides { are_standard }
-import ./spec/square_free { are_reduced, is_reduced }
+import ./spec/square_free { are_reduced }
 import ./spec/substitution {
   Substitution, collected_in_applied, number_beside, rest_of, total_of_applied,
 }

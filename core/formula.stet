@@ -3,23 +3,22 @@
 
 import ./monomial {
   Exponent, Monomial, Power, piece_of_term, pieces_of, written_from_powers, written_join,
-  written_one, written_out,
+  written_out,
 }
-import ./multiplier {
-  Standard, degree_of, has_gained, is_left, is_too_long, power_of, put_on_one_more,
-}
+import ./multiplier { Standard, degree_of, has_gained, is_too_long, power_of, put_on_one_more }
 import ./product { Operator }
 import ./rational { Rational }
 import ./rule { Leftover }
-import ./rules { Pair, Rules }
-import ./spec/binomial { coefficient_in, first_terms, leaves_behind, still_owed }
+import ./rules { Rules }
+import ./spec/binomial { coefficient_in, first_terms, still_owed }
 import ./spec/diamond { is_consistent }
 import ./spec/equivalence { View, is_equivalent, seen, single, stands_for, surrounded }
 import ./spec/fraction {
-  Fraction, plus_associates, plus_commutes, ratio, times_associates, times_commutes,
-  times_distributes, whole,
+  Fraction, plus_associates, ratio, times_associates, times_distributes, whole,
 }
-import ./spec/passing { Gap, are_alike, commute, leaves, shifts_by }
+import ./spec/gaps { Gap, are_alike }
+import ./spec/maps { is_left }
+import ./spec/passing { commute, leaves, shifts_by }
 import ./spec/pieces { Piece, repeated, total }
 import ./spec/reordering { can_rewrite, replacement, share }
 import ./spec/square_free { are_reduced, is_reduced, stays_reduced }

@@ -9,8 +9,8 @@
 
 import ./formula { Formulas, all_fit, by_binomial, by_shifting, work_of_binomial }
 import ./monomial {
-  Exponent, Monomial, Power, piece_of_term, pieces_of, words_differ, written_from_powers,
-  written_join, written_one, written_out,
+  Exponent, Monomial, Power, piece_of_term, pieces_of, written_from_powers, written_join,
+  written_one, written_out,
 }
 import ./product { Operator }
 import ./rational { Rational }
@@ -21,10 +21,11 @@ import ./spec/equivalence {
   View, is_equivalent, multiplied_out, ranks_at_most, seen, single, stands_for, surrounded,
 }
 import ./spec/fraction { Fraction, whole }
-import ./spec/passing
+import ./spec/gaps
+import ./spec/maps { is_left }
 import ./spec/pieces { Piece, degree, repeated }
 import ./spec/rank {
-  ending_ranks_lower, longer_ranks_higher, lower_is_no_longer, rank, ranks_differ, same_beginning,
+  ending_ranks_lower, longer_ranks_higher, lower_is_no_longer, rank, same_beginning,
   swapping_lowers_rank,
 }
 import ./spec/reordering { can_rewrite, replacement, share }

@@ -4,7 +4,7 @@ import ./product { Operator, renumbered }
 import ./rational { Rational }
 import ./sum { Sum }
 import ./word { Word }
-import ./spec/fraction { Fraction, whole }
+import ./spec/fraction { whole }
 import ./spec/pieces { Letters, Piece, collected }
 import ./spec/substitution { Substitution }
 

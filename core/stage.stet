@@ -1,10 +1,11 @@
 // Cuts a monomial into stages, which the multiplier puts on the left of a sum one after another.
 
 import ./formula { Formulas, all_fit, is_passed_freely, passes_all_but, shifted_by }
-import ./monomial { Monomial, Power, written_from_powers, written_join, written_out }
+import ./monomial { Monomial, Power, written_join, written_out }
 import ./product { Operator }
 import ./rules { Rules }
-import ./spec/passing { are_alike }
+import ./spec/gaps { are_alike }
+import ./spec/passing
 import ./spec/pieces
 import ./spec/square_free { can_all_stand, is_reduced }
 

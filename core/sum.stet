@@ -1,9 +1,9 @@
 // Sums of terms, each a coefficient times a product. The caller says how products multiply.
 
-import ./multiplier { is_left }
 import ./product { Operator, Product }
 import ./rational { Rational }
 import ./spec/fraction { Fraction, whole }
+import ./spec/maps { is_left }
 import ./spec/pieces { Piece, collected }
 import ./spec/substitution { Substitution, one_more_applied, rest_of }
 

@@ -4,11 +4,11 @@
 // in a native build, `==` on lists of plain numbers answers at once if the two share their memory.
 // Unlike a hash, a transcript leaves nothing out, so different rules never have the same one.
 
-import ./multiplier { is_left }
 import ./rational { Rational }
 import ./rule { Rule }
 import ./rules { Rules }
 import ./word { Word }
+import ./spec/maps { is_left }
 
 part proofs/transcript
 

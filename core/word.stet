@@ -1,9 +1,9 @@
 // Products of operators in any order, as they're written in a rule.
 
 import ./monomial { Monomial, piece_of_term, pieces_of, written_out }
-import ./multiplier { is_left }
 import ./product { Operator, Product, renumbered }
 import ./sum { Sum }
+import ./spec/maps { is_left }
 import ./spec/substitution
 
 pub data Word { operators: List<Operator> }

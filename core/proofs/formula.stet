@@ -782,7 +782,7 @@ proof fn shift_inserted(
   inserted_after(operator, count, earlier, rest)
 
   passing.words_commute(rules, power, earlier)
-  passing.alike_inside(rules, nothing, power + earlier, earlier + power, rest)
+  gaps.alike_inside(rules, nothing, power + earlier, earlier + power, rest)
 }
 
 proof fn shifts_inserted(
@@ -806,7 +806,7 @@ proof fn shifts_inserted(
     shifts_inserted(rules, shifts[1..], variable, start, rest)
     inserted_after(first.operator, first.exponent, start, merged)
     shift_inserted(rules, first.operator, first.exponent, variable, merged)
-    passing.alike_inside(rules, power, others + rest, merged, nothing)
+    gaps.alike_inside(rules, power, others + rest, merged, nothing)
   }
 }
 
@@ -970,7 +970,7 @@ proof fn expanded_one_more(
     prove worth == share(rules, view.before + lowered.word(), view.target) by {
       spec gap = Gap { before: view.before + earlier + power, after: [], target: view.target }
       spec own = after_variable(shifted.term, variable)
-      passing.alike_in_gap(rules, gap, shifted.word + own, later)
+      gaps.alike_in_gap(rules, gap, shifted.word + own, later)
     }
 
     prove shifted.first_terms(rules, view, lost + 1) == so_far.plus(weight.times(worth))
@@ -1033,7 +1033,7 @@ proof fn all_expanded(rules: Rules, shifted: Shifted, sum: Standard, count: Int)
     prove shifted.worth(rules, view, exponent, 0)
         == share(rules, view.before + (word + term.word()), view.target) by {
       spec gap = Gap { before: view.before, after: power + later, target: view.target }
-      passing.alike_in_gap(rules, gap, word + earlier, earlier + word)
+      gaps.alike_in_gap(rules, gap, word + earlier, earlier + word)
     }
 
     equivalence.seen_in_single(rules, view, coefficient, word + term.word())

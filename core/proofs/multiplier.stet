@@ -2,11 +2,6 @@
 
 part of multiplier
 
-// Whether a loop over a map has passed this many entries.
-pub spec fn is_left<K: Key, V>(rest: SpecMap<K, V>, all: Map<K, V>, done: Int) -> Bool {
-  0 <= done <= all.size and identical(rest.entry_list(), all.entry_list()[done..])
-}
-
 // Whether `sum` is `start + coefficient*word`.
 pub spec fn has_gained(
   rules: Rules,
@@ -743,7 +738,7 @@ proof fn sorting_changes_nothing(
   prove every at in 0..entries.size {
     staged[at].coefficient == pieces_of(left)[at].coefficient
       and staged[at].word.size == pieces_of(left)[at].word.size
-      and passing.are_alike(rules, staged[at].word, pieces_of(left)[at].word)
+      and gaps.are_alike(rules, staged[at].word, pieces_of(left)[at].word)
   } by {
     piece_of_term(left, at)
   }
@@ -796,16 +791,16 @@ proof fn sorted_stages_can_stand(
 }
 
 proof fn alike_on_the_left(rules: Rules, view: View, a: [Operator], b: [Operator], right: [Piece]) {
-  require passing.are_alike(rules, a, b)
+  require gaps.are_alike(rules, a, b)
   claim seen(rules, view.behind(a), right) == seen(rules, view.behind(b), right)
 
   prove every piece in right {
     share(rules, view.before + a + piece.word, view.target)
       == share(rules, view.before + b + piece.word + [], view.target)
   } by {
-    passing.alike_in_gap(
+    gaps.alike_in_gap(
       rules,
-      passing.Gap { before: view.before, after: piece.word, target: view.target },
+      gaps.Gap { before: view.before, after: piece.word, target: view.target },
       a,
       b,
     )

@@ -41,7 +41,7 @@ proof fn stage_added(rules: Rules, stages: [Stage], powers: [Power], power: Powe
 
   spec (word, nothing) = (written_out([power]), from_the_left([]))
   written_join(powers, [power])
-  passing.alike_inside(rules, nothing, from_the_left(stages), written_out(powers), word)
+  gaps.alike_inside(rules, nothing, from_the_left(stages), written_out(powers), word)
 }
 
 proof fn stages_are_between(stages: [Stage], low: Operator, high: Operator) {
@@ -83,8 +83,8 @@ proof fn stage_joined(
   written_join(was[at], [power])
   stages_are_between(was[at + 1..], variable, power.operator)
   passing.words_commute(rules, word, passed)
-  passing.alike_inside(rules, earlier, word + passed, passed + word, nothing)
-  passing.alike_inside(rules, nothing, from_the_left(was), written_out(powers), word)
+  gaps.alike_inside(rules, earlier, word + passed, passed + word, nothing)
+  gaps.alike_inside(rules, nothing, from_the_left(was), written_out(powers), word)
   prove earlier + (word + passed) + nothing == from_the_left(stages)
 }
 
@@ -128,7 +128,7 @@ proof fn one_more_set_aside(
   spec so_far = written_out(kept) + from_the_left(aside)
   written_join(powers, [power])
   stages_join(aside, [[power]])
-  passing.alike_inside(rules, nothing, so_far, written_out(powers), word)
+  gaps.alike_inside(rules, nothing, so_far, written_out(powers), word)
 }
 
 proof fn one_more_kept(rules: Rules, kept: [Power], aside: [Stage], powers: [Power], power: Power) {
@@ -139,8 +139,8 @@ proof fn one_more_kept(rules: Rules, kept: [Power], aside: [Stage], powers: [Pow
   spec (earlier, passed) = (written_out(kept), from_the_left(aside))
   written_join(powers, [power])
   passing.words_commute(rules, word, passed)
-  passing.alike_inside(rules, earlier, word + passed, passed + word, nothing)
-  passing.alike_inside(rules, nothing, earlier + passed, written_out(powers), word)
+  gaps.alike_inside(rules, earlier, word + passed, passed + word, nothing)
+  gaps.alike_inside(rules, nothing, earlier + passed, written_out(powers), word)
 }
 
 proof fn rejoined(rules: Rules, stages: [Stage], kept: [Power], aside: [Stage], powers: [Power]) {
@@ -149,7 +149,7 @@ proof fn rejoined(rules: Rules, stages: [Stage], kept: [Power], aside: [Stage], 
 
   spec (passed, nothing) = (from_the_left(aside), from_the_left([]))
   stages_join(stages, aside)
-  passing.alike_inside(rules, nothing, from_the_left(stages), written_out(kept), passed)
+  gaps.alike_inside(rules, nothing, from_the_left(stages), written_out(kept), passed)
 }
 
 pub proof fn first_stages_are_shorter(stages: [Stage], count: Int) {

@@ -5,8 +5,8 @@
 // arrived. Moving one leaves a multiple of another such product behind.
 
 import ./fraction {
-  Fraction, plus_associates, plus_commutes, product_of_ratios, ratio, same_ratio, sum_of_ratios,
-  times_associates, times_commutes, times_distributes, whole,
+  Fraction, plus_associates, product_of_ratios, ratio, same_ratio, times_associates, times_commutes,
+  times_distributes, whole,
 }
 import ./pieces { combinations_add }
 

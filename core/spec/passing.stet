@@ -5,27 +5,12 @@ import ../product { Operator }
 import ../rule { Leftover }
 import ../rules { Pair, Rules }
 import ./diamond { Swap, is_consistent }
-import ./fraction {
-  Fraction, plus_associates, plus_commutes, sum_of_wholes, times_distributes, whole,
-}
-import ./pieces { Letters, Piece, collected, repeated, total }
-import ./reordering { replacement, share, share_within, total_is_share }
+import ./fraction { Fraction, plus_associates, sum_of_wholes, times_distributes, whole }
+import ./gaps { Gap, alike_in_turn, alike_inside, are_alike, worth_inside }
+import ./pieces { Letters, collected, repeated, total }
+import ./reordering { replacement, total_is_share }
 
 part proofs/passing
-
-// A place in a product, and a coefficient of its standard form to read.
-pub spec data Gap { before: List<Operator>, after: List<Operator>, target: List<Operator> }
-
-// What's read when a word fills the gap.
-pub spec fn Gap.worth(self, rules: Rules, word: [Operator]) -> Fraction {
-  share(rules, @before + word + @after, @target)
-}
-
-// Whether either word can stand for the other.
-pub spec fn are_alike(rules: Rules, a: [Operator], b: [Operator]) -> Bool {
-  opaque
-  every gap: Gap { gap.worth(rules, a) == gap.worth(rules, b) }
-}
 
 // Whether later*earlier = earlier*later + number + of_earlier*earlier + of_later*later.
 pub spec fn leaves(

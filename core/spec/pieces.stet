@@ -3,8 +3,7 @@
 
 import ../product { Operator }
 import ./fraction {
-  Fraction, plus_associates, plus_commutes, times_associates, times_commutes, times_distributes,
-  whole,
+  Fraction, plus_associates, times_associates, times_commutes, times_distributes, whole,
 }
 
 part proofs/pieces

@@ -7,8 +7,8 @@ import ../rule { is_simpler }
 import ../rules { Pair, Rules }
 import ./fraction { Fraction, whole }
 import ./pieces {
-  Letters, Piece, collected, collected_in_substituted, holds_when_substituted, same_worths, scaled,
-  substituted, total, total_of_substituted,
+  Letters, Piece, collected, collected_in_substituted, holds_when_substituted, scaled, substituted,
+  total, total_of_substituted,
 }
 import ./rank { rank, swapping_lowers_rank }
 

@@ -9,7 +9,7 @@ import ../sum
 import ../word { Word }
 import ./diamond { Swap, any_part_first, is_consistent }
 import ./fraction { whole }
-import ./passing { Gap }
+import ./gaps { Gap }
 import ./pieces { Letters, Piece, collected, same_when_collected }
 import ./rank { rank }
 import ./reordering {

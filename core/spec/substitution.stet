@@ -4,7 +4,7 @@
 import ../product { Operator }
 import ../rules { Pair, Rules }
 import ./fraction { Fraction, times_associates, whole }
-import ./pieces { Letters, Piece, collected, repeated, same_when_collected, total }
+import ./pieces { Letters, Piece, collected, repeated, total }
 import ./reordering { can_rewrite, reordered, replacement }
 
 part proofs/substitution
