@@ -1,4 +1,5 @@
 import ./word { Word }
+import ./word_text { text_of }
 
 const known_names: List<Text> = ["x", "y", "∂", "a†_1"]
 
@@ -16,8 +17,7 @@ fn join_words(left: Sum<Word>, right: Sum<Word>) -> Sum<Word> {
 
 fn rewritten(text: Str) -> Text {
   sum = read<Word>(text, known_names, join_words) catch e { return "{e.column}: {e.message}" }
-  entries = sum.terms.entry_list().sorted_by(entry => entry.key.operators)
-  write(entries.map(entry => (entry.value, entry.key.spelled(known_names))))
+  text_of(sum, known_names)
 }
 
 test rewritten {

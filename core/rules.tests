@@ -1,11 +1,12 @@
+import ./word_text { text_of }
+
 fn read_xyz(texts: [Str]) -> Rules { Rules.read(["x", "y", "z"], texts) }
 
 // What y*x is replaced with.
 fn replacement_of(text: Str) -> Text {
   rules = read_xyz([text])
   rule = rules.get(1, 0) else return "commutes"
-  entries = rule.replacement.terms.entry_list().sorted_by(entry => entry.key.operators)
-  notation.write(entries.map(entry => (entry.value, entry.key.spelled(rules.names))))
+  text_of(rule.replacement, rules.names)
 }
 
 test replacement_of {

@@ -52,8 +52,3 @@ fn word_of(monomial: Monomial) -> Word {
 
   Word { operators }
 }
-
-// The number 1 has an empty text.
-pub fn Word.spelled(self, names: [Text]) -> Text {
-  @operators.map(operator => names[operator]).join("*")
-}
