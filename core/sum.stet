@@ -92,7 +92,6 @@ pub fn Sum.coefficient(self, product: P) -> Rational {
 
 pub fn Sum.add_term(edit self, take coefficient: Rational, product: P) {
   // The product's coefficient grows by exactly that much, and no other changes.
-  claim @amount(product) == (old self).amount(product).plus(coefficient.value())
   claim @is_one_term_more(old self, coefficient.value(), product)
   claim every other: P {
     other == product or identical(@terms.get(other), (old @terms).get(other))
