@@ -5,8 +5,7 @@
 
 import big { Integer }
 import ./algebra { Algebra, DifferentAlgebras, Expression, UnknownOperator }
-import ./monomial { ExponentTooLarge, Monomial, Power }
-import ./multiplier { Standard }
+import ./monomial { ExponentTooLarge, Monomial, Power, Standard }
 import ./product { Operator }
 import ./rational { Rational }
 

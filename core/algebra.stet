@@ -3,8 +3,8 @@
 import scan { ParseError }
 import ./conflicts { Conflict, operator_alone }
 import ./formula { Formulas, all_fit, formulas_for }
-import ./monomial { ExponentTooLarge, Monomial, in_display_order, pieces_of }
-import ./multiplier { Multiplier, Standard, degree_of, is_too_long }
+import ./monomial { ExponentTooLarge, Monomial, Standard, in_display_order, pieces_of }
+import ./multiplier { Multiplier }
 import ./notation
 import ./product { Operator }
 import ./rational { Rational }
@@ -14,7 +14,9 @@ import ./side { quicker_side }
 import ./sum
 import ./transcript { Transcript, is_transcript, transcript_of }
 import ./spec/diamond { any_part_first, is_consistent }
-import ./spec/equivalence { View, multiplied_out, seen, seen_in_product, single, stands_for }
+import ./spec/equivalence {
+  View, degree_of, is_too_long, multiplied_out, seen, seen_in_product, single, stands_for,
+}
 import ./spec/fraction { Fraction, whole }
 import ./spec/pieces { Letters, Piece, collected, same_worths, scaled, total }
 import ./spec/rank { rank }

@@ -6,8 +6,8 @@
 // then every expression has one standard form.
 
 import ./formula { Formulas }
-import ./monomial { Power, pieces_of, written_one }
-import ./multiplier { Multiplier, Standard }
+import ./monomial { Power, Standard, pieces_of, written_one }
+import ./multiplier { Multiplier }
 import ./product { Operator }
 import ./rules { Pair, Rules }
 import ./spec/diamond { all_resolve, diamond_lemma, is_consistent, overlap, resolves }

@@ -2,17 +2,19 @@
 // their steps gives terms of the answer, so none is spent on an exponent that adds no terms.
 
 import ./monomial {
-  Exponent, Monomial, Power, piece_of_term, pieces_of, written_from_powers, written_join,
+  Exponent, Monomial, Power, Standard, piece_of_term, pieces_of, written_from_powers, written_join,
   written_out,
 }
-import ./multiplier { Standard, degree_of, has_gained, is_too_long, power_of, put_on_one_more }
 import ./product { Operator }
 import ./rational { Rational }
 import ./rule { Leftover }
 import ./rules { Rules }
 import ./spec/binomial { coefficient_in, first_terms, still_owed }
 import ./spec/diamond { is_consistent }
-import ./spec/equivalence { View, is_equivalent, seen, single, stands_for, surrounded }
+import ./spec/equivalence {
+  View, degree_of, has_gained, is_equivalent, is_too_long, power_of, put_on_one_more, seen, single,
+  stands_for, surrounded,
+}
 import ./spec/fraction {
   Fraction, plus_associates, ratio, times_associates, times_distributes, whole,
 }

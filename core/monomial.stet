@@ -43,6 +43,10 @@ pub Monomial is Product {
   }
 }
 
+// A sum whose terms each have their operators in the standard order. It doesn't know the rules, so
+// it may still have a square to rewrite. It's a standard form only if `Rules.are_reduced` says so.
+pub type Standard = Sum<Monomial>
+
 // The powers written out, as x*x*D is for x^2*D.
 pub spec fn written_out(powers: [Power]) -> [Operator] {
   opaque

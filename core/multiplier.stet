@@ -9,16 +9,17 @@
 
 import ./formula { Formulas, all_fit, by_binomial, by_shifting, work_of_binomial }
 import ./monomial {
-  Exponent, Monomial, Power, piece_of_term, pieces_of, written_from_powers, written_join,
+  Exponent, Monomial, Power, Standard, piece_of_term, pieces_of, written_from_powers, written_join,
   written_one, written_out,
 }
 import ./product { Operator }
 import ./rational { Rational }
 import ./rules { Pair, Rules }
 import ./stage { Stage, are_stages_of, first_stages_are_shorter, stages_of, word_of }
-import ./sum { Sum }
+import ./sum
 import ./spec/equivalence {
-  View, is_equivalent, multiplied_out, ranks_at_most, seen, single, stands_for, surrounded,
+  View, degree_of, has_gained, is_equivalent, is_too_long, multiplied_out, power_of,
+  put_on_one_more, ranks_at_most, seen, single, stands_for, surrounded,
 }
 import ./spec/fraction { Fraction, whole }
 import ./spec/gaps
@@ -35,13 +36,6 @@ import ./spec/square_free {
 }
 
 part proofs/multiplier
-
-pub type Standard = Sum<Monomial>
-
-pub spec fn degree_of(sum: Standard) -> Int { degree(pieces_of(sum)) }
-
-// Whether a product of this many operators could have an exponent that's too large.
-pub spec fn is_too_long(count: Int) -> Bool { count > 1 << 56 }
 
 // The product operator*monomial, which is out of order or begins with a square.
 type Step { operator: Operator, monomial: Monomial }

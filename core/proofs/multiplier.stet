@@ -2,26 +2,6 @@
 
 part of multiplier
 
-// Whether `sum` is `start + coefficient*word`.
-pub spec fn has_gained(
-  rules: Rules,
-  sum: Standard,
-  start: Standard,
-  coefficient: Fraction,
-  word: [Operator],
-) -> Bool {
-  opaque
-  every view: View {
-    seen(rules, view, pieces_of(sum))
-      == seen(rules, view, pieces_of(start)).plus(seen(rules, view, single(coefficient, word)))
-  }
-}
-
-// Returns operator^exponent * sum, multiplied out.
-pub spec fn power_of(operator: Operator, exponent: Int, sum: Standard) -> [Piece] {
-  surrounded(repeated(operator, exponent), pieces_of(sum), [])
-}
-
 proof fn answer_added(
   rules: Rules,
   sum: Standard,
@@ -310,31 +290,6 @@ proof fn replaced_one_more(
   } by {
     equivalence.seen_in_combination(rules, view, sum, start, whole(1), product)
     equivalence.seen_in_join(rules, view, surrounded([], pieces[..done], after), next)
-  }
-}
-
-pub proof fn put_on_one_more(
-  rules: Rules,
-  sum: Standard,
-  start: Standard,
-  before: [Operator],
-  pieces: [Piece],
-  done: Int,
-) {
-  require 0 <= done < pieces.size
-
-  spec next = single(pieces[done].coefficient, before + pieces[done].word)
-
-  require has_gained(rules, sum, start, pieces[done].coefficient, before + pieces[done].word)
-  require stands_for(rules, start, surrounded(before, pieces[..done], []))
-
-  claim stands_for(rules, sum, surrounded(before, pieces[..done + 1], []))
-
-  prove every view: View {
-    seen(rules, view, pieces_of(sum))
-      == seen(rules, view, surrounded(before, pieces[..done], []) + next)
-  } by {
-    equivalence.seen_in_join(rules, view, surrounded(before, pieces[..done], []), next)
   }
 }
 

@@ -1,4 +1,4 @@
-// When two written sums have the same standard form, for claims.
+// When two written sums have the same standard form, and how long their terms are, for claims.
 
 import ../monomial { Monomial, pieces_of }
 import ../product { Operator }
@@ -55,4 +55,29 @@ pub spec fn surrounded(before: [Operator], pieces: [Piece], after: [Operator]) -
 pub spec fn multiplied_out(left: [Piece], right: [Piece]) -> [Piece] {
   opaque
   substituted(left, word => surrounded(word, right, []))
+}
+
+pub spec fn degree_of(sum: Sum<Monomial>) -> Int { degree(pieces_of(sum)) }
+
+// Whether a product of this many operators could have an exponent that's too large.
+pub spec fn is_too_long(count: Int) -> Bool { count > 1 << 56 }
+
+// Returns operator^exponent * sum, multiplied out.
+pub spec fn power_of(operator: Operator, exponent: Int, sum: Sum<Monomial>) -> [Piece] {
+  surrounded(repeated(operator, exponent), pieces_of(sum), [])
+}
+
+// Whether `sum` is `start + coefficient*word`.
+pub spec fn has_gained(
+  rules: Rules,
+  sum: Sum<Monomial>,
+  start: Sum<Monomial>,
+  coefficient: Fraction,
+  word: [Operator],
+) -> Bool {
+  opaque
+  every view: View {
+    seen(rules, view, pieces_of(sum))
+      == seen(rules, view, pieces_of(start)).plus(seen(rules, view, single(coefficient, word)))
+  }
 }

@@ -392,3 +392,28 @@ pub proof fn total_in_pair(
   total_in_standard(rules, product, multiplied_out(first, second), f)
   prove multiplied_out(first, second) == single(whole(1), [later, earlier])
 }
+
+pub proof fn put_on_one_more(
+  rules: Rules,
+  sum: Sum<Monomial>,
+  start: Sum<Monomial>,
+  before: [Operator],
+  pieces: [Piece],
+  done: Int,
+) {
+  require 0 <= done < pieces.size
+
+  spec next = single(pieces[done].coefficient, before + pieces[done].word)
+
+  require has_gained(rules, sum, start, pieces[done].coefficient, before + pieces[done].word)
+  require stands_for(rules, start, surrounded(before, pieces[..done], []))
+
+  claim stands_for(rules, sum, surrounded(before, pieces[..done + 1], []))
+
+  prove every view: View {
+    seen(rules, view, pieces_of(sum))
+      == seen(rules, view, surrounded(before, pieces[..done], []) + next)
+  } by {
+    seen_in_join(rules, view, surrounded(before, pieces[..done], []), next)
+  }
+}
