@@ -1,3 +1,5 @@
+import ./formula { Formulas }
+import ./multiplier { Multiplier }
 import ./notation
 
 // Expands by swaps alone.
