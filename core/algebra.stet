@@ -1,9 +1,11 @@
 // Checked rules, and the expressions that obey them.
 
 import scan { ParseError }
-import ./conflicts { Conflict, operator_alone }
+import ./conflicts { Conflict }
 import ./formula { Formulas, all_fit, formulas_for }
-import ./monomial { ExponentTooLarge, Monomial, Standard, in_display_order, pieces_of }
+import ./monomial {
+  ExponentTooLarge, Monomial, Standard, in_display_order, operator_alone, pieces_of,
+}
 import ./multiplier { Multiplier }
 import ./notation
 import ./product { Operator }
@@ -211,10 +213,7 @@ fn Algebra.check_obeys(self, operator: Operator, number: Rational, other: Operat
   if @rules.get(later, earlier) is none { return }
 
   var multiplier = Multiplier.new(@rules, @formulas)
-  product = multiplier.multiply(operator_alone(later), operator_alone(earlier)) catch _ {
-    panic("no exponent here is above 2")
-  }
-
+  product = multiplier.pair(later, earlier)
   actual = product.with_number(operator, number)
   partner = operator_alone(other).with_number(operator, number)
   expected = partner.scaled(number)

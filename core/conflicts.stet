@@ -5,8 +5,7 @@
 // makes terms simpler, and each such product comes out the same whichever pair is rewritten first,
 // then every expression has one standard form.
 
-import ./formula { Formulas }
-import ./monomial { Power, Standard, pieces_of, written_one }
+import ./monomial { Standard, operator_alone, pieces_of }
 import ./multiplier { Multiplier }
 import ./product { Operator }
 import ./rules { Pair, Rules }
@@ -78,19 +77,12 @@ pub fn find(rules: Rules) -> Conflict? {
 fn conflict_among(rules: Rules, last: Operator, middle: Operator, first: Operator) -> Conflict? {
   claim (result is none) == resolves(rules, last, middle, first)
 
-  (c, b, a) = (operator_alone(last), operator_alone(middle), operator_alone(first))
-  no_formulas = Formulas()
-  var multiplier = Multiplier.new(rules, no_formulas)
-  (left_first, right_first) = {
-    (cb, ba) = (multiplier.multiply(c, b), multiplier.multiply(b, a))
-    (cb_a, c_ba) = (multiplier.multiply(cb, a), multiplier.multiply(c, ba))
-    proof left_pair_first(rules, last, middle, first, cb, cb_a)
-    proof right_pair_first(rules, last, middle, first, ba, c_ba)
-    (cb_a, c_ba)
-  } catch _ {
-    panic("no exponent here is above 3")
-  }
-
+  var multiplier = Multiplier.without_formulas(rules)
+  (left_pair, right_pair) = (multiplier.pair(last, middle), multiplier.pair(middle, first))
+  left_first = multiplier.multiply_short(left_pair, operator_alone(first))
+  right_first = multiplier.multiply_short(operator_alone(last), right_pair)
+  proof left_pair_first(rules, last, middle, first, left_pair, left_first)
+  proof right_pair_first(rules, last, middle, first, right_pair, right_first)
   proof monomial.equal_when_collected(left_first, right_first)
   if left_first == right_first { return none }
   Conflict {
@@ -98,12 +90,4 @@ fn conflict_among(rules: Rules, last: Operator, middle: Operator, first: Operato
     left_first: rules.spell(left_first),
     right_first: rules.spell(right_first),
   }
-}
-
-pub fn operator_alone(operator: Operator) -> Standard {
-  claim pieces_of(result) == single(whole(1), [operator]) by {
-    written_one(Power { operator, exponent: 1 })
-  }
-
-  Standard.of(operator)
 }

@@ -47,6 +47,14 @@ pub Monomial is Product {
 // it may still have a square to rewrite. It's a standard form only if `Rules.are_reduced` says so.
 pub type Standard = Sum<Monomial>
 
+pub fn operator_alone(operator: Operator) -> Standard {
+  claim pieces_of(result) == [Piece { coefficient: whole(1), word: [operator] }] by {
+    written_one(Power { operator, exponent: 1 })
+  }
+
+  Standard.of(operator)
+}
+
 // The powers written out, as x*x*D is for x^2*D.
 pub spec fn written_out(powers: [Power]) -> [Operator] {
   opaque

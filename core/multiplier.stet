@@ -5,15 +5,18 @@
 // has one, and otherwise by the swapper's swaps.
 
 import ./formula { Formulas, all_fit, by_binomial, by_shifting, work_of_binomial }
-import ./monomial { Power, Standard, piece_of_term, pieces_of, written_one, written_out }
+import ./monomial {
+  Power, Standard, operator_alone, piece_of_term, pieces_of, written_one, written_out,
+}
 import ./product { Operator }
 import ./rational { Rational }
 import ./rules { Rules }
 import ./stage { Stage, are_stages_of, first_stages_are_shorter, stages_of, word_of }
 import ./swapper { Swapper }
 import ./spec/equivalence {
-  View, degree_of, is_equivalent, is_too_long, multiplied_out, seen, stands_for, surrounded,
+  View, degree_of, is_equivalent, is_too_long, multiplied_out, seen, single, stands_for, surrounded,
 }
+import ./spec/fraction { whole }
 import ./spec/gaps
 import ./spec/pieces { Piece, degree }
 import ./spec/reordering { share }
@@ -21,8 +24,6 @@ import ./spec/square_free { are_reduced, can_all_stand }
 
 part proofs/multiplier
 
-// With no formulas, it only ever applies the rules, so it can be used on rules that may still turn
-// out to conflict.
 pub type Multiplier {
   pub readonly rules: read Rules,
   pub readonly formulas: read Formulas,
@@ -35,6 +36,16 @@ pub type Multiplier {
 
 pub fn Multiplier.new(rules: Rules, formulas: Formulas) -> Multiplier {
   Multiplier { rules, formulas, swapper: Swapper.new(rules) }
+}
+
+const no_formulas = Formulas()
+
+// This one only ever applies the rules, so it can be used on rules that may still turn out to
+// conflict.
+pub fn Multiplier.without_formulas(rules: Rules) -> Multiplier {
+  claim identical(result.rules, rules) and all_fit(rules, result.formulas)
+
+  Multiplier.new(rules, no_formulas)
 }
 
 // The right-hand sum after some of a monomial's stages have been put on it, and the latest of
@@ -106,6 +117,27 @@ pub fn Multiplier.multiply(edit self, left: Standard, right: Standard) -> Standa
   }
 
   total
+}
+
+// What the product of two operators comes to. It has just one standard form, even if the rules
+// conflict.
+pub fn Multiplier.pair(edit self, left: Operator, right: Operator) -> Standard {
+  claim if all_fit(@rules, @formulas) {
+    stands_for(@rules, result, multiplied_out(single(whole(1), [left]), single(whole(1), [right])))
+      and are_reduced(@rules, result)
+  }
+
+  @multiply_short(operator_alone(left), operator_alone(right))
+}
+
+// Multiplies sums that have only a few operators in each term, and so can't fail.
+pub fn Multiplier.multiply_short(edit self, left: Standard, right: Standard) -> Standard {
+  claim if all_fit(@rules, @formulas) {
+    stands_for(@rules, result, multiplied_out(pieces_of(left), pieces_of(right)))
+      and are_reduced(@rules, result)
+  }
+
+  @multiply(left, right) catch _ { panic("a few operators make no high exponent") }
 }
 
 // Makes `partials[depth]` the product of `stage` and the partial before it, reusing what's there if

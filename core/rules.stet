@@ -2,8 +2,7 @@
 // conflicts.stet checks them against each other.
 
 import scan { ParseError }
-import ./conflicts { operator_alone }
-import ./formula { Formulas }
+import ./formula { all_fit }
 import ./monomial { Monomial, in_display_order, pieces_of }
 import ./multiplier { Multiplier }
 import ./notation
@@ -94,8 +93,7 @@ pub fn Rules.read(names: [Str], texts: [Str]) -> Rules fails RuleError {
 // A second rule says the same as the first if its two sides have the same standard form. A product
 // of two operators has just one, even if the rules conflict.
 fn Rules.check_repeats(self, texts: [Str]) fails RuleError {
-  no_formulas = Formulas()
-  var multiplier = Multiplier.new(self, no_formulas)
+  var multiplier = Multiplier.without_formulas(self)
   for text in texts {
     (left, right) = notation.read_equation<Monomial>(
       text,
@@ -114,10 +112,9 @@ pub fn Rules.restated(self) -> Rules {
   claim result.names == @names and are_standard(result)
   claim if is_consistent(self) { is_consistent(result) and reorder_alike(self, result) }
 
-  no_formulas = Formulas()
-  var multiplier = Multiplier.new(self, no_formulas), by_pair = Map<Pair, Rule>()
+  var multiplier = Multiplier.without_formulas(self), by_pair = Map<Pair, Rule>()
   for pair, rule in @by_pair {
-    invariant identical(multiplier.rules, self) and identical(multiplier.formulas, no_formulas)
+    invariant identical(multiplier.rules, self) and all_fit(self, multiplier.formulas)
     invariant every each: Pair {
       if _rest.has(each) or not @by_pair.has(each) {
         not by_pair.has(each)
@@ -147,15 +144,12 @@ fn standard_rule(edit multiplier: Multiplier, pair: Pair) -> Rule {
   spec formulas = old multiplier.formulas
   require pair.earlier <= pair.later
   claim identical(multiplier.rules, rules) and identical(multiplier.formulas, formulas)
-  claim if formulas.is_empty() { rules.is_restated(pair, result) }
+  claim if all_fit(rules, formulas) { rules.is_restated(pair, result) }
 
-  product = multiplier.multiply(operator_alone(pair.later), operator_alone(pair.earlier)) catch _ {
-    panic("no exponent here is above 2")
-  }
-
+  product = multiplier.pair(pair.later, pair.earlier)
   rule = Rule.new(pair.later, pair.earlier, in_words(product))
     else panic("rewriting only makes terms simpler")
-  proof if formulas.is_empty() { product_restates(rules, pair, product, rule) }
+  proof if all_fit(rules, formulas) { product_restates(rules, pair, product, rule) }
   rule
 }
 

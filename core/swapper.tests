@@ -1,12 +1,10 @@
-import ./formula { Formulas }
 import ./multiplier { Multiplier }
 import ./notation
 
 // Expands by swaps alone.
 fn expanded(names: [Str], texts: [Str], expression: Str) -> Text {
   rules = Rules.read(names, texts)
-  no_formulas = Formulas()
-  var multiplier = Multiplier.new(rules, no_formulas)
+  var multiplier = Multiplier.without_formulas(rules)
   rules.spell(notation.read<Monomial>(expression, rules.names, (a, b) => multiplier.multiply(a, b)))
 }
 
