@@ -112,11 +112,17 @@ pub fn Algebra.new(operators: [Str], rules: [Str]) -> Algebra fails RuleError | 
 
   written = Rules.read(operators, rules)
   if conflicts.find(written) is some(conflict) { fail conflict }
-  standard = written.restated()
+  Algebra.of(written.restated())
+}
+
+// Works out the formulas and the transcript, which follow from the rules.
+fn Algebra.of(take rules: Rules) -> Algebra {
+  proved require is_consistent(rules), are_standard(rules)
+
   Algebra {
-    formulas: Frozen.of(formulas_for(standard)),
-    transcript: Frozen.of(transcript_of(standard)),
-    rules: Frozen.of(standard),
+    formulas: Frozen.of(formulas_for(rules)),
+    transcript: Frozen.of(transcript_of(rules)),
+    rules: Frozen.of(rules),
   }
 }
 
@@ -193,11 +199,7 @@ fn Algebra.with_number(self, operator: Operator, number: Rational) -> Algebra fa
   rules = @rules.with_number(operator, number)
   proof right_sides.standard_with_number(substitution, @rules, rules)
   if conflicts.find(rules) is not none { panic("a number that breaks no rule makes no conflict") }
-  Algebra {
-    formulas: Frozen.of(formulas_for(rules)),
-    transcript: Frozen.of(transcript_of(rules)),
-    rules: Frozen.of(rules),
-  }
+  Algebra.of(rules)
 }
 
 // The smaller algebra has no rule for `operator` and `other`, so what this one makes of their
