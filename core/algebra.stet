@@ -70,7 +70,7 @@ Expression is Equal
 
 // Its text is one that `Algebra.parse` reads back.
 pub Expression is Shown {
-  fn text(self) -> Text { @algebra.rules.spell(@sum) }
+  fn text(self) -> Text { notation.spell(@sum, @algebra.operators()) }
 }
 
 // One term of an expression. It has an exponent for each operator, in the algebra's order.
@@ -223,7 +223,7 @@ fn Algebra.check_obeys(self, operator: Operator, number: Rational, other: Operat
   proof obeyed_if_equal(substitution, @rules, other, product, actual, partner, expected)
   if actual != expected {
     names = @rules.names
-    rule = "{names[later]}*{names[earlier]} = {@rules.spell(product)}"
+    rule = "{names[later]}*{names[earlier]} = {notation.spell(product, names)}"
     fail BrokenRule { name: names[operator], number, rule }
   }
 }

@@ -7,6 +7,7 @@
 
 import ./monomial { Standard, operator_alone, pieces_of }
 import ./multiplier { Multiplier }
+import ./notation
 import ./product { Operator }
 import ./rules { Pair, Rules }
 import ./spec/diamond { all_resolve, diamond_lemma, is_consistent, overlap, resolves }
@@ -87,7 +88,7 @@ fn conflict_among(rules: Rules, last: Operator, middle: Operator, first: Operato
   if left_first == right_first { return none }
   Conflict {
     product: "{rules.names[last]}*{rules.names[middle]}*{rules.names[first]}",
-    left_first: rules.spell(left_first),
-    right_first: rules.spell(right_first),
+    left_first: notation.spell(left_first, rules.names),
+    right_first: notation.spell(right_first, rules.names),
   }
 }

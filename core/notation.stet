@@ -10,6 +10,7 @@
 import big { Integer }
 import scan { Scanner }
 import system
+import ./monomial { Standard, in_display_order }
 import ./product { Product }
 import ./rational { Rational }
 import ./sum { ChooseSide, Multiply, Side, Sum, commutator, power }
@@ -197,6 +198,12 @@ fn read_exponent(edit input: Scanner) -> Size {
 fn token_offset(edit input: Scanner) -> Size {
   _ = input.skip_to_token()
   input.offset()
+}
+
+// Writes a sum so that `read` reads it back, with the highest terms first.
+pub fn spell(sum: Standard, names: [Text]) -> Text {
+  terms = in_display_order(sum)
+  write(terms.map(((coefficient, monomial)) => (copy coefficient, monomial.spelled(names))))
 }
 
 // Writes a sum, given each term's coefficient and its product's text, which is empty for 1.

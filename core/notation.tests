@@ -1,3 +1,4 @@
+import ./monomial { Monomial }
 import ./word { Word }
 import ./word_text { text_of }
 
@@ -78,4 +79,11 @@ test "an equation has two sides" {
     known_names,
     join_words,
   ) fails scan.ParseError { .. }
+}
+
+test "a sum is spelled with its highest terms first" {
+  var sum = Standard.constant(Rational.from_int(-1))
+  sum.add_term(Rational.from_int(2), Monomial.of(1))
+  sum.add_term(Rational.from_int(1), Monomial.of(2).raised(0, 2))
+  expect spell(sum, ["x", "y", "z"]) == "x^2*z + 2*y - 1"
 }

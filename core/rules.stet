@@ -3,7 +3,7 @@
 
 import scan { ParseError }
 import ./formula { all_fit }
-import ./monomial { Monomial, in_display_order, pieces_of }
+import ./monomial { Monomial, pieces_of }
 import ./multiplier { Multiplier }
 import ./notation
 import ./product { Operator }
@@ -222,14 +222,6 @@ pub fn Rules.are_reduced(self, sum: Sum<Monomial>) -> Bool {
   claim result == are_reduced(self, sum)
 
   not @has_any_square or sum.terms.all((monomial, _) => @is_reduced(monomial))
-}
-
-// Writes a sum in the notation that `notation.read` reads, with the highest terms first.
-pub fn Rules.spell(self, sum: Sum<Monomial>) -> Text {
-  terms = in_display_order(sum)
-  notation.write(
-    terms.map(((coefficient, monomial)) => (copy coefficient, monomial.spelled(@names)))
-  )
 }
 
 // Reads an equation, and solves it for its square, or the product of its pair that's out of order.

@@ -89,10 +89,3 @@ test "names have to be readable, and different" {
 test "an unreadable rule says where it went wrong" {
   expect read_xyz(["y*x = x*y + w"]) fails :unreadable(_, ParseError { column: 13, .. })
 }
-
-test "a sum is spelled with its highest terms first" {
-  var sum = Sum<Monomial>.constant(Rational.from_int(-1))
-  sum.add_term(Rational.from_int(2), Monomial.of(1))
-  sum.add_term(Rational.from_int(1), Monomial.of(2).raised(0, 2))
-  expect read_xyz([]).spell(sum) == "x^2*z + 2*y - 1"
-}

@@ -5,7 +5,8 @@ import ./notation
 fn expanded(names: [Str], texts: [Str], expression: Str) -> Text {
   rules = Rules.read(names, texts)
   var multiplier = Multiplier.without_formulas(rules)
-  rules.spell(notation.read<Monomial>(expression, rules.names, (a, b) => multiplier.multiply(a, b)))
+  sum = notation.read<Monomial>(expression, rules.names, (a, b) => multiplier.multiply(a, b))
+  notation.spell(sum, rules.names)
 }
 
 fn in_weyl(expression: Str) -> Text { expanded(["x", "D"], ["D*x = x*D + 1"], expression) }
