@@ -13,6 +13,7 @@ import ./rational { Rational }
 import ./rule { Rule }
 import ./rules { Pair, RuleError, Rules }
 import ./side { quicker_side }
+import ./standard_rules { restated }
 import ./sum
 import ./transcript { Transcript, is_transcript, transcript_of }
 import ./spec/diamond { any_part_first, is_consistent }
@@ -112,7 +113,7 @@ pub fn Algebra.new(operators: [Str], rules: [Str]) -> Algebra fails RuleError | 
 
   written = Rules.read(operators, rules)
   if conflicts.find(written) is some(conflict) { fail conflict }
-  Algebra.of(written.restated())
+  Algebra.of(restated(written))
 }
 
 // Works out the formulas and the transcript, which follow from the rules.

@@ -2,21 +2,16 @@
 // conflicts.stet checks them against each other.
 
 import scan { ParseError }
-import ./formula { all_fit }
-import ./monomial { Monomial, pieces_of }
+import ./monomial { Monomial }
 import ./multiplier { Multiplier }
 import ./notation
 import ./product { Operator }
 import ./rational { Rational }
 import ./rule { Rule }
 import ./sum { Sum }
-import ./word { Word, in_words }
-import ./spec/diamond { is_consistent }
-import ./spec/equivalence { multiplied_out, single, stands_for }
+import ./word { Word }
 import ./spec/fraction { whole }
-import ./spec/pieces { Letters, Piece, collected }
-import ./spec/reordering { can_rewrite, is_standard, reorder_alike, reordered, replacement }
-import ./spec/right_sides { are_standard, can_replace, own_rule_can_replace }
+import ./spec/pieces { Piece }
 import ./spec/square_free { are_reduced, is_reduced }
 import ./spec/substitution { Substitution, still_commute }
 
@@ -107,68 +102,25 @@ fn Rules.check_repeats(self, texts: [Str]) fails RuleError {
   }
 }
 
-// The same rules, with each right side in standard form. Those that say the same are then `==`.
-pub fn Rules.restated(self) -> Rules {
-  claim result.names == @names and are_standard(result)
-  claim if is_consistent(self) { is_consistent(result) and reorder_alike(self, result) }
-
-  var multiplier = Multiplier.without_formulas(self), by_pair = Map<Pair, Rule>()
-  for pair, rule in @by_pair {
-    invariant identical(multiplier.rules, self) and all_fit(self, multiplier.formulas)
-    invariant every each: Pair {
-      if _rest.has(each) or not @by_pair.has(each) {
-        not by_pair.has(each)
-      } else {
-        by_pair.get(each) is some(kept) and @is_restated(each, kept)
-      }
-    }
-
-    proof if is_consistent(self) { own_rule_can_replace(self, pair) }
-    prove rule.pieces() == replacement(self, pair.later, pair.earlier)
-    by_pair[pair] = if rule.replacement.terms.all((word, _) => @is_standard(word)) {
-      rule
-    } else {
-      standard_rule(edit multiplier, pair)
-    }
-  }
-
-  spec all_kept = by_pair
-  standard = Rules.of(@names, by_pair)
-  proof all_restated(self, all_kept, standard)
-  standard
-}
-
-// The rule that replaces a pair with its standard form.
-fn standard_rule(edit multiplier: Multiplier, pair: Pair) -> Rule {
-  spec rules = old multiplier.rules
-  spec formulas = old multiplier.formulas
-  require pair.earlier <= pair.later
-  claim identical(multiplier.rules, rules) and identical(multiplier.formulas, formulas)
-  claim if all_fit(rules, formulas) { rules.is_restated(pair, result) }
-
-  product = multiplier.pair(pair.later, pair.earlier)
-  rule = Rule.new(pair.later, pair.earlier, in_words(product))
-    else panic("rewriting only makes terms simpler")
-  proof if all_fit(rules, formulas) { product_restates(rules, pair, product, rule) }
-  rule
-}
-
-// Whether a term of a rule is in order, and isn't a square that has a rule.
-fn Rules.is_standard(self, word: Word) -> Bool {
-  claim if word.operators.size <= 2 { result == is_standard(self, word.operators) }
-
-  [first, second] = word.operators else return true
-  first < second or (first == second and not @has_square(first))
-}
-
 // Leaves out the rules that only say that a pair commutes.
-fn Rules.of(take names: List<Text>, take by_pair: Map<Pair, Rule>) -> Rules {
+pub fn Rules.of(take names: List<Text>, take by_pair: Map<Pair, Rule>) -> Rules {
   require every pair, rule in by_pair { rule.later == pair.later and rule.earlier == pair.earlier }
   claim result.names == old names, result.says_as(old by_pair)
 
   by_pair.retain((_, rule) => not rule.commutes())
   has_any_square = by_pair.any((pair, _) => pair.later == pair.earlier)
   Rules { names, by_pair, has_any_square }
+}
+
+// Whether these are the given rules, but for some that only say that a pair commutes.
+pub spec fn Rules.says_as(self, given: Map<Pair, Rule>) -> Bool {
+  every pair: Pair {
+    identical(@by_pair.get(pair), given.get(pair))
+      or (not @by_pair.has(pair)
+        and given.get(pair) is some(rule)
+        and pair.earlier < pair.later
+        and rule.pieces() == [Piece { coefficient: whole(1), word: [pair.earlier, pair.later] }])
+  }
 }
 
 // The other operators' rules, with a number in place of this one. Its own rules are left out,
