@@ -11,7 +11,7 @@ import ./core/algebra
 import ./core/conflicts
 import ./core/monomial
 import ./core/rational
-import ./core/rules
+import ./core/rule_error
 
 pub type Algebra = algebra.Algebra
 pub type Expression = algebra.Expression
@@ -21,7 +21,7 @@ pub type Action = action.Action
 pub type Role = action.Role
 
 // What the calls can fail with.
-pub type RuleError = rules.RuleError
+pub type RuleError = rule_error.RuleError
 pub type Conflict = conflicts.Conflict
 pub type ParseError = scan.ParseError
 pub type UnknownOperator = algebra.UnknownOperator

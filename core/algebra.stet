@@ -11,7 +11,9 @@ import ./notation
 import ./product { Operator }
 import ./rational { Rational }
 import ./rule { Rule }
-import ./rules { Pair, RuleError, Rules }
+import ./rule_error { RuleError }
+import ./rule_list
+import ./rules { Pair, Rules }
 import ./side { quicker_side }
 import ./standard_rules { restated }
 import ./sum
@@ -103,7 +105,7 @@ pub BrokenRule is Shown {
 // as "i^2 = -1".
 pub fn Algebra.new(operators: [Str], rules: [Str]) -> Algebra fails RuleError | Conflict {
   // Rules that can be read are accepted unless they conflict, and keep their meaning.
-  claim every Rules.read(_, _) returned read {
+  claim every rule_list.read(_, _) returned read {
     if is_consistent(read) {
       succeeds and result.operators() == read.names and reorder_alike(read, result.rules)
     } else {
@@ -111,7 +113,7 @@ pub fn Algebra.new(operators: [Str], rules: [Str]) -> Algebra fails RuleError | 
     }
   }
 
-  written = Rules.read(operators, rules)
+  written = rule_list.read(operators, rules)
   if conflicts.find(written) is some(conflict) { fail conflict }
   Algebra.of(restated(written))
 }

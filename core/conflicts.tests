@@ -1,4 +1,6 @@
-fn conflict_in(names: [Str], texts: [Str]) -> Conflict? { find(Rules.read(names, texts)) }
+import ./rule_list
+
+fn conflict_in(names: [Str], texts: [Str]) -> Conflict? { find(rule_list.read(names, texts)) }
 
 test "brackets that obey the Jacobi identity don't conflict" {
   expect conflict_in(["f", "h", "e"], ["[e, f] = h", "[h, e] = 2*e", "[h, f] = -2*f"]) is none

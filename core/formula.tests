@@ -1,6 +1,8 @@
+import ./rule_list
+
 // Each operator's kind of formula, or "-" if it has none.
 fn kinds(names: [Str], texts: [Str]) -> Text {
-  formulas = formulas_for(Rules.read(names, texts))
+  formulas = formulas_for(rule_list.read(names, texts))
   all = List.filled_by(names.size, operator => match formulas.get(operator) {
     none => "-"
     some(:vanishing) => "vanishing"

@@ -1,11 +1,11 @@
 import ./formula { formulas_for }
-import ./rules { Rules }
+import ./rule_list
 
 // The stages of the product of all the operators.
 fn staged(names: [Str], texts: [Str]) -> List<Text> {
   var monomial = Monomial.one()
   for operator in 0..names.size { monomial = monomial.raised(operator, 1) }
-  rules = Rules.read(names, texts)
+  rules = rule_list.read(names, texts)
   stages = stages_of(rules, formulas_for(rules), monomial)
   stages.map(stage => stage.map(power => names[power.operator]).join("*"))
 }

@@ -1,9 +1,10 @@
 import ./multiplier { Multiplier }
 import ./notation
+import ./rule_list
 
 // Expands by swaps alone.
 fn expanded(names: [Str], texts: [Str], expression: Str) -> Text {
-  rules = Rules.read(names, texts)
+  rules = rule_list.read(names, texts)
   var multiplier = Multiplier.without_formulas(rules)
   sum = notation.read<Monomial>(expression, rules.names, (a, b) => multiplier.multiply(a, b))
   notation.spell(sum, rules.names)
