@@ -1,6 +1,7 @@
 // Checked rules, and the expressions that obey them.
 
 import scan { ParseError }
+import ./arithmetic { Arithmetic }
 import ./conflicts { Conflict }
 import ./formula { Formulas, all_fit, formulas_for }
 import ./monomial {
@@ -14,9 +15,7 @@ import ./rule { Rule }
 import ./rule_error { RuleError }
 import ./rule_list
 import ./rules { Pair, Rules }
-import ./side { quicker_side }
 import ./standard_rules { restated }
-import ./sum
 import ./transcript { Transcript, is_transcript, transcript_of }
 import ./spec/diamond { any_part_first, is_consistent }
 import ./spec/equivalence {
@@ -134,14 +133,7 @@ pub fn Algebra.operators(self) -> [Text] { @rules.names }
 
 // Reads and expands a text such as "(x + D)^2 - [D, x^3]/2".
 pub fn Algebra.parse(self, text: Str) -> Expression fails ParseError | ExponentTooLarge {
-  var multiplier = Multiplier.new(@rules, @formulas)
-  expanded = notation.read<Monomial>(
-    text,
-    @rules.names,
-    (a, b) => multiplier.multiply(a, b),
-    (base, exponent) => quicker_side(@rules, base, exponent),
-  )
-  @expression(expanded)
+  @expression(notation.read(text, @rules.names, Multiplier.new(@rules, @formulas)))
 }
 
 pub fn Algebra.operator(self, name: Str) -> Expression fails UnknownOperator {
@@ -337,13 +329,7 @@ pub fn Expression.pow(self, exponent: Size) -> Expression fails ExponentTooLarge
   claim terminates
 
   var multiplier = Multiplier.new(@algebra.rules, @algebra.formulas)
-  power = sum.power(
-    @sum,
-    exponent,
-    (a, b) => multiplier.multiply(a, b),
-    (base, n) => quicker_side(@algebra.rules, base, n),
-  )
-  @algebra.expression(power)
+  @algebra.expression(multiplier.power(@sum, exponent))
 }
 
 // Returns self*other - other*self.
@@ -362,8 +348,7 @@ pub fn Expression.commutator(self, other: Expression) -> Expression
   @algebra.check_owns(other)
   proof equivalence.any_difference(@algebra.rules, forward, backward)
   var multiplier = Multiplier.new(@algebra.rules, @algebra.formulas)
-  difference = sum.commutator(@sum, other.sum, (a, b) => multiplier.multiply(a, b))
-  Expression { algebra: @algebra, sum: difference }
+  Expression { algebra: @algebra, sum: multiplier.commutator(@sum, other.sum) }
 }
 
 // Puts a number in place of an operator, here and in the rules. The result belongs to the algebra

@@ -2,6 +2,7 @@
 // order. That gives a rule, if it makes terms simpler.
 
 import scan { ParseError }
+import ./arithmetic { Arithmetic }
 import ./notation
 import ./rational { Rational }
 import ./rule { Rule }
@@ -12,7 +13,7 @@ import ./word { Word }
 
 // The right side stays as it's written, with nothing swapped.
 pub fn solve(text: Str, names: [Text]) -> Rule fails RuleError {
-  (left, right) = notation.read_equation<Word>(text, names, multiply_words) catch e {
+  (left, right) = notation.read_equation(text, names, AsWritten {}) catch e {
     match e {
       ParseError(error) => fail :unreadable(text, error)
       TooLong(_) => fail :not_simpler(text)
@@ -51,15 +52,19 @@ data TooLong {}
 
 // Multiplies with no swapping. No product of three operators is simpler than a pair, so this stops
 // at the first, before a power such as (x + y)^50 can fill the memory.
-fn multiply_words(left: Sum<Word>, right: Sum<Word>) -> Sum<Word> fails TooLong {
-  var total = Sum<Word>.zero()
-  for first, a in left.terms {
-    for second, b in right.terms {
-      operators = first.operators + second.operators
-      if operators.size > 2 { fail TooLong {} }
-      total.add_term(a.mul(b), Word { operators })
-    }
-  }
+data AsWritten {}
 
-  total
+AsWritten is Arithmetic {
+  fn times(edit self, left: Sum<Word>, right: Sum<Word>) -> Sum<Word> fails TooLong {
+    var total = Sum<Word>.zero()
+    for first, a in left.terms {
+      for second, b in right.terms {
+        operators = first.operators + second.operators
+        if operators.size > 2 { fail TooLong {} }
+        total.add_term(a.mul(b), Word { operators })
+      }
+    }
+
+    total
+  }
 }

@@ -4,13 +4,16 @@
 // another. Terms that end in the same stages share that work. A stage goes on by its formula if it
 // has one, and otherwise by the swapper's swaps.
 
+import ./arithmetic { Arithmetic }
 import ./formula { Formulas, all_fit, by_binomial, by_shifting, work_of_binomial }
 import ./monomial {
-  Power, Standard, operator_alone, piece_of_term, pieces_of, written_one, written_out,
+  ExponentTooLarge, Power, Standard, operator_alone, piece_of_term, pieces_of, written_one,
+  written_out,
 }
 import ./product { Operator }
 import ./rational { Rational }
 import ./rules { Rules }
+import ./side { Side, quicker_side }
 import ./stage { Stage, are_stages_of, first_stages_are_shorter, stages_of, word_of }
 import ./swapper { Swapper }
 import ./spec/equivalence {
@@ -46,6 +49,14 @@ pub fn Multiplier.without_formulas(rules: Rules) -> Multiplier {
   claim identical(result.rules, rules) and all_fit(rules, result.formulas)
 
   Multiplier.new(rules, no_formulas)
+}
+
+pub Multiplier is Arithmetic {
+  fn times(edit self, left: Standard, right: Standard) -> Standard fails ExponentTooLarge {
+    @multiply(left, right)
+  }
+
+  fn side_for(self, base: Standard, exponent: Size) -> Side { quicker_side(@rules, base, exponent) }
 }
 
 // The right-hand sum after some of a monomial's stages have been put on it, and the latest of

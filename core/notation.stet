@@ -5,15 +5,15 @@
 //     factor  = { "+" | "-" } atom [ "^" digits ]
 //     atom    = digits [ "." digits ] | name | "(" sum ")" | "[" sum "," sum "]"
 //
-// The reader works the expression out as it goes, with a multiplication that its caller supplies.
+// The reader works the expression out as it goes, with the arithmetic that its caller supplies.
 
 import big { Integer }
 import scan { Scanner }
 import system
+import ./arithmetic { Arithmetic }
 import ./monomial { Standard, in_display_order }
-import ./product { Product }
 import ./rational { Rational }
-import ./sum { ChooseSide, Multiply, Side, Sum, commutator, power }
+import ./sum { Sum }
 
 // Each level of brackets takes stack, and this many fit on any target.
 const max_nesting = 100
@@ -32,81 +32,60 @@ fn is_name_char(c: Char) -> Bool {
 }
 
 // Reads a text that's one expression.
-pub fn read<P: Product, E>(
-  text: Str,
-  names: [Text],
-  multiply: Multiply<P, E>,
-  choose_side: ChooseSide<P> = on_left,
-) -> Sum<P> {
-  var input = scan.new(text)
-  expression = read_expression(edit input, names, multiply, choose_side)
-  expect_end(edit input)
+pub fn read<A: Arithmetic>(text: Str, names: [Text], take arithmetic: A) -> Sum<A.Product> {
+  var reader = Reader { input: scan.new(text), names, arithmetic }
+  expression = reader.read_expression()
+  expect_end(edit reader.input)
   expression
 }
 
 // Reads the two sides of a text such as "D*x = x*D + 1".
-pub fn read_equation<P: Product, E>(
+pub fn read_equation<A: Arithmetic>(
   text: Str,
   names: [Text],
-  multiply: Multiply<P, E>,
-) -> (Sum<P>, Sum<P>) {
-  var input = scan.new(text)
-  left = read_expression(edit input, names, multiply, on_left)
-  if not input.eat_token("=") { fail input.error("expected +, -, *, / or =") }
-  right = read_expression(edit input, names, multiply, on_left)
-  expect_end(edit input)
+  take arithmetic: A,
+) -> (Sum<A.Product>, Sum<A.Product>) {
+  var reader = Reader { input: scan.new(text), names, arithmetic }
+  left = reader.read_expression()
+  if not reader.input.eat_token("=") { fail reader.input.error("expected +, -, *, / or =") }
+  right = reader.read_expression()
+  expect_end(edit reader.input)
   (left, right)
 }
-
-pub fn on_left<P: Product>(_base: Sum<P>, _exponent: Size) -> Side { :left }
 
 fn expect_end(edit input: Scanner) {
   if input.skip_to_token() is not none { fail input.error("expected +, -, *, / or the end") }
 }
 
-fn read_expression<P: Product, E>(
-  edit input: Scanner,
-  names: [Text],
-  multiply: Multiply<P, E>,
-  choose_side: ChooseSide<P>,
-) -> Sum<P> {
-  read_sum(edit input, names, multiply, choose_side) catch TooDeep(_) {
-    fail input.error("brackets can't be nested more than {max_nesting} deep")
+type Reader<A: Arithmetic> { input: Scanner, names: [Text], arithmetic: A }
+
+fn Reader.read_expression(edit self) -> Sum<A.Product> {
+  @read_sum() catch TooDeep(_) {
+    fail @input.error("brackets can't be nested more than {max_nesting} deep")
   }
 }
 
-fn read_sum<P: Product, E>(
-  edit input: Scanner,
-  names: [Text],
-  multiply: Multiply<P, E>,
-  choose_side: ChooseSide<P>,
-) -> Sum<P> {
+fn Reader.read_sum(edit self) -> Sum<A.Product> {
   max_depth max_nesting + 1
 
   // The sign between two terms is read as part of the second.
-  var total = read_product(edit input, names, multiply, choose_side)
-  while input.skip_to_token() is some('+' | '-') {
-    total.add(read_product(edit input, names, multiply, choose_side))
-  }
+  var total = @read_product()
+  while @input.skip_to_token() is some('+' | '-') { total.add(@read_product()) }
 
   total
 }
 
-fn read_product<P: Product, E>(
-  edit input: Scanner,
-  names: [Text],
-  multiply: Multiply<P, E>,
-  choose_side: ChooseSide<P>,
-) -> Sum<P> {
-  var total = read_factor(edit input, names, multiply, choose_side)
+fn Reader.read_product(edit self) -> Sum<A.Product> {
+  var total = @read_factor()
   loop {
-    if input.eat_token("*") {
-      total = multiply(total, read_factor(edit input, names, multiply, choose_side))
-    } else if input.eat_token("/") {
-      at = token_offset(edit input)
-      divisor = read_factor(edit input, names, multiply, choose_side).to_constant()
-        else fail input.error_at(at, "can only divide by a number")
-      inverse = Rational.from_int(1).div(divisor) else fail input.error_at(at, "can't divide by 0")
+    if @input.eat_token("*") {
+      factor = @read_factor()
+      total = @arithmetic.times(total, factor)
+    } else if @input.eat_token("/") {
+      at = token_offset(edit @input)
+      divisor =
+        @read_factor().to_constant() else fail @input.error_at(at, "can only divide by a number")
+      inverse = Rational.from_int(1).div(divisor) else fail @input.error_at(at, "can't divide by 0")
       total = total.scaled(inverse)
     } else {
       return total
@@ -114,60 +93,52 @@ fn read_product<P: Product, E>(
   }
 }
 
-fn read_factor<P: Product, E>(
-  edit input: Scanner,
-  names: [Text],
-  multiply: Multiply<P, E>,
-  choose_side: ChooseSide<P>,
-) -> Sum<P> {
+fn Reader.read_factor(edit self) -> Sum<A.Product> {
   var is_negated = false
   loop {
-    if input.eat_token("-") {
+    if @input.eat_token("-") {
       is_negated = not is_negated
-    } else if not input.eat_token("+") {
+    } else if not @input.eat_token("+") {
       break
     }
   }
 
-  var factor = read_atom(edit input, names, multiply, choose_side)
-  if input.eat_token("^") {
-    factor = power(factor, read_exponent(edit input), multiply, choose_side)
+  var factor = @read_atom()
+  if @input.eat_token("^") {
+    factor = @arithmetic.power(factor, read_exponent(edit @input))
   }
 
   if is_negated { factor.scaled(Rational.from_int(-1)) } else { factor }
 }
 
-fn read_atom<P: Product, E>(
-  edit input: Scanner,
-  names: [Text],
-  multiply: Multiply<P, E>,
-  choose_side: ChooseSide<P>,
-) -> Sum<P> {
-  if input.eat_token("(") {
-    inner = read_sum(edit input, names, multiply, choose_side)
-    input.expect_token(")")
+fn Reader.read_atom(edit self) -> Sum<A.Product> {
+  if @input.eat_token("(") {
+    inner = @read_sum()
+    @input.expect_token(")")
     return inner
   }
 
-  if input.eat_token("[") {
-    first = read_sum(edit input, names, multiply, choose_side)
-    input.expect_token(",")
-    second = read_sum(edit input, names, multiply, choose_side)
-    input.expect_token("]")
-    return commutator(first, second, multiply)
+  if @input.eat_token("[") {
+    first = @read_sum()
+    @input.expect_token(",")
+    second = @read_sum()
+    @input.expect_token("]")
+    return @arithmetic.commutator(first, second)
   }
 
-  if input.skip_to_token() is some('0'..='9') { return Sum<P>.constant(read_number(edit input)) }
+  if @input.skip_to_token() is some('0'..='9') {
+    return Sum<A.Product>.constant(read_number(edit @input))
+  }
 
-  at = input.offset()
-  name = input.eat_chars_while(is_name_char)
+  at = @input.offset()
+  name = @input.eat_chars_while(is_name_char)
   if name.is_empty() {
-    fail input.error("expected a number, an operator or a bracket")
+    fail @input.error("expected a number, an operator or a bracket")
   }
 
-  operator = names.find_where(known => known == name)
-    else fail input.error_at(at, "there's no operator named {name}")
-  Sum<P>.of(operator)
+  operator = @names.find_where(known => known == name)
+    else fail @input.error_at(at, "there's no operator named {name}")
+  Sum<A.Product>.of(operator)
 }
 
 fn read_number(edit input: Scanner) -> Rational {

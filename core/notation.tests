@@ -5,19 +5,25 @@ import ./word_text { text_of }
 const known_names: List<Text> = ["x", "y", "∂", "a†_1"]
 
 // Multiplies with no swapping, so that a result shows the order in which its factors were read.
-fn join_words(left: Sum<Word>, right: Sum<Word>) -> Sum<Word> {
-  var joined = Sum<Word>.zero()
-  for first, a in left.terms {
-    for second, b in right.terms {
-      joined.add_term(a.mul(b), Word { operators: first.operators + second.operators })
-    }
-  }
+data Joining {}
 
-  joined
+Joining is Arithmetic {
+  fn times(edit self, left: Sum<Word>, right: Sum<Word>) -> Sum<Word> {
+    var joined = Sum<Word>.zero()
+    for first, a in left.terms {
+      for second, b in right.terms {
+        joined.add_term(a.mul(b), Word { operators: first.operators + second.operators })
+      }
+    }
+
+    joined
+  }
 }
 
+fn read_words(text: Str) -> Sum<Word> { read(text, known_names, Joining {}) }
+
 fn rewritten(text: Str) -> Text {
-  sum = read<Word>(text, known_names, join_words) catch e { return "{e.column}: {e.message}" }
+  sum = read_words(text) catch e { return "{e.column}: {e.message}" }
   text_of(sum, known_names)
 }
 
@@ -54,9 +60,7 @@ test is_name {
 }
 
 test "brackets have to be closed" {
-  expect read<Word>(each("(x", "[x]", "[x, y"), known_names, join_words) fails scan.ParseError {
-    ..,
-  }
+  expect read_words(each("(x", "[x]", "[x, y")) fails scan.ParseError { .. }
 }
 
 test "brackets nest as deep as the limit, and no deeper" {
@@ -71,14 +75,10 @@ test "a long sum, a long run of signs and a long number have no limit" {
 }
 
 test "an equation has two sides" {
-  (left, right) = read_equation<Word>("[y, x] = 1", known_names, join_words)
-  expect left == read<Word>("y*x - x*y", known_names, join_words)
+  (left, right) = read_equation("[y, x] = 1", known_names, Joining {})
+  expect left == read_words("y*x - x*y")
   expect right.to_constant() == Rational.from_int(1)
-  expect read_equation<Word>(
-    each("x", "x = y = 1"),
-    known_names,
-    join_words,
-  ) fails scan.ParseError { .. }
+  expect read_equation(each("x", "x = y = 1"), known_names, Joining {}) fails scan.ParseError { .. }
 }
 
 test "a sum is spelled with its highest terms first" {

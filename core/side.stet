@@ -7,7 +7,9 @@ import ./monomial { Monomial }
 import ./product { Operator }
 import ./rule { Rule }
 import ./rules { Rules }
-import ./sum { Side, Sum }
+import ./sum { Sum }
+
+pub type Side = left | right
 
 // It's the right only if that suits some pair of the base's operators, and no pair needs the left.
 pub fn quicker_side(rules: Rules, base: Sum<Monomial>, exponent: Size) -> Side {

@@ -1,4 +1,4 @@
-// Sums of terms, each a coefficient times a product. The caller says how products multiply.
+// Sums of terms, each a coefficient times a product. Multiplying them is left to an Arithmetic.
 
 import ./product { Operator, Product }
 import ./rational { Rational }
@@ -13,14 +13,6 @@ part proofs/sum
 pub type Sum<P: Key + Copy + Owned> { pub readonly terms: Map<P, Rational> }
   // Terms that cancel are gone, so `==` compares values.
   claim every _, coefficient in @terms { coefficient.top() != 0 }
-
-pub type Multiply<P: Product, E> = fn(Sum<P>, Sum<P>) -> Sum<P> fails E
-
-// Where a power takes each new factor.
-pub type Side = left | right
-
-// Chooses that for a base and an exponent.
-pub type ChooseSide<P: Product> = fn(Sum<P>, Size) -> Side
 
 // A product's coefficient, which is 0 if it isn't there.
 pub spec fn Sum.amount(self, product: P) -> Fraction {
@@ -205,46 +197,4 @@ pub fn Sum.with_number<P: Product>(self, operator: Operator, number: Rational) -
   }
 
   total
-}
-
-// Anything to the power 0 is 1.
-pub fn power<P: Product, E>(
-  base: Sum<P>,
-  exponent: Size,
-  multiply: Multiply<P, E>,
-  choose_side: ChooseSide<P>,
-) -> Sum<P> fails E {
-  var total = Sum<P>.constant(Rational.from_int(1)), factor = copy base, left = exponent
-
-  // Squaring only pays for a single term. The powers of a longer sum have so many terms that
-  // multiplying two of them costs more than taking one short factor at a time.
-  while left > 0 and factor.terms.size <= 1 {
-    decreases left
-
-    if left % 2 == 0 {
-      factor = multiply(factor, factor)
-      left /= 2
-    } else {
-      total = multiply(factor, total)
-      left -= 1
-    }
-  }
-
-  if left == 0 { return total }
-  side = choose_side(base, exponent)
-  for _ in 0..left {
-    total = match side {
-      :left => multiply(factor, total)
-      :right => multiply(total, factor)
-    }
-  }
-
-  total
-}
-
-// Returns a*b - b*a.
-pub fn commutator<P: Product, E>(a: Sum<P>, b: Sum<P>, multiply: Multiply<P, E>) -> Sum<P> fails E {
-  var difference = multiply(a, b)
-  difference.subtract(multiply(b, a))
-  difference
 }

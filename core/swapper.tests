@@ -5,8 +5,7 @@ import ./rule_list
 // Expands by swaps alone.
 fn expanded(names: [Str], texts: [Str], expression: Str) -> Text {
   rules = rule_list.read(names, texts)
-  var multiplier = Multiplier.without_formulas(rules)
-  sum = notation.read<Monomial>(expression, rules.names, (a, b) => multiplier.multiply(a, b))
+  sum = notation.read(expression, rules.names, Multiplier.without_formulas(rules))
   notation.spell(sum, rules.names)
 }
 
