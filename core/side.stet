@@ -25,22 +25,22 @@ pub fn quicker_side(rules: Rules, base: Sum<Monomial>, exponent: Size) -> Side {
     for earlier in operators {
       if earlier >= later { continue }
       rule = rules.get(later, earlier) else continue
-      if leaves_behind(rule, earlier) { return :left }
-      if leaves_behind(rule, later) { side = :right }
+      if is_in_extra_term(rule, earlier) { return :left }
+      if is_in_extra_term(rule, later) { side = :right }
     }
   }
 
   side
 }
 
-// Terms can vanish on the way, so the side could decide whether an exponent passes 2^56.
+// Terms can vanish on the way, so the side could decide whether an exponent outgrows its type.
 fn could_be_too_high(base: Sum<Monomial>, exponent: Size) -> Bool {
-  base.terms.any((monomial, _) => monomial.degree() > (1 << 56) / exponent)
+  base.terms.any((monomial, _) => monomial.degree() > Size.largest() / exponent)
 }
 
 // Whether one of the pair is in a term besides the swapped pair. If so, it goes on to pass the rest
 // of the other's power, and leaves more terms at each swap.
-fn leaves_behind(rule: Rule, operator: Operator) -> Bool {
+fn is_in_extra_term(rule: Rule, operator: Operator) -> Bool {
   rule.replacement.terms.any((word, _) => {
     word.operators.has(operator) and word.operators != [rule.earlier, rule.later]
   })
