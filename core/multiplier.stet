@@ -17,7 +17,8 @@ import ./side { Side, quicker_side }
 import ./stage { Stage, are_stages_of, first_stages_are_shorter, stages_of, word_of }
 import ./swapper { Swapper }
 import ./spec/equivalence {
-  View, degree_of, is_equivalent, is_too_long, multiplied_out, seen, single, stands_for, surrounded,
+  View, degree_of, is_equivalent, is_too_long, multiplied_out, power_of, seen, single, stands_for,
+  surrounded,
 }
 import ./spec/fraction { whole }
 import ./spec/gaps
@@ -133,12 +134,13 @@ pub fn Multiplier.multiply(edit self, left: Standard, right: Standard) -> Standa
 // What the product of two operators comes to. It has just one standard form, even if the rules
 // conflict.
 pub fn Multiplier.pair(edit self, left: Operator, right: Operator) -> Standard {
-  claim if all_fit(@rules, @formulas) {
-    stands_for(@rules, result, multiplied_out(single(whole(1), [left]), single(whole(1), [right])))
-      and are_reduced(@rules, result)
-  }
+  spec written = multiplied_out(single(whole(1), [left]), single(whole(1), [right]))
+  claim stands_for(@rules, result, written) and are_reduced(@rules, result)
 
-  @multiply_short(operator_alone(left), operator_alone(right))
+  // One operator has no stages to share, and `multiply` would spend most of its time on those.
+  sum = operator_alone(right)
+  prove power_of(left, 1, sum) == written
+  @swapper.power_times(left, 1, sum) catch _ { panic("no exponent here is above 2") }
 }
 
 // Multiplies sums that have only a few operators in each term, and so can't fail.

@@ -1,6 +1,5 @@
 // Puts each rule's right side in standard form, so that how it was spelled is forgotten.
 
-import ./formula { all_fit }
 import ./monomial { Monomial, pieces_of }
 import ./multiplier { Multiplier }
 import ./rational
@@ -25,7 +24,7 @@ pub fn restated(rules: Rules) -> Rules {
 
   var multiplier = Multiplier.without_formulas(rules), by_pair = Map<Pair, Rule>()
   for pair, rule in rules.by_pair {
-    invariant identical(multiplier.rules, rules) and all_fit(rules, multiplier.formulas)
+    invariant identical(multiplier.rules, rules)
     invariant every each: Pair {
       if _rest.has(each) or not rules.by_pair.has(each) {
         not by_pair.has(each)
@@ -52,15 +51,13 @@ pub fn restated(rules: Rules) -> Rules {
 // The rule that replaces a pair with its standard form.
 fn standard_rule(edit multiplier: Multiplier, pair: Pair) -> Rule {
   spec rules = old multiplier.rules
-  spec formulas = old multiplier.formulas
   require pair.earlier <= pair.later
-  claim identical(multiplier.rules, rules) and identical(multiplier.formulas, formulas)
-  claim if all_fit(rules, formulas) { is_restated(rules, pair, result) }
+  claim identical(multiplier.rules, rules) and is_restated(rules, pair, result)
 
   product = multiplier.pair(pair.later, pair.earlier)
   rule = Rule.new(pair.later, pair.earlier, in_words(product))
     else panic("rewriting only makes terms simpler")
-  proof if all_fit(rules, formulas) { product_restates(rules, pair, product, rule) }
+  proof product_restates(rules, pair, product, rule)
   rule
 }
 
