@@ -2,6 +2,7 @@ import noncommutative {
   Action, Algebra, DifferentAlgebras, ExponentTooLarge, NotAVariable, Rational, Role,
   UnknownOperator,
 }
+import ./well_known { weyl }
 
 // D and S differentiate and shift x, E differentiates y, and T shifts it by -1/2.
 fn calculus(order: [Str] = ["x", "y", "D", "E", "S", "T"]) -> Action {
@@ -16,12 +17,13 @@ fn calculus(order: [Str] = ["x", "y", "D", "E", "S", "T"]) -> Action {
   ])
 }
 
-fn applied(operator: Str, polynomial: Str) -> Text {
-  action = calculus()
+fn applied(action: Action, operator: Str, polynomial: Str) -> Text {
   "{action.apply(action.algebra.parse(operator), action.algebra.parse(polynomial))}"
 }
 
-test applied {
+fn in_calculus(operator: Str, polynomial: Str) -> Text { applied(calculus(), operator, polynomial) }
+
+test in_calculus {
   "D", "x^3*y + y"      => "3*x^2*y"
   "D^2*E", "x^3*y^2"    => "12*x*y"
   "D^4", "x^3"          => "0"
@@ -69,8 +71,8 @@ test "a product acts as its factors do in turn, whatever the standard order" (
 }
 
 test "a shift is a substitution" (i: Exponent, j: Exponent, across: Exponent, down: Exponent) {
-  substituted = applied("1", "(x + {across})^{i} * (y - {down}/2)^{j}")
-  expect applied("S^{across} * T^{down}", "x^{i} * y^{j}") == substituted
+  substituted = in_calculus("1", "(x + {across})^{i} * (y - {down}/2)^{j}")
+  expect in_calculus("S^{across} * T^{down}", "x^{i} * y^{j}") == substituted
 }
 
 test "a shift by 0 changes nothing" {
@@ -96,23 +98,22 @@ test "roles that don't obey the rules are refused" {
 }
 
 test "each operator has one role, which acts on a variable" {
-  weyl = Algebra.new(["x", "D"], ["[D, x] = 1"])
-  expect Action.new(weyl, [("x", :variable)]) fails :missing_role("D")
-  expect Action.new(weyl, [("x", :variable), ("x", :variable)]) fails :second_role("x")
-  expect Action.new(weyl, [("t", :variable)]) fails UnknownOperator { name: "t" }
-  expect Action.new(weyl, [("D", :derivative("t"))]) fails UnknownOperator { name: "t" }
-  expect Action.new(weyl, [
+  expect Action.new(weyl(), [("x", :variable)]) fails :missing_role("D")
+  expect Action.new(weyl(), [("x", :variable), ("x", :variable)]) fails :second_role("x")
+  expect Action.new(weyl(), [("t", :variable)]) fails UnknownOperator { name: "t" }
+  expect Action.new(weyl(), [("D", :derivative("t"))]) fails UnknownOperator { name: "t" }
+  expect Action.new(weyl(), [
     ("x", :variable),
     ("D", :shift("D", Rational.from_int(0))),
   ]) fails NotAVariable { name: "D" }
-  expect Action.new(weyl, [("x", :variable), ("D", :derivative("D"))]) fails NotAVariable {
+  expect Action.new(weyl(), [("x", :variable), ("D", :derivative("D"))]) fails NotAVariable {
     name: "D",
   }
 }
 
 test "only the algebra's own polynomials can be acted on" {
-  expect applied("0", "x + x*D") fails NotAVariable { name: "D" }
-  expect applied("x", "x^72057594037927936") fails ExponentTooLarge {}
+  expect in_calculus("0", "x + x*D") fails NotAVariable { name: "D" }
+  expect in_calculus("x", "x^72057594037927936") fails ExponentTooLarge {}
 
   action = calculus()
   (own, stranger) = (action.algebra.operator("x"), Algebra.new(["x"], []).operator("x"))
@@ -120,26 +121,22 @@ test "only the algebra's own polynomials can be acted on" {
   expect action.apply(stranger, own) fails DifferentAlgebras {}
 }
 
-fn turned(action: Action, operator: Str, polynomial: Str) -> Text {
-  "{action.apply(action.algebra.parse(operator), action.algebra.parse(polynomial))}"
-}
-
 test "a variable can have a square rule" {
   algebra = Algebra.new(["i", "x", "D"], ["i^2 = -1", "[D, x] = 1"])
   complex = Action.new(algebra, [("i", :variable), ("x", :variable), ("D", :derivative("x"))])
-  expect turned(complex, "-i*D", "i*x^3 + x") == "3*x^2 - i"
-  expect turned(complex, "(-i*D)^2", "x^3") == "-6*x"
+  expect applied(complex, "-i*D", "i*x^3 + x") == "3*x^2 - i"
+  expect applied(complex, "(-i*D)^2", "x^3") == "-6*x"
 
   with_root = Algebra.new(["x", "D", "y"], ["[D, x] = 1", "y^2 = 2"])
   real = Action.new(with_root, [("x", :variable), ("y", :variable), ("D", :derivative("x"))])
-  expect turned(real, "y*D", "x^2*y") == "4*x"
-  expect turned(real, "y*D", "x^1000000000*y") == "2000000000*x^999999999"
+  expect applied(real, "y*D", "x^2*y") == "4*x"
+  expect applied(real, "y*D", "x^1000000000*y") == "2000000000*x^999999999"
 }
 
 test "a variable's square can leave another that has a rule" {
   algebra = Algebra.new(["x", "y", "z"], ["z^2 = y + x^2", "y^2 = 3"])
   action = Action.new(algebra, [("x", :variable), ("y", :variable), ("z", :variable)])
-  expect turned(action, "z", "y*z") == "x^2*y + 3"
+  expect applied(action, "z", "y*z") == "x^2*y + 3"
 }
 
 test "a square rule can only have variables, on either side" {

@@ -3,19 +3,11 @@
 import noncommutative { Algebra, BrokenRule, Conflict, DifferentAlgebras, Rational }
 import random { Rng }
 import ./made_up {
-  algebra_of, expansion_of, letters, random_number, random_sum, random_swaps,
-  random_swaps_and_squares, respelled, rules_of, spelled,
+  algebra_of, expansion_of, letters, random_number, random_rules, random_sum, respelled, rules_of,
+  spelled,
 }
 import ./model { Swaps, Written }
 import ./ratio { Ratio }
-
-fn random_rules(edit rng: Rng, count: Int, has_squares: Bool) -> Swaps {
-  if has_squares {
-    random_swaps_and_squares(edit rng, count)
-  } else {
-    random_swaps(edit rng, count)
-  }
-}
 
 // Makes up rules, and compares the verdicts on them, and then a product if they're accepted.
 // Returns whether they were.

@@ -3,12 +3,9 @@
 // or make it slow. A product that swapped past one of them a step at a time would run out of time
 // here.
 
-import noncommutative { Expression }
 import random { Rng }
-import ./made_up {
-  algebra_of, letters, random_sum, random_swaps, random_swaps_and_squares, spelled,
-}
-import ./model { Expansion, Swaps, Written }
+import ./made_up { algebra_of, expansion_of, letters, random_rules, random_sum, spelled }
+import ./model { Swaps, Written }
 import ./ratio { Ratio }
 
 const high = 1_000_000_000_000
@@ -16,12 +13,7 @@ const high = 1_000_000_000_000
 // Rules for four operators that don't conflict. The bystander's square has none.
 fn swaps_with_bystander(edit rng: Rng, bystander: Int, has_squares: Bool) -> Swaps {
   loop {
-    var swaps = if has_squares {
-      random_swaps_and_squares(edit rng, 4)
-    } else {
-      random_swaps(edit rng, 4)
-    }
-
+    var swaps = random_rules(edit rng, 4, has_squares)
     swaps.retain((pair, _) => pair != (bystander, bystander))
     for other in 0..4 {
       if other == bystander { continue }
@@ -32,18 +24,6 @@ fn swaps_with_bystander(edit rng: Rng, bystander: Int, has_squares: Bool) -> Swa
 
     if not model.has_conflict(swaps, 4) { return swaps }
   }
-}
-
-// An expression's terms, with a power of the bystander taken out of each.
-fn without_power(expression: Expression, bystander: Int, power: Int) -> Expansion {
-  Map.of(expression.terms(), term => {
-    var word = List<Int>()
-    for operator, exponent in term.exponents {
-      word.grow_by(if operator == bystander { exponent - power } else { exponent }, operator)
-    }
-
-    (word, Ratio { top: term.coefficient.numerator, bottom: term.coefficient.denominator })
-  })
 }
 
 // The seed is fixed, since running out of time on a generated input is only a note.
@@ -65,7 +45,7 @@ test "a bystander's power costs no time, wherever it is in the order and in the 
       "({a})*({power}*({b}))",
       "({a})*(({b})*{power})",
     ] {
-      expect without_power(algebra.parse(text), bystander, high) == expected
+      expect expansion_of(algebra.parse(text), taken_out: (bystander, high)) == expected
     }
   }
 }

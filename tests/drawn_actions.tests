@@ -60,7 +60,7 @@ fn say_the_same(a: Swaps, b: Swaps, count: Int) -> Bool {
 }
 
 // The usual rules for these roles or for others, perhaps with one pair's rule lost or changed.
-fn random_rules(edit rng: Rng, parts: [Part]) -> Swaps {
+fn nearly_usual_swaps(edit rng: Rng, parts: [Part]) -> Swaps {
   var swaps = usual_swaps(parts)
   later = 1 + rng.below(parts.size - 1)
   earlier = rng.below(later)
@@ -115,7 +115,7 @@ type Verdict = conflicting | refused | accepted
 
 fn compare(edit rng: Rng, count: Int) -> Verdict {
   parts = random_parts(edit rng, count)
-  swaps = random_rules(edit rng, parts)
+  swaps = nearly_usual_swaps(edit rng, parts)
   is_usual = say_the_same(swaps, usual_swaps(parts), count)
   algebra = algebra_of(swaps, count) catch Conflict(_) {
     expect not is_usual

@@ -4,8 +4,7 @@ import noncommutative {
   Algebra, Conflict, DifferentAlgebras, ExponentTooLarge, ParseError, Rational, Term,
   UnknownOperator,
 }
-
-fn weyl() -> Algebra { Algebra.new(["x", "D"], ["D*x = x*D + 1"]) }
+import ./well_known { weyl }
 
 test "expressions are built by calls as they are by text" {
   (x, d) = (weyl().operator("x"), weyl().operator("D"))
@@ -72,7 +71,8 @@ test "bad rules make no algebra" {
 
 test "expressions mix only if their algebras say the same" {
   x = weyl().operator("x")
-  expect x.add(Algebra.new(["x", "D"], ["[x, D] = -1"]).operator("x")) == weyl().parse("2*x")
+  respelled = Algebra.new(["x", "D"], [each("[x, D] = -1", "D*x = x*D + 1")])
+  expect x.add(respelled.operator("x")) == weyl().parse("2*x")
 
   stranger = Algebra.new(["x", "D"], ["[D, x] = 2"]).operator("x")
   expect x != stranger

@@ -2,8 +2,8 @@
 // at a time would run out of time or memory here.
 
 import noncommutative { Algebra, ExponentTooLarge, Rational }
+import ./well_known { weyl }
 
-fn weyl() -> Algebra { Algebra.new(["x", "D"], ["[D, x] = 1"]) }
 fn shifts() -> Algebra { Algebra.new(["x", "S"], ["[S, x] = S"]) }
 
 test "a derivative passes a high power, and a high derivative passes its variable" {

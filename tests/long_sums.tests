@@ -3,7 +3,7 @@
 
 import noncommutative { Algebra, DifferentAlgebras, Expression }
 import random
-import ./made_up { fermions }
+import ./well_known { fermions }
 
 test "a Hamiltonian is added up a term at a time" {
   algebra = fermions(20)

@@ -29,25 +29,15 @@ pub fn algebra_of(swaps: Swaps, count: Int) -> Algebra {
   Algebra.new(letters[..count], rules_of(swaps))
 }
 
-// Lists a0 and so on, and then c0 and so on. Each square is 0, and every pair anticommutes, but for
-// ci*ai + ai*ci = 1.
-pub fn fermions(count: Int) -> Algebra {
-  names = List.filled_by(2 * count, at => if at < count { "a{at}" } else { "c{at - count}" })
-  var rules = List<Text>()
-  for later, b in names {
-    rules.push("{b}^2 = 0")
-    for earlier, a in names[..later] {
-      rules.push("{b}*{a} + {a}*{b} = {Int(later == earlier + count)}")
-    }
-  }
-
-  Algebra.new(names, rules)
-}
-
-pub fn expansion_of(expression: Expression) -> Expansion {
+// `taken_out` is an operator, and a power of it to take out of each term.
+pub fn expansion_of(expression: Expression, taken_out: (Int, Int) = (0, 0)) -> Expansion {
+  (factor, power) = taken_out
   Map.of(expression.terms(), term => {
     var word = List<Int>()
-    for operator, exponent in term.exponents { word.grow_by(exponent, operator) }
+    for operator, exponent in term.exponents {
+      word.grow_by(if operator == factor { exponent - power } else { exponent }, operator)
+    }
+
     (word, Ratio { top: term.coefficient.numerator, bottom: term.coefficient.denominator })
   })
 }
@@ -70,7 +60,7 @@ pub fn random_sum(edit rng: Rng, count: Int) -> List<Written> {
 }
 
 // The rules are all simpler, and sparse enough that many sets of them don't conflict.
-pub fn random_swaps(edit rng: Rng, count: Int) -> Swaps {
+fn random_swaps(edit rng: Rng, count: Int) -> Swaps {
   var swaps = Swaps()
   for later in 0..count {
     for earlier in 0..later {
@@ -103,7 +93,7 @@ pub fn random_square(edit rng: Rng, operator: Int, count: Int) -> List<Written> 
 
 // At least one operator has a square rule. Few of the other made-up swaps agree with one, so at
 // times these are a Clifford algebra's rules, where pairs anticommute and leave only numbers.
-pub fn random_swaps_and_squares(edit rng: Rng, count: Int) -> Swaps {
+fn random_swaps_and_squares(edit rng: Rng, count: Int) -> Swaps {
   var swaps = random_swaps(edit rng, count)
   is_clifford = rng.below(4) == 0
   if is_clifford {
@@ -124,6 +114,14 @@ pub fn random_swaps_and_squares(edit rng: Rng, count: Int) -> Swaps {
   }
 
   swaps
+}
+
+pub fn random_rules(edit rng: Rng, count: Int, has_squares: Bool) -> Swaps {
+  if has_squares {
+    random_swaps_and_squares(edit rng, count)
+  } else {
+    random_swaps(edit rng, count)
+  }
 }
 
 // What replaces a pair or a square, or none for a square that has no rule.

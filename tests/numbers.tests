@@ -1,13 +1,13 @@
 // Worked examples of putting a number in place of an operator.
 
 import noncommutative { Action, Algebra, BrokenRule, DifferentAlgebras, Rational, UnknownOperator }
+import ./well_known { weyl }
 
 fn number(top: Int, bottom: Int = 1) -> Rational {
   Rational.fraction(top, bottom) else panic("the bottom isn't 0")
 }
 
 fn with_h() -> Algebra { Algebra.new(["h", "x", "D"], ["[D, x] = h"]) }
-fn weyl() -> Algebra { Algebra.new(["x", "D"], ["[D, x] = 1"]) }
 
 test "h can be a half, or 0 for the classical limit" {
   square = with_h().parse("(x + D)^2")

@@ -1,6 +1,7 @@
 // Worked examples in algebras that have rules for squares.
 
 import noncommutative { Algebra, DifferentAlgebras }
+import ./well_known { fermions }
 
 fn in_fermion(text: Str) -> Text {
   "{Algebra.new(["c†", "c"], ["c*c† + c†*c = 1", "c^2 = 0", "c†*c† = 0"]).parse(text)}"
@@ -56,24 +57,10 @@ test "the highest powers are quick if the square is 0, 1, -1 or the operator" {
   expect "{algebra.operator("g").pow(1 << 56)}" == even
 }
 
-// d1 to d12 make the fermions, and c1 to c12 take them away.
-fn twelve_fermions() -> Algebra {
-  names = List.filled_by(24, at => if at < 12 { "d{at + 1}" } else { "c{at - 11}" })
-  var rules = List<Text>()
-  for later, b in names {
-    rules.push("{b}^2 = 0")
-    for earlier, a in names[..later] {
-      rules.push("{b}*{a} + {a}*{b} = {Int(later == earlier + 12)}")
-    }
-  }
-
-  Algebra.new(names, rules)
-}
-
 test "hopping keeps the number of fermions" {
-  algebra = twelve_fermions()
-  hops = List.filled_by(11, at => "d{at + 1}*c{at + 2} + d{at + 2}*c{at + 1}")
-  counts = List.filled_by(12, at => "d{at + 1}*c{at + 1}")
+  algebra = fermions(12)
+  hops = List.filled_by(11, at => "a{at}*c{at + 1} + a{at + 1}*c{at}")
+  counts = List.filled_by(12, at => "a{at}*c{at}")
   cube = algebra.parse(hops.join(" + ")).pow(3)
   expect cube.terms().size == 1738
   expect "{cube.commutator(algebra.parse(counts.join(" + ")))}" == "0"
