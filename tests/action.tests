@@ -2,7 +2,7 @@ import noncommutative {
   Action, Algebra, DifferentAlgebras, ExponentTooLarge, NotAVariable, Rational, Role,
   UnknownOperator,
 }
-import ./well_known { weyl }
+import ./helpers/well_known { weyl }
 
 // D and S differentiate and shift x, E differentiates y, and T shifts it by -1/2.
 fn calculus(order: [Str] = ["x", "y", "D", "E", "S", "T"]) -> Action {

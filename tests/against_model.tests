@@ -2,12 +2,12 @@
 
 import noncommutative { Algebra, BrokenRule, Conflict, DifferentAlgebras, Rational }
 import random { Rng }
-import ./made_up {
+import ./helpers/made_up {
   algebra_of, expansion_of, letters, random_number, random_rules, random_sum, respelled, rules_of,
   spelled,
 }
-import ./model { Swaps, Written }
-import ./ratio { Ratio }
+import ./helpers/model { Swaps, Written }
+import ./helpers/ratio { Ratio }
 
 // Makes up rules, and compares the verdicts on them, and then a product if they're accepted.
 // Returns whether they were.

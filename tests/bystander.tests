@@ -4,9 +4,9 @@
 // here.
 
 import random { Rng }
-import ./made_up { algebra_of, expansion_of, letters, random_rules, random_sum, spelled }
-import ./model { Swaps, Written }
-import ./ratio { Ratio }
+import ./helpers/made_up { algebra_of, expansion_of, letters, random_rules, random_sum, spelled }
+import ./helpers/model { Swaps, Written }
+import ./helpers/ratio { Ratio }
 
 const high = 1_000_000_000_000
 

@@ -2,12 +2,12 @@
 
 import noncommutative { Action, Algebra, Conflict, Role }
 import random { Rng }
-import ./made_up {
+import ./helpers/made_up {
   Part, algebra_of, expansion_of, letters, random_number, random_parts, random_square, random_sum,
   random_term, spelled, usual_swaps,
 }
-import ./model { Expansion, Swaps, Written, collect }
-import ./ratio { Ratio }
+import ./helpers/model { Expansion, Swaps, Written, collect }
+import ./helpers/ratio { Ratio }
 
 // What one operator does to a polynomial, by the schoolbook, with no formula for a power.
 fn act_once(part: Part, operator: Int, polynomial: Expansion) -> Expansion {

@@ -4,7 +4,7 @@ import noncommutative {
   Algebra, Conflict, DifferentAlgebras, ExponentTooLarge, ParseError, Rational, Term,
   UnknownOperator,
 }
-import ./well_known { weyl }
+import ./helpers/well_known { weyl }
 
 test "expressions are built by calls as they are by text" {
   (x, d) = (weyl().operator("x"), weyl().operator("D"))

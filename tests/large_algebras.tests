@@ -3,7 +3,7 @@
 
 import noncommutative { Algebra, DifferentAlgebras }
 import random
-import ./well_known { fermions }
+import ./helpers/well_known { fermions }
 
 test "operators are multiplied in pairs, among 200 fermions" {
   set_time_limit(120s)

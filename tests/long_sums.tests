@@ -3,7 +3,7 @@
 
 import noncommutative { Algebra, DifferentAlgebras, Expression }
 import random
-import ./well_known { fermions }
+import ./helpers/well_known { fermions }
 
 test "a Hamiltonian is added up a term at a time" {
   algebra = fermions(20)

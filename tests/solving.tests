@@ -3,9 +3,9 @@
 
 import noncommutative { Algebra }
 import random { Rng }
-import ./made_up { expansion_of, letters, random_number, random_term, spelled }
-import ./model { Expansion, Written }
-import ./ratio { Ratio }
+import ./helpers/made_up { expansion_of, letters, random_number, random_term, spelled }
+import ./helpers/model { Expansion, Written }
+import ./helpers/ratio { Ratio }
 
 type Way = plain | bracket | reversed_bracket | both_on_left | pair_on_right
 

@@ -1,7 +1,7 @@
 // Worked examples in algebras that have rules for squares.
 
 import noncommutative { Algebra, DifferentAlgebras }
-import ./well_known { fermions }
+import ./helpers/well_known { fermions }
 
 fn in_fermion(text: Str) -> Text {
   "{Algebra.new(["c†", "c"], ["c*c† + c†*c = 1", "c^2 = 0", "c†*c† = 0"]).parse(text)}"

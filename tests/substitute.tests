@@ -1,7 +1,7 @@
 // Worked examples of putting a number in place of an operator.
 
 import noncommutative { Action, Algebra, BrokenRule, DifferentAlgebras, Rational, UnknownOperator }
-import ./well_known { weyl }
+import ./helpers/well_known { weyl }
 
 fn number(top: Int, bottom: Int = 1) -> Rational {
   Rational.fraction(top, bottom) else panic("the bottom isn't 0")

@@ -6,9 +6,9 @@
 
 import noncommutative { Expression }
 import random { Rng }
-import ./made_up { Part, algebra_of, letters, random_number, random_parts, usual_swaps }
-import ./model { Swaps, Written, collect }
-import ./ratio { Ratio }
+import ./helpers/made_up { Part, algebra_of, letters, random_number, random_parts, usual_swaps }
+import ./helpers/model { Swaps, Written, collect }
+import ./helpers/ratio { Ratio }
 
 const high = 1_000_000_000_000
 

@@ -1,8 +1,8 @@
-// Worked products with high powers, under derivative and shift rules. One that made its swaps one
-// at a time would run out of time or memory here.
+// Worked products of terms with high exponents, such as D^3000*x^3000, under derivative and shift
+// rules. One that made its swaps one at a time would run out of time or memory here.
 
 import noncommutative { Algebra, ExponentTooLarge, Rational }
-import ./well_known { weyl }
+import ./helpers/well_known { weyl }
 
 fn shifts() -> Algebra { Algebra.new(["x", "S"], ["[S, x] = S"]) }
 
@@ -121,20 +121,4 @@ test "products are as quick with a rule that comes to commuting" {
   algebra = Algebra.new(["x", "y", "D"], ["[D, x] = 1", "[D, y] = [y, x]"])
   expect "{algebra.parse("D*x^20000000")}" == "x^20000000*D + 20000000*x^19999999"
   expect algebra == Algebra.new(["x", "y", "D"], ["[D, x] = 1"])
-}
-
-test "a power of x*S is quick, whichever is listed first" {
-  (names, count, beginning) = each(
-    (["x", "S"], 1000, "x^1000*S^1000 + 499500*x^999*S^1000 + "),
-    (["S", "x"], 1001, "S^1000*x^1000 - 500500*S^1000*x^999 + "),
-  )
-  algebra = Algebra.new(names, ["[S, x] = S"])
-  power = algebra.parse("(x*S)^1000")
-  expect power.terms().size == count and "{power}".starts_with(beginning)
-  expect algebra.parse("x*S").pow(1000) == power
-}
-
-test "so is a power of x + S" {
-  algebra = Algebra.new(each(["x", "S"], ["S", "x"]), ["[S, x] = S"])
-  expect algebra.parse("(x + S)^200").terms().size == 20_101
 }

@@ -1,9 +1,25 @@
-// Raises sums that have a variable and its shift to high powers. One whose shift had to pass each
-// high power of the variable would run out of time here.
+// Powers of an expression that has a variable and its shift, such as (x*S)^1000. One whose shift
+// had to pass each high power of the variable would run out of time here.
 
 import noncommutative { Algebra, ExponentTooLarge }
 import random
-import ./made_up { random_number }
+import ./helpers/made_up { random_number }
+
+test "a power of x*S is quick, whichever is listed first" {
+  (names, count, beginning) = each(
+    (["x", "S"], 1000, "x^1000*S^1000 + 499500*x^999*S^1000 + "),
+    (["S", "x"], 1001, "S^1000*x^1000 - 500500*S^1000*x^999 + "),
+  )
+  algebra = Algebra.new(names, ["[S, x] = S"])
+  power = algebra.parse("(x*S)^1000")
+  expect power.terms().size == count and "{power}".starts_with(beginning)
+  expect algebra.parse("x*S").pow(1000) == power
+}
+
+test "so is a power of x + S" {
+  algebra = Algebra.new(each(["x", "S"], ["S", "x"]), ["[S, x] = S"])
+  expect algebra.parse("(x + S)^200").terms().size == 20_101
+}
 
 // The seed is fixed, since running out of time on a generated input is only a note.
 test "a power is quick by a call and in text, whatever the order and the other rules" {
