@@ -199,7 +199,7 @@ test "the made-up roles are often accepted, and often refused" {
   expect verdicts.count(verdict => verdict is :refused) >= 30
 }
 
-test "with square rules too, a product acts as its factors do, unless a rule has more than variables" (
+test "with square rules, a product acts as its factors do, unless a rule has more than variables" (
   seed: Int,
   count: Count,
 ) {

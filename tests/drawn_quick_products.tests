@@ -170,7 +170,7 @@ test "an exponent that adds no terms costs no time, whatever the roles and their
   }
 }
 
-test "nor does a variable's exponent, if the shifts that it passes cancel" {
+test "a variable's exponent costs no time if the shifts that it passes cancel" {
   count = each(3..=6)
   var rng = random.new(count), compared = 0
   while compared < 20 {
@@ -202,7 +202,7 @@ fn is_acted_on(parts: [Part], operator: Int) -> Bool {
   parts.any(part => part is :derivative(on) | :shift(on, _) and on == operator)
 }
 
-test "nor does an exponent, among commuting operators whose squares are numbers" {
+test "an exponent that adds no terms costs no time beside commuting squares that are numbers" {
   count = each(3..=6)
   var rng = random.new(count), compared = 0
   while compared < 30 {

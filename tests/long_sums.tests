@@ -31,7 +31,7 @@ fn with_term(take total: Expression, way: Way, term: Expression) -> Expression {
 }
 
 // The seed is fixed, since running out of time on a generated input is only a note.
-test "a step costs no more as the total grows, and changes nothing that's kept" {
+test "adding a term costs no more as the total grows, and changes nothing that's kept" {
   algebra = Algebra.new(["x", "y"], [])
   var rng = random.new(1), total = algebra.parse("0"), written = "0"
   var kept = List<(Expression, Text)>()

@@ -16,7 +16,7 @@ test "a power of x*S is quick, whichever is listed first" {
   expect algebra.parse("x*S").pow(1000) == power
 }
 
-test "so is a power of x + S" {
+test "a power of x + S is quick, whichever is listed first" {
   algebra = Algebra.new(each(["x", "S"], ["S", "x"]), ["[S, x] = S"])
   expect algebra.parse("(x + S)^200").terms().size == 20_101
 }

@@ -90,7 +90,7 @@ test "each power in a sum passes at once, however far apart they are" {
   expect s.mul(shifts().parse("x^5000")) == shifts().parse("S*x^5000 + S^2*x^5000")
 }
 
-test "products are as quick with a commuting root of -1, wherever it's listed" {
+test "products stay quick with a commuting root of -1, wherever it's listed" {
   rules: List<Str> = ["i^2 = -1", "[D, x] = 1", "[S, x] = S"]
   algebra = Algebra.new(
     each(["i", "x", "D", "S"], ["x", "i", "D", "S"], ["x", "D", "i", "S"], ["x", "D", "S", "i"]),
@@ -109,7 +109,7 @@ test "no work is done on a pair of terms that a commuting square of 0 wipes out"
   expect algebra.parse("(e*S)*(e*x^1000000000 + x)") == algebra.parse("e*x*S + e*S")
 }
 
-test "products are as quick when one rule is written in terms of another" {
+test "products stay quick when one rule is written in terms of another" {
   rules = each(["[D, x] = 1", "[E, y] = [D, x]"], ["[E, y] = [D, x]", "[D, x] = 1"])
   algebra = Algebra.new(["x", "D", "y", "E"], rules)
   expect "{algebra.parse("D*x^20000000")}" == "x^20000000*D + 20000000*x^19999999"
@@ -117,7 +117,7 @@ test "products are as quick when one rule is written in terms of another" {
   expect algebra == Algebra.new(["x", "D", "y", "E"], ["[D, x] = 1", "[E, y] = 1"])
 }
 
-test "products are as quick with a rule that comes to commuting" {
+test "products stay quick with a rule that comes to commuting" {
   algebra = Algebra.new(["x", "y", "D"], ["[D, x] = 1", "[D, y] = [y, x]"])
   expect "{algebra.parse("D*x^20000000")}" == "x^20000000*D + 20000000*x^19999999"
   expect algebra == Algebra.new(["x", "y", "D"], ["[D, x] = 1"])

@@ -16,7 +16,7 @@ test "a rule's right side may have a square that has a rule" {
   expect quantum(["[x, p] = i*i"]) == quantum(["[x, p] = -1"])
 }
 
-test "rules that say different things still differ" {
+test "rules that say different things can't both be given, and make unequal algebras" {
   expect quantum(["[x, p] = i*h", "[x, p] = -h*i"]) fails :second_rule("[x, p] = -h*i")
 
   (first, second) = (quantum(["[x, p] = i*h"]), quantum(["[x, p] = -h*i"]))

@@ -19,7 +19,7 @@ test "h can be a half, or 0 for the classical limit" {
   expect "{square}" == "x^2 + 2*x*D + D^2 + h"
 }
 
-test "results multiply, and mix with those of a hand-made algebra" {
+test "what a number leaves multiplies, and mixes with a hand-made algebra's expressions" {
   d = with_h().parse("D").substitute("h", number(1))
   product = d.mul(with_h().parse("x^2").substitute("h", number(1)))
   expect "{product}" == "x^2*D + 2*x"
@@ -27,13 +27,13 @@ test "results multiply, and mix with those of a hand-made algebra" {
   expect "{product.sub(weyl().parse("2*x"))}" == "x^2*D"
 }
 
-test "a result acts on polynomials" {
+test "what a number leaves can act on polynomials" {
   second = with_h().parse("h*D^2").substitute("h", number(1))
   action = Action.new(each(second.algebra, weyl()), [("x", :variable), ("D", :derivative("x"))])
   expect "{action.apply(second, weyl().parse("x^3"))}" == "6*x"
 }
 
-test "another symbol keeps its square rule" {
+test "a number for one symbol leaves another's square rule as it is" {
   algebra = Algebra.new(["i", "h", "x", "p"], ["i^2 = -1", "[x, p] = i*h"])
   expect "{algebra.parse("[x^2, p^2]").substitute("h", number(1, 2))}" == "2*i*x*p + 1/2"
 }
@@ -46,7 +46,7 @@ test "terms that become alike are collected, wherever the operator is listed" {
   expect "{algebra.parse("m*x + 2*x").substitute("m", number(-2))}" == "0"
 }
 
-test "the number goes into a square rule too" {
+test "a number goes into another operator's square rule" {
   cube = Algebra.new(["m", "g"], ["g^2 = m"]).parse("(1 + g)^3").substitute("m", number(-1))
   expect "{cube}" == "2*g - 2"
   expect "{cube.pow(2)}" == "-8*g"
@@ -113,7 +113,7 @@ test "a number that would break one of its operator's rules is refused" {
     == "can't put {value} in place of b, since \"{broken}\" would no longer hold"
 }
 
-test "it's refused even if the expression doesn't have the operator" {
+test "a number that breaks a rule is refused, even if the expression doesn't have its operator" {
   expect weyl().parse(each("D", "0")).substitute("x", number(3)) fails BrokenRule { name: "x", .. }
 }
 
