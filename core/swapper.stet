@@ -13,7 +13,6 @@ import ./monomial {
 import ./product { Operator }
 import ./rational { Rational }
 import ./rules { Pair, Rules }
-import ./sum
 import ./spec/equivalence {
   View, degree_of, has_gained, is_equivalent, is_too_long, power_of, put_on_one_more, ranks_at_most,
   seen, single, stands_for, surrounded,
