@@ -15,6 +15,7 @@ test "the README's rules get the verdicts that it gives them" {
   expect verdict(["x", "y"], ["[y, x] = x^2"]) == "accepted"
   expect verdict(["x", "y"], ["[y, x] = y^2"]).contains("doesn't make terms simpler")
   expect verdict(["y", "x"], ["[y, x] = y^2"]) == "accepted"
+  expect verdict(["i", "h", "x", "y", "z"], ["[x, y] = i*h*z"]).contains("make terms simpler")
 }
 
 test "a refusal quotes the name or the rule" {
