@@ -301,8 +301,8 @@ fn left_behind(
 
   var total = Standard.zero()
   spec var done = 0
-  proof nothing_left_behind(rules, operator, total, scale.value(), pieces_of(sum))
   for monomial, coefficient in sum.terms {
+    // What's left behind is never longer than the terms that it came from.
     invariant is_left(_rest, sum.terms, done) and is_no_longer(total, degree_of(sum))
     invariant if does_fit {
       is_left_behind(rules, operator, total, scale.value(), pieces_of(sum)[..done])
@@ -338,7 +338,6 @@ fn left_behind(
       spec passed += 1
     }
 
-    prove passed == monomial.place(operator)
     proof if does_fit {
       all_passed(rules, way, total, scale.value(), pieces_of(sum), done)
     }
@@ -346,7 +345,6 @@ fn left_behind(
     spec done += 1
   }
 
-  prove pieces_of(sum)[..done] == pieces_of(sum)
   proof degree_if_no_longer(total, degree_of(sum))
 
   total
@@ -499,6 +497,7 @@ fn distance_of(rules: Rules, formulas: Formulas, variable: Operator, shifts: [Po
 
   var distance = Rational.from_int(0)
   for at, shift in shifts {
+    // The powers so far shift the variable by `distance`.
     invariant if does_fit {
       shifts_by(rules, written_out(shifts[..at]), variable, distance.value())
         and every done in 0..at {

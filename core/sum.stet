@@ -184,8 +184,9 @@ pub fn Sum.with_number<P: Product>(self, operator: Operator, number: Rational) -
   var total = Sum<P>.zero()
   spec var done = 0
   for product, coefficient in @terms {
-    // `total` is the terms that are done, with the number written in.
     invariant is_left(_rest, @terms, done)
+
+    // `total` is the terms that are done, with the number written in.
     invariant total.is_collected(substitution.applied(@written()[..done]))
 
     (rest, exponent) = product.without(operator)

@@ -134,6 +134,7 @@ proof fn the_rest_resolve(rules: Rules) {
     } else if b == a {
       square_was_tried(rules, b, c)
     } else {
+      // Either the triple was tried, or its three swaps leave only factors.
       tried_unless_factor(rules, Pair { later: c, earlier: b }, a)
       factors_resolve(rules, c, b, a)
     }

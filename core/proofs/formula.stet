@@ -153,7 +153,6 @@ proof fn cut_at_power(monomial: Monomial, at: Int) {
 
 proof fn regrouped(a: Fraction, b: Fraction, c: Fraction) {
   claim every d: Fraction { a.times(b.times(c).times(d)) == b.times(a).times(c).times(d) } by {
-    times_associates(a, b.times(c), d)
     times_associates(a, b, c)
   }
 }
@@ -414,17 +413,6 @@ spec fn is_left_behind(
   }
 }
 
-proof fn nothing_left_behind(
-  rules: Rules,
-  operator: Operator,
-  sum: Standard,
-  scale: Fraction,
-  pieces: [Piece],
-) {
-  require sum.terms.size == 0
-  claim is_left_behind(rules, operator, sum, scale, pieces[..0])
-}
-
 proof fn ends_of_the_way(rules: Rules, look: Look, operator: Operator, monomial: Monomial) {
   require look.count >= 0
   claim look.on_the_way(rules, operator, monomial, 0)
@@ -571,10 +559,6 @@ proof fn all_owed(rules: Rules, power: Power, sum: Standard, nothing: Standard) 
     owed(rules, view, power, 0, sum)
       == seen(rules, view, power_of(power.operator, power.exponent, sum))
   } by {
-    binomial.owed_at_the_ends(
-      (i, j) => partly_moved(rules, view, power.operator, sum, i, j),
-      power.exponent,
-    )
     look_is_view(rules, view.behind(word), power.operator, pieces_of(sum))
     equivalence.seen_behind(rules, view, word, pieces_of(sum))
   }
@@ -935,8 +919,6 @@ proof fn first_expanded(rules: Rules, shifted: Shifted, sum: Standard) {
     sum.is_one_term_more(shifted.start, shifted.coefficient, shifted.raised)
   claim has_expanded(rules, shifted, sum, 1)
 
-  binomial.first_coefficient(shifted.distance, shifted.term.exponent_of(shifted.variable))
-  prove has_expanded(rules, shifted, shifted.start, 0)
   expanded_one_more(rules, shifted, sum, shifted.start, 0, shifted.raised)
 }
 

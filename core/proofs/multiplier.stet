@@ -166,6 +166,7 @@ proof fn sorting_changes_nothing(
     piece_of_term(left, at)
   }
 
+  // Sorting the terms only reorders their pieces.
   permutation_map(terms, unsorted, term => Piece {
     coefficient: term.1.value(),
     word: word_of(term.0),
@@ -176,6 +177,8 @@ proof fn sorting_changes_nothing(
       == seen(rules, view, multiplied_out(pieces_of(left), others))
   } by {
     equivalence.seen_in_product(rules, view, pieces_in(terms), others)
+
+    // The product before sorting is read in the same way.
     equivalence.seen_in_product(rules, view, pieces_of(left), others)
     pieces.total_in_any_order(
       pieces_in(terms),

@@ -85,7 +85,6 @@ proof fn stage_joined(
   passing.words_commute(rules, word, passed)
   gaps.alike_inside(rules, earlier, word + passed, passed + word, nothing)
   gaps.alike_inside(rules, nothing, from_the_left(was), written_out(powers), word)
-  prove earlier + (word + passed) + nothing == from_the_left(stages)
 }
 
 proof fn cut_at_stage(stages: [Stage], at: Int) {

@@ -48,8 +48,6 @@ spec fn slide_factor(
 
 proof fn nothing_passed(rules: Rules, operator: Operator, exponent: Int, monomial: Monomial) {
   claim slide_factor(rules, operator, exponent, monomial, 0) == whole(1)
-
-  fraction.power_of_one(exponent)
 }
 
 proof fn one_more_passed(
@@ -262,7 +260,6 @@ proof fn first_swap(rules: Rules, step: Step, rest: Monomial) {
       rest.word(),
       view.target,
     )
-    prove view.before + step.word() == view.before + [step.operator, first.operator] + rest.word()
   }
 }
 
@@ -491,7 +488,6 @@ proof fn advanced_by_one(
   spec (later, later_before) =
     (power_of(operator, exponent - 1, unfinished), power_of(operator, exponent - 1, was))
   spec so_far = pieces_of(start) + surrounded(power, pieces_of(sum)[..done], [])
-  equivalence.surrounded_step(power, pieces_of(sum), [], done)
   prove every view: View {
     seen(rules, view, pieces_of(total) + later) == seen(rules, view, so_far + next)
   } by {

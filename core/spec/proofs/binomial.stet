@@ -133,7 +133,6 @@ pub proof fn theorem(worth: fn(Int, Int) -> Fraction, distance: Fraction, n: Int
     unfold coefficient_in(distance, n, k)
     times_distributes(power, ways.times(last), distance.times(rest))
     times_associates(power, ways, last)
-    times_associates(power, distance, rest)
     times_commutes(power, distance)
     plus_associates(
       first_terms(worth, distance, n, k),

@@ -49,8 +49,6 @@ pub proof fn adding_zero(x: Fraction, y: Fraction) {
   about x.plus(y)
   claim if y == whole(0) { x.plus(y) == x }
   claim if x == whole(0) { x.plus(y) == y }
-
-  sum_of_ratios(x.top, x.bottom, 0, 1)
 }
 
 pub proof fn multiplying_by_zero_or_one(x: Fraction, y: Fraction) {
@@ -83,7 +81,6 @@ pub proof fn plus_associates(x: Fraction, y: Fraction, z: Fraction) {
 pub proof fn times_associates(x: Fraction, y: Fraction, z: Fraction) {
   claim x.times(y).times(z) == x.times(y.times(z))
 
-  is_own_ratio(x)
   is_own_ratio(z)
   product_of_ratios(x.top * y.top, x.bottom * y.bottom, z.top, z.bottom)
   product_of_ratios(x.top, x.bottom, y.top * z.top, y.bottom * z.bottom)

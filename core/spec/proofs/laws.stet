@@ -10,6 +10,8 @@ proof fn one_standard_form(rules: Rules, a: Standard, b: Standard) {
     collected(pieces_of(a), target.word) == collected(pieces_of(b), target.word)
   } by {
     equivalence.seen_in_standard(rules, a, target.word)
+
+    // The same goes for the other sum.
     equivalence.seen_in_standard(rules, b, target.word)
   }
 

@@ -152,10 +152,7 @@ pub proof fn pass_power(
 
     prove inner.worth(rules, [earlier, operator]) == after
 
-    prove inner.worth(rules, []) == gap.worth(rules, repeated(earlier, count - 1)) by {
-      worth_inside(rules, gap, left, [], right)
-      prove left + [] + right == repeated(earlier, count - 1)
-    }
+    prove inner.worth(rules, []) == gap.worth(rules, repeated(earlier, count - 1))
 
     plus_associates(
       after,

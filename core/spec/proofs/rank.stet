@@ -13,12 +13,7 @@ pub proof fn swapping_lowers_rank(
   require is_simpler(simpler, later, earlier)
   claim rank(before + simpler + after) < rank(before + [later, earlier] + after)
 
-  if simpler.size >= 1 { rank_of_one_more([], simpler[0]) }
   context_keeps_order(before, simpler, [later, earlier], after)
-}
-
-proof fn rank_of_one_more(word: [Operator], last: Operator) {
-  claim rank(word + [last]) == rank(word) * ((1 << 56) + 1) + last + 1
 }
 
 pub proof fn longer_ranks_higher(a: [Operator], b: [Operator]) {

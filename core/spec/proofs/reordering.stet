@@ -147,7 +147,6 @@ pub proof fn reordering_simplifies(rules: Rules, word: [Operator]) {
   if not is_standard(rules, word) {
     spec cut = last_cut(rules, word)
     reordered_by_last_swap(rules, cut.before, cut.later, cut.earlier, cut.after)
-    swap_lowers_rank(rules, cut.before, cut.later, cut.earlier, cut.after)
     prove every swapped in replacement(rules, cut.later, cut.earlier) {
       every piece in reordered(rules, cut.before + swapped.word + cut.after) {
         is_standard(rules, piece.word) and rank(piece.word) < rank(word)
@@ -186,7 +185,6 @@ pub proof fn ending_first(
   if not is_standard(rules, ending) {
     spec cut = last_cut(rules, ending)
     spec swaps = replacement(rules, cut.later, cut.earlier)
-    prove before + ending == before + cut.before + [cut.later, cut.earlier] + cut.after
     last_swap(rules, before + cut.before, cut.later, cut.earlier, cut.after, target)
     total_by_last_swap(
       rules,

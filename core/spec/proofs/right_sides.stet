@@ -118,6 +118,8 @@ proof fn same_share_once_swapped(after: Rules, before: Rules, swap: Swap, target
   }
 
   total_is_share(before, swap.before, pieces, swap.after, target, word => gap.worth(before, word))
+
+  // The restated rules give the same total.
   total_is_share(after, swap.before, pieces, swap.after, target, word => gap.worth(before, word))
 }
 
@@ -130,6 +132,8 @@ pub proof fn equal_if_alike(a: Rules, b: Rules) {
   // Each has all of the other's rules.
   prove every pair: Pair { a.by_pair.get(pair) == b.by_pair.get(pair) } by {
     same_rule(a, b, pair)
+
+    // A rule that only `b` had would be missed otherwise.
     same_rule(b, a, pair)
   }
 }
